@@ -1,0 +1,34 @@
+# Notes
+
+## Open questions
+- **Who counts as "already waiting"?** We took the strict reading: whoever is waiting when the second turn would be given, even if they ordered after the first. So a newcomer goes ahead of a tray that has had a turn, and in a rush of newcomers that tray's estimate slips.
+- **When is a turn no longer a "second" one?** This morning's coffee shouldn't count against you after lunch. A turn is forgotten once the line has come round to you and found nothing waiting, or once the bar has had nothing to make for two minutes.
+- **Should joining be by invitation?** Today anyone who can reach the app and confirm an email address can join. A customer is an account, so a person with two addresses could get two turns a round. share/joining.stet turns joining off.
+
+## Rules that always hold
+Who may see and do what:
+- A visitor can only join, sign in or reset a password.
+- A customer sees the menu and the queue, with each drink and whose it is. They order, cancel and pick up only for themselves, and see only their own past orders.
+- Only the customer and the staff can read a note on a drink.
+- Staff are the baristas. Only they change the menu, take a drink or mark one done. They may cancel anyone's waiting drink, and they queue for their own like everyone else.
+- Admins are staff who also give out roles.
+
+The queue:
+- Nobody gets a second turn while someone who was already waiting hasn't had one.
+- Splitting an order gains nothing, and nor does canceling and ordering again.
+- A barista can only take the drink that's next.
+- Two baristas never take the same drink.
+- A drink that's been started can't be canceled, or put back.
+- A drink stays as it was ordered, whatever happens to the menu, and is never lost.
+
+## Other rules
+- A turn is one drink being started, however long it takes to make.
+- In each round, those who haven't had a turn go first, in the order that they came. The rest follow, longest since their turn first. A customer's own drinks are made in the order that they asked for them.
+- A customer can have 50 drinks waiting, over all their orders.
+- A drink takes 1 to 30 whole minutes, and no two on the menu share a name.
+- A sold-out drink can't be ordered, but any that are waiting stay in the queue.
+- An order or a cancellation goes through whole or not at all.
+- A barista makes one drink at a time. Another can mark it done, in case they've left.
+- Estimates share the drinks among the baristas who are at the bar, and assume that nobody else orders. With nobody at the bar, they assume that one barista starts now. A drink that's running late is expected in half a minute.
+- A barista is at the bar from taking a drink until they step away, or until ten minutes after they finished it or it was due.
+- A finished order is shown as ready until it's picked up, or for 15 minutes.
