@@ -2,6 +2,7 @@
 import avatar { Avatar }
 import icons { Icon }
 import router
+import widgets/dialog
 import ../../src/account
 import ./sign_in { SignInAgain }
 
@@ -35,6 +36,7 @@ pub view Shell(children: view()) in Layout {
       <nav>
         <a href="/" aria-current={current("")}><Icon name={icons.cup_soda}/>"Order"</a>
         if @is_staff {
+          <a href="/menu" aria-current={current("menu")}><Icon name={icons.book_open}/>"Menu"</a>
           <a href="/people" aria-current={current("people")}><Icon name={icons.users}/>"People"</a>
         }
       </nav>
@@ -45,6 +47,14 @@ pub view Shell(children: view()) in Layout {
     </header>
     <main class="flow">children()</main>
   </div>
+  <dialog.ConfirmDialog/>
+}
+
+// Keeps a customer who follows a link from a screen whose every button would be refused.
+pub view StaffOnly(children: view()) in Shell {
+  live is_staff = await Server.account.is_staff()
+
+  if @is_staff { children() } else { <p class="empty">"This screen is for the bar's staff."</p> }
 }
 
 fn current(segment: Str) -> Literal? {
