@@ -1,0 +1,124 @@
+// Whose turn it is. Nothing here knows about orders, only about drinks and whose they are, so it
+// can't matter how a customer groups their drinks.
+
+// A drink that hasn't been started. Every list of these is in the order that they were asked for.
+pub data Waiting { id: Int, customer_id: Text }
+
+// The customers who have had a turn lately, with the latest last. They're remembered even if they
+// have nothing waiting, since otherwise ordering one drink at a time would jump the queue.
+pub data Turns { served: List<Text> = [] } where has_no_repeats(served)
+
+fn has_no_repeats(ids: [Text]) -> Bool {
+  claim result == every i in 0..ids.size {
+    every j in 0..i { ids[i] != ids[j] }
+  }
+
+  for i, id in ids {
+    if ids[..i].has(id) { return false }
+  }
+
+  true
+}
+
+// A lower place goes first. Those who haven't had a turn share the lowest.
+pub fn Turns.place_of(self, customer_id: Text) -> Int { @served.find(customer_id) else -1 }
+
+// Returns the drink to make now.
+pub fn Turns.next(self, waiting: [Waiting]) -> Waiting? {
+  claim (result is none) == waiting.is_empty()
+  claim if result is some(chosen) {
+    any at in 0..waiting.size {
+      waiting[at] == chosen
+        and every other in waiting {
+          @place_of(chosen.customer_id) <= @place_of(other.customer_id)
+        }
+        and every earlier in waiting[..at] {
+          @place_of(chosen.customer_id) < @place_of(earlier.customer_id)
+        }
+    }
+  }
+
+  // Nobody who has had a turn gets another while someone is waiting for their first.
+  claim if result is some(chosen) and @served.has(chosen.customer_id) {
+    every other in waiting { @served.has(other.customer_id) }
+  }
+
+  waiting.min_by(drink => @place_of(drink.customer_id))
+}
+
+// Sends a customer to the back. Anyone who was ahead of them had nothing waiting when the line
+// came round, so they've sat out a round, and are forgotten.
+pub fn Turns.after_serving(self, customer_id: Text) -> Turns {
+  var served: List<Text> = @served[@place_of(customer_id) + 1..]
+  served.push(customer_id)
+  Turns { served }
+}
+
+// Deals the drinks out in rounds, one for each customer. That's the order in which `next` will
+// give them, if nobody orders or cancels.
+pub fn Turns.deal(self, waiting: [Waiting]) -> List<List<Waiting>> {
+  var hands = Map<Text, List<Waiting>>()
+  for drink in waiting.sorted_by(drink => @place_of(drink.customer_id)) {
+    hands.get_or_insert(drink.customer_id, []).push(drink)
+  }
+
+  var rounds = List<List<Waiting>>()
+  for _, hand in hands {
+    for round, drink in hand {
+      if round == rounds.size { rounds.push([]) }
+      rounds[round].push(drink)
+    }
+  }
+
+  rounds
+}
+
+// ## The rules that span several turns
+
+// One drink being started, and the queue as it stood.
+pub data Turn { before: Turns, waiting: List<Waiting>, drink: Waiting }
+
+// Each turn has its own `waiting`, so a run allows for any orders and cancellations in between.
+spec fn is_run(run: [Turn]) -> Bool {
+  (every turn in run { turn.before.next(turn.waiting) == turn.drink })
+    and (every i in 1..run.size { leads_to(run[i - 1], run[i]) })
+}
+
+spec fn leads_to(turn: Turn, following: Turn) -> Bool {
+  turn.before.after_serving(turn.drink.customer_id) returns _
+    and turn.before.after_serving(turn.drink.customer_id) == following.before
+}
+
+spec fn is_left_waiting(customer_id: Text, turn: Turn) -> Bool {
+  turn.drink.customer_id != customer_id
+    and any drink in turn.waiting { drink.customer_id == customer_id }
+}
+
+// For as long as anyone is left waiting, whoever had the first turn doesn't get a second.
+pub proof fn no_second_turn(run: [Turn], patient: Text) {
+  require is_run(run) and every turn in run { is_left_waiting(patient, turn) }
+  claim every i in 1..run.size { run[i].drink.customer_id != run[0].drink.customer_id }
+
+  prove every i in 1..run.size { is_behind(run[0].drink.customer_id, patient, run[i]) } by {
+    stays_behind(run, patient, i)
+  }
+}
+
+spec fn is_behind(customer_id: Text, other_id: Text, turn: Turn) -> Bool {
+  turn.before.place_of(customer_id) > turn.before.place_of(other_id)
+}
+
+proof fn stays_behind(run: [Turn], patient: Text, at: Int) {
+  require is_run(run) and every turn in run { is_left_waiting(patient, turn) }
+  require 1 <= at < run.size
+  claim is_behind(run[0].drink.customer_id, patient, run[at])
+
+  if at > 1 { stays_behind(run, patient, at - 1) }
+}
+
+// Someone who is already waiting can't change what's next by ordering more.
+pub proof fn ordering_more_gains_nothing(turns: Turns, waiting: [Waiting], earlier: Int) {
+  require 0 <= earlier < waiting.size - 1
+  require waiting[earlier].customer_id == waiting[waiting.size - 1].customer_id
+  claim turns.next(waiting) == turns.next(waiting[..waiting.size - 1])
+}

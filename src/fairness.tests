@@ -1,0 +1,118 @@
+// A queue with no server. Each customer is one letter.
+data Counter {
+  turns: Turns = Turns {},
+  waiting: List<Waiting> = [],
+  made: Text = "",
+  orders: Int = 0,
+}
+
+fn Counter.order(edit self, customers: Str) {
+  for letter in customers.chars {
+    @orders += 1
+    @waiting.push(Waiting { id: @orders, customer_id: "{letter}" })
+  }
+}
+
+// A turn with nothing to make is written as a dot.
+fn Counter.make(edit self, count: Int = 1) {
+  for _ in 0..count {
+    drink = @turns.next(@waiting) else {
+      @made.add(".")
+      continue
+    }
+
+    @made.add(drink.customer_id)
+    @turns = @turns.after_serving(drink.customer_id)
+    @waiting.retain(other => other != drink)
+  }
+}
+
+type Customer = a | b | c | d
+type Step = order(Customer) | order_three(Customer) | cancel(Customer) | make | make_two
+
+fn Counter.apply(edit self, step: Step) {
+  match step {
+    :order(customer) => @order(customer.name)
+    :order_three(customer) => @order(customer.name.repeat(3))
+    :cancel(customer) => @waiting.retain(drink => drink.customer_id != customer.name)
+    :make => @make()
+    :make_two => @make(count: 2)
+  }
+}
+
+// In a script, a letter orders a drink and a dash makes one.
+fn made_by(script: Str) -> Text {
+  var counter = Counter {}
+  for letter in script.chars {
+    if letter == '-' { counter.make() } else { counter.order("{letter}") }
+  }
+
+  counter.made
+}
+
+test "a tray is woven in with the orders behind it" {
+  expect made_by("aaaabcc-------") == "abcacaa"
+}
+
+test "newcomers go ahead of a tray that has had a turn" {
+  expect made_by("aaaa--bc----") == "aabcaa"
+}
+
+test "ordering again just after a turn doesn't make someone a newcomer" {
+  expect made_by("bbba--a--a--") == "bababa"
+}
+
+test "someone who has sat out a round is a newcomer again" {
+  expect made_by("abbbccc----a----") == "abcbacbc"
+}
+
+test "an empty queue has no rounds" { expect Turns {}.deal([]).is_empty() }
+
+test "the rounds that are shown are the order that drinks are made in" (steps: List<Step>) {
+  var counter = Counter {}
+  for step in steps { counter.apply(step) }
+  rounds = counter.turns.deal(counter.waiting)
+  for round in rounds {
+    customers = Set.of(counter.waiting.map(drink => drink.customer_id))
+    expect round.size == customers.size
+      and Set.of(round.map(drink => drink.customer_id)) == customers
+    for drink in round {
+      expect counter.turns.next(counter.waiting) == drink
+      counter.make()
+    }
+  }
+
+  expect counter.waiting.is_empty()
+}
+
+// X orders a whole tray at one counter. At the other they order a drink before each gap.
+test "spreading an order over time makes none of its drinks sooner" (
+  opening: List<Step>,
+  gaps: List<(Step?, Step?, Step?)>,
+) {
+  var whole = Counter {}
+  for step in opening { whole.apply(step) }
+  var split = copy whole
+  whole.order("x".repeat(gaps.size))
+  for gap in gaps {
+    split.order("x")
+    for step in [gap.0, gap.1, gap.2].filter_map(step => step) {
+      whole.apply(step)
+      split.apply(step)
+      expect split.made.bytes.count(it => it == 'x') <= whole.made.bytes.count(it => it == 'x')
+    }
+  }
+}
+
+test "canceling and ordering again makes nothing sooner" (opening: List<Step>, later: List<Step>) {
+  var kept = Counter {}
+  for step in opening { kept.apply(step) }
+  var redone = copy kept
+  redone.apply(:cancel(:a))
+  redone.order("a".repeat(kept.waiting.count(drink => drink.customer_id == "a")))
+  for step in later {
+    kept.apply(step)
+    redone.apply(step)
+    expect redone.made.bytes.count(it => it == 'a') <= kept.made.bytes.count(it => it == 'a')
+  }
+}
