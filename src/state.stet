@@ -3,6 +3,9 @@
 import server/members
 import server/saved_state
 import server/store
+import ./cups { Cup, CupIndexes, Status }
+import ./fairness { Turns, Waiting }
+import ./queue_rules
 import ./roles { Role }
 
 // A form shows the message that follows each `where`.
@@ -16,13 +19,51 @@ pub type Minutes = Int where 1 <= it <= 30, "Enter from 1 to 30 minutes."
 
 pub data Drink { name: DrinkName, minutes: Minutes, is_sold_out: Bool = false }
 
+pub data Order { customer_id: Text, placed_at: Moment, is_picked_up: Bool = false }
+
+pub data OrderIndexes { customer: store.Index<Text> }
+
+pub OrderIndexes is store.Indexes<Int, Order> {
+  fn add_keys(edit self, _number: Int, order: Order) { @customer.add(order.customer_id) }
+}
+
 pub type State {
   // By user id. Show these to others, and not email addresses.
   pub names: store.Table<Text, UserName> = store.Table(),
   pub menu: store.Table<Text, Drink> = store.Table(),  // by id
+
+  // Orders and cups are numbered from 1, as they come in.
+  pub orders: store.Table<Int, Order, store.InMemory, OrderIndexes> = store.Table(),
+  pub cups: store.Table<Int, Cup, store.InMemory, CupIndexes> = store.Table(),
+
+  pub turns: Turns = Turns {},
+  last_busy: Moment = Moment.epoch(),  // when a cup last changed
 }
 
 pub State is store.Tables
+
+pub fn State.open_cups(self) -> List<(Int, Cup)> {
+  @cups.all_with_key(it => it.is_open, true).to_list()
+}
+
+pub fn State.waiting(self) -> List<Waiting> {
+  @open_cups()
+    .filter(((_, cup)) => cup.status is :waiting)
+    .map(((id, cup)) => Waiting { id, customer_id: cup.customer_id })
+}
+
+pub fn State.next_up(self) -> Waiting? { @turns.next(@waiting()) }
+
+// Whether the bar has been idle for long enough to forget who has had a turn. With no pause,
+// someone could order again the moment their drink was done, and count as a newcomer.
+pub fn State.has_rested(self, now: Moment) -> Bool {
+  @open_cups().is_empty() and now >= @last_busy + 2m
+}
+
+pub fn State.set_status(edit self, cup_id: Int, status: Status) {
+  cup = @cups.get(cup_id) else panic("cups are never removed")
+  @cups.put(cup_id, Cup { ..cup, status })
+}
 
 pub const database = saved_state.Database<State>.new()
 
@@ -42,10 +83,14 @@ pub State is saved_state.Stored {
   keeps_jobs = true
   staff_role = Role.staff.rank()  // The lowest rank for an export that takes `Staff`.
 
+  fn add_to_change(before: State, edit after: State, edit tx: saved_state.Tx) {
+    if not after.cups.all_changes(before.cups, (_, _, _) => false) { after.last_busy = tx.now }
+  }
+
   // This runs after every change, whichever mutation, job or sign-up made it. If a rule is broken,
   // nothing is saved. state.tests breaks each on purpose.
   fn rules(before: State, after: State, edit tx: saved_state.Tx) {
-    State { names, menu } = after
+    State { names, menu, orders: _, cups: _, turns: _, last_busy: _ } = after
     is_staff = tx.role >= Role.staff.rank()
 
     only_own_name = names.all_changes(before.names, (member_id, _, _) => member_id == tx.user_id)
@@ -54,5 +99,47 @@ pub State is saved_state.Stored {
     is_same_menu = menu.all_changes(before.menu, (_, _, _) => false)
     kept_menu = tx.keeps_rule("only staff change the menu", is_same_menu or is_staff)
     proved require kept_menu
+
+    kept_own_orders = tx.keeps_rule(
+      "an order is only ever its customer's",
+      queue_rules.orders_are_own(before, after, tx.user_id),
+    )
+    proved require kept_own_orders
+
+    kept_hands = tx.keeps_rule(
+      "only staff make drinks, and only they or its customer cancel one",
+      queue_rules.cups_are_in_the_right_hands(before, after, tx.user_id, is_staff),
+    )
+    proved require kept_hands
+
+    kept_steps = tx.keeps_rule(
+      "a drink stays as it was ordered, and only moves forward",
+      queue_rules.cups_only_move_forward(before, after),
+    )
+    proved require kept_steps
+
+    kept_one_barista = tx.keeps_rule(
+      "two baristas never take the same drink",
+      queue_rules.no_cup_is_taken_twice(before, after),
+    )
+    proved require kept_one_barista
+
+    kept_started = tx.keeps_rule(
+      "a drink that's been started can't be canceled",
+      queue_rules.no_started_cup_is_canceled(before, after),
+    )
+    proved require kept_started
+
+    kept_next = tx.keeps_rule(
+      "a barista can only take the drink that's next",
+      queue_rules.only_the_next_cup_is_started(before, after),
+    )
+    proved require kept_next
+
+    kept_turns = tx.keeps_rule(
+      "every turn is counted",
+      queue_rules.every_turn_is_counted(before, after, tx.now),
+    )
+    proved require kept_turns
   }
 }

@@ -1,23 +1,96 @@
 // These tests break each rule in `State.rules` on purpose. The mutations never do, so nothing else
 // would notice if a rule were weakened or removed.
 
-// Returns whether the rules let `user_id` make this edit.
-fn is_allowed(user_id: Str, role: Int = 0, make_edit: fn(edit State)) -> Bool {
-  before = State {}
-  var after = copy before, tx = saved_state.fake_tx(user_id, Moment.epoch(), role)
+const noon = Moment.epoch() + 12h
+
+// Sam is making cup 1, which is Ann's. Her cup 2 is waiting, but Bo's cup 3 is next.
+fn busy_bar() -> State {
+  var db = State { turns: Turns { served: ["ann"] }, last_busy: noon }
+  db.orders.insert(1, Order { customer_id: "ann", placed_at: noon })
+  db.cups.insert(1, Cup { ..tea_for("ann"), status: :making("sam", noon) })
+  db.cups.insert(2, tea_for("ann"))
+  db.cups.insert(3, tea_for("bo"))
+  db
+}
+
+fn tea_for(customer_id: Str) -> Cup {
+  Cup { order_number: 1, customer_id, drink: "Tea", minutes: 2 }
+}
+
+// Sam and Tia are the staff.
+fn is_allowed(user_id: Str, make_edit: fn(edit State)) -> Bool {
+  before = busy_bar()
+  role = if user_id is "sam" | "tia" { Role.staff } else { Role.member }
+  var after = copy before, tx = saved_state.fake_tx(user_id, noon + 1h, role.rank())
   make_edit(edit after)
   saved_state.run_rules(before, after, edit tx)
-  tx.broken_rule is none  // It's an Error, whose text() is the rule's message, or else its name.
+  tx.broken_rule is none
+}
+
+fn start(edit db: State, cup_id: Int, barista_id: Str) {
+  db.set_status(cup_id, :making(barista_id, noon))
+  db.turns = db.turns.after_serving(db.cups.get(cup_id)?.customer_id else "")
 }
 
 test "only staff can set someone else's name" {
-  expect is_allowed("ann", current => current.names.put("ann", "Ann"))
-  expect not is_allowed("bo", current => current.names.put("ann", "Ann"))
-  expect is_allowed("bo", Role.staff.rank(), current => current.names.put("ann", "Ann"))
+  expect is_allowed(each("ann", "sam"), db => db.names.put("ann", "Ann"))
+  expect not is_allowed("bo", db => db.names.put("ann", "Ann"))
 }
 
 test "only staff change the menu" {
   tea = Drink { name: "Tea", minutes: 2 }
-  expect is_allowed("sam", Role.staff.rank(), current => current.menu.put("tea", tea))
-  expect not is_allowed("ann", current => current.menu.put("tea", tea))
+  expect is_allowed("sam", db => db.menu.put("tea", tea))
+  expect not is_allowed("ann", db => db.menu.put("tea", tea))
+}
+
+test "customers order only for themselves" {
+  expect is_allowed("ann", db => db.cups.put(4, tea_for("ann")))
+  expect not is_allowed(each("bo", "sam"), db => db.cups.put(4, tea_for("ann")))
+  expect not is_allowed("bo", db => db.orders.put(1, Order { customer_id: "bo", placed_at: noon }))
+  expect not is_allowed("bo", db => db.orders.put(2, Order { customer_id: "ann", placed_at: noon }))
+}
+
+test "a barista can only take the drink that's next" {
+  expect is_allowed("tia", db => start(edit db, 3, "tia"))
+  expect not is_allowed("tia", db => start(edit db, 2, "tia"))
+}
+
+test "a turn can't go uncounted, or be forgotten while the bar is busy" {
+  expect not is_allowed("tia", db => db.set_status(3, :making("tia", noon)))
+  expect not is_allowed(each("ann", "sam"), db => { db.turns = Turns {} })
+}
+
+test "only staff take a drink or finish one, and they take it for themselves" {
+  expect not is_allowed(each("bo", "tia"), db => start(edit db, 3, "bo"))
+  expect not is_allowed("ann", db => db.set_status(1, :done(noon)))
+  expect is_allowed(each("sam", "tia"), db => db.set_status(1, :done(noon)))
+}
+
+test "a started drink can't be taken again, canceled or put back" {
+  status: Status = each(:making("tia", noon), :canceled("tia", noon), :waiting)
+  expect not is_allowed(each("ann", "tia"), db => db.set_status(1, status))
+}
+
+test "the rules that name the harm refuse it by themselves" {
+  before = busy_bar()
+  var after = copy before
+  after.set_status(1, each(:making("tia", noon), :waiting))
+  expect not queue_rules.no_cup_is_taken_twice(before, after)
+  after.set_status(1, :canceled("ann", noon))
+  expect not queue_rules.no_started_cup_is_canceled(before, after)
+}
+
+test "a waiting drink is canceled by its customer or by staff" {
+  expect is_allowed("ann", db => db.set_status(2, :canceled("ann", noon)))
+  expect is_allowed("sam", db => db.set_status(2, :canceled("sam", noon)))
+  expect not is_allowed("bo", db => db.set_status(2, :canceled("bo", noon)))
+}
+
+test "a drink isn't lost, swapped, or done without being made" {
+  expect not is_allowed("sam", db => db.cups.remove(2))
+  expect not is_allowed("sam", db => db.cups.put(1, Cup { ..tea_for("bo"), status: :done(noon) }))
+  expect not is_allowed("sam", db => db.cups.put(each(2, 4), Cup {
+    ..tea_for("ann"),
+    status: :done(noon),
+  }))
 }

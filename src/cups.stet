@@ -1,0 +1,47 @@
+// A cup is one drink that someone has ordered. These are the steps that it can go through.
+import server/store
+import ./state { DrinkName, Minutes }
+
+// The drink's name and minutes are copied from the menu, which may change later.
+pub data Cup {
+  order_number: Int,
+  customer_id: Text,
+  drink: DrinkName,
+  minutes: Minutes,
+  status: Status = :waiting,
+}
+
+pub type Status =
+  | waiting
+  | making(barista_id: Text, since: Moment)
+  | done(at: Moment)
+  | canceled(user_id: Text, at: Moment)
+
+pub table Status.may_become(self, next: Status) -> Bool {
+  :waiting      | :making(_, _)   => true
+  :waiting      | :canceled(_, _) => true
+  :making(_, _) | :done(_)        => true
+  _             | _               => false
+}
+
+// Whether the bar still has work to do on it.
+pub fn Cup.is_open(self) -> Bool { @status is :waiting | :making(_, _) }
+
+pub data CupIndexes {
+  order: store.Index<Int>,
+  is_open: store.Index<Bool>,
+  closed_at: store.Index<Moment>,
+  barista: store.Index<Text>,
+}
+
+pub CupIndexes is store.Indexes<Int, Cup> {
+  fn add_keys(edit self, _id: Int, cup: Cup) {
+    @order.add(cup.order_number)
+    @is_open.add(cup.is_open())
+    match cup.status {
+      :waiting => {}
+      :making(barista_id, _) => @barista.add_unique(barista_id)  // Each makes one at a time.
+      :done(at) | :canceled(_, at) => @closed_at.add(at)
+    }
+  }
+}

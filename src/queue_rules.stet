@@ -1,0 +1,61 @@
+// The rules of the queue. Each compares the State before and after a change, for `State.rules`.
+import ./cups { Cup }
+import ./state { State }
+
+pub fn cups_only_move_forward(before: State, after: State) -> Bool {
+  after.cups.all_changes(before.cups, (_, old_cup, new_cup) => {
+    cup = new_cup else return false
+    was = old_cup else return cup.status is :waiting
+    was.status.may_become(cup.status) and cup == Cup { ..was, status: cup.status }
+  })
+}
+
+// This and the next rule name the harm itself, so they don't rely on `may_become`.
+pub fn no_cup_is_taken_twice(before: State, after: State) -> Bool {
+  after.cups.all_changes(before.cups, (_, old_cup, new_cup) => {
+    was = old_cup else return true
+    was.status is :waiting or (new_cup is some(cup) and not cup.is_open())
+  })
+}
+
+pub fn no_started_cup_is_canceled(before: State, after: State) -> Bool {
+  after.cups.all_changes(before.cups, (_, old_cup, new_cup) => {
+    new_cup?.status is not some(:canceled(_, _)) or old_cup?.status is some(:waiting)
+  })
+}
+
+pub fn only_the_next_cup_is_started(before: State, after: State) -> Bool {
+  after.cups.all_changes(before.cups, (id, _, new_cup) => {
+    new_cup?.status is not some(:making(_, _)) or before.next_up()?.id == id
+  })
+}
+
+pub fn every_turn_is_counted(before: State, after: State, now: Moment) -> Bool {
+  if before.next_up() is some(next) and after.cups.get(next.id)?.status is some(:making(_, _)) {
+    return after.turns == before.turns.after_serving(next.customer_id)
+  }
+
+  after.turns == before.turns or (before.has_rested(now) and after.turns.served.is_empty())
+}
+
+pub fn cups_are_in_the_right_hands(
+  before: State,
+  after: State,
+  user_id: Str,
+  is_staff: Bool,
+) -> Bool {
+  after.cups.all_changes(before.cups, (_, _, new_cup) => {
+    cup = new_cup else return false
+    match cup.status {
+      :waiting => cup.customer_id == user_id
+      :making(barista_id, _) => is_staff and barista_id == user_id
+      :done(_) => is_staff
+      :canceled(_, _) => is_staff or cup.customer_id == user_id
+    }
+  })
+}
+
+pub fn orders_are_own(before: State, after: State, user_id: Str) -> Bool {
+  after.orders.all_old_rows(before.orders, order => order.customer_id == user_id)
+    and after.orders.all_new_values(before.orders, order => order.customer_id, id => id == user_id)
+}
