@@ -3,16 +3,19 @@ import server/scenarios { anonymous }
 import server/two_worlds
 import ./account { joined, signed_in }
 import ./main { play }
+import ./menu { open_bar }
+import ./orders { order }
 import ./people { invited }
 
 // This fails if a user can see or change what's another's, or use what's only for staff. It finds
 // each export by itself. What the app is meant to share is listed here.
 test "each route keeps users apart" with scenarios {
   set_time_limit(5m)
-  access_test.run(play, set_up_users, [
+  access_test.run(play_with_menu, set_up_users, [
     :shared("/_calls/account/join"),
     :shared("/_calls/reset/*"),
     :shared("/_calls/menu/list"),
+    :shared("/_calls/queue/board"),
   ])
 }
 
@@ -31,6 +34,13 @@ test "only staff can tell what a member's email address is" with scenarios {
   })
 }
 
+fn play_with_menu(scene: fn()) {
+  play(() => {
+    _ = open_bar()
+    scene()
+  })
+}
+
 // List what a lower role may use after `except`, so that a route that's added later is refused too.
 const only_for_admins = """
   /_calls/people/* except /_calls/people/list /_calls/people/invite /_calls/people/withdraw
@@ -44,6 +54,7 @@ fn set_up_users(name: Str) -> Customer {
   expect signed_out.post("/_calls/sign_out", "").status() == 204
   ((clerk, _), (leaver, leaver_id)) =
     (invited("clerk-{name}", :staff), invited("left-{name}", :staff))
+  order(user, "Latte", quantity: 3)
   Customer {
     people: [user],
     staff: [copy admin, copy clerk],  // They may see every user's data.

@@ -56,6 +56,14 @@ export mutation remove(_: Staff, edit db: State, seen: Seen<MenuItem>) {
   db.menu.remove(id)
 }
 
+// Returns the drink with this name, if it can be ordered.
+pub fn on_sale(db: State, name: Str) -> Drink {
+  drink = db.menu.all().values().first_where(listed => listed.name == name)
+    else fail calls.invalid("{name} is no longer on the menu.")
+  if drink.is_sold_out { fail calls.invalid("{name} has sold out.") }
+  drink
+}
+
 fn find(db: State, id: Str) -> Drink {
   db.menu.get(id) else fail calls.not_found("That drink has been taken off the menu.")
 }

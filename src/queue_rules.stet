@@ -30,12 +30,21 @@ pub fn only_the_next_cup_is_started(before: State, after: State) -> Bool {
   })
 }
 
-pub fn every_turn_is_counted(before: State, after: State, now: Moment) -> Bool {
-  if before.next_up() is some(next) and after.cups.get(next.id)?.status is some(:making(_, _)) {
-    return after.turns == before.turns.after_serving(next.customer_id)
-  }
+pub fn every_turn_is_counted(before: State, after: State) -> Bool {
+  after.cups.all_changes(before.cups, (_, _, new_cup) => {
+    cup = new_cup else return true
+    cup.status is not :making(_, _) or after.turns == before.turns.after_serving(cup.customer_id)
+  })
+}
 
-  after.turns == before.turns or (before.has_rested(now) and after.turns.served.is_empty())
+pub fn turns_are_remembered(before: State, after: State, now: Moment) -> Bool {
+  has_started_one = not after.cups.all_changes(before.cups, (_, _, new_cup) => {
+    new_cup?.status is not some(:making(_, _))
+  })
+
+  has_started_one
+    or after.turns == before.turns
+    or (before.has_rested(now) and after.turns.served.is_empty())
 }
 
 pub fn cups_are_in_the_right_hands(

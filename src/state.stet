@@ -136,10 +136,14 @@ pub State is saved_state.Stored {
     )
     proved require kept_next
 
-    kept_turns = tx.keeps_rule(
-      "every turn is counted",
-      queue_rules.every_turn_is_counted(before, after, tx.now),
-    )
+    kept_turns =
+      tx.keeps_rule("every turn is counted", queue_rules.every_turn_is_counted(before, after))
     proved require kept_turns
+
+    kept_memory = tx.keeps_rule(
+      "turns only start over once the bar has rested",
+      queue_rules.turns_are_remembered(before, after, tx.now),
+    )
+    proved require kept_memory
   }
 }

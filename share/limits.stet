@@ -1,0 +1,2 @@
+// The most drinks that one customer can have waiting, over all of their orders.
+pub const max_drinks = 50

@@ -1,0 +1,75 @@
+import calls { Edit }
+import server/scenarios { TestClient, anonymous, kill, start }
+import ./account { joined }
+import ./main { play }
+import ./menu { Details, menu_item, open_bar }
+import ./queue
+
+pub fn order(customer: TestClient, drink: Str, quantity: Int = 1) {
+  _ = customer.send(Server.orders.place([Line { drink, quantity }]))
+}
+
+// Gives the waiting drinks as in "ann Latte, bo Tea | ann Latte".
+pub fn rounds(client: TestClient) -> Text {
+  client.send(Server.queue.board()).rounds
+    .map(round => round.map(ticket => "{ticket.customer} {ticket.drink}").join(", "))
+    .join(" | ")
+}
+
+test "three orders get the same places as one tray" with scenarios {
+  play(() => {
+    (admin, ann, bo) = (open_bar(), joined("ann"), joined("bo"))
+    if each(true, false) {
+      _ = ann.send(Server.orders.place([
+        Line { drink: "Latte", quantity: 2 },
+        Line { drink: "Tea" },
+      ]))
+    } else {
+      for drink in ["Latte", "Latte", "Tea"] { order(ann, drink) }
+    }
+
+    order(bo, "Espresso")
+    expect rounds(admin) == "ann Latte, bo Espresso | ann Latte | ann Tea"
+  })
+}
+
+test "a tray is refused whole if the menu has changed under it" with scenarios {
+  play(() => {
+    (admin, ann) = (open_bar(), joined("ann"))
+    tea = menu_item(admin, "Tea").id
+    tray = Server.orders.place([Line { drink: "Latte" }, Line { drink: "Tea" }])
+    admin.send(Server.menu.set_sold_out(tea, true))
+    expect ann.send(tray) fails e and e.message == "Tea has sold out."
+
+    renaming = Edit.of(Details { name: "Tea", minutes: 2 }, Details { name: "Soup", minutes: 2 })
+    _ = admin.send(Server.menu.update(tea, renaming))
+    expect ann.send(tray) fails e and e.message == "Tea is no longer on the menu."
+    expect rounds(ann) == ""
+  })
+}
+
+test "an order needs an account and a drink, and splitting doesn't raise the limit" with scenarios {
+  play(() => {
+    (admin, ann) = (open_bar(), joined("ann"))
+    expect order(anonymous(), "Tea") fails e and e.kind is :signed_out
+    expect rounds(anonymous()) fails e and e.kind is :signed_out
+    expect ann.send(Server.orders.place([])) fails e and e.kind is :invalid
+
+    order(admin, "Tea")
+    order(ann, "Latte", quantity: 49)
+    order(ann, "Tea")
+    expect order(ann, "Tea") fails e
+      and e.message == "You can have 50 drinks waiting, and this would make 51."
+  })
+}
+
+test "an order is placed once, even if the server crashes or its disk fails" with scenarios {
+  play(() => {
+    (_, ann) = (open_bar(), joined("ann"))
+    same_call = ann.with_header("idempotency-key", "first-order")
+    tray = Server.orders.place([Line { drink: "Tea", quantity: 2 }])
+    _ = simulate(() => same_call.post_call(tray))
+    expect same_call.send(tray) == 1
+    expect rounds(ann) == "ann Tea | ann Tea"
+  })
+}
