@@ -1,9 +1,22 @@
 // Who may see and do what. An export that's only for staff says so by taking `Staff`.
 import calls
+import server/backend { User }
 import ./cups { Cup }
+import ./roles { Role }
 import ./state { State }
 
 // Any user may see a cup, as they could on the counter.
 pub fn cup(db: State, id: Int) -> Cup {
   db.cups.get(id) else fail calls.not_found("There's no such drink.")
 }
+
+pub fn cup_to_cancel(db: State, user: User, id: Int) -> Cup {
+  found = cup(db, id)
+  if found.customer_id != user.id and not is_staff(user) {
+    fail calls.forbidden("That isn't your drink.")
+  }
+
+  found
+}
+
+fn is_staff(user: User) -> Bool { user.role >= Role.staff.rank() }

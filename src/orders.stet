@@ -2,6 +2,7 @@
 import calls
 import server/backend { Tx, User }
 import ../share/limits { max_drinks }
+import ./access
 import ./cups { Cup }
 import ./fairness { Turns }
 import ./menu
@@ -20,11 +21,29 @@ export mutation place(user: User, edit db: State, edit tx: Tx, lines: List<Line>
   order_number = db.orders.size() + 1
   db.orders.insert(order_number, Order { customer_id: user.id, placed_at: tx.now })
   for drink in drinks {
+    invariant has_only_added_cups(old db, db)
+
     cup = Cup { order_number, customer_id: user.id, drink: drink.name, minutes: drink.minutes }
     db.cups.insert(db.cups.size() + 1, cup)
   }
 
   order_number
+}
+
+// Cancels all of these drinks, or else none of them.
+export mutation cancel(user: User, edit db: State, edit tx: Tx, cup_ids: List<Int>) {
+  for id in cup_ids {
+    invariant has_only_canceled_cups(old db, db)
+
+    cup = access.cup_to_cancel(db, user, id)
+    match cup.status {
+      :waiting => db.set_status(id, :canceled(user.id, tx.now))
+      :canceled(_, _) => {}
+      :making(_, _) | :done(_) => {
+        fail calls.invalid("That {cup.drink} has already been started, so nothing was canceled.")
+      }
+    }
+  }
 }
 
 // Gives a drink for each cup, or refuses if this customer can't order them all.
@@ -40,5 +59,23 @@ fn check_size(db: State, user: User, lines: [Line]) {
   total = waiting + lines.sum(line => line.quantity)
   if total > max_drinks {
     fail calls.invalid("You can have {max_drinks} drinks waiting, and this would make {total}.")
+  }
+}
+
+// ## What the loops above have done so far, for the proofs of `State.rules`
+
+spec fn has_only_added_cups(before: State, after: State) -> Bool {
+  every id: Int {
+    after.cups.row(id) == before.cups.row(id)
+      or (before.cups.row(id) is none and after.cups.row(id)?.status is some(:waiting))
+  }
+}
+
+spec fn has_only_canceled_cups(before: State, after: State) -> Bool {
+  every id: Int {
+    after.cups.row(id) == before.cups.row(id)
+      or (after.cups.row(id) is some(cup)
+        and cup.status is :canceled(_, _)
+        and before.cups.row(id) == Cup { ..cup, status: :waiting })
   }
 }
