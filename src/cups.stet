@@ -1,5 +1,6 @@
 // A cup is one drink that someone has ordered. These are the steps that it can go through.
 import server/store
+import ./fairness { Waiting }
 import ./state { DrinkName, Minutes }
 
 // The drink's name and minutes are copied from the menu, which may change later.
@@ -26,6 +27,15 @@ pub table Status.may_become(self, next: Status) -> Bool {
 
 // Whether the bar still has work to do on it.
 pub fn Cup.is_open(self) -> Bool { @status is :waiting | :making(_, _) }
+
+pub fn waiting_among(cups: Map<Int, Cup>) -> List<Waiting> {
+  var waiting = List<Waiting>()
+  for id, cup in cups {
+    if cup.status is :waiting { waiting.push(Waiting { id, customer_id: cup.customer_id }) }
+  }
+
+  waiting
+}
 
 pub data CupIndexes {
   order: store.Index<Int>,

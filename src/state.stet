@@ -5,6 +5,7 @@ import server/saved_state
 import server/store
 import ./cups { Cup, CupIndexes, Status }
 import ./fairness { Turns, Waiting }
+import ./forecast { Forecast }
 import ./queue_rules
 import ./roles { Role }
 
@@ -36,23 +37,31 @@ pub type State {
   pub orders: store.Table<Int, Order, store.InMemory, OrderIndexes> = store.Table(),
   pub cups: store.Table<Int, Cup, store.InMemory, CupIndexes> = store.Table(),
 
+  // When each barista stops counting in estimates, if nothing more is heard from them.
+  pub at_bar_until: store.Table<Text, Moment> = store.Table(),
+
   pub turns: Turns = Turns {},
   last_busy: Moment = Moment.epoch(),  // when a cup last changed
 }
 
 pub State is store.Tables
 
-pub fn State.open_cups(self) -> List<(Int, Cup)> {
-  @cups.all_with_key(it => it.is_open, true).to_list()
+// The cups that are waiting or being made, by id, oldest first.
+pub fn State.open_cups(self) -> Map<Int, Cup> {
+  @cups.all_with_key(it => it.is_open, true).to_map()
 }
 
-pub fn State.waiting(self) -> List<Waiting> {
-  @open_cups()
-    .filter(((_, cup)) => cup.status is :waiting)
-    .map(((id, cup)) => Waiting { id, customer_id: cup.customer_id })
-}
+pub fn State.waiting(self) -> List<Waiting> { cups.waiting_among(@open_cups()) }
 
 pub fn State.next_up(self) -> Waiting? { @turns.next(@waiting()) }
+
+pub fn State.baristas(self, now: Moment) -> List<Text> {
+  @at_bar_until.all().to_list().filter(((_, until)) => now < until).map(((id, _)) => id)
+}
+
+pub fn State.forecast(self, now: Moment) -> Forecast {
+  Forecast(@open_cups(), @turns, @baristas(now), now)
+}
 
 // Whether the bar has been idle for long enough to forget who has had a turn. With no pause,
 // someone could order again the moment their drink was done, and count as a newcomer.
@@ -90,7 +99,7 @@ pub State is saved_state.Stored {
   // This runs after every change, whichever mutation, job or sign-up made it. If a rule is broken,
   // nothing is saved. state.tests breaks each on purpose.
   fn rules(before: State, after: State, edit tx: saved_state.Tx) {
-    State { names, menu, orders: _, cups: _, turns: _, last_busy: _ } = after
+    State { names, menu, at_bar_until, orders: _, cups: _, turns: _, last_busy: _ } = after
     is_staff = tx.role >= Role.staff.rank()
 
     only_own_name = names.all_changes(before.names, (member_id, _, _) => member_id == tx.user_id)
@@ -99,6 +108,9 @@ pub State is saved_state.Stored {
     is_same_menu = menu.all_changes(before.menu, (_, _, _) => false)
     kept_menu = tx.keeps_rule("only staff change the menu", is_same_menu or is_staff)
     proved require kept_menu
+
+    is_same_crew = at_bar_until.all_changes(before.at_bar_until, (_, _, _) => false)
+    tx.guard_rule("only staff say who is at the bar", is_same_crew or is_staff)
 
     kept_own_orders = tx.keeps_rule(
       "an order is only ever its customer's",

@@ -43,6 +43,11 @@ test "only staff change the menu" {
   expect not is_allowed("ann", db => db.menu.put("tea", tea))
 }
 
+test "only staff say who is at the bar" {
+  expect is_allowed("sam", db => db.at_bar_until.put("sam", noon))
+  expect not is_allowed("ann", db => db.at_bar_until.put("ann", noon))
+}
+
 test "customers order only for themselves" {
   expect is_allowed("ann", db => db.cups.put(4, tea_for("ann")))
   expect not is_allowed(each("bo", "sam"), db => db.cups.put(4, tea_for("ann")))
