@@ -3,6 +3,7 @@
 @palette { color: #9a4a1f; gray: warm }
 
 :root {
+  --crema: color-mix(in oklab, #d9964a 20%, var(--card));
   --radius: 0.75rem;
   --font-heading: "Iowan Old Style", Charter, Georgia, serif;
 }

@@ -16,6 +16,7 @@ test "each route keeps users apart" with scenarios {
     :shared("/_calls/reset/*"),
     :shared("/_calls/menu/list"),
     :shared("/_calls/queue/board"),
+    :shared_reply("/_calls/orders/quote"),  // A wait depends on what others have ordered.
   ])
 }
 

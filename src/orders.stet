@@ -1,10 +1,11 @@
 // What a customer does with an order.
 import calls
-import server/backend { Tx, User }
+import server/backend { Now, Tx, User }
 import ../share/limits { max_drinks }
 import ./access
 import ./cups { Cup }
 import ./fairness { Turns }
+import ./forecast { Forecast }
 import ./menu
 import ./state { Drink, DrinkName, Order, State }
 
@@ -23,11 +24,22 @@ export mutation place(user: User, edit db: State, edit tx: Tx, lines: List<Line>
   for drink in drinks {
     invariant has_only_added_cups(old db, db)
 
-    cup = Cup { order_number, customer_id: user.id, drink: drink.name, minutes: drink.minutes }
-    db.cups.insert(db.cups.size() + 1, cup)
+    db.cups.insert(db.cups.size() + 1, new_cup(order_number, user, drink))
   }
 
   order_number
+}
+
+// How many minutes this tray would take if it were ordered now, or none if it can't be.
+export query quote(user: User, db: State, now: Now, lines: List<Line>) -> Int? {
+  drinks = drinks_on_tray(db, user, lines) catch _ { return none }
+  new_ids = List.filled_by(drinks.size, i => db.cups.size() + 1 + i)
+  var open_cups = db.open_cups()
+  for i, drink in drinks {
+    open_cups[new_ids[i]] = new_cup(db.orders.size() + 1, user, drink)
+  }
+
+  Forecast(open_cups, db.turns, db.baristas(now), now).estimate(new_ids, now)?.minutes
 }
 
 // Cancels all of these drinks, or else none of them.
@@ -44,6 +56,10 @@ export mutation cancel(user: User, edit db: State, edit tx: Tx, cup_ids: List<In
       }
     }
   }
+}
+
+fn new_cup(order_number: Int, user: User, drink: Drink) -> Cup {
+  Cup { order_number, customer_id: user.id, drink: drink.name, minutes: drink.minutes }
 }
 
 // Gives a drink for each cup, or refuses if this customer can't order them all.

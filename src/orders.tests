@@ -1,5 +1,6 @@
 import calls { Edit }
-import server/scenarios { TestClient, anonymous, kill, start }
+import test_tabs { css }
+import server/scenarios { TestClient, anonymous, wait }
 import ./account { joined }
 import ./main { play }
 import ./menu { Details, menu_item, open_bar }
@@ -71,5 +72,55 @@ test "an order is placed once, even if the server crashes or its disk fails" wit
     _ = simulate(() => same_call.post_call(tray))
     expect same_call.send(tray) == 1
     expect rounds(ann) == "ann Tea | ann Tea"
+  })
+}
+
+// ## Through the page
+
+test "a tray shows how long it would take among the drinks that are waiting"
+    with scenarios, test_tabs {
+  play(() => {
+    (_, ann) = (open_bar(), joined("ann"))
+    order(joined("bo"), "Latte", quantity: 12)
+    tab = ann.open_tab("/")
+    expect tab.texts(css(".tile small"))[..3] == ["1 min", "2 min", "3 min"]
+    tab.click("Add Espresso")
+    expect tab.is_visible("Ready in about 4 min")
+
+    for button in ["Add Tea", "Add Tea", "One more Tea", "One less Tea", "One less Espresso"] {
+      tab.click(button)
+    }
+
+    expect tab.texts(css(".picked .saucer")) == ["2"] and tab.is_visible("Ready in about 10 min")
+    tab.click("Order 2 drinks")
+    expect rounds(ann).starts_with("bo Latte, ann Tea | bo Latte, ann Tea | bo Latte |")
+  })
+}
+
+test "a tray is ordered once, whatever the network does" with scenarios, test_tabs {
+  play(() => {
+    (admin, tab) = (open_bar(), joined("ann").open_tab("/"))
+    tab.click("Add Tea")
+    tab.set_network(each(:lost_request(1), :lost_reply(1), :repeat(5s)))
+    tab.click("Order 1 drink")
+    wait(45s)
+    expect rounds(admin) == "ann Tea" and tab.count(css(".tray li")) == 0
+  })
+}
+
+test "a drink that sells out is marked on the tray, and the rest is kept"
+    with scenarios, test_tabs {
+  play(() => {
+    (admin, tab) = (open_bar(), joined("ann").open_tab("/"))
+    tab.click("Add Tea")
+    tab.click("Add Latte")
+    admin.send(Server.menu.set_sold_out(menu_item(admin, "Tea").id, true))
+    wait(1s)
+    expect tab.is_disabled("Add Tea") and tab.is_visible("Unavailable")
+    tab.click("Order 2 drinks")
+    expect tab.is_visible("Tea has sold out.")
+    tab.click("One less Tea")
+    tab.click("Order 1 drink")
+    expect rounds(admin) == "ann Latte"
   })
 }

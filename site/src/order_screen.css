@@ -1,0 +1,33 @@
+.tiles { display: grid; grid-template-columns: repeat(auto-fill, minmax(max(6.5rem, 28%), 1fr)); gap: 0.75rem }
+
+.tile {
+  display: grid;
+  place-content: start center;
+  justify-items: center;
+  gap: 0.15rem;
+  padding: 1rem 0.5rem;
+  border: 1px solid var(--border);
+  border-radius: var(--radius);
+  background: var(--card);
+  text-align: center;
+  touch-action: manipulation;
+}
+
+.tile:enabled:hover, .picked { border-color: var(--primary) }
+.tile strong { font: 600 1.1rem var(--font-heading); overflow-wrap: anywhere }
+.tile small { color: var(--muted-foreground) }
+
+.saucer {
+  display: grid;
+  place-items: center;
+  width: 3rem;
+  height: 3rem;
+  margin-block-end: 0.4rem;
+  border-radius: 50%;
+  background: var(--crema);
+  color: var(--primary-text);
+  font-size: 1.25rem;
+  font-weight: 600;
+}
+
+.picked .saucer { background: var(--primary); color: var(--primary-foreground) }

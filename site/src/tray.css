@@ -1,0 +1,10 @@
+.tray { position: sticky; top: 5rem }
+ul { display: grid; gap: 0.9rem; margin: 0; padding: 0 }
+li { display: grid; grid-template-columns: 1fr auto 2rem auto; align-items: center; row-gap: 0.35rem }
+strong { overflow-wrap: anywhere }
+output { text-align: center; font-variant-numeric: tabular-nums }
+.badge { margin-inline-start: 0.5rem }
+.primary { width: 100%; min-height: 2.75rem }
+
+/* It keeps its height while a new quote loads, so that the button doesn't jump. */
+.quote { display: flex; align-items: center; gap: 0.4rem; min-height: 1lh }

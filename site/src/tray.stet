@@ -1,0 +1,93 @@
+// The drinks that a customer has picked and not yet ordered.
+import icons { Icon }
+import ../../share/limits { max_drinks }
+import ../../src/menu { MenuItem }
+import ../../src/orders { Line }
+
+data Pick { key id: Int, drink: Text, quantity: Int = 1 }
+
+var picks: List<Pick> = []
+var last_id = 0
+
+live total = @picks.sum(pick => pick.quantity)
+pub live is_full = @total >= max_drinks
+
+pub fn count_of(drink: Str) -> Int {
+  @picks.filter(pick => pick.drink == drink).sum(pick => pick.quantity)
+}
+
+pub fn add(drink: Str) {
+  if @is_full { return }
+  if @picks.find_where(pick => pick.drink == drink) is some(at) {
+    @picks[at].quantity += 1
+  } else {
+    @last_id += 1
+    @picks.push(Pick { id: @last_id, drink })
+  }
+}
+
+pub view Tray(menu: List<MenuItem>, on.order) {
+  live lines = @picks.map(pick => Line { drink: pick.drink, quantity: pick.quantity })
+
+  <form
+    class="card tray"
+    on.submit={
+      _ = await Server.orders.place(@lines)
+      @picks = []
+      await on.order()
+    }
+  >
+    <h2>"Your tray"</h2>
+    if @picks.is_empty() {
+      <p class="muted">"Pick one drink, or a whole meeting's worth."</p>
+    } else {
+      <ul>
+        for i, pick in @picks {
+          <PickRow
+            pick={edit @picks[i]}
+            is_on_sale={menu.any(item => item.name == pick.drink and not item.is_sold_out)}
+            on.remove={@picks.retain(other => other.id != pick.id)}
+          />
+        }
+      </ul>
+      if @is_full { <p class="warning">"A tray holds {max_drinks} drinks."</p> }
+      <Quote lines={@lines}/>
+      <button class="primary">"Order {@total.with_noun("drink", "drinks")}"</button>
+    }
+  </form>
+}
+
+view PickRow(edit pick: Pick, is_on_sale: Bool, on.remove) {
+  <li>
+    <strong>
+      {@pick.drink}
+      if not is_on_sale { <span class="badge danger">"Unavailable"</span> }
+    </strong>
+    <button
+      type="button"
+      class="icon small"
+      aria-label="One less {@pick.drink}"
+      on.click={if @pick.quantity > 1 { @pick.quantity -= 1 } else { on.remove() }}
+    >
+      <Icon name={icons.minus}/>
+    </button>
+    <output>{@pick.quantity}</output>
+    <button
+      type="button"
+      class="icon small"
+      aria-label="One more {@pick.drink}"
+      disabled={@is_full}
+      on.click={@pick.quantity += 1}
+    >
+      <Icon name={icons.plus}/>
+    </button>
+  </li>
+}
+
+view Quote(lines: List<Line>) {
+  live minutes = Server.orders.quote(lines)
+
+  <p class="quote muted">
+    if @minutes is some(some(minutes)) { <Icon name={icons.clock}/> "Ready in about {minutes} min" }
+  </p>
+}
