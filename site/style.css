@@ -4,6 +4,8 @@
 
 :root {
   --crema: color-mix(in oklab, #d9964a 20%, var(--card));
+  --leaf: #2f6f4b;
+  --mint: color-mix(in oklab, #45a56e 18%, var(--card));
   --radius: 0.75rem;
   --font-heading: "Iowan Old Style", Charter, Georgia, serif;
 }

@@ -3,7 +3,7 @@ import calls
 import server/backend { User }
 import ./cups { Cup }
 import ./roles { Role }
-import ./state { State }
+import ./state { Order, State }
 
 // Any user may see a cup, as they could on the counter.
 pub fn cup(db: State, id: Int) -> Cup {
@@ -17,6 +17,15 @@ pub fn cup_to_cancel(db: State, user: User, id: Int) -> Cup {
   }
 
   found
+}
+
+pub fn is_own_order(db: State, user: User, number: Int) -> Bool {
+  db.orders.get(number)?.customer_id == user.id
+}
+
+pub fn own_order(db: State, user: User, number: Int) -> Order {
+  if db.orders.get(number) is some(order) and order.customer_id == user.id { return order }
+  fail calls.not_found("You have no such order.")
 }
 
 fn is_staff(user: User) -> Bool { user.role >= Role.staff.rank() }

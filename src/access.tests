@@ -4,8 +4,9 @@ import server/two_worlds
 import ./account { joined, signed_in }
 import ./main { play }
 import ./menu { open_bar }
-import ./orders { order }
+import ./orders { Line, order }
 import ./people { invited }
+import ./tracking
 
 // This fails if a user can see or change what's another's, or use what's only for staff. It finds
 // each export by itself. What the app is meant to share is listed here.
@@ -16,7 +17,9 @@ test "each route keeps users apart" with scenarios {
     :shared("/_calls/reset/*"),
     :shared("/_calls/menu/list"),
     :shared("/_calls/queue/board"),
-    :shared_reply("/_calls/orders/quote"),  // A wait depends on what others have ordered.
+    // A wait depends on what others have ordered. tracking.tests checks whose orders are listed.
+    :shared_reply("/_calls/orders/quote"),
+    :shared_reply("/_calls/tracking/current"),
   ])
 }
 
@@ -55,6 +58,9 @@ fn set_up_users(name: Str) -> Customer {
   expect signed_out.post("/_calls/sign_out", "").status() == 204
   ((clerk, _), (leaver, leaver_id)) =
     (invited("clerk-{name}", :staff), invited("left-{name}", :staff))
+  number = user.send(Server.orders.place([Line { drink: "Tea" }]))
+  admin.send(Server.orders.cancel([user.send(Server.tracking.current())[0].cups[0].id]))
+  user.send(Server.orders.pick_up(number))
   order(user, "Latte", quantity: 3)
   Customer {
     people: [user],

@@ -20,7 +20,7 @@ test "four baristas reach for three drinks at once, and none is taken twice" wit
     simulate(only: [], () => {
       replies = tasks.map_index(baristas.size, i => baristas[i].post_call(Server.bar.take_next()))
       taken = replies.filter(reply => reply.status() == 200).map(reply => copy reply.body)
-      expect taken.sorted() == ["1", "2", "3"]
+      expect taken.sorted() == ["1001", "1002", "1003"]
       expect replies.count(reply => reply.contains("nothing waiting")) == 1
     })
   })
@@ -33,7 +33,7 @@ test "a drink that's canceled as it's taken is one or the other, and never both"
     simulate(only: [], () => {
       replies = tasks.map_index(2, i => match i {
         0 => admin.post_call(Server.bar.take_next())
-        else => ann.post_call(Server.orders.cancel([1]))
+        else => ann.post_call(Server.orders.cancel([1001]))
       })
 
       expect replies.count(reply => reply.status() == 200) == 1
@@ -48,14 +48,14 @@ test "nobody can cancel a drink that's been started, but the rest can go" with s
     make_one(admin)
     _ = admin.send(Server.bar.take_next())
     for client in [copy ann, admin] {
-      for started in [1, 2] {
-        expect client.send(Server.orders.cancel([3, started])) fails e
+      for started in [1001, 1002] {
+        expect client.send(Server.orders.cancel([1003, started])) fails e
           and e.message == "That Latte has already been started, so nothing was canceled."
       }
     }
 
     expect rounds(ann) == "ann Latte"
-    for _ in 0..2 { ann.send(Server.orders.cancel([3, 3])) }
+    for _ in 0..2 { ann.send(Server.orders.cancel([1003, 1003])) }
     expect rounds(ann) == ""
   })
 }
@@ -68,7 +68,8 @@ test "a customer can't work the bar, or cancel someone else's drink" with scenar
     expect ann.send(Server.bar.take_next()) fails e and e.kind is :forbidden
     expect ann.send(Server.bar.finish(taken)) fails e and e.kind is :forbidden
     order(bo, "Tea")
-    expect bo.send(Server.orders.cancel([3, 2])) fails e and e.message == "That isn't your drink."
+    expect bo.send(Server.orders.cancel([2001, 1002])) fails e
+      and e.message == "That isn't your drink."
     expect rounds(bo) == "bo Tea, ann Latte"
     expect bo.send(Server.orders.cancel([9])) fails e and e.kind is :not_found
   })
@@ -80,10 +81,10 @@ test "a barista makes one drink at a time, and each is finished once" with scena
     order(admin, "Tea", quantity: 2)
     taken = sam.send(Server.bar.take_next())
     expect sam.send(Server.bar.take_next()) fails e and e.message.starts_with("Finish the Tea")
-    expect sam.send(Server.bar.finish(2)) fails e and e.message == "Nobody is making that Tea."
+    expect sam.send(Server.bar.finish(1002)) fails e and e.message == "Nobody is making that Tea."
     admin.send(Server.bar.finish(taken))
     expect sam.send(Server.bar.finish(taken)) fails e and e.message.contains("already been marked")
-    expect sam.send(Server.bar.take_next()) == 2
+    expect sam.send(Server.bar.take_next()) == 1002
   })
 }
 
@@ -92,7 +93,7 @@ test "a turn is remembered through a cancellation and a restart" with scenarios 
     (admin, ann, bo) = (open_bar(), joined("ann"), joined("bo"))
     order(ann, "Latte", quantity: 2)
     make_one(admin)
-    ann.send(Server.orders.cancel([2]))
+    ann.send(Server.orders.cancel([1002]))
     kill()
     start([])
     order(ann, "Latte")

@@ -12,6 +12,14 @@ pub data Cup {
   status: Status = :waiting,
 }
 
+// The cups of order 12 are 12001, 12002 and so on. So ids sort as the drinks were asked for, and
+// aren't easily mistaken for order numbers.
+pub fn id_of(order_number: Int, position: Int) -> Int {
+  require 0 <= position < 999
+
+  order_number * 1000 + position + 1
+}
+
 pub type Status =
   | waiting
   | making(barista_id: Text, since: Moment)

@@ -21,10 +21,10 @@ export mutation place(user: User, edit db: State, edit tx: Tx, lines: List<Line>
 
   order_number = db.orders.size() + 1
   db.orders.insert(order_number, Order { customer_id: user.id, placed_at: tx.now })
-  for drink in drinks {
+  for position, drink in drinks {
     invariant has_only_added_cups(old db, db)
 
-    db.cups.insert(db.cups.size() + 1, new_cup(order_number, user, drink))
+    db.cups.insert(cups.id_of(order_number, position), new_cup(order_number, user, drink))
   }
 
   order_number
@@ -33,12 +33,10 @@ export mutation place(user: User, edit db: State, edit tx: Tx, lines: List<Line>
 // How many minutes this tray would take if it were ordered now, or none if it can't be.
 export query quote(user: User, db: State, now: Now, lines: List<Line>) -> Int? {
   drinks = drinks_on_tray(db, user, lines) catch _ { return none }
-  new_ids = List.filled_by(drinks.size, i => db.cups.size() + 1 + i)
+  order_number = db.orders.size() + 1
+  new_ids = List.filled_by(drinks.size, position => cups.id_of(order_number, position))
   var open_cups = db.open_cups()
-  for i, drink in drinks {
-    open_cups[new_ids[i]] = new_cup(db.orders.size() + 1, user, drink)
-  }
-
+  for i, drink in drinks { open_cups[new_ids[i]] = new_cup(order_number, user, drink) }
   Forecast(open_cups, db.turns, db.baristas(now), now).estimate(new_ids, now)?.minutes
 }
 
@@ -56,6 +54,16 @@ export mutation cancel(user: User, edit db: State, edit tx: Tx, cup_ids: List<In
       }
     }
   }
+}
+
+// Takes a finished order off the screens.
+export mutation pick_up(user: User, edit db: State, number: Int) {
+  order = access.own_order(db, user, number)
+  if db.cups_of(number).any((_, cup) => cup.is_open()) {
+    fail calls.invalid("That order isn't ready yet.")
+  }
+
+  db.orders.put(number, Order { ..order, is_picked_up: true })
 }
 
 fn new_cup(order_number: Int, user: User, drink: Drink) -> Cup {

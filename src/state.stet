@@ -33,7 +33,7 @@ pub type State {
   pub names: store.Table<Text, UserName> = store.Table(),
   pub menu: store.Table<Text, Drink> = store.Table(),  // by id
 
-  // Orders and cups are numbered from 1, as they come in.
+  // Orders are numbered from 1 as they come in, and are never removed.
   pub orders: store.Table<Int, Order, store.InMemory, OrderIndexes> = store.Table(),
   pub cups: store.Table<Int, Cup, store.InMemory, CupIndexes> = store.Table(),
 
@@ -54,6 +54,22 @@ pub fn State.open_cups(self) -> Map<Int, Cup> {
 pub fn State.waiting(self) -> List<Waiting> { cups.waiting_among(@open_cups()) }
 
 pub fn State.next_up(self) -> Waiting? { @turns.next(@waiting()) }
+
+pub fn State.cups_of(self, order_number: Int) -> Map<Int, Cup> {
+  @cups.all_with_key(it => it.order, order_number).to_map()
+}
+
+// The numbers of the orders that are under way, or that ended lately and haven't been picked up.
+pub fn State.recent_orders(self, now: Moment) -> List<Int> {
+  var numbers = Set<Int>()
+  for _, cup in @open_cups() { numbers.add(cup.order_number) }
+  for cup in @closed_since(now - 15m) { numbers.add(cup.order_number) }
+  numbers.keys().filter(number => @orders.get(number)?.is_picked_up == false).sorted()
+}
+
+pub fn State.closed_since(self, start: Moment) -> List<Cup> {
+  @cups.all_by(it => it.closed_at).from(start).values()
+}
 
 pub fn State.baristas(self, now: Moment) -> List<Text> {
   @at_bar_until.all().to_list().filter(((_, until)) => now < until).map(((id, _)) => id)

@@ -1,7 +1,10 @@
 // The customer's screen.
 import icons { Icon }
+import tab
 import ../../src/menu { MenuItem }
+import ../../src/tracking
 import ./layout { Shell }
+import ./order_card { OrderCard }
 import ./tray { Tray }
 import ../../src/account
 import ../../src/orders
@@ -9,7 +12,26 @@ import ../../src/orders
 view OrderScreen() at "/" in Shell {
   live drinks = await Server.menu.list()
   live is_staff = await Server.account.is_staff()
+  live current = await Server.tracking.current()
 
+  // A hidden tab stops following changes, but its title should still say when an order is ready.
+  task refresh_while_hidden {
+    run while not tab.visible and not @current.is_empty()
+
+    loop {
+      await sleep(15s)
+      Server.refresh()
+    }
+  }
+
+  if @current.any(order_card.is_ready) {
+    <title>"Your order is ready"</title>
+  } else if @current.filter_map(order => order.estimate?.minutes).min() is some(minutes) {
+    <title>"{minutes} min to go"</title>
+  }
+  <div id="your-orders" class="stack" tabindex="-1" hidden={@current.is_empty()}>
+    for order in @current { <OrderCard order={order}/> }
+  </div>
   <hgroup>
     <h1>"What'll it be?"</h1>
     <p>"Everyone gets one drink in each round, however they split their order."</p>
@@ -27,7 +49,7 @@ view OrderScreen() at "/" in Shell {
           for drink in @drinks { <DrinkTile drink={drink}/> }
         </div>
       </div>
-      <div><Tray menu={@drinks} on.order={}/></div>
+      <div><Tray menu={@drinks} on.order={Window.focus("your-orders")}/></div>
     </div>
   }
 }

@@ -1,0 +1,148 @@
+import calls
+import test_tabs { BrowserTab, css }
+import server/scenarios { TestClient, wait }
+import ./account { joined }
+import ./bar { barista, make_one }
+import ./main { play }
+import ./menu { menu_item, open_bar }
+import ./orders { order, rounds }
+
+// The lines at the top of each order's card, once the page has caught up.
+fn summary(tab: BrowserTab) -> List<Text> {
+  wait(1s)
+  tab.texts(css(".order header > :first-child > *, .estimate strong"))
+}
+
+fn minutes_left(customer: TestClient) -> Int? {
+  customer.send(Server.tracking.current())[0].estimate?.minutes
+}
+
+test "twelve lattes don't hold up an espresso" with scenarios, test_tabs {
+  play(() => {
+    (admin, ann, bo) = (open_bar(), joined("ann"), joined("bo"))
+    order(ann, "Latte", quantity: 12)
+    order(bo, "Espresso")
+    (meeting, single) = (ann.open_tab("/"), bo.open_tab("/"))
+    expect summary(single) == ["Order #2", "1 drink ahead of yours", "4 min"]
+    expect single.has_text(css(".estimate"), "around 9:05")
+    expect summary(meeting) == [
+      "Order #1 · 0 of 12 ready", "12 drinks ahead of your last one",
+      "That includes 11 of your own.", "37 min",
+    ]
+
+    make_one(admin)
+    expect summary(single) == ["Order #2", "You're next", "1 min"]
+    espresso = admin.send(Server.bar.take_next())
+    expect summary(single) == ["Order #2", "Being made now", "1 min"]
+    admin.send(Server.bar.finish(espresso))
+    expect summary(single) == ["Order #2", "Ready at the counter"]
+    expect single.title() == "Your order is ready"
+    expect summary(meeting) == [
+      "Order #1 · 1 of 12 ready", "10 drinks ahead of your last one",
+      "That includes 10 of your own.", "33 min",
+    ]
+
+    single.click("Picked up")
+    expect summary(single).is_empty()
+  })
+}
+
+test "a customer cancels what's left of a tray" with scenarios, test_tabs {
+  play(() => {
+    (admin, ann) = (open_bar(), joined("ann"))
+    order(ann, "Latte", quantity: 4)
+    make_one(admin)
+    _ = admin.send(Server.bar.take_next())
+    tab = ann.open_tab("/")
+    expect tab.texts(css(".cup small")) == ["Ready", "Being made", "Waiting", "Waiting"]
+    tab.click("Cancel the rest")
+    tab.click("Yes, cancel")
+    expect summary(tab) == ["Order #1 · 1 of 2 ready", "Being made now", "3 min"]
+  })
+}
+
+test "a customer is told if their drink is started while they're canceling it"
+    with scenarios, test_tabs {
+  play(() => {
+    (admin, ann) = (open_bar(), joined("ann"))
+    order(ann, "Tea")
+    tab = ann.open_tab("/")
+    tab.click("Cancel Tea")
+    tab.set_network(:late_request(2s))
+    tab.click("Yes, cancel")
+    _ = admin.send(Server.bar.take_next())
+    wait(5s)
+    expect tab.has_text(css("body"), "That Tea has already been started, so nothing was canceled.")
+  })
+}
+
+test "the question is withdrawn if the drink is started before it's answered"
+    with scenarios, test_tabs {
+  play(() => {
+    (admin, ann) = (open_bar(), joined("ann"))
+    order(ann, "Tea")
+    tab = ann.open_tab("/")
+    tab.click("Cancel Tea")
+    _ = admin.send(Server.bar.take_next())
+    expect summary(tab) == ["Order #1", "Being made now", "2 min"]
+    expect tab.has_text(css("body"), "This page changed before you could answer")
+  })
+}
+
+test "an order that the bar cancels says so, and one's own just goes" with scenarios, test_tabs {
+  play(() => {
+    (admin, ann) = (open_bar(), joined("ann"))
+    order(ann, "Tea")
+    order(ann, "Latte")
+    ann.send(Server.orders.cancel([1001]))
+    admin.send(Server.orders.cancel([2001]))
+    expect summary(ann.open_tab("/")) == ["Order #2", "Sorry, the bar had to cancel this"]
+  })
+}
+
+test "only its customer picks an order up, and it's shown for 15 minutes once it's done"
+    with scenarios {
+  play(() => {
+    (admin, ann, bo) = (open_bar(), joined("ann"), joined("bo"))
+    order(ann, "Tea")
+    expect ann.send(Server.orders.pick_up(1)) fails e and e.message == "That order isn't ready yet."
+    wait(20m)
+    make_one(admin)
+    expect bo.send(Server.orders.pick_up(1)) fails e and e.kind is :not_found
+    wait(14m)
+    expect ann.send(Server.tracking.current()).size == 1
+    wait(2m)
+    expect ann.send(Server.tracking.current()).is_empty()
+  })
+}
+
+test "an estimate counts a barista until they step away or go quiet" with scenarios {
+  play(() => {
+    (admin, ann, sam, tia) = (open_bar(), joined("ann"), barista("sam"), barista("tia"))
+    order(ann, "Latte", quantity: 9)
+    make_one(sam)
+    wait(9m)
+    make_one(tia)
+    make_one(admin)
+    expect minutes_left(ann) == 6
+    wait(2m)
+    expect minutes_left(ann) == 9
+    tia.send(Server.bar.step_away())
+    expect minutes_left(ann) == 18
+
+    left_behind = tia.send(Server.bar.take_next())
+    expect tia.send(Server.bar.step_away()) fails e and e.message.starts_with("Finish the Latte")
+    expect minutes_left(ann) == 9
+    admin.send(Server.bar.finish(left_behind))
+    expect minutes_left(ann) == 15
+  })
+}
+
+test "a waiting drink outlasts its place on the menu" with scenarios {
+  play(() => {
+    (admin, ann) = (open_bar(), joined("ann"))
+    order(ann, "Tea")
+    admin.send(Server.menu.remove(calls.Seen.of(menu_item(admin, "Tea"))))
+    expect rounds(ann) == "ann Tea" and minutes_left(ann) == 2
+  })
+}
