@@ -1,26 +1,61 @@
 // The queue, as everyone who has an account may see it.
-import server/backend { User }
+import server/backend { Now, User }
 import ./access
 import ./account
+import ./forecast { Forecast }
 import ./state { State }
 
-// What's written on the side of a cup.
-pub data Ticket { key id: Int, order_number: Int, customer: Text, drink: Text, is_mine: Bool }
+// What's written on the side of a cup. `barista` is whoever is making it.
+pub data Ticket { key id: Int, customer: Text, drink: Text, is_mine: Bool, barista: Text? }
 
-pub data Board { rounds: List<List<Ticket>> }
+// `minutes_left` is none once the order is ready.
+pub data ListedOrder { key number: Int, customer: Text, made: Int, wanted: Int, minutes_left: Int? }
 
-export query board(user: User, db: State) -> Board {
-  rounds = db.turns.deal(db.waiting())
-  Board { rounds: rounds.map(round => round.map(drink => ticket(db, user, drink.id))) }
+pub data Board {
+  making: List<Ticket>,
+  rounds: List<List<Ticket>>,
+  orders: List<ListedOrder>,  // soonest first
+  minutes_to_clear: Int,
+  baristas: Int,
+  made_in_last_hour: Int,
 }
 
-pub fn ticket(db: State, user: User, id: Int) -> Ticket {
+export query board(user: User, db: State, now: Now) -> Board {
+  (outlook, open_ids) = (db.forecast(now), db.open_cups().keys())
+  Board {
+    making: db.being_made().map(id => ticket(db, user, id)),
+    rounds: outlook.rounds.map(round => round.map(drink => ticket(db, user, drink.id))),
+    orders: db.recent_orders(now)
+      .filter_map(number => listed_order(db, outlook, number, now))
+      .sorted_by(order => order.minutes_left else 0),
+    minutes_to_clear: outlook.estimate(open_ids, now)?.minutes else 0,
+    baristas: db.baristas(now).size,
+    made_in_last_hour: db.closed_since(now - 1h).count(cup => cup.status is :done(_)),
+  }
+}
+
+fn ticket(db: State, user: User, id: Int) -> Ticket {
   cup = access.cup(db, id)
   Ticket {
     id,
-    order_number: cup.order_number,
     customer: account.name_of(db, cup.customer_id),
     drink: cup.drink,
     is_mine: cup.customer_id == user.id,
+    barista: if cup.status is :making(maker, _) { account.name_of(db, maker) } else { none },
+  }
+}
+
+// Returns none if the whole order was canceled.
+fn listed_order(db: State, outlook: Forecast, number: Int, now: Moment) -> ListedOrder? {
+  var wanted = db.cups_of(number)
+  wanted.retain((_, cup) => cup.status is not :canceled(_, _))
+  if wanted.is_empty() { return none }
+
+  ListedOrder {
+    number,
+    customer: account.name_of(db, try db.orders.get(number)?.customer_id),
+    made: wanted.count((_, cup) => cup.status is :done(_)),
+    wanted: wanted.size,
+    minutes_left: outlook.estimate(wanted.keys(), now)?.minutes,
   }
 }

@@ -55,6 +55,8 @@ pub fn State.waiting(self) -> List<Waiting> { cups.waiting_among(@open_cups()) }
 
 pub fn State.next_up(self) -> Waiting? { @turns.next(@waiting()) }
 
+pub fn State.being_made(self) -> List<Int> { @cups.all_by(it => it.barista).keys() }
+
 pub fn State.cups_of(self, order_number: Int) -> Map<Int, Cup> {
   @cups.all_with_key(it => it.order, order_number).to_map()
 }

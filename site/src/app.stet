@@ -7,6 +7,7 @@ import ./account_screen
 import ./menu_screen
 import ./order_screen
 import ./people_screen
+import ./queue_screen
 import ./reset_screens
 import ./sign_in { SignInForm }
 

@@ -35,6 +35,9 @@ pub view Shell(children: view()) in Layout {
       <a class="brand" href="/"><Icon name={icons.coffee}/>"Fair Coffee"</a>
       <nav>
         <a href="/" aria-current={current("")}><Icon name={icons.cup_soda}/>"Order"</a>
+        <a href="/queue" aria-current={current("queue")}>
+          <Icon name={icons.list_ordered}/>"Queue"
+        </a>
         if @is_staff {
           <a href="/menu" aria-current={current("menu")}><Icon name={icons.book_open}/>"Menu"</a>
           <a href="/people" aria-current={current("people")}><Icon name={icons.users}/>"People"</a>
