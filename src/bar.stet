@@ -1,11 +1,46 @@
 // What a barista does.
 import calls
-import server/backend { Staff, Tx }
+import server/backend { Now, Staff, Tx }
 import ./access
+import ./account
 import ./state { State }
 
 // A barista who does nothing for this long is taken to have left.
 const idle_limit = 10m
+
+// A drink in a barista's hands. It's at `position` among those of its order that aren't canceled.
+pub data Job {
+  id: Int,
+  drink: Text,
+  customer: Text,
+  order_number: Int,
+  position: Int,
+  order_size: Int,
+  minutes: Int,
+  since: Moment,
+}
+
+pub data Station { job: Job?, is_at_bar: Bool }
+
+export query station(barista: Staff, db: State, now: Now) -> Station {
+  Station { job: job_of(db, barista), is_at_bar: db.baristas(now).has(barista.id) }
+}
+
+fn job_of(db: State, barista: Staff) -> Job? {
+  (id, cup) = try db.cups.find(it => it.barista, barista.id)
+  :making(_, since) = cup.status else panic("only a cup that's being made has a barista")
+  wanted = db.wanted_cups_of(cup.order_number).keys()
+  Job {
+    id,
+    drink: cup.drink,
+    customer: account.name_of(db, cup.customer_id),
+    order_number: cup.order_number,
+    position: wanted.count(other => other <= id),
+    order_size: wanted.size,
+    minutes: cup.minutes,
+    since,
+  }
+}
 
 // The server picks the drink, so two baristas who press at once get different ones. Returns its id.
 export mutation take_next(_: Staff, edit db: State, edit tx: Tx) -> Int {

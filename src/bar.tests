@@ -1,4 +1,5 @@
 import tasks
+import test_tabs { css }
 import server/scenarios { TestClient, kill, start, wait }
 import ./account { joined }
 import ./main { play }
@@ -118,5 +119,71 @@ test "turns are forgotten once the bar has had nothing to make for two minutes" 
     order(ann, "Latte")
     order(bo, "Tea")
     expect rounds(admin) == expected
+  })
+}
+
+// ## Through the page
+
+test "a barista is given the drinks in their rounds" with scenarios, test_tabs {
+  play(() => {
+    (_, ann) = (open_bar(), joined("ann"))
+    order(ann, "Latte", quantity: 3)
+    order(joined("bo"), "Espresso")
+    order(joined("cy"), "Tea")
+    ann.send(Server.orders.cancel([1002]))
+    tab = barista("sam").open_tab("/bar")
+    tab.click("Cancel cy's Tea")
+    tab.click("Yes, cancel")
+
+    for (place, title, minutes) in [
+      ("Order #1 · drink 1 of 2", "Latte for ann", 3),
+      ("Order #2 · drink 1 of 1", "Espresso for bo", 1),
+      ("Order #1 · drink 2 of 2", "Latte for ann", 3),
+    ] {
+      expect tab.is_visible("Up next: {title}")
+      tab.click("Take the next drink")
+      expect tab.texts(css(".station small, .station h2")) == [place, title]
+      expect tab.has_text(css(".station"), "Takes {minutes} min") and tab.is_focused("Done")
+      tab.click("Done")
+    }
+
+    expect tab.is_disabled("Take the next drink")
+    expect tab.texts(css(".stats dd")) == ["0", "0 min", "1", "3"]
+    tab.click("Step away")
+    expect tab.texts(css(".stats dd")) == ["0", "0 min", "0", "3"]
+  })
+}
+
+test "of two baristas who see the same drink, the slower gets the one after"
+    with scenarios, test_tabs {
+  play(() => {
+    _ = open_bar()
+    order(joined("ann"), "Latte", quantity: 2)
+    order(joined("bo"), "Tea")
+    (sam, tia) = (barista("sam").open_tab("/bar"), barista("tia").open_tab("/bar"))
+    tia.set_network(:late_request(2s))
+    tia.click("Take the next drink")
+    tia.set_network(:ok)
+    sam.click("Take the next drink")
+    wait(5s)
+    expect sam.is_visible("Latte for ann") and tia.is_visible("Tea for bo")
+    expect tia.texts(css(".list strong, .list small")) == ["ann's Latte", "with sam"]
+
+    tia.click("Mark ann's Latte done")
+    tia.click("Yes, it's done")
+    wait(1s)
+    expect sam.is_visible("Ready when you are")
+  })
+}
+
+test "one press takes one drink, whatever the network does" with scenarios, test_tabs {
+  play(() => {
+    admin = open_bar()
+    order(joined("ann"), "Latte", quantity: 2)
+    tab = admin.open_tab("/bar")
+    tab.set_network(each(:lost_request(1), :lost_reply(1), :repeat(5s)))
+    tab.double_click("Take the next drink")
+    wait(45s)
+    expect tab.is_visible("Latte for ann") and rounds(admin) == "ann Latte"
   })
 }

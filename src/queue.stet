@@ -47,8 +47,7 @@ fn ticket(db: State, user: User, id: Int) -> Ticket {
 
 // Returns none if the whole order was canceled.
 fn listed_order(db: State, outlook: Forecast, number: Int, now: Moment) -> ListedOrder? {
-  var wanted = db.cups_of(number)
-  wanted.retain((_, cup) => cup.status is not :canceled(_, _))
+  wanted = db.wanted_cups_of(number)
   if wanted.is_empty() { return none }
 
   ListedOrder {

@@ -61,6 +61,12 @@ pub fn State.cups_of(self, order_number: Int) -> Map<Int, Cup> {
   @cups.all_with_key(it => it.order, order_number).to_map()
 }
 
+pub fn State.wanted_cups_of(self, order_number: Int) -> Map<Int, Cup> {
+  var wanted = @cups_of(order_number)
+  wanted.retain((_, cup) => cup.status is not :canceled(_, _))
+  wanted
+}
+
 // The numbers of the orders that are under way, or that ended lately and haven't been picked up.
 pub fn State.recent_orders(self, now: Moment) -> List<Int> {
   var numbers = Set<Int>()

@@ -4,6 +4,7 @@ import calls { CallError }
 import site
 import ./layout { Doorway }
 import ./account_screen
+import ./bar_screen
 import ./menu_screen
 import ./order_screen
 import ./people_screen

@@ -39,6 +39,7 @@ pub view Shell(children: view()) in Layout {
           <Icon name={icons.list_ordered}/>"Queue"
         </a>
         if @is_staff {
+          <a href="/bar" aria-current={current("bar")}><Icon name={icons.concierge_bell}/>"Bar"</a>
           <a href="/menu" aria-current={current("menu")}><Icon name={icons.book_open}/>"Menu"</a>
           <a href="/people" aria-current={current("people")}><Icon name={icons.users}/>"People"</a>
         }
