@@ -1,9 +1,10 @@
 // Who may see and do what. An export that's only for staff says so by taking `Staff`.
 import calls
 import server/backend { User }
+import server/private_rows { Private }
 import ./cups { Cup }
 import ./roles { Role }
-import ./state { Order, State }
+import ./state { Note, Order, State }
 
 // Any user may see a cup, as they could on the counter.
 pub fn cup(db: State, id: Int) -> Cup {
@@ -26,6 +27,20 @@ pub fn is_own_order(db: State, user: User, number: Int) -> Bool {
 pub fn own_order(db: State, user: User, number: Int) -> Order {
   if db.orders.get(number) is some(order) and order.customer_id == user.id { return order }
   fail calls.not_found("You have no such order.")
+}
+
+// Gives "" if the cup has no note, or if it isn't for this user to read.
+pub fn note_on(db: State, user: User, cup_id: Int) -> Text {
+  stored = db.notes.get(cup_id) else return ""
+  read_note(user, stored) else ""
+}
+
+pub fn read_note(user: User, stored: Private<Note>) -> read Note? {
+  from stored
+
+  claim if result is not none { stored.owner == user.id or user.role >= Role.staff.rank() }
+
+  stored.read(private_rows.read_as(if is_staff(user) { stored.owner } else { user.id }))
 }
 
 fn is_staff(user: User) -> Bool { user.role >= Role.staff.rank() }

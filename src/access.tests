@@ -38,6 +38,20 @@ test "only staff can tell what a member's email address is" with scenarios {
   })
 }
 
+test "other customers can't tell what a note says, or whether there is one" with scenarios {
+  set_time_limit(5m)
+  two_worlds.run(play_with_menu, worlds => {
+    (ann, bo) = (joined("ann"), joined("bo"))
+    _ = worlds.secretly_either(
+      owner: ann,
+      outsiders: [bo, anonymous()],
+      () => ann.post_call(Server.orders.place([Line { drink: "Tea", note: "Nut allergy" }])),
+      () => ann.post_call(Server.orders.place([Line { drink: "Tea" }])),
+    )
+    order(bo, "Latte")
+  })
+}
+
 fn play_with_menu(scene: fn()) {
   play(() => {
     _ = open_bar()

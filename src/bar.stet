@@ -1,6 +1,6 @@
 // What a barista does.
 import calls
-import server/backend { Now, Staff, Tx }
+import server/backend { Now, Staff, Tx, User }
 import ./access
 import ./account
 import ./state { State }
@@ -12,6 +12,7 @@ const idle_limit = 10m
 pub data Job {
   id: Int,
   drink: Text,
+  note: Text,
   customer: Text,
   order_number: Int,
   position: Int,
@@ -33,6 +34,7 @@ fn job_of(db: State, barista: Staff) -> Job? {
   Job {
     id,
     drink: cup.drink,
+    note: access.note_on(db, User.of_staff(barista), id),
     customer: account.name_of(db, cup.customer_id),
     order_number: cup.order_number,
     position: wanted.count(other => other <= id),

@@ -187,3 +187,21 @@ test "one press takes one drink, whatever the network does" with scenarios, test
     expect tab.is_visible("Latte for ann") and rounds(admin) == "ann Latte"
   })
 }
+
+test "a note reaches the barista with just the drink that it's for" with scenarios, test_tabs {
+  play(() => {
+    (admin, tab) = (open_bar(), joined("ann").open_tab("/"))
+    tab.click("Add Latte")
+    tab.type("Note for Latte", "Oat milk")
+    tab.click("Add Latte")
+    tab.click("Order 2 drinks")
+    expect tab.texts(css(".cup q")) == ["Oat milk"]
+
+    at_bar = admin.open_tab("/bar")
+    at_bar.click("Take the next drink")
+    expect at_bar.texts(css(".note")) == ["Oat milk"]
+    at_bar.click("Done")
+    at_bar.click("Take the next drink")
+    expect at_bar.is_visible("Latte for ann") and at_bar.count(css(".note")) == 0
+  })
+}

@@ -1,18 +1,19 @@
 // What a customer does with an order.
 import calls
 import server/backend { Now, Tx, User }
+import server/private_rows { Private }
 import ../share/limits { max_drinks }
 import ./access
 import ./cups { Cup }
 import ./fairness { Turns }
 import ./forecast { Forecast }
 import ./menu
-import ./state { Drink, DrinkName, Order, State }
+import ./state { Drink, DrinkName, Note, Order, State }
 
 pub type Quantity = Int where 1 <= it <= max_drinks
 
 // A line names its drink, so that nobody is given a different one if the menu has been edited.
-pub data Line { drink: DrinkName, quantity: Quantity = 1 }
+pub data Line { drink: DrinkName, quantity: Quantity = 1, note: Note = "" }
 
 // Returns the order's number.
 export mutation place(user: User, edit db: State, edit tx: Tx, lines: List<Line>) -> Int {
@@ -21,10 +22,12 @@ export mutation place(user: User, edit db: State, edit tx: Tx, lines: List<Line>
 
   order_number = db.orders.size() + 1
   db.orders.insert(order_number, Order { customer_id: user.id, placed_at: tx.now })
-  for position, drink in drinks {
+  for position, (drink, note) in drinks {
     invariant has_only_added_cups(old db, db)
 
-    db.cups.insert(cups.id_of(order_number, position), new_cup(order_number, user, drink))
+    id = cups.id_of(order_number, position)
+    db.cups.insert(id, new_cup(order_number, user, drink))
+    if not note.is_blank() { db.notes.insert(id, Private(user.id, note)) }
   }
 
   order_number
@@ -36,7 +39,7 @@ export query quote(user: User, db: State, now: Now, lines: List<Line>) -> Int? {
   order_number = db.orders.size() + 1
   new_ids = List.filled_by(drinks.size, position => cups.id_of(order_number, position))
   var open_cups = db.open_cups()
-  for i, drink in drinks { open_cups[new_ids[i]] = new_cup(order_number, user, drink) }
+  for i, (drink, _) in drinks { open_cups[new_ids[i]] = new_cup(order_number, user, drink) }
   Forecast(open_cups, db.turns, db.baristas(now), now).estimate(new_ids, now)?.minutes
 }
 
@@ -70,10 +73,10 @@ fn new_cup(order_number: Int, user: User, drink: Drink) -> Cup {
   Cup { order_number, customer_id: user.id, drink: drink.name, minutes: drink.minutes }
 }
 
-// Gives a drink for each cup, or refuses if this customer can't order them all.
-fn drinks_on_tray(db: State, user: User, lines: [Line]) -> List<Drink> {
+// Gives a drink and a note for each cup, or refuses if this customer can't order them all.
+fn drinks_on_tray(db: State, user: User, lines: [Line]) -> List<(Drink, Note)> {
   check_size(db, user, lines)
-  lines.flat_map(line => List.filled(line.quantity, menu.on_sale(db, line.drink)))
+  lines.flat_map(line => List.filled(line.quantity, (menu.on_sale(db, line.drink), line.note)))
 }
 
 fn check_size(db: State, user: User, lines: [Line]) {

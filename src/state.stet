@@ -1,8 +1,10 @@
 // What the server saves, and the rules that it follows. Rows are held in memory, and each change is
 // synced to a log on disk before the reply is sent.
 import server/members
+import server/private_rows { Private }
 import server/saved_state
 import server/store
+import ../share/limits { max_note_length }
 import ./cups { Cup, CupIndexes, Status }
 import ./fairness { Turns, Waiting }
 import ./forecast { Forecast }
@@ -17,6 +19,8 @@ pub type DrinkName = Text
   where not it.is_blank() and it.char_count() <= 40, "Enter a name of up to 40 characters."
 
 pub type Minutes = Int where 1 <= it <= 30, "Enter from 1 to 30 minutes."
+
+pub type Note = Text where it.char_count() <= max_note_length, "That note is too long."
 
 pub data Drink { name: DrinkName, minutes: Minutes, is_sold_out: Bool = false }
 
@@ -36,6 +40,9 @@ pub type State {
   // Orders are numbered from 1 as they come in, and are never removed.
   pub orders: store.Table<Int, Order, store.InMemory, OrderIndexes> = store.Table(),
   pub cups: store.Table<Int, Cup, store.InMemory, CupIndexes> = store.Table(),
+
+  // By cup id. They're private, since one may name an allergy.
+  pub notes: store.Table<Int, Private<Note>> = store.Table(),
 
   // When each barista stops counting in estimates, if nothing more is heard from them.
   pub at_bar_until: store.Table<Text, Moment> = store.Table(),
@@ -123,7 +130,7 @@ pub State is saved_state.Stored {
   // This runs after every change, whichever mutation, job or sign-up made it. If a rule is broken,
   // nothing is saved. state.tests breaks each on purpose.
   fn rules(before: State, after: State, edit tx: saved_state.Tx) {
-    State { names, menu, at_bar_until, orders: _, cups: _, turns: _, last_busy: _ } = after
+    State { names, menu, notes, at_bar_until, orders: _, cups: _, turns: _, last_busy: _ } = after
     is_staff = tx.role >= Role.staff.rank()
 
     only_own_name = names.all_changes(before.names, (member_id, _, _) => member_id == tx.user_id)
@@ -132,6 +139,12 @@ pub State is saved_state.Stored {
     is_same_menu = menu.all_changes(before.menu, (_, _, _) => false)
     kept_menu = tx.keeps_rule("only staff change the menu", is_same_menu or is_staff)
     proved require kept_menu
+
+    only_own_notes = notes.all_changes(before.notes, (_, old_note, new_note) => {
+      old_note is none and new_note?.owner == tx.user_id
+    })
+
+    tx.guard_rule("a note is its writer's, and is never changed", only_own_notes)
 
     is_same_crew = at_bar_until.all_changes(before.at_bar_until, (_, _, _) => false)
     tx.guard_rule("only staff say who is at the bar", is_same_crew or is_staff)

@@ -10,6 +10,7 @@ fn busy_bar() -> State {
   db.cups.insert(1, Cup { ..tea_for("ann"), status: :making("sam", noon) })
   db.cups.insert(2, tea_for("ann"))
   db.cups.insert(3, tea_for("bo"))
+  db.notes.insert(1, Private<Note>("ann", "No nuts"))
   db
 }
 
@@ -41,6 +42,13 @@ test "only staff change the menu" {
   tea = Drink { name: "Tea", minutes: 2 }
   expect is_allowed("sam", db => db.menu.put("tea", tea))
   expect not is_allowed("ann", db => db.menu.put("tea", tea))
+}
+
+test "a note is its writer's, and is never changed" {
+  note = Private<Note>("ann", "Oat milk")
+  expect is_allowed("ann", db => db.notes.put(2, note))
+  expect not is_allowed("bo", db => db.notes.put(2, note))
+  expect not is_allowed(each("ann", "sam"), db => db.notes.put(1, note))
 }
 
 test "only staff say who is at the bar" {

@@ -7,7 +7,7 @@ import ./state { State }
 
 pub type Stage = waiting | making | ready | canceled | canceled_by_staff
 
-pub data TrackedCup { key id: Int, drink: Text, stage: Stage }
+pub data TrackedCup { key id: Int, drink: Text, note: Text, stage: Stage }
 
 // The drinks that will be started before an order's last one, and how many are the customer's own.
 pub data Ahead { total: Int, own: Int }
@@ -23,19 +23,23 @@ export query current(user: User, db: State, now: Now) -> List<TrackedOrder> {
   outlook = db.forecast(now)
   db.recent_orders(now)
     .filter(number => access.is_own_order(db, user, number))
-    .map(number => tracked(db, outlook, number, now))
+    .map(number => tracked(db, user, outlook, number, now))
     .filter(order => order.cups.any(cup => cup.stage is not :canceled))
 }
 
-fn tracked(db: State, outlook: Forecast, number: Int, now: Moment) -> TrackedOrder {
+fn tracked(db: State, user: User, outlook: Forecast, number: Int, now: Moment) -> TrackedOrder {
   ordered = db.cups_of(number)
-  customer_id = db.orders.get(number)?.customer_id
   TrackedOrder {
     number,
-    cups: ordered.map((id, cup) => TrackedCup { id, drink: cup.drink, stage: stage_of(cup) }),
+    cups: ordered.map((id, cup) => TrackedCup {
+      id,
+      drink: cup.drink,
+      note: access.note_on(db, user, id),
+      stage: stage_of(cup),
+    }),
     ahead: outlook.ahead_of_last(ordered.keys()).map(drinks => Ahead {
       total: drinks.size,
-      own: drinks.count(drink => drink.customer_id == customer_id),
+      own: drinks.count(drink => drink.customer_id == user.id),
     }),
     estimate: outlook.estimate(ordered.keys(), now),
   }

@@ -15,3 +15,12 @@
 .busy { background: var(--crema); border-color: transparent }
 .busy h2 { font-size: clamp(2rem, 5vw, 3rem) }
 .busy button { background: var(--leaf); color: white }
+
+.note {
+  padding: 0.25rem 0.75rem;
+  border-radius: calc(var(--radius) / 2);
+  background: var(--primary);
+  color: var(--primary-foreground);
+  font-size: 1.25rem;
+  font-weight: 600;
+}

@@ -49,6 +49,7 @@ view InHand(job: Job) {
     <div>
       <small>"Order #{job.order_number} · drink {job.position} of {job.order_size}"</small>
       <h2>"{job.drink} for {job.customer}"</h2>
+      if not job.note.is_empty() { <p class="note">{job.note}</p> }
       <p>"Takes {job.minutes} min · started " <RelativeTime at={job.since} is_past={true}/></p>
     </div>
     <button class="primary" autofocus on.click={await Server.bar.finish(job.id)}>

@@ -71,6 +71,7 @@ view CupChip(cup: TrackedCup) {
     <Icon name={if cup.stage is :ready { icons.check } else { icons.coffee }}/>
     <div>
       <p>{cup.drink}</p>
+      if not cup.note.is_empty() { <small><q>{cup.note}</q></small> }
       <small>{label(cup.stage)}</small>
     </div>
     if cup.stage is :waiting {

@@ -1,10 +1,10 @@
 // The drinks that a customer has picked and not yet ordered.
 import icons { Icon }
-import ../../share/limits { max_drinks }
+import ../../share/limits { max_drinks, max_note_length }
 import ../../src/menu { MenuItem }
 import ../../src/orders { Line }
 
-data Pick { key id: Int, drink: Text, quantity: Int = 1 }
+data Pick { key id: Int, drink: Text, note: Text, quantity: Int = 1 }
 
 var picks: List<Pick> = []
 var last_id = 0
@@ -16,18 +16,20 @@ pub fn count_of(drink: Str) -> Int {
   @picks.filter(pick => pick.drink == drink).sum(pick => pick.quantity)
 }
 
-pub fn add(drink: Str) {
+// A drink gets a row for each note, so one latte can be oat and the rest plain.
+pub fn add(drink: Str, note: Str = "") {
   if @is_full { return }
-  if @picks.find_where(pick => pick.drink == drink) is some(at) {
+  if @picks.find_where(pick => pick.drink == drink and pick.note == note) is some(at) {
     @picks[at].quantity += 1
   } else {
     @last_id += 1
-    @picks.push(Pick { id: @last_id, drink })
+    @picks.push(Pick { id: @last_id, drink, note })
   }
 }
 
 pub view Tray(menu: List<MenuItem>, on.order) {
-  live lines = @picks.map(pick => Line { drink: pick.drink, quantity: pick.quantity })
+  live lines =
+    @picks.map(pick => Line { drink: pick.drink, quantity: pick.quantity, note: pick.note })
 
   <form
     class="card tray"
@@ -51,7 +53,8 @@ pub view Tray(menu: List<MenuItem>, on.order) {
         }
       </ul>
       if @is_full { <p class="warning">"A tray holds {max_drinks} drinks."</p> }
-      <Quote lines={@lines}/>
+      // Notes are left out, so that typing one doesn't ask for a new quote at each key.
+      <Quote lines={@lines.map(line => Line { ..line, note: "" })}/>
       <button class="primary">"Order {@total.with_noun("drink", "drinks")}"</button>
     }
   </form>
@@ -81,6 +84,13 @@ view PickRow(edit pick: Pick, is_on_sale: Bool, on.remove) {
     >
       <Icon name={icons.plus}/>
     </button>
+    <input
+      aria-label="Note for {@pick.drink}"
+      placeholder="Oat milk, extra hot…"
+      maxlength={max_note_length}
+      data-never-store=""
+      value={edit @pick.note}
+    />
   </li>
 }
 
