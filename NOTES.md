@@ -32,3 +32,4 @@ The queue:
 - Estimates share the drinks among the baristas who are at the bar, and assume that nobody else orders. With nobody at the bar, they assume that one barista starts now. A drink that's running late is expected in half a minute.
 - A barista is at the bar from taking a drink until they step away, or until ten minutes after they finished it or it was due.
 - A finished order is shown as ready until it's picked up, or for 15 minutes.
+- A customer's history goes back 100 orders.

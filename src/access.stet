@@ -29,6 +29,10 @@ pub fn own_order(db: State, user: User, number: Int) -> Order {
   fail calls.not_found("You have no such order.")
 }
 
+pub fn latest_orders(db: State, user: User, count: Int) -> List<(Int, Order)> {
+  db.orders.all_with_key(it => it.customer, user.id).reversed().limit(count).to_list()
+}
+
 // Gives "" if the cup has no note, or if it isn't for this user to read.
 pub fn note_on(db: State, user: User, cup_id: Int) -> Text {
   stored = db.notes.get(cup_id) else return ""

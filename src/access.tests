@@ -72,7 +72,7 @@ fn set_up_users(name: Str) -> Customer {
   expect signed_out.post("/_calls/sign_out", "").status() == 204
   ((clerk, _), (leaver, leaver_id)) =
     (invited("clerk-{name}", :staff), invited("left-{name}", :staff))
-  number = user.send(Server.orders.place([Line { drink: "Tea" }]))
+  number = user.send(Server.orders.place([Line { drink: "Tea", note: "For {name}" }]))
   admin.send(Server.orders.cancel([user.send(Server.tracking.current())[0].cups[0].id]))
   user.send(Server.orders.pick_up(number))
   order(user, "Latte", quantity: 3)

@@ -36,6 +36,10 @@ pub table Status.may_become(self, next: Status) -> Bool {
 // Whether the bar still has work to do on it.
 pub fn Cup.is_open(self) -> Bool { @status is :waiting | :making(_, _) }
 
+pub fn Cup.done_at(self) -> Moment? {
+  if @status is :done(at) { at } else { none }
+}
+
 pub fn waiting_among(cups: Map<Int, Cup>) -> List<Waiting> {
   var waiting = List<Waiting>()
   for id, cup in cups {

@@ -62,9 +62,7 @@ export mutation cancel(user: User, edit db: State, edit tx: Tx, cup_ids: List<In
 // Takes a finished order off the screens.
 export mutation pick_up(user: User, edit db: State, number: Int) {
   order = access.own_order(db, user, number)
-  if db.cups_of(number).any((_, cup) => cup.is_open()) {
-    fail calls.invalid("That order isn't ready yet.")
-  }
+  if not db.has_ended(number) { fail calls.invalid("That order isn't ready yet.") }
 
   db.orders.put(number, Order { ..order, is_picked_up: true })
 }

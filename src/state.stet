@@ -74,6 +74,10 @@ pub fn State.wanted_cups_of(self, order_number: Int) -> Map<Int, Cup> {
   wanted
 }
 
+pub fn State.has_ended(self, order_number: Int) -> Bool {
+  not @cups_of(order_number).any((_, cup) => cup.is_open())
+}
+
 // The numbers of the orders that are under way, or that ended lately and haven't been picked up.
 pub fn State.recent_orders(self, now: Moment) -> List<Int> {
   var numbers = Set<Int>()

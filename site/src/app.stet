@@ -5,6 +5,7 @@ import site
 import ./layout { Doorway }
 import ./account_screen
 import ./bar_screen
+import ./history_screen
 import ./menu_screen
 import ./order_screen
 import ./people_screen

@@ -38,6 +38,9 @@ pub view Shell(children: view()) in Layout {
         <a href="/queue" aria-current={current("queue")}>
           <Icon name={icons.list_ordered}/>"Queue"
         </a>
+        <a href="/history" aria-current={current("history")}>
+          <Icon name={icons.receipt_text}/>"History"
+        </a>
         if @is_staff {
           <a href="/bar" aria-current={current("bar")}><Icon name={icons.concierge_bell}/>"Bar"</a>
           <a href="/menu" aria-current={current("menu")}><Icon name={icons.book_open}/>"Menu"</a>

@@ -1,0 +1,37 @@
+// A customer's past orders.
+import fields { Fields }
+import server/backend { User }
+import ./access
+import ./state { Order, State }
+
+const max_listed = 100
+
+pub data PastCup { drink: Text, note: Text, is_made: Bool }
+
+// `minutes_waited` is until the last drink was done, and is none if none was.
+pub data PastOrder { key number: Int, placed_at: Moment, cups: List<PastCup>, minutes_waited: Int? }
+
+pub PastCup is Fields
+pub PastOrder is Fields
+
+// Gives the latest orders that have ended, newest first.
+export query list(user: User, db: State) -> List<PastOrder> {
+  access.latest_orders(db, user, max_listed)
+    .filter(((number, _)) => db.has_ended(number))
+    .map(((number, order)) => past_order(db, user, number, order))
+}
+
+fn past_order(db: State, user: User, number: Int, order: Order) -> PastOrder {
+  ordered = db.cups_of(number)
+  last_done = ordered.values().filter_map(cup => cup.done_at()).max()
+  PastOrder {
+    number,
+    placed_at: order.placed_at,
+    cups: ordered.map((id, cup) => PastCup {
+      drink: cup.drink,
+      note: access.note_on(db, user, id),
+      is_made: cup.status is :done(_),
+    }),
+    minutes_waited: last_done.map(at => (at - order.placed_at).round_up(1m) / 1m),
+  }
+}

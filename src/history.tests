@@ -1,0 +1,39 @@
+import test_tabs { css, in_row }
+import server/scenarios { wait }
+import ./account { joined }
+import ./bar { make_one }
+import ./main { play }
+import ./menu { open_bar }
+import ./orders { Line, order }
+
+test "a customer sees just their own past orders, and can repeat one" with scenarios, test_tabs {
+  play(() => {
+    (admin, ann, bo) = (open_bar(), joined("ann"), joined("bo"))
+    tray = [Line { drink: "Latte", quantity: 2, note: "Oat milk" }, Line { drink: "Tea" }]
+    _ = ann.send(Server.orders.place(tray))
+    order(bo, "Espresso")
+    order(ann, "Mocha")
+    ann.send(Server.orders.cancel([1003, 3001]))
+    for _ in 0..3 {
+      wait(130s)
+      make_one(admin)
+    }
+
+    order(ann, "Americano")  // This one isn't past yet.
+    tab = ann.open_tab("/history")
+    expect tab.texts(css("tbody strong")) == ["Mocha", "2 × Latte, Tea"]
+    expect tab.texts(css("tbody .badge")) == ["Canceled", "2 of 3 made"]
+    expect tab.texts(css("tbody tr > :nth-child(4)")).last() == "7"
+    expect tab.has_text(css("tbody"), "Mar 1, 2027, 9:00")
+
+    tab.click(in_row("2 × Latte, Tea", "Order again"))
+    expect tab.texts(css(".tray strong, .tray output")) == ["Latte", "2", "Tea", "1"]
+    expect tab.value("Note for Latte") == "Oat milk"
+  })
+}
+
+test "a new customer has no past orders" with scenarios, test_tabs {
+  play(() => {
+    expect joined("ann").open_tab("/history").is_visible("Finished orders will be listed here.")
+  })
+}
