@@ -16,7 +16,7 @@ test "each route keeps users apart" with scenarios {
     :shared("/_calls/account/join"),
     :shared("/_calls/reset/*"),
     :shared("/_calls/menu/list"),
-    :shared("/_calls/queue/board"),
+    :shared("/_calls/queue/*"),
     // A wait depends on what others have ordered. tracking.tests checks whose orders are listed.
     :shared_reply("/_calls/orders/quote"),
     :shared_reply("/_calls/tracking/current"),

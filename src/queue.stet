@@ -34,6 +34,10 @@ export query board(user: User, db: State, now: Now) -> Board {
   }
 }
 
+export query has_barista(_user: User, db: State, now: Now) -> Bool {
+  not db.baristas(now).is_empty()
+}
+
 fn ticket(db: State, user: User, id: Int) -> Ticket {
   cup = access.cup(db, id)
   Ticket {

@@ -29,9 +29,11 @@ test "twelve lattes don't hold up an espresso" with scenarios, test_tabs {
       "Order #1 · 0 of 12 ready", "12 drinks ahead of your last one",
       "That includes 11 of your own.", "37 min",
     ]
+    expect single.has_text(css(".alert"), "Nobody is making drinks just now")
 
     make_one(admin)
     expect summary(single) == ["Order #2", "You're next", "1 min"]
+    expect single.count(css(".alert")) == 0
     espresso = admin.send(Server.bar.take_next())
     expect summary(single) == ["Order #2", "Being made now", "1 min"]
     admin.send(Server.bar.finish(espresso))

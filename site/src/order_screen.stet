@@ -2,6 +2,7 @@
 import icons { Icon }
 import tab
 import ../../src/menu { MenuItem }
+import ../../src/queue
 import ../../src/tracking
 import ./layout { Shell }
 import ./order_card { OrderCard }
@@ -13,6 +14,7 @@ view OrderScreen() at "/" in Shell {
   live drinks = await Server.menu.list()
   live is_staff = await Server.account.is_staff()
   live current = await Server.tracking.current()
+  live has_barista = await Server.queue.has_barista()
 
   // A hidden tab stops following changes, but its title should still say when an order is ready.
   task refresh_while_hidden {
@@ -31,6 +33,9 @@ view OrderScreen() at "/" in Shell {
   }
   <div id="your-orders" class="stack" tabindex="-1" hidden={@current.is_empty()}>
     for order in @current { <OrderCard order={order}/> }
+    if not @has_barista and @current.any(order => order.estimate is not none) {
+      <p class="alert">"Nobody is making drinks just now, so it may take longer than this."</p>
+    }
   </div>
   <hgroup>
     <h1>"What'll it be?"</h1>
