@@ -10,10 +10,11 @@
   --font-heading: "Iowan Old Style", Charter, Georgia, serif;
 }
 
-.doorway { padding-block-start: 10vh }
+.doorway { display: grid; align-content: center; min-height: 100dvh; background: var(--crema) }
 .short-form { max-width: 30rem }
 .logo { width: 2.5rem; height: 2.5rem; color: var(--primary-text) }
 
+.sign-in .primary { width: 100% }
 .sign-in { width: 100%; max-width: 24rem; margin-inline: auto }
 .signed-out { visibility: hidden }
 .sign-in-again { width: 26rem; border: 0; background: none; box-shadow: none }

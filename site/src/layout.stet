@@ -19,8 +19,10 @@ pub view Layout(children: view()) {
 }
 
 // Goes around the screens that a visitor can see.
-pub view Doorway(children: view()) in Layout {
-  <main class="flow narrow doorway">children()</main>
+pub view Doorway(children: view()) in Layout { <Centered>children()</Centered> }
+
+pub view Centered(children: view()) {
+  <div class="doorway"><main class="flow narrow">children()</main></div>
 }
 
 // Goes around the screens that need an account.

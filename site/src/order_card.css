@@ -2,6 +2,7 @@
 .order.complete { background: var(--mint) }
 header { display: flex; flex-wrap: nowrap; margin: 0; align-items: center; justify-content: space-between; gap: 1rem }
 header button { flex: none }
+.complete button { background: var(--leaf); color: white }
 h2, p { margin: 0 }
 h2 { margin-block: 0.15rem; font: 600 clamp(1.25rem, 4vw, 1.9rem) / 1.15 var(--font-heading) }
 small { display: block }

@@ -31,3 +31,16 @@
 }
 
 .picked .saucer { background: var(--primary); color: var(--primary-foreground) }
+
+#your-orders { margin-block-end: 2rem; outline: none }
+
+/* On a phone the tray is below the menu, so this floats over the tiles and leads to it. */
+.to-tray {
+  position: sticky;
+  bottom: 4.5rem;
+  width: 100%;
+  min-height: 2.75rem;
+  margin-block-start: 0.75rem;
+  border: 1px solid var(--primary);
+  background: var(--crema);
+}

@@ -53,6 +53,12 @@ view OrderScreen() at "/" in Shell {
         <div class="tiles">
           for drink in @drinks { <DrinkTile drink={drink}/> }
         </div>
+        if tray.total > 0 {
+          <button class="narrow-only to-tray" on.click={Window.focus("tray")}>
+            "Your tray ({tray.total})"
+            <Icon name={icons.arrow_down}/>
+          </button>
+        }
       </div>
       <div><Tray menu={@drinks} on.order={Window.focus("your-orders")}/></div>
     </div>

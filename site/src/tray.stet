@@ -9,7 +9,7 @@ data Pick { key id: Int, drink: Text, note: Text, quantity: Int = 1 }
 var picks: List<Pick> = []
 var last_id = 0
 
-live total = @picks.sum(pick => pick.quantity)
+pub live total = @picks.sum(pick => pick.quantity)
 pub live is_full = @total >= max_drinks
 
 pub fn count_of(drink: Str) -> Int {
@@ -32,7 +32,9 @@ pub view Tray(menu: List<MenuItem>, on.order) {
     @picks.map(pick => Line { drink: pick.drink, quantity: pick.quantity, note: pick.note })
 
   <form
+    id="tray"
     class="card tray"
+    tabindex="-1"
     on.submit={
       _ = await Server.orders.place(@lines)
       @picks = []
