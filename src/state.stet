@@ -58,7 +58,23 @@ pub fn State.open_cups(self) -> Map<Int, Cup> {
   @cups.all_with_key(it => it.is_open, true).to_map()
 }
 
-pub fn State.waiting(self) -> List<Waiting> { cups.waiting_among(@open_cups()) }
+pub fn State.waiting(self) -> List<Waiting> {
+  // Nobody who is waiting is left out when the next drink is chosen.
+  claim every id: Int {
+    if @cups.row(id) is some(cup) and cup.status is :waiting {
+      result.has(Waiting { id, customer_id: cup.customer_id })
+    }
+  }
+
+  // And only drinks that are waiting can be chosen.
+  claim every drink in result {
+    @cups.row(drink.id) is some(cup)
+      and cup.status is :waiting
+      and cup.customer_id == drink.customer_id
+  }
+
+  cups.waiting_among(@open_cups())
+}
 
 pub fn State.next_up(self) -> Waiting? { @turns.next(@waiting()) }
 
@@ -101,6 +117,10 @@ pub fn State.forecast(self, now: Moment) -> Forecast {
 // Whether the bar has been idle for long enough to forget who has had a turn. With no pause,
 // someone could order again the moment their drink was done, and count as a newcomer.
 pub fn State.has_rested(self, now: Moment) -> Bool {
+  claim if result {
+    every id: Int { @cups.row(id)?.status is not some(:waiting | :making(_, _)) }
+  }
+
   @open_cups().is_empty() and now >= @last_busy + 2m
 }
 
