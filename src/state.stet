@@ -1,5 +1,7 @@
 // What the server saves, and the rules that it follows. Rows are held in memory, and each change is
 // synced to a log on disk before the reply is sent.
+part lookups
+
 import server/members
 import server/private_rows { Private }
 import server/saved_state
@@ -53,77 +55,6 @@ pub type State {
 
 pub State is store.Tables
 
-// The cups that are waiting or being made, by id, oldest first.
-pub fn State.open_cups(self) -> Map<Int, Cup> {
-  @cups.all_with_key(it => it.is_open, true).to_map()
-}
-
-pub fn State.waiting(self) -> List<Waiting> {
-  // Nobody who is waiting is left out when the next drink is chosen.
-  claim every id: Int {
-    if @cups.row(id) is some(cup) and cup.status is :waiting {
-      result.has(Waiting { id, customer_id: cup.customer_id })
-    }
-  }
-
-  // And only drinks that are waiting can be chosen.
-  claim every drink in result {
-    @cups.row(drink.id) is some(cup)
-      and cup.status is :waiting
-      and cup.customer_id == drink.customer_id
-  }
-
-  cups.waiting_among(@open_cups())
-}
-
-pub fn State.next_up(self) -> Waiting? { @turns.next(@waiting()) }
-
-pub fn State.being_made(self) -> List<Int> { @cups.all_by(it => it.barista).keys() }
-
-pub fn State.cups_of(self, order_number: Int) -> Map<Int, Cup> {
-  @cups.all_with_key(it => it.order, order_number).to_map()
-}
-
-pub fn State.wanted_cups_of(self, order_number: Int) -> Map<Int, Cup> {
-  var wanted = @cups_of(order_number)
-  wanted.retain((_, cup) => cup.status is not :canceled(_, _))
-  wanted
-}
-
-pub fn State.has_ended(self, order_number: Int) -> Bool {
-  not @cups_of(order_number).any((_, cup) => cup.is_open())
-}
-
-// The numbers of the orders that are under way, or that ended lately and haven't been picked up.
-pub fn State.recent_orders(self, now: Moment) -> List<Int> {
-  var numbers = Set<Int>()
-  for _, cup in @open_cups() { numbers.add(cup.order_number) }
-  for cup in @closed_since(now - 15m) { numbers.add(cup.order_number) }
-  numbers.keys().filter(number => @orders.get(number)?.is_picked_up == false).sorted()
-}
-
-pub fn State.closed_since(self, start: Moment) -> List<Cup> {
-  @cups.all_by(it => it.closed_at).from(start).values()
-}
-
-pub fn State.baristas(self, now: Moment) -> List<Text> {
-  @at_bar_until.all().to_list().filter(((_, until)) => now < until).map(((id, _)) => id)
-}
-
-pub fn State.forecast(self, now: Moment) -> Forecast {
-  Forecast(@open_cups(), @turns, @baristas(now), now)
-}
-
-// Whether the bar has been idle for long enough to forget who has had a turn. With no pause,
-// someone could order again the moment their drink was done, and count as a newcomer.
-pub fn State.has_rested(self, now: Moment) -> Bool {
-  claim if result {
-    every id: Int { @cups.row(id)?.status is not some(:waiting | :making(_, _)) }
-  }
-
-  @open_cups().is_empty() and now >= @last_busy + 2m
-}
-
 pub fn State.set_status(edit self, cup_id: Int, status: Status) {
   cup = @cups.get(cup_id) else panic("cups are never removed")
   @cups.put(cup_id, Cup { ..cup, status })
@@ -136,8 +67,7 @@ pub const store_options: saved_state.Options = saved_state.Options {
   members: members.Options {
     token_transport: :cookie,
     names: :confirmed_emails,
-    // So that an admin who leaves can be removed by another. Any admin can then demote or disable
-    // the rest, so say that in your README.
+    // So that an admin who leaves can be removed by another.
     top_role: Role.admin.rank(),
   },
 }
