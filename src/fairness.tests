@@ -64,6 +64,7 @@ test "ordering again just after a turn doesn't make someone a newcomer" {
 
 test "someone who has sat out a round is a newcomer again" {
   expect made_by("abbbccc----a----") == "abcbacbc"
+  expect made_by("abbb---ad---") == "abbadb"
 }
 
 test "an empty queue has no rounds" { expect Turns {}.deal([]).is_empty() }

@@ -5,7 +5,7 @@ import ./account { joined }
 import ./bar { barista, make_one }
 import ./main { play }
 import ./menu { menu_item, open_bar }
-import ./orders { order, rounds }
+import ./orders { Line, order, rounds }
 
 // The lines at the top of each order's card, once the page has caught up.
 fn summary(tab: BrowserTab) -> List<Text> {
@@ -13,8 +13,9 @@ fn summary(tab: BrowserTab) -> List<Text> {
   tab.texts(css(".order header > :first-child > *, .estimate strong"))
 }
 
+// For their latest order.
 fn minutes_left(customer: TestClient) -> Int? {
-  customer.send(Server.tracking.current())[0].estimate?.minutes
+  customer.send(Server.tracking.current()).last()?.estimate?.minutes
 }
 
 test "twelve lattes don't hold up an espresso" with scenarios, test_tabs {
@@ -46,6 +47,17 @@ test "twelve lattes don't hold up an espresso" with scenarios, test_tabs {
 
     single.click("Picked up")
     expect summary(single).is_empty()
+  })
+}
+
+test "a customer cancels one drink from the middle of a tray" with scenarios, test_tabs {
+  play(() => {
+    (_, ann) = (open_bar(), joined("ann"))
+    _ = ann.send(Server.orders.place(["Latte", "Tea", "Mocha"].map(drink => Line { drink })))
+    tab = ann.open_tab("/")
+    tab.click("Cancel Tea")
+    tab.click("Yes, cancel")
+    expect tab.texts(css(".cup p")) == ["Latte", "Mocha"] and tab.title() == "7 min to go"
   })
 }
 
@@ -137,6 +149,23 @@ test "an estimate counts a barista until they step away or go quiet" with scenar
     expect minutes_left(ann) == 9
     admin.send(Server.bar.finish(left_behind))
     expect minutes_left(ann) == 15
+  })
+}
+
+test "a quote allows for the customer's last turn, and for a barista on a slow drink"
+    with scenarios {
+  play(() => {
+    (admin, ann, sam) = (open_bar(), joined("ann"), barista("sam"))
+    order(ann, "Pour-over", quantity: 2)
+    _ = sam.send(Server.bar.take_next())
+    wait(12m)
+    make_one(admin)
+    for name in ["bo", "cy"] { order(joined(name), "Mocha") }
+
+    // Each barista makes a mocha first, and then one of them makes the espresso.
+    expect ann.send(Server.orders.quote([Line { drink: "Espresso" }])) == 5
+    order(ann, "Espresso")
+    expect minutes_left(ann) == 5
   })
 }
 
