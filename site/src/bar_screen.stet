@@ -17,9 +17,7 @@ view BarScreen() at "/bar" in StaffOnly {
   <header>
     <h1>"The bar"</h1>
     if @station.is_at_bar and @station.job is none {
-      <button title="Stop counting in estimates" on.click={await Server.bar.step_away()}>
-        "Step away"
-      </button>
+      <button on.click={await Server.bar.step_away()}>"Step away"</button>
     }
   </header>
   if @station.job is some(job) {

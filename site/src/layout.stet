@@ -50,7 +50,7 @@ pub view Shell(children: view()) in Layout {
         }
       </nav>
       <div class="row">
-        <a href="/account" aria-label="Your account" title={@name}><Avatar name={@name}/></a>
+        <a href="/account" aria-label="Your account"><Avatar name={@name}/></a>
         <button class="ghost small" on.click={Server.sign_out("/")}>"Sign out"</button>
       </div>
     </header>
