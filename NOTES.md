@@ -24,11 +24,13 @@ The queue:
 ## Other rules
 - A turn is one drink being started, however long it takes to make.
 - In each round, those who haven't had a turn go first, in the order that they came. The rest follow, longest since their turn first. A customer's own drinks are made in the order that they asked for them.
+- The drinks ahead of your last one are those still waiting, including your own.
+- A note has up to 80 characters, and can't be changed once it's ordered.
 - A customer can have 50 drinks waiting, over all their orders.
 - A drink takes 1 to 30 whole minutes, and no two on the menu share a name.
 - A sold-out drink can't be ordered, but any that are waiting stay in the queue.
 - An order or a cancellation goes through whole or not at all.
-- A barista makes one drink at a time. Another can mark it done, in case they've left.
+- A barista makes one drink at a time. Another can mark it done, in case they've left, and the first then stops counting as at the bar.
 - Estimates share the drinks among the baristas who are at the bar, and assume that nobody else orders. With nobody at the bar, they assume that one barista starts now. A drink that's running late is expected in half a minute.
 - A barista is at the bar from taking a drink until they step away, or until ten minutes after they finished it or it was due.
 - A finished order is shown as ready until it's picked up, or for 15 minutes.
