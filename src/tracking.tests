@@ -152,8 +152,7 @@ test "an estimate counts a barista until they step away or go quiet" with scenar
   })
 }
 
-test "a quote allows for the customer's last turn, and for a barista on a slow drink"
-    with scenarios {
+test "a quote counts a barista who is late with a slow drink" with scenarios {
   play(() => {
     (admin, ann, sam) = (open_bar(), joined("ann"), barista("sam"))
     order(ann, "Pour-over", quantity: 2)
@@ -166,6 +165,15 @@ test "a quote allows for the customer's last turn, and for a barista on a slow d
     expect ann.send(Server.orders.quote([Line { drink: "Espresso" }])) == 5
     order(ann, "Espresso")
     expect minutes_left(ann) == 5
+  })
+}
+
+test "a newcomer's quote puts them ahead of a tray that has had a turn" with scenarios {
+  play(() => {
+    admin = open_bar()
+    order(joined("ann"), "Latte", quantity: 12)
+    make_one(admin)
+    expect joined("bo").send(Server.orders.quote([Line { drink: "Espresso" }])) == 1
   })
 }
 
