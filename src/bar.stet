@@ -3,6 +3,7 @@ import calls
 import server/backend { Now, Staff, Tx, User }
 import ./access
 import ./account
+import ./queue_spec
 import ./state { State }
 
 // A barista who does nothing for this long is taken to have left.
@@ -46,11 +47,27 @@ fn job_of(db: State, barista: Staff) -> Job? {
 
 // The server picks the drink, so two baristas who press at once get different ones. Returns its id.
 export mutation take_next(_: Staff, edit db: State, edit tx: Tx) -> Int {
+  spec queue = (old db).queue()
+  claim if succeeds {
+    any drink in queue.waiting {
+      drink.id == result and queue.is_next(drink) and db.queue() == queue.after_starting(drink)
+    }
+  }
+
+  claim if succeeds {
+    db.cups.row(result)?.status == some(:making(tx.user_id, tx.now))
+  }
+
+  // A barista whose hands are free is never turned away while a drink is waiting.
+  spec is_free = (old db).cups.rows_with(it => it.barista, (old tx).user_id).is_empty()
+  claim succeeds == (is_free and not queue.waiting.is_empty())
+
   check_hands_are_free(db, tx.user_id)
   next = db.next_up() else fail calls.invalid("There's nothing waiting now.")
   db.set_status(next.id, :making(tx.user_id, tx.now))
   db.turns = db.turns.after_serving(next.customer_id)
   db.at_bar_until.put(tx.user_id, tx.now + 1m * access.cup(db, next.id).minutes + idle_limit)
+  proof queue_spec.same_drinks(db.queue().waiting, queue.after_starting(next).waiting)
   next.id
 }
 

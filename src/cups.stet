@@ -1,6 +1,7 @@
 // A cup is one drink that someone has ordered. These are the steps that it can go through.
 import server/store
 import ./fairness { Waiting }
+import ./queue_spec { is_oldest_first }
 import ./state { DrinkName, Minutes }
 
 // The drink's name and minutes are copied from the menu, which may change later.
@@ -40,7 +41,16 @@ pub fn Cup.done_at(self) -> Moment? {
   if @status is :done(at) { at } else { none }
 }
 
+pub spec fn is_in_id_order(cups: Map<Int, Cup>) -> Bool {
+  entries = cups.entry_list()
+  every j in 0..entries.size {
+    every i in 0..j { entries[i].key < entries[j].key }
+  }
+}
+
 pub fn waiting_among(cups: Map<Int, Cup>) -> List<Waiting> {
+  claim if is_in_id_order(cups) { is_oldest_first(result) }
+
   var waiting = List<Waiting>()
   for id, cup in cups {
     if cup.status is :waiting { waiting.push(Waiting { id, customer_id: cup.customer_id }) }

@@ -3,7 +3,14 @@ part of state
 
 // The cups that are waiting or being made, by id, oldest first.
 pub fn State.open_cups(self) -> Map<Int, Cup> {
-  @cups.all_with_key(it => it.is_open, true).to_map()
+  claim cups.is_in_id_order(result)
+  claim every id, cup in result { @cups.row(id) == cup and cup.is_open() }
+  claim every id: Int {
+    if @cups.row(id) is some(cup) and cup.is_open() { result.has(id) }
+  }
+
+  // `to_map` would give the same, but doesn't tell a proof its order.
+  Map.of(@cups.all_with_key(it => it.is_open, true).to_list(), row => row)
 }
 
 pub fn State.waiting(self) -> List<Waiting> {
@@ -21,10 +28,40 @@ pub fn State.waiting(self) -> List<Waiting> {
       and cup.customer_id == drink.customer_id
   }
 
+  claim result == @queue().waiting by { queue_spec.same_drinks(result, @queue().waiting) }
+
   cups.waiting_among(@open_cups())
 }
 
-pub fn State.next_up(self) -> Waiting? { @turns.next(@waiting()) }
+// The queue as the saved rows have it, with no help from an index or from the code above.
+pub spec fn State.queue(self) -> Queue {
+  opaque
+
+  claim result.served == @turns.served and is_oldest_first(result.waiting)
+  claim every drink in result.waiting { @is_waiting(drink) }
+  claim every id: Int {
+    if @cups.row(id) is some(cup) and cup.status is :waiting {
+      result.waiting.has(Waiting { id, customer_id: cup.customer_id })
+    }
+  }
+
+  waiting = @cups.entries()
+    .filter(((_, cup)) => cup.status is :waiting)
+    .map(((id, cup)) => Waiting { id, customer_id: cup.customer_id })
+  Queue { served: @turns.served, waiting }
+}
+
+pub spec fn State.is_waiting(self, drink: Waiting) -> Bool {
+  @cups.row(drink.id) is some(cup)
+    and cup.status is :waiting
+    and cup.customer_id == drink.customer_id
+}
+
+pub fn State.next_up(self) -> Waiting? {
+  claim if result is some(drink) { @queue().is_next(drink) } else { @queue().waiting.is_empty() }
+
+  @turns.next(@waiting())
+}
 
 pub fn State.being_made(self) -> List<Int> { @cups.all_by(it => it.barista).keys() }
 

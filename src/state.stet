@@ -11,6 +11,7 @@ import ./cups { Cup, CupIndexes, Status }
 import ./fairness { Turns, Waiting }
 import ./forecast { Forecast }
 import ./queue_rules
+import ./queue_spec { Queue, is_oldest_first }
 import ./roles { Role }
 
 // A form shows the message that follows each `where`.

@@ -1,0 +1,56 @@
+// What the queue should do, for claims to compare the server with. None of this runs, and it calls
+// nothing in fairness.stet, so that a slip there can't change both.
+import ./fairness { Waiting }
+
+// `served` has those who have had a turn lately, with the latest last.
+pub spec data Queue { served: List<Text>, waiting: List<Waiting> }
+
+// A drink that was asked for later has a higher id.
+pub spec fn is_oldest_first(drinks: [Waiting]) -> Bool {
+  every j in 0..drinks.size {
+    every i in 0..j { drinks[i].id < drinks[j].id }
+  }
+}
+
+// So the drinks that are waiting decide their order.
+pub proof fn same_drinks(drinks: [Waiting], others: [Waiting]) {
+  require is_oldest_first(drinks), is_oldest_first(others)
+  require every drink in drinks { others.has(drink) }
+  require every drink in others { drinks.has(drink) }
+  claim drinks == others
+
+  same_members_sorted(drinks, others, (a, b) => a.id < b.id)
+}
+
+pub spec fn place_in(served: [Text], customer_id: Text) -> Int { served.find(customer_id) else -1 }
+
+// Whoever has gone longer without a turn is first, and then whichever drink is older.
+pub spec fn goes_before(served: [Text], drink: Waiting, other: Waiting) -> Bool {
+  place = place_in(served, drink.customer_id)
+  other_place = place_in(served, other.customer_id)
+  place < other_place or (place == other_place and drink.id < other.id)
+}
+
+pub spec fn Queue.is_next(self, drink: Waiting) -> Bool {
+  @waiting.has(drink) and every other in @waiting { not goes_before(@served, other, drink) }
+}
+
+pub spec fn Queue.without(self, ids: [Int]) -> Queue {
+  opaque
+
+  claim result.served == @served
+  claim every drink in result.waiting { @waiting.has(drink) and not ids.has(drink.id) }
+  claim every drink in @waiting { ids.has(drink.id) or result.waiting.has(drink) }
+  claim if is_oldest_first(@waiting) { is_oldest_first(result.waiting) }
+
+  Queue { served: @served, waiting: @waiting.filter(drink => not ids.has(drink.id)) }
+}
+
+// A turn sends a customer to the back, and those who were ahead of them are forgotten.
+pub spec fn after_turn(served: [Text], customer_id: Text) -> List<Text> {
+  served[place_in(served, customer_id) + 1..] + [customer_id]
+}
+
+pub spec fn Queue.after_starting(self, drink: Waiting) -> Queue {
+  Queue { served: after_turn(@served, drink.customer_id), waiting: @without([drink.id]).waiting }
+}
