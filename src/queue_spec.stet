@@ -51,6 +51,19 @@ pub spec fn after_turn(served: [Text], customer_id: Text) -> List<Text> {
   served[place_in(served, customer_id) + 1..] + [customer_id]
 }
 
+// Everyone else keeps their order, ahead of the customer who has had the turn.
+pub proof fn moves_up(served: [Text], customer_id: Text, other_id: Text) {
+  require served.all_distinct(id => id)
+
+  spec after = after_turn(served, customer_id)
+  claim after.all_distinct(id => id) and place_in(after, customer_id) >= 0
+  claim if other_id != customer_id {
+    place_in(after, other_id)
+        == max(place_in(served, other_id) - place_in(served, customer_id), 0) - 1
+      and place_in(after, other_id) < place_in(after, customer_id)
+  }
+}
+
 pub spec fn Queue.after_starting(self, drink: Waiting) -> Queue {
   Queue { served: after_turn(@served, drink.customer_id), waiting: @without([drink.id]).waiting }
 }

@@ -13,6 +13,7 @@ import ./forecast { Forecast }
 import ./queue_rules
 import ./queue_spec { Queue, is_oldest_first }
 import ./roles { Role }
+import ./turn_taking
 
 // A form shows the message that follows each `where`.
 pub type UserName = Text
@@ -149,5 +150,10 @@ pub State is saved_state.Stored {
       queue_rules.turns_are_remembered(before, after, tx.now),
     )
     proved require kept_memory
+
+    // The tests that break a rule on purpose skip the proofs. package.stet lets no other code.
+    if not tx.skips_proof {
+      proved require turn_taking.takes_turns(before, after)
+    }
   }
 }
