@@ -21,6 +21,8 @@ pub fn id_of(order_number: Int, position: Int) -> Int {
   order_number * 1000 + position + 1
 }
 
+pub fn order_number_in(cup_id: Int) -> Int { cup_id / 1000 }
+
 pub type Status =
   | waiting
   | making(barista_id: Text, since: Moment)

@@ -5,9 +5,10 @@ import server/private_rows { Private }
 import ../share/limits { max_drinks }
 import ./access
 import ./cups { Cup }
-import ./fairness { Turns }
+import ./fairness { Turns, Waiting }
 import ./forecast { Forecast }
 import ./menu
+import ./queue_spec
 import ./state { Drink, DrinkName, Note, Order, State }
 
 pub type Quantity = Int where 1 <= it <= max_drinks
@@ -17,19 +18,41 @@ pub data Line { drink: DrinkName, quantity: Quantity = 1, note: Note = "" }
 
 // Returns the order's number.
 export mutation place(user: User, edit db: State, edit tx: Tx, lines: List<Line>) -> Int {
+  spec was = (old db).queue()
+
+  // The drinks join the end of the queue, and nothing that was waiting moves.
+  claim if succeeds and (old db).is_valid() {
+    waiting = db.queue().waiting
+    waiting.size == was.waiting.size + lines.sum(line => line.quantity)
+      and waiting[..was.waiting.size] == was.waiting
+      and every drink in waiting[was.waiting.size..] { drink.customer_id == user.id }
+  }
+
+  // Splitting an order doesn't raise the limit.
+  claim if succeeds and (old db).is_valid() {
+    db.queue().waiting.count(drink => drink.customer_id == user.id) <= max_drinks
+  }
+
   drinks = drinks_on_tray(db, user, lines)
   if db.has_rested(tx.now) { db.turns = Turns {} }
 
   order_number = db.orders.size() + 1
   db.orders.insert(order_number, Order { customer_id: user.id, placed_at: tx.now })
+  spec var added: List<Waiting> = []
   for position, (drink, note) in drinks {
     invariant has_only_added_cups(old db, db)
+    invariant has_added(old db, db, added) and added.size == position
+    invariant every i, cup in added {
+      cup.id == order_number * 1000 + i + 1 and cup.customer_id == user.id
+    }
 
     id = cups.id_of(order_number, position)
     db.cups.insert(id, new_cup(order_number, user, drink))
     if not note.is_blank() { db.notes.insert(id, Private(user.id, note)) }
+    spec added += [Waiting { id, customer_id: user.id }]
   }
 
+  proof if (old db).is_valid() { joins_the_end(old db, db, added) }
   order_number
 }
 
@@ -45,8 +68,23 @@ export query quote(user: User, db: State, now: Now, lines: List<Line>) -> Int? {
 
 // Cancels all of these drinks, or else none of them.
 export mutation cancel(user: User, edit db: State, edit tx: Tx, cup_ids: List<Int>) {
-  for id in cup_ids {
+  // The rest keep their order, and no turn is given back.
+  claim if succeeds { db.queue() == (old db).queue().without(cup_ids) }
+
+  // People can always cancel their own drinks that haven't been started.
+  claim if every id in cup_ids { (old db).is_waiting(Waiting { id, customer_id: user.id }) } {
+    succeeds
+  }
+
+  for done, id in cup_ids {
     invariant has_only_canceled_cups(old db, db)
+    invariant every other: Int {
+      if cup_ids[..done].has(other) {
+        db.cups.row(other)?.status is some(:canceled(_, _))
+      } else {
+        db.cups.row(other) == (old db).cups.row(other)
+      }
+    }
 
     cup = access.cup_to_cancel(db, user, id)
     match cup.status {
@@ -57,6 +95,8 @@ export mutation cancel(user: User, edit db: State, edit tx: Tx, cup_ids: List<In
       }
     }
   }
+
+  proof queue_spec.same_drinks(db.queue().waiting, (old db).queue().without(cup_ids).waiting)
 }
 
 // Takes a finished order off the screens.
@@ -73,6 +113,12 @@ fn new_cup(order_number: Int, user: User, drink: Drink) -> Cup {
 
 // Gives a drink and a note for each cup, or refuses if this customer can't order them all.
 fn drinks_on_tray(db: State, user: User, lines: [Line]) -> List<(Drink, Note)> {
+  claim if succeeds {
+    result.size == lines.sum(line => line.quantity)
+      and result.size + db.queue().waiting.count(drink => drink.customer_id == user.id)
+        <= max_drinks
+  }
+
   check_size(db, user, lines)
   lines.flat_map(line => List.filled(line.quantity, (menu.on_sale(db, line.drink), line.note)))
 }
@@ -87,7 +133,7 @@ fn check_size(db: State, user: User, lines: [Line]) {
   }
 }
 
-// ## What the loops above have done so far, for the proofs of `State.rules`
+// ## What the loops above have done so far, for the proofs
 
 spec fn has_only_added_cups(before: State, after: State) -> Bool {
   every id: Int {
@@ -103,4 +149,21 @@ spec fn has_only_canceled_cups(before: State, after: State) -> Bool {
         and cup.status is :canceled(_, _)
         and before.cups.row(id) == Cup { ..cup, status: :waiting })
   }
+}
+
+spec fn has_added(before: State, after: State, added: [Waiting]) -> Bool {
+  every drink: Waiting {
+    after.is_waiting(drink) == (before.is_waiting(drink) or added.has(drink))
+  }
+}
+
+proof fn joins_the_end(before: State, after: State, added: [Waiting]) {
+  require has_added(before, after, added), queue_spec.is_oldest_first(added)
+  require every drink in added {
+    every id: Int { before.cups.row(id) is none or id < drink.id }
+  }
+
+  claim after.queue().waiting == before.queue().waiting + added
+
+  queue_spec.same_drinks(after.queue().waiting, before.queue().waiting + added)
 }

@@ -68,3 +68,11 @@ pub fn orders_are_own(before: State, after: State, user_id: Str) -> Bool {
   after.orders.all_old_rows(before.orders, order => order.customer_id == user_id)
     and after.orders.all_new_values(before.orders, order => order.customer_id, id => id == user_id)
 }
+
+pub spec fn new_cups_go_last(before: State, after: State) -> Bool {
+  every id: Int {
+    if before.cups.row(id) is none and after.cups.row(id) is not none {
+      every earlier: Int { before.cups.row(earlier) is none or earlier < id }
+    }
+  }
+}

@@ -62,6 +62,15 @@ pub fn State.set_status(edit self, cup_id: Int, status: Status) {
   @cups.put(cup_id, Cup { ..cup, status })
 }
 
+// Whether this id is lower than any that the next order's cups will get.
+fn State.has_given_out(self, cup_id: Int) -> Bool { cups.order_number_in(cup_id) <= @orders.size() }
+
+pub spec fn State.is_valid(self) -> Bool {
+  every id: Int { @cups.row(id) is none or @has_given_out(id) }
+}
+
+pub proof fn new_state_is_valid() { claim State {}.is_valid() }
+
 pub const database = saved_state.Database<State>.new()
 
 // Users sign in with an email address that they've shown is theirs. Their session is in a cookie.
@@ -154,6 +163,16 @@ pub State is saved_state.Stored {
     // The tests that break a rule on purpose skip the proofs. package.stet lets no other code.
     if not tx.skips_proof {
       proved require turn_taking.takes_turns(before, after)
+      proved require if before.is_valid() { queue_rules.new_cups_go_last(before, after) }
     }
+  }
+
+  // These are also tested at a start, on rows that another release saved.
+  fn invariants(before: State, after: State, edit checks: saved_state.Checks) {
+    checks.guard_rule("orders are never removed", after.orders.size() >= before.orders.size())
+
+    are_numbered = after.cups.all_changes(before.cups, (id, _, _) => after.has_given_out(id))
+    checks.guard_rule("a cup's id is from an order that has been placed", are_numbered)
+    proved require if before.is_valid() and checks.have_passed() { after.is_valid() }
   }
 }

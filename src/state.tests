@@ -63,6 +63,12 @@ test "customers order only for themselves" {
   expect not is_allowed("bo", db => db.orders.put(2, Order { customer_id: "ann", placed_at: noon }))
 }
 
+test "no id is left for a later order to get ahead with" {
+  expect is_allowed("ann", db => db.cups.put(1999, tea_for("ann")))
+  expect not is_allowed("ann", db => db.cups.put(2001, tea_for("ann")))
+  expect not is_allowed("ann", db => db.orders.remove(1))
+}
+
 test "a barista can only take the drink that's next" {
   expect is_allowed("tia", db => start(edit db, 3, "tia"))
   expect not is_allowed("tia", db => start(edit db, 2, "tia"))
