@@ -1,5 +1,8 @@
 // Whose turn it is. Nothing here knows about orders, only about drinks and whose they are, so it
 // can't matter how a customer groups their drinks.
+part proofs/dealing
+
+import ./queue_spec { Queue, after_turn, goes_before, is_oldest_first }
 
 // A drink that hasn't been started. Every list of these is in the order that they were asked for.
 pub data Waiting { id: Int, customer_id: Text }
@@ -57,20 +60,78 @@ pub fn Turns.after_serving(self, customer_id: Text) -> Turns {
 // Deals the drinks out in rounds, one for each customer. That's the order in which `next` will
 // give them, if nobody orders or cancels.
 pub fn Turns.deal(self, waiting: [Waiting]) -> List<List<Waiting>> {
+  spec queue = Queue { served: @served, waiting }
+
+  // Each drink is dealt exactly once, in the order that the baristas will be given them.
+  claim if is_oldest_first(waiting) { is_permutation(result.flat_map(round => round), waiting) }
+  claim if is_oldest_first(waiting) { result.flat_map(round => round) == queue.order_of_making() }
+
+  // Nobody has two drinks in a round, or misses one while they have a drink to come.
+  claim if is_oldest_first(waiting) {
+    (every round in result { round.all_distinct(drink => drink.customer_id) })
+      and every i in 1..result.size { has_every_customer(result[i - 1], result[i]) }
+  }
+
+  hands = @hands(waiting)
+  rounds = in_rounds(hands)
+  proof if is_oldest_first(waiting) {
+    rounds_join(hands, rounds, 0)
+    deal_is_order_of_making(queue, hands, rounds.size)
+    rounds_have_one_each(@served, hands, rounds)
+  }
+
+  rounds
+}
+
+// Each customer's drinks, with the customers in the order that they'll be served.
+fn Turns.hands(self, waiting: [Waiting]) -> List<List<Waiting>> {
+  claim if is_oldest_first(waiting) { are_hands(@served, waiting, result) }
+
   var hands = Map<Text, List<Waiting>>()
-  for drink in waiting.sorted_by(drink => @place_of(drink.customer_id)) {
+  line = waiting.sorted_by(drink => @place_of(drink.customer_id))
+  prove if is_oldest_first(waiting) {
+    every j in 0..line.size {
+      every i in 0..j { goes_before(@served, line[i], line[j]) }
+    }
+  }
+
+  for at, drink in line {
+    invariant if is_oldest_first(waiting) { are_hands(@served, line[..at], hands.values()) }
+    invariant every customer_id, hand in hands { hand.first()?.customer_id == customer_id }
+
     hands.get_or_insert(drink.customer_id, []).push(drink)
   }
 
+  hands.values()
+}
+
+fn in_rounds(hands: [List<Waiting>]) -> List<List<Waiting>> {
+  claim are_rounds_of(hands, result)
+
   var rounds = List<List<Waiting>>()
-  for _, hand in hands {
+  for at, hand in hands {
+    invariant are_rounds_of(hands[..at], rounds)
+
     for round, drink in hand {
+      invariant every i, drinks in rounds {
+        drinks == round_of(hands[..if i < round { at + 1 } else { at }], i)
+      }
+
+      invariant round <= rounds.size
+        and every earlier in hands[..at] { earlier.size <= rounds.size }
+
       if round == rounds.size { rounds.push([]) }
       rounds[round].push(drink)
     }
   }
 
   rounds
+}
+
+spec fn has_every_customer(round: [Waiting], later: [Waiting]) -> Bool {
+  every drink in later {
+    any other in round { other.customer_id == drink.customer_id }
+  }
 }
 
 // ## The rules that span several turns

@@ -5,6 +5,10 @@ import ./fairness { Waiting }
 // `served` has those who have had a turn lately, with the latest last.
 pub spec data Queue { served: List<Text>, waiting: List<Waiting> }
 
+pub spec fn Queue.is_valid(self) -> Bool {
+  @served.all_distinct(id => id) and is_oldest_first(@waiting)
+}
+
 // A drink that was asked for later has a higher id.
 pub spec fn is_oldest_first(drinks: [Waiting]) -> Bool {
   every j in 0..drinks.size {
@@ -33,6 +37,17 @@ pub spec fn goes_before(served: [Text], drink: Waiting, other: Waiting) -> Bool 
 
 pub spec fn Queue.is_next(self, drink: Waiting) -> Bool {
   @waiting.has(drink) and every other in @waiting { not goes_before(@served, other, drink) }
+}
+
+pub spec fn Queue.next(self) -> Waiting? {
+  opaque
+
+  decreases @waiting.size
+  claim if result is some(drink) { @is_next(drink) } else { @waiting.is_empty() }
+
+  oldest = try @waiting.first()
+  best_of_rest = Queue { served: @served, waiting: @waiting[1..] }.next() else return oldest
+  if goes_before(@served, best_of_rest, oldest) { best_of_rest } else { oldest }
 }
 
 pub spec fn Queue.without(self, ids: [Int]) -> Queue {
@@ -65,5 +80,20 @@ pub proof fn moves_up(served: [Text], customer_id: Text, other_id: Text) {
 }
 
 pub spec fn Queue.after_starting(self, drink: Waiting) -> Queue {
+  claim if @is_valid() { result.is_valid() } by { moves_up(@served, drink.customer_id, "") }
+  claim if @waiting.has(drink) { result.waiting.size < @waiting.size }
+  claim if @is_valid() and @waiting.has(drink) {
+    is_permutation([drink] + result.waiting, @waiting)
+  }
+
   Queue { served: after_turn(@served, drink.customer_id), waiting: @without([drink.id]).waiting }
+}
+
+// The drinks that baristas will be given, one press after another, if nobody orders or cancels.
+pub spec fn Queue.order_of_making(self) -> List<Waiting> {
+  decreases @waiting.size
+  claim if @is_valid() { is_permutation(result, @waiting) }
+
+  drink = @next() else return []
+  [drink] + @after_starting(drink).order_of_making()
 }
