@@ -52,6 +52,15 @@ pub spec fn is_in_id_order(cups: Map<Int, Cup>) -> Bool {
 
 pub fn waiting_among(cups: Map<Int, Cup>) -> List<Waiting> {
   claim if is_in_id_order(cups) { is_oldest_first(result) }
+  claim every id, cup in cups {
+    if cup.status is :waiting { result.has(Waiting { id, customer_id: cup.customer_id }) }
+  }
+
+  claim every drink in result {
+    cups.get(drink.id) is some(cup)
+      and cup.status is :waiting
+      and cup.customer_id == drink.customer_id
+  }
 
   var waiting = List<Waiting>()
   for id, cup in cups {

@@ -28,9 +28,11 @@ pub fn State.waiting(self) -> List<Waiting> {
       and cup.customer_id == drink.customer_id
   }
 
-  claim result == @queue().waiting by { queue_spec.same_drinks(result, @queue().waiting) }
+  claim result == @queue().waiting
 
-  cups.waiting_among(@open_cups())
+  waiting = cups.waiting_among(@open_cups())
+  proof queue_spec.same_drinks(waiting, @queue().waiting)
+  waiting
 }
 
 // The queue as the saved rows have it, with no help from an index or from the code above.
@@ -66,6 +68,10 @@ pub fn State.next_up(self) -> Waiting? {
 pub fn State.being_made(self) -> List<Int> { @cups.all_by(it => it.barista).keys() }
 
 pub fn State.cups_of(self, order_number: Int) -> Map<Int, Cup> {
+  claim every id: Int {
+    result.has(id) == (@cups.row(id)?.order_number == order_number)
+  }
+
   @cups.all_with_key(it => it.order, order_number).to_map()
 }
 
@@ -96,7 +102,14 @@ pub fn State.baristas(self, now: Moment) -> List<Text> {
 }
 
 pub fn State.forecast(self, now: Moment) -> Forecast {
-  Forecast(@open_cups(), @turns, @baristas(now), now)
+  claim result.rounds.flat_map(round => round) == @queue().order_of_making()
+  claim every id: Int {
+    result.ready_at.has(id) == (@cups.row(id)?.is_open() == true)
+  }
+
+  open = @open_cups()
+  proof queue_spec.same_drinks(cups.waiting_among(open), @queue().waiting)
+  Forecast(open, @turns, @baristas(now), now)
 }
 
 // Whether the bar has been idle for long enough to forget who has had a turn. With no pause,

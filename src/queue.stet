@@ -2,6 +2,7 @@
 import server/backend { Now, User }
 import ./access
 import ./account
+import ./fairness { Waiting }
 import ./forecast { Forecast }
 import ./state { State }
 
@@ -21,10 +22,15 @@ pub data Board {
 }
 
 export query board(user: User, db: State, now: Now) -> Board {
+  claim if succeeds {
+    result.rounds.flat_map(round => round).map(ticket => ticket.id)
+      == db.queue().order_of_making().map(drink => drink.id)
+  }
+
   (outlook, open_ids) = (db.forecast(now), db.open_cups().keys())
   Board {
     making: db.being_made().map(id => ticket(db, user, id)),
-    rounds: outlook.rounds.map(round => round.map(drink => ticket(db, user, drink.id))),
+    rounds: tickets(db, user, outlook.rounds),
     orders: db.recent_orders(now)
       .filter_map(number => listed_order(db, outlook, number, now))
       .sorted_by(order => order.minutes_left else 0),
@@ -38,7 +44,33 @@ export query has_barista(_user: User, db: State, now: Now) -> Bool {
   not db.baristas(now).is_empty()
 }
 
+fn tickets(db: State, user: User, rounds: [List<Waiting>]) -> List<List<Ticket>> {
+  claim if succeeds { are_same_drinks(result, rounds) }
+
+  shown = rounds.map(round => round.map(drink => ticket(db, user, drink.id)))
+  proof each_round_matches(shown, rounds)
+  shown
+}
+
+spec fn are_same_drinks(shown: [List<Ticket>], rounds: [List<Waiting>]) -> Bool {
+  shown.flat_map(round => round).map(ticket => ticket.id)
+    == rounds.flat_map(round => round).map(drink => drink.id)
+}
+
+proof fn each_round_matches(shown: [List<Ticket>], rounds: [List<Waiting>]) {
+  require shown.size == rounds.size
+  require every i, round in rounds {
+    shown[i].map(ticket => ticket.id) == round.map(drink => drink.id)
+  }
+
+  claim are_same_drinks(shown, rounds)
+
+  if shown.size > 0 { each_round_matches(shown[1..], rounds[1..]) }
+}
+
 fn ticket(db: State, user: User, id: Int) -> Ticket {
+  claim if succeeds { result.id == id }
+
   cup = access.cup(db, id)
   Ticket {
     id,

@@ -2,6 +2,7 @@
 import server/backend { Now, User }
 import ./access
 import ./cups { Cup }
+import ./fairness { Waiting }
 import ./forecast { Estimate, Forecast }
 import ./state { State }
 
@@ -20,6 +21,10 @@ pub data TrackedOrder {
 }
 
 export query current(user: User, db: State, now: Now) -> List<TrackedOrder> {
+  claim succeeds and every order in result { db.orders.row(order.number)?.customer_id == user.id }
+  claim succeeds and every order in result { is_true_count(db, user, order) }
+  claim succeeds and every order in result { (order.estimate is none) == is_all_done(db, order) }
+
   outlook = db.forecast(now)
   db.recent_orders(now)
     .filter(number => access.is_own_order(db, user, number))
@@ -27,7 +32,37 @@ export query current(user: User, db: State, now: Now) -> List<TrackedOrder> {
     .filter(order => order.cups.any(cup => cup.stage is not :canceled))
 }
 
+// If nobody orders or cancels, exactly `ahead.total` drinks are started before the order's last.
+spec fn is_true_count(db: State, user: User, order: TrackedOrder) -> Bool {
+  line = db.queue().order_of_making()
+  ahead = order.ahead else return not has_part_of(db, order, line)
+  0 <= ahead.total < line.size
+    and has_part_of(db, order, [line[ahead.total]])
+    and not has_part_of(db, order, line[ahead.total + 1..])
+    and ahead.own == line[..ahead.total].count(drink => drink.customer_id == user.id)
+}
+
+spec fn has_part_of(db: State, order: TrackedOrder, drinks: [Waiting]) -> Bool {
+  any drink in drinks { db.cups.row(drink.id)?.order_number == order.number }
+}
+
+spec fn is_all_done(db: State, order: TrackedOrder) -> Bool {
+  every id: Int {
+    if db.cups.row(id) is some(cup) and cup.order_number == order.number {
+      cup.status is :done(_) | :canceled(_, _)
+    }
+  }
+}
+
 fn tracked(db: State, user: User, outlook: Forecast, number: Int, now: Moment) -> TrackedOrder {
+  proved require outlook.rounds.flat_map(round => round) == db.queue().order_of_making()
+  proved require every id: Int {
+    outlook.ready_at.has(id) == (db.cups.row(id)?.is_open() == true)
+  }
+
+  claim result.number == number and is_true_count(db, user, result)
+  claim (result.estimate is none) == is_all_done(db, result)
+
   ordered = db.cups_of(number)
   TrackedOrder {
     number,
