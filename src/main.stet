@@ -15,6 +15,7 @@ import server/saved_state
 import ./access
 import ./people
 import ./routes
+import ./splitting  // so that its proof is part of the program's
 import ./state { database }
 
 // No other code can look inside a saved note.

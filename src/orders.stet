@@ -28,6 +28,9 @@ export mutation place(user: User, edit db: State, edit tx: Tx, lines: List<Line>
       and every drink in waiting[was.waiting.size..] { drink.customer_id == user.id }
   }
 
+  // The turns are kept, unless it's a fresh start.
+  claim db.turns.served == was.served or (was.waiting.is_empty() and db.turns.served.is_empty())
+
   // Splitting an order doesn't raise the limit.
   claim if succeeds and (old db).is_valid() {
     db.queue().waiting.count(drink => drink.customer_id == user.id) <= max_drinks

@@ -1,0 +1,283 @@
+// The idea: the whole tray's bar is never idle, so it has started at least as many drinks. If the
+// splitter is level with the tray when the line comes round to them, nobody else has had more turns
+// at the tray's bar than at theirs. So the next drink at the tray's bar can only be the tray's.
+part of splitting
+
+spec fn Bar.turns_of(self, customer_id: Text) -> Int { count_for(customer_id, @started) }
+spec fn Bar.left_of(self, customer_id: Text) -> Int { count_for(customer_id, @queue.waiting) }
+
+spec fn Bar.is_behind(self, other: Text, splitter: Text) -> Bool {
+  place_in(@queue.served, other) >= place_in(@queue.served, splitter)
+}
+
+// How many more turns `other` has had than the splitter, plus one if they're ahead in the line.
+spec fn Bar.lead_of(self, other: Text, splitter: Text) -> Int {
+  @turns_of(other) - @turns_of(splitter) + Int(not @is_behind(other, splitter))
+}
+
+spec fn Bar.has_come_round(self, splitter: Text) -> Bool {
+  every drink in @queue.waiting { @is_behind(drink.customer_id, splitter) }
+}
+
+// Splitting has left this customer with no fewer drinks, and no smaller a lead.
+spec fn Bars.loses_nothing(self, other: Text) -> Bool {
+  @whole.turns_of(other) + @whole.left_of(other) <= @split.turns_of(other) + @split.left_of(other)
+    and @whole.lead_of(other, @splitter) <= @split.lead_of(other, @splitter)
+}
+
+spec fn Bars.others_lose_nothing(self) -> Bool {
+  every other: Text { other == @splitter or @loses_nothing(other) }
+}
+
+// Until the tray's first turn, the bars differ only in that the splitter's drinks are later.
+spec fn Bars.are_in_step(self) -> Bool {
+  (whole, split) = (@whole.queue.waiting, @split.queue.waiting)
+  @whole.queue.served == @split.queue.served
+    and @whole.started == @split.started
+    and (every drink in whole { drink.customer_id == @splitter or split.has(drink) })
+    and every drink in split {
+      if drink.customer_id != @splitter {
+        whole.has(drink)
+      } else {
+        any own in whole { own.customer_id == @splitter and own.id <= drink.id }
+      }
+    }
+}
+
+spec fn Bars.is_whole_ahead(self) -> Bool {
+  @whole.queue.is_valid()
+    and @split.queue.is_valid()
+    and @whole.started.size >= @split.started.size
+    and @whole.turns_of(@splitter) >= @split.turns_of(@splitter)
+    and @others_lose_nothing()
+    and (place_in(@whole.queue.served, @splitter) >= 0 or @are_in_step())
+}
+
+spec fn Bars.is_tray_waiting(self) -> Bool {
+  any drink in @whole.queue.waiting { drink.customer_id == @splitter }
+}
+
+proof fn starts_level(bars: Bars, held_back: [Int]) {
+  spec queue = bars.whole.queue
+
+  require queue.is_valid(),
+    bars.whole == Bar { queue },
+    bars.split == Bar { queue: queue.without(held_back) }
+  require every drink in queue.waiting {
+    drink.customer_id == bars.splitter or not held_back.has(drink.id)
+  }
+
+  claim bars.is_whole_ahead()
+
+  prove every other: Text {
+    if other != bars.splitter { bars.whole.left_of(other) == bars.split.left_of(other) }
+  } by {
+    unfold queue.without(held_back)
+  }
+}
+
+proof fn stays_ahead(start: Bars, events: [Event]) {
+  spec end = start.after_all(events)
+  spec splitter = start.splitter
+
+  require start.is_whole_ahead(), start.whole.started.is_empty()
+  require every i, event in events { start.after_all(events[..i]).is_covered(event) }
+
+  claim end.splitter == splitter
+  claim end.whole.turns_of(splitter) + end.whole.left_of(splitter) == start.whole.left_of(splitter)
+  claim if end.is_tray_waiting() { end.is_whole_ahead() }
+
+  if events.last() is some(event) {
+    earlier = events[..events.size - 1]
+    stays_ahead(start, earlier)
+    bars = start.after_all(earlier)
+    tray_only_shrinks(bars, event)
+    if bars.is_tray_waiting() { event_keeps_whole_ahead(bars, event) }
+  }
+}
+
+proof fn tray_only_shrinks(bars: Bars, event: Event) {
+  spec was = bars.whole
+  spec whole = bars.after(event).whole
+  spec splitter = bars.splitter
+
+  require was.queue.is_valid() or not bars.is_tray_waiting()
+
+  claim whole.turns_of(splitter) + whole.left_of(splitter)
+    == was.turns_of(splitter) + was.left_of(splitter)
+  claim bars.is_tray_waiting() or not bars.after(event).is_tray_waiting()
+
+  if event is :cancel(drink) { one_is_removed(was.queue, drink, splitter) }
+  if was.queue.next() is some(drink) { one_is_removed(was.queue, drink, splitter) }
+}
+
+proof fn one_is_removed(queue: Queue, drink: Waiting, customer_id: Text) {
+  claim if queue.is_valid() and queue.waiting.has(drink) {
+    count_for(customer_id, queue.without([drink.id]).waiting)
+      == count_for(customer_id, queue.waiting) - Int(drink.customer_id == customer_id)
+  }
+
+  permutation_sum(
+    [drink] + queue.after_starting(drink).waiting,
+    queue.waiting,
+    it => Int(it.customer_id == customer_id),
+  )
+}
+
+proof fn event_keeps_whole_ahead(bars: Bars, event: Event) {
+  require bars.is_whole_ahead(), bars.is_tray_waiting(), bars.is_covered(event)
+  claim bars.after(event).is_whole_ahead()
+
+  if event is :order(drink) { order_keeps_whole_ahead(bars, drink) }
+  if event is :cancel(drink) { cancel_keeps_whole_ahead(bars, drink) }
+  if event is :fresh_start { fresh_start_keeps_whole_ahead(bars) }
+  if event is :press {
+    if place_in(bars.whole.queue.served, bars.splitter) >= 0
+        or bars.whole.queue.next()?.customer_id == bars.splitter {
+      press_keeps_whole_ahead(bars)
+    } else {
+      press_keeps_in_step(bars)
+    }
+  }
+}
+
+proof fn order_keeps_whole_ahead(bars: Bars, drink: Waiting) {
+  require bars.is_whole_ahead(), bars.is_tray_waiting(), bars.is_covered(:order(drink))
+  claim bars.after(:order(drink)).is_whole_ahead()
+}
+
+proof fn cancel_keeps_whole_ahead(bars: Bars, drink: Waiting) {
+  spec after = bars.after(:cancel(drink))
+
+  require bars.is_whole_ahead(), bars.is_covered(:cancel(drink))
+
+  claim after.is_whole_ahead()
+
+  prove every other: Text { other == bars.splitter or after.loses_nothing(other) } by {
+    one_is_removed(bars.whole.queue, drink, other)
+    one_is_removed(bars.split.queue, drink, other)
+  }
+}
+
+proof fn fresh_start_keeps_whole_ahead(bars: Bars) {
+  require bars.is_whole_ahead(), bars.is_tray_waiting(), bars.is_covered(:fresh_start)
+  claim bars.after(:fresh_start).is_whole_ahead()
+
+  if bars.split.queue.waiting.is_empty() { tray_has_a_turn_in_hand(bars) }
+}
+
+proof fn press_keeps_in_step(bars: Bars) {
+  spec after = bars.after(:press)
+
+  require bars.is_whole_ahead(), bars.is_tray_waiting(), bars.are_in_step()
+  require bars.whole.queue.next()?.customer_id != bars.splitter
+
+  claim after.is_whole_ahead()
+
+  if bars.whole.queue.next() is some(drink) {
+    prove bars.split.queue.is_next(drink)
+    prove bars.split.queue.next() == some(drink)
+    prove every other: Text { other == bars.splitter or after.loses_nothing(other) } by {
+      one_is_removed(bars.whole.queue, drink, other)
+      one_is_removed(bars.split.queue, drink, other)
+    }
+
+    prove after.are_in_step()
+  }
+}
+
+proof fn press_keeps_whole_ahead(bars: Bars) {
+  spec splitter = bars.splitter
+  spec after = bars.after(:press)
+
+  require bars.is_whole_ahead(), bars.is_tray_waiting()
+  require place_in(bars.whole.queue.served, splitter) >= 0
+    or bars.whole.queue.next()?.customer_id == splitter
+
+  claim after.is_whole_ahead()
+
+  // The press is taken at one bar and then at the other.
+  halfway = Bars { ..bars, whole: after.whole }
+  nobody_gains_on_the_tray(bars.whole, splitter, splitter)
+  prove every other: Text { other == splitter or halfway.loses_nothing(other) } by {
+    nobody_gains_on_the_tray(bars.whole, splitter, other)
+    press_loses_no_drink(bars.whole, other)
+  }
+
+  if bars.split.has_come_round(splitter) { tray_has_a_turn_in_hand(halfway) }
+  prove every other: Text { other == splitter or after.loses_nothing(other) } by {
+    only_the_absent_fall_back(bars.split, splitter, other)
+    press_loses_no_drink(bars.split, other)
+  }
+
+  prove after.whole.turns_of(splitter) >= after.split.turns_of(splitter)
+}
+
+proof fn press_loses_no_drink(bar: Bar, customer_id: Text) {
+  spec after = bar.after(:press)
+
+  require bar.queue.is_valid()
+
+  claim after.turns_of(customer_id) + after.left_of(customer_id)
+    == bar.turns_of(customer_id) + bar.left_of(customer_id)
+
+  if bar.queue.next() is some(drink) { one_is_removed(bar.queue, drink, customer_id) }
+}
+
+proof fn nobody_gains_on_the_tray(bar: Bar, splitter: Text, other: Text) {
+  spec after = bar.after(:press)
+
+  require bar.queue.is_valid(), any drink in bar.queue.waiting { drink.customer_id == splitter }
+  require place_in(bar.queue.served, splitter) >= 0 or bar.queue.next()?.customer_id == splitter
+
+  claim after.lead_of(other, splitter) <= bar.lead_of(other, splitter)
+  claim place_in(after.queue.served, splitter) >= 0 and after.started.size > bar.started.size
+
+  if bar.queue.next() is some(drink) {
+    queue_spec.moves_up(bar.queue.served, drink.customer_id, splitter)
+    queue_spec.moves_up(bar.queue.served, drink.customer_id, other)
+  }
+}
+
+proof fn only_the_absent_fall_back(bar: Bar, splitter: Text, other: Text) {
+  spec lead = bar.after(:press).lead_of(other, splitter)
+
+  require bar.queue.is_valid(), other != splitter
+
+  claim lead >= bar.lead_of(other, splitter)
+    or (bar.has_come_round(splitter)
+      and bar.left_of(other) == 0
+      and lead >= bar.turns_of(other) - bar.turns_of(splitter))
+
+  if bar.queue.next() is some(drink) {
+    queue_spec.moves_up(bar.queue.served, drink.customer_id, splitter)
+    queue_spec.moves_up(bar.queue.served, drink.customer_id, other)
+  }
+}
+
+proof fn tray_has_a_turn_in_hand(bars: Bars) {
+  require bars.others_lose_nothing(), bars.split.has_come_round(bars.splitter)
+  require bars.whole.started.size > bars.split.started.size
+  claim bars.whole.turns_of(bars.splitter) > bars.split.turns_of(bars.splitter)
+
+  if bars.whole.turns_of(bars.splitter) <= bars.split.turns_of(bars.splitter) {
+    prove every other: Text {
+      other == bars.splitter or bars.whole.turns_of(other) <= bars.split.turns_of(other)
+    }
+
+    no_more_in_all(bars.whole.started, bars.split.started)
+  }
+}
+
+proof fn no_more_in_all(drinks: [Waiting], others: [Waiting]) {
+  require every id: Text { count_for(id, drinks) <= count_for(id, others) }
+  decreases drinks.size
+  claim drinks.size <= others.size
+
+  if drinks.first() is some(first) {
+    prove count_for(first.customer_id, drinks) > 0
+    if others.find_where(other => other.customer_id == first.customer_id) is some(at) {
+      no_more_in_all(drinks[1..], others[..at] + others[at + 1..])
+    }
+  }
+}

@@ -1,0 +1,93 @@
+// Proves that splitting an order gains nothing, by comparing two bars that see the same events. At
+// one, a customer orders a whole tray and leaves it alone. At the other they hold any of it back,
+// and order and cancel whenever they like.
+part proofs/splitting
+
+import ./fairness { Waiting }
+import ./queue_spec { Queue, place_in }
+
+// The claims on `orders.place`, `orders.cancel` and `bar.take_next` show that these are what the
+// server does to its queue. A press is a barista asking for the next drink.
+pub spec type Event = order(Waiting) | cancel(Waiting) | press | fresh_start
+
+pub spec data Bar { queue: Queue, started: List<Waiting> = [] }
+
+spec fn Bar.after(self, event: Event) -> Bar {
+  Queue { served, waiting } = @queue
+  match event {
+    :order(drink) => Bar { ..self, queue: Queue { served, waiting: waiting + [drink] } }
+    :cancel(drink) if waiting.has(drink) => Bar { ..self, queue: @queue.without([drink.id]) }
+    :press if @queue.next() is some(drink) => {
+      Bar { queue: @queue.after_starting(drink), started: @started + [drink] }
+    }
+    :fresh_start if waiting.is_empty() => Bar { ..self, queue: Queue { served: [], waiting } }
+    else => self
+  }
+}
+
+pub spec data Bars { splitter: Text, whole: Bar, split: Bar }
+
+spec fn Bars.after(self, event: Event) -> Bars {
+  whole = match event {
+    :order(drink) | :cancel(drink) if drink.customer_id == @splitter => @whole
+    else => @whole.after(event)
+  }
+
+  Bars { splitter: @splitter, whole, split: @split.after(event) }
+}
+
+spec fn Bars.after_all(self, events: [Event]) -> Bars {
+  last = events.last() else return self
+  @after_all(events[..events.size - 1]).after(last)
+}
+
+// The two events that this leaves out can let a split order get ahead. NOTES.md has both.
+spec fn Bars.is_covered(self, event: Event) -> Bool {
+  (whole, split) = (@whole.queue.waiting, @split.queue.waiting)
+  match event {
+    :press => true
+
+    // Every real order is covered, since ids only go up.
+    :order(drink) => every other in whole + split { other.id < drink.id }
+
+    // Not someone else canceling a drink that, beside the whole tray, would have been started.
+    :cancel(drink) => drink.customer_id == @splitter or whole.has(drink) or not split.has(drink)
+
+    // Not a pause in which the baristas would have left the whole tray untouched.
+    :fresh_start => not split.is_empty() or @whole.started.size > @split.started.size
+  }
+}
+
+spec fn count_for(customer_id: Text, drinks: [Waiting]) -> Int {
+  drinks.count(drink => drink.customer_id == customer_id)
+}
+
+// `queue` has the whole tray in it. Until all of that has been started, splitting it has never had
+// more drinks started, so none of them is sooner.
+pub proof fn splitting_gains_nothing(
+  queue: Queue,
+  splitter: Text,
+  held_back: [Int],
+  events: [Event],
+) {
+  spec start = Bars {
+    splitter,
+    whole: Bar { queue },
+    split: Bar { queue: queue.without(held_back) },
+  }
+
+  spec end = start.after_all(events)
+
+  require queue.is_valid()
+  require every drink in queue.waiting {
+    drink.customer_id == splitter or not held_back.has(drink.id)
+  }
+
+  require every i, event in events { start.after_all(events[..i]).is_covered(event) }
+
+  claim count_for(splitter, end.whole.started)
+    >= min(count_for(splitter, end.split.started), count_for(splitter, queue.waiting))
+
+  starts_level(start, held_back)
+  stays_ahead(start, events)
+}
