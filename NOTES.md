@@ -2,7 +2,7 @@
 
 ## Open questions
 - **Should the two-minute fresh start stay, given that it can reward splitting?** Ann has had one drink and wants a second, nobody else is waiting, and the barista takes a break. If her second is in the queue, everyone who comes during the break goes ahead of it. If she holds it back or cancels it, and orders it after two idle minutes, she goes ahead of them. It needs a pause in which no barista would have started her drink. To close it, either drop the fresh start, so that the morning's coffee can count after lunch, or let a waiting tray start afresh too, which gives it a second turn ahead of newcomers. We've left it as it was built.
-- **Is it a gain if someone else's cancellation is what helps?** Splitting can delay another customer's drink, so that they're in time to cancel one that would have been started. There's then one drink fewer to make, and the splitter's may be sooner. We don't count that.
+- **Is it a gain if someone else's cancellation is what helps?** Splitting can delay another customer's drink, so that they're in time to cancel one that would have been started. There's then one drink fewer to make, and the splitter's may be sooner. A cancellation that comes too late can likewise shift a later, separate order either way. We don't count such luck.
 - **Who counts as "already waiting"?** We took the strict reading: whoever is waiting when the second turn would be given, even if they ordered after the first. So a newcomer goes ahead of a tray that has had a turn, and in a rush of newcomers that tray's estimate slips.
 - **When is a turn no longer a "second" one?** This morning's coffee shouldn't count against you after lunch. A turn is forgotten once the line has come round to you and found nothing waiting, or once the bar has had nothing to make for two minutes.
 - **Should joining be by invitation?** Today anyone who can reach the app and confirm an email address can join. A customer is an account, so a person with two addresses could get two turns a round. share/joining.stet turns joining off.

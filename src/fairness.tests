@@ -86,6 +86,20 @@ test "the rounds that are shown are the order that drinks are made in" (steps: L
   expect counter.waiting.is_empty()
 }
 
+// Another customer's drink that has been started beside the whole tray isn't canceled at the other
+// counter. That one would then have less to make, which isn't a gain from splitting.
+fn apply_to_both(edit whole: Counter, edit split: Counter, splitter: Str, step: Step) {
+  if step is :cancel(customer) and customer.name != splitter {
+    theirs = split.waiting.filter(drink => drink.customer_id == customer.name)
+    canceled = theirs.last_items(whole.waiting.count(drink => drink.customer_id == customer.name))
+    split.waiting.retain(drink => not canceled.has(drink))
+  } else {
+    split.apply(step)
+  }
+
+  whole.apply(step)
+}
+
 // X orders a whole tray at one counter. At the other they order a drink before each gap.
 test "spreading an order over time makes none of its drinks sooner" (
   opening: List<Step>,
@@ -98,8 +112,7 @@ test "spreading an order over time makes none of its drinks sooner" (
   for gap in gaps {
     split.order("x")
     for step in [gap.0, gap.1, gap.2].filter_map(step => step) {
-      whole.apply(step)
-      split.apply(step)
+      apply_to_both(edit whole, edit split, "x", step)
       expect split.made.bytes.count(it => it == 'x') <= whole.made.bytes.count(it => it == 'x')
     }
   }
@@ -112,8 +125,37 @@ test "canceling and ordering again makes nothing sooner" (opening: List<Step>, l
   redone.apply(:cancel(:a))
   redone.order("a".repeat(kept.waiting.count(drink => drink.customer_id == "a")))
   for step in later {
-    kept.apply(step)
-    redone.apply(step)
+    // Once these drinks have gone, any more are another order, which may be lucky or unlucky.
+    if not kept.waiting.any(drink => drink.customer_id == "a") { break }
+
+    apply_to_both(edit kept, edit redone, "a", step)
     expect redone.made.bytes.count(it => it == 'a') <= kept.made.bytes.count(it => it == 'a')
   }
+}
+
+// ## The second open question in NOTES.md
+
+test "ordering again can be sooner if it leaves someone else time to cancel" {
+  (opening, expected) = each(("ab", "abacb"), ("ba", "baaba"))
+  var counter = Counter {}
+  counter.order(opening)
+  steps: [Step] = [
+    :make, :order(:a), :make_two, :order(:b), :order_three(:c), :order_three(:a), :make,
+    :cancel(:c), :make,
+  ]
+  for step in steps { counter.apply(step) }
+  expect counter.made == expected
+}
+
+// D cancels in time at one counter only. So B has sat out a round there, and not at the other.
+test "a cancellation that comes too late can change the place of a later order" {
+  (opening, expected) = each(("bbbad", "babcbccb"), ("bbbda", "bdacbcba"))
+  var counter = Counter {}
+  counter.order(opening)
+  steps: [Step] = [
+    :make_two, :cancel(:d), :make, :order_three(:c), :make_two, :make_two, :order_three(:b),
+    :order_three(:a), :make,
+  ]
+  for step in steps { counter.apply(step) }
+  expect counter.made == expected
 }
