@@ -1,0 +1,172 @@
+// Runs generated days on the real server, and on a plain model that's written from NOTES.md.
+import server/scenarios { TestClient, kill, start, wait }
+import ./account { joined }
+import ./main { play }
+import ./menu { open_bar }
+import ./orders { Line }
+import ./tracking
+import ./bar
+import ./queue
+
+type Customer = ann | bo | cy
+type Few = Int where 1 <= it <= 3
+
+// `cancel` counts back from the customer's latest drink, whatever has become of it. One `pause` is
+// too short for a fresh start, and two are enough.
+type Action =
+  | order(Customer, quantity: Few)
+  | cancel(Customer, back: Few)
+  | start_one
+  | make(count: Few)
+  | pause(count: Few)
+  | restart
+
+type Day = List<(Action, Action, Action)> where it.size <= 10
+
+data ModelCup { id: Int, order_number: Int, customer: Customer }
+
+data Model {
+  waiting: List<ModelCup> = [],
+  started: List<ModelCup> = [],
+  in_hand: Int? = none,
+  line: List<Customer> = [],  // those whose turn is remembered
+  idle_for: Duration = 0s,
+}
+
+fn Model.take_next(edit self) -> ModelCup? {
+  if @waiting.is_empty() { return none }
+
+  var found = @waiting.find_where(cup => not @line.has(cup.customer))
+  while found is none {
+    called = @line.remove(0)
+    found = @waiting.find_where(cup => cup.customer == called)
+  }
+
+  cup = @waiting.remove(try found)
+  @line.push(cup.customer)
+  @started.push(cup)
+  @in_hand = cup.id
+  cup
+}
+
+fn Model.still_to_come(self) -> List<ModelCup> {
+  var future = copy self, cups = List<ModelCup>()
+  while future.take_next() is some(cup) { cups.push(cup) }
+  cups
+}
+
+data Scene {
+  barista: TestClient,
+  customers: List<TestClient>,
+  ordered: List<ModelCup> = [],
+  model: Model = Model {},
+}
+
+fn Scene.apply(edit self, action: Action) {
+  match action {
+    :order(customer, quantity) => @order(customer, quantity)
+    :cancel(customer, back) => @cancel(customer, back)
+    :start_one => @start_one()
+    :make(count) => {
+      for _ in 0..count { @start_one() }
+      @finish()
+    }
+    :pause(count) => {
+      wait(70s * count)
+      @model.idle_for += 70s * count
+    }
+    :restart => {
+      kill()
+      start([])
+    }
+  }
+
+  if not @model.waiting.is_empty() or @model.in_hand is not none { @model.idle_for = 0s }
+  if @model.idle_for >= 2m { @model.line.clear() }
+}
+
+fn Scene.order(edit self, customer: Customer, quantity: Few) {
+  client = @customers[Int(customer)]
+  quote = client.send(Server.orders.quote([Line { drink: "Latte", quantity }]))
+  order_number = client.send(Server.orders.place([Line { drink: "Latte", quantity }]))
+  tracked = client.send(Server.tracking.current()).last() else panic("it was just ordered")
+  expect tracked.cups.size == quantity and tracked.estimate?.minutes == quote
+
+  cups = tracked.cups.map(cup => ModelCup { id: cup.id, order_number, customer })
+  @ordered.extend(cups)
+  @model.waiting.extend(cups)
+}
+
+fn Scene.cancel(edit self, customer: Customer, back: Few) {
+  cup = @ordered.filter(it => it.customer == customer).last_items(back).first() else return
+  reply = @customers[Int(customer)].post_call(Server.orders.cancel([cup.id]))
+  if @model.started.has(cup) {
+    expect reply.contains("already been started")
+  } else {
+    expect reply.status() == 200
+    @model.waiting.retain(other => other != cup)
+  }
+}
+
+fn Scene.start_one(edit self) {
+  @finish()
+  if @model.take_next() is some(cup) {
+    expect @barista.send(Server.bar.take_next()) == cup.id
+  } else {
+    expect @barista.send(Server.bar.take_next()) fails e and e.message.contains("nothing waiting")
+  }
+}
+
+fn Scene.finish(edit self) {
+  if @model.in_hand.take() is some(id) { @barista.send(Server.bar.finish(id)) }
+}
+
+fn Scene.check_screens(self) {
+  to_come = @model.still_to_come()
+  board = @barista.send(Server.queue.board())
+  expect board.rounds.flatten().map(ticket => ticket.id) == to_come.map(cup => cup.id)
+  expect board.making.first()?.id == @model.in_hand
+
+  for customer in Customer.all {
+    shown = @customers[Int(customer)].send(Server.tracking.current())
+    for cup in to_come.filter(it => it.customer == customer) {
+      order = shown.first_where(it => it.number == cup.order_number)
+      expect order?.ahead?.total
+        == to_come.find_last_where(it => it.order_number == cup.order_number)
+    }
+  }
+}
+
+fn compare(actions: [Action]) {
+  play(() => {
+    var scene = Scene { barista: open_bar(), customers: Customer.all.map(it => joined(it.name)) }
+    for action in actions {
+      scene.apply(action)
+      scene.check_screens()
+    }
+  })
+}
+
+test "the server agrees with a plain model of the queue" (day: Day) with scenarios {
+  set_time_limit(5m)
+  compare(day.flat_map(((first, second, third)) => [first, second, third]))
+}
+
+// A generated day seldom has all that it takes to show whether the turns started over.
+test "they agree on what comes between a turn and a fresh start" with scenarios {
+  set_time_limit(5m)
+  between: List<Action> = each(
+    [:pause(2)],
+    [:make(1), :pause(1)],
+    [:make(1), :pause(2)],
+    [:start_one, :pause(2)],
+    [:pause(2), :cancel(:ann, 1)],
+    [:cancel(:ann, 1), :pause(2)],
+    [:make(1), :restart],
+    [:make(1), :pause(1), :restart, :pause(1)],
+    [:cancel(:ann, 1), :pause(1), :cancel(:ann, 1), :make(1), :pause(1)],
+  )
+  opening: List<Action> = [:order(:ann, 2), :make(1)]
+  ending: List<Action> = [:order(:ann, 1), :order(:bo, 1), :make(3)]
+  compare(opening + between + ending)
+}
