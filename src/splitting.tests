@@ -1,0 +1,132 @@
+// Plays each day twice on the real server: once with Ann's tray ordered whole, and once split.
+import server/scenarios { TestClient, wait }
+import ./account { joined }
+import ./bar
+import ./main { play }
+import ./menu { open_bar }
+import ./orders { order, rounds }
+import ./tracking
+
+type Other = bo | cy
+type Few = Int where 1 <= it <= 3
+
+// A cancellation counts `back` from the latest drink. `keep_watch` is a press and then a long
+// pause, except after the last drink. So a fresh start only follows a press that found nothing to
+// make.
+type Step =
+  | ann_orders(Few)
+  | ann_cancels(back: Few)
+  | other_orders(Other, Few)
+  | other_cancels(back: Few)
+  | make(Few)
+  | keep_watch
+
+type Steps = List<(Step, Step, Step)> where it.size <= 8
+
+const tray_size = 6
+
+data Day {
+  barista: TestClient,
+  ann: TestClient,
+  others: List<TestClient>,
+  anns_cups: List<Int> = [],
+  others_cups: List<(Other, Int)> = [],
+  too_late: List<Int> = [],  // positions in `others_cups` that couldn't be canceled
+  presses: List<Int?> = [],  // the cup that each one started
+}
+
+fn place(customer: TestClient, quantity: Int) -> List<Int> {
+  if quantity == 0 { return [] }
+
+  order(customer, "Latte", quantity: quantity)
+  latest = customer.send(Server.tracking.current()).last() else panic("it was just ordered")
+  latest.cups.map(cup => cup.id)
+}
+
+fn Day.press(edit self) {
+  if rounds(@barista).is_empty() {
+    @presses.push(none)
+  } else {
+    id = @barista.send(Server.bar.take_next())
+    @barista.send(Server.bar.finish(id))
+    @presses.push(id)
+  }
+}
+
+fn Day.apply(edit self, step: Step) {
+  match step {
+    :ann_orders(count) => @anns_cups.extend(place(@ann, count))
+    :ann_cancels(back) => if @anns_cups.last_items(back).first() is some(id) {
+      _ = @ann.post_call(Server.orders.cancel([id]))
+    }
+    :other_orders(other, count) => {
+      @others_cups.extend(place(@others[Int(other)], count).map(id => (other, id)))
+    }
+    :other_cancels(back) => {
+      at = @others_cups.size - back
+      (other, id) = @others_cups.get(at) else return
+      if @too_late.has(at) { return }
+      if @others[Int(other)].post_call(Server.orders.cancel([id])).status() != 200 {
+        @too_late.push(at)
+      }
+    }
+    :make(count) => for _ in 0..count { @press() }
+    :keep_watch => {
+      @press()
+      was_the_last = @presses[@presses.size - 1] is not none and rounds(@barista).is_empty()
+      if not was_the_last { wait(121s) }
+    }
+  }
+}
+
+// Empties the queue, and gives the presses that started Ann's drinks.
+fn Day.close(edit self) -> List<Int> {
+  while not rounds(@barista).is_empty() { @press() }
+  wait(121s)
+  @anns_cups.filter_map(id => @presses.find(id)).sorted()
+}
+
+test "on the server, splitting a tray makes none of its drinks sooner" (
+  opening: (Step, Step, Step),
+  steps: Steps,
+) with scenarios {
+  set_time_limit(5m)
+  play(() => {
+    var whole = Day {
+      barista: open_bar(),
+      ann: joined("ann"),
+      others: [joined("bo"), joined("cy")],
+    }
+
+    var split = copy whole
+    later = steps.flat_map(((first, second, third)) => [first, second, third])
+
+    for step in [opening.0, opening.1, opening.2] { whole.apply(step) }
+    whole.anns_cups.extend(place(whole.ann, tray_size))
+    for step in later {
+      if step is not :ann_orders(_) | :ann_cancels(_) { whole.apply(step) }
+    }
+
+    as_a_tray = whole.close()
+
+    // Nobody cancels a drink that had been started beside the whole tray (NOTES.md).
+    split.too_late = whole.too_late
+    for step in [opening.0, opening.1, opening.2] { split.apply(step) }
+    for step in later { split.apply(step) }
+    for i, press in split.close().first_items(as_a_tray.size) { expect press >= as_a_tray[i] }
+  })
+}
+
+// This is the first open question in NOTES.md, and should change when that's settled.
+test "holding a drink back does gain a place if the barista takes a break" with scenarios {
+  play(() => {
+    (admin, ann, bo) = (open_bar(), joined("ann"), joined("bo"))
+    (held_back, expected) = each((0, "bo Latte, ann Latte"), (1, "ann Latte, bo Latte"))
+    _ = place(ann, 2 - held_back)
+    bar.make_one(admin)
+    wait(121s)
+    _ = place(ann, held_back)
+    _ = place(bo, 1)
+    expect rounds(admin) == expected
+  })
+}
