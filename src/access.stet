@@ -35,6 +35,8 @@ pub fn latest_orders(db: State, user: User, count: Int) -> List<(Int, Order)> {
 
 // Gives "" if the cup has no note, or if it isn't for this user to read.
 pub fn note_on(db: State, user: User, cup_id: Int) -> Text {
+  claim result == "" or db.notes.row(cup_id)?.owner == user.id or user.role >= Role.staff.rank()
+
   stored = db.notes.get(cup_id) else return ""
   read_note(user, stored) else ""
 }

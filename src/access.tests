@@ -27,7 +27,7 @@ test "each route keeps users apart" with scenarios {
 // a secret, and fails if any route then sends an outsider something different.
 test "only staff can tell what a member's email address is" with scenarios {
   set_time_limit(5m)
-  two_worlds.run(play, worlds => {
+  two_worlds.run(play_with_menu, worlds => {
     (admin, (bo, _)) = (signed_in("admin"), invited("bo"))
     _ = worlds.secretly_either(
       owner: admin,
@@ -35,6 +35,7 @@ test "only staff can tell what a member's email address is" with scenarios {
       () => admin.post_call(Server.people.invite("Ann", "ann@example.com", :member)),
       () => admin.post_call(Server.people.invite("Ann", "amy@example.com", :member)),
     )
+    order(bo, "Latte")
   })
 }
 
@@ -48,7 +49,12 @@ test "other customers can't tell what a note says, or whether there is one" with
       () => ann.post_call(Server.orders.place([Line { drink: "Tea", note: "Nut allergy" }])),
       () => ann.post_call(Server.orders.place([Line { drink: "Tea" }])),
     )
+
+    // Bo has both a past order and a current one, so that neither list is empty.
+    order(bo, "Tea")
+    bo.send(Server.orders.cancel([2001]))
     order(bo, "Latte")
+    _ = bo.post_call(Server.orders.cancel([1001]))
   })
 }
 

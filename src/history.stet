@@ -16,6 +16,8 @@ pub PastOrder is Fields
 
 // Gives the latest orders that have ended, newest first.
 export query list(user: User, db: State) -> List<PastOrder> {
+  claim succeeds and every order in result { db.orders.row(order.number)?.customer_id == user.id }
+
   access.latest_orders(db, user, max_listed)
     .filter(((number, _)) => db.has_ended(number))
     .map(((number, order)) => past_order(db, user, number, order))

@@ -14,8 +14,9 @@ import server/private_rows
 import server/saved_state
 import ./access
 import ./people
+import ./privacy  // for its proofs
 import ./routes
-import ./splitting  // so that its proof is part of the program's
+import ./splitting  // for its proof
 import ./state { database }
 
 // No other code can look inside a saved note.
