@@ -31,6 +31,7 @@ test "each drink goes to whichever barista is free first" {
 test "a late drink is never expected in the past" {
   late = drink("cy", 2, status: :making("sam", noon - 5m))
   expect minutes_for([late, drink("ann", 3)], ["sam"]) == [1, 4]
+  expect at_noon([late], ["sam"]).ready_at.get(0) == noon + 30s
 }
 
 test "a barista who has left a drink behind is given no more" {
@@ -47,4 +48,41 @@ test "the drinks ahead of an order's last one include its own" {
   forecast = at_noon([drink("ann", 1), drink("ann", 1), drink("bo", 1), drink("bo", 1)], [])
   expect (forecast.ahead_of_last([0, 1]) else []).map(ahead => ahead.id) == [0, 2]
   expect forecast.ahead_of_last([7]) is none and forecast.estimate([7], noon) is none
+}
+
+type Customer = ann | bo | cy
+type Short = Int where 1 <= it <= 5
+
+// Each barista has `minutes_left` on the drink in their hands, or else is free.
+test "every estimate comes true, if baristas work without a break and nobody orders" (
+  minutes_left: List<Short?>,
+  ordered: List<(Customer, Short)>,
+) {
+  var open_cups = ordered.map(((customer, minutes)) => drink(customer.name, minutes))
+  names = List.filled_by(minutes_left.size, i => "barista {i}")
+  for i, left in minutes_left {
+    if left is some(minutes) {
+      open_cups.push(drink("di", minutes + 1, status: :making(names[i], noon - 1m)))
+    }
+  }
+
+  estimates = minutes_for(open_cups, names)
+  var waiting = List.filled_by(ordered.size, id => Waiting { id, customer_id: ordered[id].0.name })
+  var busy_until: List<Int> = if names.is_empty() {
+    [0]
+  } else {
+    minutes_left.map(left => left else 0)
+  }
+
+  var turns = Turns {}, minute = 0
+  while turns.next(waiting) is some(next) {
+    if busy_until.find_where(until => until <= minute) is some(free) {
+      busy_until[free] = minute + ordered[next.id].1
+      expect estimates[next.id] == busy_until[free]
+      turns = turns.after_serving(next.customer_id)
+      waiting.retain(other => other != next)
+    } else {
+      minute += 1
+    }
+  }
 }

@@ -37,3 +37,16 @@ test "a new customer has no past orders" with scenarios, test_tabs {
     expect joined("ann").open_tab("/history").is_visible("Finished orders will be listed here.")
   })
 }
+
+test "a history has the latest 100 orders" with scenarios {
+  play(() => {
+    (admin, ann) = (open_bar(), joined("ann"))
+    for _ in 0..101 {
+      order(ann, "Tea")
+      make_one(admin)
+    }
+
+    numbers = ann.send(Server.history.list()).map(past => past.number)
+    expect numbers == List.filled_by(100, i => 101 - i)
+  })
+}

@@ -61,6 +61,15 @@ test "a mistake in a new drink is explained" with scenarios, test_tabs {
   })
 }
 
+test "a drink can't be renamed to another's name" with scenarios {
+  play(() => {
+    admin = open_bar()
+    renaming = Edit.of(Details { name: "Tea", minutes: 2 }, Details { name: "latte", minutes: 2 })
+    expect admin.send(Server.menu.update(menu_item(admin, "Tea").id, renaming)) fails e
+      and e.message == "That's already on the menu."
+  })
+}
+
 test "a screen that's out of date can't undo a colleague's change to the menu" with scenarios {
   play(() => {
     admin = open_bar()

@@ -113,3 +113,8 @@ test "a drink isn't lost, swapped, or done without being made" {
     status: :done(noon),
   }))
 }
+
+test "a note has up to 80 characters, and a drink takes 1 to 30 minutes" {
+  expect Note.of("é".repeat(80)) is not none and Note.of("e".repeat(81)) is none
+  expect [0, 1, 30, 31].filter(minutes => Minutes.of(minutes) is not none) == [1, 30]
+}
