@@ -74,6 +74,11 @@ export mutation cancel(user: User, edit db: State, edit tx: Tx, cup_ids: List<In
   // The rest keep their order, and no turn is given back.
   claim if succeeds { db.queue() == (old db).queue().without(cup_ids) }
 
+  // Nobody is told that a drink was canceled when it wasn't.
+  claim if succeeds {
+    every id in cup_ids { db.cups.row(id)?.status is some(:canceled(_, _)) }
+  }
+
   // People can always cancel their own drinks that haven't been started.
   claim if every id in cup_ids { (old db).is_waiting(Waiting { id, customer_id: user.id }) } {
     succeeds

@@ -105,14 +105,18 @@ pub State is saved_state.Stored {
     kept_menu = tx.keeps_rule("only staff change the menu", is_same_menu or is_staff)
     proved require kept_menu
 
-    only_own_notes = notes.all_changes(before.notes, (_, old_note, new_note) => {
-      old_note is none and new_note?.owner == tx.user_id
+    only_own_notes = notes.all_changes(before.notes, (cup_id, old_note, new_note) => {
+      old_note is none
+        and new_note?.owner == tx.user_id
+        and after.cups.get(cup_id)?.customer_id == tx.user_id
     })
 
-    tx.guard_rule("a note is its writer's, and is never changed", only_own_notes)
+    kept_notes = tx.keeps_rule("a note is its customer's, and is never changed", only_own_notes)
+    proved require kept_notes
 
     is_same_crew = at_bar_until.all_changes(before.at_bar_until, (_, _, _) => false)
-    tx.guard_rule("only staff say who is at the bar", is_same_crew or is_staff)
+    kept_crew = tx.keeps_rule("only staff say who is at the bar", is_same_crew or is_staff)
+    proved require kept_crew
 
     kept_own_orders = tx.keeps_rule(
       "an order is only ever its customer's",

@@ -44,10 +44,11 @@ test "only staff change the menu" {
   expect not is_allowed("ann", db => db.menu.put("tea", tea))
 }
 
-test "a note is its writer's, and is never changed" {
+test "a note is its customer's, and is never changed" {
   note = Private<Note>("ann", "Oat milk")
   expect is_allowed("ann", db => db.notes.put(2, note))
   expect not is_allowed("bo", db => db.notes.put(2, note))
+  expect not is_allowed("ann", db => db.notes.put(3, note))
   expect not is_allowed(each("ann", "sam"), db => db.notes.put(1, note))
 }
 
