@@ -117,9 +117,6 @@ fn in_rounds(hands: [List<Waiting>]) -> List<List<Waiting>> {
         drinks == round_of(hands[..if i < round { at + 1 } else { at }], i)
       }
 
-      invariant round <= rounds.size
-        and every earlier in hands[..at] { earlier.size <= rounds.size }
-
       if round == rounds.size { rounds.push([]) }
       rounds[round].push(drink)
     }

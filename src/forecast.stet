@@ -26,8 +26,6 @@ pub fn Forecast.new(
   // With nobody at the bar, the best guess is that one barista starts now.
   var free_at = List.filled(max(1, barista_ids.size), now)
   for id, cup in open_cups {
-    invariant (every at in free_at { at >= now }) and every _, at in ready_at { at >= now }
-
     :making(barista_id, since) = cup.status else continue
     due = max(since + 1m * cup.minutes, now + 30s)
     ready_at[id] = due

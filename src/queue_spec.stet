@@ -22,8 +22,6 @@ pub proof fn same_drinks(drinks: [Waiting], others: [Waiting]) {
   require every drink in drinks { others.has(drink) }
   require every drink in others { drinks.has(drink) }
   claim drinks == others
-
-  same_members_sorted(drinks, others, (a, b) => a.id < b.id)
 }
 
 pub spec fn place_in(served: [Text], customer_id: Text) -> Int { served.find(customer_id) else -1 }

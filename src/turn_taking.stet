@@ -74,6 +74,5 @@ proof fn keeps_order(before: State, after: State, patient: Text, other_id: Text)
 
   if before.queue().waiting.first_where(drink => starts(before, after, drink)) is some(started) {
     queue_spec.moves_up(before.turns.served, started.customer_id, patient)
-    queue_spec.moves_up(before.turns.served, started.customer_id, other_id)
   }
 }

@@ -86,12 +86,7 @@ proof fn rest_of_deal_is_kept(hands: [List<Waiting>], from: Int, to: Int) {
   claim dealt(hands, from, to)
     == round_of([hands[0]], from) + dealt(after_first_turn(hands), from, to)
 
-  if from < to {
-    rest_of_deal_is_kept(hands, from + 1, to)
-    prove round_of(hands, from) == round_of([hands[0]], from) + round_of(hands[1..], from)
-    prove round_of(after_first_turn(hands), from)
-      == round_of(hands[1..], from) + round_of([hands[0]], from + 1)
-  }
+  if from < to { rest_of_deal_is_kept(hands, from + 1, to) }
 }
 
 proof fn first_hand_is_next(queue: Queue, hands: [List<Waiting>]) {
@@ -113,10 +108,6 @@ proof fn turn_keeps_hands(queue: Queue, hands: [List<Waiting>]) {
     every drink in hand { after.waiting.has(drink) }
   }
 
-  prove every drink in after.waiting {
-    any hand in rest { hand.has(drink) }
-  }
-
   turn_keeps_line(queue.served, hands)
 }
 
@@ -128,14 +119,6 @@ proof fn turn_keeps_line(served: [Text], hands: [List<Waiting>]) {
 
   spec first = hands[0][0].customer_id
   claim are_in_line(after_turn(served, first), after_first_turn(hands))
-
-  rest = after_first_turn(hands)
-  prove every j in 0..rest.size {
-    every i in 0..j { is_ahead(after_turn(served, first), rest[i], rest[j]) }
-  } by {
-    queue_spec.moves_up(served, first, rest[i][0].customer_id)
-    queue_spec.moves_up(served, first, rest[j][0].customer_id)
-  }
 }
 
 proof fn deal_is_order_of_making(queue: Queue, hands: [List<Waiting>], rounds: Int) {
@@ -149,12 +132,5 @@ proof fn deal_is_order_of_making(queue: Queue, hands: [List<Waiting>], rounds: I
     turn_keeps_hands(queue, hands)
     rest_of_deal_is_kept(hands, 0, rounds)
     deal_is_order_of_making(queue.after_starting(hands[0][0]), after_first_turn(hands), rounds)
-  } else {
-    nothing_is_dealt(hands, 0, rounds)
   }
-}
-
-proof fn nothing_is_dealt(hands: [List<Waiting>], from: Int, to: Int) {
-  require hands.is_empty()
-  claim dealt(hands, from, to).is_empty()
 }

@@ -163,6 +163,7 @@ proof fn fresh_start_keeps_whole_ahead(bars: Bars) {
   require bars.is_whole_ahead(), bars.is_tray_waiting(), bars.is_covered(:fresh_start)
   claim bars.after(:fresh_start).is_whole_ahead()
 
+  // Being forgotten is worth one turn, which the tray has had while the other bar stood idle.
   if bars.split.queue.waiting.is_empty() { tray_has_a_turn_in_hand(bars) }
 }
 
@@ -198,7 +199,6 @@ proof fn press_keeps_whole_ahead(bars: Bars) {
 
   // The press is taken at one bar and then at the other.
   halfway = Bars { ..bars, whole: after.whole }
-  nobody_gains_on_the_tray(bars.whole, splitter, splitter)
   prove every other: Text { other == splitter or halfway.loses_nothing(other) } by {
     nobody_gains_on_the_tray(bars.whole, splitter, other)
     press_loses_no_drink(bars.whole, other)
@@ -209,8 +209,6 @@ proof fn press_keeps_whole_ahead(bars: Bars) {
     only_the_absent_fall_back(bars.split, splitter, other)
     press_loses_no_drink(bars.split, other)
   }
-
-  prove after.whole.turns_of(splitter) >= after.split.turns_of(splitter)
 }
 
 proof fn press_loses_no_drink(bar: Bar, customer_id: Text) {
@@ -232,11 +230,6 @@ proof fn nobody_gains_on_the_tray(bar: Bar, splitter: Text, other: Text) {
 
   claim after.lead_of(other, splitter) <= bar.lead_of(other, splitter)
   claim place_in(after.queue.served, splitter) >= 0 and after.started.size > bar.started.size
-
-  if bar.queue.next() is some(drink) {
-    queue_spec.moves_up(bar.queue.served, drink.customer_id, splitter)
-    queue_spec.moves_up(bar.queue.served, drink.customer_id, other)
-  }
 }
 
 proof fn only_the_absent_fall_back(bar: Bar, splitter: Text, other: Text) {
@@ -250,7 +243,6 @@ proof fn only_the_absent_fall_back(bar: Bar, splitter: Text, other: Text) {
       and lead >= bar.turns_of(other) - bar.turns_of(splitter))
 
   if bar.queue.next() is some(drink) {
-    queue_spec.moves_up(bar.queue.served, drink.customer_id, splitter)
     queue_spec.moves_up(bar.queue.served, drink.customer_id, other)
   }
 }
@@ -261,10 +253,6 @@ proof fn tray_has_a_turn_in_hand(bars: Bars) {
   claim bars.whole.turns_of(bars.splitter) > bars.split.turns_of(bars.splitter)
 
   if bars.whole.turns_of(bars.splitter) <= bars.split.turns_of(bars.splitter) {
-    prove every other: Text {
-      other == bars.splitter or bars.whole.turns_of(other) <= bars.split.turns_of(other)
-    }
-
     no_more_in_all(bars.whole.started, bars.split.started)
   }
 }
