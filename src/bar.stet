@@ -73,6 +73,12 @@ export mutation take_next(_: Staff, edit db: State, edit tx: Tx) -> Int {
 
 // Any barista may finish a drink, in case the one who took it has left.
 export mutation finish(_: Staff, edit db: State, edit tx: Tx, cup_id: Int) {
+  claim succeeds == ((old db).cups.row(cup_id)?.status is some(:making(_, _)))
+  claim if succeeds { db.cups.row(cup_id)?.status is some(:done(_)) }
+  claim db.queue() == (old db).queue() by {
+    queue_spec.same_drinks(db.queue().waiting, (old db).queue().waiting)
+  }
+
   cup = access.cup(db, cup_id)
   match cup.status {
     :making(barista_id, _) => {
