@@ -102,7 +102,15 @@ fn Turns.hands(self, waiting: [Waiting]) -> List<List<Waiting>> {
     hands.get_or_insert(drink.customer_id, []).push(drink)
   }
 
-  hands.values()
+  var in_line = List<List<Waiting>>()
+  spec all = hands.values()
+  for at, (_, hand) in take hands.into_list() {
+    invariant in_line == all[..at]
+
+    in_line.push(hand)
+  }
+
+  in_line
 }
 
 fn in_rounds(hands: [List<Waiting>]) -> List<List<Waiting>> {

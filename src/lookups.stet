@@ -10,7 +10,17 @@ pub fn State.open_cups(self) -> Map<Int, Cup> {
   }
 
   // `to_map` would give the same, but doesn't tell a proof its order.
-  Map.of(@cups.all_with_key(it => it.is_open, true).to_list(), row => row)
+  rows = @cups.all_with_key(it => it.is_open, true).to_list()
+  spec listed = rows
+  var open = Map<Int, Cup>()
+  for at, (id, cup) in take rows {
+    invariant open.size == at
+      and every i, entry in open.entry_list() { (entry.key, entry.value) == listed[i] }
+
+    open[id] = cup
+  }
+
+  open
 }
 
 pub fn State.waiting(self) -> List<Waiting> {
