@@ -10,25 +10,40 @@ Open http://127.0.0.1:8081, sign in as that admin, and fill the menu, which offe
 
 ## What's proved and what's tested
 `stet prove` shows that, whichever call is made:
+- While someone is left waiting, nobody gets two turns, whatever is ordered or canceled meanwhile.
+- Only the next drink can be started. That's the oldest of those whose customers have no turn remembered, or else the oldest of whoever's turn was longest ago. Each turn is counted, and the turns never start over while a drink is waiting or being made.
+- A new drink counts as later than every saved one.
 - Two baristas never take the same drink, and a drink that's been started is never canceled or put back.
 - A saved drink keeps its name, minutes and customer, and is never removed.
-- Only staff change the menu or make drinks. People order only for themselves, and a drink is canceled only by its customer or by staff.
-- Only the drink that's next can be started, and every waiting drink is considered for that. Each turn is counted, and the turns never start over while a drink is waiting or being made.
+- Only staff change the menu, make drinks or say who is at the bar. People order only for themselves, and a drink is canceled only by its customer or by staff.
+- A note is written only by its drink's customer, is never changed, and can only be opened for them or for staff.
 
-It also shows that, in the way that the next drink is chosen:
-- While someone is left waiting, nobody gets two turns, whatever is ordered or canceled meanwhile.
-- Someone who is already waiting can't change what's next by adding a drink to the end of the list. That a new order goes at the end is only tested.
+And of particular calls, that:
+- An order adds as many drinks as were asked for, and leaves its customer with at most 50 waiting. A cancellation removes just the drinks that it names. Finishing a drink moves nobody.
+- A barista with free hands is given a drink if any is waiting, a drink that's being made can be finished, and people can cancel their own waiting drinks.
+- The queue's rounds have each waiting drink exactly once, in the order that baristas will get them if nobody orders or cancels. As they're dealt, each round has one drink for each customer who has any left.
+- The number of drinks ahead of your last one is exact, on the same terms. An order has an estimate just while one of its drinks is still to come.
+- Your current and past orders are only your own, and someone else's note makes no difference to the queue or the quote that a customer is sent.
 
-And a saved note can only be opened for its customer or for staff.
+**Splitting an order** is proved to make none of its drinks sooner, however its customer holds drinks back, cancels some or orders them again. The proof compares two bars that see the same presses, and the same orders and cancellations from everyone else. It stops in these places:
+- It leaves out two cases in which a split order can get ahead. One is a fresh start after a pause in which no barista would have started the whole tray. In the other, someone else cancels a drink that would have been started beside the whole tray. They're the first open questions in NOTES.md, and each has a test that shows it.
+- It's about the tray's own drinks, and not later orders. "Sooner" counts presses, and not minutes.
+- Its bars are a plain definition of the queue. Each of today's calls that orders, cancels, takes or finishes is proved to do the same to the real one. A new call that changes the queue needs such a claim too.
+
+The proofs take the word of Stet's libraries for storing rows and for who is signed in, and say nothing of a call that panics. They end at what the server sends.
+
+Only checked as the server runs:
+- At each change, that only staff set someone else's name, that orders are never removed, and that a cup's id comes from an order that's been placed. That last is also checked on rows that another release saved. The proofs of where a new drink goes, and of the limit of 50, rest on it.
+- On input, the lengths of names and notes, and a drink's minutes.
 
 The rest is only tested, by `stet test`. That includes:
-- That spreading an order over time, or canceling and ordering again, makes none of its drinks sooner, and that the rounds on screen are the order in which drinks are made. These are tried on generated queues.
-- That a proper call is accepted, that newcomers go in the order that they came, and the two-minute pause before the turns start over.
-- The counts, the estimates, who is shown what, and the page.
+- That a proper order is accepted and has the drinks and notes that were asked for, and that a fresh start takes two minutes. Generated days with pauses, restarts and cancellations run on both the real server and a plain model.
+- The minutes in estimates and quotes, which orders are listed, the menu, accounts and the page.
+- That no other call gives away a note, and that only staff can tell someone's email address.
 - People acting at once, screens that are out of date, lost replies, crashes and restarts.
 
 ## Reading the code
-Start with src/fairness.stet, which decides whose turn it is. src/state.stet has the saved data, src/queue_rules.stet the rules that each change has to keep, and src/forecast.stet the estimates. The screens are in site/src/. After changing a saved type, run `stet accept`.
+Start with src/fairness.stet, which decides whose turn it is. src/state.stet has the saved data, src/queue_rules.stet the rules that each change has to keep, and src/forecast.stet the estimates. src/queue_spec.stet is the plain definition that the claims compare the server with, and src/turn_taking.stet and src/splitting.stet state the two rules of fairness. The screens are in site/src/. After changing a saved type, run `stet accept`.
 
 The page uses Stet's look, data tables, dialogs, icons, avatars and relative times. It leaves out toasts, since "Ready" has to stay until it's seen; shortcuts, since the barista's one button keeps the focus; and menus, since every action fits in view. People is still the starter's list.
 
