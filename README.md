@@ -33,11 +33,11 @@ And of particular calls, that:
 The proofs take the word of Stet's libraries for storing rows and for who is signed in, and say nothing of a call that panics. They end at what the server sends.
 
 Only checked as the server runs:
-- At each change, that only staff set someone else's name, that orders are never removed, and that a cup's id comes from an order that's been placed. That last is also checked on rows that another release saved. The proofs of where a new drink goes, and of the limit of 50, rest on it.
+- At each change, that only staff set someone else's name, that the number of orders never falls, and that a cup's id comes from an order that's been placed. That last is also checked on rows that another release saved. The proofs of where a new drink goes, and of the limit of 50, rest on it.
 - On input, the lengths of names and notes, and a drink's minutes.
 
 The rest is only tested, by `stet test`. That includes:
-- That a proper order is accepted and has the drinks and notes that were asked for, and that a fresh start takes two minutes. Generated days with pauses, restarts and cancellations run on both the real server and a plain model.
+- That a proper order is accepted and has the drinks and notes that were asked for, and that a fresh start takes two minutes. Generated days with pauses, restarts and cancellations run on both the real server and a plain model, and others compare a split tray with a whole one.
 - The minutes in estimates and quotes, which orders are listed, the menu, accounts and the page.
 - That no other call gives away a note, and that only staff can tell someone's email address.
 - People acting at once, screens that are out of date, lost replies, crashes and restarts.

@@ -31,9 +31,9 @@ export mutation place(user: User, edit db: State, edit tx: Tx, lines: List<Line>
   // The turns are kept, unless it's a fresh start.
   claim db.turns.served == was.served or (was.waiting.is_empty() and db.turns.served.is_empty())
 
-  // Splitting an order doesn't raise the limit.
+  // Splitting an order doesn't raise the limit that NOTES.md gives.
   claim if succeeds and (old db).is_valid() {
-    db.queue().waiting.count(drink => drink.customer_id == user.id) <= max_drinks
+    db.queue().waiting.count(drink => drink.customer_id == user.id) <= 50
   }
 
   drinks = drinks_on_tray(db, user, lines)
