@@ -117,16 +117,17 @@ test "on the server, splitting a tray makes none of its drinks sooner" (
   })
 }
 
-// This is the first open question in NOTES.md, and should change when that's settled.
-test "holding a drink back does gain a place if the barista takes a break" with scenarios {
+test "if the barista takes a break, holding a drink back or ordering it again gains no place"
+    with scenarios {
   play(() => {
     (admin, ann, bo) = (open_bar(), joined("ann"), joined("bo"))
-    (held_back, expected) = each((0, "bo Latte, ann Latte"), (1, "ann Latte, bo Latte"))
-    _ = place(ann, 2 - held_back)
+    (at_first, canceled, later) = each((2, 0, 0), (1, 0, 1), (2, 1, 1))
+    tray = place(ann, at_first)
     bar.make_one(admin)
+    ann.send(Server.orders.cancel(tray.last_items(canceled)))
     wait(121s)
-    _ = place(ann, held_back)
+    _ = place(ann, later)
     _ = place(bo, 1)
-    expect rounds(admin) == expected
+    expect rounds(admin) == "ann Latte, bo Latte"
   })
 }
