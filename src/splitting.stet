@@ -7,8 +7,9 @@ import ./fairness { Waiting }
 import ./queue_spec { Queue, place_in }
 
 // The claims on `orders.place`, `orders.cancel` and `bar.take_next` show that these are what the
-// server does to its queue. A press is a barista asking for the next drink.
-pub spec type Event = order(Waiting) | cancel(Waiting) | press | fresh_start
+// server does to its queue. A press is a barista asking for the next drink. In a `rest`, neither
+// bar makes anything for two minutes. In a `lull`, that's only so where the order was split.
+pub spec type Event = order(Waiting) | cancel(Waiting) | press | rest | lull
 
 pub spec data Bar { queue: Queue, started: List<Waiting> = [] }
 
@@ -20,7 +21,7 @@ spec fn Bar.after(self, event: Event) -> Bar {
     :press if @queue.next() is some(drink) => {
       Bar { queue: @queue.after_starting(drink), started: @started + [drink] }
     }
-    :fresh_start if waiting.is_empty() => Bar { ..self, queue: Queue { served: [], waiting } }
+    :rest | :lull if waiting.is_empty() => Bar { ..self, queue: Queue { served: [], waiting } }
     else => self
   }
 }
@@ -30,6 +31,7 @@ pub spec data Bars { splitter: Text, whole: Bar, split: Bar }
 spec fn Bars.after(self, event: Event) -> Bars {
   whole = match event {
     :order(drink) | :cancel(drink) if drink.customer_id == @splitter => @whole
+    :lull => @whole
     else => @whole.after(event)
   }
 
@@ -41,20 +43,20 @@ spec fn Bars.after_all(self, events: [Event]) -> Bars {
   @after_all(events[..events.size - 1]).after(last)
 }
 
-// The two events that this leaves out can let a split order get ahead. NOTES.md has both.
+// The one real event that this leaves out can let a split order get ahead. NOTES.md has it.
 spec fn Bars.is_covered(self, event: Event) -> Bool {
   (whole, split) = (@whole.queue.waiting, @split.queue.waiting)
   match event {
-    :press => true
+    :press | :rest => true
 
     // Every real order is covered, since ids only go up.
     :order(drink) => every other in whole + split { other.id < drink.id }
 
+    // So is every real lull, since with the same presses a bar is only idler if it has run out.
+    :lull => @whole.started.size > @split.started.size
+
     // Not someone else canceling a drink that, beside the whole tray, would have been started.
     :cancel(drink) => drink.customer_id == @splitter or whole.has(drink) or not split.has(drink)
-
-    // Not a pause in which the baristas would have left the whole tray untouched.
-    :fresh_start => not split.is_empty() or @whole.started.size > @split.started.size
   }
 }
 

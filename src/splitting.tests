@@ -10,16 +10,16 @@ import ./tracking
 type Other = bo | cy
 type Few = Int where 1 <= it <= 3
 
-// A cancellation counts `back` from the latest drink. `keep_watch` is a press and then a long
-// pause, except after the last drink. So a fresh start only follows a press that found nothing to
-// make.
+// A cancellation counts `back` from the latest drink. One `pause` is too short for a fresh start,
+// and two are enough. `break_then_orders` is a run of steps that's seldom drawn by chance.
 type Step =
   | ann_orders(Few)
   | ann_cancels(back: Few)
   | other_orders(Other, Few)
   | other_cancels(back: Few)
   | make(Few)
-  | keep_watch
+  | pause(Few)
+  | break_then_orders(Other)
 
 type Steps = List<(Step, Step, Step)> where it.size <= 8
 
@@ -71,10 +71,10 @@ fn Day.apply(edit self, step: Step) {
       }
     }
     :make(count) => for _ in 0..count { @press() }
-    :keep_watch => {
-      @press()
-      was_the_last = @presses[@presses.size - 1] is not none and rounds(@barista).is_empty()
-      if not was_the_last { wait(121s) }
+    :pause(count) => wait(70s * count)
+    :break_then_orders(other) => {
+      steps: [Step] = [:make(1), :pause(2), :ann_orders(1), :other_orders(other, 1)]
+      for part in steps { @apply(part) }
     }
   }
 }

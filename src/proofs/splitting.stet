@@ -130,7 +130,7 @@ proof fn event_keeps_whole_ahead(bars: Bars, event: Event) {
 
   if event is :order(drink) { order_keeps_whole_ahead(bars, drink) }
   if event is :cancel(drink) { cancel_keeps_whole_ahead(bars, drink) }
-  if event is :fresh_start { fresh_start_keeps_whole_ahead(bars) }
+  if event is :lull { lull_keeps_whole_ahead(bars) }
   if event is :press {
     if place_in(bars.whole.queue.served, bars.splitter) >= 0
         or bars.whole.queue.next()?.customer_id == bars.splitter {
@@ -159,9 +159,9 @@ proof fn cancel_keeps_whole_ahead(bars: Bars, drink: Waiting) {
   }
 }
 
-proof fn fresh_start_keeps_whole_ahead(bars: Bars) {
-  require bars.is_whole_ahead(), bars.is_tray_waiting(), bars.is_covered(:fresh_start)
-  claim bars.after(:fresh_start).is_whole_ahead()
+proof fn lull_keeps_whole_ahead(bars: Bars) {
+  require bars.is_whole_ahead(), bars.is_tray_waiting(), bars.is_covered(:lull)
+  claim bars.after(:lull).is_whole_ahead()
 
   // Being forgotten is worth one turn, which the tray has had while the other bar stood idle.
   if bars.split.queue.waiting.is_empty() { tray_has_a_turn_in_hand(bars) }
