@@ -11,7 +11,7 @@ Open http://127.0.0.1:8081, sign in as that admin, and fill the menu, which offe
 ## What's proved and what's tested
 `stet prove` shows that, whichever call is made:
 - While someone is left waiting, nobody gets two turns, whatever is ordered or canceled meanwhile.
-- Only the next drink can be started. That's the oldest of those whose customers have no turn remembered, or else the oldest of whoever's turn was longest ago. Each turn is counted, and the turns never start over while a drink is waiting or being made.
+- Only the next drink can be started. That's the oldest of those whose customers have no turn remembered, or else the oldest of whoever's turn was longest ago. Each turn is counted, and a pause never changes which drink is next.
 - A new drink counts as later than every saved one.
 - Two baristas never take the same drink, and a drink that's been started is never canceled or put back.
 - A saved drink keeps its name, minutes and customer, and is never removed.
@@ -25,10 +25,10 @@ And of particular calls, that:
 - The number of drinks ahead of your last one is exact, on the same terms. An order has an estimate just while one of its drinks is still to come.
 - Your current and past orders are only your own, and someone else's note makes no difference to the queue or the quote that a customer is sent.
 
-**Splitting an order** is proved to make none of its drinks sooner, however its customer holds drinks back, cancels some or orders them again. The proof compares two bars that see the same presses, and the same orders and cancellations from everyone else. It stops in these places:
-- It leaves out two cases in which a split order can get ahead. One is a fresh start after a pause in which no barista would have started the whole tray. In the other, someone else cancels a drink that would have been started beside the whole tray. They're the first open questions in NOTES.md, and each has a test that shows it.
+**Splitting an order** is proved to make none of its drinks sooner, however its customer holds drinks back, cancels some or orders them again. The proof compares two bars that see the same presses and pauses, and the same orders and cancellations from everyone else. It stops in these places:
+- It leaves out a case in which a split order can get ahead: someone else cancels a drink that would have been started beside the whole tray. That's the first open question in NOTES.md, and a test shows it.
 - It's about the tray's own drinks, and not later orders. "Sooner" counts presses, and not minutes.
-- Its bars are a plain definition of the queue. Each of today's calls that orders, cancels, takes or finishes is proved to do the same to the real one. A new call that changes the queue needs such a claim too.
+- Its bars are a plain definition of the queue. Each of today's calls that orders, cancels, takes or finishes is proved to do the same to the real one. A new call that changes the queue needs such a claim too. The server only records a pause when the next order comes, and it's only tested that this delay makes no difference.
 
 The proofs take the word of Stet's libraries for storing rows and for who is signed in, and say nothing of a call that panics. They end at what the server sends.
 

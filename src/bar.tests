@@ -122,6 +122,23 @@ test "turns are forgotten once the bar has had nothing to make for two minutes" 
   })
 }
 
+test "a break gives nobody a second turn ahead of someone who was waiting" with scenarios {
+  play(() => {
+    (admin, ann, bo, cy) = (open_bar(), joined("ann"), joined("bo"), joined("cy"))
+    (made, expected) = each(
+      (1, "bo Tea, cy Mocha, ann Latte | bo Tea, ann Latte"),
+      (2, "ann Latte, cy Mocha, bo Tea | ann Latte"),
+      (3, "bo Tea, cy Mocha, ann Latte"),
+    )
+    order(ann, "Latte", quantity: 3)
+    order(bo, "Tea", quantity: 2)
+    for _ in 0..made { make_one(admin) }
+    wait(121s)
+    order(cy, "Mocha")
+    expect rounds(admin) == expected
+  })
+}
+
 // ## Through the page
 
 test "a barista is given the drinks in their rounds" with scenarios, test_tabs {

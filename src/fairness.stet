@@ -57,6 +57,14 @@ pub fn Turns.after_serving(self, customer_id: Text) -> Turns {
   Turns { served }
 }
 
+// While the bar rests, the line comes round to whoever is next, and forgets their last turn too. So
+// leaving a drink in the queue is as good as ordering it afterward. If nobody is waiting, the line
+// goes all the way round.
+pub fn Turns.after_rest(self, waiting: [Waiting]) -> Turns {
+  next = @next(waiting) else return Turns {}
+  Turns { served: @served[@place_of(next.customer_id) + 1..] }
+}
+
 // Deals the drinks out in rounds, one for each customer. That's the order in which `next` will
 // give them, if nobody orders or cancels.
 pub fn Turns.deal(self, waiting: [Waiting]) -> List<List<Waiting>> {

@@ -122,12 +122,19 @@ pub fn State.forecast(self, now: Moment) -> Forecast {
   Forecast(open, @turns, @baristas(now), now)
 }
 
-// Whether the bar has been idle for long enough to forget who has had a turn. With no pause,
-// someone could order again the moment their drink was done, and count as a newcomer.
-pub fn State.has_rested(self, now: Moment) -> Bool {
-  claim if result {
-    every id: Int { @cups.row(id)?.status is not some(:waiting | :making(_, _)) }
-  }
+// The turns as they'll stand if an order is placed now.
+pub fn State.turns_at(self, now: Moment) -> Turns {
+  claim result.served == if @has_rested(now) { @queue().after_rest().served } else { @turns.served }
 
-  @open_cups().is_empty() and now >= @last_busy + 2m
+  if @has_rested(now) { @turns.after_rest(@waiting()) } else { @turns }
+}
+
+// With no pause, someone could order again the moment their drink was done, and count as a
+// newcomer. This ignores what's waiting, or a customer could bring it on by holding drinks back.
+pub fn State.has_rested(self, now: Moment) -> Bool {
+  claim result
+    == (now >= @last_busy + 2m
+      and every id: Int { @cups.row(id)?.status is not some(:making(_, _)) })
+
+  now >= @last_busy + 2m and @open_cups().all((_, cup) => cup.status is :waiting)
 }

@@ -49,6 +49,12 @@ fn Model.take_next(edit self) -> ModelCup? {
   cup
 }
 
+fn Model.rest(edit self) {
+  while not @line.is_empty() and @waiting.all(cup => @line.has(cup.customer)) {
+    _ = @line.remove(0)
+  }
+}
+
 fn Model.still_to_come(self) -> List<ModelCup> {
   var future = copy self, cups = List<ModelCup>()
   while future.take_next() is some(cup) { cups.push(cup) }
@@ -81,8 +87,7 @@ fn Scene.apply(edit self, action: Action) {
     }
   }
 
-  if not @model.waiting.is_empty() or @model.in_hand is not none { @model.idle_for = 0s }
-  if @model.idle_for >= 2m { @model.line.clear() }
+  if @model.in_hand is none and @model.idle_for >= 2m { @model.rest() }
 }
 
 fn Scene.order(edit self, customer: Customer, quantity: Few) {
@@ -118,7 +123,9 @@ fn Scene.start_one(edit self) {
 }
 
 fn Scene.finish(edit self) {
-  if @model.in_hand.take() is some(id) { @barista.send(Server.bar.finish(id)) }
+  id = @model.in_hand.take() else return
+  @barista.send(Server.bar.finish(id))
+  @model.idle_for = 0s
 }
 
 fn Scene.check_screens(self) {
@@ -156,7 +163,12 @@ test "the server agrees with a plain model of the queue" (day: Day) with scenari
 test "they agree on what comes between a turn and a fresh start" with scenarios {
   set_time_limit(5m)
   between: List<Action> = each(
+    [:pause(1)],
     [:pause(2)],
+    [:order(:cy, 1), :pause(2)],
+    [:order(:cy, 2), :make(1), :pause(2)],
+    [:order(:cy, 2), :make(1), :pause(2), :cancel(:ann, 1)],
+    [:pause(1), :order(:ann, 1), :pause(1)],
     [:make(1), :pause(1)],
     [:make(1), :pause(2)],
     [:start_one, :pause(2)],

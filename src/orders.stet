@@ -5,7 +5,7 @@ import server/private_rows { Private }
 import ../share/limits { max_drinks }
 import ./access
 import ./cups { Cup }
-import ./fairness { Turns, Waiting }
+import ./fairness { Waiting }
 import ./forecast { Forecast }
 import ./menu
 import ./queue_spec
@@ -28,8 +28,9 @@ export mutation place(user: User, edit db: State, edit tx: Tx, lines: List<Line>
       and every drink in waiting[was.waiting.size..] { drink.customer_id == user.id }
   }
 
-  // The turns are kept, unless it's a fresh start.
-  claim db.turns.served == was.served or (was.waiting.is_empty() and db.turns.served.is_empty())
+  // The turns are kept, unless the bar has rested.
+  spec rested = if (old db).has_rested((old tx).now) { was.after_rest() } else { was }
+  claim if succeeds { db.turns.served == rested.served }
 
   // Splitting an order doesn't raise the limit that NOTES.md gives.
   claim if succeeds and (old db).is_valid() {
@@ -37,7 +38,7 @@ export mutation place(user: User, edit db: State, edit tx: Tx, lines: List<Line>
   }
 
   drinks = drinks_on_tray(db, user, lines)
-  if db.has_rested(tx.now) { db.turns = Turns {} }
+  db.turns = db.turns_at(tx.now)
 
   order_number = db.orders.size() + 1
   db.orders.insert(order_number, Order { customer_id: user.id, placed_at: tx.now })
@@ -66,7 +67,7 @@ export query quote(user: User, db: State, now: Now, lines: List<Line>) -> Int? {
   new_ids = List.filled_by(drinks.size, position => cups.id_of(order_number, position))
   var open_cups = db.open_cups()
   for i, (drink, _) in drinks { open_cups[new_ids[i]] = new_cup(order_number, user, drink) }
-  Forecast(open_cups, db.turns, db.baristas(now), now).estimate(new_ids, now)?.minutes
+  Forecast(open_cups, db.turns_at(now), db.baristas(now), now).estimate(new_ids, now)?.minutes
 }
 
 // Cancels all of these drinks, or else none of them.

@@ -42,9 +42,7 @@ pub fn turns_are_remembered(before: State, after: State, now: Moment) -> Bool {
     new_cup?.status is not some(:making(_, _))
   })
 
-  has_started_one
-    or after.turns == before.turns
-    or (before.has_rested(now) and after.turns.served.is_empty())
+  has_started_one or after.turns == before.turns or after.turns == before.turns_at(now)
 }
 
 pub fn cups_are_in_the_right_hands(

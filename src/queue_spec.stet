@@ -87,6 +87,42 @@ pub spec fn Queue.after_starting(self, drink: Waiting) -> Queue {
   Queue { served: after_turn(@served, drink.customer_id), waiting: @without([drink.id]).waiting }
 }
 
+// A rest forgets whoever is next and those ahead of them, or everyone if nobody is waiting.
+pub spec fn Queue.after_rest(self) -> Queue {
+  forgotten = if @next() is some(drink) {
+    place_in(@served, drink.customer_id) + 1
+  } else {
+    @served.size
+  }
+
+  Queue { served: @served[forgotten..], waiting: @waiting }
+}
+
+// Those who are still remembered keep their order.
+pub proof fn rest_keeps_order(queue: Queue, customer_id: Text) {
+  require queue.is_valid()
+
+  spec after = queue.after_rest()
+  spec forgotten = queue.served.size - after.served.size
+  claim after.is_valid()
+  claim place_in(after.served, customer_id)
+    == max(place_in(queue.served, customer_id) - forgotten, -1)
+}
+
+pub proof fn rest_keeps_next(queue: Queue) {
+  spec after = queue.after_rest()
+
+  require queue.is_valid()
+
+  claim after.is_valid() and after.next() == queue.next()
+
+  rest_keeps_order(queue, "")
+  if queue.next() is some(drink) and after.next() is some(other) {
+    rest_keeps_order(queue, drink.customer_id)
+    rest_keeps_order(queue, other.customer_id)
+  }
+}
+
 // The drinks that baristas will be given, one press after another, if nobody orders or cancels.
 pub spec fn Queue.order_of_making(self) -> List<Waiting> {
   decreases @waiting.size

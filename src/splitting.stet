@@ -21,7 +21,7 @@ spec fn Bar.after(self, event: Event) -> Bar {
     :press if @queue.next() is some(drink) => {
       Bar { queue: @queue.after_starting(drink), started: @started + [drink] }
     }
-    :rest | :lull if waiting.is_empty() => Bar { ..self, queue: Queue { served: [], waiting } }
+    :rest | :lull => Bar { ..self, queue: @queue.after_rest() }
     else => self
   }
 }

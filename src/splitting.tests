@@ -30,6 +30,7 @@ data Day {
   ann: TestClient,
   others: List<TestClient>,
   anns_cups: List<Int> = [],
+  has_whole_tray: Bool = false,  // after which Ann takes no more steps
   others_cups: List<(Other, Int)> = [],
   too_late: List<Int> = [],  // positions in `others_cups` that couldn't be canceled
   presses: List<Int?> = [],  // the cup that each one started
@@ -54,6 +55,8 @@ fn Day.press(edit self) {
 }
 
 fn Day.apply(edit self, step: Step) {
+  if @has_whole_tray and step is :ann_orders(_) | :ann_cancels(_) { return }
+
   match step {
     :ann_orders(count) => @anns_cups.extend(place(@ann, count))
     :ann_cancels(back) => if @anns_cups.last_items(back).first() is some(id) {
@@ -103,10 +106,8 @@ test "on the server, splitting a tray makes none of its drinks sooner" (
 
     for step in [opening.0, opening.1, opening.2] { whole.apply(step) }
     whole.anns_cups.extend(place(whole.ann, tray_size))
-    for step in later {
-      if step is not :ann_orders(_) | :ann_cancels(_) { whole.apply(step) }
-    }
-
+    whole.has_whole_tray = true
+    for step in later { whole.apply(step) }
     as_a_tray = whole.close()
 
     // Nobody cancels a drink that had been started beside the whole tray (NOTES.md).

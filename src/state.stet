@@ -52,7 +52,7 @@ pub type State {
   pub at_bar_until: store.Table<Text, Moment> = store.Table(),
 
   pub turns: Turns = Turns {},
-  last_busy: Moment = Moment.epoch(),  // when a cup last changed
+  last_busy: Moment = Moment.epoch(),  // when a drink was last finished
 }
 
 pub State is store.Tables
@@ -89,7 +89,8 @@ pub State is saved_state.Stored {
   staff_role = Role.staff.rank()  // The lowest rank for an export that takes `Staff`.
 
   fn add_to_change(before: State, edit after: State, edit tx: saved_state.Tx) {
-    if not after.cups.all_changes(before.cups, (_, _, _) => false) { after.last_busy = tx.now }
+    none_is_done = after.cups.all_changes(before.cups, (_, _, cup) => cup?.done_at() is none)
+    if not none_is_done { after.last_busy = tx.now }
   }
 
   // This runs after every change, whichever mutation, job or sign-up made it. If a rule is broken,
@@ -159,7 +160,7 @@ pub State is saved_state.Stored {
     proved require kept_turns
 
     kept_memory = tx.keeps_rule(
-      "turns only start over once the bar has rested",
+      "turns are only forgotten as the line comes round",
       queue_rules.turns_are_remembered(before, after, tx.now),
     )
     proved require kept_memory

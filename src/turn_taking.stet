@@ -8,7 +8,7 @@ pub spec fn starts(before: State, after: State, drink: Waiting) -> Bool {
   before.is_waiting(drink) and after.cups.row(drink.id)?.status is some(:making(_, _) | :done(_))
 }
 
-// Only the next drink is started. While anyone is waiting, nothing else changes whose turn it is.
+// Only the next drink is started. Nothing else changes the turns, apart from a rest.
 pub spec fn takes_turns(before: State, after: State) -> Bool {
   queue = before.queue()
   is_in_turn = every drink in queue.waiting {
@@ -18,8 +18,8 @@ pub spec fn takes_turns(before: State, after: State) -> Bool {
   }
 
   is_in_turn
-    and (queue.waiting.is_empty()
-      or after.turns == before.turns
+    and (after.turns == before.turns
+      or after.turns.served == queue.after_rest().served
       or any drink in queue.waiting { starts(before, after, drink) })
 }
 
@@ -72,6 +72,8 @@ proof fn keeps_order(before: State, after: State, patient: Text, other_id: Text)
   require place_in(before.turns.served, other_id) > place_in(before.turns.served, patient)
   claim place_in(after.turns.served, other_id) > place_in(after.turns.served, patient)
 
+  queue_spec.rest_keeps_order(before.queue(), patient)
+  queue_spec.rest_keeps_order(before.queue(), other_id)
   if before.queue().waiting.first_where(drink => starts(before, after, drink)) is some(started) {
     queue_spec.moves_up(before.turns.served, started.customer_id, patient)
   }

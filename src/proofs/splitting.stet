@@ -50,7 +50,11 @@ spec fn Bars.is_whole_ahead(self) -> Bool {
     and @whole.started.size >= @split.started.size
     and @whole.turns_of(@splitter) >= @split.turns_of(@splitter)
     and @others_lose_nothing()
-    and (place_in(@whole.queue.served, @splitter) >= 0 or @are_in_step())
+    and (@has_reached_the_tray() or @are_in_step())
+}
+
+spec fn Bars.has_reached_the_tray(self) -> Bool {
+  place_in(@whole.queue.served, @splitter) >= 0 or @whole.queue.next()?.customer_id == @splitter
 }
 
 spec fn Bars.is_tray_waiting(self) -> Bool {
@@ -130,10 +134,10 @@ proof fn event_keeps_whole_ahead(bars: Bars, event: Event) {
 
   if event is :order(drink) { order_keeps_whole_ahead(bars, drink) }
   if event is :cancel(drink) { cancel_keeps_whole_ahead(bars, drink) }
+  if event is :rest { rest_keeps_whole_ahead(bars) }
   if event is :lull { lull_keeps_whole_ahead(bars) }
   if event is :press {
-    if place_in(bars.whole.queue.served, bars.splitter) >= 0
-        or bars.whole.queue.next()?.customer_id == bars.splitter {
+    if bars.has_reached_the_tray() {
       press_keeps_whole_ahead(bars)
     } else {
       press_keeps_in_step(bars)
@@ -159,12 +163,77 @@ proof fn cancel_keeps_whole_ahead(bars: Bars, drink: Waiting) {
   }
 }
 
+proof fn rest_keeps_whole_ahead(bars: Bars) {
+  spec splitter = bars.splitter
+  spec after = bars.after(:rest)
+
+  require bars.is_whole_ahead(), bars.is_tray_waiting()
+
+  claim after.is_whole_ahead()
+
+  // If the rest forgets the splitter, then it forgets the tray's turn too, or the tray is ahead.
+  if bars.has_reached_the_tray() and bars.split.has_come_round(splitter) {
+    tray_is_next_or_ahead(bars)
+  }
+
+  prove every other: Text { other == splitter or after.loses_nothing(other) } by {
+    rest_changes_a_lead(bars.whole, splitter, other)
+    rest_changes_a_lead(bars.split, splitter, other)
+  }
+
+  queue_spec.rest_keeps_next(bars.whole.queue)
+  queue_spec.rest_keeps_next(bars.split.queue)
+  queue_spec.rest_keeps_order(bars.whole.queue, splitter)
+  if not bars.has_reached_the_tray() and bars.whole.queue.next() is some(drink) {
+    prove bars.split.queue.is_next(drink)
+    prove after == bars
+  }
+}
+
 proof fn lull_keeps_whole_ahead(bars: Bars) {
-  require bars.is_whole_ahead(), bars.is_tray_waiting(), bars.is_covered(:lull)
-  claim bars.after(:lull).is_whole_ahead()
+  spec after = bars.after(:lull)
+
+  require bars.is_whole_ahead(), bars.is_covered(:lull)
+
+  claim after.is_whole_ahead()
 
   // Being forgotten is worth one turn, which the tray has had while the other bar stood idle.
-  if bars.split.queue.waiting.is_empty() { tray_has_a_turn_in_hand(bars) }
+  if bars.split.has_come_round(bars.splitter) { tray_has_a_turn_in_hand(bars) }
+  queue_spec.rest_keeps_next(bars.split.queue)
+  prove every other: Text { other == bars.splitter or after.loses_nothing(other) } by {
+    rest_changes_a_lead(bars.split, bars.splitter, other)
+  }
+}
+
+proof fn rest_changes_a_lead(bar: Bar, splitter: Text, other: Text) {
+  require bar.queue.is_valid()
+  claim bar.after(:rest).lead_of(other, splitter)
+    == if bar.has_come_round(splitter) {
+      bar.turns_of(other) - bar.turns_of(splitter)
+    } else {
+      bar.lead_of(other, splitter)
+    }
+
+  queue_spec.rest_keeps_order(bar.queue, splitter)
+  queue_spec.rest_keeps_order(bar.queue, other)
+}
+
+proof fn tray_is_next_or_ahead(bars: Bars) {
+  spec splitter = bars.splitter
+
+  require bars.is_whole_ahead(), bars.is_tray_waiting(), bars.has_reached_the_tray()
+  require bars.split.has_come_round(splitter)
+
+  claim bars.whole.has_come_round(splitter)
+    or bars.whole.turns_of(splitter) > bars.split.turns_of(splitter)
+
+  pressed = Bars { ..bars, whole: bars.whole.after(:press) }
+  prove every other: Text { other == splitter or pressed.loses_nothing(other) } by {
+    nobody_gains_on_the_tray(bars.whole, splitter, other)
+    press_loses_no_drink(bars.whole, other)
+  }
+
+  tray_has_a_turn_in_hand(pressed)
 }
 
 proof fn press_keeps_in_step(bars: Bars) {
@@ -191,9 +260,7 @@ proof fn press_keeps_whole_ahead(bars: Bars) {
   spec splitter = bars.splitter
   spec after = bars.after(:press)
 
-  require bars.is_whole_ahead(), bars.is_tray_waiting()
-  require place_in(bars.whole.queue.served, splitter) >= 0
-    or bars.whole.queue.next()?.customer_id == splitter
+  require bars.is_whole_ahead(), bars.is_tray_waiting(), bars.has_reached_the_tray()
 
   claim after.is_whole_ahead()
 
