@@ -64,6 +64,40 @@ test "an order needs an account and a drink, and splitting doesn't raise the lim
   })
 }
 
+test "someone who has canceled 500 drinks in a day can't order more" with scenarios {
+  play(() => {
+    (admin, ann) = (open_bar(), joined("ann"))
+    for _ in 0..9 { order_and_cancel(ann, ann, 50) }
+    order_and_cancel(ann, ann, 49)
+    order(ann, "Latte")
+    order_and_cancel(ann, ann, 1)
+    wait(23h)
+    expect order(ann, "Tea") fails e and e.message.starts_with("You've canceled too many drinks")
+    expect ann.send(Server.orders.quote([Line { drink: "Tea" }])) is none
+
+    // She can still cancel, others can still order, and so can she once the day is up.
+    ann.send(Server.orders.cancel([11001]))
+    order(joined("bo"), "Tea")
+    wait(61m)
+    order(ann, "Tea")
+    expect rounds(admin) == "bo Tea, ann Tea"
+  })
+}
+
+test "drinks that the bar cancels don't count against their customer" with scenarios {
+  play(() => {
+    (admin, ann) = (open_bar(), joined("ann"))
+    for _ in 0..10 { order_and_cancel(ann, admin, 50) }
+    order(ann, "Tea")
+    expect rounds(admin) == "ann Tea"
+  })
+}
+
+fn order_and_cancel(customer: TestClient, canceler: TestClient, quantity: Int) {
+  number = customer.send(Server.orders.place([Line { drink: "Tea", quantity }]))
+  canceler.send(Server.orders.cancel(List.filled_by(quantity, i => cups.id_of(number, i))))
+}
+
 test "an order is placed once, even if the server crashes or its disk fails" with scenarios {
   play(() => {
     (_, ann) = (open_bar(), joined("ann"))
