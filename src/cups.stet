@@ -75,6 +75,7 @@ pub data CupIndexes {
   is_open: store.Index<Bool>,
   closed_at: store.Index<Moment>,
   barista: store.Index<Text>,
+  withdrawn: store.Index<(Text, Moment)>,  // by its customer, if they canceled it themselves
 }
 
 pub CupIndexes is store.Indexes<Int, Cup> {
@@ -84,7 +85,11 @@ pub CupIndexes is store.Indexes<Int, Cup> {
     match cup.status {
       :waiting => {}
       :making(barista_id, _) => @barista.add_unique(barista_id)  // Each makes one at a time.
-      :done(at) | :canceled(_, at) => @closed_at.add(at)
+      :done(at) => @closed_at.add(at)
+      :canceled(user_id, at) => {
+        @closed_at.add(at)
+        if user_id == cup.customer_id { @withdrawn.add((user_id, at)) }
+      }
     }
   }
 }

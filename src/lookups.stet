@@ -107,6 +107,11 @@ pub fn State.closed_since(self, start: Moment) -> List<Cup> {
   @cups.all_by(it => it.closed_at).from(start).values()
 }
 
+// How many of their own drinks a customer has canceled.
+pub fn State.withdrawn_since(self, customer_id: Text, start: Moment) -> Int {
+  @cups.all_by(it => it.withdrawn).under(customer_id).from((customer_id, start)).count()
+}
+
 pub fn State.baristas(self, now: Moment) -> List<Text> {
   @at_bar_until.all().to_list().filter(((_, until)) => now < until).map(((id, _)) => id)
 }

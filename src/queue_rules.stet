@@ -57,8 +57,17 @@ pub fn cups_are_in_the_right_hands(
       :waiting => cup.customer_id == user_id
       :making(barista_id, _) => is_staff and barista_id == user_id
       :done(_) => is_staff
-      :canceled(_, _) => is_staff or cup.customer_id == user_id
+      :canceled(by_id, _) => by_id == user_id and (is_staff or cup.customer_id == user_id)
     }
+  })
+}
+
+// Every cup is kept. All but those that their customer cancels have to wait for the staff, so this
+// is what limits the rows that one customer can add in a day.
+pub fn canceled_cups_dont_pile_up(before: State, after: State, now: Moment) -> Bool {
+  after.cups.all_changes(before.cups, (_, old_cup, new_cup) => {
+    cup = new_cup else return true
+    old_cup is not none or before.withdrawn_since(cup.customer_id, now - 24h) < 500
   })
 }
 

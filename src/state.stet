@@ -165,6 +165,12 @@ pub State is saved_state.Stored {
     )
     proved require kept_memory
 
+    kept_small = tx.keeps_rule(
+      "nobody goes on ordering drinks only to cancel them",
+      queue_rules.canceled_cups_dont_pile_up(before, after, tx.now),
+    )
+    proved require kept_small
+
     // The tests that break a rule on purpose skip the proofs. package.stet lets no other code.
     if not tx.skips_proof {
       proved require turn_taking.takes_turns(before, after)

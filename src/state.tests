@@ -20,7 +20,10 @@ fn tea_for(customer_id: Str) -> Cup {
 
 // Sam and Tia are the staff.
 fn is_allowed(user_id: Str, make_edit: fn(edit State)) -> Bool {
-  before = busy_bar()
+  is_allowed_from(busy_bar(), user_id, make_edit)
+}
+
+fn is_allowed_from(before: State, user_id: Str, make_edit: fn(edit State)) -> Bool {
   role = if user_id is "sam" | "tia" { Role.staff } else { Role.member }
   var after = copy before, tx = saved_state.fake_tx(user_id, noon + 1h, role.rank())
   make_edit(edit after)
@@ -104,6 +107,22 @@ test "a waiting drink is canceled by its customer or by staff" {
   expect is_allowed("ann", db => db.set_status(2, :canceled("ann", noon)))
   expect is_allowed("sam", db => db.set_status(2, :canceled("sam", noon)))
   expect not is_allowed("bo", db => db.set_status(2, :canceled("bo", noon)))
+}
+
+test "a cancellation can't be put down to someone else" {
+  expect not is_allowed("ann", db => db.set_status(2, :canceled("sam", noon)))
+  expect not is_allowed("sam", db => db.set_status(2, :canceled("ann", noon)))
+}
+
+test "nobody goes on ordering drinks only to cancel them" {
+  canceled = each(499, 500)
+  var before = busy_bar()
+  for i in 0..canceled {
+    before.cups.insert(4 + i, Cup { ..tea_for("ann"), status: :canceled("ann", noon) })
+  }
+
+  expect is_allowed_from(before, "ann", db => db.cups.put(1001, tea_for("ann"))) == (canceled < 500)
+  expect is_allowed_from(before, "bo", db => db.cups.put(1001, tea_for("bo")))
 }
 
 test "a drink isn't lost, swapped, or done without being made" {
