@@ -28,6 +28,7 @@ The queue:
 - The drinks ahead of your last one are those still waiting, including your own.
 - A note has up to 80 characters, and can't be changed once it's ordered.
 - A customer can have 50 drinks waiting, over all their orders.
+- Someone who has canceled 500 of their own drinks in the last 24 hours can't order, though they can still cancel.
 - A drink takes 1 to 30 whole minutes, and no two on the menu share a name.
 - A sold-out drink can't be ordered, but any that are waiting stay in the queue.
 - An order or a cancellation goes through whole or not at all.

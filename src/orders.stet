@@ -11,6 +11,9 @@ import ./menu
 import ./queue_spec
 import ./state { Drink, DrinkName, Note, Order, State }
 
+// Canceled drinks are kept, so with no limit one customer could fill the server.
+const max_canceled_in_a_day = 500
+
 pub type Quantity = Int where 1 <= it <= max_drinks
 
 // A line names its drink, so that nobody is given a different one if the menu has been edited.
@@ -37,7 +40,7 @@ export mutation place(user: User, edit db: State, edit tx: Tx, lines: List<Line>
     db.queue().waiting.count(drink => drink.customer_id == user.id) <= 50
   }
 
-  drinks = drinks_on_tray(db, user, lines)
+  drinks = drinks_on_tray(db, user, lines, tx.now)
   db.turns = db.turns_at(tx.now)
 
   order_number = db.orders.size() + 1
@@ -62,7 +65,7 @@ export mutation place(user: User, edit db: State, edit tx: Tx, lines: List<Line>
 
 // How many minutes this tray would take if it were ordered now, or none if it can't be.
 export query quote(user: User, db: State, now: Now, lines: List<Line>) -> Int? {
-  drinks = drinks_on_tray(db, user, lines) catch _ { return none }
+  drinks = drinks_on_tray(db, user, lines, now) catch _ { return none }
   order_number = db.orders.size() + 1
   new_ids = List.filled_by(drinks.size, position => cups.id_of(order_number, position))
   var open_cups = db.open_cups()
@@ -121,11 +124,15 @@ fn new_cup(order_number: Int, user: User, drink: Drink) -> Cup {
 }
 
 // Gives a drink and a note for each cup, or refuses if this customer can't order them all.
-fn drinks_on_tray(db: State, user: User, lines: [Line]) -> List<(Drink, Note)> {
+fn drinks_on_tray(db: State, user: User, lines: [Line], now: Moment) -> List<(Drink, Note)> {
   claim if succeeds {
     result.size == lines.sum(line => line.quantity)
       and result.size + db.queue().waiting.count(drink => drink.customer_id == user.id)
         <= max_drinks
+  }
+
+  if db.withdrawn_since(user.id, now - 24h) >= max_canceled_in_a_day {
+    fail calls.invalid("You've canceled too many drinks in the last day. Try again tomorrow.")
   }
 
   check_size(db, user, lines)
