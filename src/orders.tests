@@ -158,3 +158,17 @@ test "a drink that sells out is marked on the tray, and the rest is kept"
     expect rounds(admin) == "ann Latte"
   })
 }
+
+test "a tray and its notes outlast a reload, until it's ordered" with scenarios, test_tabs {
+  play(() => {
+    (_, tab) = (open_bar(), joined("ann").open_tab("/"))
+    tab.click("Add Latte")
+    tab.type("Note for Latte", "Nut allergy")
+    tab.click("Add Tea")
+    tab.reload()
+    tab.click("Order 2 drinks")
+    tab.reload()
+    expect tab.texts(css(".cup p, .cup q")) == ["Latte", "Nut allergy", "Tea"]
+    expect tab.count(css(".tray li")) == 0
+  })
+}
