@@ -1,10 +1,11 @@
 import calls { Edit }
 import test_tabs { css }
-import server/scenarios { TestClient, anonymous, wait }
+import server/scenarios { TestClient, anonymous, kill, start, wait }
 import ./account { joined }
 import ./main { play }
 import ./menu { Details, menu_item, open_bar }
 import ./queue
+import ./tracking
 
 pub fn order(customer: TestClient, drink: Str, quantity: Int = 1) {
   _ = customer.send(Server.orders.place([Line { drink, quantity }]))
@@ -170,5 +171,61 @@ test "a tray and its notes outlast a reload, until it's ordered" with scenarios,
     tab.reload()
     expect tab.texts(css(".cup p, .cup q")) == ["Latte", "Nut allergy", "Tea"]
     expect tab.count(css(".tray li")) == 0
+  })
+}
+
+type Choice = latte | tea
+type TrayStep = more(Choice) | less(Choice) | note(Choice) | reload | go_and_come_back | restart
+type TraySteps = List<TrayStep> where it.size <= 12
+
+test "whatever interrupts a customer, they order the tray that they made" (steps: TraySteps)
+    with scenarios, test_tabs {
+  set_time_limit(5m)
+  play(() => {
+    (_, ann) = (open_bar(), joined("ann"))
+    tab = ann.open_tab("/")
+    names = ["Latte", "Tea"]
+    var counts = [1, 0], notes: List<Text> = ["", ""]
+    tab.click("Add Latte")
+    for i, step in steps {
+      match step {
+        :more(choice) => {
+          at = Int(choice)
+          tab.click(if counts[at] == 0 { "Add {names[at]}" } else { "One more {names[at]}" })
+          counts[at] += 1
+        }
+        :less(choice) | :note(choice) if counts[Int(choice)] == 0 => {}
+        :less(choice) => {
+          at = Int(choice)
+          tab.click("One less {names[at]}")
+          counts[at] -= 1
+          if counts[at] == 0 { notes[at] = "" }
+        }
+        :note(choice) => {
+          at = Int(choice)
+          notes[at] = "Note {i}"
+          tab.type("Note for {names[at]}", notes[at])
+        }
+        :reload => tab.reload()
+        :go_and_come_back => {
+          tab.visit("/queue")
+          tab.click("Order")
+        }
+        :restart => {
+          kill()
+          start([])
+        }
+      }
+    }
+
+    if counts.sum() > 0 {
+      tab.click("Order {counts.sum().with_noun("drink", "drinks")}")
+    }
+
+    ordered = ann.send(Server.tracking.current()).flat_map(placed => placed.cups)
+    for at, name in names {
+      expect ordered.filter(cup => cup.drink == name).map(cup => cup.note)
+        == List.filled(counts[at], notes[at])
+    }
   })
 }
