@@ -27,6 +27,7 @@ The queue:
 - In each round, those who haven't had a turn go first, in the order that they came. The rest follow, longest since their turn first. A customer's own drinks are made in the order that they asked for them.
 - The drinks ahead of your last one are those still waiting, including your own.
 - A note has up to 80 characters, and can't be changed once it's ordered.
+- A tray that hasn't been ordered stays in its tab, with its notes, until that's closed or the customer signs out.
 - A customer can have 50 drinks waiting, over all their orders.
 - Someone who has canceled 500 of their own drinks in the last 24 hours can't order, though they can still cancel.
 - A drink takes 1 to 30 whole minutes, and no two on the menu share a name.

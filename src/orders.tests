@@ -1,5 +1,5 @@
 import calls { Edit }
-import test_tabs { css }
+import test_tabs { TabStorageArea, css }
 import server/scenarios { TestClient, anonymous, kill, start, wait }
 import ./account { joined }
 import ./main { play }
@@ -171,6 +171,31 @@ test "a tray and its notes outlast a reload, until it's ordered" with scenarios,
     tab.reload()
     expect tab.texts(css(".cup p, .cup q")) == ["Latte", "Nut allergy", "Tea"]
     expect tab.count(css(".tray li")) == 0
+  })
+}
+
+test "a tray's notes aren't left on a shared device" with scenarios, test_tabs {
+  play(() => {
+    (_, _, tab) = (open_bar(), joined("bo"), joined("ann").open_tab("/"))
+    tab.click("Add Latte")
+    tab.type("Note for Latte", "Nut allergy")
+    wait(5s)
+    for area in [TabStorageArea.local, :device, :tab, :unsent] {
+      expect tab.stored_keys(area).all(key => tab.stored(area, key)?.contains("allergy") != true)
+    }
+
+    tab.click("Sign out")
+    account.sign_in_by_form(tab, each("ann", "bo"), "a-password")
+    expect tab.is_visible("Pick one drink, or a whole meeting's worth.")
+  })
+}
+
+test "a tray can be ordered from a browser that won't store it" with scenarios, test_tabs {
+  play(() => {
+    (admin, tab) = (open_bar(), joined("ann").open_tab("/"))
+    tab.set_storage_full(true)
+    for button in ["Add Latte", "Add Tea", "Order 2 drinks"] { tab.click(button) }
+    expect rounds(admin) == "ann Latte | ann Tea" and tab.count(css(".tray li")) == 0
   })
 }
 

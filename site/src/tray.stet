@@ -1,13 +1,18 @@
 // The drinks that a customer has picked and not yet ordered.
 import icons { Icon }
+import json { Json }
+import storage
 import ../../share/limits { max_drinks, max_note_length }
 import ../../src/menu { MenuItem }
 import ../../src/orders { Line }
 
 data Pick { key id: Int, drink: Text, note: Text, quantity: Int = 1 }
 
-var picks: List<Pick> = []
-var last_id = 0
+Pick is Json
+
+// Notes are private, so they're only kept for this account, until the tab is closed.
+live kept = storage.slot("tray", List<Pick>(), area: :session)
+live picks = @kept.value
 
 pub live total = @picks.sum(pick => pick.quantity)
 pub live is_full = @total >= max_drinks
@@ -19,12 +24,23 @@ pub fn count_of(drink: Str) -> Int {
 // A drink gets a row for each note, so one latte can be oat and the rest plain.
 pub fn add(drink: Str, note: Str = "") {
   if @is_full { return }
-  if @picks.find_where(pick => pick.drink == drink and pick.note == note) is some(at) {
-    @picks[at].quantity += 1
-  } else {
-    @last_id += 1
-    @picks.push(Pick { id: @last_id, drink, note })
+  @kept.change(rows => {
+    if rows.find_where(pick => pick.drink == drink and pick.note == note) is some(at) {
+      rows[at].quantity += 1
+    } else {
+      rows.push(Pick { id: (rows.last()?.id else 0) + 1, drink, note })
+    }
+  })
+}
+
+// A row goes once it has no drinks left.
+fn update(id: Int, change: fn(edit Pick)) {
+  var rows = copy @picks
+  for edit pick in rows {
+    if pick.id == id { change(edit pick) }
   }
+
+  @kept.set(rows.filter(pick => pick.quantity > 0))
 }
 
 pub view Tray(menu: List<MenuItem>, on.order) {
@@ -37,7 +53,7 @@ pub view Tray(menu: List<MenuItem>, on.order) {
     tabindex="-1"
     on.submit={
       _ = await Server.orders.place(@lines)
-      @picks = []
+      @kept.set([])
       await on.order()
     }
   >
@@ -46,11 +62,10 @@ pub view Tray(menu: List<MenuItem>, on.order) {
       <p class="muted">"Pick one drink, or a whole meeting's worth."</p>
     } else {
       <ul>
-        for i, pick in @picks {
+        for pick in @picks {
           <PickRow
-            pick={edit @picks[i]}
+            pick={pick}
             is_on_sale={menu.any(item => item.name == pick.drink and not item.is_sold_out)}
-            on.remove={@picks.retain(other => other.id != pick.id)}
           />
         }
       </ul>
@@ -62,36 +77,37 @@ pub view Tray(menu: List<MenuItem>, on.order) {
   </form>
 }
 
-view PickRow(edit pick: Pick, is_on_sale: Bool, on.remove) {
+view PickRow(pick: Pick, is_on_sale: Bool) {
   <li>
     <strong>
-      {@pick.drink}
+      {pick.drink}
       if not is_on_sale { <span class="badge danger">"Unavailable"</span> }
     </strong>
     <button
       type="button"
       class="icon small"
-      aria-label="One less {@pick.drink}"
-      on.click={if @pick.quantity > 1 { @pick.quantity -= 1 } else { on.remove() }}
+      aria-label="One less {pick.drink}"
+      on.click={update(pick.id, it => { it.quantity -= 1 })}
     >
       <Icon name={icons.minus}/>
     </button>
-    <output>{@pick.quantity}</output>
+    <output>{pick.quantity}</output>
     <button
       type="button"
       class="icon small"
-      aria-label="One more {@pick.drink}"
+      aria-label="One more {pick.drink}"
       disabled={@is_full}
-      on.click={@pick.quantity += 1}
+      on.click={update(pick.id, it => { it.quantity += 1 })}
     >
       <Icon name={icons.plus}/>
     </button>
     <input
-      aria-label="Note for {@pick.drink}"
+      aria-label="Note for {pick.drink}"
       placeholder="Oat milk, extra hot…"
       maxlength={max_note_length}
       data-never-store=""
-      value={edit @pick.note}
+      value={pick.note}
+      on.input={update(pick.id, it => { it.note = copy value })}
     />
   </li>
 }
