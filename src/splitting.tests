@@ -132,3 +132,24 @@ test "if the barista takes a break, holding a drink back or ordering it again ga
     expect rounds(admin) == "ann Latte, bo Latte"
   })
 }
+
+// This is the second open question in NOTES.md. Neither barista pauses, and nobody cancels.
+test "with two baristas, a split order can be complete a minute sooner" with scenarios {
+  play(() => {
+    (sam, tia, ann, bo) = (open_bar(), bar.barista("tia"), joined("ann"), joined("bo"))
+    (is_split, minutes_left) = each((false, 8), (true, 7))
+    order(ann, "Tea")
+    if not is_split { order(ann, "Pour-over", quantity: 2) }
+    _ = sam.send(Server.bar.take_next())
+    if not is_split { _ = tia.send(Server.bar.take_next()) }
+
+    wait(1m)
+    order(bo, "Tea")
+    if is_split {
+      _ = tia.send(Server.bar.take_next())
+      order(ann, "Pour-over", quantity: 2)
+    }
+
+    expect ann.send(Server.tracking.current()).last()?.estimate?.minutes == minutes_left
+  })
+}
