@@ -1,9 +1,10 @@
+import calls { Edit }
 import server/access_test { Customer }
 import server/scenarios { anonymous }
 import server/two_worlds
 import ./account { joined, signed_in }
 import ./main { play }
-import ./menu { open_bar }
+import ./menu { Details, menu_item, open_bar }
 import ./orders { Line, order }
 import ./people { invited }
 import ./tracking
@@ -36,13 +37,19 @@ test "only staff can tell what a member's email address is" with scenarios {
       () => admin.post_call(Server.people.invite("Ann", "amy@example.com", :member)),
     )
     order(bo, "Latte")
+
+    // two_worlds can't make up an Edit.
+    change = Edit.of(Details { name: "Tea", minutes: 2 }, Details { name: "Tea", minutes: 3 })
+    update = Server.menu.update(menu_item(bo, "Tea").id, change)
+    for outsider in [bo, anonymous()] { _ = outsider.post_call(update) }
   })
 }
 
 test "other customers can't tell what a note says, or whether there is one" with scenarios {
   set_time_limit(5m)
   two_worlds.run(play_with_menu, worlds => {
-    (ann, bo) = (joined("ann"), joined("bo"))
+    // An invitation shows two_worlds how to call `reset.set_password`.
+    (ann, (bo, _)) = (joined("ann"), invited("bo"))
     _ = worlds.secretly_either(
       owner: ann,
       outsiders: [bo, anonymous()],
