@@ -24,7 +24,8 @@ And of particular calls, that:
 - A barista with free hands is given a drink if any is waiting, a drink that's being made can be finished, and people can cancel their own waiting drinks.
 - The queue's rounds have each waiting drink exactly once, in the order that baristas will get them if nobody orders or cancels. As they're dealt, each round has one drink for each customer who has any left.
 - The number of drinks ahead of your last one is exact, on the same terms. An order has an estimate just while one of its drinks is still to come.
-- Your current and past orders are only your own, and someone else's note makes no difference to the queue or the quote that a customer is sent.
+- The numbers of your current and past orders are those of orders that you placed. That the drinks listed under them are yours is only tested.
+- Someone else's note makes no difference to the queue or the quote that a customer is sent.
 
 **Splitting an order** is proved to make none of its drinks sooner, however its customer holds drinks back, cancels some or orders them again. The proof compares two bars that see the same presses and pauses, and the same orders and cancellations from everyone else. It stops in these places:
 - It leaves out a case in which a split order can get ahead: someone else cancels a drink that would have been started beside the whole tray. That's the first open question in NOTES.md, and a test shows it.
@@ -38,7 +39,7 @@ Only checked as the server runs:
 - On input, the lengths of names and notes, and a drink's minutes.
 
 The rest is only tested, by `stet test`. That includes:
-- That a proper order is accepted and has the drinks and notes that were asked for, and that a fresh start takes two minutes. Generated days with pauses, restarts and cancellations run on both the real server and a plain model, and others compare a split tray with a whole one.
+- That a proper order is accepted and has the drinks and notes that were asked for, and that a pause is timed from the last drink that was finished. Generated days with pauses, restarts and cancellations run on both the real server and a plain model, and others compare a split tray with a whole one.
 - The minutes in estimates and quotes, which orders are listed, the menu, accounts and the page.
 - That no other call gives away a note, and that only staff can tell someone's email address.
 - People acting at once, screens that are out of date, lost replies, crashes and restarts.
