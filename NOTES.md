@@ -1,10 +1,6 @@
 # Notes
 
 ## Open questions
-- **Is it a gain if someone else's cancellation is what helps?** Splitting can delay another customer's drink, so that they're in time to cancel one that would have been started. There's then one drink fewer to make, and the splitter's may be sooner. A cancellation that comes too late can likewise shift a later, separate order either way. We don't count such luck.
-- **Is it a gain if two baristas happen to share the work better?** Ann wants a tea and two pour-overs, and Bo orders a tea a minute later. As one tray hers take 9 minutes. If she orders the pour-overs just after Bo, they take 8, though none of them is further up the queue. Preventing that would mean choosing drinks by their minutes or leaving a barista idle, so we count places and not minutes.
-- **Who counts as "already waiting"?** We took the strict reading: whoever is waiting when the second turn would be given, even if they ordered after the first. So a newcomer goes ahead of a tray that has had a turn, and that tray waits for as long as newcomers keep coming. The alternative is for newcomers to join the back of the line.
-- **When is a turn no longer a "second" one?** This morning's coffee shouldn't count against you after lunch. A turn is forgotten once the line has come round to you and found nothing waiting. The line also comes round once nothing has been made for two minutes: to whoever is next, or all the way if nobody is waiting. So someone who orders later in a barista's break doesn't go ahead of the next drink, even if that's a tray's second. Otherwise it would pay to hold that drink back. The alternative is for time never to count, and then yesterday's last customers could wait out the whole of today's rush.
 - **Should joining be by invitation?** Today anyone who can reach the app and confirm an email address can join. A customer is an account, and one mailbox can open any number of them, as ann+1@ and ann+2@. Each gets its own turn and its own limits, so splitting an order over accounts does gain. share/joining.stet turns joining off.
 
 ## Rules that always hold
@@ -17,7 +13,7 @@ Who may see and do what:
 
 The queue:
 - Nobody gets a second turn while someone who was already waiting hasn't had one.
-- Splitting an order gains nothing, and nor does canceling and ordering again. For one account, the first two open questions are the only known exceptions.
+- Splitting an order gains nothing in places, and nor does canceling and ordering again. Luck from someone else's cancellation, or from how baristas happen to share the minutes, isn't a gain.
 - A barista can only take the drink that's next.
 - Two baristas never take the same drink.
 - A drink that's been started can't be canceled, or put back.
@@ -26,6 +22,8 @@ The queue:
 ## Other rules
 - A turn is one drink being started, however long it takes to make.
 - In each round, those who haven't had a turn go first, in the order that they came. The rest follow, longest since their turn first. A customer's own drinks are made in the order that they asked for them.
+- A newcomer goes ahead of a tray that has had a turn, so that tray waits for as long as newcomers keep coming.
+- A turn is forgotten once the line has come round to you and found nothing waiting. The line also comes round once nothing has been made for two minutes: to whoever is next, or all the way if nobody is waiting. So someone who orders later in a barista's break doesn't go ahead of the next drink, even if that's a tray's second.
 - The drinks ahead of your last one are those still waiting, including your own.
 - A note has up to 80 characters, and can't be changed once it's ordered.
 - A tray that hasn't been ordered stays in its tab, with its notes, until that's closed or the customer signs out.

@@ -28,8 +28,8 @@ And of particular calls, that:
 - Someone else's note makes no difference to the queue or the quote that a customer is sent.
 
 **Splitting an order** is proved to make none of its drinks sooner, however its customer holds drinks back, cancels some or orders them again. The proof compares two bars that see the same presses and pauses, and the same orders and cancellations from everyone else. It stops in these places:
-- It leaves out a case in which a split order can get ahead: someone else cancels a drink that would have been started beside the whole tray. That's the first open question in NOTES.md, and a test shows it.
-- It's about the tray's own drinks, and not later orders. "Sooner" counts presses, and not minutes. With two baristas a split order can be complete sooner by the clock, which is the second open question.
+- It leaves out a case in which a split order can get ahead: someone else cancels a drink that would have been started beside the whole tray. NOTES.md counts that as luck, and a test shows it.
+- It's about the tray's own drinks, and not later orders. "Sooner" counts presses, and not minutes. With two baristas a split order can be complete sooner by the clock, which also counts as luck.
 - Its bars are a plain definition of the queue. Each of today's calls that orders, cancels, takes or finishes is proved to do the same to the real one. A new call that changes the queue needs such a claim too. The server only records a pause when the next order comes, and it's only tested that this delay makes no difference.
 
 The proofs take the word of Stet's libraries for storing rows and for who is signed in, and say nothing of a call that panics. They end at what the server sends.

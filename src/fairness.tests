@@ -133,7 +133,7 @@ test "canceling and ordering again makes nothing sooner" (opening: List<Step>, l
   }
 }
 
-// ## The first open question in NOTES.md
+// ## Luck, which NOTES.md doesn't count as a gain
 
 test "ordering again can be sooner if it leaves someone else time to cancel" {
   (opening, expected) = each(("ab", "abacb"), ("ba", "baaba"))

@@ -133,7 +133,7 @@ test "if the barista takes a break, holding a drink back or ordering it again ga
   })
 }
 
-// This is the second open question in NOTES.md. Neither barista pauses, and nobody cancels.
+// NOTES.md counts this as luck. Neither barista pauses, and nobody cancels.
 test "with two baristas, a split order can be complete a minute sooner" with scenarios {
   play(() => {
     (sam, tia, ann, bo) = (open_bar(), bar.barista("tia"), joined("ann"), joined("bo"))
