@@ -10,6 +10,7 @@ import server/compression
 import server/config
 import server/earlier_pages
 import server/http
+import server/members
 import server/private_rows
 import server/saved_state
 import ./access
@@ -18,9 +19,20 @@ import ./privacy  // for its proofs
 import ./routes
 import ./splitting  // for its proof
 import ./state { database }
+import ./account
 
 // No other code can look inside a saved note.
 claim never uses private_rows.read_as except [access.read_note]
+
+// An account comes from an invitation, or from ADMIN_EMAIL. `join` is proved never to get this far.
+claim never uses backend.sign_up_with_code except [account.join]
+claim never uses backend.sign_up
+claim never uses members.sign_up
+claim never uses members.sign_up_and_log_in
+claim never uses members.sign_up_by_name
+claim never uses members.sign_up_with_identity
+claim never uses members.sign_up_as_guest
+claim never uses members.add_account
 
 fn main() {
   system.private_file_modes()  // so that this machine's other users can't read what it saves
