@@ -1,11 +1,12 @@
 # Notes
 
 ## Open questions
-- **Should joining be by invitation?** Today anyone who can reach the app and confirm an email address can join. A customer is an account, and one mailbox can open any number of them, as ann+1@ and ann+2@. Each gets its own turn and its own limits, so splitting an order over accounts does gain. share/joining.stet turns joining off.
+None.
 
 ## Rules that always hold
 Who may see and do what:
-- A visitor can only join, sign in or reset a password.
+- Nobody gets a new account without an invitation, apart from an admin named in the server's settings.
+- A visitor can only accept an invitation, sign in or reset a password. An attempt to join is refused, and mails nothing.
 - A customer sees the menu and the queue, with each drink and whose it is. They order, cancel and pick up only for themselves, and see only their own past orders.
 - Only the customer and the staff can read a note on a drink.
 - Staff are the baristas. Only they change the menu, take a drink or mark one done. They may cancel anyone's waiting drink, and they queue for their own like everyone else.

@@ -6,10 +6,13 @@ Customers fill a tray, see how many drinks are ahead of their last one and when 
 
     ADMIN_EMAIL=you@example.com ADMIN_PASSWORD=… stet run --watch    # needs Node 22.15 or later
 
-Open http://127.0.0.1:8081, sign in as that admin, and fill the menu, which offers the usual drinks as a start. Others join with a mailed code, which `stet run` prints. To make someone a barista, give them the staff role under People. Admins can demote or disable each other.
+Open http://127.0.0.1:8081, sign in as that admin, and fill the menu, which offers the usual drinks as a start. Everyone else needs an invitation, which staff send under People. It's a mailed link for choosing a password, and `stet run` prints it. To make someone a barista, give them the staff role there. Admins can demote or disable each other.
+
+**A customer is an account, so invite each person once.** Each account gets its own turn and its own limits, and the app doesn't guess which addresses belong together. Accounts that people opened by themselves, before invitations were needed, still work.
 
 ## What's proved and what's tested
 `stet prove` shows that, whichever call is made:
+- Asking to join is always refused, and no other call uses Stet's functions for signing up. That only staff can invite is only tested.
 - While someone is left waiting, nobody gets two turns, whatever is ordered or canceled meanwhile.
 - Only the next drink can be started. That's the oldest of those whose customers have no turn remembered, or else the oldest of whoever's turn was longest ago. Each turn is counted, and a pause never changes which drink is next.
 - A new drink counts as later than every saved one.

@@ -5,6 +5,7 @@ import server/scenarios {
 }
 import ./main { play }
 import ./people { invited }
+import ./reset
 
 // `Server.FILE.NAME(…)` makes the call that the page would. A client's `send` sends it and returns
 // the result, or fails as it would on the page. `post_call` returns the whole reply.
@@ -86,6 +87,7 @@ test "a visitor can't join, is mailed nothing, and is told to ask for an invitat
   play(() => {
     (_, tab, since) = (joined("ann"), open_tab("/"), checkpoint())
     expect post_join("ann+1", none).contains("You need an invitation to join.")
+    anonymous().send(Server.reset.send_link("ann+1@example.com"))
     wait(1m)
     expect since.outgoing_calls("MAIL").is_empty()
     expect not tab.is_visible("Create an account")
