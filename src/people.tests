@@ -1,13 +1,15 @@
 import test_tabs { open_tab }
 import server/scenarios { TestClient, anonymous, checkpoint }
 import ./account { mailed_code, sign_in_by_form, signed_in }
-import ./bar { barista }
+import ./bar { barista, make_one }
 import ./main { play }
 import ./menu { open_bar }
-import ./orders { rounds }
+import ./orders { Line, order, rounds }
 import ./people
+import ./queue
 import ./reset
 import ./roles { Role }
+import ./tracking { Stage }
 
 // Returns someone whom the admin has invited, and their account's id.
 pub fn invited(name: Str, role: Role = :member) -> (TestClient, Text) {
@@ -80,4 +82,92 @@ test "an admin can disable another, even the first, but not themselves" with sce
     expect first.send(Server.people.list()) fails e and e.kind is :signed_out
     expect ann.send(Server.people.set_disabled(ann_id, true)) fails e and e.kind is :forbidden
   })
+}
+
+// ## Baristas who leave
+
+// Sam and Tia have each just finished a drink.
+data Shift { admin: TestClient, sam: TestClient, tia: TestClient, tia_id: Text, ann: TestClient }
+
+fn start_shift() -> Shift {
+  (admin, sam, (tia, tia_id)) = (open_bar(), barista("sam"), invited("tia", :staff))
+  order(admin, "Tea", quantity: 2)
+  make_one(sam)
+  make_one(tia)
+  Shift { admin, sam, tia, tia_id, ann: invited("ann").0 }
+}
+
+fn Shift.baristas(self) -> Int { @ann.send(Server.queue.board()).baristas }
+
+fn Shift.quote_for_twelve_lattes(self) -> Int? {
+  @ann.send(Server.orders.quote([Line { drink: "Latte", quantity: 12 }]))
+}
+
+test "a barista who is disabled or demoted only counts again from taking a drink" with scenarios {
+  play(() => {
+    shift = start_shift()
+    (leaving, undoing) = each(
+      (
+        Server.people.set_disabled(shift.tia_id, true),
+        Server.people.set_disabled(shift.tia_id, false),
+      ),
+      (Server.people.set_role(shift.tia_id, :member), Server.people.set_role(shift.tia_id, :staff)),
+    )
+    expect shift.quote_for_twelve_lattes() == 18
+    for change in [leaving, undoing] {
+      shift.admin.send(change)
+      expect shift.quote_for_twelve_lattes() == 36 and shift.baristas() == 1
+    }
+
+    order(shift.admin, "Tea")
+    make_one(signed_in("tia"))
+    expect shift.quote_for_twelve_lattes() == 18
+  })
+}
+
+test "a change between staff and admin leaves a barista at the bar" with scenarios {
+  play(() => {
+    shift = start_shift()
+    for role in [Role.admin, :staff] {
+      shift.admin.send(Server.people.set_role(shift.tia_id, role))
+      expect shift.quote_for_twelve_lattes() == 18 and shift.baristas() == 2
+    }
+  })
+}
+
+test "a drink in a disabled barista's hands stays started, for another to finish" with scenarios {
+  play(() => {
+    shift = start_shift()
+    order(shift.ann, "Latte")
+    latte = shift.tia.send(Server.bar.take_next())
+    shift.admin.send(Server.people.set_disabled(shift.tia_id, true))
+    expect stages(shift.ann) == [:making] and shift.baristas() == 1
+    for client in [shift.ann, shift.sam, shift.admin] {
+      expect client.send(Server.orders.cancel([latte])) fails e
+        and e.message.contains("already been started")
+    }
+
+    expect shift.sam.send(Server.bar.take_next()) fails e and e.message.contains("nothing waiting")
+    shift.sam.send(Server.bar.finish(latte))
+    expect stages(shift.ann) == [:ready]
+  })
+}
+
+test "finishing a drink from before they were disabled doesn't bring a barista back"
+    with scenarios {
+  play(() => {
+    shift = start_shift()
+    order(shift.ann, "Latte")
+    latte = shift.tia.send(Server.bar.take_next())
+    for is_disabled in [true, false] {
+      shift.admin.send(Server.people.set_disabled(shift.tia_id, is_disabled))
+    }
+
+    signed_in("tia").send(Server.bar.finish(latte))
+    expect stages(shift.ann) == [:ready] and shift.baristas() == 1
+  })
+}
+
+fn stages(customer: TestClient) -> List<Stage> {
+  customer.send(Server.tracking.current()).flat_map(placed => placed.cups.map(cup => cup.stage))
 }
