@@ -113,6 +113,10 @@ pub fn State.withdrawn_since(self, customer_id: Text, start: Moment) -> Int {
 }
 
 pub fn State.baristas(self, now: Moment) -> List<Text> {
+  claim every id: Text {
+    result.has(id) == (@at_bar_until.row(id) is some(until) and now < until)
+  }
+
   @at_bar_until.all().to_list().filter(((_, until)) => now < until).map(((id, _)) => id)
 }
 

@@ -34,6 +34,10 @@ claim never uses members.sign_up_with_identity
 claim never uses members.sign_up_as_guest
 claim never uses members.add_account
 
+// These calls' claims say what becomes of someone who leaves. An invitee has never been at the bar.
+claim never uses members.disable except [people.set_disabled]
+claim never uses members.set_role except [people.set_role, people.Invitation.save]
+
 fn main() {
   system.private_file_modes()  // so that this machine's other users can't read what it saves
   host = settings.host("HOST") else "127.0.0.1"

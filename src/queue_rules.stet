@@ -71,6 +71,14 @@ pub fn canceled_cups_dont_pile_up(before: State, after: State, now: Moment) -> B
   })
 }
 
+pub fn baristas_arrive_by_taking_a_cup(before: State, after: State) -> Bool {
+  after.at_bar_until.all_changes(before.at_bar_until, (id, old_until, _) => {
+    old_until is not none or not after.cups.all_changes(before.cups, (_, _, new_cup) => {
+      not (new_cup?.status is some(:making(barista_id, _)) and barista_id == id)
+    })
+  })
+}
+
 pub fn orders_are_own(before: State, after: State, user_id: Str) -> Bool {
   after.orders.all_old_rows(before.orders, order => order.customer_id == user_id)
     and after.orders.all_new_values(before.orders, order => order.customer_id, id => id == user_id)

@@ -119,6 +119,12 @@ pub State is saved_state.Stored {
     kept_crew = tx.keeps_rule("only staff say who is at the bar", is_same_crew or is_staff)
     proved require kept_crew
 
+    kept_arrivals = tx.keeps_rule(
+      "a barista only comes to the bar by taking a drink",
+      queue_rules.baristas_arrive_by_taking_a_cup(before, after),
+    )
+    proved require kept_arrivals
+
     kept_own_orders = tx.keeps_rule(
       "an order is only ever its customer's",
       queue_rules.orders_are_own(before, after, tx.user_id),

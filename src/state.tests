@@ -10,6 +10,7 @@ fn busy_bar() -> State {
   db.cups.insert(1, Cup { ..tea_for("ann"), status: :making("sam", noon) })
   db.cups.insert(2, tea_for("ann"))
   db.cups.insert(3, tea_for("bo"))
+  db.at_bar_until.insert("sam", noon + 12m)
   db.notes.insert(1, Private<Note>("ann", "No nuts"))
   db
 }
@@ -57,7 +58,19 @@ test "a note is its customer's, and is never changed" {
 
 test "only staff say who is at the bar" {
   expect is_allowed("sam", db => db.at_bar_until.put("sam", noon))
-  expect not is_allowed("ann", db => db.at_bar_until.put("ann", noon))
+  expect not is_allowed("ann", db => db.at_bar_until.put(each("ann", "sam"), noon))
+}
+
+test "a barista only comes to the bar by taking a drink" {
+  expect not is_allowed(each("sam", "tia"), db => db.at_bar_until.put("tia", noon))
+  for arriving in ["tia", "bo"] {
+    is_counted = is_allowed("tia", db => {
+      start(edit db, 3, "tia")
+      db.at_bar_until.put(arriving, noon)
+    })
+
+    expect is_counted == (arriving == "tia")
+  }
 }
 
 test "customers order only for themselves" {
