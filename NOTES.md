@@ -15,6 +15,7 @@ Who may see and do what:
 The queue:
 - Nobody gets a second turn while someone who was already waiting hasn't had one.
 - Splitting an order gains nothing in places, and nor does canceling and ordering again. Luck from someone else's cancellation, or from how baristas happen to share the minutes, isn't a gain.
+- Nobody counts as at the bar once they've been disabled or made a member.
 - A barista can only take the drink that's next.
 - Two baristas never take the same drink.
 - A drink that's been started can't be canceled, or put back.
@@ -36,5 +37,6 @@ The queue:
 - A barista makes one drink at a time. Another can mark it done, in case they've left, and the first then stops counting as at the bar.
 - Estimates share the drinks among the baristas who are at the bar, and assume that nobody else orders. With nobody at the bar, they assume that one barista starts now. A drink that's running late is expected in half a minute.
 - A barista is at the bar from taking a drink until they step away, or until ten minutes after they finished it or it was due.
+- Someone who is disabled or made a member leaves the bar at once. If that's undone, they count again only from taking a drink, and not from finishing one that they still held. A drink in their hands stays started. A change between staff and admin leaves them at the bar.
 - A finished order is shown as ready until it's picked up, or for 15 minutes.
 - A customer's history goes back 100 orders.

@@ -19,10 +19,12 @@ Open http://127.0.0.1:8081, sign in as that admin, and fill the menu, which offe
 - Two baristas never take the same drink, and a drink that's been started is never canceled or put back.
 - A saved drink keeps its name, minutes and customer, and is never removed.
 - Only staff change the menu, make drinks or say who is at the bar. People order only for themselves, and a drink is canceled only by its customer or by staff.
+- Someone who has been taken off the bar only comes back by taking a drink.
 - No drink is added for someone who is found to have canceled 500 of their own in the last day. Counting those is only tested.
 - A note is written only by its drink's customer, is never changed, and can only be opened for them or for staff.
 
 And of particular calls, that:
+- Disabling someone, or making them a member, takes them and nobody else off the bar. Any other change of role, enabling someone, or a refusal changes neither the bar nor the queue. No other call disables anyone or sets a role, apart from an invitation.
 - An order adds as many drinks as were asked for, and leaves its customer with at most 50 waiting. A cancellation removes just the drinks that it names. Finishing a drink moves nobody.
 - A barista with free hands is given a drink if any is waiting, a drink that's being made can be finished, and people can cancel their own waiting drinks.
 - The queue's rounds have each waiting drink exactly once, in the order that baristas will get them if nobody orders or cancels. As they're dealt, each round has one drink for each customer who has any left.

@@ -83,7 +83,9 @@ export mutation finish(_: Staff, edit db: State, edit tx: Tx, cup_id: Int) {
   match cup.status {
     :making(barista_id, _) => {
       db.set_status(cup_id, :done(tx.now))
-      if barista_id == tx.user_id {
+
+      // Someone who was disabled or demoted since they took it has left the bar.
+      if barista_id == tx.user_id and db.at_bar_until.has(barista_id) {
         db.at_bar_until.put(barista_id, tx.now + idle_limit)
       } else {
         db.at_bar_until.remove(barista_id)

@@ -84,6 +84,7 @@ export mutation set_role(staff: Staff, edit db: State, edit tx: Tx, id: Text, ro
 
   roles.check_at_least(staff.role, :admin)
   members.set_role(edit tx, id, role.rank(), members.as_staff(staff), database)
+  if role.rank() < Role.staff.rank() { db.at_bar_until.remove(id) }
 }
 
 // For someone who has left. They're signed out and can't sign in, and their rows stay.
@@ -101,6 +102,7 @@ export mutation set_disabled(
 
   if is_disabled {
     members.disable(edit tx, id, members.as_staff(staff), database)
+    db.at_bar_until.remove(id)
   } else {
     members.enable(edit tx, id, members.as_staff(staff), database)
   }
