@@ -94,7 +94,7 @@ test "drinks that the bar cancels don't count against their customer" with scena
   })
 }
 
-fn order_and_cancel(customer: TestClient, canceler: TestClient, quantity: Int) {
+pub fn order_and_cancel(customer: TestClient, canceler: TestClient, quantity: Int) {
   number = customer.send(Server.orders.place([Line { drink: "Tea", quantity }]))
   canceler.send(Server.orders.cancel(List.filled_by(quantity, i => cups.id_of(number, i))))
 }

@@ -1,10 +1,11 @@
-import test_tabs { open_tab }
-import server/scenarios { TestClient, anonymous, checkpoint }
+import tasks
+import test_tabs { css, open_tab }
+import server/scenarios { TestClient, anonymous, checkpoint, wait }
 import ./account { mailed_code, sign_in_by_form, signed_in }
 import ./bar { barista, make_one }
 import ./main { play }
 import ./menu { open_bar }
-import ./orders { Line, order, rounds }
+import ./orders { Line, order, order_and_cancel, rounds }
 import ./people
 import ./queue
 import ./reset
@@ -170,4 +171,90 @@ test "finishing a drink from before they were disabled doesn't bring a barista b
 
 fn stages(customer: TestClient) -> List<Stage> {
   customer.send(Server.tracking.current()).flat_map(placed => placed.cups.map(cup => cup.stage))
+}
+
+// ## Customers who leave
+
+test "disabling a customer cancels their waiting drinks, as People says it will"
+    with scenarios, test_tabs {
+  play(() => {
+    (_, sam, (ann, _), (bo, _)) = (open_bar(), barista("sam"), invited("ann"), invited("bo"))
+    order(ann, "Latte", quantity: 3)
+    started = sam.send(Server.bar.take_next())
+    order(bo, "Latte", quantity: 3)
+    expect rounds(bo) == "bo Latte, ann Latte | bo Latte, ann Latte | bo Latte"
+    (office, phone) = (sam.open_tab("/people"), bo.open_tab("/"))
+    expect phone.is_visible("4 drinks ahead of your last one")
+    before_pressing = office.screen()
+
+    office.click("Disable ann@example.com")
+    wait(1s)
+    expect rounds(bo) == "bo Latte | bo Latte | bo Latte"
+    expect phone.is_visible("2 drinks ahead of your last one")
+    expect before_pressing.contains("Disabling someone cancels their waiting drinks.")
+
+    sam.send(Server.bar.finish(started))
+    office.click("Enable ann@example.com")
+    expect signed_in("ann").open_tab("/").texts(css(".cup small"))
+      == ["Ready", "Canceled by the bar", "Canceled by the bar"]
+  })
+}
+
+test "only a disabling that goes through cancels a barista's own drink" with scenarios {
+  play(() => {
+    shift = start_shift()
+    order(shift.tia, "Tea")
+    disabling = Server.people.set_disabled(shift.tia_id, true)
+    for client in [shift.sam, shift.tia] {
+      expect client.send(disabling) fails e and e.kind is :forbidden
+    }
+
+    expect rounds(shift.ann) == "tia Tea" and shift.baristas() == 2
+    shift.admin.send(Server.people.set_role(shift.tia_id, :member))
+    expect rounds(shift.ann) == "tia Tea"
+    shift.admin.send(disabling)
+    expect rounds(shift.ann) == ""
+  })
+}
+
+test "drinks that a disabling cancels don't count toward the 500" with scenarios {
+  play(() => {
+    (admin, (ann, ann_id)) = (open_bar(), invited("ann"))
+    for _ in 0..9 { order_and_cancel(ann, ann, 50) }
+    order(ann, "Tea", quantity: 50)
+    for is_disabled in [true, false] { admin.send(Server.people.set_disabled(ann_id, is_disabled)) }
+    order(signed_in("ann"), "Latte")
+    expect rounds(admin) == "ann Latte"
+  })
+}
+
+test "being disabled and enabled gives no turn back" with scenarios {
+  play(() => {
+    (admin, (ann, ann_id), (bo, _)) = (open_bar(), invited("ann"), invited("bo"))
+    order(ann, "Latte", quantity: 2)
+    make_one(admin)
+    for is_disabled in [true, false] { admin.send(Server.people.set_disabled(ann_id, is_disabled)) }
+    order(signed_in("ann"), "Mocha")
+    order(bo, "Tea")
+    expect rounds(admin) == "bo Tea, ann Mocha"
+  })
+}
+
+test "an order or a press that races a disabling leaves nothing waiting, and nobody extra"
+    with scenarios {
+  play(() => {
+    shift = start_shift()
+    order(shift.tia, "Tea")
+    simulate(only: [], () => {
+      replies = tasks.map_index(3, i => match i {
+        0 => shift.tia.post_call(Server.bar.take_next())
+        1 => shift.admin.post_call(Server.people.set_disabled(shift.tia_id, true))
+        else => shift.tia.post_call(Server.orders.place([Line { drink: "Latte" }]))
+      })
+
+      board = shift.ann.send(Server.queue.board())
+      expect replies[1].status() == 200 and board.rounds.is_empty() and board.baristas == 1
+      expect board.making.size == if replies[0].status() == 200 { 1 } else { 0 }
+    })
+  })
 }
