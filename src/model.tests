@@ -1,9 +1,10 @@
 // Runs generated days on the real server, and on a plain model that's written from NOTES.md.
 import server/scenarios { TestClient, kill, start, wait }
-import ./account { joined }
+import ./account { joined, signed_in }
 import ./main { play }
 import ./menu { open_bar }
 import ./orders { Line }
+import ./people { id_of }
 import ./tracking
 import ./bar
 import ./queue
@@ -16,6 +17,7 @@ type Few = Int where 1 <= it <= 3
 type Action =
   | order(Customer, quantity: Few)
   | cancel(Customer, back: Few)
+  | disable_and_enable(Customer)
   | start_one
   | make(count: Few)
   | pause(count: Few)
@@ -72,6 +74,7 @@ fn Scene.apply(edit self, action: Action) {
   match action {
     :order(customer, quantity) => @order(customer, quantity)
     :cancel(customer, back) => @cancel(customer, back)
+    :disable_and_enable(customer) => @disable_and_enable(customer)
     :start_one => @start_one()
     :make(count) => {
       for _ in 0..count { @start_one() }
@@ -111,6 +114,13 @@ fn Scene.cancel(edit self, customer: Customer, back: Few) {
     expect reply.status() == 200
     @model.waiting.retain(other => other != cup)
   }
+}
+
+fn Scene.disable_and_enable(edit self, customer: Customer) {
+  id = id_of(@barista, customer.name)
+  for is_disabled in [true, false] { @barista.send(Server.people.set_disabled(id, is_disabled)) }
+  @customers[Int(customer)] = signed_in(customer.name)
+  @model.waiting.retain(cup => cup.customer != customer)
 }
 
 fn Scene.start_one(edit self) {
@@ -174,6 +184,8 @@ test "they agree on what comes between a turn and a fresh start" with scenarios 
     [:start_one, :pause(2)],
     [:pause(2), :cancel(:ann, 1)],
     [:cancel(:ann, 1), :pause(2)],
+    [:disable_and_enable(:ann)],
+    [:order(:cy, 2), :make(1), :pause(2), :disable_and_enable(:ann)],
     [:make(1), :restart],
     [:make(1), :pause(1), :restart, :pause(1)],
     [:cancel(:ann, 1), :pause(1), :cancel(:ann, 1), :make(1), :pause(1)],

@@ -97,6 +97,10 @@ export mutation set_disabled(
 ) {
   claim if succeeds and is_disabled { leaves_bar(old db, db, id) }
 
+  // They have nothing left waiting, everyone else's drinks keep their order, and no turn is lost.
+  spec others = (old db).queue().waiting.filter(drink => drink.customer_id != id)
+  claim if succeeds and is_disabled { db.queue().waiting == others and db.turns == (old db).turns }
+
   // A refusal takes nothing away, and enabling someone brings nothing back.
   claim if fails or not is_disabled { identical(db, old db) }
 
