@@ -15,6 +15,7 @@ Who may see and do what:
 The queue:
 - Nobody gets a second turn while someone who was already waiting hasn't had one.
 - Splitting an order gains nothing in places, and nor does canceling and ordering again. Luck from someone else's cancellation, or from how baristas happen to share the minutes, isn't a gain.
+- Disabling someone leaves them with no drink waiting, and leaves everyone else's drinks in the same order.
 - Nobody counts as at the bar once they've been disabled or made a member.
 - A barista can only take the drink that's next.
 - Two baristas never take the same drink.
@@ -31,6 +32,7 @@ The queue:
 - A tray that hasn't been ordered stays in its tab, with its notes, until that's closed or the customer signs out.
 - A customer can have 50 drinks waiting, over all their orders.
 - Someone who has canceled 500 of their own drinks in the last 24 hours can't order, though they can still cancel.
+- Disabling someone cancels their waiting drinks as the bar's cancellation, so these don't count toward their 500. Started drinks are finished as usual. Enabling them brings no drink back, and no turn. If the disabling is refused, nothing is canceled. People says beforehand that disabling cancels waiting drinks.
 - A drink takes 1 to 30 whole minutes, and no two on the menu share a name.
 - A sold-out drink can't be ordered, but any that are waiting stay in the queue.
 - An order or a cancellation goes through whole or not at all.

@@ -25,6 +25,7 @@ Open http://127.0.0.1:8081, sign in as that admin, and fill the menu, which offe
 
 And of particular calls, that:
 - Disabling someone, or making them a member, takes them and nobody else off the bar. Any other change of role, enabling someone, or a refusal changes neither the bar nor the queue. No other call disables anyone or sets a role, apart from an invitation.
+- Disabling someone leaves them no drink waiting. Everyone else's are still waiting, as they were asked for, and the turns are unchanged.
 - An order adds as many drinks as were asked for, and leaves its customer with at most 50 waiting. A cancellation removes just the drinks that it names. Finishing a drink moves nobody.
 - A barista with free hands is given a drink if any is waiting, a drink that's being made can be finished, and people can cancel their own waiting drinks.
 - The queue's rounds have each waiting drink exactly once, in the order that baristas will get them if nobody orders or cancels. As they're dealt, each round has one drink for each customer who has any left.
@@ -44,7 +45,7 @@ Only checked as the server runs:
 - On input, the lengths of names and notes, and a drink's minutes.
 
 The rest is only tested, by `stet test`. That includes:
-- That a proper order is accepted and has the drinks and notes that were asked for, and that a pause is timed from the last drink that was finished. Generated days with pauses, restarts and cancellations run on both the real server and a plain model, and others compare a split tray with a whole one.
+- That a proper order is accepted and has the drinks and notes that were asked for, and that a pause is timed from the last drink that was finished. Generated days with pauses, restarts, cancellations and disabled customers run on both the real server and a plain model, and others compare a split tray with a whole one.
 - The minutes in estimates and quotes, which orders are listed, the menu, accounts and the page.
 - That no other call gives away a note, and that only staff can tell someone's email address.
 - People acting at once, screens that are out of date, lost replies, crashes and restarts.

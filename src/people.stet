@@ -10,6 +10,9 @@ import server/password_reset
 import ./account
 import ./account { UserName }
 import ./account_mail
+import ./cups { Cup }
+import ./fairness { Waiting }
+import ./queue_spec
 import ./roles
 import ./roles { Role }
 import ./state { database, State }
@@ -87,7 +90,8 @@ export mutation set_role(staff: Staff, edit db: State, edit tx: Tx, id: Text, ro
   if role.rank() < Role.staff.rank() { db.at_bar_until.remove(id) }
 }
 
-// For someone who has left. They're signed out and can't sign in, and their rows stay.
+// For someone who has left. They're signed out and can't sign in, and their rows stay. They leave
+// the bar, and the bar cancels their waiting drinks.
 export mutation set_disabled(
   staff: Staff,
   edit db: State,
@@ -107,8 +111,26 @@ export mutation set_disabled(
   if is_disabled {
     members.disable(edit tx, id, members.as_staff(staff), database)
     db.at_bar_until.remove(id)
+    cancel_waiting_drinks(edit db, tx, id)
+    proof queue_spec.same_drinks(db.queue().waiting, others)
   } else {
     members.enable(edit tx, id, members.as_staff(staff), database)
+  }
+}
+
+fn cancel_waiting_drinks(edit db: State, tx: Tx, customer_id: Text) {
+  theirs = db.waiting().filter(drink => drink.customer_id == customer_id)
+  for done, drink in theirs {
+    invariant every id: Int {
+      if theirs[..done].has(Waiting { id, customer_id }) {
+        (old db).cups.row(id) is some(cup)
+          and db.cups.row(id) == Cup { ..cup, status: :canceled(tx.user_id, tx.now) }
+      } else {
+        db.cups.row(id) == (old db).cups.row(id)
+      }
+    }
+
+    db.set_status(drink.id, :canceled(tx.user_id, tx.now))
   }
 }
 

@@ -185,13 +185,12 @@ test "disabling a customer cancels their waiting drinks, as People says it will"
     expect rounds(bo) == "bo Latte, ann Latte | bo Latte, ann Latte | bo Latte"
     (office, phone) = (sam.open_tab("/people"), bo.open_tab("/"))
     expect phone.is_visible("4 drinks ahead of your last one")
-    before_pressing = office.screen()
+    expect office.has_text(css(".alert"), "Disabling someone cancels their waiting drinks.")
 
     office.click("Disable ann@example.com")
     wait(1s)
     expect rounds(bo) == "bo Latte | bo Latte | bo Latte"
     expect phone.is_visible("2 drinks ahead of your last one")
-    expect before_pressing.contains("Disabling someone cancels their waiting drinks.")
 
     sam.send(Server.bar.finish(started))
     office.click("Enable ann@example.com")

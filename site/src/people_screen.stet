@@ -12,6 +12,9 @@ view PeopleScreen() at "/people" in Shell {
   <hgroup>
     <h1>"People"</h1><p>"Members order drinks. Staff also work the bar and keep the menu."</p>
   </hgroup>
+  <p id="about-disabling" class="alert">
+    "Disabling someone cancels their waiting drinks. Enabling them doesn't bring those back."
+  </p>
   <ul class="list">
     for person in @everyone { <PersonRow person={person} is_admin={@is_admin}/> }
   </ul>
@@ -61,6 +64,7 @@ view PersonRow(person: Person, is_admin: Bool) {
       verb = if person.is_disabled { "Enable" } else { "Disable" }
       <button
         aria-label="{verb} {person.email}"
+        aria-describedby={if not person.is_disabled { "about-disabling" }}
         on.click={await Server.people.set_disabled(person.id, not person.is_disabled)}
       >
         {verb}
