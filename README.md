@@ -30,7 +30,7 @@ And of particular calls, that:
 - A barista with free hands is given a drink if any is waiting, a drink that's being made can be finished, and people can cancel their own waiting drinks.
 - The queue's rounds have each waiting drink exactly once, in the order that baristas will get them if nobody orders or cancels. As they're dealt, each round has one drink for each customer who has any left.
 - The number of drinks ahead of your last one is exact, on the same terms. An order has an estimate just while one of its drinks is still to come.
-- The numbers of your current and past orders are those of orders that you placed. That the drinks listed under them are yours is only tested.
+- The numbers of your current and past orders are those of orders that you placed. A past order lists each drink that's saved under its number once, with the note that's saved for that drink. That those are what you asked for, the drinks listed under a current order, and "Order again" are only tested.
 - Someone else's note makes no difference to the queue or the quote that a customer is sent.
 
 **Splitting an order** is proved to make none of its drinks sooner, however its customer holds drinks back, cancels some or orders them again. The proof compares two bars that see the same presses and pauses, and the same orders and cancellations from everyone else. It stops in these places:

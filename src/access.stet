@@ -41,6 +41,11 @@ pub fn note_on(db: State, user: User, cup_id: Int) -> Text {
   read_note(user, stored) else ""
 }
 
+pub spec fn is_note_on(db: State, user: User, cup_id: Int, text: Text) -> Bool {
+  stored = db.notes.row(cup_id) else return text == ""
+  text == (read_note(user, stored) else "")
+}
+
 pub fn read_note(user: User, stored: Private<Note>) -> read Note? {
   from stored
 

@@ -17,13 +17,24 @@ pub PastOrder is Fields
 // Gives the latest orders that have ended, newest first.
 export query list(user: User, db: State) -> List<PastOrder> {
   claim succeeds and every order in result { db.orders.row(order.number)?.customer_id == user.id }
+  claim succeeds and every order in result { shows_its_own_cups(db, user, order) }
 
   access.latest_orders(db, user, max_listed)
     .filter(((number, _)) => db.has_ended(number))
     .map(((number, order)) => past_order(db, user, number, order))
 }
 
+// Each of the order's drinks is listed with its own note, and nothing else is listed.
+spec fn shows_its_own_cups(db: State, user: User, order: PastOrder) -> Bool {
+  ids = db.cups_of(order.number).keys()
+  order.cups.size == ids.size and every i, shown in order.cups {
+    db.cups.row(ids[i])?.drink == shown.drink and access.is_note_on(db, user, ids[i], shown.note)
+  }
+}
+
 fn past_order(db: State, user: User, number: Int, order: Order) -> PastOrder {
+  claim result.number == number and shows_its_own_cups(db, user, result)
+
   ordered = db.cups_of(number)
   last_done = ordered.values().filter_map(cup => cup.done_at()).max()
   PastOrder {

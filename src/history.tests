@@ -32,6 +32,29 @@ test "a customer sees just their own past orders, and can repeat one" with scena
   })
 }
 
+test "a past order has each drink's own note, and so has the tray that repeats it"
+    with scenarios, test_tabs {
+  play(() => {
+    (admin, ann) = (open_bar(), joined("ann"))
+    asked: List<(Text, Text)> = each(
+      [("Latte", "Oat milk"), ("Tea", ""), ("Mocha", "No nuts")],
+      [("Latte", ""), ("Latte", "Oat milk"), ("Latte", "No nuts"), ("Mocha", "No nuts")],
+    )
+    _ = ann.send(Server.orders.place(asked.map(((drink, note)) => Line { drink, note })))
+    for _ in asked { make_one(admin) }
+    expect ann.send(Server.history.list()).map(past => past.cups)
+      == [asked.map(((drink, note)) => PastCup { drink, note, is_made: true })]
+
+    tab = ann.open_tab("/history")
+    tab.click("Order again")
+    expect tab.texts(css(".tray output")) == asked.map(_ => Text("1"))
+    for i, (drink, note) in asked {
+      expect tab.texts(css(".tray strong"))[i] == drink
+      expect tab.value(css(".tray li:nth-child({i + 1}) input")) == note
+    }
+  })
+}
+
 test "a new customer has no past orders" with scenarios, test_tabs {
   play(() => {
     expect joined("ann").open_tab("/history").is_visible("Finished orders will be listed here.")
