@@ -46,7 +46,8 @@ Only checked as the server runs:
 
 The rest is only tested, by `stet test`. That includes:
 - That a proper order is accepted and has the drinks and notes that were asked for, and that a pause is timed from the last drink that was finished. Generated days with pauses, restarts, cancellations and disabled customers run on both the real server and a plain model, and others compare a split tray with a whole one.
-- The minutes in estimates and quotes, which orders are listed, the menu, accounts and the page.
+- The minutes in estimates and quotes, which are compared with a plain calculation on generated trays of mixed drinks.
+- Which orders are listed, the menu, accounts and the page.
 - That no other call gives away a note, and that only staff can tell someone's email address.
 - People acting at once, screens that are out of date, lost replies, crashes and restarts.
 

@@ -168,6 +168,17 @@ test "a quote counts a barista who is late with a slow drink" with scenarios {
   })
 }
 
+test "an espresso and two pour-overs are quoted 11 minutes, and then estimated at 11"
+    with scenarios {
+  play(() => {
+    (_, ann) = (open_bar(), joined("ann"))
+    tray = [Line { drink: "Espresso" }, Line { drink: "Pour-over", quantity: 2 }]
+    expect ann.send(Server.orders.quote(tray)) == 11
+    _ = ann.send(Server.orders.place(tray))
+    expect minutes_left(ann) == 11
+  })
+}
+
 test "a newcomer's quote puts them ahead of a tray that has had a turn" with scenarios {
   play(() => {
     admin = open_bar()

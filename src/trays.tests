@@ -1,7 +1,7 @@
 // Orders generated trays of mixed drinks, and checks that no drink is given what's another's.
 import server/scenarios { TestClient }
 import ./account { joined }
-import ./bar
+import ./bar { barista, make_one }
 import ./history { PastCup }
 import ./main { play }
 import ./menu { open_bar }
@@ -93,6 +93,52 @@ test "each drink has its own note while it waits, at the bar, and in a past orde
       })
 
       expect past.flat_map(order => order.cups.map(cup => (order.number, cup))) == expected
+    }
+  })
+}
+
+// When an order is done, if nobody has had a turn and the baristas all start now.
+fn minutes_until_done(order_number: Int, wanted: [Wanted], baristas: Int) -> Int {
+  var hands = Map<Customer, List<Wanted>>()
+  for cup in wanted { hands.get_or_insert(cup.customer, []).push(cup) }
+
+  var busy_for = List.filled(max(baristas, 1), 0), minutes = 0
+  for round in 0..wanted.size {
+    for _, hand in hands {
+      cup = hand.get(round) else continue
+      busy_for.sort()
+      busy_for[0] += cup.choice.minutes
+      if cup.order_number == order_number { minutes = max(minutes, busy_for[0]) }
+    }
+  }
+
+  minutes
+}
+
+type Crew = Int where 0 <= it <= 2
+
+test "quotes and estimates count each drink's own minutes" (trays: Trays, baristas: Crew)
+    with scenarios {
+  set_time_limit(5m)
+  play(() => {
+    (admin, clients) = (open_bar(), Customer.all.map(it => joined(it.name)))
+    for name in ["sam", "tia"][..baristas] {
+      orders.order(admin, "Tea")
+      make_one(barista(name))
+    }
+
+    var wanted = List<Wanted>()
+    for i, (customer, picks) in trays {
+      (client, number) = (clients[Int(customer)], baristas + i + 1)
+      quote = client.send(Server.orders.quote(lines_of(number, picks)))
+      wanted += place(client, customer, number, picks)
+      expect quote == minutes_until_done(number, wanted, baristas)
+      for order in client.send(Server.tracking.current()) {
+        minutes = minutes_until_done(order.number, wanted, baristas)
+        listed =
+          client.send(Server.queue.board()).orders.first_where(it => it.number == order.number)
+        expect order.estimate?.minutes == minutes and listed?.minutes_left == minutes
+      }
     }
   })
 }
