@@ -23,6 +23,7 @@ The queue:
 - A drink stays as it was ordered, whatever happens to the menu, and is never lost.
 - A past order shows each of its own drinks with that drink's own note, and "Order again" copies them.
 - A quote counts each drink's own minutes.
+- Only your own cancellations count against you.
 
 ## Other rules
 - A turn is one drink being started, however long it takes to make.

@@ -20,7 +20,7 @@ Open http://127.0.0.1:8081, sign in as that admin, and fill the menu, which offe
 - A saved drink keeps its name, minutes and customer, and is never removed.
 - Only staff change the menu, make drinks or say who is at the bar. People order only for themselves, and a drink is canceled only by its customer or by staff.
 - Someone who has been taken off the bar only comes back by taking a drink.
-- No drink is added for someone who is found to have canceled 500 of their own in the last day. Counting those is only tested.
+- No drink is added for someone who is found to have canceled 500 of their own in the last day. Counting those is only tested, against a plain count of generated rows.
 - A note is written only by its drink's customer, is never changed, and can only be opened for them or for staff.
 
 And of particular calls, that:

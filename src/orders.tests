@@ -4,6 +4,7 @@ import server/scenarios { TestClient, anonymous, kill, start, wait }
 import ./account { joined }
 import ./main { play }
 import ./menu { Details, menu_item, open_bar }
+import ./people { invited }
 import ./queue
 import ./tracking
 
@@ -82,6 +83,26 @@ test "someone who has canceled 500 drinks in a day can't order more" with scenar
     wait(61m)
     order(ann, "Tea")
     expect rounds(admin) == "bo Tea, ann Tea"
+  })
+}
+
+// Ids are random, and an index goes by them, so the canceler's is tried first, between and last.
+test "one customer's 500 cancellations don't count against the others" with scenarios {
+  play(() => {
+    _ = open_bar()
+    customers = ["ann", "bo", "cy"].map(name => invited(name)).sorted_by(((_, id)) => copy id)
+    canceler = each(0, 1, 2)
+    for _ in 0..10 {
+      order_and_cancel(customers[canceler].0, customers[canceler].0, 50)
+    }
+
+    for i, (customer, _) in customers {
+      if i == canceler {
+        expect order(customer, "Tea") fails e and e.message.starts_with("You've canceled too many")
+      } else {
+        expect order(customer, "Tea") succeeds
+      }
+    }
   })
 }
 

@@ -138,6 +138,35 @@ test "nobody goes on ordering drinks only to cancel them" {
   expect is_allowed_from(before, "bo", db => db.cups.put(1001, tea_for("bo")))
 }
 
+type Someone = ann | anna | bo
+type Hour = Int where 0 <= it <= 2
+type Fate = waiting | done | canceled_by(Someone)
+
+test "only your own cancellations of your own drinks count against you" (
+  drinks: List<(Someone, Fate, Hour)>,
+) {
+  var db = State {}
+  for id, (customer, fate, hour) in drinks {
+    status: Status = match fate {
+      :waiting => :waiting
+      :done => :done(noon + 1h * hour)
+      :canceled_by(canceler) => :canceled(canceler.name, noon + 1h * hour)
+    }
+
+    db.cups.insert(id, Cup { ..tea_for(customer.name), status })
+  }
+
+  for who in Someone.all {
+    for since in 0..=3 {
+      own = drinks.count(((customer, fate, hour)) => {
+        customer == who and fate == :canceled_by(who) and hour >= since
+      })
+
+      expect db.withdrawn_since(who.name, noon + 1h * since) == own
+    }
+  }
+}
+
 test "a drink isn't lost, swapped, or done without being made" {
   expect not is_allowed("sam", db => db.cups.remove(2))
   expect not is_allowed("sam", db => db.cups.put(1, Cup { ..tea_for("bo"), status: :done(noon) }))
