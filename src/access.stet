@@ -50,6 +50,7 @@ pub fn read_note(user: User, stored: Private<Note>) -> read Note? {
   from stored
 
   claim if result is not none { stored.owner == user.id or user.role >= Role.staff.rank() }
+  claim if stored.owner == user.id { result is not none }
 
   stored.read(private_rows.read_as(if is_staff(user) { stored.owner } else { user.id }))
 }
