@@ -1,7 +1,7 @@
 # Notes
 
 ## Open questions
-None.
+- **Should starting this version tidy up after people who were disabled or demoted under an earlier one?** It doesn't, since only staff may cancel someone's drink or say who is at the bar. Any drinks that they still have waiting stay until staff cancel them under Bar, and such a barista stops counting within 40 minutes of taking their last drink, or ten of finishing it.
 
 ## Rules that always hold
 Who may see and do what:

@@ -86,7 +86,7 @@ test "someone who has canceled 500 drinks in a day can't order more" with scenar
   })
 }
 
-// Ids are random, and an index goes by them, so the canceler's is tried first, between and last.
+// The count walks an index of ids, so the canceler's id is tried first, between and last.
 test "one customer's 500 cancellations don't count against the others" with scenarios {
   play(() => {
     _ = open_bar()
