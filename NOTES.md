@@ -1,7 +1,7 @@
 # Notes
 
 ## Open questions
-- **Should starting this version tidy up after people who were disabled or demoted under an earlier one?** It doesn't, since only staff may cancel someone's drink or say who is at the bar. Any drinks that they still have waiting stay until staff cancel them under Bar, and such a barista stops counting within 40 minutes of taking their last drink, or ten of finishing it.
+- **May someone who has canceled 500 drinks still move a booking?** They can't book, and a booking can be moved "to any time that they could book". That's read as a limit on the time alone, so they may, since a move adds no drinks.
 
 ## Rules that always hold
 Who may see and do what:
@@ -9,13 +9,14 @@ Who may see and do what:
 - A visitor can only accept an invitation, sign in or reset a password. An attempt to join is refused, and mails nothing.
 - A customer sees the menu and the queue, with each drink and whose it is. They order, cancel and pick up only for themselves, and see only their own past orders.
 - Only the customer and the staff can read a note on a drink.
+- Until a booking joins the queue, only its customer and staff can see or cancel it, and only its customer can move it.
 - Staff are the baristas. Only they change the menu, take a drink or mark one done. They may cancel anyone's waiting drink, and they queue for their own like everyone else.
 - Admins are staff who also give out roles.
 
 The queue:
 - Nobody gets a second turn while someone who was already waiting hasn't had one.
 - Splitting an order gains nothing in places, and nor does canceling and ordering again. Luck from someone else's cancellation, or from how baristas happen to share the minutes, isn't a gain.
-- Disabling someone leaves them with no drink waiting, and leaves everyone else's drinks in the same order.
+- Disabling someone leaves them with no drink waiting or booked, and leaves everyone else's drinks in the same order.
 - Nobody counts as at the bar once they've been disabled or made a member.
 - A barista can only take the drink that's next.
 - Two baristas never take the same drink.
@@ -24,6 +25,8 @@ The queue:
 - A past order shows each of its own drinks with that drink's own note, and "Order again" copies them.
 - A quote counts each drink's own minutes.
 - Only your own cancellations count against you.
+- A booking joins the queue at most once, whole and as booked. Only being canceled or missed keeps it out.
+- Booking gains no place. It has none until it joins, and then the queue is just as if its customer had ordered at that moment.
 
 ## Other rules
 - A turn is one drink being started, however long it takes to make.
@@ -31,13 +34,13 @@ The queue:
 - A newcomer goes ahead of a tray that has had a turn, so that tray waits for as long as newcomers keep coming.
 - A turn is forgotten once the line has come round to you and found nothing waiting. The line also comes round once nothing has been made for two minutes: to whoever is next, or all the way if nobody is waiting. So someone who orders later in a barista's break doesn't go ahead of the next drink, even if that's a tray's second.
 - The drinks ahead of your last one are those still waiting, including your own.
-- A note has up to 80 characters, and can't be changed once it's ordered.
-- A tray that hasn't been ordered stays in its tab, with its notes, until that's closed or the customer signs out.
-- A customer can have 50 drinks waiting, over all their orders.
-- Someone who has canceled 500 of their own drinks in the last 24 hours can't order, though they can still cancel.
-- Disabling someone cancels their waiting drinks as the bar's cancellation, so these don't count toward their 500. Started drinks are finished as usual. Enabling them brings no drink back, and no turn. If the disabling is refused, nothing is canceled. People says beforehand that disabling cancels waiting drinks.
+- A note has up to 80 characters, and can't be changed once it's ordered or booked.
+- A tray that hasn't been ordered or booked stays in its tab, with its notes, until that's closed or the customer signs out.
+- A customer can have 50 drinks waiting or booked, over all their orders and bookings, so a booking always has room to join.
+- Someone who has canceled 500 of their own drinks in the last 24 hours, waiting or booked, can't order or book. They can still cancel, and their bookings still join.
+- Disabling someone cancels their waiting drinks and their bookings as the bar's cancellation, so these don't count toward their 500. Started drinks are finished as usual. Enabling them brings back no drink, booking or turn. If the disabling is refused, nothing is canceled. People says beforehand that disabling cancels both.
 - A drink takes 1 to 30 whole minutes, and no two on the menu share a name.
-- A sold-out drink can't be ordered, but any that are waiting stay in the queue.
+- A sold-out drink can't be ordered or booked, but any that are waiting stay in the queue.
 - An order or a cancellation goes through whole or not at all.
 - A barista makes one drink at a time. Another can mark it done, in case they've left, and the first then stops counting as at the bar.
 - Estimates share the drinks among the baristas who are at the bar, and assume that nobody else orders. With nobody at the bar, they assume that one barista starts now. A drink that's running late is expected in half a minute.
@@ -45,3 +48,21 @@ The queue:
 - Someone who is disabled or made a member leaves the bar at once. If that's undone, they count again only from taking a drink, and not from finishing one that they still held. A drink in their hands stays started. A change between staff and admin leaves them at the bar.
 - A finished order is shown as ready until it's picked up, or for 15 minutes.
 - A customer's history goes back 100 orders.
+
+The rush:
+- A tray's allowance is the minutes of its drinks after the first, times how busy the bar is, rounded up. The first is the one at the top of the tray.
+- "Busy" is the minutes of other customers' drinks that were finished in the last 30 minutes, divided by 30 for each barista at the bar, or for one if nobody is. It's at most 1.
+- Unless the allowance is zero, the quote has the total beside it, as in "or 53 min if it stays this busy". No quote or estimate includes it.
+
+Bookings:
+- A tray can be booked for a whole minute that's later than now and at most seven days ahead, which is 168 hours even if the clocks change. Times are entered and shown in the device's zone.
+- Booked drinks aren't waiting, so they're in nobody's rounds, counts or estimates. They keep their names, minutes and notes, and join whatever happens to the menu.
+- Bookings are looked at each whole minute, and whenever one is made or moved, even with nobody signed in. A look takes each once: earliest time first, then first booked. A move doesn't change when it was booked.
+- A booking joins once the time left is no more than its quote plus its allowance, but never over two hours early. That quote treats every other booking for the same time or earlier as ordered just before it, in the same order as the look.
+- On joining it's an ordinary order, placed at that moment with the next number. Its card and the barista's screen show the booked time.
+- The card says that it's expected late once it's expected over a minute after that time. With less leeway, every tray that joined just in time would be called late.
+- A booking that hasn't joined 30 minutes after its time, because the server was down, is missed and never joins.
+- Until it joins, its customer can move a booking to any time that can be booked, and they or staff can cancel it whole. After that both are refused, saying that it has joined.
+- A cancellation is refused if the booking has been moved since it was shown, and can then be made again.
+- Customers see their bookings under Order, soonest first. One that was missed, or that the bar canceled, stays there saying so until a day after its time.
+- Staff see everyone's coming bookings under Bar, soonest first, with customer, drinks, notes and total minutes.
