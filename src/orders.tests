@@ -153,6 +153,18 @@ test "a tray shows how long it would take among the drinks that are waiting"
   })
 }
 
+test "the usual menu fits on a phone's screen, below an order" with scenarios, test_tabs {
+  play(() => {
+    (_, ann) = (open_bar(), joined("ann"))
+    order(ann, "Latte")
+    tab = ann.open_tab("/")
+    tab.resize(390, 844)
+    tiles = tab.bounding_boxes(css(".tile"))
+    expect tiles.size == 9 and tab.count(css(".tile svg")) == 0
+    expect tiles.all(tile => tile.height >= 44.0 and tile.y + tile.height <= 844.0)
+  })
+}
+
 test "a tray is ordered once, whatever the network does" with scenarios, test_tabs {
   play(() => {
     (admin, tab) = (open_bar(), joined("ann").open_tab("/"))

@@ -1,36 +1,36 @@
-.tiles { display: grid; grid-template-columns: repeat(auto-fill, minmax(max(6.5rem, 28%), 1fr)); gap: 0.75rem }
+.tiles { display: grid; grid-template-columns: repeat(auto-fill, minmax(9.5rem, 1fr)); gap: 0.5rem }
 
+/* The count has a column of its own, so that picking a drink moves nothing. */
 .tile {
   display: grid;
-  place-content: start center;
-  justify-items: center;
-  gap: 0.15rem;
-  padding: 1rem 0.5rem;
+  grid-template-columns: 1fr 1.5rem;
+  align-content: center;
+  align-items: center;
+  gap: 0 0.25rem;
+  padding: 0.5rem 0.5rem 0.5rem 0.75rem;
   border: 1px solid var(--border);
   border-radius: var(--radius);
   background: var(--card);
-  text-align: center;
+  line-height: 1.25;
+  text-align: start;
   touch-action: manipulation;
 }
 
 .tile:enabled:hover, .picked { border-color: var(--primary) }
-.tile strong { font: 600 1.1rem var(--font-heading); overflow-wrap: anywhere }
-.tile small { color: var(--muted-foreground) }
+.tile strong { font: 600 1rem var(--font-heading); overflow-wrap: anywhere }
+.tile small { grid-column: 1; color: var(--muted-foreground) }
 
 .saucer {
   display: grid;
+  grid-area: 1 / 2 / 3;
   place-items: center;
-  width: 3rem;
-  height: 3rem;
-  margin-block-end: 0.4rem;
+  height: 1.5rem;
   border-radius: 50%;
-  background: var(--crema);
-  color: var(--primary-text);
-  font-size: 1.25rem;
+  background: var(--primary);
+  color: var(--primary-foreground);
+  font-size: 0.8rem;
   font-weight: 600;
 }
-
-.picked .saucer { background: var(--primary); color: var(--primary-foreground) }
 
 #your-orders { margin-block-end: 2rem; outline: none }
 

@@ -75,12 +75,10 @@ view DrinkTile(drink: MenuItem) {
     disabled={drink.is_sold_out or tray.is_full or not Server.orders.place.pending.is_empty()}
     on.click={tray.add(drink.name)}
   >
-    <span class="saucer">
-      if @count > 0 { {@count} } else { <Icon name={icons.coffee}/> }
-    </span>
     <strong>{drink.name}</strong>
     <small>
       if drink.is_sold_out { "Sold out" } else { "{drink.minutes} min" }
     </small>
+    if @count > 0 { <span class="saucer">{@count}</span> }
   </button>
 }
