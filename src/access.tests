@@ -20,6 +20,7 @@ test "each route keeps users apart" with scenarios {
     :shared("/_calls/queue/*"),
     // A wait depends on what others have ordered. tracking.tests checks whose orders are listed.
     :shared_reply("/_calls/orders/quote"),
+    :shared_reply("/_calls/orders/allowance"),
     :shared_reply("/_calls/tracking/current"),
   ])
 }

@@ -120,6 +120,11 @@ pub fn State.baristas(self, now: Moment) -> List<Text> {
   @at_bar_until.all().to_list().filter(((_, until)) => now < until).map(((id, _)) => id)
 }
 
+pub fn State.rush(self, now: Moment) -> Rush {
+  closed = @closed_since(now - 1m * rush.window_minutes)
+  Rush { finished: closed.filter(cup => cup.status is :done(_)), baristas: @baristas(now).size }
+}
+
 pub fn State.forecast(self, now: Moment) -> Forecast {
   claim result.rounds.flat_map(round => round) == @queue().order_of_making()
   claim every id: Int {

@@ -73,6 +73,12 @@ export query quote(user: User, db: State, now: Now, lines: List<Line>) -> Int? {
   Forecast(open_cups, db.turns_at(now), db.baristas(now), now).estimate(new_ids, now)?.minutes
 }
 
+// The minutes to add to that quote if the bar stays as busy as it is.
+export query allowance(user: User, db: State, now: Now, lines: List<Line>) -> Int? {
+  drinks = drinks_on_tray(db, user, lines, now) catch _ { return none }
+  db.rush(now).allowance(user.id, drinks.map(((drink, _)) => drink.minutes))
+}
+
 // Cancels all of these drinks, or else none of them.
 export mutation cancel(user: User, edit db: State, edit tx: Tx, cup_ids: List<Int>) {
   // The rest keep their order, and no turn is given back.

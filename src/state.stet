@@ -13,6 +13,7 @@ import ./forecast { Forecast }
 import ./queue_rules
 import ./queue_spec { Queue, is_oldest_first }
 import ./roles { Role }
+import ./rush { Rush }
 import ./turn_taking
 
 // A form shows the message that follows each `where`.

@@ -8,4 +8,5 @@ output { text-align: center; font-variant-numeric: tabular-nums }
 .primary { width: 100%; min-height: 2.75rem }
 
 /* It keeps its height while a new quote loads, so that the button doesn't jump. */
-.quote { display: flex; align-items: center; gap: 0.4rem; min-height: 1lh }
+.quote { display: grid; grid-template-columns: auto 1fr; align-content: center; align-items: center; column-gap: 0.4rem; min-height: 2lh }
+.rush { grid-column: 2 }

@@ -114,8 +114,15 @@ view PickRow(pick: Pick, is_on_sale: Bool) {
 
 view Quote(lines: List<Line>) {
   live minutes = Server.orders.quote(lines)
+  live allowance = Server.orders.allowance(lines)
 
   <p class="quote muted">
-    if @minutes is some(some(minutes)) { <Icon name={icons.clock}/> "Ready in about {minutes} min" }
+    if @minutes is some(some(minutes)) {
+      <Icon name={icons.clock}/>
+      <span>"Ready in about {minutes} min"</span>
+      if @allowance is some(some(extra)) and extra > 0 {
+        <span class="rush">"or {minutes + extra} min if it stays this busy"</span>
+      }
+    }
   </p>
 }

@@ -1,0 +1,18 @@
+// How much longer a tray may take than its quote, if others go on ordering as they have been.
+import ./cups { Cup }
+import ./state { Minutes }
+
+pub const window_minutes = 30
+
+// `finished` has the drinks that were finished in the window, and `baristas` is who is at the bar.
+pub data Rush { finished: List<Cup>, baristas: Size }
+
+// Newcomers go ahead of a tray that has had a turn, so it's the later drinks that they hold up.
+pub fn Rush.allowance(self, customer_id: Str, tray: [Minutes]) -> Int {
+  require not tray.is_empty()
+
+  later = tray[1..].sum(minutes => Int(minutes))
+  capacity = window_minutes * max(1, @baristas)
+  for_others = @finished.sum(cup => if cup.customer_id == customer_id { 0 } else { cup.minutes })
+  (later * min(for_others, capacity)).ceil_div(capacity)
+}

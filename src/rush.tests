@@ -1,0 +1,69 @@
+import test_tabs { css }
+import server/scenarios { TestClient, checkpoint, wait }
+import ./account { joined }
+import ./bar { barista }
+import ./main { play, wait_until }
+import ./menu { open_bar }
+import ./orders { Line, order }
+
+fn rush_of(finished: [(Str, Minutes)], baristas: Size) -> Rush {
+  Rush {
+    finished: finished.map(((customer_id, minutes)) => {
+      Cup { order_number: 1, customer_id, drink: "Tea", minutes }
+    }),
+    baristas,
+  }
+}
+
+test "the allowance is for the drinks after the first, and is rounded up" {
+  rush = rush_of([("bo", 10)], 1)
+  expect rush.allowance("ann", [30]) == 0
+  expect rush.allowance("ann", [1, 5, 4]) == 3 and rush.allowance("ann", [5, 1, 4]) == 2
+}
+
+test "only others' drinks make the bar busy, shared among its baristas, and never over 1" {
+  finished: [(Str, Minutes)] = [("bo", 30), ("ann", 30), ("cy", 15)]
+  expect List.filled_by(4, baristas => rush_of(finished, baristas).allowance("ann", [1, 20]))
+    == [20, 20, 15, 10]
+  expect rush_of([("ann", 30)], 1).allowance("ann", [1, 20]) == 0
+}
+
+// Sam finishes one of Bo's five lattes every three minutes, from 9:03 to 9:15.
+pub fn make_five_lattes(sam: TestClient, bo: TestClient) {
+  order(bo, "Latte", quantity: 5)
+  for i in 1..=5 {
+    latte = sam.send(Server.bar.take_next())
+    wait_until(9, 3 * i)
+    sam.send(Server.bar.finish(latte))
+  }
+}
+
+test "a tray's quote says how long it may take if the bar stays this busy"
+    with scenarios, test_tabs {
+  play(() => {
+    (_, sam, ann, bo) = (open_bar(), barista("sam"), joined("ann"), joined("bo"))
+    make_five_lattes(sam, bo)
+    wait_until(9, 20)
+    (customer, lattes, expected) = each(
+      (copy ann, 12, "Ready in about 36 min, or 53 min if it stays this busy"),
+      (ann, 1, "Ready in about 3 min"),
+      (bo, 12, "Ready in about 36 min"),
+    )
+    tab = customer.open_tab("/")
+    for _ in 0..lattes { tab.click("Add Latte") }
+    expect tab.texts(css(".quote span")).join(", ") == expected
+  })
+}
+
+test "a drink counts for 30 minutes after it's finished, and not if it's canceled" with scenarios {
+  play(() => {
+    (_, sam, ann, bo) = (open_bar(), barista("sam"), joined("ann"), joined("bo"))
+    make_five_lattes(sam, bo)
+    orders.order_and_cancel(bo, bo, 10)
+    order(bo, "Mocha")
+    for (minute, expected) in [(32, 17), (34, 14), (44, 4), (46, 0)] {
+      wait_until(9, minute)
+      expect ann.send(Server.orders.allowance([Line { drink: "Latte", quantity: 12 }])) == expected
+    }
+  })
+}
