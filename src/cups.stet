@@ -1,8 +1,9 @@
 // A cup is one drink that someone has ordered. These are the steps that it can go through.
+import server/private_rows { Private }
 import server/store
 import ./fairness { Waiting }
 import ./queue_spec { is_oldest_first }
-import ./state { DrinkName, Minutes }
+import ./state { DrinkName, Minutes, Note }
 
 // The drink's name and minutes are copied from the menu, which may change later.
 pub data Cup {
@@ -11,6 +12,13 @@ pub data Cup {
   drink: DrinkName,
   minutes: Minutes,
   status: Status = :waiting,
+}
+
+// A drink that has been picked from the menu, and isn't in the queue yet.
+pub data TrayDrink { name: DrinkName, minutes: Minutes, note: Private<Note>? = none }
+
+pub fn TrayDrink.cup(self, order_number: Int, customer_id: Text) -> Cup {
+  Cup { order_number, customer_id, drink: @name, minutes: @minutes }
 }
 
 // The cups of order 12 are 12001, 12002 and so on. So ids sort as the drinks were asked for, and

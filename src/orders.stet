@@ -4,12 +4,12 @@ import server/backend { Now, Tx, User }
 import server/private_rows { Private }
 import ../share/limits { max_drinks }
 import ./access
-import ./cups { Cup }
+import ./cups { Cup, TrayDrink }
 import ./fairness { Waiting }
 import ./forecast { Forecast }
 import ./menu
 import ./queue_spec
-import ./state { Drink, DrinkName, Note, Order, State }
+import ./state { DrinkName, Note, Order, State }
 
 // Canceled drinks are kept, so with no limit one customer could fill the server.
 const max_canceled_in_a_day = 500
@@ -42,21 +42,25 @@ export mutation place(user: User, edit db: State, edit tx: Tx, lines: List<Line>
 
   drinks = drinks_on_tray(db, user, lines, tx.now)
   db.turns = db.turns_at(tx.now)
+  add_order(edit db, Order { customer_id: user.id, placed_at: tx.now }, drinks)
+}
 
+// Puts the drinks at the end of the queue, and returns the order's number.
+pub fn add_order(edit db: State, order: Order, drinks: [TrayDrink]) -> Int {
   order_number = db.orders.size() + 1
-  db.orders.insert(order_number, Order { customer_id: user.id, placed_at: tx.now })
+  db.orders.insert(order_number, order)
   spec var added: List<Waiting> = []
-  for position, (drink, note) in drinks {
+  for position, drink in drinks {
     invariant has_only_added_cups(old db, db)
     invariant has_added(old db, db, added) and added.size == position
     invariant every i, cup in added {
-      cup.id == order_number * 1000 + i + 1 and cup.customer_id == user.id
+      cup.id == order_number * 1000 + i + 1 and cup.customer_id == order.customer_id
     }
 
     id = cups.id_of(order_number, position)
-    db.cups.insert(id, new_cup(order_number, user, drink))
-    if not note.is_blank() { db.notes.insert(id, Private(user.id, note)) }
-    spec added += [Waiting { id, customer_id: user.id }]
+    db.cups.insert(id, drink.cup(order_number, order.customer_id))
+    if drink.note is some(note) { db.notes.insert(id, note) }
+    spec added += [Waiting { id, customer_id: order.customer_id }]
   }
 
   proof if (old db).is_valid() { joins_the_end(old db, db, added) }
@@ -69,14 +73,14 @@ export query quote(user: User, db: State, now: Now, lines: List<Line>) -> Int? {
   order_number = db.orders.size() + 1
   new_ids = List.filled_by(drinks.size, position => cups.id_of(order_number, position))
   var open_cups = db.open_cups()
-  for i, (drink, _) in drinks { open_cups[new_ids[i]] = new_cup(order_number, user, drink) }
+  for i, drink in drinks { open_cups[new_ids[i]] = drink.cup(order_number, user.id) }
   Forecast(open_cups, db.turns_at(now), db.baristas(now), now).estimate(new_ids, now)?.minutes
 }
 
 // The minutes to add to that quote if the bar stays as busy as it is.
 export query allowance(user: User, db: State, now: Now, lines: List<Line>) -> Int? {
   drinks = drinks_on_tray(db, user, lines, now) catch _ { return none }
-  db.rush(now).allowance(user.id, drinks.map(((drink, _)) => drink.minutes))
+  db.rush(now).allowance(user.id, drinks.map(drink => drink.minutes))
 }
 
 // Cancels all of these drinks, or else none of them.
@@ -125,12 +129,8 @@ export mutation pick_up(user: User, edit db: State, number: Int) {
   db.orders.put(number, Order { ..order, is_picked_up: true })
 }
 
-fn new_cup(order_number: Int, user: User, drink: Drink) -> Cup {
-  Cup { order_number, customer_id: user.id, drink: drink.name, minutes: drink.minutes }
-}
-
-// Gives a drink and a note for each cup, or refuses if this customer can't order them all.
-fn drinks_on_tray(db: State, user: User, lines: [Line], now: Moment) -> List<(Drink, Note)> {
+// Gives a drink for each cup, or refuses if this customer can't order them all.
+fn drinks_on_tray(db: State, user: User, lines: [Line], now: Moment) -> List<TrayDrink> {
   claim if succeeds {
     result.size == lines.sum(line => line.quantity)
       and result.size + db.queue().waiting.count(drink => drink.customer_id == user.id)
@@ -142,7 +142,13 @@ fn drinks_on_tray(db: State, user: User, lines: [Line], now: Moment) -> List<(Dr
   }
 
   check_size(db, user, lines)
-  lines.flat_map(line => List.filled(line.quantity, (menu.on_sale(db, line.drink), line.note)))
+  lines.flat_map(line => List.filled(line.quantity, picked(db, user, line)))
+}
+
+fn picked(db: State, user: User, line: Line) -> TrayDrink {
+  drink = menu.on_sale(db, line.drink)
+  note = if line.note.is_blank() { none } else { Private(user.id, line.note) }
+  TrayDrink { name: drink.name, minutes: drink.minutes, note }
 }
 
 fn check_size(db: State, user: User, lines: [Line]) {
