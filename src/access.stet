@@ -2,6 +2,7 @@
 import calls
 import server/backend { User }
 import server/private_rows { Private }
+import ./booked_trays { Booking }
 import ./cups { Cup }
 import ./roles { Role }
 import ./state { Note, Order, State }
@@ -31,6 +32,11 @@ pub fn own_order(db: State, user: User, number: Int) -> Order {
 
 pub fn latest_orders(db: State, user: User, count: Int) -> List<(Int, Order)> {
   db.orders.all_with_key(it => it.customer, user.id).reversed().limit(count).to_list()
+}
+
+// Those for after `start`, soonest first.
+pub fn own_bookings(db: State, user: User, start: Moment) -> List<(Text, Booking)> {
+  db.bookings.all_by(it => it.listed).under(user.id).after((user.id, start)).to_list()
 }
 
 // Gives "" if the cup has no note, or if it isn't for this user to read.

@@ -3,7 +3,8 @@ import server/access_test { Customer }
 import server/scenarios { anonymous }
 import server/two_worlds
 import ./account { joined, signed_in }
-import ./main { play }
+import ./bookings { book_for }
+import ./main { play, today_at }
 import ./menu { Details, menu_item, open_bar }
 import ./orders { Line, order }
 import ./people { invited }
@@ -38,6 +39,7 @@ test "only staff can tell what a member's email address is" with scenarios {
       () => admin.post_call(Server.people.invite("Ann", "amy@example.com", :member)),
     )
     order(bo, "Latte")
+    _ = book_for(bo, today_at(11, 0), "Tea")
 
     // two_worlds can't make up an Edit.
     change = Edit.of(Details { name: "Tea", minutes: 2 }, Details { name: "Tea", minutes: 3 })
@@ -62,7 +64,25 @@ test "other customers can't tell what a note says, or whether there is one" with
     order(bo, "Tea")
     bo.send(Server.orders.cancel([2001]))
     order(bo, "Latte")
+    _ = book_for(bo, today_at(11, 0), "Tea")
     _ = bo.post_call(Server.orders.cancel([1001]))
+  })
+}
+
+test "other customers can't tell that there's a booking" with scenarios {
+  set_time_limit(5m)
+  two_worlds.run(play_with_menu, worlds => {
+    (ann, (bo, _)) = (joined("ann"), invited("bo"))
+    tray = [Line { drink: "Latte", quantity: 12, note: "Nut allergy" }]
+    _ = worlds.secretly_either(
+      owner: ann,
+      outsiders: [bo, anonymous()],
+      () => ann.post_call(Server.bookings.book(tray, today_at(10, 30))),
+      () => ann.post_call(Server.bookings.book(tray, today_at(8, 30))),
+    )
+
+    order(bo, "Tea")
+    _ = book_for(bo, today_at(11, 0), "Tea")
   })
 }
 
@@ -90,10 +110,17 @@ fn set_up_users(name: Str) -> Customer {
   admin.send(Server.orders.cancel([user.send(Server.tracking.current())[0].cups[0].id]))
   user.send(Server.orders.pick_up(number))
   order(user, "Latte", quantity: 3)
+  tray = [Line { drink: "Mocha", note: "Booked by {name}" }]
+  _ = user.send(Server.bookings.book(tray, today_at(9, 0) + 144h))
   Customer {
     people: [user],
     staff: [copy admin, copy clerk],  // They may see every user's data.
-    staff_only: ["/_calls/people/*", "/_calls/bar/*", "/_calls/menu/* except /_calls/menu/list"],
+    staff_only: [
+      "/_calls/people/*",
+      "/_calls/bar/*",
+      "/_calls/bookings/coming",
+      "/_calls/menu/* except /_calls/menu/list",
+    ],
     refused: [(signed_out, "/_calls/account/my_name"), (clerk, only_for_admins)],
     leavers: [(leaver, admin.new_call(Server.people.set_disabled(leaver_id, true)))],
   }

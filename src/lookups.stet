@@ -107,6 +107,14 @@ pub fn State.closed_since(self, start: Moment) -> List<Cup> {
   @cups.all_by(it => it.closed_at).from(start).values()
 }
 
+// How many drinks a customer has in bookings that are still to join.
+pub fn State.booked_by(self, customer_id: Text) -> Int {
+  @bookings
+    .all_with_key(it => it.coming_for, customer_id)
+    .values()
+    .sum(booking => booking.drinks.size)
+}
+
 // How many of their own drinks a customer has canceled.
 pub fn State.withdrawn_since(self, customer_id: Text, start: Moment) -> Int {
   @cups.all_by(it => it.withdrawn).under(customer_id).from((customer_id, start)).count()

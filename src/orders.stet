@@ -130,7 +130,7 @@ export mutation pick_up(user: User, edit db: State, number: Int) {
 }
 
 // Gives a drink for each cup, or refuses if this customer can't order them all.
-fn drinks_on_tray(db: State, user: User, lines: [Line], now: Moment) -> List<TrayDrink> {
+pub fn drinks_on_tray(db: State, user: User, lines: [Line], now: Moment) -> List<TrayDrink> {
   claim if succeeds {
     result.size == lines.sum(line => line.quantity)
       and result.size + db.queue().waiting.count(drink => drink.customer_id == user.id)
@@ -155,9 +155,11 @@ fn check_size(db: State, user: User, lines: [Line]) {
   if lines.is_empty() { fail calls.invalid("Put a drink on your tray first.") }
 
   waiting = db.waiting().count(drink => drink.customer_id == user.id)
-  total = waiting + lines.sum(line => line.quantity)
+  booked = db.booked_by(user.id)
+  total = waiting + booked + lines.sum(line => line.quantity)
   if total > max_drinks {
-    fail calls.invalid("You can have {max_drinks} drinks waiting, and this would make {total}.")
+    kinds = if booked > 0 { "booked or waiting" } else { "waiting" }
+    fail calls.invalid("You can have {max_drinks} drinks {kinds}, and this would make {total}.")
   }
 }
 

@@ -4,6 +4,7 @@ import server/http
 import ./account
 import ./account_mail
 import ./bar
+import ./bookings
 import ./history
 import ./menu
 import ./orders
@@ -24,6 +25,7 @@ pub fn config() -> http.Config {
 pub fn add(edit router: backend.Router) {
   account.add_routes(edit router)
   bar.add_routes(edit router)
+  bookings.add_routes(edit router)
   history.add_routes(edit router)
   menu.add_routes(edit router)
   orders.add_routes(edit router)

@@ -7,6 +7,8 @@ import server/private_rows { Private }
 import server/saved_state
 import server/store
 import ../share/limits { max_note_length }
+import ./booked_trays { Booking, BookingIndexes }
+import ./booking_rules
 import ./cups { Cup, CupIndexes, Status }
 import ./fairness { Turns, Waiting }
 import ./forecast { Forecast }
@@ -48,6 +50,9 @@ pub type State {
 
   // By cup id. They're private, since one may name an allergy.
   pub notes: store.Table<Int, Private<Note>> = store.Table(),
+
+  // By id, which sorts as they were booked. They're never removed.
+  pub bookings: store.Table<Text, Booking, store.InMemory, BookingIndexes> = store.Table(),
 
   // When each barista stops counting in estimates, if nothing more is heard from them.
   pub at_bar_until: store.Table<Text, Moment> = store.Table(),
@@ -97,7 +102,18 @@ pub State is saved_state.Stored {
   // This runs after every change, whichever mutation, job or sign-up made it. If a rule is broken,
   // nothing is saved. state.tests breaks each on purpose.
   fn rules(before: State, after: State, edit tx: saved_state.Tx) {
-    State { names, menu, notes, at_bar_until, orders: _, cups: _, turns: _, last_busy: _ } = after
+    State {
+      names,
+      menu,
+      notes,
+      at_bar_until,
+      orders: _,
+      cups: _,
+      bookings: _,
+      turns: _,
+      last_busy: _,
+    } = after
+
     is_staff = tx.role >= Role.staff.rank()
 
     only_own_name = names.all_changes(before.names, (member_id, _, _) => member_id == tx.user_id)
@@ -177,6 +193,18 @@ pub State is saved_state.Stored {
       queue_rules.canceled_cups_dont_pile_up(before, after, tx.now),
     )
     proved require kept_small
+
+    kept_bookings = tx.keeps_rule(
+      "a booking keeps its customer and its drinks",
+      booking_rules.bookings_stay_as_booked(before, after),
+    )
+    proved require kept_bookings
+
+    kept_own_bookings = tx.keeps_rule(
+      "only its customer makes or moves a booking",
+      booking_rules.bookings_are_in_the_right_hands(before, after, tx.user_id),
+    )
+    proved require kept_own_bookings
 
     // The tests that break a rule on purpose skip the proofs. package.stet lets no other code.
     if not tx.skips_proof {

@@ -12,7 +12,15 @@ fn busy_bar() -> State {
   db.cups.insert(3, tea_for("bo"))
   db.at_bar_until.insert("sam", noon + 12m)
   db.notes.insert(1, Private<Note>("ann", "No nuts"))
+  db.bookings.insert("meeting", meeting())
   db
+}
+
+// Changes are made at one o'clock, which is an hour before this.
+fn meeting() -> Booking {
+  mocha = cups.TrayDrink { name: "Mocha", minutes: 4, note: Private<Note>("ann", "No nuts") }
+  drinks = [mocha, cups.TrayDrink { name: "Tea", minutes: 2 }]
+  Booking { customer_id: "ann", at: noon + 2h, drinks }
 }
 
 fn tea_for(customer_id: Str) -> Cup {
@@ -179,4 +187,21 @@ test "a drink isn't lost, swapped, or done without being made" {
 test "a note has up to 80 characters, and a drink takes 1 to 30 minutes" {
   expect Note.of("é".repeat(80)) is not none and Note.of("e".repeat(81)) is none
   expect [0, 1, 30, 31].filter(minutes => Minutes.of(minutes) is not none) == [1, 30]
+}
+
+// ## Bookings
+
+test "only its customer makes or moves a booking" {
+  (id, user_id) = (each("meeting", "another"), each("ann", "bo", "sam", ""))
+  is_saved = is_allowed(user_id, db => db.bookings.put(id, Booking { ..meeting(), at: noon + 3h }))
+  expect is_saved == (user_id == "ann")
+}
+
+test "a booking isn't lost, handed on or given other drinks" {
+  changed = each(
+    Booking { ..meeting(), customer_id: "bo" },
+    Booking { ..meeting(), drinks: meeting().drinks[1..] },
+  )
+  expect not is_allowed(each("ann", "bo"), db => db.bookings.put("meeting", changed))
+  expect not is_allowed("ann", db => db.bookings.remove("meeting"))
 }

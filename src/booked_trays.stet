@@ -1,0 +1,25 @@
+// A booking is a tray that's to join the queue in time for a meeting.
+import server/store
+import ../share/limits { max_drinks }
+import ./cups { TrayDrink }
+
+pub type Tray = List<TrayDrink> where 1 <= it.size <= max_drinks
+
+// `at` is when the customer wants the drinks to be ready.
+pub data Booking { customer_id: Text, at: Moment, drinks: Tray, fate: Fate = :coming }
+
+pub type Fate = coming
+
+pub data BookingIndexes {
+  coming: store.Index<Moment>,
+  coming_for: store.Index<Text>,
+  listed: store.Index<(Text, Moment)>,  // those that their customer is shown
+}
+
+pub BookingIndexes is store.Indexes<Text, Booking> {
+  fn add_keys(edit self, _id: Text, booking: Booking) {
+    @coming.add(booking.at)
+    @coming_for.add(booking.customer_id)
+    @listed.add((booking.customer_id, booking.at))
+  }
+}
