@@ -69,21 +69,25 @@ test "other customers can't tell what a note says, or whether there is one" with
   })
 }
 
+// A booking that's near can make someone else's join sooner, as NOTES.md says that it should.
 test "other customers can't tell that there's a booking" with scenarios {
   set_time_limit(5m)
+  is_near = each(true, false)
+  at = today_at(if is_near { 10 } else { 15 }, 30)
+  may_tell: List<Str> = if is_near { ["POST /_calls/bookings/book"] } else { [] }
   two_worlds.run(play_with_menu, worlds => {
     (ann, (bo, _)) = (joined("ann"), invited("bo"))
     tray = [Line { drink: "Latte", quantity: 12, note: "Nut allergy" }]
     _ = worlds.secretly_either(
       owner: ann,
       outsiders: [bo, anonymous()],
-      () => ann.post_call(Server.bookings.book(tray, today_at(10, 30))),
+      () => ann.post_call(Server.bookings.book(tray, at)),
       () => ann.post_call(Server.bookings.book(tray, today_at(8, 30))),
     )
 
     order(bo, "Tea")
     _ = book_for(bo, today_at(11, 0), "Tea")
-  })
+  }, except: may_tell)
 }
 
 fn play_with_menu(scene: fn()) {

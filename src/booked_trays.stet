@@ -8,7 +8,10 @@ pub type Tray = List<TrayDrink> where 1 <= it.size <= max_drinks
 // `at` is when the customer wants the drinks to be ready.
 pub data Booking { customer_id: Text, at: Moment, drinks: Tray, fate: Fate = :coming }
 
-pub type Fate = coming
+pub type Fate = coming | joined(order_number: Int) | missed
+
+// Only an outage can keep a booking out of the queue for this long.
+pub fn Booking.is_too_late(self, now: Moment) -> Bool { now >= @at + 30m }
 
 pub data BookingIndexes {
   coming: store.Index<Moment>,
@@ -18,8 +21,14 @@ pub data BookingIndexes {
 
 pub BookingIndexes is store.Indexes<Text, Booking> {
   fn add_keys(edit self, _id: Text, booking: Booking) {
-    @coming.add(booking.at)
-    @coming_for.add(booking.customer_id)
-    @listed.add((booking.customer_id, booking.at))
+    match booking.fate {
+      :coming => {
+        @coming.add(booking.at)
+        @coming_for.add(booking.customer_id)
+        @listed.add((booking.customer_id, booking.at))
+      }
+      :joined(_) => {}
+      :missed => @listed.add((booking.customer_id, booking.at))
+    }
   }
 }

@@ -1,5 +1,7 @@
 // The rules of bookings. Each compares the State before and after a change, for `State.rules`.
-import ./state { State }
+import ./booked_trays { Booking }
+import ./cups { Cup, TrayDrink }
+import ./state { Order, State }
 
 pub fn bookings_stay_as_booked(before: State, after: State) -> Bool {
   after.bookings.all_changes(before.bookings, (_, old_booking, new_booking) => {
@@ -14,4 +16,69 @@ pub fn bookings_are_in_the_right_hands(before: State, after: State, user_id: Str
     booking = new_booking else return false
     booking.customer_id == user_id or old_booking?.at == booking.at
   })
+}
+
+pub fn bookings_end_once(before: State, after: State, now: Moment) -> Bool {
+  after.bookings.all_changes(before.bookings, (_, old_booking, new_booking) => {
+    booking = new_booking else return false
+    is_in_time = match booking.fate {
+      :coming => true
+      :joined(_) => booking.at - 2h <= now < booking.at + 30m
+      :missed => now >= booking.at + 30m
+    }
+
+    is_in_time and (old_booking is none or old_booking?.fate is some(:coming))
+  })
+}
+
+pub fn bookings_join_whole(before: State, after: State, now: Moment) -> Bool {
+  after.bookings.all_changes(before.bookings, (id, _, new_booking) => {
+    booking = new_booking else return false
+    :joined(number) = booking.fate else return true
+    not before.orders.has(number)
+      and after.orders.get(number)
+        == Order { customer_id: booking.customer_id, placed_at: now, booking_id: id }
+      and has_every_drink(after, number, booking)
+  })
+}
+
+fn has_every_drink(db: State, order_number: Int, booking: Booking) -> Bool {
+  for position, drink in booking.drinks {
+    id = cups.id_of(order_number, position)
+    cup = Cup {
+      order_number,
+      customer_id: booking.customer_id,
+      drink: drink.name,
+      minutes: drink.minutes,
+    }
+
+    if db.cups.get(id) != cup { return false }
+    if drink.note is some(note) and db.notes.get(id) != note { return false }
+  }
+
+  true
+}
+
+// This names the harm itself. A booking's fate has one number, so no second order can match it.
+pub fn no_booking_is_ordered_twice(before: State, after: State) -> Bool {
+  after.orders.all_changes(before.orders, (number, old_order, new_order) => {
+    if old_order is some(was) { return new_order?.booking_id == was.booking_id }
+    id = new_order?.booking_id else return true
+    after.bookings.get(id)?.fate == some(:joined(number))
+  })
+}
+
+// ## What a change may add for someone other than its caller
+
+// The booking that was saved earlier, and becomes this order in this change.
+pub fn joining(before: State, after: State, order_number: Int) -> Booking? {
+  id = try after.orders.get(order_number)?.booking_id
+  was = try before.bookings.get(id)
+  has_joined = after.bookings.get(id)?.fate == some(:joined(order_number))
+  if was.fate is :coming and has_joined { was } else { none }
+}
+
+pub fn joining_drink(before: State, after: State, cup_id: Int) -> TrayDrink? {
+  order_number = cups.order_number_in(cup_id)
+  (try joining(before, after, order_number)).drinks.get(cup_id - cups.id_of(order_number, 0))
 }

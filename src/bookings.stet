@@ -6,11 +6,14 @@ import ./access
 import ./account
 import ./booked_trays { Booking }
 import ./orders { Line }
+import ./schedule
 import ./state { State }
 
 const max_ahead = 168h
 
 pub data BookedLine { drink: Text, note: Text, quantity: Int }
+
+pub type Stage = coming | missed
 
 // `minutes` is what its drinks take in all.
 pub data ListedBooking {
@@ -19,8 +22,10 @@ pub data ListedBooking {
   at: Moment,
   lines: List<BookedLine>,
   minutes: Int,
+  stage: Stage,
 }
 
+pub Stage is Fields
 pub BookedLine is Fields
 pub ListedBooking is Fields
 
@@ -36,6 +41,7 @@ export mutation book(
   check_time(at, tx.now)
   id = tx.new_id()
   db.bookings.insert(id, Booking { customer_id: user.id, at, drinks })
+  schedule.look(edit db, tx.now)
   id
 }
 
@@ -82,5 +88,6 @@ fn listed(db: State, user: User, id: Text, booking: Booking) -> ListedBooking {
     at: booking.at,
     lines: counts.map(((drink, note), quantity) => BookedLine { drink, note, quantity }),
     minutes: booking.drinks.sum(drink => Int(drink.minutes)),
+    stage: if booking.fate is :missed { :missed } else { :coming },
   }
 }

@@ -107,6 +107,12 @@ pub fn State.closed_since(self, start: Moment) -> List<Cup> {
   @cups.all_by(it => it.closed_at).from(start).values()
 }
 
+// Those that are still to join, and are for no later than `end`. The earliest time is first, and
+// then the first booked.
+pub fn State.coming_bookings(self, end: Moment) -> List<(Text, Booking)> {
+  @bookings.all_by(it => it.coming).through(end).to_list()
+}
+
 // How many drinks a customer has in bookings that are still to join.
 pub fn State.booked_by(self, customer_id: Text) -> Int {
   @bookings

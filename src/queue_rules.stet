@@ -1,4 +1,5 @@
 // The rules of the queue. Each compares the State before and after a change, for `State.rules`.
+import ./booking_rules { joining, joining_drink }
 import ./cups { Cup }
 import ./state { State }
 
@@ -51,10 +52,10 @@ pub fn cups_are_in_the_right_hands(
   user_id: Str,
   is_staff: Bool,
 ) -> Bool {
-  after.cups.all_changes(before.cups, (_, _, new_cup) => {
+  after.cups.all_changes(before.cups, (id, _, new_cup) => {
     cup = new_cup else return false
     match cup.status {
-      :waiting => cup.customer_id == user_id
+      :waiting => cup.customer_id == user_id or joining_drink(before, after, id) is not none
       :making(barista_id, _) => is_staff and barista_id == user_id
       :done(_) => is_staff
       :canceled(by_id, _) => by_id == user_id and (is_staff or cup.customer_id == user_id)
@@ -65,9 +66,11 @@ pub fn cups_are_in_the_right_hands(
 // Every cup is kept. All but those that their customer cancels have to wait for the staff, so this
 // is what limits the rows that one customer can add in a day.
 pub fn canceled_cups_dont_pile_up(before: State, after: State, now: Moment) -> Bool {
-  after.cups.all_changes(before.cups, (_, old_cup, new_cup) => {
+  after.cups.all_changes(before.cups, (id, old_cup, new_cup) => {
     cup = new_cup else return true
-    old_cup is not none or before.withdrawn_since(cup.customer_id, now - 24h) < 500
+    old_cup is not none
+      or joining_drink(before, after, id) is not none
+      or before.withdrawn_since(cup.customer_id, now - 24h) < 500
   })
 }
 
@@ -81,7 +84,11 @@ pub fn baristas_arrive_by_taking_a_cup(before: State, after: State) -> Bool {
 
 pub fn orders_are_own(before: State, after: State, user_id: Str) -> Bool {
   after.orders.all_old_rows(before.orders, order => order.customer_id == user_id)
-    and after.orders.all_new_values(before.orders, order => order.customer_id, id => id == user_id)
+    and after.orders.all_changes(before.orders, (number, _, new_order) => {
+      order = new_order else return true
+      order.customer_id == user_id
+        or joining(before, after, number)?.customer_id == order.customer_id
+    })
 }
 
 pub spec fn new_cups_go_last(before: State, after: State) -> Bool {

@@ -1,6 +1,7 @@
 // The server's routes.
 import server/backend
 import server/http
+import server/jobs
 import ./account
 import ./account_mail
 import ./bar
@@ -11,6 +12,7 @@ import ./orders
 import ./people
 import ./queue
 import ./reset
+import ./schedule
 import ./state { database }
 import ./tracking
 
@@ -34,6 +36,7 @@ pub fn add(edit router: backend.Router) {
   reset.add_routes(edit router)
   tracking.add_routes(edit router)
   backend.add_sign_out(edit router, database)
+  router.background(() => jobs.every(database, "look at bookings", 1m, schedule.each_minute))
   router.background(() => account_mail.send_codes(database))
   router.background(() => account_mail.send_links(database))
 }

@@ -31,7 +31,12 @@ pub type Note = Text where it.char_count() <= max_note_length, "That note is too
 
 pub data Drink { name: DrinkName, minutes: Minutes, is_sold_out: Bool = false }
 
-pub data Order { customer_id: Text, placed_at: Moment, is_picked_up: Bool = false }
+pub data Order {
+  customer_id: Text,
+  placed_at: Moment,
+  is_picked_up: Bool = false,
+  booking_id: Text? = none,  // if it joined the queue as a booking
+}
 
 pub data OrderIndexes { customer: store.Index<Text> }
 
@@ -124,9 +129,10 @@ pub State is saved_state.Stored {
     proved require kept_menu
 
     only_own_notes = notes.all_changes(before.notes, (cup_id, old_note, new_note) => {
+      note = new_note else return false
+      is_callers = note.owner == tx.user_id and after.cups.get(cup_id)?.customer_id == tx.user_id
       old_note is none
-        and new_note?.owner == tx.user_id
-        and after.cups.get(cup_id)?.customer_id == tx.user_id
+        and (is_callers or booking_rules.joining_drink(before, after, cup_id)?.note == note)
     })
 
     kept_notes = tx.keeps_rule("a note is its customer's, and is never changed", only_own_notes)
@@ -205,6 +211,24 @@ pub State is saved_state.Stored {
       booking_rules.bookings_are_in_the_right_hands(before, after, tx.user_id),
     )
     proved require kept_own_bookings
+
+    kept_fates = tx.keeps_rule(
+      "a booking ends once, and is only missed 30 minutes after its time",
+      booking_rules.bookings_end_once(before, after, tx.now),
+    )
+    proved require kept_fates
+
+    kept_whole = tx.keeps_rule(
+      "a booking joins whole and as booked, as an order that's placed at that moment",
+      booking_rules.bookings_join_whole(before, after, tx.now),
+    )
+    proved require kept_whole
+
+    kept_one_order = tx.keeps_rule(
+      "a booking is only ever one order",
+      booking_rules.no_booking_is_ordered_twice(before, after),
+    )
+    proved require kept_one_order
 
     // The tests that break a rule on purpose skip the proofs. package.stet lets no other code.
     if not tx.skips_proof {

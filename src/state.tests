@@ -205,3 +205,60 @@ test "a booking isn't lost, handed on or given other drinks" {
   expect not is_allowed(each("ann", "bo"), db => db.bookings.put("meeting", changed))
   expect not is_allowed("ann", db => db.bookings.remove("meeting"))
 }
+
+// Ann's booking becomes order 2.
+fn join_meeting(edit db: State) {
+  db.orders.insert(2, Order { customer_id: "ann", placed_at: noon + 1h, booking_id: "meeting" })
+  db.cups.insert(2001, Cup { order_number: 2, customer_id: "ann", drink: "Mocha", minutes: 4 })
+  db.cups.insert(2002, Cup { ..tea_for("ann"), order_number: 2 })
+  db.notes.insert(2001, Private<Note>("ann", "No nuts"))
+  _ = db.bookings.update("meeting", booking => { booking.fate = :joined(2) })
+}
+
+type Slip =
+  | leave_a_drink
+  | add_a_drink
+  | swap_a_drink
+  | leave_the_note
+  | add_a_note
+  | backdate
+  | stay_booked
+  | order_twice
+
+test "a booking joins whole and as booked, in anyone's change, and brings nothing else" {
+  (user_id, slip) = (each("", "bo", "sam"), Slip.all[each(0..Slip.all.size)])
+  expect is_allowed(user_id, db => join_meeting(edit db))
+  expect not is_allowed(user_id, db => {
+    join_meeting(edit db)
+    match slip {
+      :leave_a_drink => db.cups.remove(2002)
+      :add_a_drink => db.cups.insert(2003, Cup { ..tea_for("ann"), order_number: 2 })
+      :swap_a_drink => _ = db.cups.update(2001, cup => { cup.minutes = 10 })
+      :leave_the_note => db.notes.remove(2001)
+      :add_a_note => db.notes.insert(2002, Private<Note>("ann", "No nuts"))
+      :backdate => _ = db.orders.update(2, order => { order.placed_at = noon })
+      :stay_booked => db.bookings.put("meeting", meeting())
+      :order_twice => db.orders.insert(3, db.orders.get(2) else panic("it has joined"))
+    }
+  })
+}
+
+test "not even its customer can order a booking twice, or bring it back" {
+  var before = busy_bar()
+  join_meeting(edit before)
+  again = Order { customer_id: "ann", placed_at: noon + 1h, booking_id: "meeting" }
+  expect not is_allowed_from(before, "ann", db => db.orders.insert(3, again))
+  expect not is_allowed_from(before, "ann", db => db.bookings.put("meeting", meeting()))
+}
+
+test "a booking joins from two hours before its time, and is missed from 30 minutes after" {
+  left = each(121, 120, -29, -30)
+  (booking, missed) = (Booking { ..meeting(), at: noon + 1h + 1m * left }, booked_trays.Fate.missed)
+  var before = busy_bar()
+  before.bookings.put("meeting", booking)
+  expect is_allowed_from(before, "", db => join_meeting(edit db)) == (left is 120 | -29)
+  expect is_allowed_from(before, "", db => db.bookings.put("meeting", Booking {
+    ..booking,
+    fate: missed,
+  })) == (left == -30)
+}

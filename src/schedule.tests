@@ -1,0 +1,169 @@
+import server/scenarios { TestClient, kill, start }
+import ./account { joined }
+import ./bar { barista, make_one }
+import ./bookings { book_for, own }
+import ./main { play, today_at, wait_until }
+import ./menu { open_bar }
+import ./orders { Line, order, rounds }
+import ./queue
+import ./rush { make_five_lattes }
+import ./tracking
+
+// Gives each order as in "#1 ann 12".
+pub fn placed(client: TestClient) -> List<Text> {
+  client.send(Server.queue.board()).orders
+    .sorted_by(it => it.number)
+    .map(it => "#{it.number} {it.customer} {it.wanted}")
+}
+
+// These orders, and no others, come in as that minute begins.
+pub fn expect_to_join(client: TestClient, hour: Int, minute: Int, joining: [Text]) {
+  before = placed(client)
+  wait_until(hour, minute - 1)
+  expect placed(client).all(it => before.has(it))
+  wait_until(hour, minute)
+  expect placed(client).filter(it => not before.has(it)) == joining
+}
+
+test "a tray joins just in time, with its customer signed out and after a restart" with scenarios {
+  play(() => {
+    (_, sam, ann) = (open_bar(), barista("sam"), joined("ann"))
+    _ = book_for(ann, today_at(10, 30), "Latte", quantity: 12)
+    expect ann.post("/_calls/sign_out", "").status() == 204
+    wait_until(9, 20)
+    kill()
+    start([])
+    wait_until(9, 53)
+    expect sam.send(Server.bookings.coming()).map(it => it.minutes) == [36]
+    expect_to_join(sam, 9, 54, ["#1 ann 12"])
+    expect sam.send(Server.bookings.coming()).is_empty()
+      and own(account.signed_in("ann")).is_empty()
+  })
+}
+
+test "a booking never joins over two hours early" with scenarios {
+  play(() => {
+    (admin, ann) = (open_bar(), joined("ann"))
+    _ = book_for(ann, today_at(12, 0), "Latte", quantity: 50)
+    expect_to_join(admin, 10, 0, ["#1 ann 50"])
+  })
+}
+
+test "a booking allows for the rush, and joins at once if it has to" with scenarios {
+  play(() => {
+    (_, sam, ann) = (open_bar(), barista("sam"), joined("ann"))
+    make_five_lattes(sam, joined("bo"))
+    wait_until(9, 20)
+    minute = each(10, 15)
+    _ = book_for(ann, today_at(10, minute), "Latte", quantity: 12)
+    if minute == 15 { expect_to_join(sam, 9, 22, ["#2 ann 12"]) }
+    expect placed(sam) == ["#1 bo 5", "#2 ann 12"]
+  })
+}
+
+test "bookings for the same time allow for each other" with scenarios {
+  play(() => {
+    (admin, ann, bo, cy) = (open_bar(), joined("ann"), joined("bo"), joined("cy"))
+    for customer in [ann, bo] {
+      _ = book_for(customer, today_at(10, 30), "Latte", quantity: 6)
+    }
+
+    _ = book_for(cy, today_at(10, 30), "Espresso")
+    expect_to_join(admin, 9, 53, ["#1 ann 6", "#2 bo 6"])
+    expect_to_join(admin, 10, 23, ["#3 cy 1"])
+    expect rounds(admin).starts_with("ann Latte, bo Latte, cy Espresso | ")
+  })
+}
+
+test "a booking allows for an earlier one, but not for a later" with scenarios {
+  play(() => {
+    (admin, ann, bo) = (open_bar(), joined("ann"), joined("bo"))
+    _ = book_for(bo, today_at(10, 1), "Tea")
+    _ = book_for(ann, today_at(10, 0), "Espresso")
+    expect_to_join(admin, 9, 58, ["#1 bo 1"])
+    expect_to_join(admin, 9, 59, ["#2 ann 1"])
+  })
+}
+
+test "one person's booking can bring another's in at once" with scenarios {
+  play(() => {
+    (admin, ann, bo) = (open_bar(), joined("ann"), joined("bo"))
+    _ = ann.send(Server.bookings.book([Line { drink: "Tea", note: "Weak" }], today_at(9, 5)))
+    expect placed(admin).is_empty()
+    _ = book_for(bo, today_at(9, 5), "Mocha")
+    expect placed(admin) == ["#1 ann 1", "#2 bo 1"]
+    expect ann.send(Server.tracking.current())[0].cups[0].note == "Weak"
+  })
+}
+
+test "a booking has no place until it joins, and then no priority" with scenarios {
+  play(() => {
+    (admin, ann, bo) = (open_bar(), joined("ann"), joined("bo"))
+    _ = book_for(ann, today_at(10, 0), "Latte", quantity: 3)
+    wait_until(9, 40)
+    expect bo.send(Server.orders.quote([Line { drink: "Tea", quantity: 3 }])) == 6
+    order(bo, "Tea", quantity: 3)
+    expect bo.send(Server.tracking.current())[0].ahead?.total == 2
+    expect_to_join(admin, 9, 45, ["#2 ann 3"])
+    expect rounds(admin) == "bo Tea, ann Latte | bo Tea, ann Latte | bo Tea, ann Latte"
+  })
+}
+
+test "a booking's customer is a newcomer just when they would be if they ordered" with scenarios {
+  play(() => {
+    (admin, ann, bo) = (open_bar(), joined("ann"), joined("bo"))
+    (minute, expected) = each((3, "bo Tea, ann Tea"), (10, "ann Tea, bo Tea"))
+    order(ann, "Latte")
+    make_one(admin)
+    _ = book_for(ann, today_at(9, minute), "Tea")
+    wait_until(9, minute - 2)
+    order(bo, "Tea")
+    expect rounds(admin) == expected
+  })
+}
+
+test "after an outage a booking joins late and once, or else is missed" with scenarios {
+  play(() => {
+    (admin, ann) = (open_bar(), joined("ann"))
+    (first, _) = (book_for(ann, today_at(10, 15), "Tea"), book_for(ann, today_at(10, 45), "Tea"))
+    wait_until(9, 5)
+    for minute in [0, 5] {
+      kill()
+      wait_until(11, minute)
+      start([])
+      wait_until(11, minute + 1)
+      expect rounds(admin) == "ann Tea"
+        and own(ann).map(it => (it.id, it.stage)) == [(first, :missed)]
+    }
+
+    expect admin.send(Server.bookings.coming()).is_empty()
+    order(ann, "Tea", quantity: 49)
+    wait_until(24 + 10, 14)
+    expect own(ann).size == 1
+    wait_until(24 + 10, 15)
+    expect own(ann).is_empty()
+  })
+}
+
+test "a booking is missed from 30 minutes after its time" with scenarios {
+  play(() => {
+    (admin, ann, minute) = (open_bar(), joined("ann"), each(29, 30))
+    _ = book_for(ann, today_at(10, 0), "Tea")
+    kill()
+    wait_until(10, minute)
+    start([])
+    wait_until(10, 32)
+    expect rounds(admin) == if minute == 29 { "ann Tea" } else { "" }
+  })
+}
+
+test "a booking joins once and whole, even if the server crashes or its disk fails" with scenarios {
+  set_time_limit(5m)
+  play(() => {
+    (admin, ann) = (open_bar(), joined("ann"))
+    _ = book_for(ann, today_at(9, 7), "Tea", quantity: 3)
+    simulate(() => wait_until(9, 1))
+    wait_until(9, 5)
+    expect placed(admin) == ["#1 ann 3"] and own(ann).is_empty()
+  })
+}
