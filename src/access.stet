@@ -34,6 +34,24 @@ pub fn latest_orders(db: State, user: User, count: Int) -> List<(Int, Order)> {
   db.orders.all_with_key(it => it.customer, user.id).reversed().limit(count).to_list()
 }
 
+// Another customer is told just what they would be if there were no such booking.
+pub fn booking(db: State, user: User, id: Text) -> Booking {
+  if db.bookings.get(id) is some(found) and (found.customer_id == user.id or is_staff(user)) {
+    return found
+  }
+
+  fail calls.not_found("You have no such booking.")
+}
+
+pub fn booking_to_move(db: State, user: User, id: Text) -> Booking {
+  found = booking(db, user, id)
+  if found.customer_id != user.id {
+    fail calls.forbidden("Only its customer can move a booking.")
+  }
+
+  found
+}
+
 // Those for after `start`, soonest first.
 pub fn own_bookings(db: State, user: User, start: Moment) -> List<(Text, Booking)> {
   db.bookings.all_by(it => it.listed).under(user.id).after((user.id, start)).to_list()

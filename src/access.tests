@@ -115,7 +115,8 @@ fn set_up_users(name: Str) -> Customer {
   user.send(Server.orders.pick_up(number))
   order(user, "Latte", quantity: 3)
   tray = [Line { drink: "Mocha", note: "Booked by {name}" }]
-  _ = user.send(Server.bookings.book(tray, today_at(9, 0) + 144h))
+  booking_id = user.send(Server.bookings.book(tray, today_at(9, 0) + 120h))
+  user.send(Server.bookings.move(booking_id, today_at(9, 0) + 144h))
   Customer {
     people: [user],
     staff: [copy admin, copy clerk],  // They may see every user's data.

@@ -11,10 +11,28 @@ pub fn bookings_stay_as_booked(before: State, after: State) -> Bool {
   })
 }
 
-pub fn bookings_are_in_the_right_hands(before: State, after: State, user_id: Str) -> Bool {
+pub fn bookings_are_in_the_right_hands(
+  before: State,
+  after: State,
+  user_id: Str,
+  is_staff: Bool,
+) -> Bool {
   after.bookings.all_changes(before.bookings, (_, old_booking, new_booking) => {
     booking = new_booking else return false
-    booking.customer_id == user_id or old_booking?.at == booking.at
+    is_own = booking.customer_id == user_id
+    if booking.fate is :canceled(by_id, _) and not (by_id == user_id and (is_own or is_staff)) {
+      return false
+    }
+
+    is_own or old_booking?.at == booking.at
+  })
+}
+
+// Every booking is kept, as every cup is.
+pub fn canceled_bookings_dont_pile_up(before: State, after: State, now: Moment) -> Bool {
+  after.bookings.all_changes(before.bookings, (_, old_booking, new_booking) => {
+    booking = new_booking else return true
+    old_booking is not none or before.withdrawn_since(booking.customer_id, now - 24h) < 500
   })
 }
 
@@ -22,7 +40,7 @@ pub fn bookings_end_once(before: State, after: State, now: Moment) -> Bool {
   after.bookings.all_changes(before.bookings, (_, old_booking, new_booking) => {
     booking = new_booking else return false
     is_in_time = match booking.fate {
-      :coming => true
+      :coming | :canceled(_, _) => true
       :joined(_) => booking.at - 2h <= now < booking.at + 30m
       :missed => now >= booking.at + 30m
     }

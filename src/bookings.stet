@@ -1,10 +1,10 @@
 // What customers and staff do with bookings.
-import calls
+import calls { Seen }
 import fields { Fields }
 import server/backend { Now, Staff, Tx, User }
 import ./access
 import ./account
-import ./booked_trays { Booking }
+import ./booked_trays { Booking, Fate }
 import ./orders { Line }
 import ./schedule
 import ./state { State }
@@ -13,7 +13,7 @@ const max_ahead = 168h
 
 pub data BookedLine { drink: Text, note: Text, quantity: Int }
 
-pub type Stage = coming | missed
+pub type Stage = coming | canceled | missed
 
 // `minutes` is what its drinks take in all.
 pub data ListedBooking {
@@ -43,6 +43,44 @@ export mutation book(
   db.bookings.insert(id, Booking { customer_id: user.id, at, drinks })
   schedule.look(edit db, tx.now)
   id
+}
+
+export mutation move(user: User, edit db: State, edit tx: Tx, id: Text, at: Moment) {
+  booking = access.booking_to_move(db, user, id)
+  check_can_move(booking, tx.now)
+  check_time(at, tx.now)
+  db.bookings.put(id, Booking { ..booking, at })
+  schedule.look(edit db, tx.now)
+}
+
+export mutation cancel(user: User, edit db: State, edit tx: Tx, seen: Seen<ListedBooking>) {
+  id = seen.value.id
+  booking = access.booking(db, user, id)
+  if booking.fate is :canceled(_, _) { return }
+
+  check_is_coming(booking.fate, "canceled")
+  seen.check_unchanged(
+    listed(db, user, id, booking),
+    message: "That booking has just been moved, so it wasn't canceled.",
+  )
+  db.bookings.put(id, Booking { ..booking, fate: :canceled(user.id, tx.now) })
+}
+
+// Just after an outage, the look that marks a booking as missed may not have been made yet.
+fn check_can_move(booking: Booking, now: Moment) {
+  is_missed = booking.fate is :coming and booking.is_too_late(now)
+  check_is_coming(if is_missed { :missed } else { booking.fate }, "moved")
+}
+
+fn check_is_coming(fate: Fate, refused: Str) {
+  reason: Text = match fate {
+    :coming => return
+    :joined(number) => "has joined the queue as order #{number}"
+    :canceled(_, _) => "has been canceled"
+    :missed => "was missed"
+  }
+
+  fail calls.invalid("That booking {reason}, so it can't be {refused}.")
 }
 
 fn check_time(at: Moment, now: Moment) {
@@ -88,6 +126,10 @@ fn listed(db: State, user: User, id: Text, booking: Booking) -> ListedBooking {
     at: booking.at,
     lines: counts.map(((drink, note), quantity) => BookedLine { drink, note, quantity }),
     minutes: booking.drinks.sum(drink => Int(drink.minutes)),
-    stage: if booking.fate is :missed { :missed } else { :coming },
+    stage: match booking.fate {
+      :coming | :joined(_) => :coming
+      :canceled(_, _) => :canceled
+      :missed => :missed
+    },
   }
 }

@@ -1,10 +1,15 @@
-import server/scenarios { TestClient, anonymous, kill, start }
-import ./account { joined }
+import calls { Edit }
+import tasks
+import server/scenarios { TestClient, anonymous, kill, start, wait }
+import ./account { joined, signed_in }
 import ./bar { barista }
-import ./main { play, today_at }
-import ./menu { menu_item, open_bar }
+import ./main { play, scene_time, today_at, wait_until }
+import ./menu { Details, menu_item, open_bar }
 import ./orders { order, rounds }
+import ./people { invited }
 import ./queue
+import ./schedule { expect_to_join, placed }
+import ./cups
 
 // Returns the booking's id.
 pub fn book_for(customer: TestClient, at: Moment, drink: Str, quantity: Int = 1) -> Text {
@@ -12,6 +17,10 @@ pub fn book_for(customer: TestClient, at: Moment, drink: Str, quantity: Int = 1)
 }
 
 pub fn own(customer: TestClient) -> List<ListedBooking> { customer.send(Server.bookings.mine()) }
+
+pub fn call_off(client: TestClient, booking: ListedBooking) {
+  client.send(Server.bookings.cancel(Seen.of(booking)))
+}
 
 test "a booking is saved, and is in nobody's rounds, counts or estimates" with scenarios {
   play(() => {
@@ -89,5 +98,157 @@ test "the limit of 50 covers booked and waiting drinks together" with scenarios 
     order(ann, "Tea", quantity: 10)
     expect book_for(ann, tomorrow, "Tea") fails e and e.message == refusal
     expect book_for(bo, tomorrow, "Tea", quantity: 50) succeeds
+  })
+}
+
+// ## Moving and canceling
+
+test "only its customer moves a booking, and it joins as it was booked" with scenarios {
+  play(() => {
+    (_, sam, ann, bo) = (open_bar(), barista("sam"), joined("ann"), joined("bo"))
+    id = ann.send(
+      Server.bookings.book([Line { drink: "Mocha", note: "No nuts" }], today_at(10, 30))
+    )
+    ann.send(Server.bookings.move(id, today_at(11, 0)))
+    (shown, moving) = (own(ann)[0], Server.bookings.move(id, today_at(12, 0)))
+    expect own(bo).is_empty() and sam.send(Server.bookings.coming()) == [shown]
+    expect bo.send(moving) fails e and e.kind is :not_found
+    expect call_off(bo, shown) fails e and e.kind is :not_found
+    expect sam.send(moving) fails e and e.kind is :forbidden
+
+    mocha = menu_item(sam, "Mocha").id
+    slower = Edit.of(Details { name: "Mocha", minutes: 4 }, Details { name: "Mocha", minutes: 10 })
+    _ = sam.send(Server.menu.update(mocha, slower))
+    sam.send(Server.menu.set_sold_out(mocha, true))
+    if each(false, true) {
+      sam.send(Server.menu.remove(Seen.of(menu_item(sam, "Mocha"))))
+    }
+
+    expect_to_join(sam, 10, 56, ["#1 ann 1"])
+    expect ann.send(moving) fails e
+      and e.message == "That booking has joined the queue as order #1, so it can't be moved."
+    for client in [ann, copy sam] {
+      expect call_off(client, shown) fails e and e.message.contains("has joined the queue")
+    }
+
+    _ = sam.send(Server.bar.take_next())
+    job = sam.send(Server.bar.station()).job else panic("it was just taken")
+    expect job.drink == "Mocha" and job.minutes == 4 and job.note == "No nuts"
+  })
+}
+
+test "a booking moves only to a time that can be booked, and joins at once if that's near"
+    with scenarios {
+  play(() => {
+    (admin, ann) = (open_bar(), joined("ann"))
+    id = book_for(ann, today_at(10, 30), "Tea")
+    for at in [today_at(9, 0), today_at(9, 1) + 168h, today_at(11, 0) + 1s] {
+      expect ann.send(Server.bookings.move(id, at)) fails e and e.kind is :invalid
+    }
+
+    expect own(ann).map(it => it.at) == [today_at(10, 30)]
+    ann.send(Server.bookings.move(id, today_at(9, 2)))
+    expect rounds(admin) == "ann Tea"
+  })
+}
+
+test "a booking that's been moved isn't canceled by someone who saw its old time" with scenarios {
+  play(() => {
+    (admin, ann) = (open_bar(), joined("ann"))
+    id = book_for(ann, today_at(10, 30), "Tea")
+    shown = admin.send(Server.bookings.coming())[0]
+    ann.send(Server.bookings.move(id, today_at(14, 0)))
+    expect call_off(admin, shown) fails e and e.message.contains("has just been moved")
+    expect own(ann).map(it => it.stage) == [:coming]
+  })
+}
+
+test "a missed booking can't be moved, even before it's been marked" {
+  drinks = [cups.TrayDrink { name: "Tea", minutes: 2 }]
+  booking = Booking { customer_id: "ann", at: today_at(10, 0), drinks }
+  expect check_can_move(booking, today_at(10, 29)) succeeds
+  expect check_can_move(booking, today_at(10, 30)) fails e and e.message.contains("was missed")
+}
+
+test "a booking that the bar cancels says so for a day, and never joins" with scenarios {
+  play(() => {
+    (_, sam, ann, (bo, bo_id), cy) =
+      (open_bar(), barista("sam"), joined("ann"), invited("bo"), joined("cy"))
+    ids = [ann, bo, cy].map(customer => book_for(customer, today_at(10, 30), "Latte"))
+    for _ in 0..2 { call_off(sam, own(ann)[0]) }
+    for is_disabled in [true, false] { sam.send(Server.people.set_disabled(bo_id, is_disabled)) }
+    expect sam.send(Server.bookings.coming()).map(it => it.id) == [ids[2]]
+    call_off(cy, own(cy)[0])
+    expect ann.send(Server.bookings.move(ids[0], today_at(11, 0))) fails e
+      and e.message == "That booking has been canceled, so it can't be moved."
+
+    customers = [ann, signed_in("bo"), cy]
+    wait_until(24 + 10, 29)
+    expect customers.map(it => own(it).map(booking => booking.stage))
+      == [[:canceled], [:canceled], []]
+    wait_until(24 + 10, 30)
+    expect customers.all(it => own(it).is_empty()) and placed(sam).is_empty()
+  })
+}
+
+test "canceling your own bookings counts toward the 500, and the rest still join" with scenarios {
+  play(() => {
+    (admin, cy, tomorrow) = (open_bar(), joined("cy"), today_at(9, 0) + 24h)
+    is_own = each(true, false)
+    _ = book_for(cy, today_at(11, 0), "Tea")
+    for _ in 0..20 {
+      id = book_for(cy, tomorrow, "Tea", quantity: 25)
+      call_off(
+        if is_own { cy } else { admin },
+        own(cy).first_where(it => it.id == id) else panic("listed"),
+      )
+    }
+
+    if not is_own { return order(cy, "Tea") }
+    expect order(cy, "Tea") fails e and e.message.starts_with("You've canceled too many")
+    expect book_for(cy, tomorrow, "Tea") fails e
+      and e.message.starts_with("You've canceled too many")
+    expect_to_join(admin, 10, 58, ["#1 cy 1"])
+    wait_until(24 + 9, 1)
+    order(cy, "Tea")
+  })
+}
+
+test "a booking that's canceled as it's due is one or the other, and never both" with scenarios {
+  play(() => {
+    (admin, bo, cy) = (open_bar(), joined("bo"), joined("cy"))
+    _ = book_for(cy, today_at(9, 7), "Tea", quantity: 3)
+    canceling = Server.bookings.cancel(Seen.of(own(cy)[0]))
+    wait(today_at(9, 1) - scene_time() - each(20ms, 1ms, 0ms))
+    simulate(only: [], () => {
+      replies = tasks.map_index(2, i => match i {
+        0 => cy.post_call(canceling)
+        else => bo.post_call(Server.bookings.book([Line { drink: "Tea" }], today_at(15, 0)))
+      })
+
+      wait(2m)
+      if replies[0].status() == 200 {
+        expect rounds(admin) == ""
+      } else {
+        expect replies[0].contains("has joined") and rounds(admin) == "cy Tea | cy Tea | cy Tea"
+      }
+    })
+  })
+}
+
+test "a booking that races a disabling leaves nothing booked or waiting" with scenarios {
+  play(() => {
+    (admin, (ann, ann_id)) = (open_bar(), invited("ann"))
+    id = book_for(ann, today_at(11, 0), "Tea")
+    simulate(only: [], () => {
+      replies = tasks.map_index(3, i => match i {
+        0 => ann.post_call(Server.bookings.move(id, today_at(9, 1)))
+        1 => admin.post_call(Server.people.set_disabled(ann_id, true))
+        else => ann.post_call(Server.bookings.book([Line { drink: "Latte" }], today_at(12, 0)))
+      })
+
+      expect replies[1].status() == 200 and rounds(admin) == ""
+      expect admin.send(Server.bookings.coming()).is_empty()
+    })
   })
 }

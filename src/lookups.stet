@@ -121,9 +121,12 @@ pub fn State.booked_by(self, customer_id: Text) -> Int {
     .sum(booking => booking.drinks.size)
 }
 
-// How many of their own drinks a customer has canceled.
+// How many of their own drinks a customer has canceled, whether they were waiting or booked.
 pub fn State.withdrawn_since(self, customer_id: Text, start: Moment) -> Int {
-  @cups.all_by(it => it.withdrawn).under(customer_id).from((customer_id, start)).count()
+  ordered = @cups.all_by(it => it.withdrawn).under(customer_id).from((customer_id, start)).count()
+  trays =
+    @bookings.all_by(it => it.withdrawn).under(customer_id).from((customer_id, start)).values()
+  ordered + trays.sum(booking => booking.drinks.size)
 }
 
 pub fn State.baristas(self, now: Moment) -> List<Text> {

@@ -10,6 +10,7 @@ import server/password_reset
 import ./account
 import ./account { UserName }
 import ./account_mail
+import ./booked_trays { Booking }
 import ./cups { Cup }
 import ./fairness { Waiting }
 import ./queue_spec
@@ -91,7 +92,7 @@ export mutation set_role(staff: Staff, edit db: State, edit tx: Tx, id: Text, ro
 }
 
 // For someone who has left. They're signed out and can't sign in, and their rows stay. They leave
-// the bar, and the bar cancels their waiting drinks.
+// the bar, and the bar cancels their waiting drinks and their bookings.
 export mutation set_disabled(
   staff: Staff,
   edit db: State,
@@ -111,10 +112,17 @@ export mutation set_disabled(
   if is_disabled {
     members.disable(edit tx, id, members.as_staff(staff), database)
     db.at_bar_until.remove(id)
+    cancel_bookings(edit db, tx, id)
     cancel_waiting_drinks(edit db, tx, id)
     proof queue_spec.same_drinks(db.queue().waiting, others)
   } else {
     members.enable(edit tx, id, members.as_staff(staff), database)
+  }
+}
+
+fn cancel_bookings(edit db: State, tx: Tx, customer_id: Text) {
+  for (id, booking) in db.bookings.all_with_key(it => it.coming_for, customer_id).to_list() {
+    db.bookings.put(id, Booking { ..booking, fate: :canceled(tx.user_id, tx.now) })
   }
 }
 

@@ -186,6 +186,7 @@ test "disabling a customer cancels their waiting drinks, as People says it will"
     (office, phone) = (sam.open_tab("/people"), bo.open_tab("/"))
     expect phone.is_visible("4 drinks ahead of your last one")
     expect office.has_text(css(".alert"), "Disabling someone cancels their waiting drinks.")
+    expect office.has_text(css(".alert"), "It cancels their bookings too.")
 
     office.click("Disable ann@example.com")
     wait(1s)

@@ -207,10 +207,16 @@ pub State is saved_state.Stored {
     proved require kept_bookings
 
     kept_own_bookings = tx.keeps_rule(
-      "only its customer makes or moves a booking",
-      booking_rules.bookings_are_in_the_right_hands(before, after, tx.user_id),
+      "only its customer makes or moves a booking, and only they or staff cancel it",
+      booking_rules.bookings_are_in_the_right_hands(before, after, tx.user_id, is_staff),
     )
     proved require kept_own_bookings
+
+    kept_few = tx.keeps_rule(
+      "nobody goes on booking drinks only to cancel them",
+      booking_rules.canceled_bookings_dont_pile_up(before, after, tx.now),
+    )
+    proved require kept_few
 
     kept_fates = tx.keeps_rule(
       "a booking ends once, and is only missed 30 minutes after its time",

@@ -144,6 +144,9 @@ test "nobody goes on ordering drinks only to cancel them" {
 
   expect is_allowed_from(before, "ann", db => db.cups.put(1001, tea_for("ann"))) == (canceled < 500)
   expect is_allowed_from(before, "bo", db => db.cups.put(1001, tea_for("bo")))
+  expect is_allowed_from(before, "ann", db => db.bookings.put("another", meeting()))
+    == (canceled < 500)
+  expect is_allowed_from(before, "", db => join_meeting(edit db))
 }
 
 type Someone = ann | anna | bo
@@ -152,6 +155,7 @@ type Fate = waiting | done | canceled_by(Someone)
 
 test "only your own cancellations of your own drinks count against you" (
   drinks: List<(Someone, Fate, Hour)>,
+  trays: List<(Someone, Fate, Hour)>,
 ) {
   var db = State {}
   for id, (customer, fate, hour) in drinks {
@@ -164,9 +168,21 @@ test "only your own cancellations of your own drinks count against you" (
     db.cups.insert(id, Cup { ..tea_for(customer.name), status })
   }
 
+  // Each of these has two drinks.
+  for id, (customer, fate, hour) in trays {
+    var booking = Booking { ..meeting(), customer_id: customer.name }
+    booking.fate = match fate {
+      :waiting => :coming
+      :done => :missed
+      :canceled_by(canceler) => :canceled(canceler.name, noon + 1h * hour)
+    }
+
+    db.bookings.insert("{id}", booking)
+  }
+
   for who in Someone.all {
     for since in 0..=3 {
-      own = drinks.count(((customer, fate, hour)) => {
+      own = (drinks + trays + trays).count(((customer, fate, hour)) => {
         customer == who and fate == :canceled_by(who) and hour >= since
       })
 
@@ -195,6 +211,13 @@ test "only its customer makes or moves a booking" {
   (id, user_id) = (each("meeting", "another"), each("ann", "bo", "sam", ""))
   is_saved = is_allowed(user_id, db => db.bookings.put(id, Booking { ..meeting(), at: noon + 3h }))
   expect is_saved == (user_id == "ann")
+}
+
+test "a booking is canceled by its customer or by staff, in their own name" {
+  (user_id, by_id) = (each("ann", "bo", "sam"), each("ann", "bo", "sam"))
+  canceled = Booking { ..meeting(), fate: :canceled(by_id, noon) }
+  expect is_allowed(user_id, db => db.bookings.put("meeting", canceled))
+    == (user_id == by_id and user_id != "bo")
 }
 
 test "a booking isn't lost, handed on or given other drinks" {

@@ -13,7 +13,8 @@ view PeopleScreen() at "/people" in Shell {
     <h1>"People"</h1><p>"Members order drinks. Staff also work the bar and keep the menu."</p>
   </hgroup>
   <p id="about-disabling" class="alert">
-    "Disabling someone cancels their waiting drinks. Enabling them doesn't bring those back."
+    "Disabling someone cancels their waiting drinks. It cancels their bookings too. "
+    "Enabling them doesn't bring those back."
   </p>
   <ul class="list">
     for person in @everyone { <PersonRow person={person} is_admin={@is_admin}/> }
