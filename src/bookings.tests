@@ -1,5 +1,6 @@
 import calls { Edit }
 import tasks
+import test_tabs { BrowserTab, css }
 import server/scenarios { TestClient, anonymous, kill, start, wait }
 import ./account { joined, signed_in }
 import ./bar { barista }
@@ -250,5 +251,88 @@ test "a booking that races a disabling leaves nothing booked or waiting" with sc
       expect replies[1].status() == 200 and rounds(admin) == ""
       expect admin.send(Server.bookings.coming()).is_empty()
     })
+  })
+}
+
+// ## Through the page
+
+fn rows(tab: BrowserTab) -> List<Text> {
+  wait(1s)
+  tab.texts(css(".booking strong, .booking p, .booking .badge"))
+}
+
+test "a customer books a tray in their own time zone, moves it and cancels it"
+    with scenarios, test_tabs {
+  play(() => {
+    (_, ann) = (open_bar(), joined("ann"))
+    _ = book_for(ann, today_at(9, 0) + 24h, "Espresso")
+    tab = test_tabs.open_blank_tab()
+    tab.set_time_zone("Asia/Kolkata")
+    tab.visit("/")
+    account.sign_in_by_form(tab, "ann", "a-password")
+    tab.click("Add Mocha")
+    tab.type("Note for Mocha", "No nuts")
+    for button in ["Add Tea", "Add Tea", "Book for later"] { tab.click(button) }
+    expect tab.value("Ready by") == "2027-03-01T16:00"
+    tab.type("Ready by", "2027-03-01T14:00")
+    tab.click("Book")
+    expect tab.is_visible("Choose a time that's later than now.")
+    tab.type("Ready by", "2027-03-01T16:15")
+    tab.click("Book")
+    expect own(ann)[0].at == today_at(10, 45) and tab.count(css(".tray li, dialog")) == 0
+    expect rows(tab)
+      == ["Mon, Mar 1, 4:15 PM", "Mocha No nuts", "2 × Tea", "Tue, Mar 2, 2:30 PM", "Espresso"]
+
+    tab.click("Move the booking for Mon, Mar 1, 4:15 PM")
+    expect tab.value("Ready by") == "2027-03-01T16:15"
+    tab.type("Ready by", "2027-03-03T08:00")
+    tab.click("Move it")
+    tab.click("Cancel the booking for Tue, Mar 2, 2:30 PM")
+    tab.click("Yes, cancel")
+    expect rows(tab) == ["Wed, Mar 3, 8:00 AM", "Mocha No nuts", "2 × Tea"]
+  })
+}
+
+test "a tray is booked once, whatever the network does" with scenarios, test_tabs {
+  play(() => {
+    (_, ann) = (open_bar(), joined("ann"))
+    tab = ann.open_tab("/")
+    for button in ["Add Tea", "Book for later"] { tab.click(button) }
+    tab.set_network(each(:lost_request(1), :lost_reply(1), :repeat(5s)))
+    tab.click("Book")
+    wait(45s)
+    expect own(ann).size == 1 and tab.count(css(".tray li, dialog")) == 0
+  })
+}
+
+test "a customer sees that a booking was missed, or that the bar canceled it"
+    with scenarios, test_tabs {
+  play(() => {
+    (admin, ann) = (open_bar(), joined("ann"))
+    _ = (book_for(ann, today_at(10, 15), "Tea"), book_for(ann, today_at(10, 0), "Latte"))
+    call_off(admin, own(ann)[0])
+    kill()
+    wait_until(11, 0)
+    start([])
+    tab = ann.open_tab("/")
+    expect rows(tab) == [
+      "Mon, Mar 1, 10:00 AM", "Latte", "Canceled by the bar",
+      "Mon, Mar 1, 10:15 AM", "Tea", "Missed while the app was down",
+    ]
+    expect tab.count(css(".booking button")) == 0
+  })
+}
+
+test "someone who is canceling or moving a booking as it joins is told so"
+    with scenarios, test_tabs {
+  play(() => {
+    (admin, cy) = (open_bar(), joined("cy"))
+    _ = book_for(cy, today_at(9, 7), "Tea", quantity: 3)
+    (tab, (verb, answer)) = (cy.open_tab("/"), each(("Cancel", "Yes, cancel"), ("Move", "Move it")))
+    tab.click("{verb} the booking for Mon, Mar 1, 9:07 AM")
+    wait_until(9, 1)
+    tab.click(answer)
+    expect tab.has_text(css("body"), "That booking has joined the queue as order #1")
+    expect rounds(admin) == "cy Tea | cy Tea | cy Tea"
   })
 }

@@ -1,9 +1,11 @@
 // The customer's screen.
 import icons { Icon }
 import tab
+import ../../src/bookings
 import ../../src/menu { MenuItem }
 import ../../src/queue
 import ../../src/tracking
+import ./booking_list { OwnBookings }
 import ./layout { Shell }
 import ./order_card { OrderCard }
 import ./tray { Tray }
@@ -14,11 +16,13 @@ view OrderScreen() at "/" in Shell {
   live drinks = await Server.menu.list()
   live is_staff = await Server.account.is_staff()
   live current = await Server.tracking.current()
+  live booked = await Server.bookings.mine()
+  live is_expecting = not @current.is_empty() or @booked.any(booking => booking.stage is :coming)
   live has_barista = await Server.queue.has_barista()
 
   // A hidden tab stops following changes, but its title should still say when an order is ready.
   task refresh_while_hidden {
-    run while not tab.visible and not @current.is_empty()
+    run while not tab.visible and @is_expecting
 
     loop {
       await sleep(15s)
@@ -31,11 +35,17 @@ view OrderScreen() at "/" in Shell {
   } else if @current.filter_map(order => order.estimate?.minutes).min() is some(minutes) {
     <title>"{minutes} min to go"</title>
   }
-  <div id="your-orders" class="stack" tabindex="-1" hidden={@current.is_empty()}>
+  <div
+    id="your-orders"
+    class="stack"
+    tabindex="-1"
+    hidden={@current.is_empty() and @booked.is_empty()}
+  >
     for order in @current { <OrderCard order={order}/> }
     if not @has_barista and @current.any(order => order.estimate is not none) {
       <p class="alert">"Nobody is making drinks just now, so it may take longer than this."</p>
     }
+    <OwnBookings bookings={@booked}/>
   </div>
   <hgroup>
     <h1>"What'll it be?"</h1>
@@ -67,12 +77,14 @@ view OrderScreen() at "/" in Shell {
 
 view DrinkTile(drink: MenuItem) {
   live count = tray.count_of(drink.name)
+  live is_sending =
+    not (Server.orders.place.pending.is_empty() and Server.bookings.book.pending.is_empty())
 
   <button
     class="plain tile"
     class.picked={@count > 0}
     aria-label="Add {drink.name}"
-    disabled={drink.is_sold_out or tray.is_full or not Server.orders.place.pending.is_empty()}
+    disabled={drink.is_sold_out or tray.is_full or @is_sending}
     on.click={tray.add(drink.name)}
   >
     <strong>{drink.name}</strong>

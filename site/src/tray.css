@@ -5,7 +5,7 @@ strong { overflow-wrap: anywhere }
 input { grid-column: 1 / -1 }
 output { text-align: center; font-variant-numeric: tabular-nums }
 .badge { margin-inline-start: 0.5rem }
-.primary { width: 100%; min-height: 2.75rem }
+.primary, .later { width: 100%; min-height: 2.75rem }
 
 /* It keeps its height while a new quote loads, so that the button doesn't jump. */
 .quote { display: grid; grid-template-columns: auto 1fr; align-content: center; align-items: center; column-gap: 0.4rem; min-height: 2lh }

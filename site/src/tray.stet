@@ -3,8 +3,10 @@ import icons { Icon }
 import json { Json }
 import storage
 import ../../share/limits { max_drinks, max_note_length }
+import ../../src/bookings
 import ../../src/menu { MenuItem }
 import ../../src/orders { Line }
+import ./time_dialog { TimeDialog }
 
 data Pick { key id: Int, drink: Text, note: Text, quantity: Int = 1 }
 
@@ -47,6 +49,9 @@ pub view Tray(menu: List<MenuItem>, on.order) {
   live lines =
     @picks.map(pick => Line { drink: pick.drink, quantity: pick.quantity, note: pick.note })
 
+  // This is the time to suggest, while the customer is being asked for one.
+  var booking_for: Moment? = none
+
   <form
     id="tray"
     class="card tray"
@@ -73,8 +78,30 @@ pub view Tray(menu: List<MenuItem>, on.order) {
       // Notes are left out, so that typing one doesn't ask for a new quote at each key.
       <Quote lines={@lines.map(line => Line { ..line, note: "" })}/>
       <button class="primary">"Order {@total.with_noun("drink", "drinks")}"</button>
+      <button
+        class="later"
+        type="button"
+        on.click={@booking_for = (Clock.now() + 1h).round_up(30m)}
+      >
+        <Icon name={icons.calendar_clock}/>
+        "Book for later"
+      </button>
     }
   </form>
+  if @booking_for is some(suggested) {
+    <TimeDialog
+      title="Book {@total.with_noun("drink", "drinks")}"
+      accept="Book"
+      suggested={suggested}
+      on.choose={
+        _ = await Server.bookings.book(@lines, value)
+        @kept.set([])
+        @booking_for = none
+        await on.order()
+      }
+      on.close={@booking_for = none}
+    />
+  }
 }
 
 view PickRow(pick: Pick, is_on_sale: Bool) {
