@@ -20,6 +20,7 @@ pub data Job {
   order_size: Int,
   minutes: Int,
   since: Moment,
+  booked_for: Moment?,
 }
 
 pub data Station { job: Job?, is_at_bar: Bool }
@@ -42,6 +43,7 @@ fn job_of(db: State, barista: Staff) -> Job? {
     order_size: wanted.size,
     minutes: cup.minutes,
     since,
+    booked_for: db.booked_time_of(cup.order_number),
   }
 }
 

@@ -336,3 +336,49 @@ test "someone who is canceling or moving a booking as it joins is told so"
     expect rounds(admin) == "cy Tea | cy Tea | cy Tea"
   })
 }
+
+test "staff see everyone's bookings under Bar, and cancel one" with scenarios, test_tabs {
+  play(() => {
+    (_, sam, ann, bo) = (open_bar(), barista("sam"), joined("ann"), joined("bo"))
+    tray = [Line { drink: "Mocha", note: "No nuts" }, Line { drink: "Latte", quantity: 12 }]
+    _ = ann.send(Server.bookings.book(tray, today_at(11, 0)))
+    _ = book_for(bo, today_at(10, 30), "Tea")
+    tab = sam.open_tab("/bar")
+    expect tab.texts(css("tbody :is(strong, p)"))
+      == ["Mon, Mar 1, 10:30 AM", "Tea", "Mon, Mar 1, 11:00 AM", "Mocha No nuts", "12 × Latte"]
+    expect tab.texts(css("tbody tr > :is(:nth-child(2), :nth-child(4))"))
+      == ["bo", "2", "ann", "40"]
+
+    tab.click("Cancel ann's booking for Mon, Mar 1, 11:00 AM")
+    tab.click("Yes, cancel")
+    expect own(ann).map(it => it.stage) == [:canceled] and tab.count(css("tbody tr")) == 1
+  })
+}
+
+test "a joined booking's card and its barista show its time, and the card says if it's late"
+    with scenarios, test_tabs {
+  play(() => {
+    (_, sam, ann) = (open_bar(), barista("sam"), joined("ann"))
+    _ = book_for(ann, today_at(10, 30), "Latte", quantity: 12)
+    wait_until(9, 54)
+    (phone, at_bar) = (ann.open_tab("/"), sam.open_tab("/bar"))
+    at_bar.click("Take the next drink")
+    expect at_bar.is_visible("Booked for 10:30 AM") and not at_bar.is_visible("Bookings")
+    expect rows(phone).is_empty() and phone.texts(css(".order .badge")) == ["Booked for 10:30 AM"]
+    wait_until(9, 59)
+    expect phone.texts(css(".order .badge")) == ["Booked for 10:30 AM", "Expected late"]
+  })
+}
+
+test "a hidden tab says when a booked drink is ready" with scenarios, test_tabs {
+  play(() => {
+    (admin, ann) = (open_bar(), joined("ann"))
+    _ = book_for(ann, today_at(9, 10), "Tea")
+    tab = ann.open_tab("/")
+    tab.hide()
+    wait_until(9, 8)
+    bar.make_one(admin)
+    wait(20s)
+    expect tab.title() == "Your order is ready"
+  })
+}

@@ -91,6 +91,11 @@ pub fn State.wanted_cups_of(self, order_number: Int) -> Map<Int, Cup> {
   wanted
 }
 
+// The time that an order was booked for, if it was.
+pub fn State.booked_time_of(self, order_number: Int) -> Moment? {
+  @bookings.get(try @orders.get(order_number)?.booking_id)?.at
+}
+
 pub fn State.has_ended(self, order_number: Int) -> Bool {
   not @cups_of(order_number).any((_, cup) => cup.is_open())
 }

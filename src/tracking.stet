@@ -18,6 +18,7 @@ pub data TrackedOrder {
   cups: List<TrackedCup>,
   ahead: Ahead?,        // none once every drink has been started
   estimate: Estimate?,  // none once there's nothing left to make
+  booked_for: Moment?,
 }
 
 export query current(user: User, db: State, now: Now) -> List<TrackedOrder> {
@@ -77,6 +78,7 @@ fn tracked(db: State, user: User, outlook: Forecast, number: Int, now: Moment) -
       own: drinks.count(drink => drink.customer_id == user.id),
     }),
     estimate: outlook.estimate(ordered.keys(), now),
+    booked_for: db.booked_time_of(number),
   }
 }
 

@@ -1,9 +1,12 @@
 // The barista's screen. Its one big button keeps the focus, so the space bar presses it too.
 import icons { Icon }
+import locale
 import widgets/dialog
 import widgets/relative_time { RelativeTime }
 import ../../src/bar { Job }
+import ../../src/bookings
 import ../../src/queue { Ticket }
+import ./booking_list { ComingBookings }
 import ./layout { StaffOnly }
 import ./queue_screen { Figures }
 import ./rounds { Rounds }
@@ -11,6 +14,7 @@ import ./rounds { Rounds }
 view BarScreen() at "/bar" in StaffOnly {
   live station = await Server.bar.station()
   live board = await Server.queue.board()
+  live booked = await Server.bookings.coming()
   live others = @board.making.filter(ticket => ticket.id != @station.job?.id)
 
   <title>"The bar"</title>
@@ -40,6 +44,7 @@ view BarScreen() at "/bar" in StaffOnly {
       </section>
     }
   </div>
+  <ComingBookings bookings={@booked}/>
 }
 
 view InHand(job: Job) {
@@ -48,6 +53,9 @@ view InHand(job: Job) {
       <small>"Order #{job.order_number} · drink {job.position} of {job.order_size}"</small>
       <h2>"{job.drink} for {job.customer}"</h2>
       if not job.note.is_empty() { <p class="note">{job.note}</p> }
+      if job.booked_for is some(at) {
+        <p><strong>"Booked for {locale.moment_time(at)}"</strong></p>
+      }
       <p>"Takes {job.minutes} min · started " <RelativeTime at={job.since} is_past={true}/></p>
     </div>
     <button class="primary" autofocus on.click={await Server.bar.finish(job.id)}>

@@ -1,2 +1,2 @@
-section h2 { margin: 0; font: 600 1.25rem var(--font-heading) }
+.card h2 { margin: 0; font: 600 1.25rem var(--font-heading) }
 .booked-line { margin: 0; overflow-wrap: anywhere }

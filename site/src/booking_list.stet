@@ -1,6 +1,7 @@
 // Bookings that haven't joined the queue.
 import calls { Seen }
 import locale
+import extra/data_table
 import widgets/dialog
 import ../../src/bookings { BookedLine, ListedBooking }
 import ./time_dialog { TimeDialog }
@@ -66,6 +67,53 @@ view OwnBooking(booking: ListedBooking, on.move, on.cancel) {
   </li>
 }
 
+// Everyone's, for the staff.
+pub view ComingBookings(bookings: List<ListedBooking>) {
+  var canceling: ListedBooking? = none
+
+  if not bookings.is_empty() {
+    <section>
+      <h2>"Bookings"</h2>
+      <BookingTable bookings={bookings} on.cancel={@canceling = value}/>
+    </section>
+  }
+  if @canceling is some(booking) {
+    <CancelDialog title="Cancel {whose(booking)}?" booking={booking} on.close={@canceling = none}/>
+  }
+}
+
+view BookingTable(bookings: List<ListedBooking>, on.cancel: ListedBooking) {
+  live columns = [
+    data_table.column("at", "Ready by"),
+    data_table.column("customer", "Customer", cell_class: "wrap"),
+    data_table.column("drinks", "Drinks", cell_class: "wrap", has_data: false),
+    data_table.column("minutes", "Total minutes"),
+    data_table.actions_column("Actions", width: 104),
+  ]
+  live table = data_table.table(bookings, booking => booking.id, @columns)
+
+  <data_table.Table table={@table} label="Bookings">
+    view cell(booking, field) {
+      match field {
+        "at" => <strong>{day_and_time(booking.at)}</strong>
+        "customer" => "{booking.customer}"
+        "drinks" => <div><Drinks lines={booking.lines}/></div>
+        "minutes" => "{booking.minutes}"
+        else => {
+          <button
+            class="ghost small"
+            aria-label="Cancel {whose(booking)}"
+            on.click={on.cancel(booking)}
+          >
+            "Cancel"
+          </button>
+        }
+      }
+    }
+  </data_table.Table>
+  if @table.page_count > 1 { <data_table.Footer table={@table}/> }
+}
+
 view Drinks(lines: List<BookedLine>) {
   for i, line in lines key i {
     <p class="booked-line">
@@ -100,6 +148,10 @@ action cancel(booking: ListedBooking) {
 
   // allow(unchecked-edit): this is the copy that the question was about, which no refresh changes.
   await Server.bookings.cancel(Seen.of(booking))
+}
+
+fn whose(booking: ListedBooking) -> Text {
+  "{booking.customer}'s booking for {day_and_time(booking.at)}"
 }
 
 // As in "Mon, Mar 1, 10:30 AM".

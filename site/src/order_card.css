@@ -6,6 +6,7 @@ header button { flex: none }
 h2, p { margin: 0 }
 h2 { margin-block: 0.15rem; font: 600 clamp(1.25rem, 4vw, 1.9rem) / 1.15 var(--font-heading) }
 small { display: block }
+.booked { display: flex; flex-wrap: wrap; gap: 0.4rem; margin-block-start: 0.4rem }
 .estimate { text-align: end; white-space: nowrap }
 .estimate strong { font: 600 clamp(1.6rem, 5vw, 2.4rem) / 1.1 var(--font-heading) }
 .row { align-items: end }

@@ -9,6 +9,11 @@ pub fn is_ready(order: TrackedOrder) -> Bool {
   order.estimate is none and order.cups.any(cup => cup.stage is :ready)
 }
 
+// A tray joins as late as it can, and estimates are rounded up, so the first minute doesn't count.
+fn is_expected_late(order: TrackedOrder) -> Bool {
+  order.booked_for is some(at) and order.estimate is some(estimate) and estimate.at > at + 1m
+}
+
 pub view OrderCard(order: TrackedOrder) {
   live waiting = order.cups.filter(cup => cup.stage is :waiting).map(cup => cup.id)
   live wanted = order.cups.count(cup => cup.stage is :waiting | :making | :ready)
@@ -28,6 +33,12 @@ pub view OrderCard(order: TrackedOrder) {
         <h2 aria-live="polite">{headline(order)}</h2>
         if order.ahead is some(ahead) and ahead.own > 0 {
           <small>"That includes {ahead.own} of your own."</small>
+        }
+        if order.booked_for is some(at) {
+          <p class="booked">
+            <span class="badge">"Booked for {locale.moment_time(at)}"</span>
+            if is_expected_late(order) { <span class="badge danger">"Expected late"</span> }
+          </p>
         }
       </div>
       if order.estimate is some(estimate) {

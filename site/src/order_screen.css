@@ -33,6 +33,7 @@
 }
 
 #your-orders { margin-block-end: 2rem; outline: none }
+#your-orders:empty { display: none }
 
 /* On a phone the tray is below the menu, so this floats over the tiles and leads to it. */
 .to-tray {

@@ -35,12 +35,7 @@ view OrderScreen() at "/" in Shell {
   } else if @current.filter_map(order => order.estimate?.minutes).min() is some(minutes) {
     <title>"{minutes} min to go"</title>
   }
-  <div
-    id="your-orders"
-    class="stack"
-    tabindex="-1"
-    hidden={@current.is_empty() and @booked.is_empty()}
-  >
+  <div id="your-orders" class="stack" tabindex="-1">
     for order in @current { <OrderCard order={order}/> }
     if not @has_barista and @current.any(order => order.estimate is not none) {
       <p class="alert">"Nobody is making drinks just now, so it may take longer than this."</p>
