@@ -1,7 +1,8 @@
 // Runs generated days on the real server, and on a plain model that's written from NOTES.md.
 import server/scenarios { TestClient, kill, start, wait }
 import ./account { joined, signed_in }
-import ./main { play }
+import ./bookings { book_for }
+import ./main { play, scene_time }
 import ./menu { open_bar }
 import ./orders { Line }
 import ./people { id_of }
@@ -13,10 +14,13 @@ type Customer = ann | bo | cy
 type Few = Int where 1 <= it <= 3
 
 // `cancel` counts back from the customer's latest drink, whatever has become of it. One `pause` is
-// too short for a fresh start, and two are enough.
+// too short for a fresh start, and two are enough. A booking is for tomorrow, until `bring_forward`
+// moves the customer's latest to so soon that it joins.
 type Action =
   | order(Customer, quantity: Few)
   | cancel(Customer, back: Few)
+  | book(Customer, quantity: Few)
+  | bring_forward(Customer)
   | disable_and_enable(Customer)
   | start_one
   | make(count: Few)
@@ -27,9 +31,12 @@ type Day = List<(Action, Action, Action)> where it.size <= 10
 
 data ModelCup { id: Int, order_number: Int, customer: Customer }
 
+data ModelBooking { id: Text, customer: Customer, quantity: Few }
+
 data Model {
   waiting: List<ModelCup> = [],
   started: List<ModelCup> = [],
+  booked: List<ModelBooking> = [],
   in_hand: Int? = none,
   line: List<Customer> = [],  // those whose turn is remembered
   idle_for: Duration = 0s,
@@ -74,6 +81,8 @@ fn Scene.apply(edit self, action: Action) {
   match action {
     :order(customer, quantity) => @order(customer, quantity)
     :cancel(customer, back) => @cancel(customer, back)
+    :book(customer, quantity) => @book(customer, quantity)
+    :bring_forward(customer) => @bring_forward(customer)
     :disable_and_enable(customer) => @disable_and_enable(customer)
     :start_one => @start_one()
     :make(count) => {
@@ -97,7 +106,39 @@ fn Scene.order(edit self, customer: Customer, quantity: Few) {
   client = @customers[Int(customer)]
   quote = client.send(Server.orders.quote([Line { drink: "Latte", quantity }]))
   order_number = client.send(Server.orders.place([Line { drink: "Latte", quantity }]))
-  tracked = client.send(Server.tracking.current()).last() else panic("it was just ordered")
+  @expect_order(customer, order_number, quantity, quote)
+}
+
+fn Scene.book(edit self, customer: Customer, quantity: Few) {
+  id = book_for(
+    @customers[Int(customer)],
+    scene_time().round_up(1m) + 24h,
+    "Latte",
+    quantity: quantity,
+  )
+  @model.booked.push(ModelBooking { id, customer, quantity })
+}
+
+// The model knows no difference between this and an order.
+fn Scene.bring_forward(edit self, customer: Customer) {
+  at = @model.booked.find_last_where(it => it.customer == customer) else return
+  ModelBooking { id, quantity, .. } = @model.booked.remove(at)
+  client = @customers[Int(customer)]
+  quote = client.send(Server.orders.quote([Line { drink: "Latte", quantity }]))
+  client.send(Server.bookings.move(id, scene_time().round_up(1m) + 1m))
+  @expect_order(customer, (@ordered.last()?.order_number else 0) + 1, quantity, quote)
+}
+
+fn Scene.expect_order(
+  edit self,
+  customer: Customer,
+  order_number: Int,
+  quantity: Few,
+  quote: Int?,
+) {
+  tracked = @customers[Int(customer)].send(Server.tracking.current()).last()
+    else panic("it was just ordered")
+  expect tracked.number == order_number
   expect tracked.cups.size == quantity and tracked.estimate?.minutes == quote
 
   cups = tracked.cups.map(cup => ModelCup { id: cup.id, order_number, customer })
@@ -121,6 +162,7 @@ fn Scene.disable_and_enable(edit self, customer: Customer) {
   for is_disabled in [true, false] { @barista.send(Server.people.set_disabled(id, is_disabled)) }
   @customers[Int(customer)] = signed_in(customer.name)
   @model.waiting.retain(cup => cup.customer != customer)
+  @model.booked.retain(booking => booking.customer != customer)
 }
 
 fn Scene.start_one(edit self) {
@@ -143,6 +185,7 @@ fn Scene.check_screens(self) {
   board = @barista.send(Server.queue.board())
   expect board.rounds.flatten().map(ticket => ticket.id) == to_come.map(cup => cup.id)
   expect board.making.first()?.id == @model.in_hand
+  expect @barista.send(Server.bookings.coming()).map(it => it.id) == @model.booked.map(it => it.id)
 
   for customer in Customer.all {
     shown = @customers[Int(customer)].send(Server.tracking.current())
@@ -192,5 +235,6 @@ test "they agree on what comes between a turn and a fresh start" with scenarios 
   )
   opening: List<Action> = [:order(:ann, 2), :make(1)]
   ending: List<Action> = [:order(:ann, 1), :order(:bo, 1), :make(3)]
-  compare(opening + between + ending)
+  booked_ending: List<Action> = [:book(:ann, 1), :bring_forward(:ann), :order(:bo, 1), :make(3)]
+  compare(opening + between + each(ending, booked_ending))
 }

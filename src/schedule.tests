@@ -1,7 +1,10 @@
 import server/scenarios { TestClient, kill, start }
 import ./account { joined }
 import ./bar { barista, make_one }
+import ./booked_trays { Fate }
 import ./bookings { book_for, own }
+import ./cups { Status, TrayDrink }
+import ./fairness { Turns }
 import ./main { play, today_at, wait_until }
 import ./menu { open_bar }
 import ./orders { Line, order, rounds }
@@ -166,4 +169,113 @@ test "a booking joins once and whole, even if the server crashes or its disk fai
     wait_until(9, 5)
     expect placed(admin) == ["#1 ann 3"] and own(ann).is_empty()
   })
+}
+
+// ## A plain model of one look, which is written from NOTES.md
+
+type Customer = ann | bo | cy
+type Length = Int where 1 <= it <= 12
+type Lengths = List<Length> where 1 <= it.size <= 4
+type Crew = Int where 0 <= it <= 2
+type Ago = Int where 0 <= it <= 40
+
+// Times are a few steps apart, so that bookings often share one.
+type Slot = Int where 0 <= it <= 11
+const minutes_left = [-30, -29, 0, 5, 10, 15, 20, 30, 45, 60, 120, 121]
+
+data Bar {
+  waiting: List<(Customer, Length)>,
+  served: List<Customer>,
+  finished: List<(Customer, Length, Ago)>,
+  baristas: Crew,
+}
+
+data Wish { customer: Customer, slot: Slot, drinks: Lengths }
+type Wishes = List<Wish> where it.size <= 6
+
+fn Wish.as_ordered(self) -> List<(Customer, Length)> { @drinks.map(length => (@customer, length)) }
+
+// When the last `count` of these would all be done.
+fn plain_quote(bar: Bar, asked: [(Customer, Length)], count: Int) -> Int {
+  var left = List.filled_by(asked.size, i => i), line = copy bar.served
+  var busy_for = List.filled(max(1, bar.baristas), 0), quote = 0
+  while not left.is_empty() {
+    at = left.find_where(i => not line.has(asked[i].0)) else {
+      _ = line.remove(0)
+      continue
+    }
+
+    i = left.remove(at)
+    line.push(asked[i].0)
+    busy_for.sort()
+    busy_for[0] += asked[i].1
+    if i >= asked.size - count { quote = max(quote, busy_for[0]) }
+  }
+
+  quote
+}
+
+fn plain_allowance(bar: Bar, wish: Wish) -> Int {
+  var for_others = 0, later = 0, allowance = 0
+  for (customer, length, ago) in bar.finished {
+    if customer != wish.customer and ago <= 30 { for_others += length }
+  }
+
+  for length in wish.drinks[1..] { later += length }
+  while allowance < later and allowance * 30 * max(1, bar.baristas) < later * for_others {
+    allowance += 1
+  }
+
+  allowance
+}
+
+// What becomes of each wish, where the first to join is order 2.
+fn plain_look(take bar: Bar, wishes: [Wish]) -> List<Fate> {
+  var fates = wishes.map(wish => if minutes_left[wish.slot] <= -30 { Fate.missed } else { :coming })
+  var number = 2
+  in_turn = List.filled_by(wishes.size, i => i).sorted_by(i => (wishes[i].slot, i))
+  for i in in_turn {
+    (wish, left) = (wishes[i], minutes_left[wishes[i].slot])
+    if fates[i] is :missed or left > 120 { continue }
+    before = in_turn.filter(j => j != i and fates[j] is :coming and wishes[j].slot <= wish.slot)
+    asked = bar.waiting + before.flat_map(j => wishes[j].as_ordered()) + wish.as_ordered()
+    if left <= plain_quote(bar, asked, wish.drinks.size) + plain_allowance(bar, wish) {
+      fates[i] = :joined(number)
+      number += 1
+      bar.waiting += wish.as_ordered()
+    }
+  }
+
+  fates
+}
+
+// The bar has only just stopped, so it hasn't rested.
+fn state_of(bar: Bar, wishes: [Wish], now: Moment) -> State {
+  var db = state.last_busy_at(now)
+  db.turns = Turns { served: bar.served.map(it => Text(it.name)) }
+  db.orders.insert(1, Order { customer_id: "ann", placed_at: now - 1h })
+  statuses = bar.waiting.map(((customer, length)) => (customer, length, Status.waiting))
+    + bar.finished.map(((customer, length, ago)) => (customer, length, Status.done(now - 1m * ago)))
+  for id, (customer, minutes, status) in statuses {
+    cup = Cup { order_number: 1, customer_id: customer.name, drink: "Tea", minutes, status }
+    db.cups.insert(2000 - statuses.size + id, cup)
+  }
+
+  for i in 0..bar.baristas { db.at_bar_until.insert("barista {i}", now + 5m) }
+  for i, wish in wishes {
+    db.bookings.insert("{i}", Booking {
+      customer_id: wish.customer.name,
+      at: now + 1m * minutes_left[wish.slot],
+      drinks: wish.drinks.map(minutes => TrayDrink { name: "Tea", minutes }),
+    })
+  }
+
+  db
+}
+
+test "a look agrees with a plain model" (generated: Bar, wishes: Wishes) {
+  (bar, now) = (Bar { ..generated, served: Set.of(generated.served).keys() }, today_at(9, 0))
+  var db = state_of(bar, wishes, now)
+  look(edit db, now)
+  expect db.bookings.all().values().map(booking => booking.fate) == plain_look(bar, wishes)
 }

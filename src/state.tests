@@ -23,6 +23,8 @@ fn meeting() -> Booking {
   Booking { customer_id: "ann", at: noon + 2h, drinks }
 }
 
+pub fn last_busy_at(at: Moment) -> State { State { last_busy: at } }
+
 fn tea_for(customer_id: Str) -> Cup {
   Cup { order_number: 1, customer_id, drink: "Tea", minutes: 2 }
 }
