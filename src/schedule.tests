@@ -188,6 +188,7 @@ data Bar {
   served: List<Customer>,
   finished: List<(Customer, Length, Ago)>,
   baristas: Crew,
+  has_rested: Bool,
 }
 
 data Wish { customer: Customer, slot: Slot, drinks: Lengths }
@@ -233,6 +234,12 @@ fn plain_allowance(bar: Bar, wish: Wish) -> Int {
 fn plain_look(take bar: Bar, wishes: [Wish]) -> List<Fate> {
   var fates = wishes.map(wish => if minutes_left[wish.slot] <= -30 { Fate.missed } else { :coming })
   var number = 2
+  while bar.has_rested
+      and not bar.served.is_empty()
+      and bar.waiting.all(it => bar.served.has(it.0)) {
+    _ = bar.served.remove(0)
+  }
+
   in_turn = List.filled_by(wishes.size, i => i).sorted_by(i => (wishes[i].slot, i))
   for i in in_turn {
     (wish, left) = (wishes[i], minutes_left[wishes[i].slot])
@@ -249,9 +256,8 @@ fn plain_look(take bar: Bar, wishes: [Wish]) -> List<Fate> {
   fates
 }
 
-// The bar has only just stopped, so it hasn't rested.
 fn state_of(bar: Bar, wishes: [Wish], now: Moment) -> State {
-  var db = state.last_busy_at(now)
+  var db = state.last_busy_at(if bar.has_rested { now - 2m } else { now })
   db.turns = Turns { served: bar.served.map(it => Text(it.name)) }
   db.orders.insert(1, Order { customer_id: "ann", placed_at: now - 1h })
   statuses = bar.waiting.map(((customer, length)) => (customer, length, Status.waiting))
