@@ -36,6 +36,10 @@ pub fn latest_orders(db: State, user: User, count: Int) -> List<(Int, Order)> {
 
 // Another customer is told just what they would be if there were no such booking.
 pub fn booking(db: State, user: User, id: Text) -> Booking {
+  claim if succeeds {
+    result.customer_id == user.id or user.role >= Role.staff.rank()
+  }
+
   if db.bookings.get(id) is some(found) and (found.customer_id == user.id or is_staff(user)) {
     return found
   }
@@ -54,6 +58,10 @@ pub fn booking_to_move(db: State, user: User, id: Text) -> Booking {
 
 // Those for after `start`, soonest first.
 pub fn own_bookings(db: State, user: User, start: Moment) -> List<(Text, Booking)> {
+  claim every (id, found) in result {
+    db.bookings.row(id) == found and found.customer_id == user.id
+  }
+
   db.bookings.all_by(it => it.listed).under(user.id).after((user.id, start)).to_list()
 }
 

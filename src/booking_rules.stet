@@ -61,6 +61,8 @@ pub fn bookings_join_whole(before: State, after: State, now: Moment) -> Bool {
 }
 
 fn has_every_drink(db: State, order_number: Int, booking: Booking) -> Bool {
+  claim result == has_tray(db, order_number, booking.customer_id, booking.drinks)
+
   for position, drink in booking.drinks {
     id = cups.id_of(order_number, position)
     cup = Cup {
@@ -75,6 +77,18 @@ fn has_every_drink(db: State, order_number: Int, booking: Booking) -> Bool {
   }
 
   true
+}
+
+pub spec fn has_tray(db: State, order_number: Int, customer_id: Text, drinks: [TrayDrink]) -> Bool {
+  every id: Int {
+    position = id - order_number * 1000 - 1
+    if 0 <= position < drinks.size {
+      drink = drinks[position]
+      db.cups.row(id)
+          == Cup { order_number, customer_id, drink: drink.name, minutes: drink.minutes }
+        and (drink.note is none or db.notes.row(id) == drink.note)
+    }
+  }
 }
 
 // This names the harm itself. A booking's fate has one number, so no second order can match it.

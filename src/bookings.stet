@@ -37,6 +37,21 @@ export mutation book(
   lines: List<Line>,
   at: Moment,
 ) -> Text {
+  claim if succeeds { schedule.gives_no_priority(old db, db, tx.now) }
+
+  // It has as many drinks as were asked for, and they fit within the limit.
+  spec asked = lines.sum(line => line.quantity)
+  claim if succeeds {
+    db.bookings.row(result) is some(booking)
+      and (booking.customer_id, booking.at, booking.drinks.size) == (user.id, at, asked)
+      and tx.now < at <= tx.now + 168h
+  }
+
+  claim if succeeds {
+    waiting = (old db).queue().waiting.count(drink => drink.customer_id == user.id)
+    waiting + (old db).booked_by(user.id) + asked <= 50
+  }
+
   drinks = orders.drinks_on_tray(db, user, lines, tx.now)
   check_time(at, tx.now)
   id = tx.new_id()
@@ -46,6 +61,11 @@ export mutation book(
 }
 
 export mutation move(user: User, edit db: State, edit tx: Tx, id: Text, at: Moment) {
+  claim if succeeds { schedule.gives_no_priority(old db, db, tx.now) }
+  claim if succeeds {
+    db.bookings.row(id)?.at == at and tx.now < at <= tx.now + 168h
+  }
+
   booking = access.booking_to_move(db, user, id)
   check_can_move(booking, tx.now)
   check_time(at, tx.now)
@@ -54,6 +74,13 @@ export mutation move(user: User, edit db: State, edit tx: Tx, id: Text, at: Mome
 }
 
 export mutation cancel(user: User, edit db: State, edit tx: Tx, seen: Seen<ListedBooking>) {
+  // Nobody is told that a booking was canceled when it has joined, or still could.
+  claim if succeeds {
+    db.bookings.row(seen.value.id)?.fate is some(:canceled(_, _))
+  }
+
+  claim identical(db.cups, old db.cups) and db.turns == old db.turns
+
   id = seen.value.id
   booking = access.booking(db, user, id)
   if booking.fate is :canceled(_, _) { return }
@@ -97,6 +124,8 @@ fn check_time(at: Moment, now: Moment) {
 
 // Soonest first.
 export query mine(user: User, db: State, now: Now) -> List<ListedBooking> {
+  claim succeeds and every shown in result { db.bookings.row(shown.id)?.customer_id == user.id }
+
   access.own_bookings(db, user, now - 24h).map(((id, booking)) => listed(db, user, id, booking))
 }
 
@@ -109,6 +138,8 @@ export query coming(staff: Staff, db: State) -> List<ListedBooking> {
 }
 
 fn listed(db: State, user: User, id: Text, booking: Booking) -> ListedBooking {
+  claim result.id == id
+
   var counts = Map<(Text, Text), Int>()
   for drink in booking.drinks {
     note: Text = if drink.note is some(stored) {

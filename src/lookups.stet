@@ -115,6 +115,16 @@ pub fn State.closed_since(self, start: Moment) -> List<Cup> {
 // Those that are still to join, and are for no later than `end`. The earliest time is first, and
 // then the first booked.
 pub fn State.coming_bookings(self, end: Moment) -> List<(Text, Booking)> {
+  claim every (id, booking) in result {
+    @bookings.row(id) == booking and booking.fate is :coming and booking.at <= end
+  }
+
+  claim every id: Text {
+    if @bookings.row(id) is some(booking) and booking.fate is :coming and booking.at <= end {
+      result.has((id, booking))
+    }
+  }
+
   @bookings.all_by(it => it.coming).through(end).to_list()
 }
 

@@ -9,6 +9,7 @@ import ./fairness { Waiting }
 import ./forecast { Forecast }
 import ./menu
 import ./queue_spec
+import ./roles { Role }
 import ./state { DrinkName, Note, Order, State }
 
 // Canceled drinks are kept, so with no limit one customer could fill the server.
@@ -37,7 +38,8 @@ export mutation place(user: User, edit db: State, edit tx: Tx, lines: List<Line>
 
   // Splitting an order doesn't raise the limit that NOTES.md gives.
   claim if succeeds and (old db).is_valid() {
-    db.queue().waiting.count(drink => drink.customer_id == user.id) <= 50
+    db.queue().waiting.count(drink => drink.customer_id == user.id) + (old db).booked_by(user.id)
+      <= 50
   }
 
   drinks = drinks_on_tray(db, user, lines, tx.now)
@@ -47,11 +49,13 @@ export mutation place(user: User, edit db: State, edit tx: Tx, lines: List<Line>
 
 // Puts the drinks at the end of the queue, and returns the order's number.
 pub fn add_order(edit db: State, order: Order, drinks: [TrayDrink]) -> Int {
+  claim adds_tray(old db, db, result, order.customer_id, drinks)
+
   order_number = db.orders.size() + 1
   db.orders.insert(order_number, order)
   spec var added: List<Waiting> = []
   for position, drink in drinks {
-    invariant has_only_added_cups(old db, db)
+    invariant adds_tray(old db, db, order_number, order.customer_id, drinks[..position])
     invariant has_added(old db, db, added) and added.size == position
     invariant every i, cup in added {
       cup.id == order_number * 1000 + i + 1 and cup.customer_id == order.customer_id
@@ -101,6 +105,12 @@ export mutation cancel(user: User, edit db: State, edit tx: Tx, cup_ids: List<In
   for done, id in cup_ids {
     invariant has_only_canceled_cups(old db, db)
     invariant every other: Int {
+      db.cups.row(other) == (old db).cups.row(other)
+        or (db.cups.row(other)?.status == some(:canceled(user.id, tx.now))
+          and (db.cups.row(other)?.customer_id == user.id or user.role >= Role.staff.rank()))
+    }
+
+    invariant every other: Int {
       if cup_ids[..done].has(other) {
         db.cups.row(other)?.status is some(:canceled(_, _))
       } else {
@@ -133,8 +143,14 @@ export mutation pick_up(user: User, edit db: State, number: Int) {
 pub fn drinks_on_tray(db: State, user: User, lines: [Line], now: Moment) -> List<TrayDrink> {
   claim if succeeds {
     result.size == lines.sum(line => line.quantity)
-      and result.size + db.queue().waiting.count(drink => drink.customer_id == user.id)
+      and result.size
+          + db.booked_by(user.id)
+          + db.queue().waiting.count(drink => drink.customer_id == user.id)
         <= max_drinks
+  }
+
+  claim if succeeds {
+    every drink in result { drink.note is none or drink.note?.owner == user.id }
   }
 
   if db.withdrawn_since(user.id, now - 24h) >= max_canceled_in_a_day {
@@ -165,10 +181,28 @@ fn check_size(db: State, user: User, lines: [Line]) {
 
 // ## What the loops above have done so far, for the proofs
 
-spec fn has_only_added_cups(before: State, after: State) -> Bool {
+// Each of these drinks has a new cup, with its note, and no other cup or note has changed.
+pub spec fn adds_tray(
+  before: State,
+  after: State,
+  order_number: Int,
+  customer_id: Text,
+  drinks: [TrayDrink],
+) -> Bool {
   every id: Int {
-    after.cups.row(id) == before.cups.row(id)
-      or (before.cups.row(id) is none and after.cups.row(id)?.status is some(:waiting))
+    position = id - order_number * 1000 - 1
+    if 0 <= position < drinks.size {
+      drink = drinks[position]
+      before.cups.row(id) is none
+        and after.cups.row(id) == drink.cup(order_number, customer_id)
+        and if drink.note is none {
+          after.notes.row(id) == before.notes.row(id)
+        } else {
+          before.notes.row(id) is none and after.notes.row(id) == drink.note
+        }
+    } else {
+      after.cups.row(id) == before.cups.row(id) and after.notes.row(id) == before.notes.row(id)
+    }
   }
 }
 
@@ -187,7 +221,7 @@ spec fn has_added(before: State, after: State, added: [Waiting]) -> Bool {
   }
 }
 
-proof fn joins_the_end(before: State, after: State, added: [Waiting]) {
+pub proof fn joins_the_end(before: State, after: State, added: [Waiting]) {
   require has_added(before, after, added), queue_spec.is_oldest_first(added)
   require every drink in added {
     every id: Int { before.cups.row(id) is none or id < drink.id }

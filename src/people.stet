@@ -106,6 +106,17 @@ export mutation set_disabled(
   spec others = (old db).queue().waiting.filter(drink => drink.customer_id != id)
   claim if succeeds and is_disabled { db.queue().waiting == others and db.turns == (old db).turns }
 
+  // No booking of theirs is left to join, and nobody else's is touched.
+  claim if succeeds and is_disabled {
+    every booking_id: Text {
+      if db.bookings.row(booking_id) is some(booking) and booking.customer_id == id {
+        booking.fate is not :coming
+      } else {
+        db.bookings.row(booking_id) == (old db).bookings.row(booking_id)
+      }
+    }
+  }
+
   // A refusal takes nothing away, and enabling someone brings nothing back.
   claim if fails or not is_disabled { identical(db, old db) }
 
@@ -121,7 +132,26 @@ export mutation set_disabled(
 }
 
 fn cancel_bookings(edit db: State, tx: Tx, customer_id: Text) {
-  for (id, booking) in db.bookings.all_with_key(it => it.coming_for, customer_id).to_list() {
+  claim every id: Text {
+    if (old db).bookings.row(id) is some(was)
+        and was.customer_id == customer_id
+        and was.fate is :coming {
+      db.bookings.row(id) == Booking { ..was, fate: :canceled(tx.user_id, tx.now) }
+    } else {
+      db.bookings.row(id) == (old db).bookings.row(id)
+    }
+  }
+
+  theirs = db.bookings.all_with_key(it => it.coming_for, customer_id).to_list()
+  for done, (id, booking) in theirs {
+    invariant every other: Text {
+      if (old db).bookings.row(other) is some(was) and theirs[..done].has((other, was)) {
+        db.bookings.row(other) == Booking { ..was, fate: :canceled(tx.user_id, tx.now) }
+      } else {
+        db.bookings.row(other) == (old db).bookings.row(other)
+      }
+    }
+
     db.bookings.put(id, Booking { ..booking, fate: :canceled(tx.user_id, tx.now) })
   }
 }

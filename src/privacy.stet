@@ -1,7 +1,9 @@
 // Proves that adding someone else's note changes nothing in the queue or the quote that a customer
-// is sent, or in a refusal. Nothing calls this code. access.tests tries the other calls.
+// is sent, or in a refusal, and that a booking changes nothing in the queue. Nothing calls this
+// code. access.tests tries the other calls.
 import server/backend { Now, User }
 import server/private_rows { Private }
+import ./booked_trays { Booking }
 import ./orders { Line }
 import ./queue
 import ./roles { Role }
@@ -47,5 +49,20 @@ pub fn quote_hides_note(
   before = outcome(() => orders.quote(user, db, now, lines))
   db.notes.put(cup_id, note)
   after = outcome(() => orders.quote(user, db, now, lines))
+  proof_only(identical(before, after))
+}
+
+pub fn board_hides_booking(
+  edit db: State,
+  user: User,
+  now: Now,
+  id: Text,
+  booking: Booking,
+) -> ProofOnly<Bool> fails nothing {
+  claim result
+
+  before = outcome(() => queue.board(user, db, now))
+  db.bookings.put(id, booking)
+  after = outcome(() => queue.board(user, db, now))
   proof_only(identical(before, after))
 }

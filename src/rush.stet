@@ -11,6 +11,9 @@ pub data Rush { finished: List<Cup>, baristas: Size }
 pub fn Rush.allowance(self, customer_id: Str, tray: [Minutes]) -> Int {
   require not tray.is_empty()
 
+  // It's never more than the drinks after the first take, so a single drink has none.
+  claim 0 <= result <= tray[1..].sum(minutes => Int(minutes))
+
   later = tray[1..].sum(minutes => Int(minutes))
   capacity = window_minutes * max(1, @baristas)
   for_others = @finished.sum(cup => if cup.customer_id == customer_id { 0 } else { cup.minutes })

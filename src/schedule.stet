@@ -1,9 +1,15 @@
 // When each booking joins the queue.
+part proofs/joining
+
+import server/backend { Now }
 import server/saved_state { Tx }
 import ./booked_trays { Booking }
+import ./booking_rules { joining, joining_drink }
 import ./cups { Cup }
+import ./fairness { Turns, Waiting }
 import ./forecast { Forecast }
 import ./orders
+import ./queue_spec
 import ./state { Order, State }
 
 const max_early = 2h
@@ -14,17 +20,71 @@ pub fn each_minute(edit db: State, edit tx: Tx) {
   look(edit db, tx.now)
 }
 
-pub fn look(edit db: State, now: Moment) {
+pub fn look(edit db: State, now: Now) {
+  claim is_look(old db, db, now)
+
+  // Nothing keeps a booking out once its time has come, whatever the menu or the limits say.
+  claim every id: Text {
+    if db.bookings.row(id) is some(booking) and booking.at <= now { booking.fate is not :coming }
+  }
+
+  claim gives_no_priority(old db, db, now) by { joiners_go_last(old db, db, now) }
+
+  // This is for the rules, which compare the turns themselves.
+  claim db.turns == (old db).turns or db.turns == (old db).turns_at(now)
+
+  turns = db.turns_at(now)
+  mark_missed(edit db, now)
+  due = due_among(db, db.coming_bookings(now + max_early), turns, now)
+  if not due.is_empty() { db.turns = turns }
+  spec marked = db
+  for done, id in due {
+    invariant is_look(old db, db, now) and db.orders.size() == marked.orders.size() + done
+    invariant every other: Text {
+      if due[..done].has(other) {
+        db.bookings.row(other)?.fate is some(:joined(_))
+      } else {
+        db.bookings.row(other) == marked.bookings.row(other)
+      }
+    }
+
+    spec before = db
+    join(edit db, id, now)
+    proof one_more_joins(old db, before, db, id, now)
+  }
+}
+
+// The queue is just as it would be after ordinary orders at this moment, and it's unchanged if no
+// booking joins. `orders.place` claims the same of one order.
+pub spec fn gives_no_priority(before: State, after: State, now: Moment) -> Bool {
+  (was, queue) = (before.queue(), after.queue())
+  if after.orders.size() == before.orders.size() { return queue == was }
+
+  rested = if before.has_rested(now) { was.after_rest() } else { was }
+  queue.served == rested.served and if before.is_valid() { begins_with(queue.waiting, was.waiting) }
+}
+
+spec fn begins_with(drinks: [Waiting], start: [Waiting]) -> Bool {
+  drinks.size >= start.size and drinks[..start.size] == start
+}
+
+fn mark_missed(edit db: State, now: Now) {
+  claim every id: Text {
+    if (old db).bookings.row(id) is some(was) and was.fate is :coming and now >= was.at + 30m {
+      db.bookings.row(id) == Booking { ..was, fate: :missed }
+    } else {
+      db.bookings.row(id) == (old db).bookings.row(id)
+    }
+  }
+
   for (id, booking) in db.coming_bookings(now) {
     if booking.is_too_late(now) { db.bookings.put(id, Booking { ..booking, fate: :missed }) }
   }
-
-  due = due_among(db, db.coming_bookings(now + max_early), now)
-  if not due.is_empty() { db.turns = db.turns_at(now) }
-  for id in due { join(edit db, id, now) }
 }
 
 fn join(edit db: State, id: Text, now: Moment) {
+  claim joins(old db, db, id, now)
+
   booking = db.bookings.get(id) else panic("bookings are never removed")
   order = Order { customer_id: booking.customer_id, placed_at: now, booking_id: id }
   order_number = orders.add_order(edit db, order, booking.drinks)
@@ -33,11 +93,24 @@ fn join(edit db: State, id: Text, now: Moment) {
 
 // Takes the bookings one at a time, and gives the ids of those that join, in the order that they
 // do.
-fn due_among(db: State, soon: [(Text, Booking)], now: Moment) -> List<Text> {
-  (turns, barista_ids, rush) = (db.turns_at(now), db.baristas(now), db.rush(now))
+fn due_among(db: State, soon: [(Text, Booking)], turns: Turns, now: Now) -> List<Text> {
+  claim result.all_distinct(id => id)
+  claim every id in result {
+    any (other, _) in soon { other == id }
+  }
+
+  claim every (id, booking) in soon { booking.at > now or result.has(id) }
+
+  (barista_ids, rush) = (db.baristas(now), db.rush(now))
   var queue = Imagined { open_cups: db.open_cups(), order_count: db.orders.size() }
   var due = Set<Text>()
-  for (id, booking) in soon {
+  for done, (id, booking) in soon {
+    invariant every joiner in due {
+      any (other_id, _) in soon { other_id == joiner }
+    }
+
+    invariant every (other_id, other) in soon[..done] { other.at > now or due.has(other_id) }
+
     // Meetings often start together, so it allows for the others that could join first.
     var tried = copy queue
     for (other_id, other) in soon {

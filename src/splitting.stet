@@ -6,10 +6,10 @@ part proofs/splitting
 import ./fairness { Waiting }
 import ./queue_spec { Queue, place_in }
 
-// The claims on `orders.place`, `orders.cancel`, `people.set_disabled` and `bar.take_next` show
-// that these are what the server does to its queue. A press is a barista asking for the next drink.
-// In a `rest`, neither bar makes anything for two minutes. In a `lull`, that's only so where the
-// order was split.
+// The claims on `orders.place`, `orders.cancel`, `schedule.look`, `people.set_disabled` and
+// `bar.take_next` show that these are what the server does to its queue. A press is a barista
+// asking for the next drink. In a `rest`, neither bar makes anything for two minutes. In a `lull`,
+// that's only so where the order was split.
 pub spec type Event = order(Waiting) | cancel(Waiting) | press | rest | lull
 
 pub spec data Bar { queue: Queue, started: List<Waiting> = [] }

@@ -249,6 +249,13 @@ pub State is saved_state.Stored {
 
     are_numbered = after.cups.all_changes(before.cups, (id, _, _) => after.has_given_out(id))
     checks.guard_rule("a cup's id is from an order that has been placed", are_numbered)
+    prove if checks.have_passed() { are_numbered }
+    prove if before.is_valid() and checks.have_passed() {
+      every id: Int {
+        after.cups.row(id) == before.cups.row(id) or after.has_given_out(id)
+      }
+    }
+
     proved require if before.is_valid() and checks.have_passed() { after.is_valid() }
   }
 }
