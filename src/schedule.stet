@@ -104,6 +104,13 @@ fn due_among(db: State, soon: [(Text, Booking)], turns: Turns, now: Now) -> List
   (barista_ids, rush) = (db.baristas(now), db.rush(now))
   var queue = Imagined { open_cups: db.open_cups(), order_count: db.orders.size() }
   var due = Set<Text>()
+
+  // Each customer's drinks that are waiting, or are in the bookings that have been taken so far.
+  var drink_counts = Map<Text, Int>()
+  for drink in cups.waiting_among(queue.open_cups) {
+    drink_counts.get_or_insert(drink.customer_id, 0) += 1
+  }
+
   for done, (id, booking) in soon {
     invariant every joiner in due {
       any (other_id, _) in soon { other_id == joiner }
@@ -111,25 +118,36 @@ fn due_among(db: State, soon: [(Text, Booking)], turns: Turns, now: Now) -> List
 
     invariant every (other_id, other) in soon[..done] { other.at > now or due.has(other_id) }
 
-    // Meetings often start together, so it allows for the others that could join first.
-    var tried = copy queue
-    for (other_id, other) in soon {
-      if other_id != id and other.at <= booking.at and not due.has(other_id) {
-        _ = tried.order(other)
+    drink_counts.get_or_insert(booking.customer_id, 0) += booking.drinks.size
+    left = booking.at - now
+    if left > 1m * least_quote(drink_counts, booking.customer_id, barista_ids.size) {
+      // Meetings often start together, so it allows for the others that could join first.
+      var tried = copy queue
+      for (other_id, other) in soon {
+        if other_id != id and other.at <= booking.at and not due.has(other_id) {
+          _ = tried.order(other)
+        }
       }
+
+      cup_ids = tried.order(booking)
+      quote = Forecast(tried.open_cups, turns, barista_ids, now).estimate(cup_ids, now)
+        else panic("a booking has a drink")
+      allowance = rush.allowance(booking.customer_id, booking.drinks.map(drink => drink.minutes))
+      if left > 1m * (quote.minutes + allowance) { continue }
     }
 
-    cup_ids = tried.order(booking)
-    quote = Forecast(tried.open_cups, turns, barista_ids, now).estimate(cup_ids, now)
-      else panic("a booking has a drink")
-    allowance = rush.allowance(booking.customer_id, booking.drinks.map(drink => drink.minutes))
-    if booking.at - now <= 1m * (quote.minutes + allowance) {
-      due.add(id)
-      _ = queue.order(booking)
-    }
+    due.add(id)
+    _ = queue.order(booking)
   }
 
   due.keys()
+}
+
+// A customer's last drink waits for every earlier round, and no drink takes under a minute. This
+// saves a forecast for most bookings when thousands are due, which would otherwise take too long.
+fn least_quote(drink_counts: Map<Text, Int>, customer_id: Text, baristas: Size) -> Size {
+  last_round = drink_counts.get(customer_id) else panic("their own drinks are counted")
+  drink_counts.values().sum(count => min(count, last_round - 1)) / max(1, baristas) + 1
 }
 
 // The queue as it would be if some bookings were ordered.

@@ -285,3 +285,27 @@ test "a look agrees with a plain model" (generated: Bar, wishes: Wishes) {
   look(edit db, now)
   expect db.bookings.all().values().map(booking => booking.fate) == plain_look(bar, wishes)
 }
+
+test "the least quote is never more than the quote, even if every drink takes a minute" (
+  generated: Bar,
+  last: Customer,
+) {
+  bar = Bar { ..generated, served: Set.of(generated.served).keys() }
+  asked = (bar.waiting.map(it => it.0) + [last]).map(customer => (customer, Length(1)))
+  counts = Map.of(Customer.all, who => (Text(who.name), asked.count(it => it.0 == who)))
+  expect least_quote(counts, last.name, bar.baristas) <= plain_quote(bar, asked, 1)
+}
+
+// With a forecast for each, the look ran out of time, and so none of these ever joined.
+test "11,000 bookings for one minute all join" {
+  set_time_limit(2m)
+  now = today_at(9, 0)
+  var db = state.last_busy_at(now)
+  for i in 0..11_000 {
+    drinks = [TrayDrink { name: "Espresso", minutes: 1 }]
+    db.bookings.insert(i.zero_pad(5), Booking { customer_id: "{i / 50}", at: now + 2h, drinks })
+  }
+
+  look(edit db, now)
+  expect db.waiting().size == 11_000
+}
