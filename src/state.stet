@@ -201,7 +201,7 @@ pub State is saved_state.Stored {
     proved require kept_small
 
     kept_bookings = tx.keeps_rule(
-      "a booking keeps its customer and its drinks",
+      "a booking keeps its customer and its drinks, and its notes are theirs",
       booking_rules.bookings_stay_as_booked(before, after),
     )
     proved require kept_bookings

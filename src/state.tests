@@ -215,6 +215,15 @@ test "only its customer makes or moves a booking" {
   expect is_saved == (user_id == "ann")
 }
 
+test "a booking's notes are its customer's" {
+  bos = Booking { ..meeting(), customer_id: "bo" }
+  expect not is_allowed("bo", db => db.bookings.put("another", bos))
+  expect is_allowed("bo", db => db.bookings.put("another", Booking {
+    ..bos,
+    drinks: bos.drinks[1..],
+  }))
+}
+
 test "a booking is canceled by its customer or by staff, in their own name" {
   (user_id, by_id) = (each("ann", "bo", "sam"), each("ann", "bo", "sam"))
   canceled = Booking { ..meeting(), fate: :canceled(by_id, noon) }
