@@ -31,7 +31,7 @@ And of particular calls, that:
 - An order adds as many drinks as were asked for, and leaves its customer with at most 50 waiting or found to be booked. A cancellation removes just the drinks that it names. Finishing a drink moves nobody.
 - A booking has the time and the number of drinks that were asked for, and that time is in the next seven days, as it is after a move. It's only accepted if it fits within the 50. Counting someone's booked drinks is only tested.
 - After a look, no booking whose time has come is still waiting to join. That a look is made each minute, and how long before its time a booking joins, are only tested.
-- Booking, moving and looking leave the queue unchanged unless a booking joins. If one does, everything that was waiting stays ahead of its drinks in the order of asking, and the turns are as they would be after an order. Canceling a booking leaves the queue alone, and never succeeds once it has joined.
+- Booking, moving and looking leave the queue unchanged unless a booking joins. If one does, its drinks count as asked for after all that were waiting, and the turns are as they would be after an order. Canceling a booking leaves the queue alone, and never succeeds once it has joined.
 - A barista with free hands is given a drink if any is waiting, a drink that's being made can be finished, and people can cancel their own waiting drinks.
 - The queue's rounds have each waiting drink exactly once, in the order that baristas will get them if nobody orders or cancels. As they're dealt, each round has one drink for each customer who has any left.
 - The number of drinks ahead of your last one is exact, on the same terms. An order has an estimate just while one of its drinks is still to come.
