@@ -6,9 +6,9 @@ import ./state { Order, State }
 pub fn bookings_stay_as_booked(before: State, after: State) -> Bool {
   after.bookings.all_changes(before.bookings, (_, old_booking, new_booking) => {
     booking = new_booking else return false
-    was = old_booking else {
-      return booking.drinks.all(drink => drink.note is none or drink.note?.owner == booking.customer_id)
-    }
+    was = old_booking else return booking.drinks.all(
+      drink => drink.note is none or drink.note?.owner == booking.customer_id
+    )
 
     booking.customer_id == was.customer_id and booking.drinks == was.drinks
   })
