@@ -1,7 +1,8 @@
 # Notes
 
 ## Open questions
-- **May someone who has canceled 500 drinks still move a booking?** They can't book, and a booking can be moved "to any time that they could book". That's read as a limit on the time alone, so they may, since a move adds no drinks.
+- **Should a remake go ahead of other customers' turns?** It's to be made "as soon as it can be", but nobody may get a second turn while someone who was already waiting hasn't had one. That rule is kept, so a remake is its customer's next turn. While their last turn is remembered, it waits for the rest of the round, and for any newcomers, even those who order after the press.
+- **What should a canceled remake leave?** For now the order shows that drink as canceled, since the first one was no good. So if "Make again" was pressed by mistake, canceling doesn't make the drink ready again.
 
 ## Rules that always hold
 Who may see and do what:
@@ -10,7 +11,7 @@ Who may see and do what:
 - A customer sees the menu and the queue, with each drink and whose it is. They order, cancel and pick up only for themselves, and see only their own past orders.
 - Only the customer and the staff can read a note on a drink.
 - Until a booking joins the queue, only its customer and staff can see or cancel it, and only its customer can move it.
-- Staff are the baristas. Only they change the menu, take a drink or mark one done. They may cancel anyone's waiting drink, and they queue for their own like everyone else.
+- Staff are the baristas. Only they change the menu, take a drink, mark one done or have one made again. They may cancel anyone's waiting drink, and they queue for their own like everyone else.
 - Admins are staff who also give out roles.
 
 The queue:
@@ -27,17 +28,19 @@ The queue:
 - Only your own cancellations count against you.
 - A booking joins the queue at most once, whole and as booked. Only being canceled or missed keeps it out.
 - Booking gains no place. It has none until it joins, and then the queue is just as if its customer had ordered at that moment.
+- A finished drink gets at most one replacement, and only when staff ask for it.
+- A replacement has the same customer, name, minutes and note as the drink that it replaces.
 
 ## Other rules
 - A turn is one drink being started, however long it takes to make.
-- In each round, those who haven't had a turn go first, in the order that they came. The rest follow, longest since their turn first. A customer's own drinks are made in the order that they asked for them.
+- In each round, those who haven't had a turn go first, in the order that they came. The rest follow, longest since their turn first. A customer's own drinks are made in the order that they asked for them. Remakes are the exception to both orders, as below.
 - A newcomer goes ahead of a tray that has had a turn, so that tray waits for as long as newcomers keep coming.
 - A turn is forgotten once the line has come round to you and found nothing waiting. The line also comes round once nothing has been made for two minutes: to whoever is next, or all the way if nobody is waiting. So someone who orders later in a barista's break doesn't go ahead of the next drink, even if that's a tray's second.
 - The drinks ahead of your last one are those still waiting, including your own.
 - A note has up to 80 characters, and can't be changed once it's ordered or booked.
 - A tray that hasn't been ordered or booked stays in its tab, with its notes, until that's closed or the customer signs out.
-- A customer can have 50 drinks waiting or booked, over all their orders and bookings, so a booking always has room to join.
-- Someone who has canceled 500 of their own drinks in the last 24 hours, waiting or booked, can't order or book. They can still cancel, and their bookings still join.
+- A customer can have 50 drinks waiting or booked, over all their orders and bookings, so a booking always has room to join. A remake counts toward the 50, but can take them over it.
+- Someone who has canceled 500 of their own drinks in the last 24 hours, waiting or booked, can't order or book. They can still cancel and move a booking, their bookings still join, and their drinks can still be made again.
 - Disabling someone cancels their waiting drinks and their bookings as the bar's cancellation, so these don't count toward their 500. Started drinks are finished as usual. Enabling them brings back no drink, booking or turn. If the disabling is refused, nothing is canceled. People says beforehand that disabling cancels both.
 - A drink takes 1 to 30 whole minutes, and no two on the menu share a name.
 - A sold-out drink can't be ordered or booked, but any that are waiting stay in the queue.
@@ -48,6 +51,16 @@ The queue:
 - Someone who is disabled or made a member leaves the bar at once. If that's undone, they count again only from taking a drink, and not from finishing one that they still held. A drink in their hands stays started. A change between staff and admin leaves them at the bar.
 - A finished order is shown as ready until it's picked up, or for 15 minutes.
 - A customer's history goes back 100 orders.
+
+Remakes:
+- Bar lists the drinks that were finished less than 15 minutes ago, latest first, with customer and note. Any of the staff can press "Make again" on one, and it then leaves the list for good. Any other drink is refused, saying why.
+- It's also refused while the drink's customer is disabled, since they're to have nothing waiting.
+- The fresh drink waits like any other, whatever has happened to the menu, and starting it is a turn. Once it's done, it's listed and can be made again itself.
+- It counts as asked for before every drink that was ordered, and after earlier remakes. So it goes ahead of its customer's other drinks, and if they have no turn remembered, ahead of everyone's.
+- It takes the first drink's place in the order: on the card, in the queue's counts, on the barista's screen, in History and in "Order again". The card says "Being made again" until it's done, and the barista's screen says "Remake".
+- The order isn't ready until then, and comes back under Order if it had been picked up. It's out of History meanwhile, and its minutes waited then run until the fresh drink was done.
+- While it's waiting, it can be canceled like any other drink. The order then shows that drink as canceled.
+- Both drinks count as made in the last hour, and toward how busy the bar is.
 
 The rush:
 - A tray's allowance is the minutes of its drinks after the first, times how busy the bar is, rounded up. The first is the one at the top of the tray.
