@@ -192,11 +192,12 @@ test "a booking that the bar cancels says so for a day, and never joins" with sc
   })
 }
 
-test "canceling your own bookings counts toward the 500, and the rest still join" with scenarios {
+test "canceling your own bookings counts toward the 500, and the rest still move and join"
+    with scenarios {
   play(() => {
     (admin, cy, tomorrow) = (open_bar(), joined("cy"), today_at(9, 0) + 24h)
     is_own = each(true, false)
-    _ = book_for(cy, today_at(11, 0), "Tea")
+    kept = book_for(cy, today_at(10, 30), "Tea")
     for _ in 0..20 {
       id = book_for(cy, tomorrow, "Tea", quantity: 25)
       call_off(
@@ -209,6 +210,7 @@ test "canceling your own bookings counts toward the 500, and the rest still join
     expect order(cy, "Tea") fails e and e.message.starts_with("You've canceled too many")
     expect book_for(cy, tomorrow, "Tea") fails e
       and e.message.starts_with("You've canceled too many")
+    cy.send(Server.bookings.move(kept, today_at(11, 0)))
     expect_to_join(admin, 10, 58, ["#1 cy 1"])
     wait_until(24 + 9, 1)
     order(cy, "Tea")
