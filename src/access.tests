@@ -124,6 +124,7 @@ fn set_up_users(name: Str) -> Customer {
       "/_calls/people/*",
       "/_calls/bar/*",
       "/_calls/bookings/coming",
+      "/_calls/remakes/*",
       "/_calls/menu/* except /_calls/menu/list",
     ],
     refused: [(signed_out, "/_calls/account/my_name"), (clerk, only_for_admins)],

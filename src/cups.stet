@@ -12,6 +12,7 @@ pub data Cup {
   drink: DrinkName,
   minutes: Minutes,
   status: Status = :waiting,
+  replaces: Int? = none,  // the id of the finished cup, if this is a remake
 }
 
 // A drink that has been picked from the menu, and isn't in the queue yet.
@@ -27,6 +28,16 @@ pub fn id_of(order_number: Int, position: Int) -> Int {
   require 0 <= position < 999
 
   order_number * 1000 + position + 1
+}
+
+// Remakes count up from far below zero. So they sort as they were asked for, before every cup that
+// was ordered, and an order can have any number of them.
+pub const first_remake_id = -1_000_000_000_000
+
+pub fn id_of_remake(earlier_remakes: Size) -> Int {
+  require first_remake_id + earlier_remakes < 0
+
+  first_remake_id + earlier_remakes
 }
 
 pub fn order_number_in(cup_id: Int) -> Int { cup_id / 1000 }
@@ -84,12 +95,14 @@ pub data CupIndexes {
   closed_at: store.Index<Moment>,
   barista: store.Index<Text>,
   withdrawn: store.Index<(Text, Moment)>,  // by its customer, if they canceled it themselves
+  replaced: store.Index<Int>,
 }
 
 pub CupIndexes is store.Indexes<Int, Cup> {
   fn add_keys(edit self, _id: Int, cup: Cup) {
     @order.add(cup.order_number)
     @is_open.add(cup.is_open())
+    if cup.replaces is some(spilled_id) { @replaced.add_unique(spilled_id) }
     match cup.status {
       :waiting => {}
       :making(barista_id, _) => @barista.add_unique(barista_id)  // Each makes one at a time.

@@ -85,6 +85,10 @@ pub fn State.cups_of(self, order_number: Int) -> Map<Int, Cup> {
   @cups.all_with_key(it => it.order, order_number).to_map()
 }
 
+pub fn State.replacement_of(self, cup_id: Int) -> (Int, Cup)? {
+  @cups.find(it => it.replaced, cup_id)
+}
+
 pub fn State.wanted_cups_of(self, order_number: Int) -> Map<Int, Cup> {
   var wanted = @cups_of(order_number)
   wanted.retain((_, cup) => cup.status is not :canceled(_, _))

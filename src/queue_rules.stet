@@ -1,6 +1,7 @@
 // The rules of the queue. Each compares the State before and after a change, for `State.rules`.
 import ./booking_rules { joining, joining_drink }
 import ./cups { Cup }
+import ./remake_rules { reopens }
 import ./state { State }
 
 pub fn cups_only_move_forward(before: State, after: State) -> Bool {
@@ -55,6 +56,7 @@ pub fn cups_are_in_the_right_hands(
   after.cups.all_changes(before.cups, (id, _, new_cup) => {
     cup = new_cup else return false
     match cup.status {
+      :waiting if cup.replaces is not none => is_staff
       :waiting => cup.customer_id == user_id or joining_drink(before, after, id) is not none
       :making(barista_id, _) => is_staff and barista_id == user_id
       :done(_) => is_staff
@@ -69,6 +71,7 @@ pub fn canceled_cups_dont_pile_up(before: State, after: State, now: Moment) -> B
   after.cups.all_changes(before.cups, (id, old_cup, new_cup) => {
     cup = new_cup else return true
     old_cup is not none
+      or cup.replaces is not none
       or joining_drink(before, after, id) is not none
       or before.withdrawn_since(cup.customer_id, now - 24h) < 500
   })
@@ -83,18 +86,23 @@ pub fn baristas_arrive_by_taking_a_cup(before: State, after: State) -> Bool {
 }
 
 pub fn orders_are_own(before: State, after: State, user_id: Str) -> Bool {
-  after.orders.all_old_rows(before.orders, order => order.customer_id == user_id)
-    and after.orders.all_changes(before.orders, (number, _, new_order) => {
-      order = new_order else return true
-      order.customer_id == user_id
-        or joining(before, after, number)?.customer_id == order.customer_id
-    })
+  after.orders.all_changes(before.orders, (number, old_order, new_order) => {
+    if reopens(before, after, number) { return true }
+    if old_order is some(was) and was.customer_id != user_id { return false }
+    order = new_order else return true
+    order.customer_id == user_id or joining(before, after, number)?.customer_id == order.customer_id
+  })
 }
 
+// The exception is that a remake goes before every cup that was ordered.
 pub spec fn new_cups_go_last(before: State, after: State) -> Bool {
   every id: Int {
-    if before.cups.row(id) is none and after.cups.row(id) is not none {
-      every earlier: Int { before.cups.row(earlier) is none or earlier < id }
+    if before.cups.row(id) is none and after.cups.row(id) is some(cup) {
+      every other_id: Int {
+        if before.cups.row(other_id) is some(other) {
+          (id < other_id) == (cup.replaces is not none and other.replaces is none)
+        }
+      }
     }
   }
 }

@@ -11,6 +11,7 @@ import ./menu
 import ./orders
 import ./people
 import ./queue
+import ./remakes
 import ./reset
 import ./schedule
 import ./state { database }
@@ -33,6 +34,7 @@ pub fn add(edit router: backend.Router) {
   orders.add_routes(edit router)
   people.add_routes(edit router)
   queue.add_routes(edit router)
+  remakes.add_routes(edit router)
   reset.add_routes(edit router)
   tracking.add_routes(edit router)
   backend.add_sign_out(edit router, database)

@@ -14,6 +14,7 @@ import ./fairness { Turns, Waiting }
 import ./forecast { Forecast }
 import ./queue_rules
 import ./queue_spec { Queue, is_oldest_first }
+import ./remake_rules
 import ./roles { Role }
 import ./rush { Rush }
 import ./turn_taking
@@ -63,6 +64,7 @@ pub type State {
   pub at_bar_until: store.Table<Text, Moment> = store.Table(),
 
   pub turns: Turns = Turns {},
+  pub remake_count: Size = 0,
   last_busy: Moment = Moment.epoch(),  // when a drink was last finished
 }
 
@@ -73,11 +75,19 @@ pub fn State.set_status(edit self, cup_id: Int, status: Status) {
   @cups.put(cup_id, Cup { ..cup, status })
 }
 
-// Whether this id is lower than any that the next order's cups will get.
-fn State.has_given_out(self, cup_id: Int) -> Bool { cups.order_number_in(cup_id) <= @orders.size() }
+// Whether this id is lower than any that the next order's cups will get, or the next remake.
+fn State.has_given_out(self, cup_id: Int, cup: Cup) -> Bool {
+  if cup.replaces is none {
+    return cup_id >= 0 and cups.order_number_in(cup_id) <= @orders.size()
+  }
+
+  cup_id < 0 and cup_id < cups.first_remake_id + @remake_count
+}
 
 pub spec fn State.is_valid(self) -> Bool {
-  every id: Int { @cups.row(id) is none or @has_given_out(id) }
+  every id: Int {
+    if @cups.row(id) is some(cup) { @has_given_out(id, cup) }
+  }
 }
 
 pub proof fn new_state_is_valid() { claim State {}.is_valid() }
@@ -116,6 +126,7 @@ pub State is saved_state.Stored {
       cups: _,
       bookings: _,
       turns: _,
+      remake_count: _,
       last_busy: _,
     } = after
 
@@ -131,8 +142,9 @@ pub State is saved_state.Stored {
     only_own_notes = notes.all_changes(before.notes, (cup_id, old_note, new_note) => {
       note = new_note else return false
       is_callers = note.owner == tx.user_id and after.cups.get(cup_id)?.customer_id == tx.user_id
+      is_booked = booking_rules.joining_drink(before, after, cup_id)?.note == note
       old_note is none
-        and (is_callers or booking_rules.joining_drink(before, after, cup_id)?.note == note)
+        and (is_callers or is_booked or remake_rules.is_new_remake(before, after, cup_id))
     })
 
     kept_notes = tx.keeps_rule("a note is its customer's, and is never changed", only_own_notes)
@@ -236,6 +248,24 @@ pub State is saved_state.Stored {
     )
     proved require kept_one_order
 
+    kept_asking = tx.keeps_rule(
+      "only staff have a drink made again, within 15 minutes of when it was finished",
+      remake_rules.remakes_are_asked_for_in_time(before, after, is_staff, tx.now),
+    )
+    proved require kept_asking
+
+    kept_one_remake = tx.keeps_rule(
+      "a finished drink gets at most one replacement",
+      remake_rules.no_cup_is_replaced_twice(before, after),
+    )
+    proved require kept_one_remake
+
+    kept_likeness = tx.keeps_rule(
+      "a replacement has the same order, customer, name, minutes and note",
+      remake_rules.remakes_are_the_same_drink(before, after),
+    )
+    proved require kept_likeness
+
     // The tests that break a rule on purpose skip the proofs. package.stet lets no other code.
     if not tx.skips_proof {
       proved require turn_taking.takes_turns(before, after)
@@ -247,12 +277,18 @@ pub State is saved_state.Stored {
   fn invariants(before: State, after: State, edit checks: saved_state.Checks) {
     checks.guard_rule("orders are never removed", after.orders.size() >= before.orders.size())
 
-    are_numbered = after.cups.all_changes(before.cups, (id, _, _) => after.has_given_out(id))
-    checks.guard_rule("a cup's id is from an order that has been placed", are_numbered)
+    checks.guard_rule("remakes are never uncounted", after.remake_count >= before.remake_count)
+
+    are_numbered = after.cups.all_changes(before.cups, (id, _, new_cup) => {
+      new_cup is some(cup) and after.has_given_out(id, cup)
+    })
+
+    checks.guard_rule("a cup's id is from an order or a remake that was asked for", are_numbered)
     prove if checks.have_passed() { are_numbered }
     prove if before.is_valid() and checks.have_passed() {
       every id: Int {
-        after.cups.row(id) == before.cups.row(id) or after.has_given_out(id)
+        after.cups.row(id) == before.cups.row(id)
+          or (after.cups.row(id) is some(cup) and after.has_given_out(id, cup))
       }
     }
 

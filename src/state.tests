@@ -296,3 +296,81 @@ test "a booking joins from two hours before its time, and is missed from 30 minu
     fate: missed,
   })) == (left == -30)
 }
+
+// ## Remakes
+
+const fresh_id = cups.first_remake_id
+
+// Ann's cup 1 was finished this long before the change, and she has picked her order up.
+fn after_a_spill(ago: Duration = 1m) -> State {
+  var db = busy_bar()
+  db.set_status(1, :done(noon + 1h - ago))
+  _ = db.orders.update(1, order => { order.is_picked_up = true })
+  db
+}
+
+fn remake(edit db: State) {
+  id = cups.id_of_remake(db.remake_count)
+  db.remake_count += 1
+  db.cups.insert(id, Cup { ..tea_for("ann"), replaces: 1 })
+  db.notes.insert(id, Private<Note>("ann", "No nuts"))
+  _ = db.orders.update(1, order => { order.is_picked_up = false })
+}
+
+test "only staff have a drink made again, and only one that has just been finished" {
+  (user_id, ago) = (each("ann", "bo", "sam", ""), each(0s, 15m - 1ms, 15m))
+  expect is_allowed_from(after_a_spill(ago: ago), user_id, db => remake(edit db))
+    == (user_id == "sam" and ago < 15m)
+
+  var unfinished = after_a_spill()
+  unfinished.set_status(1, each(:waiting, :making("sam", noon + 1h), :canceled("ann", noon + 1h)))
+  expect not is_allowed_from(unfinished, "sam", db => remake(edit db))
+}
+
+test "a drink isn't replaced twice, even if its remake was canceled" {
+  var before = after_a_spill()
+  remake(edit before)
+  before.set_status(fresh_id, each(:waiting, :done(noon + 1h), :canceled("sam", noon + 1h)))
+  expect not is_allowed_from(before, "tia", db => remake(edit db))
+  expect not is_allowed_from(after_a_spill(), "tia", db => {
+    for _ in 0..2 { remake(edit db) }
+  })
+}
+
+type Mixup = customer | name | minutes | order | note | no_note | count | placed_at
+
+test "a replacement is the same drink, and brings nothing else" {
+  mixup = Mixup.all[each(0..Mixup.all.size)]
+  expect not is_allowed_from(after_a_spill(), "sam", db => {
+    remake(edit db)
+    match mixup {
+      :customer => _ = db.cups.update(fresh_id, cup => { cup.customer_id = "sam" })
+      :name => _ = db.cups.update(fresh_id, cup => { cup.drink = "Mocha" })
+      :minutes => _ = db.cups.update(fresh_id, cup => { cup.minutes = 10 })
+      :order => _ = db.cups.update(fresh_id, cup => { cup.order_number = 2 })
+      :note => db.notes.put(fresh_id, Private<Note>("ann", "Nuts"))
+      :no_note => db.notes.remove(fresh_id)
+      :count => db.remake_count = 0
+      :placed_at => _ = db.orders.update(1, order => { order.placed_at = noon + 1h })
+    }
+  })
+}
+
+test "neither a drink nor its replacement is given a note afterward" {
+  var before = after_a_spill()
+  remake(edit before)
+  for id in [1, fresh_id] { before.notes.remove(id) }
+  note = Private<Note>("ann", "No nuts")
+  expect not is_allowed_from(before, "ann", db => db.notes.put(each(1, fresh_id), note))
+}
+
+test "only a remake goes before the drinks that were ordered, or brings an order back" {
+  expect not is_allowed("ann", db => {
+    db.remake_count += 1
+    db.cups.put(fresh_id, tea_for("ann"))
+  })
+
+  expect not is_allowed_from(after_a_spill(), "sam", db => {
+    _ = db.orders.update(1, order => { order.is_picked_up = false })
+  })
+}
