@@ -21,6 +21,7 @@ pub data Job {
   minutes: Int,
   since: Moment,
   booked_for: Moment?,
+  is_remake: Bool,
 }
 
 pub data Station { job: Job?, is_at_bar: Bool }
@@ -39,11 +40,12 @@ fn job_of(db: State, barista: Staff) -> Job? {
     note: access.note_on(db, User.of_staff(barista), id),
     customer: account.name_of(db, cup.customer_id),
     order_number: cup.order_number,
-    position: wanted.count(other => other <= id),
+    position: 1 + (wanted.find(id) else panic("a cup that's being made hasn't been replaced")),
     order_size: wanted.size,
     minutes: cup.minutes,
     since,
     booked_for: db.booked_time_of(cup.order_number),
+    is_remake: cup.replaces is not none,
   }
 }
 

@@ -24,9 +24,9 @@ export query list(user: User, db: State) -> List<PastOrder> {
     .map(((number, order)) => past_order(db, user, number, order))
 }
 
-// Each of the order's drinks is listed with its own note, and nothing else is listed.
+// Each of the order's drinks is listed with its own note, and nothing else is, such as a remake.
 spec fn shows_its_own_cups(db: State, user: User, order: PastOrder) -> Bool {
-  ids = db.cups_of(order.number).keys()
+  ids = db.ordered_cups_of(order.number).keys()
   order.cups.size == ids.size and every i, shown in order.cups {
     db.cups.row(ids[i])?.drink == shown.drink and access.is_note_on(db, user, ids[i], shown.note)
   }
@@ -35,15 +35,14 @@ spec fn shows_its_own_cups(db: State, user: User, order: PastOrder) -> Bool {
 fn past_order(db: State, user: User, number: Int, order: Order) -> PastOrder {
   claim result.number == number and shows_its_own_cups(db, user, result)
 
-  ordered = db.cups_of(number)
-  last_done = ordered.values().filter_map(cup => cup.done_at()).max()
+  last_done = db.latest_cups_of(number).filter_map(((_, cup)) => cup.done_at()).max()
   PastOrder {
     number,
     placed_at: order.placed_at,
-    cups: ordered.map((id, cup) => PastCup {
+    cups: db.ordered_cups_of(number).map((id, cup) => PastCup {
       drink: cup.drink,
       note: access.note_on(db, user, id),
-      is_made: cup.status is :done(_),
+      is_made: db.latest_for(id, cup).1.status is :done(_),
     }),
     minutes_waited: last_done.map(at => (at - order.placed_at).round_up(1m) / 1m),
   }

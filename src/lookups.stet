@@ -77,6 +77,7 @@ pub fn State.next_up(self) -> Waiting? {
 
 pub fn State.being_made(self) -> List<Int> { @cups.all_by(it => it.barista).keys() }
 
+// This has the order's remakes too.
 pub fn State.cups_of(self, order_number: Int) -> Map<Int, Cup> {
   claim every id: Int {
     result.has(id) == (@cups.row(id)?.order_number == order_number)
@@ -85,13 +86,39 @@ pub fn State.cups_of(self, order_number: Int) -> Map<Int, Cup> {
   @cups.all_with_key(it => it.order, order_number).to_map()
 }
 
+pub fn State.ordered_cups_of(self, order_number: Int) -> Map<Int, Cup> {
+  claim every id: Int {
+    result.has(id)
+      == (@cups.row(id) is some(cup) and cup.order_number == order_number and cup.replaces is none)
+  }
+
+  var ordered = @cups_of(order_number)
+  ordered.retain((_, cup) => cup.replaces is none)
+  ordered
+}
+
 pub fn State.replacement_of(self, cup_id: Int) -> (Int, Cup)? {
   @cups.find(it => it.replaced, cup_id)
 }
 
+// The cup that now stands for this one. That's its last remake, or else itself.
+pub fn State.latest_for(self, cup_id: Int, take cup: Cup) -> (Int, Cup) {
+  var latest = (cup_id, cup)
+  while @replacement_of(latest.0) is some(fresh) { latest = fresh }
+  latest
+}
+
+// One cup for each drink that was ordered, in that drink's place.
+pub fn State.latest_cups_of(self, order_number: Int) -> List<(Int, Cup)> {
+  @ordered_cups_of(order_number).map((id, cup) => @latest_for(id, cup))
+}
+
 pub fn State.wanted_cups_of(self, order_number: Int) -> Map<Int, Cup> {
-  var wanted = @cups_of(order_number)
-  wanted.retain((_, cup) => cup.status is not :canceled(_, _))
+  var wanted = Map<Int, Cup>()
+  for (id, cup) in take @latest_cups_of(order_number) {
+    if cup.status is not :canceled(_, _) { wanted[id] = cup }
+  }
+
   wanted
 }
 

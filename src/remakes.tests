@@ -1,23 +1,30 @@
 import calls
 import tasks
+import test_tabs { css }
 import server/scenarios { TestClient, wait }
-import ./account { joined, signed_in }
+import ./account { joined }
 import ./bar { barista, make_one }
+import ./history { PastCup }
 import ./main { play, wait_until }
 import ./menu { Details, menu_item, open_bar }
 import ./orders { Line, order, order_and_cancel, rounds }
 import ./people { invited }
 import ./queue
+import ./tracking { summary }
 
 fn remake(staff: TestClient, cup_id: Int) -> Int { staff.send(Server.remakes.make_again(cup_id)) }
+
+fn finish_next_at(staff: TestClient, minute: Int) {
+  id = staff.send(Server.bar.take_next())
+  wait_until(9, minute)
+  staff.send(Server.bar.finish(id))
+}
 
 test "a remake is the drink that was made, whatever has happened to the menu" with scenarios {
   play(() => {
     (_, sam, tia, bo) = (open_bar(), barista("sam"), barista("tia"), joined("bo"))
     order(bo, "Mocha")
-    mocha = sam.send(Server.bar.take_next())
-    wait_until(9, 4)
-    sam.send(Server.bar.finish(mocha))
+    finish_next_at(sam, 4)
     item = menu_item(sam, "Mocha").id
     slower =
       calls.Edit.of(Details { name: "Mocha", minutes: 4 }, Details { name: "Mocha", minutes: 10 })
@@ -27,7 +34,7 @@ test "a remake is the drink that was made, whatever has happened to the menu" wi
       sam.send(Server.menu.remove(calls.Seen.of(menu_item(sam, "Mocha"))))
     }
 
-    _ = remake(tia, mocha)
+    _ = remake(tia, 1001)
     expect rounds(bo) == "bo Mocha" and bo.send(Server.queue.board()).minutes_to_clear == 4
   })
 }
@@ -160,5 +167,86 @@ test "someone who is disabled has no remake waiting, whichever came first" with 
     admin.send(Server.people.set_disabled(ann_id, false))
     _ = remake(admin, 1002)
     expect rounds(admin) == "ann Latte"
+  })
+}
+
+// ## The order that it's in
+
+test "an order isn't ready until its remake is done, and doesn't grow" with scenarios, test_tabs {
+  play(() => {
+    (_, sam, ann) = (open_bar(), barista("sam"), joined("ann"))
+    _ = ann.send(Server.orders.place([Line { drink: "Latte", note: "Oat milk" }]))
+    finish_next_at(sam, 3)
+    wait_until(9, 4)
+    _ = remake(sam, 1001)
+    (tab, at_bar) = (ann.open_tab("/"), sam.open_tab("/bar"))
+    expect summary(tab) == ["Order #1", "You're next", "3 min"] and rounds(ann) == "ann Latte"
+    expect tab.texts(css(".cup p, .cup small")) == ["Latte", "Oat milk", "Being made again"]
+    expect ann.send(Server.orders.pick_up(1)) fails e and e.message == "That order isn't ready yet."
+    expect ann.send(Server.history.list()).is_empty()
+
+    at_bar.click("Take the next drink")
+    expect at_bar.texts(css(".station :is(small, h2, .badge, .note)"))
+      == ["Order #1 · drink 1 of 1", "Latte for ann", "Remake", "Oat milk"]
+    expect summary(tab) == ["Order #1", "Being made now", "3 min"]
+    expect tab.is_visible("Being made again")
+
+    wait_until(9, 7)
+    at_bar.click("Done")
+    expect summary(tab) == ["Order #1", "Ready at the counter"]
+    expect tab.texts(css(".cup p, .cup small")) == ["Latte", "Oat milk", "Ready"]
+    expect sam.send(Server.queue.board()).made_in_last_hour == 2
+    tab.visit("/history")
+    expect tab.texts(css("tbody strong, tbody .badge")) == ["Latte", "Made"]
+    expect tab.texts(css("tbody tr > :nth-child(4)")) == ["8"]  // It took just over 7 minutes.
+    tab.click("Order again")
+    expect tab.texts(css(".tray strong, .tray output")) == ["Latte", "1"]
+    expect tab.value("Note for Latte") == "Oat milk"
+  })
+}
+
+test "a remake has its drink's place in the order, however often it's made" with scenarios {
+  play(() => {
+    (admin, ann) = (open_bar(), joined("ann"))
+    lines = [Line { drink: "Latte" }, Line { drink: "Tea", note: "Weak" }, Line { drink: "Mocha" }]
+    _ = ann.send(Server.orders.place(lines))
+    for _ in 0..2 { make_one(admin) }
+    var tea = 1002
+    for _ in 0..3 {
+      tea = remake(admin, tea)
+      expect ann.send(Server.tracking.current())[0].cups.map(it => (it.id, it.stage, it.is_remake))
+        == [(1001, :ready, false), (tea, :waiting, true), (1003, :waiting, false)]
+      expect ann.send(Server.queue.board()).orders.map(it => (it.made, it.wanted)) == [(1, 3)]
+      expect admin.send(Server.bar.take_next()) == tea
+      job = admin.send(Server.bar.station()).job else panic("it was just taken")
+      expect (job.position, job.order_size, job.note, job.is_remake) == (2, 3, "Weak", true)
+      admin.send(Server.bar.finish(tea))
+    }
+
+    mocha = admin.send(Server.bar.take_next())
+    expect admin.send(Server.bar.station()).job.map(it => (it.position, it.is_remake)) == (3, false)
+    admin.send(Server.bar.finish(mocha))
+    expect ann.send(Server.history.list())[0].cups
+      == lines.map(line => PastCup { drink: line.drink, note: line.note, is_made: true })
+  })
+}
+
+test "a drink whose remake is canceled isn't called ready" with scenarios, test_tabs {
+  play(() => {
+    (admin, ann) = (open_bar(), joined("ann"))
+    order(ann, "Tea")
+    make_one(admin)
+    (fresh, is_by_bar) = (remake(admin, 1001), each(true, false))
+    (if is_by_bar { admin } else { ann }).send(Server.orders.cancel([fresh]))
+    expected: List<Text> = if is_by_bar {
+      ["Order #1", "Sorry, the bar had to cancel this"]
+    } else {
+      []
+    }
+
+    expect summary(ann.open_tab("/")) == expected
+    expect ann.send(Server.queue.board()).orders.is_empty()
+    expect ann.send(Server.history.list()).map(past => (past.cups, past.minutes_waited))
+      == [([PastCup { drink: "Tea", note: "", is_made: false }], none)]
   })
 }

@@ -8,7 +8,7 @@ import ./state { State }
 
 pub type Stage = waiting | making | ready | canceled | canceled_by_staff
 
-pub data TrackedCup { key id: Int, drink: Text, note: Text, stage: Stage }
+pub data TrackedCup { key id: Int, drink: Text, note: Text, stage: Stage, is_remake: Bool }
 
 // The drinks that will be started before an order's last one, and how many are the customer's own.
 pub data Ahead { total: Int, own: Int }
@@ -64,20 +64,21 @@ fn tracked(db: State, user: User, outlook: Forecast, number: Int, now: Moment) -
   claim result.number == number and is_true_count(db, user, result)
   claim (result.estimate is none) == is_all_done(db, result)
 
-  ordered = db.cups_of(number)
+  cup_ids = db.cups_of(number).keys()
   TrackedOrder {
     number,
-    cups: ordered.map((id, cup) => TrackedCup {
+    cups: db.latest_cups_of(number).map(((id, cup)) => TrackedCup {
       id,
       drink: cup.drink,
       note: access.note_on(db, user, id),
       stage: stage_of(cup),
+      is_remake: cup.replaces is not none,
     }),
-    ahead: outlook.ahead_of_last(ordered.keys()).map(drinks => Ahead {
+    ahead: outlook.ahead_of_last(cup_ids).map(drinks => Ahead {
       total: drinks.size,
       own: drinks.count(drink => drink.customer_id == user.id),
     }),
-    estimate: outlook.estimate(ordered.keys(), now),
+    estimate: outlook.estimate(cup_ids, now),
     booked_for: db.booked_time_of(number),
   }
 }

@@ -8,7 +8,7 @@ import ./menu { menu_item, open_bar }
 import ./orders { Line, order, rounds }
 
 // The lines at the top of each order's card, once the page has caught up.
-fn summary(tab: BrowserTab) -> List<Text> {
+pub fn summary(tab: BrowserTab) -> List<Text> {
   wait(1s)
   tab.texts(css(".order header > :first-child > *, .estimate strong"))
 }

@@ -52,6 +52,7 @@ view InHand(job: Job) {
     <div>
       <small>"Order #{job.order_number} · drink {job.position} of {job.order_size}"</small>
       <h2>"{job.drink} for {job.customer}"</h2>
+      if job.is_remake { <p><strong class="badge warning">"Remake"</strong></p> }
       if not job.note.is_empty() { <p class="note">{job.note}</p> }
       if job.booked_for is some(at) {
         <p><strong>"Booked for {locale.moment_time(at)}"</strong></p>

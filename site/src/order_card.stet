@@ -83,7 +83,7 @@ view CupChip(cup: TrackedCup) {
     <div>
       <p>{cup.drink}</p>
       if not cup.note.is_empty() { <small><q>{cup.note}</q></small> }
-      <small>{label(cup.stage)}</small>
+      <small>{label(cup.stage, cup.is_remake)}</small>
     </div>
     if cup.stage is :waiting {
       <button
@@ -97,10 +97,11 @@ view CupChip(cup: TrackedCup) {
   </li>
 }
 
-table label(stage: Stage) -> Str {
-  :waiting           => "Waiting"
-  :making            => "Being made"
-  :ready             => "Ready"
-  :canceled          => "Canceled"
-  :canceled_by_staff => "Canceled by the bar"
+table label(stage: Stage, is_remake: Bool) -> Str {
+  :waiting or :making | true => "Being made again"
+  :waiting | _ => "Waiting"
+  :making | _ => "Being made"
+  :ready | _ => "Ready"
+  :canceled | _ => "Canceled"
+  :canceled_by_staff | _ => "Canceled by the bar"
 }
