@@ -1,12 +1,33 @@
 // Making a drink again, when it's been spilled or has turned out wrong.
 import calls
-import server/backend { Staff, Tx }
+import fields { Fields }
+import server/backend { Now, Staff, Tx, User }
 import ./access
 import ./account
 import ./cups { Cup }
 import ./state { State }
 
 const time_to_ask = 15m
+
+pub data FinishedCup { key id: Int, drink: Text, customer: Text, note: Text, at: Moment }
+
+pub FinishedCup is Fields
+
+export query finished(staff: Staff, db: State, now: Now) -> List<FinishedCup> {
+  replaceable(db, now).map(((id, cup)) => FinishedCup {
+    id,
+    drink: cup.drink,
+    customer: account.name_of(db, cup.customer_id),
+    note: access.note_on(db, User.of_staff(staff), id),
+    at: cup.done_at() else panic("only finished cups are listed"),
+  })
+}
+
+// The cups that were finished lately and haven't been replaced, latest first.
+fn replaceable(db: State, now: Moment) -> List<(Int, Cup)> {
+  closed = db.cups.all_by(it => it.closed_at).after(now - time_to_ask).reversed().to_list()
+  closed.filter(((id, cup)) => cup.status is :done(_) and db.replacement_of(id) is none)
+}
 
 // Returns the fresh cup's id. It's lower than any ordered cup's, so the drink is made as soon as
 // it can be without giving its customer a turn that's someone else's.

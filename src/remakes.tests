@@ -1,11 +1,11 @@
 import calls
 import tasks
-import test_tabs { css }
-import server/scenarios { TestClient, wait }
+import test_tabs { BrowserTab, css }
+import server/scenarios { TestClient, becomes_true, kill, start, wait }
 import ./account { joined }
 import ./bar { barista, make_one }
 import ./history { PastCup }
-import ./main { play, wait_until }
+import ./main { play, today_at, wait_until }
 import ./menu { Details, menu_item, open_bar }
 import ./orders { Line, order, order_and_cancel, rounds }
 import ./people { invited }
@@ -248,5 +248,121 @@ test "a drink whose remake is canceled isn't called ready" with scenarios, test_
     expect ann.send(Server.queue.board()).orders.is_empty()
     expect ann.send(Server.history.list()).map(past => (past.cups, past.minutes_waited))
       == [([PastCup { drink: "Tea", note: "", is_made: false }], none)]
+  })
+}
+
+// ## The list under Bar
+
+// Each row's drink, customer, note and time, once the page has caught up.
+fn listed(tab: BrowserTab) -> List<Text> {
+  wait(1s)
+  tab.texts(css(".finished tbody tr > :not(:last-child)"))
+    .chunks(4)
+    .map(row => "{row[0]}, {row[1]}, {row[2]}, {row[3].first_bytes(4)}")
+}
+
+test "an order that was picked up comes back, and stays after a restart" with scenarios, test_tabs {
+  play(() => {
+    (_, sam, ann) = (open_bar(), barista("sam"), joined("ann"))
+    order(ann, "Tea", quantity: 3)
+    for minute in [2, 4, 6] { finish_next_at(sam, minute) }
+    ann.send(Server.orders.pick_up(1))
+    wait_until(9, 7)
+    (tab, at_bar) = (ann.open_tab("/"), sam.open_tab("/bar"))
+    expect summary(tab).is_empty()
+    expect listed(at_bar) == ["Tea, ann, , 9:06", "Tea, ann, , 9:04", "Tea, ann, , 9:02"]
+    at_bar.click(css(".finished tbody tr:nth-child(2) button"))
+    if each(false, true) {
+      kill()
+      start([])
+      for open in [tab, at_bar] { open.reload() }
+    }
+
+    expect summary(tab) == ["Order #1 · 2 of 3 ready", "You're next", "2 min"]
+    expect tab.texts(css(".cup small")) == ["Ready", "Being made again", "Ready"]
+    expect listed(at_bar) == ["Tea, ann, , 9:06", "Tea, ann, , 9:02"]
+  })
+}
+
+test "a drink is listed for 15 minutes, and then refused even from an old screen"
+    with scenarios, test_tabs {
+  play(() => {
+    (_, sam, bo) = (open_bar(), barista("sam"), joined("bo"))
+    order(bo, "Espresso")
+    finish_next_at(sam, 1)
+    order_and_cancel(bo, bo, 1)
+    wait_until(9, 15)
+    tab = sam.open_tab("/bar")
+    expect listed(tab) == ["Espresso, bo, , 9:01"]
+    refusal = "That Espresso was finished at least 15 minutes ago, so it can't be made again."
+    is_out_of_date = each(false, true)
+    if is_out_of_date { tab.set_network(:offline) }
+    wait_until(9, 17)
+    if is_out_of_date {
+      tab.click("Make again")
+      tab.set_network(:ok)
+      expect becomes_true(30s, () => tab.has_text(css("body"), refusal))
+    }
+
+    expect listed(tab).is_empty()
+    expect remake(sam, 1001) fails e and e.message == refusal
+    expect rounds(sam) == ""
+  })
+}
+
+test "the list and the refusal agree on when 15 minutes are up" {
+  (now, ago) = (today_at(10, 0), each(15m - 1ms, 15m))
+  cup = Cup {
+    order_number: 1,
+    customer_id: "bo",
+    drink: "Tea",
+    minutes: 2,
+    status: :done(now - ago),
+  }
+
+  var db = state.last_busy_at(now)
+  db.cups.insert(1001, cup)
+  expect replaceable(db, now).size == Int(ago < 15m)
+  if ago < 15m {
+    expect check_can_replace(db, 1001, cup, now) succeeds
+  } else {
+    expect check_can_replace(db, 1001, cup, now) fails _
+  }
+}
+
+test "the slower of two baristas is told why, and the fresh drink is listed like any other"
+    with scenarios, test_tabs {
+  play(() => {
+    (admin, ann) = (open_bar(), joined("ann"))
+    _ = ann.send(Server.orders.place([Line { drink: "Latte", note: "Oat milk" }]))
+    make_one(admin)
+    (sam, tia) = (barista("sam").open_tab("/bar"), barista("tia").open_tab("/bar"))
+    tia.set_network(:late_request(2s))
+    tia.click("Make again")
+    tia.set_network(:ok)
+    sam.click("Make again")
+    wait(5s)
+    expect tia.has_text(css("body"), "That Latte is already being made again.")
+    expect rounds(ann) == "ann Latte" and listed(sam).is_empty() and listed(tia).is_empty()
+
+    tia.click("Take the next drink")
+    wait_until(9, 3)
+    tia.click("Done")
+    expect listed(tia) == ["Latte, ann, Oat milk, 9:03"]
+    tia.click("Make again")
+    expect rounds(ann) == "ann Latte" and ann.send(Server.tracking.current())[0].cups.size == 1
+  })
+}
+
+test "one press remakes one drink, though another moves up into its row" with scenarios, test_tabs {
+  play(() => {
+    admin = open_bar()
+    order(joined("ann"), "Latte", quantity: 2)
+    for _ in 0..2 { make_one(admin) }
+    tab = admin.open_tab("/bar")
+    tab.set_network(each(:ok, :lost_request(1), :lost_reply(1), :repeat(5s)))
+    tab.double_click(css(".finished tbody tr:first-child button"))
+    wait(45s)
+    expect rounds(admin) == "ann Latte" and listed(tab).size == 1
   })
 }

@@ -6,7 +6,9 @@ import widgets/relative_time { RelativeTime }
 import ../../src/bar { Job }
 import ../../src/bookings
 import ../../src/queue { Ticket }
+import ../../src/remakes
 import ./booking_list { ComingBookings }
+import ./finished_list { JustFinished }
 import ./layout { StaffOnly }
 import ./queue_screen { Figures }
 import ./rounds { Rounds }
@@ -15,6 +17,7 @@ view BarScreen() at "/bar" in StaffOnly {
   live station = await Server.bar.station()
   live board = await Server.queue.board()
   live booked = await Server.bookings.coming()
+  live finished = await Server.remakes.finished()
   live others = @board.making.filter(ticket => ticket.id != @station.job?.id)
 
   <title>"The bar"</title>
@@ -44,6 +47,7 @@ view BarScreen() at "/bar" in StaffOnly {
       </section>
     }
   </div>
+  if not @finished.is_empty() { <JustFinished cups={@finished}/> }
   <ComingBookings bookings={@booked}/>
 }
 
