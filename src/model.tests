@@ -9,19 +9,22 @@ import ./people { id_of }
 import ./tracking
 import ./bar
 import ./queue
+import ./remakes
 
 type Customer = ann | bo | cy
 type Few = Int where 1 <= it <= 3
 
 // `cancel` counts back from the customer's latest drink, whatever has become of it. One `pause` is
 // too short for a fresh start, and two are enough. A booking is for tomorrow, until `bring_forward`
-// moves the customer's latest to so soon that it joins.
+// moves the customer's latest to so soon that it joins. `remake` counts back from the latest drink
+// that was started.
 type Action =
   | order(Customer, quantity: Few)
   | cancel(Customer, back: Few)
   | book(Customer, quantity: Few)
   | bring_forward(Customer)
   | disable_and_enable(Customer)
+  | remake(back: Few)
   | start_one
   | make(count: Few)
   | pause(count: Few)
@@ -29,7 +32,7 @@ type Action =
 
 type Day = List<(Action, Action, Action)> where it.size <= 10
 
-data ModelCup { id: Int, order_number: Int, customer: Customer }
+data ModelCup { id: Int, order_number: Int, customer: Customer, is_remake: Bool = false }
 
 data ModelBooking { id: Text, customer: Customer, quantity: Few }
 
@@ -38,7 +41,8 @@ data Model {
   started: List<ModelCup> = [],
   booked: List<ModelBooking> = [],
   in_hand: Int? = none,
-  line: List<Customer> = [],  // those whose turn is remembered
+  finished: List<(Int, Moment)> = [],  // those that haven't been replaced
+  line: List<Customer> = [],           // those whose turn is remembered
   idle_for: Duration = 0s,
 }
 
@@ -70,6 +74,10 @@ fn Model.still_to_come(self) -> List<ModelCup> {
   cups
 }
 
+fn Model.may_be_remade(self) -> List<Int> {
+  @finished.filter(((_, at)) => scene_time() - at < 15m).map(((id, _)) => id).reversed()
+}
+
 data Scene {
   barista: TestClient,
   customers: List<TestClient>,
@@ -84,6 +92,7 @@ fn Scene.apply(edit self, action: Action) {
     :book(customer, quantity) => @book(customer, quantity)
     :bring_forward(customer) => @bring_forward(customer)
     :disable_and_enable(customer) => @disable_and_enable(customer)
+    :remake(back) => @remake(back)
     :start_one => @start_one()
     :make(count) => {
       for _ in 0..count { @start_one() }
@@ -126,7 +135,7 @@ fn Scene.bring_forward(edit self, customer: Customer) {
   client = @customers[Int(customer)]
   quote = client.send(Server.orders.quote([Line { drink: "Latte", quantity }]))
   client.send(Server.bookings.move(id, scene_time().round_up(1m) + 1m))
-  @expect_order(customer, (@ordered.last()?.order_number else 0) + 1, quantity, quote)
+  @expect_order(customer, (@ordered.map(cup => cup.order_number).max() else 0) + 1, quantity, quote)
 }
 
 fn Scene.expect_order(
@@ -165,6 +174,20 @@ fn Scene.disable_and_enable(edit self, customer: Customer) {
   @model.booked.retain(booking => booking.customer != customer)
 }
 
+fn Scene.remake(edit self, back: Few) {
+  spilled = @model.started.last_items(back).first() else return
+  call = Server.remakes.make_again(spilled.id)
+  if not @model.may_be_remade().has(spilled.id) {
+    expect @barista.send(call) fails e and e.kind is :invalid
+    return
+  }
+
+  fresh = ModelCup { ..spilled, id: @barista.send(call), is_remake: true }
+  @model.finished.retain(((id, _)) => id != spilled.id)
+  @model.waiting.insert(@model.waiting.count(cup => cup.is_remake), fresh)
+  @ordered.push(fresh)
+}
+
 fn Scene.start_one(edit self) {
   @finish()
   if @model.take_next() is some(cup) {
@@ -177,6 +200,7 @@ fn Scene.start_one(edit self) {
 fn Scene.finish(edit self) {
   id = @model.in_hand.take() else return
   @barista.send(Server.bar.finish(id))
+  @model.finished.push((id, scene_time()))
   @model.idle_for = 0s
 }
 
@@ -186,9 +210,15 @@ fn Scene.check_screens(self) {
   expect board.rounds.flatten().map(ticket => ticket.id) == to_come.map(cup => cup.id)
   expect board.making.first()?.id == @model.in_hand
   expect @barista.send(Server.bookings.coming()).map(it => it.id) == @model.booked.map(it => it.id)
+  expect @barista.send(Server.remakes.finished()).map(it => it.id) == @model.may_be_remade()
 
   for customer in Customer.all {
     shown = @customers[Int(customer)].send(Server.tracking.current())
+    for order in shown {
+      expect order.cups.size
+        == @ordered.count(it => it.order_number == order.number and not it.is_remake)
+    }
+
     for cup in to_come.filter(it => it.customer == customer) {
       order = shown.first_where(it => it.number == cup.order_number)
       expect order?.ahead?.total
@@ -229,6 +259,9 @@ test "they agree on what comes between a turn and a fresh start" with scenarios 
     [:cancel(:ann, 1), :pause(2)],
     [:disable_and_enable(:ann)],
     [:order(:cy, 2), :make(1), :pause(2), :disable_and_enable(:ann)],
+    [:remake(1), :pause(2)],
+    [:order(:cy, 2), :make(2), :pause(2), :remake(1), :remake(2), :cancel(:ann, 1)],
+    [:order(:cy, 1), :make(2), :pause(2), :order(:bo, 1), :remake(1), :restart, :remake(2)],
     [:make(1), :restart],
     [:make(1), :pause(1), :restart, :pause(1)],
     [:cancel(:ann, 1), :pause(1), :cancel(:ann, 1), :make(1), :pause(1)],
