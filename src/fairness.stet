@@ -4,7 +4,8 @@ part proofs/dealing
 
 import ./queue_spec { Queue, after_turn, goes_before, is_oldest_first }
 
-// A drink that hasn't been started. Every list of these is in the order that they were asked for.
+// A drink that hasn't been started. Every list of these is in the order that they were asked for,
+// and remakes count as asked for before the rest.
 pub data Waiting { id: Int, customer_id: Text }
 
 // The customers who have had a turn lately, with the latest last. They're remembered even if they

@@ -98,6 +98,8 @@ pub fn State.ordered_cups_of(self, order_number: Int) -> Map<Int, Cup> {
 }
 
 pub fn State.replacement_of(self, cup_id: Int) -> (Int, Cup)? {
+  claim (result is none) == every id: Int { @cups.row(id)?.replaces != some(cup_id) }
+
   @cups.find(it => it.replaced, cup_id)
 }
 

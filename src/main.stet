@@ -14,8 +14,10 @@ import server/members
 import server/private_rows
 import server/saved_state
 import ./access
+import ./cups
 import ./people
 import ./privacy  // for its proofs
+import ./remakes
 import ./routes
 import ./splitting  // for its proof
 import ./state { database }
@@ -37,6 +39,9 @@ claim never uses members.add_account
 // These calls' claims say what becomes of someone who leaves. An invitee has never been at the bar.
 claim never uses members.disable except [people.set_disabled]
 claim never uses members.set_role except [people.set_role, people.Invitation.save]
+
+// No other call gives a cup a place ahead of those that were ordered.
+claim never uses cups.id_of_remake except [remakes.make_again]
 
 fn main() {
   system.private_file_modes()  // so that this machine's other users can't read what it saves

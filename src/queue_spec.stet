@@ -9,7 +9,7 @@ pub spec fn Queue.is_valid(self) -> Bool {
   @served.all_distinct(id => id) and is_oldest_first(@waiting)
 }
 
-// A drink that was asked for later has a higher id.
+// A drink that was asked for later has a higher id. Remakes count as asked for before the rest.
 pub spec fn is_oldest_first(drinks: [Waiting]) -> Bool {
   every j in 0..drinks.size {
     every i in 0..j { drinks[i].id < drinks[j].id }
@@ -57,6 +57,22 @@ pub spec fn Queue.without(self, ids: [Int]) -> Queue {
   claim if is_oldest_first(@waiting) { is_oldest_first(result.waiting) }
 
   Queue { served: @served, waiting: @waiting.filter(drink => not ids.has(drink.id)) }
+}
+
+// The drink goes wherever its id puts it.
+pub spec fn Queue.with_drink(self, added: Waiting) -> Queue {
+  opaque
+
+  claim result.served == @served and result.waiting.has(added)
+  claim every drink in result.waiting { @waiting.has(drink) or drink == added }
+  claim every drink in @waiting { drink.id == added.id or result.waiting.has(drink) }
+  claim if is_oldest_first(@waiting) { is_oldest_first(result.waiting) }
+
+  ahead = @waiting.filter(drink => drink.id < added.id)
+  Queue {
+    served: @served,
+    waiting: ahead + [added] + @waiting.filter(drink => drink.id > added.id),
+  }
 }
 
 // A turn sends a customer to the back, and those who were ahead of them are forgotten.

@@ -23,6 +23,17 @@ pub fn no_cup_is_replaced_twice(before: State, after: State) -> Bool {
   })
 }
 
+// This names the harm itself, with no help from an index.
+pub spec fn replacements_are_distinct(before: State, after: State) -> Bool {
+  every id: Int {
+    if before.cups.row(id) is none and after.cups.row(id)?.replaces is some(spilled_id) {
+      every other: Int {
+        other == id or after.cups.row(other)?.replaces != some(spilled_id)
+      }
+    }
+  }
+}
+
 pub fn remakes_are_the_same_drink(before: State, after: State) -> Bool {
   begin_alike = after.cups.all_changes(before.cups, (id, old_cup, new_cup) => {
     if old_cup is not none { return true }

@@ -268,6 +268,7 @@ pub State is saved_state.Stored {
 
     // The tests that break a rule on purpose skip the proofs. package.stet lets no other code.
     if not tx.skips_proof {
+      proved require remake_rules.replacements_are_distinct(before, after)
       proved require turn_taking.takes_turns(before, after)
       proved require if before.is_valid() { queue_rules.new_cups_go_last(before, after) }
     }

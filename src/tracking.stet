@@ -26,6 +26,10 @@ export query current(user: User, db: State, now: Now) -> List<TrackedOrder> {
   claim succeeds and every order in result { is_true_count(db, user, order) }
   claim succeeds and every order in result { (order.estimate is none) == is_all_done(db, order) }
 
+  // A remake doesn't add to its order's drinks.
+  claim succeeds
+    and every order in result { order.cups.size == db.ordered_cups_of(order.number).size }
+
   outlook = db.forecast(now)
   db.recent_orders(now)
     .filter(number => access.is_own_order(db, user, number))
@@ -63,6 +67,7 @@ fn tracked(db: State, user: User, outlook: Forecast, number: Int, now: Moment) -
 
   claim result.number == number and is_true_count(db, user, result)
   claim (result.estimate is none) == is_all_done(db, result)
+  claim result.cups.size == db.ordered_cups_of(number).size
 
   cup_ids = db.cups_of(number).keys()
   TrackedOrder {

@@ -99,9 +99,9 @@ view CupChip(cup: TrackedCup) {
 
 table label(stage: Stage, is_remake: Bool) -> Str {
   :waiting or :making | true => "Being made again"
-  :waiting | _ => "Waiting"
-  :making | _ => "Being made"
-  :ready | _ => "Ready"
-  :canceled | _ => "Canceled"
-  :canceled_by_staff | _ => "Canceled by the bar"
+  :waiting            | _    => "Waiting"
+  :making             | _    => "Being made"
+  :ready              | _    => "Ready"
+  :canceled           | _    => "Canceled"
+  :canceled_by_staff  | _    => "Canceled by the bar"
 }
