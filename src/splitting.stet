@@ -6,11 +6,11 @@ part proofs/splitting
 import ./fairness { Waiting }
 import ./queue_spec { Queue, place_in }
 
-// The claims on `orders.place`, `orders.cancel`, `schedule.look`, `people.set_disabled` and
-// `bar.take_next` show that these are what the server does to its queue. A press is a barista
-// asking for the next drink. In a `rest`, neither bar makes anything for two minutes. In a `lull`,
-// that's only so where the order was split.
-pub spec type Event = order(Waiting) | cancel(Waiting) | press | rest | lull
+// The claims on `orders.place`, `orders.cancel`, `schedule.look`, `people.set_disabled`,
+// `remakes.make_again` and `bar.take_next` show that these are what the server does to its queue. A
+// press is a barista asking for the next drink. In a `rest`, neither bar makes anything for two
+// minutes. In a `lull`, that's only so where the order was split.
+pub spec type Event = order(Waiting) | cancel(Waiting) | remake(Waiting) | press | rest | lull
 
 pub spec data Bar { queue: Queue, started: List<Waiting> = [] }
 
@@ -19,6 +19,7 @@ spec fn Bar.after(self, event: Event) -> Bar {
   match event {
     :order(drink) => Bar { ..self, queue: Queue { served, waiting: waiting + [drink] } }
     :cancel(drink) if waiting.has(drink) => Bar { ..self, queue: @queue.without([drink.id]) }
+    :remake(drink) => Bar { ..self, queue: @queue.with_drink(drink) }
     :press if @queue.next() is some(drink) => {
       Bar { queue: @queue.after_starting(drink), started: @started + [drink] }
     }
@@ -44,7 +45,7 @@ spec fn Bars.after_all(self, events: [Event]) -> Bars {
   @after_all(events[..events.size - 1]).after(last)
 }
 
-// The one real event that this leaves out can let a split order get ahead. NOTES.md has it.
+// This leaves out two real events, which README.md describes.
 spec fn Bars.is_covered(self, event: Event) -> Bool {
   (whole, split) = (@whole.queue.waiting, @split.queue.waiting)
   match event {
@@ -56,7 +57,16 @@ spec fn Bars.is_covered(self, event: Event) -> Bool {
     // So is every real lull, since with the same presses a bar is only idler if it has run out.
     :lull => @whole.started.size > @split.started.size
 
-    // Not someone else canceling a drink that, beside the whole tray, would have been started.
+    // Not someone else's remake that takes the place of the whole tray's drink as the next. That's
+    // only tested.
+    :remake(drink) => {
+      (every other in whole + split { other.id != drink.id })
+        and (@whole.queue.next()?.customer_id != @splitter
+          or @whole.queue.with_drink(drink).next()?.customer_id == @splitter)
+    }
+
+    // Not someone else canceling a drink that, beside the whole tray, would have been started. That
+    // can let a split order get ahead, as NOTES.md says.
     :cancel(drink) => drink.customer_id == @splitter or whole.has(drink) or not split.has(drink)
   }
 }
@@ -66,7 +76,7 @@ spec fn count_for(customer_id: Text, drinks: [Waiting]) -> Int {
 }
 
 // `queue` has the whole tray in it. Until all of that has been started, splitting it has never had
-// more drinks started, so none of them is sooner.
+// more drinks started, so none of them is sooner. The splitter's remakes count among those started.
 pub proof fn splitting_gains_nothing(
   queue: Queue,
   splitter: Text,

@@ -2,6 +2,8 @@
 import server/scenarios { TestClient, wait }
 import ./account { joined }
 import ./bar
+import ./cups
+import ./fairness { Turns }
 import ./main { play }
 import ./menu { open_bar }
 import ./orders { order, rounds }
@@ -152,4 +154,56 @@ test "with two baristas, a split order can be complete a minute sooner" with sce
 
     expect ann.send(Server.tracking.current()).last()?.estimate?.minutes == minutes_left
   })
+}
+
+// ## With remakes, including the one that the proof leaves out
+
+type Anyone = ann | bo | cy
+type Move = orders(Anyone) | is_remade(Anyone) | press(Few) | rest
+type Moves = List<(Move, Move, Move, Move)> where it.size <= 10
+
+data Line { turns: Turns = Turns {}, waiting: List<Waiting> = [], started: List<Text> = [] }
+
+fn Line.add(edit self, id: Int, customer: Anyone) {
+  @waiting.push(Waiting { id, customer_id: customer.name })
+  @waiting.sort_by(drink => drink.id)
+}
+
+fn Line.press(edit self) {
+  next = @turns.next(@waiting) else return
+  @waiting.retain(drink => drink != next)
+  @turns = @turns.after_serving(next.customer_id)
+  @started.push(next.customer_id)
+}
+
+fn Line.rest(edit self) { @turns = @turns.after_rest(@waiting) }
+
+fn Line.anns_turns(self) -> Int { @started.count(id => id == "ann") }
+
+test "whoever's drinks are made again, splitting a tray has had no more started" (moves: Moves) {
+  var whole = Line {}, split = Line {}
+  for id in 0..tray_size { whole.add(id, :ann) }
+  for i, move in moves.flat_map(((a, b, c, d)) => [a, b, c, d]) {
+    match move {
+      :orders(customer) => {
+        if customer is not :ann { whole.add(tray_size + i, customer) }
+        split.add(tray_size + i, customer)
+      }
+      :is_remade(customer) => {
+        whole.add(cups.first_remake_id + i, customer)
+        split.add(cups.first_remake_id + i, customer)
+      }
+      :press(count) => for _ in 0..count {
+        whole.press()
+        if split.waiting.is_empty() and i % 2 == 0 { split.rest() }  // a lull
+        split.press()
+        if whole.anns_turns() >= tray_size { return }
+        expect whole.anns_turns() >= split.anns_turns()
+      }
+      :rest => {
+        whole.rest()
+        split.rest()
+      }
+    }
+  }
 }

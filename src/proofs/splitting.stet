@@ -83,34 +83,38 @@ proof fn starts_level(bars: Bars, held_back: [Int]) {
 proof fn stays_ahead(start: Bars, events: [Event]) {
   spec end = start.after_all(events)
   spec splitter = start.splitter
+  spec tray_size = start.whole.left_of(splitter)
 
   require start.is_whole_ahead(), start.whole.started.is_empty()
   require every i, event in events { start.after_all(events[..i]).is_covered(event) }
 
   claim end.splitter == splitter
-  claim end.whole.turns_of(splitter) + end.whole.left_of(splitter) == start.whole.left_of(splitter)
-  claim if end.is_tray_waiting() { end.is_whole_ahead() }
+  claim if end.whole.turns_of(splitter) < tray_size {
+    end.whole.turns_of(splitter) + end.whole.left_of(splitter) >= tray_size and end.is_whole_ahead()
+  }
 
   if events.last() is some(event) {
     earlier = events[..events.size - 1]
     stays_ahead(start, earlier)
     bars = start.after_all(earlier)
-    tray_only_shrinks(bars, event)
-    if bars.is_tray_waiting() { event_keeps_whole_ahead(bars, event) }
+    if bars.whole.turns_of(splitter) < tray_size {
+      tray_loses_no_drink(bars, event)
+      event_keeps_whole_ahead(bars, event)
+    }
   }
 }
 
-proof fn tray_only_shrinks(bars: Bars, event: Event) {
+proof fn tray_loses_no_drink(bars: Bars, event: Event) {
   spec was = bars.whole
   spec whole = bars.after(event).whole
   spec splitter = bars.splitter
 
-  require was.queue.is_valid() or not bars.is_tray_waiting()
+  require was.queue.is_valid(), bars.is_covered(event)
 
   claim whole.turns_of(splitter) + whole.left_of(splitter)
-    == was.turns_of(splitter) + was.left_of(splitter)
-  claim bars.is_tray_waiting() or not bars.after(event).is_tray_waiting()
+    >= was.turns_of(splitter) + was.left_of(splitter)
 
+  if event is :remake(drink) { one_is_added(was.queue, drink, splitter) }
   if event is :cancel(drink) { one_is_removed(was.queue, drink, splitter) }
   if was.queue.next() is some(drink) { one_is_removed(was.queue, drink, splitter) }
 }
@@ -128,12 +132,25 @@ proof fn one_is_removed(queue: Queue, drink: Waiting, customer_id: Text) {
   )
 }
 
+proof fn one_is_added(queue: Queue, drink: Waiting, customer_id: Text) {
+  spec after = queue.with_drink(drink)
+
+  require queue.is_valid(), every other in queue.waiting { other.id != drink.id }
+
+  claim count_for(customer_id, after.waiting)
+    == count_for(customer_id, queue.waiting) + Int(drink.customer_id == customer_id)
+
+  queue_spec.same_drinks(after.without([drink.id]).waiting, queue.waiting)
+  one_is_removed(after, drink, customer_id)
+}
+
 proof fn event_keeps_whole_ahead(bars: Bars, event: Event) {
   require bars.is_whole_ahead(), bars.is_tray_waiting(), bars.is_covered(event)
   claim bars.after(event).is_whole_ahead()
 
   if event is :order(drink) { order_keeps_whole_ahead(bars, drink) }
   if event is :cancel(drink) { cancel_keeps_whole_ahead(bars, drink) }
+  if event is :remake(drink) { remake_keeps_whole_ahead(bars, drink) }
   if event is :rest { rest_keeps_whole_ahead(bars) }
   if event is :lull { lull_keeps_whole_ahead(bars) }
   if event is :press {
@@ -160,6 +177,19 @@ proof fn cancel_keeps_whole_ahead(bars: Bars, drink: Waiting) {
   prove every other: Text { other == bars.splitter or after.loses_nothing(other) } by {
     one_is_removed(bars.whole.queue, drink, other)
     one_is_removed(bars.split.queue, drink, other)
+  }
+}
+
+proof fn remake_keeps_whole_ahead(bars: Bars, drink: Waiting) {
+  spec after = bars.after(:remake(drink))
+
+  require bars.is_whole_ahead(), bars.is_covered(:remake(drink))
+
+  claim after.is_whole_ahead()
+
+  prove every other: Text { other == bars.splitter or after.loses_nothing(other) } by {
+    one_is_added(bars.whole.queue, drink, other)
+    one_is_added(bars.split.queue, drink, other)
   }
 }
 
