@@ -132,6 +132,7 @@ pub proof fn rest_keeps_next(queue: Queue) {
 
   claim after.is_valid() and after.next() == queue.next()
 
+  // A rest keeps any two customers in the same order, so it can't put another drink first.
   rest_keeps_order(queue, "")
   if queue.next() is some(drink) and after.next() is some(other) {
     rest_keeps_order(queue, drink.customer_id)

@@ -72,7 +72,6 @@ proof fn keeps_order(before: State, after: State, patient: Text, other_id: Text)
   require place_in(before.turns.served, other_id) > place_in(before.turns.served, patient)
   claim place_in(after.turns.served, other_id) > place_in(after.turns.served, patient)
 
-  queue_spec.rest_keeps_order(before.queue(), patient)
   queue_spec.rest_keeps_order(before.queue(), other_id)
   if before.queue().waiting.first_where(drink => starts(before, after, drink)) is some(started) {
     queue_spec.moves_up(before.turns.served, started.customer_id, patient)

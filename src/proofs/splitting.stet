@@ -212,11 +212,8 @@ proof fn rest_keeps_whole_ahead(bars: Bars) {
   }
 
   queue_spec.rest_keeps_next(bars.whole.queue)
-  queue_spec.rest_keeps_next(bars.split.queue)
-  queue_spec.rest_keeps_order(bars.whole.queue, splitter)
   if not bars.has_reached_the_tray() and bars.whole.queue.next() is some(drink) {
     prove bars.split.queue.is_next(drink)
-    prove after == bars
   }
 }
 
@@ -229,7 +226,6 @@ proof fn lull_keeps_whole_ahead(bars: Bars) {
 
   // Being forgotten is worth one turn, which the tray has had while the other bar stood idle.
   if bars.split.has_come_round(bars.splitter) { tray_has_a_turn_in_hand(bars) }
-  queue_spec.rest_keeps_next(bars.split.queue)
   prove every other: Text { other == bars.splitter or after.loses_nothing(other) } by {
     rest_changes_a_lead(bars.split, bars.splitter, other)
   }
@@ -244,7 +240,6 @@ proof fn rest_changes_a_lead(bar: Bar, splitter: Text, other: Text) {
       bar.lead_of(other, splitter)
     }
 
-  queue_spec.rest_keeps_order(bar.queue, splitter)
   queue_spec.rest_keeps_order(bar.queue, other)
 }
 
