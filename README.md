@@ -11,56 +11,89 @@ Open http://127.0.0.1:8081, sign in as that admin, and fill the menu, which offe
 **A customer is an account, so invite each person once.** Each account gets its own turn and its own limits, and the app doesn't guess which addresses belong together. Accounts that people opened by themselves, before invitations were needed, still work.
 
 ## What's proved and what's tested
-`stet prove` shows that, whichever call is made:
-- Asking to join is always refused, and no other call uses Stet's functions for signing up. That only staff can invite is only tested.
-- While someone is left waiting, nobody gets two turns, whatever is ordered or canceled meanwhile.
-- Only the next drink can be started. That's the oldest of those whose customers have no turn remembered, or else the oldest of whoever's turn was longest ago. Each turn is counted, and a pause never changes which drink is next.
-- A new drink counts as later than every saved one, except that a remake counts as earlier than every drink that was ordered.
+The proofs are about what the server saves and sends, and not the page. They trust Stet's libraries to store rows and to say who is signed in, and they say nothing of a call that panics.
+
+### Proved for every call
+`stet prove` shows these, whichever call is made.
+
+Turns:
+- While someone is left waiting, nobody gets two turns, whatever is ordered or canceled meanwhile. That doesn't limit the wait, since newcomers can keep going first.
+- Only the next drink can be started. That's the oldest drink among customers who have no turn remembered, or else the oldest of whoever's turn was longest ago.
+- Each turn is counted, and a pause at the bar never changes which drink is next.
+- A new drink counts as the newest, except that a remake counts as older than every drink that was ordered.
+
+Drinks:
 - Two baristas never take the same drink, and a drink that's been started is never canceled or put back.
-- A saved drink keeps its name, minutes and customer, and is never removed.
-- Only staff change the menu, make drinks or say who is at the bar. People order only for themselves, though any call that looks at bookings can bring in one that its customer made, and staff can add a remake. A drink is canceled only by its customer or by staff.
-- Someone who has been taken off the bar only comes back by taking a drink.
-- No drink or booking is added for someone who is found to have canceled 500 of their own in the last day, apart from remakes and the drinks of a booking that joins. Counting those is only tested, against a plain count of generated rows.
-- A note is written only by its drink's customer, or copied from their booking or from the drink that it replaces. It's never changed, and can only be opened for them or for staff.
-- A booking keeps its customer and its drinks, and is never removed. Only its customer makes or moves it, and only they or staff cancel it. Once it has joined, been canceled or been missed, it never changes.
-- A booking becomes at most one order, which is placed at that moment and has each of its drinks as booked, with its note. That's never over two hours early. From 30 minutes after its time it can't join, and before then it can't be missed.
-- A drink gets at most one replacement. Only staff can add it, and only less than 15 minutes after that drink was finished.
-- A replacement has the same order, customer, name, minutes and note as the drink that it replaces, or has no note if that had none.
+- A drink keeps its name, minutes and customer, and is never removed.
+- A note is written by its drink's customer, or copied from their booking or from the drink that's being made again. It's never changed, and can only be opened for them or for staff.
+- A drink gets at most one replacement. Only staff can ask for it, and only less than 15 minutes after the drink was finished.
+- A replacement is in the same order, with the same customer, name, minutes and note.
 
-And of particular calls, that:
-- Disabling someone, or making them a member, takes them and nobody else off the bar. Any other change of role, enabling someone, or a refusal changes neither the bar nor the queue. No other call disables anyone or sets a role, apart from an invitation.
-- Disabling someone leaves them no drink waiting. Everyone else's are still waiting, as they were asked for, and the turns are unchanged. They have no booking left to join, and nobody else's is touched.
-- An order adds as many drinks as were asked for, and leaves its customer with at most 50 waiting or found to be booked. A cancellation removes just the drinks that it names. Finishing a drink moves nobody.
-- A booking has the time and the number of drinks that were asked for, and that time is in the next seven days, as it is after a move. It's only accepted if it fits within the 50. Counting someone's booked drinks is only tested.
-- After a look, no booking whose time has come is still waiting to join. That a look is made each minute, and how long before its time a booking joins, are only tested.
-- Booking, moving and looking leave the queue unchanged unless a booking joins. If one does, its drinks count as asked for after all that were waiting, and the turns are as they would be after an order. Canceling a booking leaves the queue alone, and never succeeds once it has joined.
-- The list under Bar has just the drinks that were finished less than 15 minutes ago and haven't been replaced. "Make again" is accepted for just those, unless their customer is disabled. The list's order, what each row shows, and that it's just for staff are only tested.
-- "Make again" adds one drink to the queue, and its order no longer counts as picked up. The other drinks still count as asked for in the same order, and the turns are as they would be after an order.
-- A barista with free hands is given a drink if any is waiting, a drink that's being made can be finished, and people can cancel their own waiting drinks.
-- The queue's rounds have each waiting drink exactly once, in the order that baristas will get them if nobody orders or cancels. As they're dealt, each round has one drink for each customer who has any left.
-- The number of drinks ahead of your last one is exact, on the same terms. An order has an estimate just while one of its drinks or remakes is still to come.
-- The numbers of your current and past orders are those of orders that you placed. A past order lists each drink that's saved under its number once, with the note that's saved for that drink, and doesn't list remakes. A current order has as many drinks as that, however many were made again. That those are what you asked for, which drinks a current order lists, that each shows what became of its last remake, and "Order again" are only tested.
-- Someone else's note makes no difference to the queue or the quote that a customer is sent, and no booking makes a difference to the queue. A customer's list of bookings has only their own. That the list of everyone's is just for staff is only tested.
+Bookings:
+- A booking keeps its customer and its drinks, and is never removed. Once it has joined the queue, been canceled or been missed, it never changes.
+- It becomes at most one order, which is placed as it joins and has each of its drinks as booked, with its note.
+- It never joins over two hours early. From 30 minutes after its time it can't join, and before then it can't be missed.
 
-**Splitting an order** is proved to make none of its drinks sooner, however its customer holds drinks back, cancels some or orders them again. The proof compares two bars that see the same presses and pauses, and the same orders and cancellations from everyone else. Both see the same remakes. It stops in these places:
-- It leaves out a case in which a split order can get ahead: someone else cancels a drink that would have been started beside the whole tray. NOTES.md counts that as luck, and a test shows it.
-- It leaves out someone else's remake that takes the place of the whole tray's drink as the next. That's only tested, on generated days, which show no gain.
-- It's about the tray's own drinks, and not later orders. It counts how many of the customer's drinks have been started, with their remakes, up to the size of the tray. "Sooner" counts presses, and not minutes. With two baristas a split order can be complete sooner by the clock, which also counts as luck.
-- Its bars are a plain definition of the queue. Each of today's calls that orders, brings in a booking, adds a remake, cancels, takes or finishes is proved to do the same to the real one. A new call that changes the queue needs such a claim too. The server only records a pause when the next order or remake comes, and it's only tested that this delay makes no difference.
+Who may do what:
+- Asking for an account is always refused, and no other call uses Stet's functions for signing up. That only staff can invite is only tested.
+- Only staff change the menu, make drinks or say who is at the bar. Someone who has been taken off the bar only comes back by taking a drink.
+- A drink is only added by its customer, by their booking joining, or by staff as a remake. Only its customer makes or moves a booking. Only they or staff cancel either.
+- Someone who has canceled 500 of their own drinks in the last day can't order or book. Counting those drinks is only tested.
 
-The proofs take the word of Stet's libraries for storing rows and for who is signed in, and say nothing of a call that panics. They end at what the server sends.
+### Proved for particular calls
+Ordering and making:
+- An order or a booking has as many drinks as were asked for. That they're the right drinks, with the right notes, is only tested.
+- Neither can take its customer over 50 drinks waiting or booked. Counting the booked ones is only tested.
+- People can cancel their own waiting drinks, and a cancellation removes just the drinks that it names.
+- A barista with free hands is given a drink if any is waiting. A drink that's being made can be finished, which moves nobody in the queue.
+- "Make again" is accepted for just the drinks that were finished less than 15 minutes ago and haven't been replaced, unless their customer is disabled.
+- It adds one drink to the queue, and that drink's order no longer counts as picked up. No other drink counts as older or newer than it did, and the turns are as they would be after an order.
 
-Only checked as the server runs:
-- At each change, that only staff set someone else's name, that the numbers of orders and of remakes never fall, and that a cup's id comes from one of those. That last is also checked on rows that another release saved. The proofs of where a new drink goes, and of the limit of 50, rest on it.
+Booking:
+- A booking is made for, or moved to, the time that was asked for, which is in the next seven days.
+- A booking doesn't change the queue until it joins. Its drinks then count as the newest, and the turns are as they would be after an order.
+- Whenever the server looks at the bookings, each one whose time has come joins or is missed. That it looks each minute, and how early a booking joins, are only tested.
+- Canceling a booking leaves the queue alone, and is refused once it has joined.
+
+People who leave:
+- Disabling someone, or making them a member, takes them and nobody else off the bar.
+- Disabling someone leaves them no drink waiting and no booking to come. Everyone else's drinks and bookings, and the turns, are unchanged.
+- Enabling someone, any other change of role, or a refusal changes neither the bar nor the queue. No other call disables anyone or sets a role, apart from an invitation.
+
+What people are sent:
+- The queue has each waiting drink exactly once, in the order that baristas will get them if nobody orders or cancels. The number of drinks ahead of your last one is exact, on the same terms.
+- Each round is dealt one drink for each customer who has any left.
+- An order has an estimate just while one of its drinks or remakes is still to come. Its minutes are only tested.
+- Your lists of orders and bookings have only your own.
+- A past order lists each of its drinks once, with that drink's note. A remake doesn't add a drink to an order, past or current.
+- The list under Bar has just the drinks that were finished less than 15 minutes ago and haven't been replaced.
+- The queue and your quote give away nothing of other people's notes, and the queue nothing of a booking that hasn't joined.
+
+Apart from a past order's drinks and notes, **what each entry says is only tested.** That includes the drink, customer and note on the barista's screen, the drinks on your order's card, and whether each is shown as ready.
+
+### Splitting an order is only partly proved
+The rule is that splitting an order gains nothing. The proof compares two bars. At one a customer orders a whole tray, and at the other they hold drinks back, cancel some or order them again. Both bars see the same remakes, the same orders and cancellations from everyone else, and the same pauses and presses of "Take the next drink". Until the whole tray has been started, splitting has never had more of that customer's drinks started, counting their remakes.
+
+That counts drinks, and not minutes or which drink comes first, and it says nothing of their later orders. It leaves out these cases:
+- **Splitting changes when the barista pauses, or how many drinks are made before a break.** A split order can then gain a place, even with one barista. That breaks the rule, and is an open bug in REVIEWS.md.
+- **Someone else cancels a drink that would have been started beside the whole tray.** A split order can then gain a place, which NOTES.md counts as luck.
+- **Two baristas share the minutes differently.** A split order can then be complete sooner by the clock, which also counts as luck.
+- **Someone else's remake becomes the next drink in place of the tray's.** That's only tested, on generated days, which show no gain.
+
+The proof uses a plain definition of the queue. Each of today's calls that changes the queue is proved to follow it, and a new one needs such a claim too. The server only records a pause when the next order or remake comes, and it's only tested that this delay makes no difference.
+
+### Checked as the server runs
+- At each change, that only staff set someone else's name.
+- At each change, that the counts of orders and remakes never fall, and that each drink's id comes from one of those. The ids are also checked on rows that another release saved. The proofs of where a new drink goes, and of the limit of 50, rest on them.
 - On input, the lengths of names and notes, and a drink's minutes.
 
-The rest is only tested, by `stet test`. That includes:
-- That a proper order is accepted and has the drinks and notes that were asked for, and that a pause is timed from the last drink that was finished. Generated days with pauses, restarts, bookings, remakes, cancellations and disabled customers run on both the real server and a plain model, and others compare a split tray with a whole one.
-- The minutes in estimates and quotes, which are compared with a plain calculation on generated trays of mixed drinks.
-- The allowance for the rush, and which bookings a look brings in and in what order. Generated bars are compared with a plain model of both.
-- Which orders and bookings are listed, the menu, accounts and the page.
+### Only tested
+The rest is only tested, by `stet test`. Besides what's named above, that includes:
+- That a proper order, booking or move is accepted, and that a pause is timed from the last drink that was finished. Generated days with pauses, restarts, bookings, remakes, cancellations and disabled customers run on both the real server and a plain model, and others compare a split tray with a whole one.
+- The minutes in quotes, the allowance for the rush, and which bookings join when and in what order. Each is compared with a plain calculation on generated trays or bars.
+- That none of your orders or bookings is left off your lists, the order of the list under Bar, "Order again", the menu, accounts and the page.
 - That a disabled customer's drinks and bookings count as canceled by the bar, and that estimates use just the baristas who are at it.
-- That no other call gives away a note or a booking, and that only staff can tell someone's email address.
+- That no other call gives away a note or a booking, and that only staff see everyone's bookings, the drinks that were just finished or someone's email address.
 - People acting at once, screens that are out of date, lost replies, crashes and restarts.
 
 ## Reading the code
