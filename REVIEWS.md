@@ -38,3 +38,40 @@ NOTES.md or README.md allows each of these, but they could hurt someone. I tried
 - Inviting an address that's taken or outranks you, an invitee who's disabled, promoted or deleted, and another person signing in over a tray with a note.
 - Double presses, leaving or reloading during an order, bad minutes on the menu, restarts on either side of a booking's 30 minutes, and booking across a change of clocks.
 - The longest names and notes, on a desktop and a phone. On a desktop, very long words push "Make again" out of view, off the side of its table.
+
+## 2027-01-08, at e5c3254
+A second look, mostly at the built server in real Chromium, with a keyboard, a slow network and upgrades. It found two more bugs, both in the page, and none in the queue. Each case starts with no orders and the usual menu.
+
+### Bugs
+**3. A note that runs past 80 characters in an input method makes the page panic, and a reload then breaks the tray.** An input method, as for Japanese or Chinese, holds a word in the field until it's confirmed, and Chromium only cuts it to the limit then. Ann adds a latte, and types this note of 78 characters: `Oat milk please extra hot and please use a clean jug because I am allergic to `. She then composes `nuts`, a letter at a time. I sent that by Chromium's `Input.imeSetComposition`, and had no real phone to try.
+
+- The right answer: the note stops at 80 characters, or she's told that it's too long, and she can still order. NOTES.md says that a tray stays in its tab, and so it should after a reload.
+- What it did: at the 81st character the page says "Something went wrong.", and its console has "where clause is false".
+- If she then presses "Order 1 drink", the field was showing "allergic to nuts", but the order says "allergic to nu".
+- If she reloads instead, with the word still unconfirmed, the whole tray is gone from the screen, with its Order and Book buttons. Adding a drink, changing screens and reloading again don't bring it back, so she can't order in that tab. Signing out does, and loses the tray.
+- The message also comes for a note that ends up within the limit: 72 kana, and then `なっつはぬいてください` converted to `ナッツ抜きで`.
+
+**4. A double click on "Order again" doubles the tray.** Ann has a past order of twelve lattes, and an empty tray. Under History she double-clicks "Order again", with 120 ms between the clicks, on a network that takes 150 ms to answer.
+
+- The right answer: twelve lattes on her tray, as she gets when the network takes 40 ms. NOTES.md says that "Order again" copies the order's drinks.
+- What it did: her tray has 24. So it does if the network takes two seconds and she presses again after one, and in a scene with `tab.double_click("Order again")`.
+- It's minor, since the button then says "Order 24 drinks", and nothing is ordered until she presses it.
+
+**Bug 2 also happens at the bar.** The replies to Sam's "Take the next drink" are lost for 45 seconds. Once he's back online he finishes that drink, and presses "Take the next drink" again. He's given nothing, though two are waiting, and the page says that it was "saved only once".
+
+### For the owner to decide
+NOTES.md allows each of these, or doesn't say. I tried each.
+- **Someone else's later booking can make yours half an hour late, at an idle bar.** Ann books twelve lattes for 10:30, and then Bo books twelve for 11:00. Nobody else orders, and Sam is free from 9:00. Bo's first is started at 9:48 and Ann's at 9:51. His are done at 10:57, and hers at 11:00. There was time to make both as booked. The first review's case had just one customer.
+- **A barista who takes over a drink can't see its note.** Sam starts Ann's mocha, with "No nuts", and leaves. Tia's screen has "ann's Mocha" and "Mark done", but not the note. She can only read it once she has marked it done, which tells Ann that it's ready.
+- **A long note is cut with no warning.** Ann enters, all at once as in a paste, "Oat milk, extra hot, one sugar, no cream, in my own blue mug please. Allergy: no hazelnut syrup". The field keeps it as far as "Allergy: no". The tray never mentions the limit.
+- **Enter in a note orders the tray.** That's so even if she meant to go on to the next note, or to "Book for later". A note can't be changed afterward.
+- **It's easy to miss that the bar has canceled your order.** Ann's booking joins, and staff cancel its drinks. Her hidden tab's title just goes back to "Fair Coffee", and 17 minutes later Order says nothing of it. A booking that's canceled before it joins is shown for a day.
+
+### What else I tried, and found right
+- Upgrading data from two earlier commits, baaaff4 and 2bc6747, with drinks waiting and in hand, and with old tabs still open. The queue was the same, and a tray kept its note.
+- README.md's gap for splitting beside someone else's remake. A plain model of a three-drink tray, over every run of up to seven steps with two other customers, showed no gain.
+- Two admins demoting each other at once, 150 times, which always left one. A barista demoted with Bar open, an invitation sent again, and ADMIN_EMAIL naming a member or an invitee.
+- Plain HTTP at a local name, and Back after signing out.
+- A wall screen and a hidden tab through a ten-minute outage, and estimates and "Ready" running out with nobody pressing anything.
+- Working the bar with the space bar, the second page of "Just finished" as its rows go, changing a tray's count while it's being ordered, and years such as 27 and 275760 in a booking.
+- Names in emoji, Arabic and punctuation, and 800 bookings from 400 people at staggered times.
