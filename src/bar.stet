@@ -1,6 +1,7 @@
 // What a barista does.
 import calls
 import server/backend { Now, Staff, Tx, User }
+import ../share/requests { RequestId }
 import ./access
 import ./account
 import ./queue_spec
@@ -50,7 +51,12 @@ fn job_of(db: State, barista: Staff) -> Job? {
 }
 
 // The server picks the drink, so two baristas who press at once get different ones. Returns its id.
-export mutation take_next(_: Staff, edit db: State, edit tx: Tx) -> Int {
+export mutation take_next(
+  _: Staff,
+  edit db: State,
+  edit tx: Tx,
+  _request: RequestId? = none,
+) -> Int {
   spec queue = (old db).queue()
   claim if succeeds {
     any drink in queue.waiting {
@@ -100,7 +106,7 @@ export mutation finish(_: Staff, edit db: State, edit tx: Tx, cup_id: Int) {
   }
 }
 
-export mutation step_away(barista: Staff, edit db: State) {
+export mutation step_away(barista: Staff, edit db: State, _request: RequestId? = none) {
   check_hands_are_free(db, barista.id)
   db.at_bar_until.remove(barista.id)
 }

@@ -2,6 +2,7 @@
 import calls { Seen }
 import fields { Fields }
 import server/backend { Now, Staff, Tx, User }
+import ../share/requests { RequestId }
 import ./access
 import ./account
 import ./booked_trays { Booking, Fate }
@@ -36,6 +37,7 @@ export mutation book(
   edit tx: Tx,
   lines: List<Line>,
   at: Moment,
+  _request: RequestId? = none,
 ) -> Text {
   claim if succeeds { schedule.gives_no_priority(old db, db, tx.now) }
 
@@ -60,7 +62,14 @@ export mutation book(
   id
 }
 
-export mutation move(user: User, edit db: State, edit tx: Tx, id: Text, at: Moment) {
+export mutation move(
+  user: User,
+  edit db: State,
+  edit tx: Tx,
+  id: Text,
+  at: Moment,
+  _request: RequestId? = none,
+) {
   claim if succeeds { schedule.gives_no_priority(old db, db, tx.now) }
   claim if succeeds {
     db.bookings.row(id)?.at == at and tx.now < at <= tx.now + 168h

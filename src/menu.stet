@@ -3,6 +3,7 @@ import calls { Edit, Seen }
 import fields { Fields }
 import unicode
 import server/backend { Staff, Tx, User }
+import ../share/requests { RequestId }
 import ./state { Drink, DrinkName, Minutes, State }
 
 pub data Details { name: DrinkName, minutes: Minutes }
@@ -26,18 +27,35 @@ export query list(_user: User, db: State) -> List<MenuItem> {
   db.menu.all().map(row => shown(row.key(), row.value()))
 }
 
-export mutation add(_: Staff, edit db: State, edit tx: Tx, details: Details) {
+export mutation add(
+  _: Staff,
+  edit db: State,
+  edit tx: Tx,
+  details: Details,
+  _request: RequestId? = none,
+) {
   id = tx.new_id()
   check_name_is_free(db, details.name, id)
   db.menu.insert(id, Drink { name: details.name, minutes: details.minutes })
 }
 
-export mutation add_usual_drinks(_: Staff, edit db: State, edit tx: Tx) {
+export mutation add_usual_drinks(
+  _: Staff,
+  edit db: State,
+  edit tx: Tx,
+  _request: RequestId? = none,
+) {
   if db.menu.size() > 0 { fail calls.invalid("Someone has already started the menu.") }
   for drink in usual_drinks { db.menu.insert(tx.new_id(), drink) }
 }
 
-export mutation update(_: Staff, edit db: State, id: Text, change: Edit<Details>) -> Details {
+export mutation update(
+  _: Staff,
+  edit db: State,
+  id: Text,
+  change: Edit<Details>,
+  _request: RequestId? = none,
+) -> Details {
   drink = find(db, id)
   details = change.over(Details { name: drink.name, minutes: drink.minutes })
   check_name_is_free(db, details.name, id)

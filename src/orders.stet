@@ -3,6 +3,7 @@ import calls
 import server/backend { Now, Tx, User }
 import server/private_rows { Private }
 import ../share/limits { max_drinks }
+import ../share/requests { RequestId }
 import ./access
 import ./cups { Cup, TrayDrink }
 import ./fairness { Waiting }
@@ -21,7 +22,13 @@ pub type Quantity = Int where 1 <= it <= max_drinks
 pub data Line { drink: DrinkName, quantity: Quantity = 1, note: Note = "" }
 
 // Returns the order's number.
-export mutation place(user: User, edit db: State, edit tx: Tx, lines: List<Line>) -> Int {
+export mutation place(
+  user: User,
+  edit db: State,
+  edit tx: Tx,
+  lines: List<Line>,
+  _request: RequestId? = none,
+) -> Int {
   spec was = (old db).queue()
 
   // The drinks join the end of the queue, and nothing that was waiting moves.
@@ -132,7 +139,7 @@ export mutation cancel(user: User, edit db: State, edit tx: Tx, cup_ids: List<In
 }
 
 // Takes a finished order off the screens.
-export mutation pick_up(user: User, edit db: State, number: Int) {
+export mutation pick_up(user: User, edit db: State, number: Int, _request: RequestId? = none) {
   order = access.own_order(db, user, number)
   if not db.has_ended(number) { fail calls.invalid("That order isn't ready yet.") }
 

@@ -9,7 +9,6 @@ import ./main { play, today_at }
 import ./menu { Details, menu_item, open_bar }
 import ./orders { order, rounds }
 import ./people { id_of }
-import ./queue
 import ./remakes
 import ./schedule { placed }
 import ./tracking

@@ -3,6 +3,7 @@ import icons { Icon }
 import locale
 import widgets/dialog
 import widgets/relative_time { RelativeTime }
+import ../../share/requests { new_request }
 import ../../src/bar { Job }
 import ../../src/bookings
 import ../../src/queue { Ticket }
@@ -24,7 +25,7 @@ view BarScreen() at "/bar" in StaffOnly {
   <header>
     <h1>"The bar"</h1>
     if @station.is_at_bar and @station.job is none {
-      <button on.click={await Server.bar.step_away()}>"Step away"</button>
+      <button on.click={await Server.bar.step_away(new_request())}>"Step away"</button>
     }
   </header>
   if @station.job is some(job) {
@@ -87,7 +88,7 @@ view HandsFree(next: Ticket?) {
       class="primary"
       disabled={next is none}
       autofocus={next is not none}
-      on.click={_ = await Server.bar.take_next()}
+      on.click={_ = await Server.bar.take_next(new_request())}
     >
       "Take the next drink"
     </button>

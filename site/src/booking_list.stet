@@ -3,6 +3,7 @@ import calls { Seen }
 import locale
 import extra/data_table
 import widgets/dialog
+import ../../share/requests { new_request }
 import ../../src/bookings { BookedLine, ListedBooking }
 import ./time_dialog { TimeDialog }
 
@@ -30,7 +31,7 @@ pub view OwnBookings(bookings: List<ListedBooking>) {
       title="Move your booking"
       accept="Move it"
       suggested={booking.at}
-      on.choose={await Server.bookings.move(booking.id, value)}
+      on.choose={await Server.bookings.move(booking.id, value, new_request())}
       on.close={@moving = none}
     />
   }

@@ -4,6 +4,7 @@ import editing { Draft }
 import icons { Icon }
 import extra/data_table
 import widgets/dialog
+import ../../share/requests { new_request }
 import ../../src/menu { Details, MenuItem }
 import ./layout { Field, StaffOnly }
 
@@ -36,7 +37,7 @@ view MenuScreen() at "/menu" in StaffOnly {
         }
       </data_table.Table>
       if @drinks.is_empty() {
-        <button on.click={await Server.menu.add_usual_drinks()}>
+        <button on.click={await Server.menu.add_usual_drinks(new_request())}>
           "Start with the usual drinks"
         </button>
       }
@@ -88,7 +89,7 @@ view NewDrinkForm() {
   <form
     class="card"
     on.submit={
-      await Server.menu.add(form)
+      await Server.menu.add(form, _request: new_request())
       form.reset()
     }
   >
@@ -107,7 +108,7 @@ view DrinkEditor(drink: MenuItem, on.close) {
       edits={edit @draft}
       key={drink.id}
       on.submit={
-        await Server.menu.update(drink.id, form)
+        await Server.menu.update(drink.id, form, _request: new_request())
         on.close()
       }
     >

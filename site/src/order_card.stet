@@ -1,6 +1,7 @@
 // One of a customer's orders, from when it's placed until it's picked up.
 import icons { Icon }
 import locale
+import ../../share/requests { new_request }
 import ../../src/orders
 import ../../src/tracking { Ahead, Stage, TrackedCup, TrackedOrder }
 import ./canceling { ask_to_cancel }
@@ -47,7 +48,7 @@ pub view OrderCard(order: TrackedOrder) {
           <small>"around {locale.moment_time(estimate.at)}"</small>
         </div>
       } else {
-        <button on.click={await Server.orders.pick_up(order.number)}>
+        <button on.click={await Server.orders.pick_up(order.number, new_request())}>
           if is_ready(order) { "Picked up" } else { "Dismiss" }
         </button>
       }

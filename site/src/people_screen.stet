@@ -1,4 +1,5 @@
 // The staff's list of accounts. For anyone else the query is refused, and they get the error page.
+import ../../share/requests { new_request }
 import ../../src/account
 import ../../src/people { Person }
 import ../../src/roles { Role }
@@ -23,7 +24,7 @@ view PeopleScreen() at "/people" in Shell {
   <form
     class="card short-form"
     on.submit={
-      await Server.people.invite(form)
+      await Server.people.invite(form, _request: new_request())
       form.reset()
     }
   >
@@ -57,7 +58,7 @@ view PersonRow(person: Person, is_admin: Bool) {
       for role in Role.all.filter(it => is_admin and it != person.role) key role {
         <button
           aria-label="Make {person.email} {role.name}"
-          on.click={await Server.people.set_role(person.id, role)}
+          on.click={await Server.people.set_role(person.id, role, new_request())}
         >
           "Make {role.name}"
         </button>
@@ -66,7 +67,9 @@ view PersonRow(person: Person, is_admin: Bool) {
       <button
         aria-label="{verb} {person.email}"
         aria-describedby={if not person.is_disabled { "about-disabling" }}
-        on.click={await Server.people.set_disabled(person.id, not person.is_disabled)}
+        on.click={
+          await Server.people.set_disabled(person.id, not person.is_disabled, new_request())
+        }
       >
         {verb}
       </button>

@@ -3,6 +3,7 @@ import icons { Icon }
 import json { Json }
 import storage
 import ../../share/limits { max_drinks, max_note_length }
+import ../../share/requests { RequestId, new_request }
 import ../../src/bookings
 import ../../src/menu { MenuItem }
 import ../../src/orders { Line }
@@ -16,6 +17,9 @@ Pick is Json
 live kept = storage.slot("tray", List<Pick>(), area: :session)
 live picks = @kept.value
 
+// Every change to the tray makes it a new request.
+live request = storage.slot<RequestId?>("tray request", none, area: :session)
+
 pub live total = @picks.sum(pick => pick.quantity)
 pub live is_full = @total >= max_drinks
 
@@ -26,13 +30,14 @@ pub fn count_of(drink: Str) -> Int {
 // A drink gets a row for each note, so one latte can be oat and the rest plain.
 pub fn add(drink: Str, note: Str = "") {
   if @is_full { return }
-  @kept.change(rows => {
-    if rows.find_where(pick => pick.drink == drink and pick.note == note) is some(at) {
-      rows[at].quantity += 1
-    } else {
-      rows.push(Pick { id: (rows.last()?.id else 0) + 1, drink, note })
-    }
-  })
+  var rows = copy @picks
+  if rows.find_where(pick => pick.drink == drink and pick.note == note) is some(at) {
+    rows[at].quantity += 1
+  } else {
+    rows.push(Pick { id: (rows.last()?.id else 0) + 1, drink, note })
+  }
+
+  keep(rows)
 }
 
 // A row goes once it has no drinks left.
@@ -42,7 +47,12 @@ fn update(id: Int, change: fn(edit Pick)) {
     if pick.id == id { change(edit pick) }
   }
 
-  @kept.set(rows.filter(pick => pick.quantity > 0))
+  keep(rows.filter(pick => pick.quantity > 0))
+}
+
+fn keep(rows: List<Pick>) {
+  @kept.set(rows)
+  @request.set(new_request())
 }
 
 pub view Tray(menu: List<MenuItem>, on.order) {
@@ -57,8 +67,8 @@ pub view Tray(menu: List<MenuItem>, on.order) {
     class="card tray"
     tabindex="-1"
     on.submit={
-      _ = await Server.orders.place(@lines)
-      @kept.set([])
+      _ = await Server.orders.place(@lines, @request.value)
+      keep([])
       await on.order()
     }
   >
@@ -94,8 +104,8 @@ pub view Tray(menu: List<MenuItem>, on.order) {
       accept="Book"
       suggested={suggested}
       on.choose={
-        _ = await Server.bookings.book(@lines, value)
-        @kept.set([])
+        _ = await Server.bookings.book(@lines, value, @request.value)
+        keep([])
         @booking_for = none
         await on.order()
       }
