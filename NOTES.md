@@ -31,6 +31,9 @@ The queue:
 - A finished drink gets at most one replacement, and only when staff ask for it.
 - A replacement has the same customer, name, minutes and note as the drink that it replaces.
 
+After an outage:
+- A repeated try is saved only once, and nothing unsaved is ever called saved.
+
 ## Other rules
 - A turn is one drink being started, however long it takes to make.
 - In each round, those who haven't had a turn go first, in the order that they came. The rest follow, longest since their turn first. A customer's own drinks are made in the order that they asked for them. Remakes are the exception to both orders, as below.
@@ -39,6 +42,8 @@ The queue:
 - The drinks ahead of your last one are those still waiting, including your own.
 - A note has up to 80 characters, and can't be changed once it's ordered or booked.
 - A tray that hasn't been ordered or booked stays in its tab, with its notes, until that's closed or the customer signs out.
+- Ordering a tray, or booking it for the same time, repeats an earlier try if the tray hasn't been touched since, even after a reload. If that try was saved, the page says so and empties the tray.
+- Any other press after an outage is a new request. It may be stopped once, saying that it wasn't sent, and a tray is then kept.
 - A customer can have 50 drinks waiting or booked, over all their orders and bookings, so a booking always has room to join. A remake counts toward the 50, but can take them over it.
 - Someone who has canceled 500 of their own drinks in the last 24 hours, waiting or booked, can't order or book. They can still cancel and move a booking, their bookings still join, and their drinks can still be made again.
 - Disabling someone cancels their waiting drinks and their bookings as the bar's cancellation, so these don't count toward their 500. Started drinks are finished as usual. Enabling them brings back no drink, booking or turn. If the disabling is refused, nothing is canceled. People says beforehand that disabling cancels both.

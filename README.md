@@ -44,6 +44,7 @@ Who may do what:
 Ordering and making:
 - An order or a booking has as many drinks as were asked for. That they're the right drinks, with the right notes, is only tested.
 - Neither can take its customer over 50 drinks waiting or booked. Counting the booked ones is only tested.
+- Neither goes through for a request that has already been saved. That the page makes a new request just when the tray is touched is only tested.
 - People can cancel their own waiting drinks, and a cancellation removes just the drinks that it names.
 - A barista with free hands is given a drink if any is waiting. A drink that's being made can be finished, which moves nobody in the queue.
 - "Make again" is accepted for just the drinks that were finished less than 15 minutes ago and haven't been replaced, unless their customer is disabled.
@@ -94,7 +95,7 @@ The rest is only tested, by `stet test`. Besides what's named above, that includ
 - That none of your orders or bookings is left off your lists, the order of the list under Bar, "Order again", the menu, accounts and the page.
 - That a disabled customer's drinks and bookings count as canceled by the bar, and that estimates use just the baristas who are at it.
 - That no other call gives away a note or a booking, and that only staff see everyone's bookings, the drinks that were just finished or someone's email address.
-- People acting at once, screens that are out of date, lost replies, crashes and restarts.
+- People acting at once, screens that are out of date, lost replies, pressing again after an outage, crashes and restarts.
 
 ## Reading the code
 Start with src/fairness.stet, which decides whose turn it is. src/state.stet has the saved data, src/queue_rules.stet the rules that each change has to keep, and src/forecast.stet the estimates. src/schedule.stet decides when a booking joins, and src/booking_rules.stet has the rules for those. src/remakes.stet makes a drink again, under the rules in src/remake_rules.stet. src/queue_spec.stet is the plain definition that the claims compare the server with, and src/turn_taking.stet and src/splitting.stet state the two rules of fairness. The screens are in site/src/. After changing a saved type, run `stet accept`.

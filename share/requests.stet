@@ -3,4 +3,7 @@
 // one of these, which differs for each new request. Most never read it.
 pub type RequestId = Int
 
+// The code of the refusal for a tray that has already been ordered or booked.
+pub const already_sent = "already_sent"
+
 pub fn new_request() -> RequestId { Random.below(1 << 53) }

@@ -37,7 +37,7 @@ export mutation book(
   edit tx: Tx,
   lines: List<Line>,
   at: Moment,
-  _request: RequestId? = none,
+  request: RequestId? = none,
 ) -> Text {
   claim if succeeds { schedule.gives_no_priority(old db, db, tx.now) }
 
@@ -54,6 +54,9 @@ export mutation book(
     waiting + (old db).booked_by(user.id) + asked <= 50
   }
 
+  claim if succeeds { orders.is_first_try(old db, db, user.id, request, at) }
+
+  orders.record_request(edit db, user.id, request, at)
   drinks = orders.drinks_on_tray(db, user, lines, tx.now)
   check_time(at, tx.now)
   id = tx.new_id()

@@ -3,7 +3,7 @@ import calls
 import server/backend { Now, Tx, User }
 import server/private_rows { Private }
 import ../share/limits { max_drinks }
-import ../share/requests { RequestId }
+import ../share/requests { RequestId, already_sent }
 import ./access
 import ./cups { Cup, TrayDrink }
 import ./fairness { Waiting }
@@ -27,7 +27,7 @@ export mutation place(
   edit db: State,
   edit tx: Tx,
   lines: List<Line>,
-  _request: RequestId? = none,
+  request: RequestId? = none,
 ) -> Int {
   spec was = (old db).queue()
 
@@ -49,9 +49,36 @@ export mutation place(
       <= 50
   }
 
+  claim if succeeds { is_first_try(old db, db, user.id, request, Moment.epoch()) }
+
+  record_request(edit db, user.id, request, Moment.epoch())
   drinks = drinks_on_tray(db, user, lines, tx.now)
   db.turns = db.turns_at(tx.now)
   add_order(edit db, Order { customer_id: user.id, placed_at: tx.now }, drinks)
+}
+
+// The page only knows of an earlier try until it's reloaded or leaves the screen, and a tray lasts
+// longer than that.
+pub fn record_request(edit db: State, customer_id: Text, request: RequestId?, booked_for: Moment) {
+  id = request else return
+  if db.sent_trays.has((customer_id, id, booked_for)) {
+    fail calls.invalid("That was the same as your earlier try, so it's been saved only once.")
+      .with_code(already_sent)
+  }
+
+  db.sent_trays.insert((customer_id, id, booked_for), ())
+}
+
+pub spec fn is_first_try(
+  before: State,
+  after: State,
+  customer_id: Text,
+  request: RequestId?,
+  booked_for: Moment,
+) -> Bool {
+  id = request else return true
+  before.sent_trays.row((customer_id, id, booked_for)) is none
+    and after.sent_trays.row((customer_id, id, booked_for)) is not none
 }
 
 // Puts the drinks at the end of the queue, and returns the order's number.

@@ -7,6 +7,7 @@ import server/private_rows { Private }
 import server/saved_state
 import server/store
 import ../share/limits { max_note_length }
+import ../share/requests { RequestId }
 import ./booked_trays { Booking, BookingIndexes }
 import ./booking_rules
 import ./cups { Cup, CupIndexes, Status }
@@ -59,6 +60,10 @@ pub type State {
 
   // By id, which sorts as they were booked. They're never removed.
   pub bookings: store.Table<Text, Booking, store.InMemory, BookingIndexes> = store.Table(),
+
+  // The trays that were ordered or booked, by customer, request and booked time. An order's time is
+  // the epoch.
+  pub sent_trays: store.Table<(Text, RequestId, Moment), ()> = store.Table(),
 
   // When each barista stops counting in estimates, if nothing more is heard from them.
   pub at_bar_until: store.Table<Text, Moment> = store.Table(),
@@ -122,6 +127,7 @@ pub State is saved_state.Stored {
       menu,
       notes,
       at_bar_until,
+      sent_trays,
       orders: _,
       cups: _,
       bookings: _,
@@ -149,6 +155,14 @@ pub State is saved_state.Stored {
 
     kept_notes = tx.keeps_rule("a note is its customer's, and is never changed", only_own_notes)
     proved require kept_notes
+
+    only_own_trays = sent_trays.all_changes(before.sent_trays, ((customer_id, _, _), was, _) => {
+      was is none and customer_id == tx.user_id
+    })
+
+    kept_trays =
+      tx.keeps_rule("only its customer sends a tray, and it's never forgotten", only_own_trays)
+    proved require kept_trays
 
     is_same_crew = at_bar_until.all_changes(before.at_bar_until, (_, _, _) => false)
     kept_crew = tx.keeps_rule("only staff say who is at the bar", is_same_crew or is_staff)

@@ -96,6 +96,14 @@ test "no id is left for a later order to get ahead with" {
   expect not is_allowed("ann", db => db.orders.remove(1))
 }
 
+test "only its customer sends a tray, and it's never forgotten" {
+  var before = busy_bar()
+  before.sent_trays.insert(("ann", 1, noon), ())
+  expect is_allowed_from(before, "ann", db => db.sent_trays.insert(("ann", 2, noon), ()))
+  expect not is_allowed_from(before, "sam", db => db.sent_trays.insert(("ann", 2, noon), ()))
+  expect not is_allowed_from(before, "ann", db => db.sent_trays.remove(("ann", 1, noon)))
+}
+
 test "a barista can only take the drink that's next" {
   expect is_allowed("tia", db => start(edit db, 3, "tia"))
   expect not is_allowed("tia", db => start(edit db, 2, "tia"))

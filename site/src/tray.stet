@@ -1,9 +1,10 @@
 // The drinks that a customer has picked and not yet ordered.
+import calls { CallError }
 import icons { Icon }
 import json { Json }
 import storage
 import ../../share/limits { max_drinks, max_note_length }
-import ../../share/requests { RequestId, new_request }
+import ../../share/requests { RequestId, already_sent, new_request }
 import ../../src/bookings
 import ../../src/menu { MenuItem }
 import ../../src/orders { Line }
@@ -62,15 +63,27 @@ pub view Tray(menu: List<MenuItem>, on.order) {
   // This is the time to suggest, while the customer is being asked for one.
   var booking_for: Moment? = none
 
+  // Gives the error, which says so, if an earlier try has already saved this tray.
+  fn send(call: fn() fails CallError) {
+    await call() catch e {
+      if e.code == already_sent { finish() }
+      fail e
+    }
+
+    finish()
+    await on.order()
+  }
+
+  fn finish() {
+    keep([])
+    @booking_for = none
+  }
+
   <form
     id="tray"
     class="card tray"
     tabindex="-1"
-    on.submit={
-      _ = await Server.orders.place(@lines, @request.value)
-      keep([])
-      await on.order()
-    }
+    on.submit={await send(() => { _ = await Server.orders.place(@lines, @request.value) })}
   >
     <h2>"Your tray"</h2>
     if @picks.is_empty() {
@@ -103,12 +116,9 @@ pub view Tray(menu: List<MenuItem>, on.order) {
       title="Book {@total.with_noun("drink", "drinks")}"
       accept="Book"
       suggested={suggested}
-      on.choose={
+      on.choose={await send(() => {
         _ = await Server.bookings.book(@lines, value, @request.value)
-        keep([])
-        @booking_for = none
-        await on.order()
-      }
+      })}
       on.close={@booking_for = none}
     />
   }
