@@ -2,6 +2,7 @@
 import test_tabs { BrowserTab, css }
 import server/scenarios { TestClient }
 import ./account { joined }
+import ./bookings
 import ./main { play }
 import ./menu { open_bar }
 import ./orders { Line }
@@ -72,5 +73,39 @@ test "the server takes a note of 80 characters, and refuses one of 81" with scen
     lines = `[{"drink": "Latte", "note": "NOTE"}]`.replace("NOTE", "x".repeat(size))
     reply = ann.post("/_calls/orders/place", "\{\"lines\": {lines}}")
     expect (reply.status() == 200) == (size == 80) and ordered_notes(ann).size == Int(size == 80)
+  })
+}
+
+table Letter | text: Str {
+  latin      | "a"
+  kana       | "な"
+  emoji      | "🥜"
+  quote      | "\""
+}
+
+test "any note is ordered or booked exactly as it's shown, or else not at all"
+    with scenarios, test_tabs {
+  set_time_limit(5m)
+  play(() => {
+    (_, ann) = (open_bar(), joined("ann"))
+    (tab, size) = (ann.open_tab("/"), each(1, 80, 81, 1000))
+    note = each(Letter.all).text.repeat(size)
+    for button in ["Add Tea", "Add Latte"] { tab.click(button) }
+    tab.paste(field, note)
+    if each(true, false) { tab.reload() }
+    expect tab.value(field) == note
+    if size > 80 {
+      excess = (size - 80).with_noun("character", "characters")
+      expect warnings(tab) == ["This note is {excess} too long."]
+      expect tab.is_disabled("Order 2 drinks") and tab.is_disabled("Book for later")
+      tab.press_in("Note for Tea", "enter")
+      expect ordered_notes(ann).is_empty()
+    } else if each(true, false) {
+      tab.click("Order 2 drinks")
+      expect ordered_notes(ann) == ["", note]
+    } else {
+      for button in ["Book for later", "Book"] { tab.click(button) }
+      expect bookings.own(ann)[0].lines.map(line => line.note) == ["", note]
+    }
   })
 }
