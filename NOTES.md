@@ -23,6 +23,7 @@ The queue:
 - Two baristas never take the same drink.
 - A drink that's been started can't be canceled, or put back.
 - A drink stays as it was ordered, whatever happens to the menu, and is never lost.
+- A note is ordered or booked exactly as it's shown, or not at all.
 - A past order shows each of its own drinks with that drink's own note, and "Order again" copies them.
 - A quote counts each drink's own minutes.
 - Only your own cancellations count against you.
@@ -40,7 +41,7 @@ After an outage:
 - A newcomer goes ahead of a tray that has had a turn, so that tray waits for as long as newcomers keep coming.
 - A turn is forgotten once the line has come round to you and found nothing waiting. The line also comes round once nothing has been made for two minutes: to whoever is next, or all the way if nobody is waiting. So someone who orders later in a barista's break doesn't go ahead of the next drink, even if that's a tray's second.
 - The drinks ahead of your last one are those still waiting, including your own.
-- A note has up to 80 characters, and can't be changed once it's ordered or booked.
+- A note has up to 80 characters, and can't be changed once it's ordered or booked. A longer one stays on the tray whole, which says by how much it's too long, and can't be ordered or booked until it's shortened.
 - A tray that hasn't been ordered or booked stays in its tab, with its notes, until that's closed or the customer signs out.
 - Ordering a tray, or booking it for the same time, repeats an earlier try if the tray hasn't been touched since, even after a reload. If that try was saved, the page says so and empties the tray.
 - Any other press after an outage is a new request. It may be stopped once, saying that it wasn't sent, and a tray is then kept.

@@ -5,7 +5,6 @@ import ./account { joined }
 import ./bookings
 import ./main { play }
 import ./menu { open_bar }
-import ./orders { Line }
 import ./tracking
 
 const field = "Note for Latte"

@@ -8,11 +8,21 @@ import ../../share/requests { RequestId, already_sent, new_request }
 import ../../src/bookings
 import ../../src/menu { MenuItem }
 import ../../src/orders { Line }
+import ../../src/state { Note }
 import ./time_dialog { TimeDialog }
 
 data Pick { key id: Int, drink: Text, note: Text, quantity: Int = 1 }
 
 Pick is Json
+
+fn Pick.without_note(self) -> Line { Line { drink: @drink, quantity: @quantity } }
+
+// Gives none if the note is too long. It's kept as it was entered, for its writer to shorten.
+fn Pick.line(self) -> Line? {
+  claim if result is some(line) { line.note == @note } else { @note.char_count() > 80 }
+
+  Line { ..@without_note(), note: try Note.of(@note) }
+}
 
 // Notes are private, so they're only kept for this account, until the tab is closed.
 live kept = storage.slot("tray", List<Pick>(), area: :session)
@@ -57,14 +67,16 @@ fn keep(rows: List<Pick>) {
 }
 
 pub view Tray(menu: List<MenuItem>, on.order) {
-  live lines =
-    @picks.map(pick => Line { drink: pick.drink, quantity: pick.quantity, note: pick.note })
+  live lines = @picks.filter_map(pick => pick.line())
+  live has_long_note = @lines.size < @picks.size
 
   // This is the time to suggest, while the customer is being asked for one.
   var booking_for: Moment? = none
 
-  // Gives the error, which says so, if an earlier try has already saved this tray.
+  // If an earlier try has already saved this tray, the error says so.
   fn send(call: fn() fails CallError) {
+    if @has_long_note { return }
+
     await call() catch e {
       if e.code == already_sent { finish() }
       fail e
@@ -99,11 +111,14 @@ pub view Tray(menu: List<MenuItem>, on.order) {
       </ul>
       if @is_full { <p class="warning">"A tray holds {max_drinks} drinks."</p> }
       // Notes are left out, so that typing one doesn't ask for a new quote at each key.
-      <Quote lines={@lines.map(line => Line { ..line, note: "" })}/>
-      <button class="primary">"Order {@total.with_noun("drink", "drinks")}"</button>
+      <Quote lines={@picks.map(pick => pick.without_note())}/>
+      <button class="primary" disabled={@has_long_note}>
+        "Order {@total.with_noun("drink", "drinks")}"
+      </button>
       <button
         class="later"
         type="button"
+        disabled={@has_long_note}
         on.click={@booking_for = (Clock.now() + 1h).round_up(30m)}
       >
         <Icon name={icons.calendar_clock}/>
@@ -125,6 +140,8 @@ pub view Tray(menu: List<MenuItem>, on.order) {
 }
 
 view PickRow(pick: Pick, is_on_sale: Bool) {
+  live excess = pick.note.char_count() - max_note_length
+
   <li>
     <strong>
       {pick.drink}
@@ -151,11 +168,19 @@ view PickRow(pick: Pick, is_on_sale: Bool) {
     <input
       aria-label="Note for {pick.drink}"
       placeholder="Oat milk, extra hot…"
-      maxlength={max_note_length}
+      aria-invalid={@excess > 0}
+      aria-describedby="excess-{pick.id}"
       data-never-store=""
       value={pick.note}
       on.input={update(pick.id, it => { it.note = copy value })}
     />
+    <div id="excess-{pick.id}" class="excess" aria-live="polite">
+      if @excess > 0 {
+        <small class="field-error">
+          "This note is {@excess.with_noun("character", "characters")} too long."
+        </small>
+      }
+    </div>
   </li>
 }
 
