@@ -3,9 +3,12 @@ import test_tabs { BrowserTab, css }
 import server/scenarios { TestClient, wait }
 import ./account { joined }
 import ./bar { barista, make_one }
-import ./main { play }
+import ./bookings { book_for }
+import ./main { play, today_at, wait_until }
 import ./menu { menu_item, open_bar }
 import ./orders { Line, order, rounds }
+import ./queue
+import ./remakes
 
 // The lines at the top of each order's card, once the page has caught up.
 pub fn summary(tab: BrowserTab) -> List<Text> {
@@ -194,5 +197,47 @@ test "a waiting drink outlasts its place on the menu" with scenarios {
     order(ann, "Tea")
     admin.send(Server.menu.remove(calls.Seen.of(menu_item(admin, "Tea"))))
     expect rounds(ann) == "ann Tea" and minutes_left(ann) == 2
+  })
+}
+
+// ## How long a booked order's card stays
+
+test "a booked drink that's made early is shown until 15 minutes after its time"
+    with scenarios, test_tabs {
+  play(() => {
+    (admin, ann) = (open_bar(), joined("ann"))
+    _ = book_for(ann, today_at(9, 50), "Latte")
+    for i in 0..9 { _ = book_for(joined("guest{i}"), today_at(9, 50), "Latte") }
+    wait_until(9, 20)
+    latte = admin.send(Server.bar.take_next())
+    wait_until(9, 23)
+    admin.send(Server.bar.finish(latte))
+    wait_until(9, 37)
+    expect admin.send(Server.remakes.finished()).size == 1
+    wait_until(9, 38)
+    expect admin.send(Server.remakes.finished()).is_empty()
+
+    wait_until(9, 45)
+    tab = ann.open_tab("/")
+    expect tab.texts(css(".order h2")) == ["Ready at the counter"]
+    expect admin.send(Server.queue.board()).orders.all(listed => listed.number != 1)
+    wait_until(10, 4)
+    expect tab.texts(css(".order h2")) == ["Ready at the counter"]
+    wait_until(10, 6)
+    expect summary(tab).is_empty()
+  })
+}
+
+test "a booked order that the bar cancels says so until it's dismissed" with scenarios, test_tabs {
+  play(() => {
+    (admin, bo) = (open_bar(), joined("bo"))
+    _ = book_for(bo, today_at(10, 30), "Latte", quantity: 12)
+    wait_until(9, 55)
+    admin.send(Server.orders.cancel(List.filled_by(12, i => 1001 + i)))
+    wait_until(10, 44)
+    tab = bo.open_tab("/")
+    expect tab.texts(css(".order h2")) == ["Sorry, the bar had to cancel this"]
+    tab.click("Dismiss")
+    expect summary(tab).is_empty()
   })
 }
