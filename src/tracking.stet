@@ -30,11 +30,34 @@ export query current(user: User, db: State, now: Now) -> List<TrackedOrder> {
   claim succeeds
     and every order in result { order.cups.size == db.ordered_cups_of(order.number).size }
 
+  // However early a booked order ended, its card is still there when its customer comes for it.
+  claim succeeds and every id: Text {
+    if db.bookings.row(id) is some(booking)
+        and booking.customer_id == user.id
+        and booking.fate is :joined(number)
+        and now <= booking.at + 15m
+        and is_awaited(db, user, number) {
+      result.any(order => order.number == number)
+    }
+  }
+
   outlook = db.forecast(now)
   db.recent_orders(now)
     .filter(number => access.is_own_order(db, user, number))
     .map(number => tracked(db, user, outlook, number, now))
     .filter(order => order.cups.any(cup => cup.stage is not :canceled))
+}
+
+// Its customer hasn't picked it up, dismissed it or canceled it all.
+spec fn is_awaited(db: State, user: User, number: Int) -> Bool {
+  db.orders.row(number) is some(order)
+    and order.customer_id == user.id
+    and not order.is_picked_up
+    and any (_, cup) in db.latest_cups_of(number) { not is_withdrawn(cup) }
+}
+
+spec fn is_withdrawn(cup: Cup) -> Bool {
+  cup.status is :canceled(user_id, _) and user_id == cup.customer_id
 }
 
 // If nobody orders or cancels, exactly `ahead.total` drinks are started before the order's last.
