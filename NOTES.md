@@ -55,7 +55,7 @@ After an outage:
 - Estimates share the drinks among the baristas who are at the bar, and assume that nobody else orders. With nobody at the bar, they assume that one barista starts now. A drink that's running late is expected in half a minute.
 - A barista is at the bar from taking a drink until they step away, or until ten minutes after they finished it or it was due.
 - Someone who is disabled or made a member leaves the bar at once. If that's undone, they count again only from taking a drink, and not from finishing one that they still held. A drink in their hands stays started. A change between staff and admin leaves them at the bar.
-- A finished order is shown as ready until it's picked up, or for 15 minutes.
+- A finished order is shown as ready until it's picked up, or for 15 minutes. A booked order's card stays until 15 minutes after its booked time if that's later, even one that says the bar canceled it. That doesn't keep it under Queue or Bar.
 - A customer's history goes back 100 orders.
 
 Remakes:

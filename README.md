@@ -66,6 +66,7 @@ What people are sent:
 - Each round is dealt one drink for each customer who has any left.
 - An order has an estimate just while one of its drinks or remakes is still to come. Its minutes are only tested.
 - Your lists of orders and bookings have only your own.
+- Your booked order is listed until at least 15 minutes after its time, unless you've picked it up, dismissed it or canceled it all.
 - A past order lists each of its drinks once, with that drink's note. A remake doesn't add a drink to an order, past or current.
 - The list under Bar has just the drinks that were finished less than 15 minutes ago and haven't been replaced.
 - The queue and your quote give away nothing of other people's notes, and the queue nothing of a booking that hasn't joined.
@@ -92,7 +93,7 @@ The proof uses a plain definition of the queue. Each of today's calls that chang
 The rest is only tested, by `stet test`. Besides what's named above, that includes:
 - That a proper order, booking or move is accepted, and that a pause is timed from the last drink that was finished. Generated days with pauses, restarts, bookings, remakes, cancellations and disabled customers run on both the real server and a plain model, and others compare a split tray with a whole one.
 - The minutes in quotes, the allowance for the rush, and which bookings join when and in what order. Each is compared with a plain calculation on generated trays or bars.
-- That none of your orders or bookings is left off your lists, the order of the list under Bar, "Order again", the menu, accounts and the page.
+- That none of your other orders or bookings is left off your lists, when a card goes, the order of the list under Bar, "Order again", the menu, accounts and the page.
 - That a disabled customer's drinks and bookings count as canceled by the bar, and that estimates use just the baristas who are at it.
 - That no other call gives away a note or a booking, and that only staff see everyone's bookings, the drinks that were just finished or someone's email address.
 - People acting at once, screens that are out of date, lost replies, pressing again after an outage, crashes and restarts.

@@ -16,7 +16,8 @@ pub fn Booking.is_too_late(self, now: Moment) -> Bool { now >= @at + 30m }
 pub data BookingIndexes {
   coming: store.Index<Moment>,
   coming_for: store.Index<Text>,
-  listed: store.Index<(Text, Moment)>,     // those that their customer is shown
+  listed: store.Index<(Text, Moment)>,  // those that their customer is shown
+  joined: store.Index<(Text, Moment)>,
   withdrawn: store.Index<(Text, Moment)>,  // by its customer, if they canceled it themselves
 }
 
@@ -28,7 +29,7 @@ pub BookingIndexes is store.Indexes<Text, Booking> {
         @coming_for.add(booking.customer_id)
         @listed.add((booking.customer_id, booking.at))
       }
-      :joined(_) => {}
+      :joined(_) => @joined.add((booking.customer_id, booking.at))
       :canceled(user_id, at) if user_id == booking.customer_id => @withdrawn.add((user_id, at))
       :canceled(_, _) | :missed => @listed.add((booking.customer_id, booking.at))
     }

@@ -133,12 +133,47 @@ pub fn State.has_ended(self, order_number: Int) -> Bool {
   not @cups_of(order_number).any((_, cup) => cup.is_open())
 }
 
+// How long an order is shown once it has ended, and a booked one after its time.
+const time_to_collect = 15m
+
 // The numbers of the orders that are under way, or that ended lately and haven't been picked up.
 pub fn State.recent_orders(self, now: Moment) -> List<Int> {
   var numbers = Set<Int>()
   for _, cup in @open_cups() { numbers.add(cup.order_number) }
-  for cup in @closed_since(now - 15m) { numbers.add(cup.order_number) }
+  for cup in @closed_since(now - time_to_collect) { numbers.add(cup.order_number) }
   numbers.keys().filter(number => @orders.get(number)?.is_picked_up == false).sorted()
+}
+
+// Those, and this customer's booked orders that they may still come for, whenever they ended.
+pub fn State.orders_to_show(self, customer_id: Text, now: Moment) -> List<Int> {
+  claim every id: Text {
+    if @bookings.row(id) is some(booking)
+        and booking.customer_id == customer_id
+        and booking.fate is :joined(number)
+        and now <= booking.at + 15m
+        and @orders.row(number)?.is_picked_up == false {
+      result.has(number)
+    }
+  }
+
+  recent = @recent_orders(now)
+  booked = @joined_bookings(customer_id, now - time_to_collect)
+    .filter_map(((_, booking)) => if booking.fate is :joined(number) { number } else { none })
+    .filter(number => @orders.get(number)?.is_picked_up == false and not recent.has(number))
+  (recent + booked).sorted()
+}
+
+fn State.joined_bookings(self, customer_id: Text, start: Moment) -> List<(Text, Booking)> {
+  claim every id: Text {
+    if @bookings.row(id) is some(booking)
+        and booking.customer_id == customer_id
+        and booking.fate is :joined(_)
+        and start <= booking.at {
+      result.has((id, booking))
+    }
+  }
+
+  @bookings.all_by(it => it.joined).under(customer_id).from((customer_id, start)).to_list()
 }
 
 pub fn State.closed_since(self, start: Moment) -> List<Cup> {

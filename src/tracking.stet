@@ -42,7 +42,7 @@ export query current(user: User, db: State, now: Now) -> List<TrackedOrder> {
   }
 
   outlook = db.forecast(now)
-  db.recent_orders(now)
+  db.orders_to_show(user.id, now)
     .filter(number => access.is_own_order(db, user, number))
     .map(number => tracked(db, user, outlook, number, now))
     .filter(order => order.cups.any(cup => cup.stage is not :canceled))
@@ -50,6 +50,12 @@ export query current(user: User, db: State, now: Now) -> List<TrackedOrder> {
 
 // Its customer hasn't picked it up, dismissed it or canceled it all.
 spec fn is_awaited(db: State, user: User, number: Int) -> Bool {
+  opaque
+
+  claim if result {
+    db.orders.row(number)?.customer_id == user.id and db.orders.row(number)?.is_picked_up == false
+  }
+
   db.orders.row(number) is some(order)
     and order.customer_id == user.id
     and not order.is_picked_up
@@ -91,6 +97,7 @@ fn tracked(db: State, user: User, outlook: Forecast, number: Int, now: Moment) -
   claim result.number == number and is_true_count(db, user, result)
   claim (result.estimate is none) == is_all_done(db, result)
   claim result.cups.size == db.ordered_cups_of(number).size
+  claim if is_awaited(db, user, number) { result.cups.any(cup => cup.stage is not :canceled) }
 
   cup_ids = db.cups_of(number).keys()
   TrackedOrder {
