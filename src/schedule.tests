@@ -5,7 +5,7 @@ import ./booked_trays { Fate }
 import ./bookings { book_for, own }
 import ./cups { Status, TrayDrink }
 import ./fairness { Turns }
-import ./main { play, today_at, wait_until }
+import ./main { play, scene_time, today_at, wait_until }
 import ./menu { open_bar }
 import ./orders { Line, order, rounds }
 import ./queue
@@ -168,6 +168,65 @@ test "a booking joins once and whole, even if the server crashes or its disk fai
     simulate(() => wait_until(9, 1))
     wait_until(9, 5)
     expect placed(admin) == ["#1 ann 3"] and own(ann).is_empty()
+  })
+}
+
+// ## Later bookings
+
+// Sam takes each drink as soon as he can, and makes it in its minutes. Gives when each customer's
+// last drink of each kind was done, as in "ann Latte".
+fn work_until(sam: TestClient, hour: Int) -> Map<Text, Moment> {
+  var done = Map<Text, Moment>(), minute = 0
+  while minute < (hour - 9) * 60 {
+    if sam.post_call(Server.bar.take_next()).status() != 200 {
+      minute += 1
+      wait_until(9, minute)
+      continue
+    }
+
+    job = sam.send(Server.bar.station()).job else panic("it was just taken")
+    minute += job.minutes
+    wait_until(9, minute)
+    sam.send(Server.bar.finish(job.id))
+    done["{job.customer} {job.drink}"] = scene_time().round_down(1m)
+  }
+
+  done
+}
+
+fn is_in_good_time(done: Moment?, at: Moment) -> Bool {
+  done is some(ready) and at - 45m <= ready <= at + 1m
+}
+
+test "two meetings' trays, half an hour apart, are both ready in time" with scenarios {
+  play(() => {
+    (sam, ann, bo) = (open_bar(), joined("ann"), joined("bo"))
+    _ = book_for(ann, today_at(10, 30), "Latte", quantity: 12)
+    _ = book_for(bo, today_at(11, 0), "Latte", quantity: 12)
+    done = work_until(sam, 12)
+    expect is_in_good_time(done.get("ann Latte"), today_at(10, 30))
+    expect is_in_good_time(done.get("bo Latte"), today_at(11, 0))
+  })
+}
+
+test "a customer's later tray doesn't hold up their espresso" with scenarios {
+  play(() => {
+    (sam, ann) = (open_bar(), joined("ann"))
+    var wishes = [("Espresso", 1, today_at(10, 0)), ("Latte", 20, today_at(10, 30))]
+    if each(true, false) { wishes.reverse() }
+    for (drink, quantity, at) in wishes { _ = book_for(ann, at, drink, quantity: quantity) }
+    done = work_until(sam, 12)
+    for (drink, _, at) in wishes { expect is_in_good_time(done.get("ann {drink}"), at) }
+  })
+}
+
+test "a later booking that wouldn't delay a tray doesn't bring it in sooner" with scenarios {
+  play(() => {
+    (admin, ann, bo) = (open_bar(), joined("ann"), joined("bo"))
+    (drink, quantity, hour) = each(("Espresso", 1, 11), ("Latte", 12, 14))
+    _ = book_for(ann, today_at(10, 30), "Latte", quantity: 12)
+    _ = book_for(bo, today_at(hour, 0), drink, quantity: quantity)
+    expect_to_join(admin, 9, 54, ["#1 ann 12"])
   })
 }
 
