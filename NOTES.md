@@ -77,7 +77,9 @@ Bookings:
 - A tray can be booked for a whole minute that's later than now and at most seven days ahead, which is 168 hours even if the clocks change. Times are entered and shown in the device's zone.
 - Booked drinks aren't waiting, so they're in nobody's rounds, counts or estimates. They keep their names, minutes and notes, and join whatever happens to the menu.
 - Bookings are looked at each whole minute, and whenever one is made or moved, even with nobody signed in. A look takes each once: earliest time first, then first booked. A move doesn't change when it was booked.
-- A booking joins once the time left is no more than its quote plus its allowance, but never over two hours early. That quote treats every other booking for the same time or earlier as ordered just before it, in the same order as the look. So the minute that yours joins can hint that others have booked, though not who or what.
+- A booking joins once the time left is no more than its quote plus its allowance, but never over two hours early. That quote treats these as ordered just before it, in the same order as the look: every other booking for the same time or earlier, and other customers' later ones that would delay it. So the minute that yours joins can hint that others have booked, though not who or what.
+- A later booking would delay it if, at a bar with nothing else to do, it would be due to join before this one's last drink was started. That counts the later one's allowance, and the bookings for its own time or that would delay it in turn. Only bookings in the next four hours count.
+- When a booking joins, any of its customer's bookings for an earlier time join just before it.
 - On joining it's an ordinary order, placed at that moment with the next number. Its card and the barista's screen show the booked time.
 - The card says that it's expected late once it's expected over a minute after that time. With less leeway, every tray that joined just in time would be called late.
 - A booking that hasn't joined 30 minutes after its time, because the server was down, is missed and never joins.

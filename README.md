@@ -10,6 +10,13 @@ Open http://127.0.0.1:8081, sign in as that admin, and fill the menu, which offe
 
 **A customer is an account, so invite each person once.** Each account gets its own turn and its own limits, and the app doesn't guess which addresses belong together. Accounts that people opened by themselves, before invitations were needed, still work.
 
+## Where bookings still fall short
+A booking joins early enough to allow for any later one that would delay it. Once it has joined, it takes its turn like any order, so these can still happen.
+- **It's late because of something that it couldn't know of:** a rush of orders, a booking that's made or moved after it has joined, or a barista who is slow or away. A later tray can then be woven in with the rest of it.
+- **It's late at a crowded bar.** Whether a later booking would delay it is judged as if nothing else were waiting. Several bookings close together can still delay each other, and none joins over two hours early, however much there is to make.
+- **It's a few minutes late,** because the barista had just started someone else's slow drink.
+- **It's much earlier than it had to be.** Twelve lattes for 10:30 are ready at about 10:00 if there are twelve more for 11:00, and at about 9:25 if there's a third tray for 11:30.
+
 ## What's proved and what's tested
 The proofs are about what the server saves and sends, and not the page. They trust Stet's libraries to store rows and to say who is signed in, and they say nothing of a call that panics.
 
@@ -92,14 +99,14 @@ The proof uses a plain definition of the queue. Each of today's calls that chang
 ### Only tested
 The rest is only tested, by `stet test`. Besides what's named above, that includes:
 - That a proper order, booking or move is accepted, and that a pause is timed from the last drink that was finished. Generated days with pauses, restarts, bookings, remakes, cancellations and disabled customers run on both the real server and a plain model, and others compare a split tray with a whole one.
-- The minutes in quotes, the allowance for the rush, and which bookings join when and in what order. Each is compared with a plain calculation on generated trays or bars.
+- The minutes in quotes, the allowance for the rush, and which bookings join when and in what order. Each is compared with a plain calculation on generated trays or bars. Whole mornings of bookings are also played out, to see when each is ready.
 - That none of your other orders or bookings is left off your lists, when a card goes, the order of the list under Bar, "Order again", the menu, accounts and the page.
 - That a disabled customer's drinks and bookings count as canceled by the bar, and that estimates use just the baristas who are at it.
 - That no other call gives away a note or a booking, and that only staff see everyone's bookings, the drinks that were just finished or someone's email address.
 - People acting at once, screens that are out of date, lost replies, pressing again after an outage, crashes and restarts.
 
 ## Reading the code
-Start with src/fairness.stet, which decides whose turn it is. src/state.stet has the saved data, src/queue_rules.stet the rules that each change has to keep, and src/forecast.stet the estimates. src/schedule.stet decides when a booking joins, and src/booking_rules.stet has the rules for those. src/remakes.stet makes a drink again, under the rules in src/remake_rules.stet. src/queue_spec.stet is the plain definition that the claims compare the server with, and src/turn_taking.stet and src/splitting.stet state the two rules of fairness. The screens are in site/src/. After changing a saved type, run `stet accept`.
+Start with src/fairness.stet, which decides whose turn it is. src/state.stet has the saved data, src/queue_rules.stet the rules that each change has to keep, and src/forecast.stet the estimates. src/schedule.stet decides when a booking joins, src/clashes.stet which later ones it allows for, and src/booking_rules.stet has the rules for those. src/remakes.stet makes a drink again, under the rules in src/remake_rules.stet. src/queue_spec.stet is the plain definition that the claims compare the server with, and src/turn_taking.stet and src/splitting.stet state the two rules of fairness. The screens are in site/src/. After changing a saved type, run `stet accept`.
 
 The page uses Stet's look, data tables, dialogs, icons, avatars and relative times. It leaves out toasts, since "Ready" has to stay until it's seen; shortcuts, since the barista's one button keeps the focus; and menus, since every action fits in view. A booking is canceled in an alert dialog, since `dialog.confirm` would close when the booking joined, and not say so. A customer's own bookings are a short list, and not a data table. People is still the starter's list.
 

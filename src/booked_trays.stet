@@ -10,6 +10,8 @@ pub data Booking { customer_id: Text, at: Moment, drinks: Tray, fate: Fate = :co
 
 pub type Fate = coming | joined(order_number: Int) | canceled(user_id: Text, at: Moment) | missed
 
+pub fn Booking.minutes(self) -> Int { @drinks.sum(drink => Int(drink.minutes)) }
+
 // Only an outage can keep a booking out of the queue for this long.
 pub fn Booking.is_too_late(self, now: Moment) -> Bool { now >= @at + 30m }
 

@@ -168,7 +168,7 @@ fn listed(db: State, user: User, id: Text, booking: Booking) -> ListedBooking {
     customer: account.name_of(db, booking.customer_id),
     at: booking.at,
     lines: counts.map(((drink, note), quantity) => BookedLine { drink, note, quantity }),
-    minutes: booking.drinks.sum(drink => Int(drink.minutes)),
+    minutes: booking.minutes(),
     stage: match booking.fate {
       :coming | :joined(_) => :coming
       :canceled(_, _) => :canceled

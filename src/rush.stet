@@ -8,7 +8,8 @@ pub const window_minutes = 30
 pub data Rush { finished: List<Cup>, baristas: Size }
 
 // Newcomers go ahead of a tray that has had a turn, so it's the later drinks that they hold up.
-pub fn Rush.allowance(self, customer_id: Str, tray: [Minutes]) -> Int {
+// `also_made` is the minutes of any other drinks to count as finished.
+pub fn Rush.allowance(self, customer_id: Str, tray: [Minutes], also_made: Size = 0) -> Int {
   require not tray.is_empty()
 
   // It's never more than the drinks after the first take, so a single drink has none.
@@ -17,5 +18,5 @@ pub fn Rush.allowance(self, customer_id: Str, tray: [Minutes]) -> Int {
   later = tray[1..].sum(minutes => Int(minutes))
   capacity = window_minutes * max(1, @baristas)
   for_others = @finished.sum(cup => if cup.customer_id == customer_id { 0 } else { cup.minutes })
-  (later * min(for_others, capacity)).ceil_div(capacity)
+  (later * min(for_others + also_made, capacity)).ceil_div(capacity)
 }

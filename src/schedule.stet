@@ -5,6 +5,7 @@ import server/backend { Now }
 import server/saved_state { Tx }
 import ./booked_trays { Booking }
 import ./booking_rules { joining, joining_drink }
+import ./clashes { Clashes }
 import ./cups { Cup }
 import ./fairness { Turns, Waiting }
 import ./forecast { Forecast }
@@ -12,7 +13,7 @@ import ./orders
 import ./queue_spec
 import ./state { Order, State }
 
-const max_early = 2h
+pub const max_early = 2h
 
 // The server makes this change each whole minute.
 pub fn each_minute(edit db: State, edit tx: Tx) {
@@ -103,7 +104,11 @@ fn due_among(db: State, soon: [(Text, Booking)], turns: Turns, now: Now) -> List
 
   (barista_ids, rush) = (db.baristas(now), db.rush(now))
   var queue = Imagined { open_cups: db.open_cups(), order_count: db.orders.size() }
-  var due = Set<Text>()
+  var due = Set<Text>(), held_back = List<Int>()
+
+  // One that's more than twice as far off can't join before any of these is wanted.
+  ahead = db.coming_bookings(now + max_early * 2)
+  clashes = Clashes(ahead, rush)
 
   // Each customer's drinks that are waiting, or are in the bookings that have been taken so far.
   var drink_counts = Map<Text, Int>()
@@ -121,19 +126,39 @@ fn due_among(db: State, soon: [(Text, Booking)], turns: Turns, now: Now) -> List
     drink_counts.get_or_insert(booking.customer_id, 0) += booking.drinks.size
     left = booking.at - now
     if left > 1m * least_quote(drink_counts, booking.customer_id, barista_ids.size) {
-      // Meetings often start together, so it allows for the others that could join first.
+      // Meetings often start together or overlap, so it allows for the others that could get ahead.
       var tried = copy queue
-      for (other_id, other) in soon {
-        if other_id != id and other.at <= booking.at and not due.has(other_id) {
-          _ = tried.order(other)
-        }
+      for position, (other_id, other) in ahead {
+        is_in_the_way = other.at <= booking.at
+          or (other.customer_id != booking.customer_id and clashes.would_delay(position, booking))
+        if is_in_the_way and other_id != id and not due.has(other_id) { _ = tried.order(other) }
       }
 
       cup_ids = tried.order(booking)
       quote = Forecast(tried.open_cups, turns, barista_ids, now).estimate(cup_ids, now)
         else panic("a booking has a drink")
       allowance = rush.allowance(booking.customer_id, booking.drinks.map(drink => drink.minutes))
-      if left > 1m * (quote.minutes + allowance) { continue }
+      if left > 1m * (quote.minutes + allowance) {
+        held_back.push(done)
+        continue
+      }
+    }
+
+    // A customer's drinks are made in the order that they join, so their earlier bookings go first.
+    for position in held_back {
+      invariant every joiner in due {
+        any (other_id, _) in soon { other_id == joiner }
+      }
+
+      invariant every (other_id, other) in soon[..done] { other.at > now or due.has(other_id) }
+
+      (other_id, other) = soon[position]
+      if other.customer_id == booking.customer_id
+          and other.at < booking.at
+          and not due.has(other_id) {
+        due.add(other_id)
+        _ = queue.order(other)
+      }
     }
 
     due.add(id)

@@ -78,13 +78,14 @@ test "bookings for the same time allow for each other" with scenarios {
   })
 }
 
-test "a booking allows for an earlier one, but not for a later" with scenarios {
+test "a booking allows for an earlier one, and for a later that would get ahead of it"
+    with scenarios {
   play(() => {
     (admin, ann, bo) = (open_bar(), joined("ann"), joined("bo"))
     _ = book_for(bo, today_at(10, 1), "Tea")
     _ = book_for(ann, today_at(10, 0), "Espresso")
-    expect_to_join(admin, 9, 58, ["#1 bo 1"])
-    expect_to_join(admin, 9, 59, ["#2 ann 1"])
+    expect_to_join(admin, 9, 57, ["#1 ann 1"])
+    expect_to_join(admin, 9, 58, ["#2 bo 1"])
   })
 }
 
@@ -275,8 +276,8 @@ fn plain_quote(bar: Bar, asked: [(Customer, Length)], count: Int) -> Int {
   quote
 }
 
-fn plain_allowance(bar: Bar, wish: Wish) -> Int {
-  var for_others = 0, later = 0, allowance = 0
+fn plain_allowance(bar: Bar, wish: Wish, also_made: Int = 0) -> Int {
+  var for_others = also_made, later = 0, allowance = 0
   for (customer, length, ago) in bar.finished {
     if customer != wish.customer and ago <= 30 { for_others += length }
   }
@@ -287,6 +288,27 @@ fn plain_allowance(bar: Bar, wish: Wish) -> Int {
   }
 
   allowance
+}
+
+// Whether wish `later` would be due before the last drink of wish `earlier` was started.
+fn plain_delays(bar: Bar, wishes: [Wish], coming: [Int], later: Int, earlier: Int) -> Bool {
+  (wish, first) = (wishes[later], wishes[earlier])
+  if wish.slot <= first.slot { return false }
+
+  var work = 0
+  for other in coming {
+    if wishes[other].slot == wish.slot or plain_delays(bar, wishes, coming, other, later) {
+      for length in wishes[other].drinks { work += length }
+    }
+  }
+
+  var made = 0
+  for length in first.drinks.reversed()[min(2, first.drinks.size)..] { made += length }
+  lead = min(120, work.ceil_div(max(1, bar.baristas)) + plain_allowance(bar, wish, also_made: made))
+  to_spare = minutes_left[wish.slot] - lead - minutes_left[first.slot]
+  if first.drinks.size == 1 { return to_spare < 0 }
+  if wish.drinks.size == 1 { return to_spare + first.drinks.reversed()[0] <= 1 }
+  to_spare <= 1
 }
 
 // What becomes of each wish, where the first to join is order 2.
@@ -300,15 +322,24 @@ fn plain_look(take bar: Bar, wishes: [Wish]) -> List<Fate> {
   }
 
   in_turn = List.filled_by(wishes.size, i => i).sorted_by(i => (wishes[i].slot, i))
+  coming = in_turn.filter(i => fates[i] is :coming)
   for i in in_turn {
     (wish, left) = (wishes[i], minutes_left[wishes[i].slot])
     if fates[i] is :missed or left > 120 { continue }
-    before = in_turn.filter(j => j != i and fates[j] is :coming and wishes[j].slot <= wish.slot)
+    others = in_turn.filter(j => j != i and fates[j] is :coming)
+    before = others.filter(j => {
+      wishes[j].slot <= wish.slot
+        or (wishes[j].customer != wish.customer and plain_delays(bar, wishes, coming, j, i))
+    })
+
     asked = bar.waiting + before.flat_map(j => wishes[j].as_ordered()) + wish.as_ordered()
     if left <= plain_quote(bar, asked, wish.drinks.size) + plain_allowance(bar, wish) {
-      fates[i] = :joined(number)
-      number += 1
-      bar.waiting += wish.as_ordered()
+      own = others.filter(j => wishes[j].customer == wish.customer and wishes[j].slot < wish.slot)
+      for j in own + [i] {
+        fates[j] = :joined(number)
+        number += 1
+        bar.waiting += wishes[j].as_ordered()
+      }
     }
   }
 
@@ -367,4 +398,29 @@ test "11,000 bookings for one minute all join" {
 
   look(edit db, now)
   expect db.waiting().size == 11_000
+}
+
+test "a look keeps up when 300 bookings each have 11,000 later ones in their way" {
+  set_time_limit(2m)
+  now = today_at(9, 0)
+  var db = state.last_busy_at(now)
+  drinks = [TrayDrink { name: "Espresso", minutes: 1 }]
+  for i in 0..300 {
+    db.bookings.insert("early {i}", Booking {
+      customer_id: "early {i}",
+      at: now + 2h - 1m * (i % 60),
+      drinks,
+    })
+  }
+
+  for i in 0..11_000 {
+    db.bookings.insert(i.zero_pad(5), Booking {
+      customer_id: "{i / 50}",
+      at: now + 2h + 30m,
+      drinks,
+    })
+  }
+
+  look(edit db, now)
+  expect db.waiting().size == 300
 }
