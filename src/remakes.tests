@@ -4,6 +4,7 @@ import test_tabs { BrowserTab, css }
 import server/scenarios { TestClient, becomes_true, kill, start, wait }
 import ./account { joined }
 import ./bar { barista, make_one }
+import ./cups
 import ./history { PastCup }
 import ./main { play, today_at, wait_until }
 import ./menu { Details, menu_item, open_bar }
@@ -167,6 +168,102 @@ test "someone who is disabled has no remake waiting, whichever came first" with 
     admin.send(Server.people.set_disabled(ann_id, false))
     _ = remake(admin, 1002)
     expect rounds(admin) == "ann Latte"
+  })
+}
+
+// ## Those who order after the press
+
+test "a remake goes before those who order after the press, and not those who were ahead of it"
+    with scenarios {
+  play(() => {
+    (sam, ann, bo, cy) = (open_bar(), joined("ann"), joined("bo"), joined("cy"))
+    (is_bo_early, expected, bos_minutes, ids) = each(
+      (false, "ann Latte, bo Tea, cy Mocha", 5, [cups.first_remake_id, 2001, 3001]),
+      (true, "bo Tea, ann Latte, cy Mocha", 2, [2001, cups.first_remake_id, 3001]),
+    )
+    order(ann, "Latte")
+    _ = sam.send(Server.bar.take_next())
+    wait_until(9, 1)
+    if is_bo_early { order(bo, "Tea") }
+    wait_until(9, 3)
+    sam.send(Server.bar.finish(1001))
+    _ = remake(sam, 1001)
+    if not is_bo_early {
+      expect bo.send(Server.orders.quote([Line { drink: "Tea" }])) == 5
+      order(bo, "Tea")
+    }
+
+    order(cy, "Mocha")
+    if each(false, true) {
+      kill()
+      start([])
+    }
+
+    expect rounds(sam) == expected
+    expect bo.send(Server.tracking.current())[0].estimate?.minutes == bos_minutes
+    expect ann.send(Server.tracking.current())[0].ahead?.total == Int(is_bo_early)
+    for id in ids {
+      expect sam.send(Server.bar.take_next()) == id
+      sam.send(Server.bar.finish(id))
+    }
+  })
+}
+
+test "a second remake waits for whoever the first left waiting, and for nobody later"
+    with scenarios {
+  play(() => {
+    (sam, ann, bo, cy) = (open_bar(), joined("ann"), joined("bo"), joined("cy"))
+    order(ann, "Latte", quantity: 2)
+    for _ in 0..2 { make_one(sam) }
+    for id in [1001, 1002] { _ = remake(sam, id) }
+    order(bo, "Tea")
+    expect rounds(sam) == "ann Latte, bo Tea | ann Latte"
+    make_one(sam)
+    order(cy, "Mocha")
+    expect rounds(sam) == "bo Tea, ann Latte, cy Mocha"
+  })
+}
+
+test "a remake waits for a tray that's ahead of it, and so for the newcomers who go ahead of that"
+    with scenarios {
+  play(() => {
+    (sam, ann, (bo, bo_id), cy) = (open_bar(), joined("ann"), invited("bo"), joined("cy"))
+    order(bo, "Tea", quantity: 3)
+    order(ann, "Latte")
+    for _ in 0..2 { make_one(sam) }
+    _ = remake(sam, 2001)
+    order(cy, "Mocha")
+    expect rounds(sam) == "cy Mocha, bo Tea, ann Latte | bo Tea"
+    match each("has his turn", "cancels", "is disabled") {
+      "has his turn" => {
+        for _ in 0..2 { make_one(sam) }
+        order(joined("di"), "Tea")
+        expect rounds(sam) == "ann Latte, di Tea, bo Tea"
+      }
+      "cancels" => {
+        bo.send(Server.orders.cancel([1002, 1003]))
+        order(bo, "Espresso")
+        expect rounds(sam) == "ann Latte, cy Mocha, bo Espresso"
+      }
+      else => {
+        sam.send(Server.people.set_disabled(bo_id, true))
+        order(joined("di"), "Tea")
+        expect rounds(sam) == "cy Mocha, ann Latte, di Tea"
+      }
+    }
+  })
+}
+
+test "a remake still waits for someone who swaps one drink for another" with scenarios {
+  play(() => {
+    (sam, ann, bo) = (open_bar(), joined("ann"), joined("bo"))
+    order(ann, "Latte")
+    order(bo, "Tea")
+    make_one(sam)
+    _ = remake(sam, 1001)
+    order(bo, "Mocha")
+    bo.send(Server.orders.cancel([2001]))
+    expect rounds(sam) == "bo Mocha, ann Latte"
   })
 }
 
