@@ -44,24 +44,65 @@ data Model {
   finished: List<(Int, Moment)> = [],  // those that haven't been replaced
   line: List<Customer> = [],           // those whose turn is remembered
   idle_for: Duration = 0s,
+
+  // These times count events.
+  clock: Int = 0,
+  pressed_at: Map<Int, Int> = Map(),  // by remake
+  last_turn_at: Map<Customer, Int> = Map(),
+  came_at: Map<Customer, Int> = Map(),  // when they last had nothing waiting
+
+  // Each remake, with each customer who was ahead of it when someone was disabled.
+  kept_behind: List<(Int, Customer)> = [],
+}
+
+fn Model.tick(edit self) -> Int {
+  @clock += 1
+  @clock
+}
+
+fn Model.add(edit self, cup: ModelCup) {
+  now = @tick()
+  if @waiting.all(other => other.customer != cup.customer) {
+    @came_at[cup.customer] = now
+    @kept_behind.retain(((_, customer)) => customer != cup.customer)
+  }
+
+  if cup.is_remake { @pressed_at[cup.id] = now }
+  @waiting.insert(
+    if cup.is_remake { @waiting.count(it => it.is_remake) } else { @waiting.size },
+    cup,
+  )
+}
+
+fn Model.place_of(self, cup: ModelCup) -> Int { @line.find(cup.customer) else -1 }
+
+// Whether this drink's customer was ahead of the remake at the press, or has been left waiting
+// since its customer's last turn, and hasn't had their turn.
+fn Model.holds_up(self, other: ModelCup, remake: ModelCup) -> Bool {
+  since = max(@pressed_at.get(remake.id) else 0, @last_turn_at.get(remake.customer) else 0)
+  (@place_of(other) < @place_of(remake) and (@came_at.get(other.customer) else 0) < since)
+    or @kept_behind.has((remake.id, other.customer))
 }
 
 fn Model.take_next(edit self) -> ModelCup? {
   if @waiting.is_empty() { return none }
 
-  var found = @waiting.find_where(cup => not @line.has(cup.customer))
-  while found is none {
-    called = @line.remove(0)
-    found = @waiting.find_where(cup => cup.customer == called)
-  }
-
-  cup = @waiting.remove(try found)
+  @rest()
+  in_line = @waiting.sorted_by(cup => @place_of(cup))
+  remake =
+    in_line.first_where(it => it.is_remake and not in_line.any(other => @holds_up(other, it)))
+  cup = copy (remake else in_line[0])
+  @waiting.retain(other => other != cup)
+  @line.retain(customer => customer != cup.customer)
   @line.push(cup.customer)
+  @last_turn_at[cup.customer] = @tick()
+  @kept_behind.retain(((_, customer)) => customer != cup.customer)
   @started.push(cup)
   @in_hand = cup.id
   cup
 }
 
+// The line comes round to the first who has a drink waiting.
 fn Model.rest(edit self) {
   while not @line.is_empty() and @waiting.all(cup => @line.has(cup.customer)) {
     _ = @line.remove(0)
@@ -152,7 +193,7 @@ fn Scene.expect_order(
 
   cups = tracked.cups.map(cup => ModelCup { id: cup.id, order_number, customer })
   @ordered.extend(cups)
-  @model.waiting.extend(cups)
+  for cup in cups { @model.add(cup) }
 }
 
 fn Scene.cancel(edit self, customer: Customer, back: Few) {
@@ -170,7 +211,16 @@ fn Scene.disable_and_enable(edit self, customer: Customer) {
   id = id_of(@barista, customer.name)
   for is_disabled in [true, false] { @barista.send(Server.people.set_disabled(id, is_disabled)) }
   @customers[Int(customer)] = signed_in(customer.name)
+  to_come = @model.still_to_come()
+  for remake in to_come.filter(cup => cup.is_remake) {
+    for ahead in to_come {
+      if ahead.customer == remake.customer { break }
+      @model.kept_behind.push((remake.id, ahead.customer))
+    }
+  }
+
   @model.waiting.retain(cup => cup.customer != customer)
+  expect @model.still_to_come() == to_come.filter(cup => cup.customer != customer)
   @model.booked.retain(booking => booking.customer != customer)
 }
 
@@ -184,7 +234,7 @@ fn Scene.remake(edit self, back: Few) {
 
   fresh = ModelCup { ..spilled, id: @barista.send(call), is_remake: true }
   @model.finished.retain(((id, _)) => id != spilled.id)
-  @model.waiting.insert(@model.waiting.count(cup => cup.is_remake), fresh)
+  @model.add(fresh)
   @ordered.push(fresh)
 }
 
@@ -270,4 +320,15 @@ test "they agree on what comes between a turn and a fresh start" with scenarios 
   ending: List<Action> = [:order(:ann, 1), :order(:bo, 1), :make(3)]
   booked_ending: List<Action> = [:book(:ann, 1), :bring_forward(:ann), :order(:bo, 1), :make(3)]
   compare(opening + between + each(ending, booked_ending))
+}
+
+// Nor does one often have several people come and go while a remake waits.
+test "they agree on whatever happens around a remake" (
+  before: (Action, Action),
+  back: Few,
+  after: (Action, Action, Action, Action),
+) with scenarios {
+  set_time_limit(5m)
+  opening: List<Action> = [:order(:bo, 2), :order(:ann, 1), :make(2), before.0, before.1]
+  compare(opening + [:remake(back), :order(:cy, 1), after.0, after.1, after.2, after.3, :make(3)])
 }
