@@ -185,7 +185,7 @@ fn Button.prepare(self, admin: TestClient) {
     :disable => admin.send(Server.people.set_disabled(id_of(admin, "ann"), false))
   }
 
-  wait(2s)
+  wait(10s)  // The page drops a click on a button that has only just appeared under the pointer.
 }
 
 fn Button.press(self, tab: BrowserTab) {
