@@ -1,8 +1,7 @@
 # Notes
 
 ## Open questions
-- **Should a remake go ahead of other customers' turns?** It's to be made "as soon as it can be", but nobody may get a second turn while someone who was already waiting hasn't had one. That rule is kept, so a remake is its customer's next turn. While their last turn is remembered, it waits for the rest of the round, and for any newcomers, even those who order after the press.
-- **What should a canceled remake leave?** For now the order shows that drink as canceled, since the first one was no good. So if "Make again" was pressed by mistake, canceling doesn't make the drink ready again.
+- **Is it luck if splitting gains a place because the splitter's own drink is made again?** A remake waits behind newcomers only while a tray is ahead of it, and whether one is can depend on when its customer ordered. Bo orders two teas, and Ann two lattes. Cy orders after two drinks have been made, Ann's first is made again after three, and Di then orders. The line is Di, Bo, Ann. If Ann had held her lattes back until just before Cy, it would be Cy, Ann, Di. The rule for remakes needs both, and nobody can choose a spill, so for now it counts as luck.
 
 ## Rules that always hold
 Who may see and do what:
@@ -16,7 +15,7 @@ Who may see and do what:
 
 The queue:
 - Nobody gets a second turn while someone who was already waiting hasn't had one.
-- Splitting an order gains nothing in places, and nor does canceling and ordering again. Luck from someone else's cancellation, or from how baristas happen to share the minutes, isn't a gain.
+- Splitting an order gains nothing in places, and nor does canceling and ordering again. Luck from someone else's cancellation, from how baristas happen to share the minutes, or from when they happen to pause, isn't a gain.
 - Disabling someone leaves them with no drink waiting or booked, and leaves everyone else's drinks in the same order.
 - Nobody counts as at the bar once they've been disabled or made a member.
 - A barista can only take the drink that's next.
@@ -39,7 +38,7 @@ After an outage:
 - A turn is one drink being started, however long it takes to make.
 - In each round, those who haven't had a turn go first, in the order that they came. The rest follow, longest since their turn first. A customer's own drinks are made in the order that they asked for them. Remakes are the exception to both orders, as below.
 - A newcomer goes ahead of a tray that has had a turn, so that tray waits for as long as newcomers keep coming.
-- A turn is forgotten once the line has come round to you and found nothing waiting. The line also comes round once nothing has been made for two minutes: to whoever is next, or all the way if nobody is waiting. So someone who orders later in a barista's break doesn't go ahead of the next drink, even if that's a tray's second.
+- A turn is forgotten once the line has come round to you and found nothing waiting. The line also comes round once nothing has been made for two minutes: to whoever is first in it, or all the way if nobody is waiting. So someone who orders later in a barista's break doesn't go ahead of the next drink, even if that's a tray's second.
 - The drinks ahead of your last one are those still waiting, including your own.
 - A note has up to 80 characters, and can't be changed once it's ordered or booked. A longer one stays on the tray whole, which says by how much it's too long, and can't be ordered or booked until it's shortened.
 - A tray that hasn't been ordered or booked stays in its tab, with its notes, until that's closed or the customer signs out.
@@ -63,9 +62,13 @@ Remakes:
 - It's also refused while the drink's customer is disabled, since they're to have nothing waiting.
 - The fresh drink waits like any other, whatever has happened to the menu, and starting it is a turn. Once it's done, it's listed and can be made again itself.
 - It counts as asked for before every drink that was ordered, and after earlier remakes. So it goes ahead of its customer's other drinks, and if they have no turn remembered, ahead of everyone's.
+- It waits for those who were ahead of it at the press, and for anyone who has been left waiting since its customer's last turn. Once they've had their turns, it goes before anyone who ordered after the press. Until then, newcomers who go ahead of them go ahead of it too.
+- It stops waiting for someone who cancels all that they have waiting, even if they order again. But disabling someone doesn't move it ahead of anyone.
+- Remakes that have nobody left to wait for go in their customers' order in the line.
+- When one goes early, the line only comes round to whoever would have been next, as in a break. So anyone else that it passes keeps their place, and their turn is still remembered.
 - It takes the first drink's place in the order: on the card, in the queue's counts, on the barista's screen, in History and in "Order again". The card says "Being made again" until it's done, and the barista's screen says "Remake".
 - The order isn't ready until then, and comes back under Order if it had been picked up. It's out of History meanwhile, and its minutes waited then run until the fresh drink was done.
-- While it's waiting, it can be canceled like any other drink. The order then shows that drink as canceled.
+- While it's waiting, it can be canceled like any other drink. The order then shows that drink as canceled, since the first one was no good, even if "Make again" was pressed by mistake.
 - Both drinks count as made in the last hour, and toward how busy the bar is.
 
 The rush:

@@ -74,8 +74,8 @@ export mutation take_next(
 
   check_hands_are_free(db, tx.user_id)
   next = db.next_up() else fail calls.invalid("There's nothing waiting now.")
+  db.turns = db.turns_after_serving(next)
   db.set_status(next.id, :making(tx.user_id, tx.now))
-  db.turns = db.turns.after_serving(next.customer_id)
   db.at_bar_until.put(tx.user_id, tx.now + 1m * access.cup(db, next.id).minutes + idle_limit)
   proof queue_spec.same_drinks(db.queue().waiting, queue.after_starting(next).waiting)
   next.id

@@ -8,9 +8,14 @@ import ./queue_spec { Queue, after_turn, goes_before, is_oldest_first }
 // and remakes count as asked for before the rest.
 pub data Waiting { id: Int, customer_id: Text }
 
-// The customers who have had a turn lately, with the latest last. They're remembered even if they
-// have nothing waiting, since otherwise ordering one drink at a time would jump the queue.
-pub data Turns { served: List<Text> = [] } where has_no_repeats(served)
+// A remake that's waiting. It's due once each of these customers has had a turn or has nothing left
+// waiting, and it then goes ahead of the line.
+pub data Remake { drink: Waiting, waits_for: List<Text> }
+
+// `served` has the customers who have had a turn lately, with the latest last. They're remembered
+// even if they have nothing waiting, since otherwise ordering one drink at a time would jump the
+// queue.
+pub data Turns { served: List<Text> = [], remakes: List<Remake> = [] } where has_no_repeats(served)
 
 fn has_no_repeats(ids: [Text]) -> Bool {
   claim result == every i in 0..ids.size {
@@ -27,8 +32,29 @@ fn has_no_repeats(ids: [Text]) -> Bool {
 // A lower place goes first. Those who haven't had a turn share the lowest.
 pub fn Turns.place_of(self, customer_id: Text) -> Int { @served.find(customer_id) else -1 }
 
+fn Turns.is_due(self, customer_id: Text) -> Bool {
+  @remakes.any(remake => remake.drink.customer_id == customer_id and remake.waits_for.is_empty())
+}
+
+pub spec fn Turns.over(self, waiting: [Waiting]) -> Queue {
+  Queue { served: @served, waiting, remakes: @remakes }
+}
+
 // Returns the drink to make now.
 pub fn Turns.next(self, waiting: [Waiting]) -> Waiting? {
+  claim (result is none) == waiting.is_empty()
+  claim if result is some(chosen) { waiting.has(chosen) }
+  claim if result is some(chosen) and is_oldest_first(waiting) { @over(waiting).is_next(chosen) }
+
+  // While someone is waiting for their first turn, only a remake that's due gets anyone another.
+  claim if result is some(chosen) and @served.has(chosen.customer_id) {
+    @is_due(chosen.customer_id) or every other in waiting { @served.has(other.customer_id) }
+  }
+
+  @first_in_line(waiting.filter(drink => @is_due(drink.customer_id))) else @first_in_line(waiting)
+}
+
+fn Turns.first_in_line(self, waiting: [Waiting]) -> Waiting? {
   claim (result is none) == waiting.is_empty()
   claim if result is some(chosen) {
     any at in 0..waiting.size {
@@ -42,34 +68,93 @@ pub fn Turns.next(self, waiting: [Waiting]) -> Waiting? {
     }
   }
 
-  // Nobody who has had a turn gets another while someone is waiting for their first.
-  claim if result is some(chosen) and @served.has(chosen.customer_id) {
-    every other in waiting { @served.has(other.customer_id) }
-  }
-
   waiting.min_by(drink => @place_of(drink.customer_id))
 }
 
-// Sends a customer to the back. Anyone who was ahead of them had nothing waiting when the line
-// came round, so they've sat out a round, and are forgotten.
-pub fn Turns.after_serving(self, customer_id: Text) -> Turns {
-  var served: List<Text> = @served[@place_of(customer_id) + 1..]
+// The line comes round as it does in a rest, and the drink's customer goes to the back. If a remake
+// that goes early brought it round any further, those it passed could gain by holding drinks back.
+pub fn Turns.after_serving(self, drink: Waiting, waiting: [Waiting]) -> Turns {
+  claim if is_oldest_first(waiting) and waiting.has(drink) {
+    after = @over(waiting).after_starting(drink)
+    result.served == after.served and result.remakes == after.remakes
+  }
+
+  customer_id = drink.customer_id
+  var served = @after_rest(waiting).served.filter(id => id != customer_id)
   served.push(customer_id)
-  Turns { served }
+  remakes = @remakes.filter(remake => remake.drink != drink).map(remake => {
+    // Their next remake has to wait for everyone who is left waiting now.
+    ahead = if remake.drink.customer_id == customer_id {
+      customers_of(waiting)
+    } else {
+      remake.waits_for
+    }
+
+    Remake { drink: remake.drink, waits_for: ahead.filter(id => id != customer_id) }
+  })
+
+  Turns { served, remakes }
 }
 
-// While the bar rests, the line comes round to whoever is next, and forgets their last turn too. So
-// leaving a drink in the queue is as good as ordering it afterward. If nobody is waiting, the line
-// goes all the way round.
+// While the bar rests, the line comes round to whoever is first in it, and forgets their last turn
+// too. So leaving a drink in the queue is as good as ordering it afterward. Anyone who was ahead of
+// them has sat out a round. If nobody is waiting, the line goes all the way round.
 pub fn Turns.after_rest(self, waiting: [Waiting]) -> Turns {
-  next = @next(waiting) else return Turns {}
-  Turns { served: @served[@place_of(next.customer_id) + 1..] }
+  claim result.remakes == @remakes
+  claim if is_oldest_first(waiting) { result.served == @over(waiting).after_rest().served }
+
+  first = @first_in_line(waiting) else return Turns { ..self, served: [] }
+  Turns { ..self, served: @served[@place_of(first.customer_id) + 1..] }
+}
+
+// A remake waits for those who are ahead of its customer in the line when it's asked for.
+pub fn Turns.with_remake(self, drink: Waiting, waiting: [Waiting]) -> Turns {
+  claim result.served == @served and result.remakes == @over(waiting).with_remake(drink).remakes
+
+  place = @place_of(drink.customer_id)
+  waits_for = customers_of(waiting).filter(id => @place_of(id) < place)
+  Turns { ..self, remakes: @remakes + [Remake { drink, waits_for }] }
+}
+
+// `left` is what's still waiting. Whoever has none of it counts as ordering anew, if they do.
+pub fn Turns.after_canceling(self, left: [Waiting]) -> Turns {
+  claim result.served == @served and result.remakes == queue_spec.among(@remakes, left)
+
+  if @remakes.is_empty() { return self }
+
+  customers = Set.of(customers_of(left))
+  remakes = @remakes.filter(remake => left.has(remake.drink)).map(remake => {
+    Remake { drink: remake.drink, waits_for: remake.waits_for.filter(id => customers.has(id)) }
+  })
+
+  Turns { served: @served, remakes }
+}
+
+// Has each remake wait for everyone who is now ahead of it, so that it won't pass them if another
+// customer leaves.
+pub fn Turns.with_order_fixed(self, waiting: [Waiting]) -> Turns {
+  claim result.served == @served
+  claim queue_spec.wait_longer(@remakes, result.remakes)
+
+  if @remakes.is_empty() { return self }
+
+  line = @hands(waiting).map(hand => hand[0].customer_id)
+  remakes = @remakes.map(remake => {
+    ahead = line[..line.find(remake.drink.customer_id) else 0]
+    Remake { drink: remake.drink, waits_for: Set.of(remake.waits_for + ahead).keys() }
+  })
+
+  Turns { served: @served, remakes }
+}
+
+fn customers_of(waiting: [Waiting]) -> List<Text> {
+  Set.of(waiting.map(drink => drink.customer_id)).keys()
 }
 
 // Deals the drinks out in rounds, one for each customer. That's the order in which `next` will
 // give them, if nobody orders or cancels.
 pub fn Turns.deal(self, waiting: [Waiting]) -> List<List<Waiting>> {
-  spec queue = Queue { served: @served, waiting }
+  spec queue = @over(waiting)
 
   // Each drink is dealt exactly once, in the order that the baristas will be given them.
   claim if is_oldest_first(waiting) { is_permutation(result.flat_map(round => round), waiting) }
@@ -86,7 +171,7 @@ pub fn Turns.deal(self, waiting: [Waiting]) -> List<List<Waiting>> {
   proof if is_oldest_first(waiting) {
     rounds_join(hands, rounds, 0)
     deal_is_order_of_making(queue, hands, rounds.size)
-    rounds_have_one_each(@served, hands, rounds)
+    rounds_have_one_each(hands, rounds)
   }
 
   rounds
@@ -94,6 +179,27 @@ pub fn Turns.deal(self, waiting: [Waiting]) -> List<List<Waiting>> {
 
 // Each customer's drinks, with the customers in the order that they'll be served.
 fn Turns.hands(self, waiting: [Waiting]) -> List<List<Waiting>> {
+  var left = @hands_in_line(waiting)
+  if @remakes.is_empty() { return left }
+
+  var hands = List<List<Waiting>>(), gone = Set<Text>()
+  while not left.is_empty() {
+    due = @remakes
+      .filter(
+        remake => not gone.has(remake.drink.customer_id)
+          and remake.waits_for.all(id => gone.has(id))
+      )
+      .map(remake => remake.drink.customer_id)
+    hand = left.remove(left.find_where(it => due.has(it[0].customer_id)) else 0)
+    gone.add(hand[0].customer_id)
+    hands.push(hand)
+  }
+
+  hands
+}
+
+// The same, if no remake went early.
+fn Turns.hands_in_line(self, waiting: [Waiting]) -> List<List<Waiting>> {
   claim if is_oldest_first(waiting) { are_hands(@served, waiting, result) }
 
   var hands = Map<Text, List<Waiting>>()
@@ -160,8 +266,8 @@ spec fn is_run(run: [Turn]) -> Bool {
 }
 
 spec fn leads_to(turn: Turn, following: Turn) -> Bool {
-  turn.before.after_serving(turn.drink.customer_id) returns _
-    and turn.before.after_serving(turn.drink.customer_id) == following.before
+  turn.before.after_serving(turn.drink, turn.waiting) returns _
+    and turn.before.after_serving(turn.drink, turn.waiting) == following.before
 }
 
 spec fn is_left_waiting(customer_id: Text, turn: Turn) -> Bool {

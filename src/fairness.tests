@@ -22,7 +22,7 @@ fn Counter.make(edit self, count: Int = 1) {
     }
 
     @made.add(drink.customer_id)
-    @turns = @turns.after_serving(drink.customer_id)
+    @turns = @turns.after_serving(drink, @waiting)
     @waiting.retain(other => other != drink)
   }
 }

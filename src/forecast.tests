@@ -79,7 +79,7 @@ test "every estimate comes true, if baristas work without a break and nobody ord
     if busy_until.find_where(until => until <= minute) is some(free) {
       busy_until[free] = minute + ordered[next.id].1
       expect estimates[next.id] == busy_until[free]
-      turns = turns.after_serving(next.customer_id)
+      turns = turns.after_serving(next, waiting)
       waiting.retain(other => other != next)
     } else {
       minute += 1

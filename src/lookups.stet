@@ -49,7 +49,9 @@ pub fn State.waiting(self) -> List<Waiting> {
 pub spec fn State.queue(self) -> Queue {
   opaque
 
-  claim result.served == @turns.served and is_oldest_first(result.waiting)
+  claim result.served == @turns.served
+    and result.remakes == @turns.remakes
+    and is_oldest_first(result.waiting)
   claim every drink in result.waiting { @is_waiting(drink) }
   claim every id: Int {
     if @cups.row(id) is some(cup) and cup.status is :waiting {
@@ -60,7 +62,7 @@ pub spec fn State.queue(self) -> Queue {
   waiting = @cups.entries()
     .filter(((_, cup)) => cup.status is :waiting)
     .map(((id, cup)) => Waiting { id, customer_id: cup.customer_id })
-  Queue { served: @turns.served, waiting }
+  Queue { served: @turns.served, waiting, remakes: @turns.remakes }
 }
 
 pub spec fn State.is_waiting(self, drink: Waiting) -> Bool {
@@ -73,6 +75,10 @@ pub fn State.next_up(self) -> Waiting? {
   claim if result is some(drink) { @queue().is_next(drink) } else { @queue().waiting.is_empty() }
 
   @turns.next(@waiting())
+}
+
+pub fn State.turns_after_serving(self, drink: Waiting) -> Turns {
+  @turns.after_serving(drink, @waiting())
 }
 
 pub fn State.being_made(self) -> List<Int> { @cups.all_by(it => it.barista).keys() }
@@ -239,6 +245,7 @@ pub fn State.forecast(self, now: Moment) -> Forecast {
 // The turns as they'll stand if an order is placed now.
 pub fn State.turns_at(self, now: Moment) -> Turns {
   claim result.served == if @has_rested(now) { @queue().after_rest().served } else { @turns.served }
+  claim result.remakes == @turns.remakes
 
   if @has_rested(now) { @turns.after_rest(@waiting()) } else { @turns }
 }

@@ -163,6 +163,7 @@ export mutation cancel(user: User, edit db: State, edit tx: Tx, cup_ids: List<In
   }
 
   proof queue_spec.same_drinks(db.queue().waiting, (old db).queue().without(cup_ids).waiting)
+  db.turns = db.turns.after_canceling(db.waiting())
 }
 
 // Takes a finished order off the screens.

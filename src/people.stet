@@ -119,7 +119,9 @@ export mutation set_disabled(
 
   // They have nothing left waiting, everyone else's drinks keep their order, and no turn is lost.
   spec others = (old db).queue().waiting.filter(drink => drink.customer_id != id)
-  claim if succeeds and is_disabled { db.queue().waiting == others and db.turns == (old db).turns }
+  claim if succeeds and is_disabled {
+    db.queue().waiting == others and db.turns.served == (old db).turns.served
+  }
 
   // No booking of theirs is left to join, and nobody else's is touched.
   claim if succeeds and is_disabled {
@@ -139,7 +141,9 @@ export mutation set_disabled(
     members.disable(edit tx, id, members.as_staff(staff), database)
     db.at_bar_until.remove(id)
     cancel_bookings(edit db, tx, id)
+    turns = db.turns.with_order_fixed(db.waiting())
     cancel_waiting_drinks(edit db, tx, id)
+    db.turns = turns.after_canceling(db.waiting())
     proof queue_spec.same_drinks(db.queue().waiting, others)
   } else {
     members.enable(edit tx, id, members.as_staff(staff), database)

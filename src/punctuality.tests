@@ -31,8 +31,8 @@ fn play_out(wishes: [Wish]) -> List<Outcome> {
     }
 
     if in_hand is none and db.next_up() is some(next) {
+      db.turns = db.turns_after_serving(next)
       db.set_status(next.id, :making("sam", now))
-      db.turns = db.turns.after_serving(next.customer_id)
       db.at_bar_until.put("sam", now + 1h)
       in_hand = (next.id, now + 1m * (db.cups.get(next.id)?.minutes else panic("it's waiting")))
     }

@@ -1,6 +1,7 @@
 // The rules of the queue. Each compares the State before and after a change, for `State.rules`.
 import ./booking_rules { joining, joining_drink }
 import ./cups { Cup }
+import ./fairness { Waiting }
 import ./remake_rules { reopens }
 import ./state { State }
 
@@ -33,9 +34,10 @@ pub fn only_the_next_cup_is_started(before: State, after: State) -> Bool {
 }
 
 pub fn every_turn_is_counted(before: State, after: State) -> Bool {
-  after.cups.all_changes(before.cups, (_, _, new_cup) => {
+  after.cups.all_changes(before.cups, (id, _, new_cup) => {
     cup = new_cup else return true
-    cup.status is not :making(_, _) or after.turns == before.turns.after_serving(cup.customer_id)
+    cup.status is not :making(_, _)
+      or after.turns == before.turns_after_serving(Waiting { id, customer_id: cup.customer_id })
   })
 }
 
@@ -44,7 +46,8 @@ pub fn turns_are_remembered(before: State, after: State, now: Moment) -> Bool {
     new_cup?.status is not some(:making(_, _))
   })
 
-  has_started_one or after.turns == before.turns or after.turns == before.turns_at(now)
+  served = after.turns.served
+  has_started_one or served == before.turns.served or served == before.turns_at(now).served
 }
 
 pub fn cups_are_in_the_right_hands(

@@ -1,9 +1,9 @@
 // What the queue should do, for claims to compare the server with. None of this runs, and it calls
 // nothing in fairness.stet, so that a slip there can't change both.
-import ./fairness { Waiting }
+import ./fairness { Remake, Waiting }
 
 // `served` has those who have had a turn lately, with the latest last.
-pub spec data Queue { served: List<Text>, waiting: List<Waiting> }
+pub spec data Queue { served: List<Text>, waiting: List<Waiting>, remakes: List<Remake> = [] }
 
 pub spec fn Queue.is_valid(self) -> Bool {
   @served.all_distinct(id => id) and is_oldest_first(@waiting)
@@ -33,34 +33,81 @@ pub spec fn goes_before(served: [Text], drink: Waiting, other: Waiting) -> Bool 
   place < other_place or (place == other_place and drink.id < other.id)
 }
 
-pub spec fn Queue.is_next(self, drink: Waiting) -> Bool {
+pub spec fn Queue.is_first_in_line(self, drink: Waiting) -> Bool {
   @waiting.has(drink) and every other in @waiting { not goes_before(@served, other, drink) }
+}
+
+pub spec fn Queue.first_in_line(self) -> Waiting? {
+  opaque
+
+  decreases @waiting.size
+  claim if result is some(drink) { @is_first_in_line(drink) } else { @waiting.is_empty() }
+
+  oldest = try @waiting.first()
+  best_of_rest = Queue { ..self, waiting: @waiting[1..] }.first_in_line() else return oldest
+  if goes_before(@served, best_of_rest, oldest) { best_of_rest } else { oldest }
+}
+
+// They have a remake that has nobody left to wait for.
+pub spec fn Queue.is_due(self, customer_id: Text) -> Bool {
+  any remake in @remakes {
+    remake.drink.customer_id == customer_id and remake.waits_for.is_empty()
+  }
+}
+
+// Those who are due go first, and otherwise the line decides.
+pub spec fn Queue.is_next(self, drink: Waiting) -> Bool {
+  @waiting.has(drink) and every other in @waiting {
+    if @is_due(other.customer_id) == @is_due(drink.customer_id) {
+      not goes_before(@served, other, drink)
+    } else {
+      @is_due(drink.customer_id)
+    }
+  }
 }
 
 pub spec fn Queue.next(self) -> Waiting? {
   opaque
 
-  decreases @waiting.size
   claim if result is some(drink) { @is_next(drink) } else { @waiting.is_empty() }
 
-  oldest = try @waiting.first()
-  best_of_rest = Queue { served: @served, waiting: @waiting[1..] }.next() else return oldest
-  if goes_before(@served, best_of_rest, oldest) { best_of_rest } else { oldest }
+  due = Queue { ..self, waiting: @waiting.filter(drink => @is_due(drink.customer_id)) }
+  due.first_in_line() else @first_in_line()
+}
+
+pub spec fn customers_in(drinks: [Waiting]) -> List<Text> {
+  Set.of(drinks.map(drink => drink.customer_id)).keys()
+}
+
+// The remakes that are among these drinks, each waiting only for customers who have one of them.
+pub spec fn among(remakes: [Remake], drinks: [Waiting]) -> List<Remake> {
+  remakes.filter(remake => drinks.has(remake.drink)).map(remake => Remake {
+    drink: remake.drink,
+    waits_for: remake.waits_for.filter(id => customers_in(drinks).has(id)),
+  })
+}
+
+// They're the same remakes, and each still waits for everyone that it did.
+pub spec fn wait_longer(remakes: [Remake], later: [Remake]) -> Bool {
+  later.size == remakes.size and every i, remake in remakes {
+    later[i].drink == remake.drink and every id in remake.waits_for { later[i].waits_for.has(id) }
+  }
 }
 
 pub spec fn Queue.without(self, ids: [Int]) -> Queue {
   opaque
 
-  claim result.served == @served
+  claim result.served == @served and result.remakes == among(@remakes, result.waiting)
   claim every drink in result.waiting { @waiting.has(drink) and not ids.has(drink.id) }
   claim every drink in @waiting { ids.has(drink.id) or result.waiting.has(drink) }
   claim if is_oldest_first(@waiting) { is_oldest_first(result.waiting) }
 
-  Queue { served: @served, waiting: @waiting.filter(drink => not ids.has(drink.id)) }
+  waiting = @waiting.filter(drink => not ids.has(drink.id))
+  Queue { served: @served, waiting, remakes: among(@remakes, waiting) }
 }
 
-// The drink goes wherever its id puts it.
-pub spec fn Queue.with_drink(self, added: Waiting) -> Queue {
+// The drink goes wherever its id puts it, and waits for those who are ahead of its customer.
+pub spec fn Queue.with_remake(self, added: Waiting) -> Queue {
   opaque
 
   claim result.served == @served and result.waiting.has(added)
@@ -69,9 +116,12 @@ pub spec fn Queue.with_drink(self, added: Waiting) -> Queue {
   claim if is_oldest_first(@waiting) { is_oldest_first(result.waiting) }
 
   ahead = @waiting.filter(drink => drink.id < added.id)
+  place = place_in(@served, added.customer_id)
+  waits_for = customers_in(@waiting).filter(id => place_in(@served, id) < place)
   Queue {
     served: @served,
     waiting: ahead + [added] + @waiting.filter(drink => drink.id > added.id),
+    remakes: @remakes + [Remake { drink: added, waits_for }],
   }
 }
 
@@ -100,18 +150,32 @@ pub spec fn Queue.after_starting(self, drink: Waiting) -> Queue {
     is_permutation([drink] + result.waiting, @waiting)
   }
 
-  Queue { served: after_turn(@served, drink.customer_id), waiting: @without([drink.id]).waiting }
+  customer_id = drink.customer_id
+  Queue {
+    served: @after_rest().served.filter(id => id != customer_id) + [customer_id],
+    waiting: @without([drink.id]).waiting,
+    remakes: @remakes.filter(remake => remake.drink != drink).map(remake => {
+      ahead = if remake.drink.customer_id == customer_id {
+        customers_in(@waiting)
+      } else {
+        remake.waits_for
+      }
+
+      Remake { drink: remake.drink, waits_for: ahead.filter(id => id != customer_id) }
+    }),
+  }
 }
 
-// A rest forgets whoever is next and those ahead of them, or everyone if nobody is waiting.
+// A rest forgets whoever is first in line and those ahead of them, or everyone if nobody is
+// waiting.
 pub spec fn Queue.after_rest(self) -> Queue {
-  forgotten = if @next() is some(drink) {
+  forgotten = if @first_in_line() is some(drink) {
     place_in(@served, drink.customer_id) + 1
   } else {
     @served.size
   }
 
-  Queue { served: @served[forgotten..], waiting: @waiting }
+  Queue { ..self, served: @served[forgotten..] }
 }
 
 // Those who are still remembered keep their order.

@@ -62,7 +62,7 @@ export mutation make_again(_: Staff, edit db: State, edit tx: Tx, cup_id: Int) -
   claim if succeeds {
     db.cups.row(result) is some(fresh)
       and db.queue().waiting
-        == was.with_drink(Waiting { id: result, customer_id: fresh.customer_id }).waiting
+        == was.with_remake(Waiting { id: result, customer_id: fresh.customer_id }).waiting
   }
 
   // The turns are kept, unless the bar has rested.
@@ -81,15 +81,15 @@ export mutation make_again(_: Staff, edit db: State, edit tx: Tx, cup_id: Int) -
     fail calls.invalid("{name} has been disabled, so that {spilled.drink} can't be made again.")
   }
 
-  db.turns = db.turns_at(tx.now)
   id = cups.id_of_remake(db.remake_count)
-  spec added = Waiting { id, customer_id: spilled.customer_id }
+  added = Waiting { id, customer_id: spilled.customer_id }
+  db.turns = db.turns_at(tx.now).with_remake(added, db.waiting())
   db.remake_count += 1
   db.cups.insert(id, Cup { ..spilled, status: :waiting, replaces: cup_id })
   if db.notes.has(id) { panic("a note is only saved with its cup") }
   if db.notes.get(cup_id) is some(note) { db.notes.insert(id, note) }
   _ = db.orders.update(spilled.order_number, order => { order.is_picked_up = false })
-  proof queue_spec.same_drinks(db.queue().waiting, was.with_drink(added).waiting)
+  proof queue_spec.same_drinks(db.queue().waiting, was.with_remake(added).waiting)
   id
 }
 

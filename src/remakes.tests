@@ -126,10 +126,13 @@ test "remakes go first, as they were asked for, once their customers' turns are 
     order(ann, "Latte")
     order(bo, "Tea")
     for _ in 0..2 { make_one(admin) }
-    (pause, expected) =
-      each((1m, "cy Mocha, ann Latte, bo Tea"), (3m, "bo Tea, ann Latte, cy Mocha"))
+    (pause, is_cy_first, expected) = each(
+      (1m, true, "cy Mocha, ann Latte, bo Tea"),
+      (1m, false, "ann Latte, bo Tea, cy Mocha"),
+      (3m, true, "bo Tea, ann Latte, cy Mocha"),
+      (3m, false, "bo Tea, ann Latte, cy Mocha"),
+    )
     wait(pause)
-    is_cy_first = each(true, false)
     if is_cy_first { order(cy, "Mocha") }
     for id in [2001, 1001] { _ = remake(admin, id) }
     if not is_cy_first { order(cy, "Mocha") }

@@ -15,11 +15,11 @@ pub spec type Event = order(Waiting) | cancel(Waiting) | remake(Waiting) | press
 pub spec data Bar { queue: Queue, started: List<Waiting> = [] }
 
 spec fn Bar.after(self, event: Event) -> Bar {
-  Queue { served, waiting } = @queue
+  waiting = @queue.waiting
   match event {
-    :order(drink) => Bar { ..self, queue: Queue { served, waiting: waiting + [drink] } }
+    :order(drink) => Bar { ..self, queue: Queue { ..@queue, waiting: waiting + [drink] } }
     :cancel(drink) if waiting.has(drink) => Bar { ..self, queue: @queue.without([drink.id]) }
-    :remake(drink) => Bar { ..self, queue: @queue.with_drink(drink) }
+    :remake(drink) => Bar { ..self, queue: @queue.with_remake(drink) }
     :press if @queue.next() is some(drink) => {
       Bar { queue: @queue.after_starting(drink), started: @started + [drink] }
     }
@@ -62,7 +62,7 @@ spec fn Bars.is_covered(self, event: Event) -> Bool {
     :remake(drink) => {
       (every other in whole + split { other.id != drink.id })
         and (@whole.queue.next()?.customer_id != @splitter
-          or @whole.queue.with_drink(drink).next()?.customer_id == @splitter)
+          or @whole.queue.with_remake(drink).next()?.customer_id == @splitter)
     }
 
     // Not someone else canceling a drink that, beside the whole tray, would have been started. That

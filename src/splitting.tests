@@ -7,6 +7,7 @@ import ./fairness { Turns }
 import ./main { play }
 import ./menu { open_bar }
 import ./orders { order, rounds }
+import ./remakes
 import ./tracking
 
 type Other = bo | cy
@@ -156,31 +157,78 @@ test "with two baristas, a split order can be complete a minute sooner" with sce
   })
 }
 
-// ## With remakes, including the one that the proof leaves out
+// ## With remakes, including those that the proof leaves out
 
-type Anyone = ann | bo | cy
+// Bo is ahead of Ann in the line, with a tea to come that he may be holding back.
+test "holding a drink back while someone's remake goes early gains no place" with scenarios {
+  play(() => {
+    (sam, ann, bo, is_split) = (open_bar(), joined("ann"), joined("bo"), each(false, true))
+    order(bo, "Tea", quantity: if is_split { 1 } else { 2 })
+    order(ann, "Latte")
+    for _ in 0..2 { bar.make_one(sam) }
+    _ = sam.send(Server.remakes.make_again(2001))
+    order(joined("cy"), "Mocha")
+    bar.make_one(sam)
+    if is_split { order(bo, "Tea") }
+    order(joined("di"), "Mocha")
+    expect rounds(sam)
+      == if is_split { "cy Mocha, di Mocha, bo Tea" } else { "di Mocha, bo Tea, ann Latte" }
+  })
+}
+
+// This is the open question in NOTES.md. Both lines follow from the rule for remakes.
+test "someone's own remake can be a place sooner if they ordered later" with scenarios {
+  play(() => {
+    (sam, ann, bo, is_split) = (open_bar(), joined("ann"), joined("bo"), each(false, true))
+    order(bo, "Tea", quantity: 2)
+    if not is_split { order(ann, "Latte", quantity: 2) }
+    for _ in 0..2 { bar.make_one(sam) }
+    if is_split { order(ann, "Latte", quantity: 2) }
+    order(joined("cy"), "Mocha")
+    bar.make_one(sam)
+    _ = sam.send(Server.remakes.make_again(2001))
+    order(joined("di"), "Mocha")
+    expect rounds(sam)
+      == if is_split {
+        "cy Mocha, ann Latte, di Mocha | ann Latte"
+      } else {
+        "di Mocha, bo Tea, ann Latte | ann Latte"
+      }
+  })
+}
+
+type Anyone = ann | bo | cy | di
 type Move = orders(Anyone) | is_remade(Anyone) | press(Few) | rest
 type Moves = List<(Move, Move, Move, Move)> where it.size <= 10
 
 data Line { turns: Turns = Turns {}, waiting: List<Waiting> = [], started: List<Text> = [] }
 
 fn Line.add(edit self, id: Int, customer: Anyone) {
-  @waiting.push(Waiting { id, customer_id: customer.name })
-  @waiting.sort_by(drink => drink.id)
+  drink = Waiting { id, customer_id: customer.name }
+  if id < 0 { @turns = @turns.with_remake(drink, @waiting) }
+  @waiting.push(drink)
+  @waiting.sort_by(it => it.id)
 }
 
 fn Line.press(edit self) {
   next = @turns.next(@waiting) else return
+  @turns = @turns.after_serving(next, @waiting)
   @waiting.retain(drink => drink != next)
-  @turns = @turns.after_serving(next.customer_id)
   @started.push(next.customer_id)
 }
 
 fn Line.rest(edit self) { @turns = @turns.after_rest(@waiting) }
 
+fn Line.is_ann_going_early(self) -> Bool {
+  in_line = Turns { served: @turns.served }.next(@waiting)
+  @turns.next(@waiting)?.customer_id == "ann" and in_line?.customer_id != "ann"
+}
+
 fn Line.anns_turns(self) -> Int { @started.count(id => id == "ann") }
 
-test "whoever's drinks are made again, splitting a tray has had no more started" (moves: Moves) {
+test "until the splitter's own remake goes early, splitting a tray has had no more started" (
+  moves: Moves,
+) {
   var whole = Line {}, split = Line {}
   for id in 0..tray_size { whole.add(id, :ann) }
   for i, move in moves.flat_map(((a, b, c, d)) => [a, b, c, d]) {
@@ -196,6 +244,7 @@ test "whoever's drinks are made again, splitting a tray has had no more started"
       :press(count) => for _ in 0..count {
         whole.press()
         if split.waiting.is_empty() and i % 2 == 0 { split.rest() }  // a lull
+        if split.is_ann_going_early() { return }
         split.press()
         if whole.anns_turns() >= tray_size { return }
         expect whole.anns_turns() >= split.anns_turns()

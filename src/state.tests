@@ -43,8 +43,12 @@ fn is_allowed_from(before: State, user_id: Str, make_edit: fn(edit State)) -> Bo
 }
 
 fn start(edit db: State, cup_id: Int, barista_id: Str) {
+  db.turns = db.turns_after_serving(Waiting {
+    id: cup_id,
+    customer_id: db.cups.get(cup_id)?.customer_id else "",
+  })
+
   db.set_status(cup_id, :making(barista_id, noon))
-  db.turns = db.turns.after_serving(db.cups.get(cup_id)?.customer_id else "")
 }
 
 test "only staff can set someone else's name" {

@@ -41,14 +41,14 @@ spec fn are_rounds_of(hands: [List<Waiting>], rounds: [List<Waiting>]) -> Bool {
     and every hand in hands { hand.size <= rounds.size }
 }
 
-proof fn rounds_have_one_each(served: [Text], hands: [List<Waiting>], rounds: [List<Waiting>]) {
-  require are_in_line(served, hands), are_rounds_of(hands, rounds)
+proof fn rounds_have_one_each(hands: [List<Waiting>], rounds: [List<Waiting>]) {
+  require are_rounds_of(hands, rounds)
   require every hand in hands { is_hand(hand) }
   claim every round in rounds { round.all_distinct(drink => drink.customer_id) }
   claim every i in 1..rounds.size { has_every_customer(rounds[i - 1], rounds[i]) }
 
   prove every i in 0..rounds.size { rounds[i].all_distinct(drink => drink.customer_id) } by {
-    round_has_no_repeats(served, hands, i)
+    round_has_no_repeats([], hands, i)
   }
 }
 

@@ -133,7 +133,7 @@ proof fn one_is_removed(queue: Queue, drink: Waiting, customer_id: Text) {
 }
 
 proof fn one_is_added(queue: Queue, drink: Waiting, customer_id: Text) {
-  spec after = queue.with_drink(drink)
+  spec after = queue.with_remake(drink)
 
   require queue.is_valid(), every other in queue.waiting { other.id != drink.id }
 
