@@ -2,7 +2,7 @@
 // can't matter how a customer groups their drinks.
 part proofs/dealing
 
-import ./queue_spec { Queue, after_turn, goes_before, is_oldest_first }
+import ./queue_spec { Queue, Wait, after_turn, goes_before, is_oldest_first }
 
 // A drink that hasn't been started. Every list of these is in the order that they were asked for,
 // and remakes count as asked for before the rest.
@@ -33,11 +33,19 @@ fn has_no_repeats(ids: [Text]) -> Bool {
 pub fn Turns.place_of(self, customer_id: Text) -> Int { @served.find(customer_id) else -1 }
 
 fn Turns.is_due(self, customer_id: Text) -> Bool {
+  claim result == @over([]).is_due(customer_id)
+
   @remakes.any(remake => remake.drink.customer_id == customer_id and remake.waits_for.is_empty())
 }
 
 pub spec fn Turns.over(self, waiting: [Waiting]) -> Queue {
-  Queue { served: @served, waiting, remakes: @remakes }
+  Queue { served: @served, waiting, remakes: @waits() }
+}
+
+pub spec fn Turns.waits(self) -> List<Wait> { waits_of(@remakes) }
+
+spec fn waits_of(remakes: [Remake]) -> List<Wait> {
+  remakes.map(remake => Wait { drink: remake.drink, waits_for: remake.waits_for })
 }
 
 // Returns the drink to make now.
@@ -74,24 +82,25 @@ fn Turns.first_in_line(self, waiting: [Waiting]) -> Waiting? {
 // The line comes round as it does in a rest, and the drink's customer goes to the back. If a remake
 // that goes early brought it round any further, those it passed could gain by holding drinks back.
 pub fn Turns.after_serving(self, drink: Waiting, waiting: [Waiting]) -> Turns {
-  claim if is_oldest_first(waiting) and waiting.has(drink) {
-    after = @over(waiting).after_starting(drink)
-    result.served == after.served and result.remakes == after.remakes
-  }
+  claim if is_oldest_first(waiting) { result.served == @over(waiting).after_starting(drink).served }
+  claim result.served == after_turn(@after_rest(waiting).served, drink.customer_id)
+  claim result.waits() == queue_spec.waits_after(@waits(), drink, waiting)
 
   customer_id = drink.customer_id
-  var served = @after_rest(waiting).served.filter(id => id != customer_id)
+  var served = @after_rest(waiting).served
+  if served.find(customer_id) is some(at) { _ = served.remove(at) }
   served.push(customer_id)
-  remakes = @remakes.filter(remake => remake.drink != drink).map(remake => {
-    // Their next remake has to wait for everyone who is left waiting now.
-    ahead = if remake.drink.customer_id == customer_id {
-      customers_of(waiting)
-    } else {
-      remake.waits_for
-    }
+  var remakes = List<Remake>()
+  for at, remake in @remakes {
+    invariant waits_of(remakes) == queue_spec.waits_after(waits_of(@remakes[..at]), drink, waiting)
 
-    Remake { drink: remake.drink, waits_for: ahead.filter(id => id != customer_id) }
-  })
+    if remake.drink == drink { continue }
+
+    // Their next remake has to wait for everyone who is left waiting now.
+    is_theirs = remake.drink.customer_id == customer_id
+    ahead = if is_theirs { customers_of(waiting) } else { remake.waits_for }
+    remakes.push(Remake { drink: remake.drink, waits_for: ahead.filter(id => id != customer_id) })
+  }
 
   Turns { served, remakes }
 }
@@ -109,7 +118,7 @@ pub fn Turns.after_rest(self, waiting: [Waiting]) -> Turns {
 
 // A remake waits for those who are ahead of its customer in the line when it's asked for.
 pub fn Turns.with_remake(self, drink: Waiting, waiting: [Waiting]) -> Turns {
-  claim result.served == @served and result.remakes == @over(waiting).with_remake(drink).remakes
+  claim result.served == @served and result.waits() == @over(waiting).with_remake(drink).remakes
 
   place = @place_of(drink.customer_id)
   waits_for = customers_of(waiting).filter(id => @place_of(id) < place)
@@ -118,37 +127,56 @@ pub fn Turns.with_remake(self, drink: Waiting, waiting: [Waiting]) -> Turns {
 
 // `left` is what's still waiting. Whoever has none of it counts as ordering anew, if they do.
 pub fn Turns.after_canceling(self, left: [Waiting]) -> Turns {
-  claim result.served == @served and result.remakes == queue_spec.among(@remakes, left)
+  claim result.served == @served and result.waits() == queue_spec.among(@waits(), left)
 
   if @remakes.is_empty() { return self }
 
-  customers = Set.of(customers_of(left))
-  remakes = @remakes.filter(remake => left.has(remake.drink)).map(remake => {
-    Remake { drink: remake.drink, waits_for: remake.waits_for.filter(id => customers.has(id)) }
-  })
+  customers = customers_of(left)
+  var remakes = List<Remake>()
+  for at, remake in @remakes {
+    invariant waits_of(remakes) == queue_spec.among(waits_of(@remakes[..at]), left)
 
-  Turns { served: @served, remakes }
+    if not left.has(remake.drink) { continue }
+    remakes.push(Remake {
+      drink: remake.drink,
+      waits_for: remake.waits_for.filter(id => customers.has(id)),
+    })
+  }
+
+  Turns { served: copy @served, remakes }
 }
 
 // Has each remake wait for everyone who is now ahead of it, so that it won't pass them if another
 // customer leaves.
 pub fn Turns.with_order_fixed(self, waiting: [Waiting]) -> Turns {
   claim result.served == @served
-  claim queue_spec.wait_longer(@remakes, result.remakes)
+  claim queue_spec.wait_longer(@waits(), result.waits())
 
   if @remakes.is_empty() { return self }
 
   line = @hands(waiting).map(hand => hand[0].customer_id)
   remakes = @remakes.map(remake => {
     ahead = line[..line.find(remake.drink.customer_id) else 0]
-    Remake { drink: remake.drink, waits_for: Set.of(remake.waits_for + ahead).keys() }
+    Remake {
+      drink: remake.drink,
+      waits_for: remake.waits_for + ahead.filter(id => not remake.waits_for.has(id)),
+    }
   })
 
   Turns { served: @served, remakes }
 }
 
 fn customers_of(waiting: [Waiting]) -> List<Text> {
-  Set.of(waiting.map(drink => drink.customer_id)).keys()
+  claim result == queue_spec.customers_in(waiting)
+
+  var customers = List<Text>()
+  for at, drink in waiting {
+    invariant customers == queue_spec.customers_in(waiting[..at])
+
+    if not customers.has(drink.customer_id) { customers.push(drink.customer_id) }
+  }
+
+  customers
 }
 
 // Deals the drinks out in rounds, one for each customer. That's the order in which `next` will
@@ -179,18 +207,40 @@ pub fn Turns.deal(self, waiting: [Waiting]) -> List<List<Waiting>> {
 
 // Each customer's drinks, with the customers in the order that they'll be served.
 fn Turns.hands(self, waiting: [Waiting]) -> List<List<Waiting>> {
+  spec queue = @over(waiting)
+  claim if is_oldest_first(waiting) {
+    are_hands(waiting, result) and are_in_turn(queue, result, [])
+  }
+
   var left = @hands_in_line(waiting)
   if @remakes.is_empty() { return left }
 
   var hands = List<List<Waiting>>(), gone = Set<Text>()
   while not left.is_empty() {
+    invariant if is_oldest_first(waiting) {
+      are_hands(waiting, hands + left)
+        and are_in_line(@served, left)
+        and are_in_turn(queue, hands, left)
+    }
+
+    invariant every id: Text { gone.has(id) == has_hand(hands, id) }
+
     due = @remakes
       .filter(
         remake => not gone.has(remake.drink.customer_id)
           and remake.waits_for.all(id => gone.has(id))
       )
       .map(remake => remake.drink.customer_id)
-    hand = left.remove(left.find_where(it => due.has(it[0].customer_id)) else 0)
+    at = left.find_where(it => due.has(it[0].customer_id)) else 0
+    proof if is_oldest_first(waiting) {
+      prove every it in left {
+        due.has(it[0].customer_id) == is_due_after(queue.remakes, hands, it[0].customer_id)
+      }
+
+      one_more_in_turn(queue, hands, left, at)
+    }
+
+    hand = left.remove(at)
     gone.add(hand[0].customer_id)
     hands.push(hand)
   }
@@ -200,7 +250,7 @@ fn Turns.hands(self, waiting: [Waiting]) -> List<List<Waiting>> {
 
 // The same, if no remake went early.
 fn Turns.hands_in_line(self, waiting: [Waiting]) -> List<List<Waiting>> {
-  claim if is_oldest_first(waiting) { are_hands(@served, waiting, result) }
+  claim if is_oldest_first(waiting) { are_hands_in_line(@served, waiting, result) }
 
   var hands = Map<Text, List<Waiting>>()
   line = waiting.sorted_by(drink => @place_of(drink.customer_id))
@@ -211,7 +261,7 @@ fn Turns.hands_in_line(self, waiting: [Waiting]) -> List<List<Waiting>> {
   }
 
   for at, drink in line {
-    invariant if is_oldest_first(waiting) { are_hands(@served, line[..at], hands.values()) }
+    invariant if is_oldest_first(waiting) { are_hands_in_line(@served, line[..at], hands.values()) }
     invariant every customer_id, hand in hands { hand.first()?.customer_id == customer_id }
 
     hands.get_or_insert(drink.customer_id, []).push(drink)
@@ -283,10 +333,23 @@ pub proof fn no_second_turn(run: [Turn], patient: Text) {
   prove every i in 1..run.size { is_behind(run[0].drink.customer_id, patient, run[i]) } by {
     stays_behind(run, patient, i)
   }
+
+  prove every i in 1..run.size { run[i].drink.customer_id != run[0].drink.customer_id } by {
+    is_not_served(run[i], run[0].drink.customer_id, patient)
+  }
 }
 
 spec fn is_behind(customer_id: Text, other_id: Text, turn: Turn) -> Bool {
   turn.before.place_of(customer_id) > turn.before.place_of(other_id)
+    and queue_spec.waits_for(turn.before.waits(), customer_id, other_id)
+}
+
+proof fn is_not_served(turn: Turn, customer_id: Text, patient: Text) {
+  require turn.before.next(turn.waiting) == turn.drink
+  require is_left_waiting(patient, turn), is_behind(customer_id, patient, turn)
+  claim turn.drink.customer_id != customer_id
+
+  prove not turn.before.is_due(customer_id)
 }
 
 proof fn stays_behind(run: [Turn], patient: Text, at: Int) {
@@ -295,6 +358,21 @@ proof fn stays_behind(run: [Turn], patient: Text, at: Int) {
   claim is_behind(run[0].drink.customer_id, patient, run[at])
 
   if at > 1 { stays_behind(run, patient, at - 1) }
+  turn_leaves_behind(run[at - 1], run[at], run[0].drink.customer_id, patient)
+}
+
+proof fn turn_leaves_behind(turn: Turn, following: Turn, customer_id: Text, patient: Text) {
+  require leads_to(turn, following), is_left_waiting(patient, turn)
+  require customer_id == turn.drink.customer_id or is_behind(customer_id, patient, turn)
+  claim is_behind(customer_id, patient, following)
+
+  rested = turn.before.after_rest(turn.waiting)
+  prove customer_id == turn.drink.customer_id
+    or rested.place_of(customer_id) > rested.place_of(patient)
+  prove following.before.served == after_turn(rested.served, turn.drink.customer_id)
+  queue_spec.moves_up(rested.served, turn.drink.customer_id, patient)
+  queue_spec.moves_up(rested.served, turn.drink.customer_id, customer_id)
+  queue_spec.still_waits(turn.before.waits(), turn.drink, turn.waiting, customer_id, patient)
 }
 
 // Someone who is already waiting can't change what's next by ordering more.

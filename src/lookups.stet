@@ -50,7 +50,7 @@ pub spec fn State.queue(self) -> Queue {
   opaque
 
   claim result.served == @turns.served
-    and result.remakes == @turns.remakes
+    and result.remakes == @turns.waits()
     and is_oldest_first(result.waiting)
   claim every drink in result.waiting { @is_waiting(drink) }
   claim every id: Int {
@@ -62,7 +62,7 @@ pub spec fn State.queue(self) -> Queue {
   waiting = @cups.entries()
     .filter(((_, cup)) => cup.status is :waiting)
     .map(((id, cup)) => Waiting { id, customer_id: cup.customer_id })
-  Queue { served: @turns.served, waiting, remakes: @turns.remakes }
+  Queue { served: @turns.served, waiting, remakes: @turns.waits() }
 }
 
 pub spec fn State.is_waiting(self, drink: Waiting) -> Bool {

@@ -11,6 +11,7 @@ import ./forecast { Forecast }
 import ./menu
 import ./queue_spec
 import ./roles { Role }
+import ./turn_taking
 import ./state { DrinkName, Note, Order, State }
 
 // Canceled drinks are kept, so with no limit one customer could fill the server.
@@ -41,7 +42,9 @@ export mutation place(
 
   // The turns are kept, unless the bar has rested.
   spec rested = if (old db).has_rested((old tx).now) { was.after_rest() } else { was }
-  claim if succeeds { db.turns.served == rested.served }
+  claim if succeeds {
+    db.turns.served == rested.served and db.turns.waits() == was.remakes
+  }
 
   // Splitting an order doesn't raise the limit that NOTES.md gives.
   claim if succeeds and (old db).is_valid() {
@@ -125,6 +128,7 @@ export query allowance(user: User, db: State, now: Now, lines: List<Line>) -> In
 export mutation cancel(user: User, edit db: State, edit tx: Tx, cup_ids: List<Int>) {
   // The rest keep their order, and no turn is given back.
   claim if succeeds { db.queue() == (old db).queue().without(cup_ids) }
+  claim if succeeds { turn_taking.remakes_still_wait((old db).queue(), db.queue()) }
 
   // Nobody is told that a drink was canceled when it wasn't.
   claim if succeeds {
@@ -164,6 +168,8 @@ export mutation cancel(user: User, edit db: State, edit tx: Tx, cup_ids: List<In
 
   proof queue_spec.same_drinks(db.queue().waiting, (old db).queue().without(cup_ids).waiting)
   db.turns = db.turns.after_canceling(db.waiting())
+  proof queue_spec.same_drinks(db.queue().waiting, (old db).queue().without(cup_ids).waiting)
+  proof turn_taking.canceling_keeps_waits((old db).queue(), (old db).queue().remakes, db.queue())
 }
 
 // Takes a finished order off the screens.

@@ -18,6 +18,7 @@ import ./queue_spec
 import ./roles
 import ./roles { Role }
 import ./state { database, State }
+import ./turn_taking
 
 // If the role went to whoever joined first, a stranger could take over a new server. If no admin
 // can sign in, a new ADMIN_EMAIL adds another, who can then disable the old ones.
@@ -123,6 +124,8 @@ export mutation set_disabled(
     db.queue().waiting == others and db.turns.served == (old db).turns.served
   }
 
+  claim if succeeds and is_disabled { turn_taking.remakes_still_wait((old db).queue(), db.queue()) }
+
   // No booking of theirs is left to join, and nobody else's is touched.
   claim if succeeds and is_disabled {
     every booking_id: Text {
@@ -143,8 +146,10 @@ export mutation set_disabled(
     cancel_bookings(edit db, tx, id)
     turns = db.turns.with_order_fixed(db.waiting())
     cancel_waiting_drinks(edit db, tx, id)
+    proof queue_spec.same_drinks(db.queue().waiting, others)
     db.turns = turns.after_canceling(db.waiting())
     proof queue_spec.same_drinks(db.queue().waiting, others)
+    proof turn_taking.canceling_keeps_waits((old db).queue(), turns.waits(), db.queue())
   } else {
     members.enable(edit tx, id, members.as_staff(staff), database)
   }
@@ -176,6 +181,16 @@ fn cancel_bookings(edit db: State, tx: Tx, customer_id: Text) {
 }
 
 fn cancel_waiting_drinks(edit db: State, tx: Tx, customer_id: Text) {
+  claim every id: Int {
+    if (old db).cups.row(id) is some(was)
+        and was.customer_id == customer_id
+        and was.status is :waiting {
+      db.cups.row(id) == Cup { ..was, status: :canceled(tx.user_id, tx.now) }
+    } else {
+      db.cups.row(id) == (old db).cups.row(id)
+    }
+  }
+
   theirs = db.waiting().filter(drink => drink.customer_id == customer_id)
   for done, drink in theirs {
     invariant every id: Int {

@@ -1,9 +1,12 @@
 // What the queue should do, for claims to compare the server with. None of this runs, and it calls
 // nothing in fairness.stet, so that a slip there can't change both.
-import ./fairness { Remake, Waiting }
+import ./fairness { Waiting }
+
+// A remake, and the customers whose turns it waits for.
+pub spec data Wait { drink: Waiting, waits_for: List<Text> }
 
 // `served` has those who have had a turn lately, with the latest last.
-pub spec data Queue { served: List<Text>, waiting: List<Waiting>, remakes: List<Remake> = [] }
+pub spec data Queue { served: List<Text>, waiting: List<Waiting>, remakes: List<Wait> = [] }
 
 pub spec fn Queue.is_valid(self) -> Bool {
   @served.all_distinct(id => id) and is_oldest_first(@waiting)
@@ -75,20 +78,28 @@ pub spec fn Queue.next(self) -> Waiting? {
   due.first_in_line() else @first_in_line()
 }
 
+// Each is listed once.
 pub spec fn customers_in(drinks: [Waiting]) -> List<Text> {
-  Set.of(drinks.map(drink => drink.customer_id)).keys()
+  opaque
+
+  decreases drinks.size
+  claim every drink in drinks { result.has(drink.customer_id) }
+
+  last = drinks.last() else return []
+  earlier = customers_in(drinks[..drinks.size - 1])
+  if earlier.has(last.customer_id) { earlier } else { earlier + [last.customer_id] }
 }
 
 // The remakes that are among these drinks, each waiting only for customers who have one of them.
-pub spec fn among(remakes: [Remake], drinks: [Waiting]) -> List<Remake> {
-  remakes.filter(remake => drinks.has(remake.drink)).map(remake => Remake {
+pub spec fn among(remakes: [Wait], drinks: [Waiting]) -> List<Wait> {
+  remakes.filter(remake => drinks.has(remake.drink)).map(remake => Wait {
     drink: remake.drink,
     waits_for: remake.waits_for.filter(id => customers_in(drinks).has(id)),
   })
 }
 
 // They're the same remakes, and each still waits for everyone that it did.
-pub spec fn wait_longer(remakes: [Remake], later: [Remake]) -> Bool {
+pub spec fn wait_longer(remakes: [Wait], later: [Wait]) -> Bool {
   later.size == remakes.size and every i, remake in remakes {
     later[i].drink == remake.drink and every id in remake.waits_for { later[i].waits_for.has(id) }
   }
@@ -121,13 +132,14 @@ pub spec fn Queue.with_remake(self, added: Waiting) -> Queue {
   Queue {
     served: @served,
     waiting: ahead + [added] + @waiting.filter(drink => drink.id > added.id),
-    remakes: @remakes + [Remake { drink: added, waits_for }],
+    remakes: @remakes + [Wait { drink: added, waits_for }],
   }
 }
 
-// A turn sends a customer to the back, and those who were ahead of them are forgotten.
+// A turn sends a customer to the back.
 pub spec fn after_turn(served: [Text], customer_id: Text) -> List<Text> {
-  served[place_in(served, customer_id) + 1..] + [customer_id]
+  at = served.find(customer_id) else return served + [customer_id]
+  served[..at] + served[at + 1..] + [customer_id]
 }
 
 // Everyone else keeps their order, ahead of the customer who has had the turn.
@@ -135,16 +147,22 @@ pub proof fn moves_up(served: [Text], customer_id: Text, other_id: Text) {
   require served.all_distinct(id => id)
 
   spec after = after_turn(served, customer_id)
+  spec other_place = place_in(served, other_id)
   claim after.all_distinct(id => id) and place_in(after, customer_id) >= 0
   claim if other_id != customer_id {
-    place_in(after, other_id)
-        == max(place_in(served, other_id) - place_in(served, customer_id), 0) - 1
+    place_in(after, other_id) == other_place - Int(0 <= place_in(served, customer_id) < other_place)
       and place_in(after, other_id) < place_in(after, customer_id)
   }
 }
 
+// The line first comes round, as in a rest. The customer's other remakes then wait for everyone
+// else, and nobody's waits for the customer any longer.
 pub spec fn Queue.after_starting(self, drink: Waiting) -> Queue {
-  claim if @is_valid() { result.is_valid() } by { moves_up(@served, drink.customer_id, "") }
+  claim if @is_valid() { result.is_valid() } by {
+    rest_keeps_order(self, "")
+    moves_up(@after_rest().served, drink.customer_id, "")
+  }
+
   claim if @waiting.has(drink) { result.waiting.size < @waiting.size }
   claim if @is_valid() and @waiting.has(drink) {
     is_permutation([drink] + result.waiting, @waiting)
@@ -152,18 +170,34 @@ pub spec fn Queue.after_starting(self, drink: Waiting) -> Queue {
 
   customer_id = drink.customer_id
   Queue {
-    served: @after_rest().served.filter(id => id != customer_id) + [customer_id],
+    served: after_turn(@after_rest().served, customer_id),
     waiting: @without([drink.id]).waiting,
-    remakes: @remakes.filter(remake => remake.drink != drink).map(remake => {
-      ahead = if remake.drink.customer_id == customer_id {
-        customers_in(@waiting)
-      } else {
-        remake.waits_for
-      }
-
-      Remake { drink: remake.drink, waits_for: ahead.filter(id => id != customer_id) }
-    }),
+    remakes: waits_after(@remakes, drink, @waiting),
   }
+}
+
+pub spec fn waits_after(remakes: [Wait], started: Waiting, waiting: [Waiting]) -> List<Wait> {
+  remakes
+    .filter(remake => remake.drink != started)
+    .map(remake => remake.after_turn_of(started.customer_id, waiting))
+}
+
+pub spec fn Wait.after_turn_of(self, customer_id: Text, waiting: [Waiting]) -> Wait {
+  opaque
+
+  claim result.drink == @drink
+  claim every id: Text {
+    result.waits_for.has(id)
+      == (id != customer_id
+        and if @drink.customer_id == customer_id {
+          customers_in(waiting).has(id)
+        } else {
+          @waits_for.has(id)
+        })
+  }
+
+  ahead = if @drink.customer_id == customer_id { customers_in(waiting) } else { @waits_for }
+  Wait { drink: @drink, waits_for: ahead.filter(id => id != customer_id) }
 }
 
 // A rest forgets whoever is first in line and those ahead of them, or everyone if nobody is
@@ -189,19 +223,62 @@ pub proof fn rest_keeps_order(queue: Queue, customer_id: Text) {
     == max(place_in(queue.served, customer_id) - forgotten, -1)
 }
 
+// Two customers who are waiting stay in the same order through a rest, or someone else's turn.
+pub proof fn stay_in_order(queue: Queue, started: Waiting, drink: Waiting, other: Waiting) {
+  spec rested = queue.after_rest().served
+
+  require queue.is_valid(), queue.waiting.has(drink), queue.waiting.has(other)
+
+  claim goes_before(rested, drink, other) == goes_before(queue.served, drink, other)
+  claim if drink.customer_id != started.customer_id {
+    goes_before(after_turn(rested, started.customer_id), drink, other)
+      == (other.customer_id == started.customer_id or goes_before(queue.served, drink, other))
+  }
+
+  rest_keeps_order(queue, drink.customer_id)
+  rest_keeps_order(queue, other.customer_id)
+  moves_up(rested, started.customer_id, drink.customer_id)
+  moves_up(rested, started.customer_id, other.customer_id)
+}
+
 pub proof fn rest_keeps_next(queue: Queue) {
   spec after = queue.after_rest()
 
   require queue.is_valid()
 
   claim after.is_valid() and after.next() == queue.next()
+  claim after.first_in_line() == queue.first_in_line()
 
-  // A rest keeps any two customers in the same order, so it can't put another drink first.
   rest_keeps_order(queue, "")
   if queue.next() is some(drink) and after.next() is some(other) {
-    rest_keeps_order(queue, drink.customer_id)
-    rest_keeps_order(queue, other.customer_id)
+    stay_in_order(queue, drink, drink, other)
+    stay_in_order(queue, drink, other, drink)
   }
+
+  if queue.first_in_line() is some(drink) and after.first_in_line() is some(other) {
+    stay_in_order(queue, drink, drink, other)
+    stay_in_order(queue, drink, other, drink)
+  }
+}
+
+// Each of this customer's remakes waits for the other.
+pub spec fn waits_for(remakes: [Wait], customer_id: Text, other_id: Text) -> Bool {
+  every remake in remakes {
+    remake.drink.customer_id != customer_id or remake.waits_for.has(other_id)
+  }
+}
+
+// After a turn, the remakes of whoever had it wait for anyone who was left waiting.
+pub proof fn still_waits(
+  remakes: [Wait],
+  started: Waiting,
+  waiting: [Waiting],
+  customer_id: Text,
+  patient: Text,
+) {
+  require patient != started.customer_id, any drink in waiting { drink.customer_id == patient }
+  require customer_id == started.customer_id or waits_for(remakes, customer_id, patient)
+  claim waits_for(waits_after(remakes, started, waiting), customer_id, patient)
 }
 
 // The drinks that baristas will be given, one press after another, if nobody orders or cancels.

@@ -8,6 +8,7 @@ import ./cups { Cup }
 import ./fairness { Waiting }
 import ./queue_spec
 import ./state { State }
+import ./turn_taking
 
 const time_to_ask = 15m
 
@@ -69,6 +70,15 @@ export mutation make_again(_: Staff, edit db: State, edit tx: Tx, cup_id: Int) -
   spec rested = if (old db).has_rested((old tx).now) { was.after_rest() } else { was }
   claim if succeeds { db.turns.served == rested.served }
 
+  // It waits for just those who are then ahead of its customer.
+  claim if succeeds {
+    db.cups.row(result) is some(fresh)
+      and db.turns.waits()
+        == rested.with_remake(Waiting { id: result, customer_id: fresh.customer_id }).remakes
+  }
+
+  claim if succeeds { turn_taking.remakes_still_wait(was, db.queue()) }
+
   // It's accepted for just the drinks that are listed, unless their customer has been disabled.
   spec is_disabled = (old db).cups.row(cup_id) is some(cup)
     and (old tx).members.get(cup.customer_id)?.disabled == true
@@ -90,6 +100,7 @@ export mutation make_again(_: Staff, edit db: State, edit tx: Tx, cup_id: Int) -
   if db.notes.get(cup_id) is some(note) { db.notes.insert(id, note) }
   _ = db.orders.update(spilled.order_number, order => { order.is_picked_up = false })
   proof queue_spec.same_drinks(db.queue().waiting, was.with_remake(added).waiting)
+  proof turn_taking.remake_keeps_waits(was, added, db.queue())
   id
 }
 

@@ -62,7 +62,9 @@ pub spec fn gives_no_priority(before: State, after: State, now: Moment) -> Bool 
   if after.orders.size() == before.orders.size() { return queue == was }
 
   rested = if before.has_rested(now) { was.after_rest() } else { was }
-  queue.served == rested.served and if before.is_valid() { begins_with(queue.waiting, was.waiting) }
+  queue.served == rested.served
+    and queue.remakes == was.remakes
+    and if before.is_valid() { begins_with(queue.waiting, was.waiting) }
 }
 
 spec fn begins_with(drinks: [Waiting], start: [Waiting]) -> Bool {

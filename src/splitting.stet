@@ -4,13 +4,21 @@
 part proofs/splitting
 
 import ./fairness { Waiting }
-import ./queue_spec { Queue, place_in }
+import ./queue_spec { Queue, Wait, place_in }
 
 // The claims on `orders.place`, `orders.cancel`, `schedule.look`, `people.set_disabled`,
 // `remakes.make_again` and `bar.take_next` show that these are what the server does to its queue. A
 // press is a barista asking for the next drink. In a `rest`, neither bar makes anything for two
-// minutes. In a `lull`, that's only so where the order was split.
-pub spec type Event = order(Waiting) | cancel(Waiting) | remake(Waiting) | press | rest | lull
+// minutes. In a `lull`, that's only so where the order was split. `rewait` allows for any change in
+// whom the remakes wait for, as when someone is disabled.
+pub spec type Event =
+  | order(Waiting)
+  | cancel(Waiting)
+  | remake(Waiting)
+  | press
+  | rest
+  | lull
+  | rewait(whole: List<Wait>, split: List<Wait>)
 
 pub spec data Bar { queue: Queue, started: List<Waiting> = [] }
 
@@ -28,9 +36,22 @@ spec fn Bar.after(self, event: Event) -> Bar {
   }
 }
 
+spec fn Bar.with_waits(self, remakes: [Wait]) -> Bar {
+  Bar { ..self, queue: Queue { ..@queue, remakes } }
+}
+
+// The customer whose remake is next, if they aren't first in line.
+spec fn Bar.goes_early(self) -> Text? {
+  if @queue.next() == @queue.first_in_line() { none } else { @queue.next()?.customer_id }
+}
+
 pub spec data Bars { splitter: Text, whole: Bar, split: Bar }
 
 spec fn Bars.after(self, event: Event) -> Bars {
+  if event is :rewait(at_whole, at_split) {
+    return Bars { ..self, whole: @whole.with_waits(at_whole), split: @split.with_waits(at_split) }
+  }
+
   whole = match event {
     :order(drink) | :cancel(drink) if drink.customer_id == @splitter => @whole
     :lull => @whole
@@ -45,11 +66,20 @@ spec fn Bars.after_all(self, events: [Event]) -> Bars {
   @after_all(events[..events.size - 1]).after(last)
 }
 
-// This leaves out two real events, which README.md describes.
+// This leaves out three real events, which README.md describes.
 spec fn Bars.is_covered(self, event: Event) -> Bool {
   (whole, split) = (@whole.queue.waiting, @split.queue.waiting)
   match event {
-    :press | :rest => true
+    :rest | :rewait(_, _) => true
+
+    // A remake may go ahead of the line if it's someone else's, the line has reached the whole
+    // tray, and it doesn't pass that. The other cases are only tested, or aren't always so.
+    :press => {
+      (at_whole, at_split) = (@whole.goes_early(), @split.goes_early())
+      served = @whole.queue.served
+      (at_whole is none or place_in(served, at_whole else "") < place_in(served, @splitter))
+        and (at_split is none or (at_split != @splitter and @has_reached_the_tray()))
+    }
 
     // Every real order is covered, since ids only go up.
     :order(drink) => every other in whole + split { other.id < drink.id }
@@ -61,8 +91,8 @@ spec fn Bars.is_covered(self, event: Event) -> Bool {
     // only tested.
     :remake(drink) => {
       (every other in whole + split { other.id != drink.id })
-        and (@whole.queue.next()?.customer_id != @splitter
-          or @whole.queue.with_remake(drink).next()?.customer_id == @splitter)
+        and (@whole.queue.first_in_line()?.customer_id != @splitter
+          or @whole.queue.with_remake(drink).first_in_line()?.customer_id == @splitter)
     }
 
     // Not someone else canceling a drink that, beside the whole tray, would have been started. That

@@ -54,7 +54,8 @@ spec fn Bars.is_whole_ahead(self) -> Bool {
 }
 
 spec fn Bars.has_reached_the_tray(self) -> Bool {
-  place_in(@whole.queue.served, @splitter) >= 0 or @whole.queue.next()?.customer_id == @splitter
+  place_in(@whole.queue.served, @splitter) >= 0
+    or @whole.queue.first_in_line()?.customer_id == @splitter
 }
 
 spec fn Bars.is_tray_waiting(self) -> Bool {
@@ -151,6 +152,7 @@ proof fn event_keeps_whole_ahead(bars: Bars, event: Event) {
   if event is :order(drink) { order_keeps_whole_ahead(bars, drink) }
   if event is :cancel(drink) { cancel_keeps_whole_ahead(bars, drink) }
   if event is :remake(drink) { remake_keeps_whole_ahead(bars, drink) }
+  if event is :rewait(at_whole, at_split) { waits_keep_whole_ahead(bars, at_whole, at_split) }
   if event is :rest { rest_keeps_whole_ahead(bars) }
   if event is :lull { lull_keeps_whole_ahead(bars) }
   if event is :press {
@@ -193,6 +195,11 @@ proof fn remake_keeps_whole_ahead(bars: Bars, drink: Waiting) {
   }
 }
 
+proof fn waits_keep_whole_ahead(bars: Bars, at_whole: [Wait], at_split: [Wait]) {
+  require bars.is_whole_ahead()
+  claim bars.after(:rewait(at_whole, at_split)).is_whole_ahead()
+}
+
 proof fn rest_keeps_whole_ahead(bars: Bars) {
   spec splitter = bars.splitter
   spec after = bars.after(:rest)
@@ -212,8 +219,8 @@ proof fn rest_keeps_whole_ahead(bars: Bars) {
   }
 
   queue_spec.rest_keeps_next(bars.whole.queue)
-  if not bars.has_reached_the_tray() and bars.whole.queue.next() is some(drink) {
-    prove bars.split.queue.is_next(drink)
+  if not bars.has_reached_the_tray() and bars.whole.queue.first_in_line() is some(drink) {
+    prove bars.split.queue.is_first_in_line(drink)
   }
 }
 
@@ -252,10 +259,14 @@ proof fn tray_is_next_or_ahead(bars: Bars) {
   claim bars.whole.has_come_round(splitter)
     or bars.whole.turns_of(splitter) > bars.split.turns_of(splitter)
 
-  pressed = Bars { ..bars, whole: bars.whole.after(:press) }
+  // Imagine a press at which no remake goes early.
+  plain = bars.whole.with_waits([])
+  prove plain.queue.first_in_line() == bars.whole.queue.first_in_line()
+    and plain.goes_early() is none
+  pressed = Bars { ..bars, whole: plain.after(:press) }
   prove every other: Text { other == splitter or pressed.loses_nothing(other) } by {
-    nobody_gains_on_the_tray(bars.whole, splitter, other)
-    press_loses_no_drink(bars.whole, other)
+    nobody_gains_on_the_tray(plain, splitter, other)
+    press_loses_no_drink(plain, other)
   }
 
   tray_has_a_turn_in_hand(pressed)
@@ -265,13 +276,14 @@ proof fn press_keeps_in_step(bars: Bars) {
   spec after = bars.after(:press)
 
   require bars.is_whole_ahead(), bars.is_tray_waiting(), bars.are_in_step()
-  require bars.whole.queue.next()?.customer_id != bars.splitter
+  require bars.whole.goes_early() is none, bars.split.goes_early() is none
+  require bars.whole.queue.first_in_line()?.customer_id != bars.splitter
 
   claim after.is_whole_ahead()
 
-  if bars.whole.queue.next() is some(drink) {
-    prove bars.split.queue.is_next(drink)
-    prove bars.split.queue.next() == some(drink)
+  if bars.whole.queue.first_in_line() is some(drink) {
+    prove bars.split.queue.is_first_in_line(drink)
+    prove bars.split.queue.first_in_line() == some(drink)
     prove every other: Text { other == bars.splitter or after.loses_nothing(other) } by {
       one_is_removed(bars.whole.queue, drink, other)
       one_is_removed(bars.split.queue, drink, other)
@@ -286,11 +298,14 @@ proof fn press_keeps_whole_ahead(bars: Bars) {
   spec after = bars.after(:press)
 
   require bars.is_whole_ahead(), bars.is_tray_waiting(), bars.has_reached_the_tray()
+  require bars.is_covered(:press)
 
   claim after.is_whole_ahead()
 
   // The press is taken at one bar and then at the other.
   halfway = Bars { ..bars, whole: after.whole }
+  nobody_gains_on_the_tray(bars.whole, splitter, splitter)
+  prove after.has_reached_the_tray()
   prove every other: Text { other == splitter or halfway.loses_nothing(other) } by {
     nobody_gains_on_the_tray(bars.whole, splitter, other)
     press_loses_no_drink(bars.whole, other)
@@ -318,25 +333,50 @@ proof fn nobody_gains_on_the_tray(bar: Bar, splitter: Text, other: Text) {
   spec after = bar.after(:press)
 
   require bar.queue.is_valid(), any drink in bar.queue.waiting { drink.customer_id == splitter }
-  require place_in(bar.queue.served, splitter) >= 0 or bar.queue.next()?.customer_id == splitter
+  require place_in(bar.queue.served, splitter) >= 0
+    or bar.queue.first_in_line()?.customer_id == splitter
+  require if bar.goes_early() is some(id) { not bar.is_behind(id, splitter) }
 
   claim after.lead_of(other, splitter) <= bar.lead_of(other, splitter)
   claim place_in(after.queue.served, splitter) >= 0 and after.started.size > bar.started.size
+
+  press_moves(bar, splitter)
+  press_moves(bar, other)
+}
+
+// Where a press leaves a customer who isn't served, given the two places that it depends on.
+proof fn press_moves(bar: Bar, customer_id: Text) {
+  require bar.queue.is_valid()
+  claim if bar.queue.next() is some(drink) and bar.queue.first_in_line() is some(first) {
+    (served, after) = (bar.queue.served, bar.after(:press).queue.served)
+    (place, started) = (place_in(served, customer_id), place_in(served, drink.customer_id))
+    forgotten = place_in(served, first.customer_id)
+    place_in(after, drink.customer_id) >= 0
+      and (customer_id == drink.customer_id
+        or (place_in(after, customer_id)
+            == max(place - forgotten - 1, -1) - Int(forgotten < started < place)
+          and place_in(after, customer_id) < place_in(after, drink.customer_id)))
+  }
+
+  if bar.queue.next() is some(drink) {
+    queue_spec.rest_keeps_order(bar.queue, customer_id)
+    queue_spec.rest_keeps_order(bar.queue, drink.customer_id)
+    queue_spec.moves_up(bar.queue.after_rest().served, drink.customer_id, customer_id)
+  }
 }
 
 proof fn only_the_absent_fall_back(bar: Bar, splitter: Text, other: Text) {
   spec lead = bar.after(:press).lead_of(other, splitter)
 
-  require bar.queue.is_valid(), other != splitter
+  require bar.queue.is_valid(), other != splitter, bar.goes_early() != splitter
 
   claim lead >= bar.lead_of(other, splitter)
     or (bar.has_come_round(splitter)
       and bar.left_of(other) == 0
       and lead >= bar.turns_of(other) - bar.turns_of(splitter))
 
-  if bar.queue.next() is some(drink) {
-    queue_spec.moves_up(bar.queue.served, drink.customer_id, other)
-  }
+  press_moves(bar, splitter)
+  press_moves(bar, other)
 }
 
 proof fn tray_has_a_turn_in_hand(bars: Bars) {
