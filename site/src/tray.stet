@@ -31,6 +31,9 @@ live picks = @kept.value
 // Every change to the tray makes it a new request.
 live request = storage.slot<RequestId?>("tray request", none, area: :session)
 
+live lines = @picks.filter_map(pick => pick.line())
+live has_long_note = @lines.size < @picks.size
+
 pub live total = @picks.sum(pick => pick.quantity)
 pub live is_full = @total >= max_drinks
 
@@ -67,9 +70,6 @@ fn keep(rows: List<Pick>) {
 }
 
 pub view Tray(menu: List<MenuItem>, on.order) {
-  live lines = @picks.filter_map(pick => pick.line())
-  live has_long_note = @lines.size < @picks.size
-
   // This is the time to suggest, while the customer is being asked for one.
   var booking_for: Moment? = none
 
