@@ -58,6 +58,8 @@ export mutation make_again(_: Staff, edit db: State, edit tx: Tx, cup_id: Int) -
       and db.orders.row(fresh.order_number)?.is_picked_up != true
   }
 
+  claim if succeeds { db.cups.count_by(it => it.replaced, cup_id) == 1 }
+
   // Nothing else joins the queue, and the drinks that were waiting keep their order.
   spec was = (old db).queue()
   claim if succeeds {
