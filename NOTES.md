@@ -63,7 +63,7 @@ Remakes:
 - The fresh drink waits like any other, whatever has happened to the menu, and starting it is a turn. Once it's done, it's listed and can be made again itself.
 - It counts as asked for before every drink that was ordered, and after earlier remakes. So it goes ahead of its customer's other drinks, and if they have no turn remembered, ahead of everyone's.
 - It waits for those who were ahead of it at the press, and for anyone who has been left waiting since its customer's last turn. Once they've had their turns, it goes before anyone who ordered after the press. Until then, newcomers who go ahead of them go ahead of it too.
-- It stops waiting for someone who cancels all that they have waiting, even if they order again. But disabling someone doesn't move it ahead of anyone.
+- It stops waiting for someone who cancels all that they have waiting, even if they order again. But disabling someone doesn't move it ahead of anyone, since it then waits for everyone who was ahead of it.
 - Remakes that have nobody left to wait for go in their customers' order in the line.
 - When one goes early, the line only comes round to whoever would have been next, as in a break. So anyone else that it passes keeps their place, and their turn is still remembered.
 - It takes the first drink's place in the order: on the card, in the queue's counts, on the barista's screen, in History and in "Order again". The card says "Being made again" until it's done, and the barista's screen says "Remake".

@@ -18,14 +18,14 @@ A booking joins early enough to allow for any later one that would delay it. Onc
 - **It's much earlier than it had to be.** Twelve lattes for 10:30 are ready at about 10:00 if there are twelve more for 11:00, and at about 9:25 if there's a third tray for 11:30.
 
 ## What's proved and what's tested
-The proofs are about what the server saves and sends, and not the page. They trust Stet's libraries to store rows and to say who is signed in, and they say nothing of a call that panics.
+The proofs are about what the server saves and sends, and not the page, apart from one that a tray's row becomes a line of an order with its whole note, unless that's too long. They trust Stet's libraries to store rows and to say who is signed in, and they say nothing of a call that panics.
 
 ### Proved for every call
 `stet prove` shows these, whichever call is made.
 
 Turns:
 - While someone is left waiting, nobody gets two turns, whatever is ordered or canceled meanwhile. That doesn't limit the wait, since newcomers can keep going first.
-- Only the next drink can be started. That's the oldest drink among customers who have no turn remembered, or else the oldest of whoever's turn was longest ago.
+- Only the next drink can be started. That's the oldest drink of the first in line, among those who have a remake with nobody left to wait for, or else among everyone. Customers who have no turn remembered are first in line, by their oldest drink, and then whoever's turn was longest ago.
 - Each turn is counted, and a pause at the bar never changes which drink is next.
 - A new drink counts as the newest, except that a remake counts as older than every drink that was ordered.
 
@@ -55,7 +55,8 @@ Ordering and making:
 - People can cancel their own waiting drinks, and a cancellation removes just the drinks that it names.
 - A barista with free hands is given a drink if any is waiting. A drink that's being made can be finished, which moves nobody in the queue.
 - "Make again" is accepted for just the drinks that were finished less than 15 minutes ago and haven't been replaced, unless their customer is disabled.
-- It adds one drink to the queue, and that drink's order no longer counts as picked up. No other drink counts as older or newer than it did, and the turns are as they would be after an order.
+- It adds one drink to the queue, and that drink's order no longer counts as picked up. No other drink counts as older or newer than it did, and the line is as it would be after an order.
+- The remake waits for just those who are then ahead of its customer in the line, and stops waiting for each once they've had a turn or canceled all that they had waiting. After its customer's own turn, it waits for everyone who was left waiting. That this puts it before all who ordered later is only tested.
 
 Booking:
 - A booking is made for, or moved to, the time that was asked for, which is in the next seven days.
@@ -65,7 +66,7 @@ Booking:
 
 People who leave:
 - Disabling someone, or making them a member, takes them and nobody else off the bar.
-- Disabling someone leaves them no drink waiting and no booking to come. Everyone else's drinks and bookings, and the turns, are unchanged.
+- Disabling someone leaves them no drink waiting and no booking to come. Everyone else's drinks and bookings, and their places in the line, are unchanged. That no remake then passes anyone is only tested.
 - Enabling someone, any other change of role, or a refusal changes neither the bar nor the queue. No other call disables anyone or sets a role, apart from an invitation.
 
 What people are sent:
@@ -84,10 +85,11 @@ Apart from a past order's drinks and notes, **what each entry says is only teste
 The rule is that splitting an order gains nothing. The proof compares two bars. At one a customer orders a whole tray, and at the other they hold drinks back, cancel some or order them again. Both bars see the same remakes, the same orders and cancellations from everyone else, and the same pauses and presses of "Take the next drink". Until the whole tray has been started, splitting has never had more of that customer's drinks started, counting their remakes.
 
 That counts drinks, and not minutes or which drink comes first, and it says nothing of their later orders. It leaves out these cases:
-- **Splitting changes when the barista pauses, or how many drinks are made before a break.** A split order can then gain a place, even with one barista. That breaks the rule, and is an open bug in REVIEWS.md.
-- **Someone else cancels a drink that would have been started beside the whole tray.** A split order can then gain a place, which NOTES.md counts as luck.
+- **Splitting changes when the barista pauses, or how many drinks are made before a break.** A split order can then gain a place, even with one barista. NOTES.md counts that as luck.
+- **Someone else cancels a drink that would have been started beside the whole tray.** A split order can then gain a place, which also counts as luck.
 - **Two baristas share the minutes differently.** A split order can then be complete sooner by the clock, which also counts as luck.
-- **Someone else's remake becomes the next drink in place of the tray's.** That's only tested, on generated days, which show no gain.
+- **Someone else's remake becomes first in line in place of the tray's drink,** or goes ahead of the line to pass the tray, or does so before the line has reached the tray. That's only tested, on generated days that begin with the tray, which show no gain.
+- **The splitter's own remake goes ahead of the line.** It can then be sooner than it would have been beside the whole tray, which is the open question in NOTES.md.
 
 The proof uses a plain definition of the queue. Each of today's calls that changes the queue is proved to follow it, and a new one needs such a claim too. The server only records a pause when the next order or remake comes, and it's only tested that this delay makes no difference.
 
@@ -106,7 +108,7 @@ The rest is only tested, by `stet test`. Besides what's named above, that includ
 - People acting at once, screens that are out of date, lost replies, pressing again after an outage, crashes and restarts.
 
 ## Reading the code
-Start with src/fairness.stet, which decides whose turn it is. src/state.stet has the saved data, src/queue_rules.stet the rules that each change has to keep, and src/forecast.stet the estimates. src/schedule.stet decides when a booking joins, src/clashes.stet which later ones it allows for, and src/booking_rules.stet has the rules for those. src/remakes.stet makes a drink again, under the rules in src/remake_rules.stet. src/queue_spec.stet is the plain definition that the claims compare the server with, and src/turn_taking.stet and src/splitting.stet state the two rules of fairness. The screens are in site/src/. After changing a saved type, run `stet accept`.
+Start with src/fairness.stet, which decides whose turn it is. src/state.stet has the saved data, src/queue_rules.stet the rules that each change has to keep, and src/forecast.stet the estimates. src/schedule.stet decides when a booking joins, src/clashes.stet which later ones it allows for, and src/booking_rules.stet has the rules for those. src/remakes.stet makes a drink again, under the rules in src/remake_rules.stet. src/queue_spec.stet is the plain definition that the claims compare the server with, and src/turn_taking.stet and src/splitting.stet state the two rules of fairness. The screens are in site/src/. A new mutation that can rightly be made twice with the same arguments needs a request id, as share/requests.stet explains, and a row in src/outages.tests. After changing a saved type, run `stet accept`.
 
 The page uses Stet's look, data tables, dialogs, icons, avatars and relative times. It leaves out toasts, since "Ready" has to stay until it's seen; shortcuts, since the barista's one button keeps the focus; and menus, since every action fits in view. A booking is canceled in an alert dialog, since `dialog.confirm` would close when the booking joined, and not say so. A customer's own bookings are a short list, and not a data table. People is still the starter's list.
 
@@ -117,6 +119,6 @@ For a hosting service, run `stet release --verify --target x86_64-linux-gnu` and
 - HOST=0.0.0.0 serves other machines, and PORT is 8080 by default. HOSTS lists the names that people call it by, separated by commas, such as notes.example.com or a router's nas.lan or nas.fritz.box. The server refuses any other, apart from an address or a local name such as localhost.
 - STET_BEHIND_PROXY=https says that a proxy in front of it handles TLS. With no proxy, as on a local network, set it to `none`. Passwords and cookies then travel unencrypted.
 - DATA is the folder that it saves in, which has to be on a disk that lasts. After the first start, set DATA_THERE=1, so that it won't start empty if that disk is missing. Back it up with `out/backup --from FOLDER --to NEW_FOLDER`, and never with cp.
-- Bookings only join while the server is running, so don't let the host put it to sleep. A release from before remakes won't start on data that this one has saved, so take a backup before you upgrade.
+- Bookings only join while the server is running, so don't let the host put it to sleep. An earlier release won't start on data that this one has saved, so take a backup before you upgrade. A remake that's already waiting when you do keeps the place that it had, behind any newcomers.
 - ADMIN_EMAIL and ADMIN_PASSWORD add an admin. Use an address that's yours, since its mail can reset the password. If no admin can sign in, a new address adds another.
 - SMTP is the mail relay's HOST:PORT, and SMTP_LOGIN is user:password@HOST if it needs a login. MAIL_FROM is the sender's address, and SITE_URL is where a mail's links lead. Without these, nobody can be invited.

@@ -1,4 +1,5 @@
 # Reviews
+Of the bugs below, only bug 4 is still open. Bugs 2 and 3 are fixed, and NOTES.md now counts bug 1 as luck.
 
 ## 2027-01-08, at 3e31114
 Two bugs, both seen in scenes that run the real server and page. Each case starts at 9:00, with no orders and the usual menu. Sam is the only barista.
