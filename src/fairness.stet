@@ -170,9 +170,7 @@ fn customers_of(waiting: [Waiting]) -> List<Text> {
   claim result == queue_spec.customers_in(waiting)
 
   var customers = List<Text>()
-  for at, drink in waiting {
-    invariant customers == queue_spec.customers_in(waiting[..at])
-
+  for drink in waiting {
     if not customers.has(drink.customer_id) { customers.push(drink.customer_id) }
   }
 
@@ -348,8 +346,6 @@ proof fn is_not_served(turn: Turn, customer_id: Text, patient: Text) {
   require turn.before.next(turn.waiting) == turn.drink
   require is_left_waiting(patient, turn), is_behind(customer_id, patient, turn)
   claim turn.drink.customer_id != customer_id
-
-  prove not turn.before.is_due(customer_id)
 }
 
 proof fn stays_behind(run: [Turn], patient: Text, at: Int) {
@@ -369,9 +365,6 @@ proof fn turn_leaves_behind(turn: Turn, following: Turn, customer_id: Text, pati
   rested = turn.before.after_rest(turn.waiting)
   prove customer_id == turn.drink.customer_id
     or rested.place_of(customer_id) > rested.place_of(patient)
-  prove following.before.served == after_turn(rested.served, turn.drink.customer_id)
-  queue_spec.moves_up(rested.served, turn.drink.customer_id, patient)
-  queue_spec.moves_up(rested.served, turn.drink.customer_id, customer_id)
   queue_spec.still_waits(turn.before.waits(), turn.drink, turn.waiting, customer_id, patient)
 }
 

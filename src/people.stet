@@ -148,7 +148,6 @@ export mutation set_disabled(
     cancel_waiting_drinks(edit db, tx, id)
     proof queue_spec.same_drinks(db.queue().waiting, others)
     db.turns = turns.after_canceling(db.waiting())
-    proof queue_spec.same_drinks(db.queue().waiting, others)
     proof turn_taking.canceling_keeps_waits((old db).queue(), turns.waits(), db.queue())
   } else {
     members.enable(edit tx, id, members.as_staff(staff), database)

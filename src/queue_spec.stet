@@ -235,10 +235,8 @@ pub proof fn stay_in_order(queue: Queue, started: Waiting, drink: Waiting, other
       == (other.customer_id == started.customer_id or goes_before(queue.served, drink, other))
   }
 
-  rest_keeps_order(queue, drink.customer_id)
   rest_keeps_order(queue, other.customer_id)
   moves_up(rested, started.customer_id, drink.customer_id)
-  moves_up(rested, started.customer_id, other.customer_id)
 }
 
 pub proof fn rest_keeps_next(queue: Queue) {
@@ -249,15 +247,12 @@ pub proof fn rest_keeps_next(queue: Queue) {
   claim after.is_valid() and after.next() == queue.next()
   claim after.first_in_line() == queue.first_in_line()
 
-  rest_keeps_order(queue, "")
   if queue.next() is some(drink) and after.next() is some(other) {
     stay_in_order(queue, drink, drink, other)
-    stay_in_order(queue, drink, other, drink)
   }
 
   if queue.first_in_line() is some(drink) and after.first_in_line() is some(other) {
     stay_in_order(queue, drink, drink, other)
-    stay_in_order(queue, drink, other, drink)
   }
 }
 

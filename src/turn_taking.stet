@@ -114,11 +114,9 @@ proof fn stays_behind(history: [State], patient: Text, first: Waiting, at: Int) 
   claim is_behind(history[at].queue(), first.customer_id, patient)
 
   if at == 1 {
-    prove takes_turns(history[0], history[1]) and leaves_waiting(history[0], history[1], patient)
     turn_leaves_behind(history[0].queue(), first, first.customer_id, patient)
   } else {
     stays_behind(history, patient, first, at - 1)
-    prove leaves_waiting(history[at], history[at + 1], patient)
     keeps_order(history[at - 1], history[at], patient, first.customer_id)
   }
 }
@@ -129,7 +127,6 @@ proof fn keeps_order(before: State, after: State, patient: Text, other_id: Text)
   claim is_behind(after.queue(), other_id, patient)
 
   queue_spec.rest_keeps_order(before.queue(), other_id)
-  queue_spec.rest_keeps_order(before.queue(), patient)
   if before.queue().waiting.first_where(drink => starts(before, after, drink)) is some(started) {
     turn_leaves_behind(before.queue(), started, other_id, patient)
   }
@@ -142,7 +139,6 @@ proof fn turn_leaves_behind(queue: Queue, started: Waiting, other_id: Text, pati
 
   queue_spec.rest_keeps_order(queue, other_id)
   queue_spec.rest_keeps_order(queue, patient)
-  queue_spec.moves_up(queue.after_rest().served, started.customer_id, other_id)
   queue_spec.moves_up(queue.after_rest().served, started.customer_id, patient)
   queue_spec.still_waits(queue.remakes, started, queue.waiting, other_id, patient)
 }

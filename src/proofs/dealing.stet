@@ -97,9 +97,6 @@ proof fn one_more_in_turn(queue: Queue, hands: [List<Waiting>], left: [List<Wait
   claim are_hands(queue.waiting, longer + rest)
   claim are_in_line(queue.served, rest)
   claim are_in_turn(queue, longer, rest)
-
-  prove every i in 0..=hands.size { longer[..i] == hands[..i] }
-  prove every other in rest { goes_first(queue, hands, left[at], other) }
 }
 
 spec fn round_of(hands: [List<Waiting>], round: Int) -> List<Waiting> {
@@ -165,13 +162,6 @@ proof fn first_hand_is_next(queue: Queue, hands: [List<Waiting>]) {
     are_in_turn(queue, hands, []),
     hands.size > 0
   claim queue.next() == some(hands[0][0])
-
-  prove every id: Text {
-    is_due_after(queue.remakes, hands[..0], id) == queue.is_due(id)
-  }
-
-  prove every j in 1..hands.size { goes_first(queue, hands[..0], hands[0], hands[j]) }
-  prove queue.is_next(hands[0][0])
 }
 
 proof fn turn_keeps_hands(queue: Queue, hands: [List<Waiting>]) {
@@ -218,14 +208,11 @@ proof fn still_goes_first(queue: Queue, hands: [List<Waiting>], i: Int, j: Int) 
   claim goes_first(queue.after_starting(started), rest[..i], rest[i], rest[j])
 
   prove rest[..i] == hands[1..i + 1] and rest[i] == hands[i + 1]
-  prove queue.waiting.has(rest[i][0]) and queue.waiting.has(rest[j][0])
   queue_spec.stay_in_order(queue, started, rest[i][0], rest[j][0])
   is_due_as_before(queue, hands, i + 1, rest[i][0].customer_id)
   if j + 1 < hands.size {
-    prove goes_first(queue, hands[..i + 1], hands[i + 1], hands[j + 1])
     is_due_as_before(queue, hands, i + 1, rest[j][0].customer_id)
   } else {
-    prove not has_hand(rest[..i], rest[i][0].customer_id)
     is_not_due_again(queue, started, rest[..i], rest[i][0])
   }
 }
@@ -244,12 +231,6 @@ proof fn is_due_as_before(queue: Queue, hands: [List<Waiting>], gone: Int, custo
     if remake.drink.customer_id == customer_id {
       later = remake.after_turn_of(started.customer_id, queue.waiting)
       after.remakes.has(later) and is_over(later, hands[1..gone]) == is_over(remake, hands[..gone])
-    }
-  }
-
-  prove every later in after.remakes {
-    any remake in queue.remakes {
-      later == remake.after_turn_of(started.customer_id, queue.waiting)
     }
   }
 }

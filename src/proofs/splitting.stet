@@ -246,8 +246,6 @@ proof fn rest_changes_a_lead(bar: Bar, splitter: Text, other: Text) {
     } else {
       bar.lead_of(other, splitter)
     }
-
-  queue_spec.rest_keeps_order(bar.queue, other)
 }
 
 proof fn tray_is_next_or_ahead(bars: Bars) {
@@ -282,7 +280,6 @@ proof fn press_keeps_in_step(bars: Bars) {
   claim after.is_whole_ahead()
 
   if bars.whole.queue.first_in_line() is some(drink) {
-    prove bars.split.queue.is_first_in_line(drink)
     prove bars.split.queue.first_in_line() == some(drink)
     prove every other: Text { other == bars.splitter or after.loses_nothing(other) } by {
       one_is_removed(bars.whole.queue, drink, other)
@@ -305,7 +302,6 @@ proof fn press_keeps_whole_ahead(bars: Bars) {
   // The press is taken at one bar and then at the other.
   halfway = Bars { ..bars, whole: after.whole }
   nobody_gains_on_the_tray(bars.whole, splitter, splitter)
-  prove after.has_reached_the_tray()
   prove every other: Text { other == splitter or halfway.loses_nothing(other) } by {
     nobody_gains_on_the_tray(bars.whole, splitter, other)
     press_loses_no_drink(bars.whole, other)
@@ -358,11 +354,7 @@ proof fn press_moves(bar: Bar, customer_id: Text) {
           and place_in(after, customer_id) < place_in(after, drink.customer_id)))
   }
 
-  if bar.queue.next() is some(drink) {
-    queue_spec.rest_keeps_order(bar.queue, customer_id)
-    queue_spec.rest_keeps_order(bar.queue, drink.customer_id)
-    queue_spec.moves_up(bar.queue.after_rest().served, drink.customer_id, customer_id)
-  }
+  if bar.queue.next() is some(drink) { queue_spec.rest_keeps_order(bar.queue, customer_id) }
 }
 
 proof fn only_the_absent_fall_back(bar: Bar, splitter: Text, other: Text) {
