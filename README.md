@@ -2,7 +2,7 @@
 
 A queue for a workplace coffee bar. Drinks are made in rounds, one for each customer, so one meeting's twelve lattes don't hold up a single espresso.
 
-Customers fill a tray, see how many drinks are ahead of their last one and when it should be ready, and can repeat a past order. They can also book a tray for a meeting's time, and it joins the queue by itself when it needs to. Baristas press one button to take the next drink and another when it's done, and keep the menu. If a drink is spilled or wrong, they can have it made again in the 15 minutes after it was finished. Anyone who is signed in can watch the whole queue. NOTES.md has the rules, and the open questions.
+Customers fill a tray, see how many drinks are ahead of their last one and when it should be ready, and can repeat a past order. They can also book a tray for a meeting's time, and it joins the queue by itself when it needs to. Baristas press one button to take the next drink and another when it's done, and keep the menu. If a drink is spilled or wrong, they can have it made again in the 15 minutes after it was finished. Anyone who is signed in can watch the whole queue. NOTES.md has the rules.
 
     ADMIN_EMAIL=you@example.com ADMIN_PASSWORD=… stet run --watch    # needs Node 22.15 or later
 
@@ -89,7 +89,7 @@ That counts drinks, and not minutes or which drink comes first, and it says noth
 - **Someone else cancels a drink that would have been started beside the whole tray.** A split order can then gain a place, which also counts as luck.
 - **Two baristas share the minutes differently.** A split order can then be complete sooner by the clock, which also counts as luck.
 - **Someone else's remake becomes first in line in place of the tray's drink,** or goes ahead of the line to pass the tray, or does so before the line has reached the tray. That's only tested, on generated days that begin with the tray, which show no gain.
-- **The splitter's own remake goes ahead of the line.** It can then be sooner than it would have been beside the whole tray, which is the open question in NOTES.md.
+- **The splitter's own remake goes ahead of the line.** It can then be sooner than it would have been beside the whole tray, which also counts as luck.
 
 The proof uses a plain definition of the queue. Each of today's calls that changes the queue is proved to follow it, and a new one needs such a claim too. The server only records a pause when the next order or remake comes, and it's only tested that this delay makes no difference.
 

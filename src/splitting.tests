@@ -176,7 +176,7 @@ test "holding a drink back while someone's remake goes early gains no place" wit
   })
 }
 
-// This is the open question in NOTES.md. Both lines follow from the rule for remakes.
+// NOTES.md counts this as luck. Both lines follow from the rule for remakes.
 test "someone's own remake can be a place sooner if they ordered later" with scenarios {
   play(() => {
     (sam, ann, bo, is_split) = (open_bar(), joined("ann"), joined("bo"), each(false, true))
