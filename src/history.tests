@@ -55,6 +55,20 @@ test "a past order has each drink's own note, and so has the tray that repeats i
   })
 }
 
+test "repeating a past order adds only as many drinks as the tray holds" with scenarios, test_tabs {
+  play(() => {
+    (sam, ann) = (open_bar(), joined("ann"))
+    order(ann, "Latte", quantity: 12)
+    for _ in 0..12 { make_one(sam) }
+    tab = ann.open_tab("/")
+    for _ in 0..45 { tab.click("Add Tea") }
+    tab.click("History")
+    tab.click("Order again")
+    expect tab.texts(css(".tray strong, .tray output")) == ["Tea", "45", "Latte", "5"]
+    expect tab.is_visible("A tray holds 50 drinks.")
+  })
+}
+
 test "a new customer has no past orders" with scenarios, test_tabs {
   play(() => {
     expect joined("ann").open_tab("/history").is_visible("Finished orders will be listed here.")

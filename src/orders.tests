@@ -193,6 +193,22 @@ test "a drink that sells out is marked on the tray, and the rest is kept"
   })
 }
 
+test "a tray that was refused can be ordered untouched, once its drink is back on sale"
+    with scenarios, test_tabs {
+  play(() => {
+    (sam, tab) = (open_bar(), joined("ann").open_tab("/"))
+    tea = menu_item(sam, "Tea").id
+    tab.click("Add Tea")
+    sam.send(Server.menu.set_sold_out(tea, true))
+    tab.click("Order 1 drink")
+    expect tab.is_visible("Tea has sold out.") and rounds(sam) == ""
+    sam.send(Server.menu.set_sold_out(tea, false))
+    tab.click("Order 1 drink")
+    wait(2s)
+    expect rounds(sam) == "ann Tea" and not tab.screen().contains("earlier try")
+  })
+}
+
 test "a tray and its notes outlast a reload, until it's ordered" with scenarios, test_tabs {
   play(() => {
     (_, tab) = (open_bar(), joined("ann").open_tab("/"))

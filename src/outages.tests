@@ -1,7 +1,7 @@
 // What a press does after an earlier one was saved, and the page never heard.
 import calls { Edit, Seen }
 import test_tabs { BrowserTab, css }
-import server/scenarios { TestClient, wait }
+import server/scenarios { TestClient, kill, start, wait }
 import ./account { joined, signed_in }
 import ./bar { barista, make_one }
 import ./bookings { book_for, own }
@@ -64,6 +64,20 @@ test "a tray that hasn't been touched is ordered only once" with scenarios, test
 
     tab.click("Order 1 drink")
     expect says(tab, "earlier try") and placed(admin) == ["#1 ann 1"]
+  })
+}
+
+test "a tray that was saved is remembered through a restart" with scenarios, test_tabs {
+  play(() => {
+    (admin, tab) = (open_bar(), joined("ann").open_tab("/"))
+    tab.click("Add Latte")
+    in_outage(tab, () => tab.click("Order 1 drink"))
+    kill()
+    start([])
+    tab.reload()
+    tab.click("Order 1 drink")
+    expect says(tab, "saved only once") and tab.count(css(".tray li")) == 0
+    expect placed(admin) == ["#1 ann 1"]
   })
 }
 

@@ -1,5 +1,5 @@
 import tasks
-import test_tabs { css, open_tab }
+import test_tabs { BrowserTab, css, open_tab }
 import server/scenarios { TestClient, anonymous, checkpoint, wait }
 import ./account { mailed_code, sign_in_by_form, signed_in }
 import ./bar { barista, make_one }
@@ -45,16 +45,26 @@ test "an admin invites someone as staff, demotes them, and disables them"
   })
 }
 
+// Returns the code in the link that they're mailed.
+fn invite_by_form(office: BrowserTab, name: Str) -> Text {
+  since = checkpoint()
+  office.type("Their name", name)
+  office.type("Their email", "{name}@example.com")
+  office.click("Invite")
+  mailed_code(name, since)
+}
+
+fn choose_password(tab: BrowserTab, code: Str) {
+  tab.visit("/reset#{code}")
+  tab.type("Password", "a-password")
+  tab.click("Set password")
+}
+
 test "a barista invites someone, who sets a password by the link and orders"
     with scenarios, test_tabs {
   play(() => {
     (admin, office) = (open_bar(), barista("sam").open_tab("/people"))
-    since = checkpoint()
-    office.type("Their name", "bo")
-    office.type("Their email", "bo@example.com")
-    office.click("Invite")
-
-    tab = open_tab("/reset#{mailed_code("bo", since)}", browser: "phone")
+    tab = open_tab("/reset#{invite_by_form(office, "bo")}", browser: "phone")
     tab.type("Password", "a-password")
     tab.click("Set password")
     tab.click("Sign in with it")
@@ -62,6 +72,28 @@ test "a barista invites someone, who sets a password by the link and orders"
     tab.click("Add Espresso")
     tab.click("Order 1 drink")
     expect rounds(admin) == "bo Espresso"
+  })
+}
+
+test "deleting an invitee ends their link for good, and frees their address"
+    with scenarios, test_tabs {
+  play(() => {
+    (office, phone) = (barista("sam").open_tab("/people"), open_tab("/", browser: "phone"))
+    refusal = "This link has been used or has expired."
+    first_code = invite_by_form(office, "di")
+    office.click("Delete di@example.com")
+    expect not office.has_text(css(".list"), "di@example.com")
+    choose_password(phone, first_code)
+    expect phone.is_visible(refusal)
+
+    second_code = invite_by_form(office, "di")
+    phone.reload()
+    choose_password(phone, first_code)
+    expect phone.is_visible(refusal)
+    choose_password(phone, second_code)
+    phone.click("Sign in with it")
+    sign_in_by_form(phone, "di", "a-password")
+    expect phone.is_visible("Sign out")
   })
 }
 

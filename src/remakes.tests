@@ -4,6 +4,7 @@ import test_tabs { BrowserTab, css }
 import server/scenarios { TestClient, becomes_true, kill, start, wait }
 import ./account { joined }
 import ./bar { barista, make_one }
+import ./bookings { book_for }
 import ./cups
 import ./history { PastCup }
 import ./main { play, today_at, wait_until }
@@ -302,6 +303,27 @@ test "an order isn't ready until its remake is done, and doesn't grow" with scen
     tab.click("Order again")
     expect tab.texts(css(".tray strong, .tray output")) == ["Latte", "1"]
     expect tab.value("Note for Latte") == "Oat milk"
+  })
+}
+
+test "a booked drink's remake shows the booked time, and is expected late"
+    with scenarios, test_tabs {
+  play(() => {
+    (_, sam, ann) = (open_bar(), barista("sam"), joined("ann"))
+    _ = book_for(ann, today_at(9, 10), "Latte")
+    wait_until(9, 7)
+    finish_next_at(sam, 10)
+    (tab, at_bar) = (ann.open_tab("/"), sam.open_tab("/bar"))
+    tab.click("Picked up")
+    expect summary(tab).is_empty()
+
+    wait_until(9, 12)
+    at_bar.click("Make again")
+    at_bar.click("Take the next drink")
+    wait(1s)
+    expect tab.texts(css(".order .badge, .cup small"))
+      == ["Booked for 9:10 AM", "Expected late", "Being made again"]
+    expect at_bar.texts(css(".station strong")) == ["Remake", "Booked for 9:10 AM"]
   })
 }
 

@@ -5,6 +5,7 @@ import ./booked_trays { Fate }
 import ./bookings { book_for, own }
 import ./cups { Status, TrayDrink }
 import ./fairness { Turns }
+import ./history
 import ./main { play, scene_time, today_at, wait_until }
 import ./menu { open_bar }
 import ./orders { Line, order, rounds }
@@ -205,8 +206,13 @@ test "two meetings' trays, half an hour apart, are both ready in time" with scen
     _ = book_for(ann, today_at(10, 30), "Latte", quantity: 12)
     _ = book_for(bo, today_at(11, 0), "Latte", quantity: 12)
     done = work_until(sam, 12)
-    expect is_in_good_time(done.get("ann Latte"), today_at(10, 30))
-    expect is_in_good_time(done.get("bo Latte"), today_at(11, 0))
+    for (client, name, joined_at, ready_at) in [
+      (ann, "ann", today_at(9, 18), today_at(10, 0)),
+      (bo, "bo", today_at(9, 46), today_at(10, 30)),
+    ] {
+      expect client.send(Server.history.list())[0].placed_at.round_down(1m) == joined_at
+      expect done.get("{name} Latte") == ready_at
+    }
   })
 }
 
@@ -218,6 +224,17 @@ test "a customer's later tray doesn't hold up their espresso" with scenarios {
     for (drink, quantity, at) in wishes { _ = book_for(ann, at, drink, quantity: quantity) }
     done = work_until(sam, 12)
     for (drink, _, at) in wishes { expect is_in_good_time(done.get("ann {drink}"), at) }
+  })
+}
+
+test "a tray brings in all of its customer's earlier bookings, earliest first" with scenarios {
+  play(() => {
+    (sam, ann) = (open_bar(), joined("ann"))
+    _ = book_for(ann, today_at(10, 30), "Latte", quantity: 20)
+    _ = book_for(ann, today_at(10, 15), "Tea")
+    _ = book_for(ann, today_at(10, 0), "Espresso")
+    expect_to_join(sam, 9, 27, ["#1 ann 1", "#2 ann 1", "#3 ann 20"])
+    expect rounds(sam) == "ann Espresso | ann Tea" + " | ann Latte".repeat(20)
   })
 }
 

@@ -9,6 +9,7 @@ import ./menu { menu_item, open_bar }
 import ./orders { Line, order, rounds }
 import ./queue
 import ./remakes
+import ./schedule { expect_to_join }
 
 // The lines at the top of each order's card, once the page has caught up.
 pub fn summary(tab: BrowserTab) -> List<Text> {
@@ -224,6 +225,23 @@ test "a booked drink that's made early is shown until 15 minutes after its time"
     wait_until(10, 4)
     expect tab.texts(css(".order h2")) == ["Ready at the counter"]
     wait_until(10, 6)
+    expect summary(tab).is_empty()
+  })
+}
+
+test "a booked drink that's made late is shown for 15 minutes" with scenarios, test_tabs {
+  play(() => {
+    (sam, ann) = (open_bar(), joined("ann"))
+    _ = book_for(ann, today_at(9, 10), "Latte")
+    expect_to_join(sam, 9, 7, ["#1 ann 1"])
+    wait_until(9, 37)
+    latte = sam.send(Server.bar.take_next())
+    wait_until(9, 40)
+    sam.send(Server.bar.finish(latte))
+    wait_until(9, 54)
+    tab = ann.open_tab("/")
+    expect summary(tab) == ["Order #1", "Ready at the counter", "Booked for 9:10 AM"]
+    wait_until(9, 56)
     expect summary(tab).is_empty()
   })
 }
