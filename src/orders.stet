@@ -7,12 +7,12 @@ import ../share/requests { RequestId, already_sent }
 import ./access
 import ./cups { Cup, TrayDrink }
 import ./fairness { Waiting }
-import ./forecast { Forecast }
 import ./menu
 import ./queue_spec
 import ./roles { Role }
-import ./turn_taking
 import ./state { DrinkName, Note, Order, State }
+import ./trial_queue { TrialQueue }
+import ./turn_taking
 
 // Canceled drinks are kept, so with no limit one customer could fill the server.
 const max_canceled_in_a_day = 500
@@ -111,11 +111,8 @@ pub fn add_order(edit db: State, order: Order, drinks: [TrayDrink]) -> Int {
 // How many minutes this tray would take if it were ordered now, or none if it can't be.
 export query quote(user: User, db: State, now: Now, lines: List<Line>) -> Int? {
   drinks = drinks_on_tray(db, user, lines, now) catch _ { return none }
-  order_number = db.orders.size() + 1
-  new_ids = List.filled_by(drinks.size, position => cups.id_of(order_number, position))
-  var open_cups = db.open_cups()
-  for i, drink in drinks { open_cups[new_ids[i]] = drink.cup(order_number, user.id) }
-  Forecast(open_cups, db.turns_at(now), db.baristas(now), now).estimate(new_ids, now)?.minutes
+  turns = db.turns_at(now)
+  TrialQueue(db, turns, now).quote(user.id, drinks)
 }
 
 // The minutes to add to that quote if the bar stays as busy as it is.

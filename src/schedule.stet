@@ -6,12 +6,12 @@ import server/saved_state { Tx }
 import ./booked_trays { Booking }
 import ./booking_rules { joining, joining_drink }
 import ./clashes { Clashes }
-import ./cups { Cup }
+import ./cups
 import ./fairness { Turns, Waiting }
-import ./forecast { Forecast }
 import ./orders
 import ./queue_spec
 import ./state { Order, State }
+import ./trial_queue { TrialQueue }
 
 pub const max_early = 2h
 
@@ -104,8 +104,8 @@ fn due_among(db: State, soon: [(Text, Booking)], turns: Turns, now: Now) -> List
 
   claim every (id, booking) in soon { booking.at > now or result.has(id) }
 
-  (barista_ids, rush) = (db.baristas(now), db.rush(now))
-  var queue = Imagined { open_cups: db.open_cups(), order_count: db.orders.size() }
+  rush = db.rush(now)
+  var queue = TrialQueue(db, turns, now)
   var due = Set<Text>(), held_back = List<Int>()
 
   // One that's more than twice as far off can't join before any of these is wanted.
@@ -127,20 +127,20 @@ fn due_among(db: State, soon: [(Text, Booking)], turns: Turns, now: Now) -> List
 
     drink_counts.get_or_insert(booking.customer_id, 0) += booking.drinks.size
     left = booking.at - now
-    if left > 1m * least_quote(drink_counts, booking.customer_id, barista_ids.size) {
+    if left > 1m * least_quote(drink_counts, booking.customer_id, rush.baristas) {
       // Meetings often start together or overlap, so it allows for the others that could get ahead.
       var tried = copy queue
       for position, (other_id, other) in ahead {
         is_in_the_way = other.at <= booking.at
           or (other.customer_id != booking.customer_id and clashes.would_delay(position, booking))
-        if is_in_the_way and other_id != id and not due.has(other_id) { _ = tried.order(other) }
+        if is_in_the_way and other_id != id and not due.has(other_id) {
+          tried.order(other.customer_id, other.drinks)
+        }
       }
 
-      cup_ids = tried.order(booking)
-      quote = Forecast(tried.open_cups, turns, barista_ids, now).estimate(cup_ids, now)
-        else panic("a booking has a drink")
+      quote = tried.quote(booking.customer_id, booking.drinks)
       allowance = rush.allowance(booking.customer_id, booking.drinks.map(drink => drink.minutes))
-      if left > 1m * (quote.minutes + allowance) {
+      if left > 1m * (quote + allowance) {
         held_back.push(done)
         continue
       }
@@ -159,12 +159,12 @@ fn due_among(db: State, soon: [(Text, Booking)], turns: Turns, now: Now) -> List
           and other.at < booking.at
           and not due.has(other_id) {
         due.add(other_id)
-        _ = queue.order(other)
+        queue.order(other.customer_id, other.drinks)
       }
     }
 
     due.add(id)
-    _ = queue.order(booking)
+    queue.order(booking.customer_id, booking.drinks)
   }
 
   due.keys()
@@ -175,18 +175,4 @@ fn due_among(db: State, soon: [(Text, Booking)], turns: Turns, now: Now) -> List
 fn least_quote(drink_counts: Map<Text, Int>, customer_id: Text, baristas: Size) -> Size {
   last_round = drink_counts.get(customer_id) else panic("their own drinks are counted")
   drink_counts.values().sum(count => min(count, last_round - 1)) / max(1, baristas) + 1
-}
-
-// The queue as it would be if some bookings were ordered.
-data Imagined { open_cups: Map<Int, Cup>, order_count: Int }
-
-// Returns the ids that its cups would have.
-fn Imagined.order(edit self, booking: Booking) -> List<Int> {
-  @order_count += 1
-  ids = List.filled_by(booking.drinks.size, position => cups.id_of(@order_count, position))
-  for i, drink in booking.drinks {
-    @open_cups[ids[i]] = drink.cup(@order_count, booking.customer_id)
-  }
-
-  ids
 }

@@ -3,7 +3,7 @@ import ./account { joined }
 import ./bar { barista, make_one }
 import ./booked_trays { Fate }
 import ./bookings { book_for, own }
-import ./cups { Status, TrayDrink }
+import ./cups { Cup, Status, TrayDrink }
 import ./fairness { Turns }
 import ./history
 import ./main { play, scene_time, today_at, wait_until }
