@@ -5,11 +5,12 @@ import server/backend { Now }
 import server/saved_state { Tx }
 import ./booked_trays { Booking }
 import ./booking_rules { joining, joining_drink }
-import ./clashes { Clashes }
-import ./cups
+import ./clashes { Upcoming }
+import ./cups { Cup }
 import ./fairness { Turns, Waiting }
 import ./orders
 import ./queue_spec
+import ./rush { Rush }
 import ./state { Order, State }
 import ./trial_queue { TrialQueue }
 
@@ -36,7 +37,7 @@ pub fn look(edit db: State, now: Now) {
 
   turns = db.turns_at(now)
   mark_missed(edit db, now)
-  due = due_among(db, db.coming_bookings(now + max_early), turns, now)
+  due = due_bookings(db, turns, now)
   if not due.is_empty() { db.turns = turns }
   spec marked = db
   for done, id in due {
@@ -94,85 +95,122 @@ fn join(edit db: State, id: Text, now: Moment) {
   db.bookings.put(id, Booking { ..booking, fate: :joined(order_number) })
 }
 
+// ## Which bookings are due
+
 // Takes the bookings one at a time, and gives the ids of those that join, in the order that they
 // do.
-fn due_among(db: State, soon: [(Text, Booking)], turns: Turns, now: Now) -> List<Text> {
+fn due_bookings(db: State, turns: Turns, now: Now) -> List<Text> {
   claim result.all_distinct(id => id)
-  claim every id in result {
-    any (other, _) in soon { other == id }
+  claim every id in result { is_near(db, id, now) }
+  claim every id: Text {
+    if db.bookings.row(id) is some(booking) and booking.fate is :coming and booking.at <= now {
+      result.has(id)
+    }
   }
 
-  claim every (id, booking) in soon { booking.at > now or result.has(id) }
-
+  // One that's more than twice as far off can't join before any that may join now is wanted.
   rush = db.rush(now)
-  var queue = TrialQueue(db, turns, now)
-  var due = Set<Text>(), held_back = List<Int>()
+  upcoming = clashes.with_workloads(db.coming_bookings(now + max_early * 2), rush)
+  by_customer = grouped_by_customer(upcoming)
 
-  // One that's more than twice as far off can't join before any of these is wanted.
-  ahead = db.coming_bookings(now + max_early * 2)
-  clashes = Clashes(ahead, rush)
+  var plan = Plan { upcoming, rush, queue: TrialQueue(db, turns, now) }
+  var crowd = Crowd(plan.queue.open_cups, rush.baristas)
+  for done, next in upcoming {
+    invariant every id in plan.due { is_near(db, id, now) }
+    invariant every taken in upcoming[..done] { taken.booking.at > now or plan.due.has(taken.id) }
 
-  // Each customer's drinks that are waiting, or are in the bookings that have been taken so far.
-  var drink_counts = Map<Text, Int>()
-  for drink in cups.waiting_among(queue.open_cups) {
-    drink_counts.get_or_insert(drink.customer_id, 0) += 1
+    (customer_id, time_left) = (next.booking.customer_id, next.booking.at - now)
+    if time_left > max_early { continue }
+
+    crowd.add(customer_id, next.booking.drinks.size)
+    if time_left <= 1m * crowd.least_quote(customer_id) or time_left <= plan.time_needed_by(next) {
+      plan.admit_with_earlier(next, by_customer.get(customer_id) else panic("it was grouped"))
+    }
   }
 
-  for done, (id, booking) in soon {
-    invariant every joiner in due {
-      any (other_id, _) in soon { other_id == joiner }
-    }
-
-    invariant every (other_id, other) in soon[..done] { other.at > now or due.has(other_id) }
-
-    drink_counts.get_or_insert(booking.customer_id, 0) += booking.drinks.size
-    left = booking.at - now
-    if left > 1m * least_quote(drink_counts, booking.customer_id, rush.baristas) {
-      // Meetings often start together or overlap, so it allows for the others that could get ahead.
-      var tried = copy queue
-      for position, (other_id, other) in ahead {
-        is_in_the_way = other.at <= booking.at
-          or (other.customer_id != booking.customer_id and clashes.would_delay(position, booking))
-        if is_in_the_way and other_id != id and not due.has(other_id) {
-          tried.order(other.customer_id, other.drinks)
-        }
-      }
-
-      quote = tried.quote(booking.customer_id, booking.drinks)
-      allowance = rush.allowance(booking.customer_id, booking.drinks.map(drink => drink.minutes))
-      if left > 1m * (quote + allowance) {
-        held_back.push(done)
-        continue
-      }
-    }
-
-    // A customer's drinks are made in the order that they join, so their earlier bookings go first.
-    for position in held_back {
-      invariant every joiner in due {
-        any (other_id, _) in soon { other_id == joiner }
-      }
-
-      invariant every (other_id, other) in soon[..done] { other.at > now or due.has(other_id) }
-
-      (other_id, other) = soon[position]
-      if other.customer_id == booking.customer_id
-          and other.at < booking.at
-          and not due.has(other_id) {
-        due.add(other_id)
-        queue.order(other.customer_id, other.drinks)
-      }
-    }
-
-    due.add(id)
-    queue.order(booking.customer_id, booking.drinks)
-  }
-
-  due.keys()
+  plan.due.keys()
 }
 
-// A customer's last drink waits for every earlier round, and no drink takes under a minute. This
-// saves a forecast for most bookings when thousands are due, which would otherwise take too long.
-fn least_quote(drink_counts: Map<Text, Int>, customer_id: Text, baristas: Size) -> Size {
-  last_round = drink_counts.get(customer_id) else panic("their own drinks are counted")
-  drink_counts.values().sum(count => min(count, last_round - 1)) / max(1, baristas) + 1
+spec fn is_near(db: State, id: Text, now: Moment) -> Bool {
+  db.bookings.row(id) is some(booking) and booking.fate is :coming and booking.at <= now + max_early
+}
+
+fn grouped_by_customer(upcoming: [Upcoming]) -> Map<Text, List<read Upcoming>> {
+  claim every _, group in result {
+    every next in group { upcoming.has(next) }
+  }
+
+  var groups = Map<Text, List<read Upcoming>>()
+  for next in upcoming {
+    groups.get_or_insert(next.booking.customer_id, []).push(next)
+  }
+
+  groups
+}
+
+// What a look has decided so far. `queue` has the bookings in `due` as orders.
+data Plan { upcoming: [Upcoming], rush: read Rush, queue: TrialQueue, due: Set<Text> = Set() }
+
+// Its quote plus its allowance. Meetings often start together or overlap, so the quote allows for
+// the other bookings that could get ahead of it.
+fn Plan.time_needed_by(self, next: Upcoming) -> Duration {
+  Booking { customer_id, drinks, .. } = next.booking
+  var trial = copy @queue
+  for other in @upcoming {
+    if @is_in_the_way(other, next) { trial.order(other.booking.customer_id, other.booking.drinks) }
+  }
+
+  allowance = @rush.allowance(customer_id, drinks.map(drink => drink.minutes))
+  1m * (trial.quote(customer_id, drinks) + allowance)
+}
+
+fn Plan.is_in_the_way(self, other: Upcoming, next: Upcoming) -> Bool {
+  could_go_first = other.booking.at <= next.booking.at
+    or (other.booking.customer_id != next.booking.customer_id
+      and other.would_delay(next.booking, @rush))
+  could_go_first and other.id != next.id and not @due.has(other.id)
+}
+
+// A customer's drinks are made in the order that they join, so their earlier bookings go first.
+fn Plan.admit_with_earlier(edit self, next: Upcoming, theirs: [read Upcoming]) {
+  claim @due.has(next.id) and every id in old @due { @due.has(id) }
+  claim every id in @due {
+    (old @due).has(id)
+      or id == next.id
+      or any other in theirs { other.id == id and other.booking.at < next.booking.at }
+  }
+
+  for other in theirs {
+    if other.booking.at < next.booking.at and not @due.has(other.id) { @admit(other) }
+  }
+
+  @admit(next)
+}
+
+fn Plan.admit(edit self, next: Upcoming) {
+  @due.add(next.id)
+  @queue.order(next.booking.customer_id, next.booking.drinks)
+}
+
+// ## A shortcut for crowds
+// When thousands of bookings are due, a trial queue for each would take too long. A bound on the
+// quote shows that most of them are due without one, and changes no answer.
+
+// Each customer's drinks that are waiting, or are in the bookings that have been taken so far.
+data Crowd { drink_counts: Map<Text, Int>, baristas: Size }
+
+fn Crowd.new(open_cups: Map<Int, Cup>, baristas: Size) -> Crowd {
+  var crowd = Crowd { drink_counts: Map(), baristas }
+  for drink in cups.waiting_among(open_cups) { crowd.add(drink.customer_id, 1) }
+  crowd
+}
+
+fn Crowd.add(edit self, customer_id: Text, drinks: Int) {
+  @drink_counts.get_or_insert(customer_id, 0) += drinks
+}
+
+// A customer's last drink waits for every earlier round, and no drink takes under a minute.
+fn Crowd.least_quote(self, customer_id: Text) -> Size {
+  last_round = @drink_counts.get(customer_id) else panic("their own drinks are counted")
+  @drink_counts.values().sum(count => min(count, last_round - 1)) / max(1, @baristas) + 1
 }

@@ -3,7 +3,7 @@ import ./account { joined }
 import ./bar { barista, make_one }
 import ./booked_trays { Fate }
 import ./bookings { book_for, own }
-import ./cups { Cup, Status, TrayDrink }
+import ./cups { Status, TrayDrink }
 import ./fairness { Turns }
 import ./history
 import ./main { play, scene_time, today_at, wait_until }
@@ -248,7 +248,8 @@ test "a later booking that wouldn't delay a tray doesn't bring it in sooner" wit
   })
 }
 
-// ## A plain model of one look, which is written from NOTES.md
+// ## A plain model of one look
+// It's written from NOTES.md, apart from the exact minutes in `plain_delays`.
 
 type Customer = ann | bo | cy
 type Length = Int where 1 <= it <= 12
@@ -308,6 +309,9 @@ fn plain_allowance(bar: Bar, wish: Wish, also_made: Int = 0) -> Int {
 }
 
 // Whether wish `later` would be due before the last drink of wish `earlier` was started.
+// NOTES.md says only that much. The two drinks that are left out of `made`, and the minutes to
+// spare, follow the reasoning in clashes.stet, so this can catch a slip there but not a wrong
+// reason. punctuality.tests checks those, by playing whole mornings.
 fn plain_delays(bar: Bar, wishes: [Wish], coming: [Int], later: Int, earlier: Int) -> Bool {
   (wish, first) = (wishes[later], wishes[earlier])
   if wish.slot <= first.slot { return false }
@@ -400,7 +404,8 @@ test "the least quote is never more than the quote, even if every drink takes a 
   bar = Bar { ..generated, served: Set.of(generated.served).keys() }
   asked = (bar.waiting.map(it => it.0) + [last]).map(customer => (customer, Length(1)))
   counts = Map.of(Customer.all, who => (Text(who.name), asked.count(it => it.0 == who)))
-  expect least_quote(counts, last.name, bar.baristas) <= plain_quote(bar, asked, 1)
+  crowd = Crowd { drink_counts: counts, baristas: bar.baristas }
+  expect crowd.least_quote(last.name) <= plain_quote(bar, asked, 1)
 }
 
 // With a forecast for each, the look ran out of time, and so none of these ever joined.
