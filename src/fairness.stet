@@ -302,72 +302,6 @@ spec fn has_every_customer(round: [Waiting], later: [Waiting]) -> Bool {
   }
 }
 
-// ## The rules that span several turns
-
-// One drink being started, and the queue as it stood.
-pub data Turn { before: Turns, waiting: List<Waiting>, drink: Waiting }
-
-// Each turn has its own `waiting`, so a run allows for any orders and cancellations in between.
-spec fn is_run(run: [Turn]) -> Bool {
-  (every turn in run { turn.before.next(turn.waiting) == turn.drink })
-    and (every i in 1..run.size { leads_to(run[i - 1], run[i]) })
-}
-
-spec fn leads_to(turn: Turn, following: Turn) -> Bool {
-  turn.before.after_serving(turn.drink, turn.waiting) returns _
-    and turn.before.after_serving(turn.drink, turn.waiting) == following.before
-}
-
-spec fn is_left_waiting(customer_id: Text, turn: Turn) -> Bool {
-  turn.drink.customer_id != customer_id
-    and any drink in turn.waiting { drink.customer_id == customer_id }
-}
-
-// For as long as anyone is left waiting, whoever had the first turn doesn't get a second.
-pub proof fn no_second_turn(run: [Turn], patient: Text) {
-  require is_run(run) and every turn in run { is_left_waiting(patient, turn) }
-  claim every i in 1..run.size { run[i].drink.customer_id != run[0].drink.customer_id }
-
-  prove every i in 1..run.size { is_behind(run[0].drink.customer_id, patient, run[i]) } by {
-    stays_behind(run, patient, i)
-  }
-
-  prove every i in 1..run.size { run[i].drink.customer_id != run[0].drink.customer_id } by {
-    is_not_served(run[i], run[0].drink.customer_id, patient)
-  }
-}
-
-spec fn is_behind(customer_id: Text, other_id: Text, turn: Turn) -> Bool {
-  turn.before.place_of(customer_id) > turn.before.place_of(other_id)
-    and queue_spec.waits_for(turn.before.waits(), customer_id, other_id)
-}
-
-proof fn is_not_served(turn: Turn, customer_id: Text, patient: Text) {
-  require turn.before.next(turn.waiting) == turn.drink
-  require is_left_waiting(patient, turn), is_behind(customer_id, patient, turn)
-  claim turn.drink.customer_id != customer_id
-}
-
-proof fn stays_behind(run: [Turn], patient: Text, at: Int) {
-  require is_run(run) and every turn in run { is_left_waiting(patient, turn) }
-  require 1 <= at < run.size
-  claim is_behind(run[0].drink.customer_id, patient, run[at])
-
-  if at > 1 { stays_behind(run, patient, at - 1) }
-  turn_leaves_behind(run[at - 1], run[at], run[0].drink.customer_id, patient)
-}
-
-proof fn turn_leaves_behind(turn: Turn, following: Turn, customer_id: Text, patient: Text) {
-  require leads_to(turn, following), is_left_waiting(patient, turn)
-  require customer_id == turn.drink.customer_id or is_behind(customer_id, patient, turn)
-  claim is_behind(customer_id, patient, following)
-
-  rested = turn.before.after_rest(turn.waiting)
-  prove customer_id == turn.drink.customer_id
-    or rested.place_of(customer_id) > rested.place_of(patient)
-  queue_spec.still_waits(turn.before.waits(), turn.drink, turn.waiting, customer_id, patient)
-}
-
 // Someone who is already waiting can't change what's next by ordering more.
 pub proof fn ordering_more_gains_nothing(turns: Turns, waiting: [Waiting], earlier: Int) {
   require 0 <= earlier < waiting.size - 1

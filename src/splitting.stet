@@ -84,7 +84,8 @@ spec fn Bars.is_covered(self, event: Event) -> Bool {
     // Every real order is covered, since ids only go up.
     :order(drink) => every other in whole + split { other.id < drink.id }
 
-    // So is every real lull, since with the same presses a bar is only idler if it has run out.
+    // Only a lull that comes of having run out of drinks, and so having started fewer. If splitting
+    // changes when the barista pauses in any other way, it can gain a place, which is luck.
     :lull => @whole.started.size > @split.started.size
 
     // Not someone else's remake that takes the place of the whole tray's drink as the next. That's

@@ -84,7 +84,8 @@ spec fn is_wait_of(patient: Text, history: [State]) -> Bool {
   }
 }
 
-// Any two drinks that are started while someone is left waiting are for different customers.
+// Any two drinks that are started while someone is left waiting are for different customers. If
+// there's just one change, `first` and `last` may both be the drink that it starts.
 pub proof fn nobody_is_served_twice(
   history: [State],
   patient: Text,
@@ -94,7 +95,7 @@ pub proof fn nobody_is_served_twice(
   require history.size >= 2, is_wait_of(patient, history)
   require starts(history[0], history[1], first)
   require starts(history[history.size - 2], history[history.size - 1], last)
-  claim first == last or first.customer_id != last.customer_id
+  claim first.customer_id != last.customer_id or (history.size == 2 and first == last)
 
   at = history.size - 2
   prove takes_turns(history[at], history[at + 1])
