@@ -45,7 +45,7 @@ pub spec fn Turns.over(self, waiting: [Waiting]) -> Queue {
 pub spec fn Turns.waits(self) -> List<Wait> { waits_of(@remakes) }
 
 spec fn waits_of(remakes: [Remake]) -> List<Wait> {
-  remakes.map(remake => Wait { drink: remake.drink, waits_for: remake.waits_for })
+  remakes.map(remake => Wait { drink: remake.drink, customers_ahead: remake.waits_for })
 }
 
 // Returns the drink to make now.
@@ -84,7 +84,7 @@ fn Turns.first_in_line(self, waiting: [Waiting]) -> Waiting? {
 pub fn Turns.after_serving(self, drink: Waiting, waiting: [Waiting]) -> Turns {
   claim if is_oldest_first(waiting) { result.served == @over(waiting).after_starting(drink).served }
   claim result.served == after_turn(@after_rest(waiting).served, drink.customer_id)
-  claim result.waits() == queue_spec.waits_after(@waits(), drink, waiting)
+  claim result.waits() == queue_spec.waits_after_starting(@waits(), drink, waiting)
 
   customer_id = drink.customer_id
   var served = @after_rest(waiting).served
@@ -92,7 +92,8 @@ pub fn Turns.after_serving(self, drink: Waiting, waiting: [Waiting]) -> Turns {
   served.push(customer_id)
   var remakes = List<Remake>()
   for at, remake in @remakes {
-    invariant waits_of(remakes) == queue_spec.waits_after(waits_of(@remakes[..at]), drink, waiting)
+    invariant waits_of(remakes)
+      == queue_spec.waits_after_starting(waits_of(@remakes[..at]), drink, waiting)
 
     if remake.drink == drink { continue }
 
@@ -127,14 +128,15 @@ pub fn Turns.with_remake(self, drink: Waiting, waiting: [Waiting]) -> Turns {
 
 // `left` is what's still waiting. Whoever has none of it counts as ordering anew, if they do.
 pub fn Turns.after_canceling(self, left: [Waiting]) -> Turns {
-  claim result.served == @served and result.waits() == queue_spec.among(@waits(), left)
+  claim result.served == @served
+    and result.waits() == queue_spec.waits_after_canceling(@waits(), left)
 
   if @remakes.is_empty() { return self }
 
   customers = customers_of(left)
   var remakes = List<Remake>()
   for at, remake in @remakes {
-    invariant waits_of(remakes) == queue_spec.among(waits_of(@remakes[..at]), left)
+    invariant waits_of(remakes) == queue_spec.waits_after_canceling(waits_of(@remakes[..at]), left)
 
     if not left.has(remake.drink) { continue }
     remakes.push(Remake {
@@ -150,7 +152,7 @@ pub fn Turns.after_canceling(self, left: [Waiting]) -> Turns {
 // customer leaves.
 pub fn Turns.with_order_fixed(self, waiting: [Waiting]) -> Turns {
   claim result.served == @served
-  claim queue_spec.wait_longer(@waits(), result.waits())
+  claim queue_spec.keeps_every_wait(@waits(), result.waits())
 
   if @remakes.is_empty() { return self }
 

@@ -2,8 +2,8 @@
 // nothing in fairness.stet, so that a slip there can't change both.
 import ./fairness { Waiting }
 
-// A remake, and the customers whose turns it waits for.
-pub spec data Wait { drink: Waiting, waits_for: List<Text> }
+// A remake, and the customers who each have to have a turn before it's due.
+pub spec data Wait { drink: Waiting, customers_ahead: List<Text> }
 
 // `served` has those who have had a turn lately, with the latest last.
 pub spec data Queue { served: List<Text>, waiting: List<Waiting>, remakes: List<Wait> = [] }
@@ -54,7 +54,7 @@ pub spec fn Queue.first_in_line(self) -> Waiting? {
 // They have a remake that has nobody left to wait for.
 pub spec fn Queue.is_due(self, customer_id: Text) -> Bool {
   any remake in @remakes {
-    remake.drink.customer_id == customer_id and remake.waits_for.is_empty()
+    remake.drink.customer_id == customer_id and remake.customers_ahead.is_empty()
   }
 }
 
@@ -90,31 +90,34 @@ pub spec fn customers_in(drinks: [Waiting]) -> List<Text> {
   if earlier.has(last.customer_id) { earlier } else { earlier + [last.customer_id] }
 }
 
-// The remakes that are among these drinks, each waiting only for customers who have one of them.
-pub spec fn among(remakes: [Wait], drinks: [Waiting]) -> List<Wait> {
-  remakes.filter(remake => drinks.has(remake.drink)).map(remake => Wait {
+// `left` is what's still waiting. A remake that isn't in it goes, and the rest stop waiting for
+// anyone who has nothing in it.
+pub spec fn waits_after_canceling(remakes: [Wait], left: [Waiting]) -> List<Wait> {
+  remakes.filter(remake => left.has(remake.drink)).map(remake => Wait {
     drink: remake.drink,
-    waits_for: remake.waits_for.filter(id => customers_in(drinks).has(id)),
+    customers_ahead: remake.customers_ahead.filter(id => customers_in(left).has(id)),
   })
 }
 
 // They're the same remakes, and each still waits for everyone that it did.
-pub spec fn wait_longer(remakes: [Wait], later: [Wait]) -> Bool {
+pub spec fn keeps_every_wait(remakes: [Wait], later: [Wait]) -> Bool {
   later.size == remakes.size and every i, remake in remakes {
-    later[i].drink == remake.drink and every id in remake.waits_for { later[i].waits_for.has(id) }
+    later[i].drink == remake.drink
+      and every id in remake.customers_ahead { later[i].customers_ahead.has(id) }
   }
 }
 
 pub spec fn Queue.without(self, ids: [Int]) -> Queue {
   opaque
 
-  claim result.served == @served and result.remakes == among(@remakes, result.waiting)
+  claim result.served == @served
+    and result.remakes == waits_after_canceling(@remakes, result.waiting)
   claim every drink in result.waiting { @waiting.has(drink) and not ids.has(drink.id) }
   claim every drink in @waiting { ids.has(drink.id) or result.waiting.has(drink) }
   claim if is_oldest_first(@waiting) { is_oldest_first(result.waiting) }
 
   waiting = @waiting.filter(drink => not ids.has(drink.id))
-  Queue { served: @served, waiting, remakes: among(@remakes, waiting) }
+  Queue { served: @served, waiting, remakes: waits_after_canceling(@remakes, waiting) }
 }
 
 // The drink goes wherever its id puts it, and waits for those who are ahead of its customer.
@@ -128,11 +131,11 @@ pub spec fn Queue.with_remake(self, added: Waiting) -> Queue {
 
   ahead = @waiting.filter(drink => drink.id < added.id)
   place = place_in(@served, added.customer_id)
-  waits_for = customers_in(@waiting).filter(id => place_in(@served, id) < place)
+  customers_ahead = customers_in(@waiting).filter(id => place_in(@served, id) < place)
   Queue {
     served: @served,
     waiting: ahead + [added] + @waiting.filter(drink => drink.id > added.id),
-    remakes: @remakes + [Wait { drink: added, waits_for }],
+    remakes: @remakes + [Wait { drink: added, customers_ahead }],
   }
 }
 
@@ -172,11 +175,15 @@ pub spec fn Queue.after_starting(self, drink: Waiting) -> Queue {
   Queue {
     served: after_turn(@after_rest().served, customer_id),
     waiting: @without([drink.id]).waiting,
-    remakes: waits_after(@remakes, drink, @waiting),
+    remakes: waits_after_starting(@remakes, drink, @waiting),
   }
 }
 
-pub spec fn waits_after(remakes: [Wait], started: Waiting, waiting: [Waiting]) -> List<Wait> {
+pub spec fn waits_after_starting(
+  remakes: [Wait],
+  started: Waiting,
+  waiting: [Waiting],
+) -> List<Wait> {
   remakes
     .filter(remake => remake.drink != started)
     .map(remake => remake.after_turn_of(started.customer_id, waiting))
@@ -187,17 +194,17 @@ pub spec fn Wait.after_turn_of(self, customer_id: Text, waiting: [Waiting]) -> W
 
   claim result.drink == @drink
   claim every id: Text {
-    result.waits_for.has(id)
+    result.customers_ahead.has(id)
       == (id != customer_id
         and if @drink.customer_id == customer_id {
           customers_in(waiting).has(id)
         } else {
-          @waits_for.has(id)
+          @customers_ahead.has(id)
         })
   }
 
-  ahead = if @drink.customer_id == customer_id { customers_in(waiting) } else { @waits_for }
-  Wait { drink: @drink, waits_for: ahead.filter(id => id != customer_id) }
+  ahead = if @drink.customer_id == customer_id { customers_in(waiting) } else { @customers_ahead }
+  Wait { drink: @drink, customers_ahead: ahead.filter(id => id != customer_id) }
 }
 
 // A rest forgets whoever is first in line and those ahead of them, or everyone if nobody is
@@ -257,9 +264,9 @@ pub proof fn rest_keeps_next(queue: Queue) {
 }
 
 // Each of this customer's remakes waits for the other.
-pub spec fn waits_for(remakes: [Wait], customer_id: Text, other_id: Text) -> Bool {
+pub spec fn remakes_stay_behind(remakes: [Wait], customer_id: Text, other_id: Text) -> Bool {
   every remake in remakes {
-    remake.drink.customer_id != customer_id or remake.waits_for.has(other_id)
+    remake.drink.customer_id != customer_id or remake.customers_ahead.has(other_id)
   }
 }
 
@@ -272,8 +279,8 @@ pub proof fn still_waits(
   patient: Text,
 ) {
   require patient != started.customer_id, any drink in waiting { drink.customer_id == patient }
-  require customer_id == started.customer_id or waits_for(remakes, customer_id, patient)
-  claim waits_for(waits_after(remakes, started, waiting), customer_id, patient)
+  require customer_id == started.customer_id or remakes_stay_behind(remakes, customer_id, patient)
+  claim remakes_stay_behind(waits_after_starting(remakes, started, waiting), customer_id, patient)
 }
 
 // The drinks that baristas will be given, one press after another, if nobody orders or cancels.

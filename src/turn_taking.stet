@@ -1,7 +1,7 @@
 // Proves that nobody gets a second turn while someone is left waiting, over any history of the
 // saved data. `State.rules` shows that every change, whichever call makes it, `takes_turns`.
 import ./fairness { Waiting }
-import ./queue_spec { Queue, Wait, place_in, waits_for }
+import ./queue_spec { Queue, Wait, place_in, remakes_stay_behind }
 import ./state { State }
 
 pub spec fn starts(before: State, after: State, drink: Waiting) -> Bool {
@@ -35,21 +35,22 @@ pub spec fn remakes_still_wait(before: Queue, after: Queue) -> Bool {
       if has_drink(before, other_id)
           and has_drink(after, other_id)
           and place_in(after.served, customer_id) > place_in(after.served, other_id)
-          and waits_for(before.remakes, customer_id, other_id) {
-        waits_for(after.remakes, customer_id, other_id)
+          and remakes_stay_behind(before.remakes, customer_id, other_id) {
+        remakes_stay_behind(after.remakes, customer_id, other_id)
       }
     }
   }
 }
 
 pub proof fn canceling_keeps_waits(before: Queue, longer: [Wait], after: Queue) {
-  require queue_spec.wait_longer(before.remakes, longer)
-  require after.remakes == queue_spec.among(longer, after.waiting)
+  require queue_spec.keeps_every_wait(before.remakes, longer)
+  require after.remakes == queue_spec.waits_after_canceling(longer, after.waiting)
   claim remakes_still_wait(before, after)
 
   prove every remake in longer {
     any was in before.remakes {
-      was.drink == remake.drink and every id in was.waits_for { remake.waits_for.has(id) }
+      was.drink == remake.drink
+        and every id in was.customers_ahead { remake.customers_ahead.has(id) }
     }
   }
 }
@@ -67,7 +68,7 @@ spec fn has_drink(queue: Queue, customer_id: Text) -> Bool {
 
 spec fn is_behind(queue: Queue, customer_id: Text, other_id: Text) -> Bool {
   place_in(queue.served, customer_id) > place_in(queue.served, other_id)
-    and waits_for(queue.remakes, customer_id, other_id)
+    and remakes_stay_behind(queue.remakes, customer_id, other_id)
 }
 
 spec fn leaves_waiting(before: State, after: State, customer_id: Text) -> Bool {

@@ -59,7 +59,7 @@ spec fn is_due_after(remakes: [Wait], gone: [List<Waiting>], customer_id: Text) 
 }
 
 spec fn is_over(wait: Wait, gone: [List<Waiting>]) -> Bool {
-  every id in wait.waits_for { has_hand(gone, id) }
+  every id in wait.customers_ahead { has_hand(gone, id) }
 }
 
 spec fn goes_first(queue: Queue, gone: [List<Waiting>], hand: [Waiting], other: [Waiting]) -> Bool {
@@ -241,7 +241,7 @@ proof fn is_not_due_again(queue: Queue, started: Waiting, gone: [List<Waiting>],
   require not has_hand(gone, other.customer_id)
   claim not is_due_after(queue.after_starting(started).remakes, gone, started.customer_id)
 
-  prove queue_spec.waits_for(
+  prove queue_spec.remakes_stay_behind(
     queue.after_starting(started).remakes,
     started.customer_id,
     other.customer_id,
