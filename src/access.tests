@@ -2,7 +2,7 @@ import calls { Edit }
 import server/access_test { Customer }
 import server/scenarios { anonymous }
 import server/two_worlds
-import ./account { joined, signed_in }
+import ./account { member, signed_in }
 import ./bookings { book_for }
 import ./main { play, today_at }
 import ./menu { Details, menu_item, open_bar }
@@ -52,7 +52,7 @@ test "other customers can't tell what a note says, or whether there is one" with
   set_time_limit(5m)
   two_worlds.run(play_with_menu, worlds => {
     // An invitation shows two_worlds how to call `reset.set_password`.
-    (ann, (bo, _)) = (joined("ann"), invited("bo"))
+    (ann, (bo, _)) = (member("ann"), invited("bo"))
     _ = worlds.secretly_either(
       owner: ann,
       outsiders: [bo, anonymous()],
@@ -76,7 +76,7 @@ test "other customers can't tell that there's a booking" with scenarios {
   at = today_at(if is_near { 10 } else { 15 }, 30)
   may_tell: List<Str> = if is_near { ["POST /_calls/bookings/book"] } else { [] }
   two_worlds.run(play_with_menu, worlds => {
-    (ann, (bo, _)) = (joined("ann"), invited("bo"))
+    (ann, (bo, _)) = (member("ann"), invited("bo"))
     tray = [Line { drink: "Latte", quantity: 12, note: "Nut allergy" }]
     _ = worlds.secretly_either(
       owner: ann,
@@ -106,7 +106,7 @@ const only_for_admins = """
 // This is called for each of two users, on one server. If the test can't make an export work, it
 // prints a line to add here, and a release waits for that.
 fn set_up_users(name: Str) -> Customer {
-  (user, signed_out, admin) = (joined(name), joined("old-{name}"), signed_in("admin"))
+  (user, signed_out, admin) = (member(name), member("old-{name}"), signed_in("admin"))
   expect signed_out.post("/_calls/sign_out", "").status() == 204
   ((clerk, _), (leaver, leaver_id)) =
     (invited("clerk-{name}", :staff), invited("left-{name}", :staff))

@@ -1,8 +1,6 @@
-// Joining, signing in, and a user's own account.
+// Signing in, and a user's own account. Accounts come from invitations, which are in people.stet.
 import calls
 import server/backend { Password, Session, User }
-import ../share/joining { anyone_may_join }
-import ./account_mail
 import ./roles { Role }
 import ./state { database, State }
 
@@ -15,10 +13,8 @@ export query my_name(user: User, db: State) -> Text { name_of(db, user.id) }
 export query is_staff(user: User) -> Bool { user.role >= Role.staff.rank() }
 export query is_admin(user: User) -> Bool { user.role >= Role.admin.rank() }
 
-// The page calls this twice: the first call mails a code, and the second brings it. Without that, a
-// stranger could take someone's address, and be given their records by staff who go by it. The
-// function that's passed last runs in the transaction that adds the user. It can refuse them or
-// save rows.
+// Each account gets its own turn, so nobody may sign up. The page never calls this. It's here, with
+// the name and the fields that signing up had, so that anyone who tries is told why they can't.
 export mutation join(
   edit session: Session,
   name: UserName,
@@ -28,14 +24,10 @@ export mutation join(
 ) by anyone {
   safe to repeat
 
-  // Each account gets its own turn, so nobody may make one for themselves.
-  claim fails and backend.sign_up_with_code never called
+  claim fails calls.CallError { kind: :forbidden, message: "You need an invitation to join.", .. }
 
-  if not anyone_may_join { fail calls.forbidden("You need an invitation to join.") }
-  account_mail.check_can_send()
-  backend.sign_up_with_code(edit session, email, password, code, database, (draft, user) => {
-    draft.state.names.insert(user.id, name)
-  })
+  _ = (session, name, email, password, code)
+  fail calls.forbidden("You need an invitation to join.")
 }
 
 export mutation sign_in(edit session: Session, email: Text, password: Password) by anyone {

@@ -1,7 +1,7 @@
 import tasks
 import test_tabs { css }
 import server/scenarios { TestClient, kill, start, wait }
-import ./account { joined }
+import ./account { member }
 import ./main { play }
 import ./menu { open_bar }
 import ./orders { order, rounds }
@@ -16,7 +16,7 @@ pub fn make_one(client: TestClient) {
 test "four baristas reach for three drinks at once, and none is taken twice" with scenarios {
   play(() => {
     _ = open_bar()
-    order(joined("ann"), "Latte", quantity: 3)
+    order(member("ann"), "Latte", quantity: 3)
     baristas = ["sam", "tia", "uma", "vic"].map(name => barista(name))
     simulate(only: [], () => {
       replies = tasks.map_index(baristas.size, i => baristas[i].post_call(Server.bar.take_next()))
@@ -29,7 +29,7 @@ test "four baristas reach for three drinks at once, and none is taken twice" wit
 
 test "a drink that's canceled as it's taken is one or the other, and never both" with scenarios {
   play(() => {
-    (admin, ann) = (open_bar(), joined("ann"))
+    (admin, ann) = (open_bar(), member("ann"))
     order(ann, "Latte")
     simulate(only: [], () => {
       replies = tasks.map_index(2, i => match i {
@@ -44,7 +44,7 @@ test "a drink that's canceled as it's taken is one or the other, and never both"
 
 test "nobody can cancel a drink that's been started, but the rest can go" with scenarios {
   play(() => {
-    (admin, ann) = (open_bar(), joined("ann"))
+    (admin, ann) = (open_bar(), member("ann"))
     order(ann, "Latte", quantity: 3)
     make_one(admin)
     _ = admin.send(Server.bar.take_next())
@@ -63,7 +63,7 @@ test "nobody can cancel a drink that's been started, but the rest can go" with s
 
 test "a customer can't work the bar, or cancel someone else's drink" with scenarios {
   play(() => {
-    (admin, ann, bo) = (open_bar(), joined("ann"), joined("bo"))
+    (admin, ann, bo) = (open_bar(), member("ann"), member("bo"))
     order(ann, "Latte", quantity: 2)
     taken = admin.send(Server.bar.take_next())
     expect ann.send(Server.bar.take_next()) fails e and e.kind is :forbidden
@@ -91,7 +91,7 @@ test "a barista makes one drink at a time, and each is finished once" with scena
 
 test "a turn is remembered through a cancellation and a restart" with scenarios {
   play(() => {
-    (admin, ann, bo) = (open_bar(), joined("ann"), joined("bo"))
+    (admin, ann, bo) = (open_bar(), member("ann"), member("bo"))
     order(ann, "Latte", quantity: 2)
     make_one(admin)
     ann.send(Server.orders.cancel([1002]))
@@ -105,7 +105,7 @@ test "a turn is remembered through a cancellation and a restart" with scenarios 
 
 test "turns are forgotten once the bar has had nothing to make for two minutes" with scenarios {
   play(() => {
-    (admin, ann, bo) = (open_bar(), joined("ann"), joined("bo"))
+    (admin, ann, bo) = (open_bar(), member("ann"), member("bo"))
     (is_finished, pause, expected) = each(
       (true, 115s, "bo Tea, ann Latte"),
       (true, 121s, "ann Latte, bo Tea"),
@@ -124,7 +124,7 @@ test "turns are forgotten once the bar has had nothing to make for two minutes" 
 
 test "a break gives nobody a second turn ahead of someone who was waiting" with scenarios {
   play(() => {
-    (admin, ann, bo, cy) = (open_bar(), joined("ann"), joined("bo"), joined("cy"))
+    (admin, ann, bo, cy) = (open_bar(), member("ann"), member("bo"), member("cy"))
     (made, expected) = each(
       (1, "bo Tea, cy Mocha, ann Latte | bo Tea, ann Latte"),
       (2, "ann Latte, cy Mocha, bo Tea | ann Latte"),
@@ -143,10 +143,10 @@ test "a break gives nobody a second turn ahead of someone who was waiting" with 
 
 test "a barista is given the drinks in their rounds" with scenarios, test_tabs {
   play(() => {
-    (_, ann) = (open_bar(), joined("ann"))
+    (_, ann) = (open_bar(), member("ann"))
     order(ann, "Latte", quantity: 3)
-    order(joined("bo"), "Espresso")
-    order(joined("cy"), "Tea")
+    order(member("bo"), "Espresso")
+    order(member("cy"), "Tea")
     ann.send(Server.orders.cancel([1002]))
     tab = barista("sam").open_tab("/bar")
     tab.click("Cancel cy's Tea")
@@ -175,8 +175,8 @@ test "of two baristas who see the same drink, the slower gets the one after"
     with scenarios, test_tabs {
   play(() => {
     _ = open_bar()
-    order(joined("ann"), "Latte", quantity: 2)
-    order(joined("bo"), "Tea")
+    order(member("ann"), "Latte", quantity: 2)
+    order(member("bo"), "Tea")
     (sam, tia) = (barista("sam").open_tab("/bar"), barista("tia").open_tab("/bar"))
     tia.set_network(:late_request(2s))
     tia.click("Take the next drink")
@@ -196,7 +196,7 @@ test "of two baristas who see the same drink, the slower gets the one after"
 test "one press takes one drink, whatever the network does" with scenarios, test_tabs {
   play(() => {
     admin = open_bar()
-    order(joined("ann"), "Latte", quantity: 2)
+    order(member("ann"), "Latte", quantity: 2)
     tab = admin.open_tab("/bar")
     tab.set_network(each(:lost_request(1), :lost_reply(1), :repeat(5s)))
     tab.double_click("Take the next drink")
@@ -207,7 +207,7 @@ test "one press takes one drink, whatever the network does" with scenarios, test
 
 test "a note reaches the barista with just the drink that it's for" with scenarios, test_tabs {
   play(() => {
-    (admin, tab) = (open_bar(), joined("ann").open_tab("/"))
+    (admin, tab) = (open_bar(), member("ann").open_tab("/"))
     tab.click("Add Latte")
     tab.type("Note for Latte", "Oat milk")
     tab.click("Add Latte")

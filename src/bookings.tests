@@ -2,7 +2,7 @@ import calls { Edit }
 import tasks
 import test_tabs { BrowserTab, css }
 import server/scenarios { TestClient, anonymous, kill, start, wait }
-import ./account { joined, signed_in }
+import ./account { member, signed_in }
 import ./bar { barista }
 import ./main { play, scene_time, today_at, wait_until }
 import ./menu { Details, menu_item, open_bar }
@@ -25,7 +25,7 @@ pub fn call_off(client: TestClient, booking: ListedBooking) {
 
 test "a booking is saved, and is in nobody's rounds, counts or estimates" with scenarios {
   play(() => {
-    (_, ann, bo) = (open_bar(), joined("ann"), joined("bo"))
+    (_, ann, bo) = (open_bar(), member("ann"), member("bo"))
     order(bo, "Tea")
     board = bo.send(Server.queue.board())
     id = book_for(ann, today_at(10, 30), "Latte", quantity: 12)
@@ -40,7 +40,7 @@ test "a booking is saved, and is in nobody's rounds, counts or estimates" with s
 
 test "customers see their own bookings and staff see everyone's, soonest first" with scenarios {
   play(() => {
-    (_, sam, ann, bo) = (open_bar(), barista("sam"), joined("ann"), joined("bo"))
+    (_, sam, ann, bo) = (open_bar(), barista("sam"), member("ann"), member("bo"))
     tray = [
       Line { drink: "Mocha", note: "No nuts" },
       Line { drink: "Mocha", quantity: 2 },
@@ -62,7 +62,7 @@ test "customers see their own bookings and staff see everyone's, soonest first" 
 
 test "a booking is for a whole minute, later than now and at most seven days ahead" with scenarios {
   play(() => {
-    (_, bo) = (open_bar(), joined("bo"))
+    (_, bo) = (open_bar(), member("bo"))
     for (at, refusal) in [
       (today_at(8, 59), "Choose a time that's later than now."),
       (today_at(9, 0), "Choose a time that's later than now."),
@@ -79,7 +79,7 @@ test "a booking is for a whole minute, later than now and at most seven days ahe
 
 test "an empty tray or a sold-out drink can't be booked" with scenarios {
   play(() => {
-    (admin, bo) = (open_bar(), joined("bo"))
+    (admin, bo) = (open_bar(), member("bo"))
     admin.send(Server.menu.set_sold_out(menu_item(admin, "Tea").id, true))
     tray = [Line { drink: "Latte" }, Line { drink: "Tea" }]
     expect bo.send(Server.bookings.book(tray, today_at(11, 0))) fails e
@@ -91,7 +91,7 @@ test "an empty tray or a sold-out drink can't be booked" with scenarios {
 
 test "the limit of 50 covers booked and waiting drinks together" with scenarios {
   play(() => {
-    (_, ann, bo, tomorrow) = (open_bar(), joined("ann"), joined("bo"), today_at(9, 0) + 24h)
+    (_, ann, bo, tomorrow) = (open_bar(), member("ann"), member("bo"), today_at(9, 0) + 24h)
     refusal = "You can have 50 drinks booked or waiting, and this would make 51."
     _ = book_for(ann, tomorrow, "Tea", quantity: 40)
     expect order(ann, "Tea", quantity: 11) fails e and e.message == refusal
@@ -106,7 +106,7 @@ test "the limit of 50 covers booked and waiting drinks together" with scenarios 
 
 test "only its customer moves a booking, and it joins as it was booked" with scenarios {
   play(() => {
-    (_, sam, ann, bo) = (open_bar(), barista("sam"), joined("ann"), joined("bo"))
+    (_, sam, ann, bo) = (open_bar(), barista("sam"), member("ann"), member("bo"))
     id = ann.send(
       Server.bookings.book([Line { drink: "Mocha", note: "No nuts" }], today_at(10, 30))
     )
@@ -141,7 +141,7 @@ test "only its customer moves a booking, and it joins as it was booked" with sce
 test "a booking moves only to a time that can be booked, and joins at once if that's near"
     with scenarios {
   play(() => {
-    (admin, ann) = (open_bar(), joined("ann"))
+    (admin, ann) = (open_bar(), member("ann"))
     id = book_for(ann, today_at(10, 30), "Tea")
     for at in [today_at(9, 0), today_at(9, 1) + 168h, today_at(11, 0) + 1s] {
       expect ann.send(Server.bookings.move(id, at)) fails e and e.kind is :invalid
@@ -155,7 +155,7 @@ test "a booking moves only to a time that can be booked, and joins at once if th
 
 test "a booking that's been moved isn't canceled by someone who saw its old time" with scenarios {
   play(() => {
-    (admin, ann) = (open_bar(), joined("ann"))
+    (admin, ann) = (open_bar(), member("ann"))
     id = book_for(ann, today_at(10, 30), "Tea")
     shown = admin.send(Server.bookings.coming())[0]
     ann.send(Server.bookings.move(id, today_at(14, 0)))
@@ -174,7 +174,7 @@ test "a missed booking can't be moved, even before it's been marked" {
 test "a booking that the bar cancels says so for a day, and never joins" with scenarios {
   play(() => {
     (_, sam, ann, (bo, bo_id), cy) =
-      (open_bar(), barista("sam"), joined("ann"), invited("bo"), joined("cy"))
+      (open_bar(), barista("sam"), member("ann"), invited("bo"), member("cy"))
     ids = [ann, bo, cy].map(customer => book_for(customer, today_at(10, 30), "Latte"))
     for _ in 0..2 { call_off(sam, own(ann)[0]) }
     for is_disabled in [true, false] { sam.send(Server.people.set_disabled(bo_id, is_disabled)) }
@@ -195,7 +195,7 @@ test "a booking that the bar cancels says so for a day, and never joins" with sc
 test "canceling your own bookings counts toward the 500, and the rest still move and join"
     with scenarios {
   play(() => {
-    (admin, cy, tomorrow) = (open_bar(), joined("cy"), today_at(9, 0) + 24h)
+    (admin, cy, tomorrow) = (open_bar(), member("cy"), today_at(9, 0) + 24h)
     is_own = each(true, false)
     kept = book_for(cy, today_at(10, 30), "Tea")
     for _ in 0..20 {
@@ -219,7 +219,7 @@ test "canceling your own bookings counts toward the 500, and the rest still move
 
 test "a booking that's canceled as it's due is one or the other, and never both" with scenarios {
   play(() => {
-    (admin, bo, cy) = (open_bar(), joined("bo"), joined("cy"))
+    (admin, bo, cy) = (open_bar(), member("bo"), member("cy"))
     _ = book_for(cy, today_at(9, 7), "Tea", quantity: 3)
     canceling = Server.bookings.cancel(Seen.of(own(cy)[0]))
     wait(today_at(9, 1) - scene_time() - each(20ms, 1ms, 0ms))
@@ -266,7 +266,7 @@ fn rows(tab: BrowserTab) -> List<Text> {
 test "a customer books a tray in their own time zone, moves it and cancels it"
     with scenarios, test_tabs {
   play(() => {
-    (_, ann) = (open_bar(), joined("ann"))
+    (_, ann) = (open_bar(), member("ann"))
     _ = book_for(ann, today_at(9, 0) + 24h, "Espresso")
     tab = test_tabs.open_blank_tab()
     tab.set_time_zone("Asia/Kolkata")
@@ -297,7 +297,7 @@ test "a customer books a tray in their own time zone, moves it and cancels it"
 
 test "a tray is booked once, whatever the network does" with scenarios, test_tabs {
   play(() => {
-    (_, ann) = (open_bar(), joined("ann"))
+    (_, ann) = (open_bar(), member("ann"))
     tab = ann.open_tab("/")
     for button in ["Add Tea", "Book for later"] { tab.click(button) }
     tab.set_network(each(:lost_request(1), :lost_reply(1), :repeat(5s)))
@@ -310,7 +310,7 @@ test "a tray is booked once, whatever the network does" with scenarios, test_tab
 test "a customer sees that a booking was missed, or that the bar canceled it"
     with scenarios, test_tabs {
   play(() => {
-    (admin, ann) = (open_bar(), joined("ann"))
+    (admin, ann) = (open_bar(), member("ann"))
     _ = (book_for(ann, today_at(10, 15), "Tea"), book_for(ann, today_at(10, 0), "Latte"))
     call_off(admin, own(ann)[0])
     kill()
@@ -328,7 +328,7 @@ test "a customer sees that a booking was missed, or that the bar canceled it"
 test "someone who is canceling or moving a booking as it joins is told so"
     with scenarios, test_tabs {
   play(() => {
-    (admin, cy) = (open_bar(), joined("cy"))
+    (admin, cy) = (open_bar(), member("cy"))
     _ = book_for(cy, today_at(9, 7), "Tea", quantity: 3)
     (tab, (verb, answer)) = (cy.open_tab("/"), each(("Cancel", "Yes, cancel"), ("Move", "Move it")))
     tab.click("{verb} the booking for Mon, Mar 1, 9:07 AM")
@@ -341,7 +341,7 @@ test "someone who is canceling or moving a booking as it joins is told so"
 
 test "staff see everyone's bookings under Bar, and cancel one" with scenarios, test_tabs {
   play(() => {
-    (_, sam, ann, bo) = (open_bar(), barista("sam"), joined("ann"), joined("bo"))
+    (_, sam, ann, bo) = (open_bar(), barista("sam"), member("ann"), member("bo"))
     tray = [Line { drink: "Mocha", note: "No nuts" }, Line { drink: "Latte", quantity: 12 }]
     _ = ann.send(Server.bookings.book(tray, today_at(11, 0)))
     _ = book_for(bo, today_at(10, 30), "Tea")
@@ -360,7 +360,7 @@ test "staff see everyone's bookings under Bar, and cancel one" with scenarios, t
 test "a joined booking's card and its barista show its time, and the card says if it's late"
     with scenarios, test_tabs {
   play(() => {
-    (_, sam, ann) = (open_bar(), barista("sam"), joined("ann"))
+    (_, sam, ann) = (open_bar(), barista("sam"), member("ann"))
     _ = book_for(ann, today_at(10, 30), "Latte", quantity: 12)
     wait_until(9, 54)
     (phone, at_bar) = (ann.open_tab("/"), sam.open_tab("/bar"))
@@ -374,7 +374,7 @@ test "a joined booking's card and its barista show its time, and the card says i
 
 test "a hidden tab says when a booked drink is ready" with scenarios, test_tabs {
   play(() => {
-    (admin, ann) = (open_bar(), joined("ann"))
+    (admin, ann) = (open_bar(), member("ann"))
     _ = book_for(ann, today_at(9, 10), "Tea")
     tab = ann.open_tab("/")
     tab.hide()

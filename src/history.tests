@@ -1,6 +1,6 @@
 import test_tabs { css, in_row }
 import server/scenarios { wait }
-import ./account { joined }
+import ./account { member }
 import ./bar { make_one }
 import ./main { play }
 import ./menu { open_bar }
@@ -8,7 +8,7 @@ import ./orders { Line, order }
 
 test "a customer sees just their own past orders, and can repeat one" with scenarios, test_tabs {
   play(() => {
-    (admin, ann, bo) = (open_bar(), joined("ann"), joined("bo"))
+    (admin, ann, bo) = (open_bar(), member("ann"), member("bo"))
     tray = [Line { drink: "Latte", quantity: 2, note: "Oat milk" }, Line { drink: "Tea" }]
     _ = ann.send(Server.orders.place(tray))
     order(bo, "Espresso")
@@ -35,7 +35,7 @@ test "a customer sees just their own past orders, and can repeat one" with scena
 test "a past order has each drink's own note, and so has the tray that repeats it"
     with scenarios, test_tabs {
   play(() => {
-    (admin, ann) = (open_bar(), joined("ann"))
+    (admin, ann) = (open_bar(), member("ann"))
     asked: List<(Text, Text)> = each(
       [("Latte", "Oat milk"), ("Tea", ""), ("Mocha", "No nuts")],
       [("Latte", ""), ("Latte", "Oat milk"), ("Latte", "No nuts"), ("Mocha", "No nuts")],
@@ -57,7 +57,7 @@ test "a past order has each drink's own note, and so has the tray that repeats i
 
 test "repeating a past order adds only as many drinks as the tray holds" with scenarios, test_tabs {
   play(() => {
-    (sam, ann) = (open_bar(), joined("ann"))
+    (sam, ann) = (open_bar(), member("ann"))
     order(ann, "Latte", quantity: 12)
     for _ in 0..12 { make_one(sam) }
     tab = ann.open_tab("/")
@@ -71,13 +71,13 @@ test "repeating a past order adds only as many drinks as the tray holds" with sc
 
 test "a new customer has no past orders" with scenarios, test_tabs {
   play(() => {
-    expect joined("ann").open_tab("/history").is_visible("Finished orders will be listed here.")
+    expect member("ann").open_tab("/history").is_visible("Finished orders will be listed here.")
   })
 }
 
 test "a history has the latest 100 orders" with scenarios {
   play(() => {
-    (admin, ann) = (open_bar(), joined("ann"))
+    (admin, ann) = (open_bar(), member("ann"))
     for _ in 0..101 {
       order(ann, "Tea")
       make_one(admin)

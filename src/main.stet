@@ -21,13 +21,12 @@ import ./remakes
 import ./routes
 import ./splitting  // for its proof
 import ./state { database }
-import ./account
 
 // No other code can look inside a saved note.
 claim never uses private_rows.read_as except [access.read_note]
 
-// An account comes from an invitation, or from ADMIN_EMAIL. `join` is proved never to get this far.
-claim never uses backend.sign_up_with_code except [account.join]
+// An account comes from an invitation, or from ADMIN_EMAIL.
+claim never uses backend.sign_up_with_code
 claim never uses backend.sign_up
 claim never uses members.sign_up
 claim never uses members.sign_up_and_log_in

@@ -1,6 +1,6 @@
 import test_tabs { css, open_tab }
 import server/scenarios { TestClient }
-import ./account { join_by_form, joined, signed_in }
+import ./account { member, sign_in_by_form, signed_in }
 import ./main { play }
 
 // Fills the menu, and returns the admin. An espresso takes 1 minute, a tea 2 and a latte 3.
@@ -16,8 +16,8 @@ pub fn menu_item(client: TestClient, name: Str) -> MenuItem {
 
 test "a new bar has no menu, and a sign-out clears every tab" with scenarios, test_tabs {
   play(() => {
-    tab = open_tab("/")
-    join_by_form(tab, "ann")
+    (_, tab) = (member("ann"), open_tab("/"))
+    sign_in_by_form(tab, "ann", "a-password")
     expect tab.is_visible("There's nothing on the menu yet.")
     open_tab("/").click("Sign out")
     expect tab.is_visible("Sign in") and not tab.is_visible("What'll it be?")
@@ -86,7 +86,7 @@ test "a screen that's out of date can't undo a colleague's change to the menu" w
 
 test "a customer can't change the menu" with scenarios, test_tabs {
   play(() => {
-    (tea, ann) = (menu_item(open_bar(), "Tea"), joined("ann"))
+    (tea, ann) = (menu_item(open_bar(), "Tea"), member("ann"))
     expect ann.open_tab("/menu").is_visible("This screen is for the bar's staff.")
     expect ann.send(Server.menu.set_sold_out(tea.id, true)) fails e and e.kind is :forbidden
   })

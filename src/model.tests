@@ -1,6 +1,6 @@
 // Runs generated days on the real server, and on a plain model that's written from NOTES.md.
 import server/scenarios { TestClient, kill, start, wait }
-import ./account { joined, signed_in }
+import ./account { member, signed_in }
 import ./bookings { book_for }
 import ./main { play, scene_time }
 import ./menu { open_bar }
@@ -279,7 +279,7 @@ fn Scene.check_screens(self) {
 
 fn compare(actions: [Action]) {
   play(() => {
-    var scene = Scene { barista: open_bar(), customers: Customer.all.map(it => joined(it.name)) }
+    var scene = Scene { barista: open_bar(), customers: Customer.all.map(it => member(it.name)) }
     for action in actions {
       scene.apply(action)
       scene.check_screens()

@@ -1,7 +1,7 @@
 // Notes that are too long, from the field to the order.
 import test_tabs { BrowserTab, css }
 import server/scenarios { TestClient }
-import ./account { joined }
+import ./account { member }
 import ./bookings
 import ./main { play }
 import ./menu { open_bar }
@@ -19,7 +19,7 @@ fn warnings(tab: BrowserTab) -> List<Text> { tab.texts(css(".tray li .field-erro
 test "a long note is kept whole, and holds up the tray until it's shortened"
     with scenarios, test_tabs {
   play(() => {
-    (_, ann) = (open_bar(), joined("ann"))
+    (_, ann) = (open_bar(), member("ann"))
     (tab, rest) = (
       ann.open_tab("/"),
       "one sugar, no cream, in my own blue mug please. Allergy: no hazelnut syrup",
@@ -46,7 +46,7 @@ test "a long note is kept whole, and holds up the tray until it's shortened"
 test "a tray that was stored in the middle of a word can still be ordered"
     with scenarios, test_tabs {
   play(() => {
-    (_, ann) = (open_bar(), joined("ann"))
+    (_, ann) = (open_bar(), member("ann"))
     (tab, start) = (
       ann.open_tab("/"),
       "Oat milk please extra hot and please use a clean jug because I am allergic to ",
@@ -68,7 +68,7 @@ test "a tray that was stored in the middle of a word can still be ordered"
 
 test "the server takes a note of 80 characters, and refuses one of 81" with scenarios {
   play(() => {
-    (_, ann, size) = (open_bar(), joined("ann"), each(80, 81))
+    (_, ann, size) = (open_bar(), member("ann"), each(80, 81))
     lines = `[{"drink": "Latte", "note": "NOTE"}]`.replace("NOTE", "x".repeat(size))
     reply = ann.post("/_calls/orders/place", "\{\"lines\": {lines}}")
     expect (reply.status() == 200) == (size == 80) and ordered_notes(ann).size == Int(size == 80)
@@ -86,7 +86,7 @@ test "any note is ordered or booked exactly as it's shown, or else not at all"
     with scenarios, test_tabs {
   set_time_limit(5m)
   play(() => {
-    (_, ann) = (open_bar(), joined("ann"))
+    (_, ann) = (open_bar(), member("ann"))
     (tab, size) = (ann.open_tab("/"), each(1, 80, 81, 1000))
     note = each(Letter.all).text.repeat(size)
     for button in ["Add Tea", "Add Latte"] { tab.click(button) }

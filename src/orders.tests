@@ -1,7 +1,7 @@
 import calls { Edit }
 import test_tabs { TabStorageArea, css }
 import server/scenarios { TestClient, anonymous, kill, start, wait }
-import ./account { joined }
+import ./account { member }
 import ./main { play }
 import ./menu { Details, menu_item, open_bar }
 import ./people { invited }
@@ -21,7 +21,7 @@ pub fn rounds(client: TestClient) -> Text {
 
 test "three orders get the same places as one tray" with scenarios {
   play(() => {
-    (admin, ann, bo) = (open_bar(), joined("ann"), joined("bo"))
+    (admin, ann, bo) = (open_bar(), member("ann"), member("bo"))
     if each(true, false) {
       _ = ann.send(Server.orders.place([
         Line { drink: "Latte", quantity: 2 },
@@ -38,7 +38,7 @@ test "three orders get the same places as one tray" with scenarios {
 
 test "a tray is refused whole if the menu has changed under it" with scenarios {
   play(() => {
-    (admin, ann) = (open_bar(), joined("ann"))
+    (admin, ann) = (open_bar(), member("ann"))
     tea = menu_item(admin, "Tea").id
     tray = Server.orders.place([Line { drink: "Latte" }, Line { drink: "Tea" }])
     admin.send(Server.menu.set_sold_out(tea, true))
@@ -53,7 +53,7 @@ test "a tray is refused whole if the menu has changed under it" with scenarios {
 
 test "an order needs an account and a drink, and splitting doesn't raise the limit" with scenarios {
   play(() => {
-    (admin, ann) = (open_bar(), joined("ann"))
+    (admin, ann) = (open_bar(), member("ann"))
     expect order(anonymous(), "Tea") fails e and e.kind is :signed_out
     expect rounds(anonymous()) fails e and e.kind is :signed_out
     expect ann.send(Server.orders.place([])) fails e and e.kind is :invalid
@@ -68,7 +68,7 @@ test "an order needs an account and a drink, and splitting doesn't raise the lim
 
 test "someone who has canceled 500 drinks in a day can't order more" with scenarios {
   play(() => {
-    (admin, ann) = (open_bar(), joined("ann"))
+    (admin, ann) = (open_bar(), member("ann"))
     for _ in 0..9 { order_and_cancel(ann, ann, 50) }
     order_and_cancel(ann, ann, 49)
     order(ann, "Latte")
@@ -79,7 +79,7 @@ test "someone who has canceled 500 drinks in a day can't order more" with scenar
 
     // She can still cancel, others can still order, and so can she once the day is up.
     ann.send(Server.orders.cancel([11001]))
-    order(joined("bo"), "Tea")
+    order(member("bo"), "Tea")
     wait(61m)
     order(ann, "Tea")
     expect rounds(admin) == "bo Tea, ann Tea"
@@ -108,7 +108,7 @@ test "one customer's 500 cancellations don't count against the others" with scen
 
 test "drinks that the bar cancels don't count against their customer" with scenarios {
   play(() => {
-    (admin, ann) = (open_bar(), joined("ann"))
+    (admin, ann) = (open_bar(), member("ann"))
     for _ in 0..10 { order_and_cancel(ann, admin, 50) }
     order(ann, "Tea")
     expect rounds(admin) == "ann Tea"
@@ -122,7 +122,7 @@ pub fn order_and_cancel(customer: TestClient, canceler: TestClient, quantity: In
 
 test "an order is placed once, even if the server crashes or its disk fails" with scenarios {
   play(() => {
-    (_, ann) = (open_bar(), joined("ann"))
+    (_, ann) = (open_bar(), member("ann"))
     same_call = ann.with_header("idempotency-key", "first-order")
     tray = Server.orders.place([Line { drink: "Tea", quantity: 2 }])
     _ = simulate(() => same_call.post_call(tray))
@@ -136,8 +136,8 @@ test "an order is placed once, even if the server crashes or its disk fails" wit
 test "a tray shows how long it would take among the drinks that are waiting"
     with scenarios, test_tabs {
   play(() => {
-    (_, ann) = (open_bar(), joined("ann"))
-    order(joined("bo"), "Latte", quantity: 12)
+    (_, ann) = (open_bar(), member("ann"))
+    order(member("bo"), "Latte", quantity: 12)
     tab = ann.open_tab("/")
     expect tab.texts(css(".tile small"))[..3] == ["1 min", "2 min", "3 min"]
     tab.click("Add Espresso")
@@ -155,7 +155,7 @@ test "a tray shows how long it would take among the drinks that are waiting"
 
 test "the usual menu fits on a phone's screen, below an order" with scenarios, test_tabs {
   play(() => {
-    (_, ann) = (open_bar(), joined("ann"))
+    (_, ann) = (open_bar(), member("ann"))
     order(ann, "Latte")
     tab = ann.open_tab("/")
     tab.resize(390, 844)
@@ -167,7 +167,7 @@ test "the usual menu fits on a phone's screen, below an order" with scenarios, t
 
 test "a tray is ordered once, whatever the network does" with scenarios, test_tabs {
   play(() => {
-    (admin, tab) = (open_bar(), joined("ann").open_tab("/"))
+    (admin, tab) = (open_bar(), member("ann").open_tab("/"))
     tab.click("Add Tea")
     tab.set_network(each(:lost_request(1), :lost_reply(1), :repeat(5s)))
     tab.click("Order 1 drink")
@@ -179,7 +179,7 @@ test "a tray is ordered once, whatever the network does" with scenarios, test_ta
 test "a drink that sells out is marked on the tray, and the rest is kept"
     with scenarios, test_tabs {
   play(() => {
-    (admin, tab) = (open_bar(), joined("ann").open_tab("/"))
+    (admin, tab) = (open_bar(), member("ann").open_tab("/"))
     tab.click("Add Tea")
     tab.click("Add Latte")
     admin.send(Server.menu.set_sold_out(menu_item(admin, "Tea").id, true))
@@ -196,7 +196,7 @@ test "a drink that sells out is marked on the tray, and the rest is kept"
 test "a tray that was refused can be ordered untouched, once its drink is back on sale"
     with scenarios, test_tabs {
   play(() => {
-    (sam, tab) = (open_bar(), joined("ann").open_tab("/"))
+    (sam, tab) = (open_bar(), member("ann").open_tab("/"))
     tea = menu_item(sam, "Tea").id
     tab.click("Add Tea")
     sam.send(Server.menu.set_sold_out(tea, true))
@@ -211,7 +211,7 @@ test "a tray that was refused can be ordered untouched, once its drink is back o
 
 test "a tray and its notes outlast a reload, until it's ordered" with scenarios, test_tabs {
   play(() => {
-    (_, tab) = (open_bar(), joined("ann").open_tab("/"))
+    (_, tab) = (open_bar(), member("ann").open_tab("/"))
     tab.click("Add Latte")
     tab.type("Note for Latte", "Nut allergy")
     tab.click("Add Tea")
@@ -225,7 +225,7 @@ test "a tray and its notes outlast a reload, until it's ordered" with scenarios,
 
 test "a tray's notes aren't left on a shared device" with scenarios, test_tabs {
   play(() => {
-    (_, _, tab) = (open_bar(), joined("bo"), joined("ann").open_tab("/"))
+    (_, _, tab) = (open_bar(), member("bo"), member("ann").open_tab("/"))
     tab.click("Add Latte")
     tab.type("Note for Latte", "Nut allergy")
     wait(5s)
@@ -241,7 +241,7 @@ test "a tray's notes aren't left on a shared device" with scenarios, test_tabs {
 
 test "a tray can be ordered from a browser that won't store it" with scenarios, test_tabs {
   play(() => {
-    (admin, tab) = (open_bar(), joined("ann").open_tab("/"))
+    (admin, tab) = (open_bar(), member("ann").open_tab("/"))
     tab.set_storage_full(true)
     for button in ["Add Latte", "Add Tea", "Order 2 drinks"] { tab.click(button) }
     expect rounds(admin) == "ann Latte | ann Tea" and tab.count(css(".tray li")) == 0
@@ -256,7 +256,7 @@ test "whatever interrupts a customer, they order the tray that they made" (steps
     with scenarios, test_tabs {
   set_time_limit(5m)
   play(() => {
-    (_, ann) = (open_bar(), joined("ann"))
+    (_, ann) = (open_bar(), member("ann"))
     tab = ann.open_tab("/")
     names = ["Latte", "Tea"]
     var counts = [1, 0], notes: List<Text> = ["", ""]

@@ -2,7 +2,7 @@
 import calls { Edit, Seen }
 import test_tabs { BrowserTab, css }
 import server/scenarios { TestClient, kill, start, wait }
-import ./account { joined, signed_in }
+import ./account { member, signed_in }
 import ./bar { barista, make_one }
 import ./bookings { book_for, own }
 import ./main { play, today_at }
@@ -37,7 +37,7 @@ fn send_anew(tab: BrowserTab, press: fn()) {
 test "a new tray is ordered, though it has the same drinks as one that was in doubt"
     with scenarios, test_tabs {
   play(() => {
-    (admin, tab) = (open_bar(), joined("ann").open_tab("/"))
+    (admin, tab) = (open_bar(), member("ann").open_tab("/"))
     tab.click("Add Latte")
     in_outage(tab, () => tab.click("Order 1 drink"))
     tab.click("One less Latte")
@@ -53,7 +53,7 @@ test "a new tray is ordered, though it has the same drinks as one that was in do
 
 test "a tray that hasn't been touched is ordered only once" with scenarios, test_tabs {
   play(() => {
-    (admin, tab) = (open_bar(), joined("ann").open_tab("/"))
+    (admin, tab) = (open_bar(), member("ann").open_tab("/"))
     tab.click("Add Latte")
     in_outage(tab, () => tab.click("Order 1 drink"))
     match each("stays", "reloads", "looks at the queue") {
@@ -69,7 +69,7 @@ test "a tray that hasn't been touched is ordered only once" with scenarios, test
 
 test "a tray that was saved is remembered through a restart" with scenarios, test_tabs {
   play(() => {
-    (admin, tab) = (open_bar(), joined("ann").open_tab("/"))
+    (admin, tab) = (open_bar(), member("ann").open_tab("/"))
     tab.click("Add Latte")
     in_outage(tab, () => tab.click("Order 1 drink"))
     kill()
@@ -85,7 +85,7 @@ test "a barista is given the next drink, after a press that was in doubt"
     with scenarios, test_tabs {
   play(() => {
     admin = open_bar()
-    order(joined("ann"), "Latte", quantity: 3)
+    order(member("ann"), "Latte", quantity: 3)
     tab = barista("sam").open_tab("/bar")
     in_outage(tab, () => tab.click("Take the next drink"))
     expect tab.is_visible("Order #1 · drink 1 of 3")
@@ -116,7 +116,7 @@ test "a tray repeats an earlier try just if it's untouched, and is sent in the s
     with scenarios, test_tabs {
   set_time_limit(5m)
   play(() => {
-    (_, ann) = (open_bar(), joined("ann"))
+    (_, ann) = (open_bar(), member("ann"))
     (first, was_saved, tab) = (each(Sending.order, :book), each(true, false), ann.open_tab("/"))
     tab.click("Add Latte")
     in_outage(tab, () => send(tab, first), gets_through: was_saved)
@@ -253,7 +253,7 @@ test "a button works again, once a press that was in doubt has been undone"
     with scenarios, test_tabs {
   set_time_limit(5m)
   play(() => {
-    (admin, _, button) = (open_bar(), joined("ann"), each(Button.all))
+    (admin, _, button) = (open_bar(), member("ann"), each(Button.all))
     button.prepare(admin)
     tab = signed_in("admin").open_tab(button.address)
     in_outage(tab, () => button.press(tab))

@@ -1,6 +1,6 @@
 import test_tabs { css }
 import server/scenarios { wait }
-import ./account { joined }
+import ./account { member }
 import ./bar { barista, make_one }
 import ./main { play }
 import ./menu { open_bar }
@@ -9,7 +9,7 @@ import ./orders { order }
 test "the queue shows each drink in its round, and each order's wait" with scenarios, test_tabs {
   play(() => {
     (_, sam) = (open_bar(), barista("sam"))
-    (ann, bo, cy) = (joined("ann"), joined("bo"), joined("cy"))
+    (ann, bo, cy) = (member("ann"), member("bo"), member("cy"))
     order(cy, "Espresso")
     order(ann, "Latte", quantity: 5)
     order(bo, "Tea")
@@ -43,7 +43,7 @@ test "the queue shows each drink in its round, and each order's wait" with scena
 
 test "an empty queue says so" with scenarios, test_tabs {
   play(() => {
-    tab = joined("ann").open_tab("/queue")
+    tab = member("ann").open_tab("/queue")
     expect tab.is_visible("Nothing is waiting.") and tab.is_visible("There are no orders just now.")
     expect tab.texts(css(".stats dd")) == ["0", "0 min", "0", "0"]
   })

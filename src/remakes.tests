@@ -2,7 +2,7 @@ import calls
 import tasks
 import test_tabs { BrowserTab, css }
 import server/scenarios { TestClient, becomes_true, kill, start, wait }
-import ./account { joined }
+import ./account { member }
 import ./bar { barista, make_one }
 import ./bookings { book_for }
 import ./cups
@@ -24,7 +24,7 @@ fn finish_next_at(staff: TestClient, minute: Int) {
 
 test "a remake is the drink that was made, whatever has happened to the menu" with scenarios {
   play(() => {
-    (_, sam, tia, bo) = (open_bar(), barista("sam"), barista("tia"), joined("bo"))
+    (_, sam, tia, bo) = (open_bar(), barista("sam"), barista("tia"), member("bo"))
     order(bo, "Mocha")
     finish_next_at(sam, 4)
     item = menu_item(sam, "Mocha").id
@@ -43,7 +43,7 @@ test "a remake is the drink that was made, whatever has happened to the menu" wi
 
 test "only staff have a drink made again, and only a finished one" with scenarios {
   play(() => {
-    (_, sam, ann, bo) = (open_bar(), barista("sam"), joined("ann"), joined("bo"))
+    (_, sam, ann, bo) = (open_bar(), barista("sam"), member("ann"), member("bo"))
     _ = ann.send(Server.orders.place([Line { drink: "Mocha", note: "No nuts" }]))
     make_one(sam)
     for customer in [ann, bo] {
@@ -69,7 +69,7 @@ test "only staff have a drink made again, and only a finished one" with scenario
 test "of two presses at once, one is told that it's already being made again" with scenarios {
   play(() => {
     (_, staff) = (open_bar(), [barista("sam"), barista("tia")])
-    order(joined("ann"), "Latte")
+    order(member("ann"), "Latte")
     make_one(staff[0])
     simulate(only: [], () => {
       replies = tasks.map_index(2, i => staff[i].post_call(Server.remakes.make_again(1001)))
@@ -83,7 +83,7 @@ test "of two presses at once, one is told that it's already being made again" wi
 
 test "a second press is refused, whatever became of the first" with scenarios {
   play(() => {
-    (admin, ann) = (open_bar(), joined("ann"))
+    (admin, ann) = (open_bar(), member("ann"))
     order(ann, "Latte")
     make_one(admin)
     fresh = remake(admin, 1001)
@@ -98,7 +98,7 @@ test "a second press is refused, whatever became of the first" with scenarios {
 test "a remake is asked for once, even if the server crashes or its disk fails" with scenarios {
   play(() => {
     admin = open_bar()
-    order(joined("ann"), "Latte")
+    order(member("ann"), "Latte")
     make_one(admin)
     same_call = admin.with_header("idempotency-key", "spilled")
     _ = simulate(() => same_call.post_call(Server.remakes.make_again(1001)))
@@ -109,7 +109,7 @@ test "a remake is asked for once, even if the server crashes or its disk fails" 
 
 test "a remake is its customer's next turn, and takes nobody else's" with scenarios {
   play(() => {
-    (admin, ann, bo) = (open_bar(), joined("ann"), joined("bo"))
+    (admin, ann, bo) = (open_bar(), member("ann"), member("bo"))
     _ = ann.send(Server.orders.place(["Latte", "Mocha", "Tea"].map(drink => Line { drink })))
     order(bo, "Espresso", quantity: 2)
     make_one(admin)
@@ -123,7 +123,7 @@ test "a remake is its customer's next turn, and takes nobody else's" with scenar
 test "remakes go first, as they were asked for, once their customers' turns are forgotten"
     with scenarios {
   play(() => {
-    (admin, ann, bo, cy) = (open_bar(), joined("ann"), joined("bo"), joined("cy"))
+    (admin, ann, bo, cy) = (open_bar(), member("ann"), member("bo"), member("cy"))
     order(ann, "Latte")
     order(bo, "Tea")
     for _ in 0..2 { make_one(admin) }
@@ -143,7 +143,7 @@ test "remakes go first, as they were asked for, once their customers' turns are 
 
 test "a drink is made again for someone who is at either limit" with scenarios {
   play(() => {
-    (admin, ann) = (open_bar(), joined("ann"))
+    (admin, ann) = (open_bar(), member("ann"))
     order(ann, "Latte")
     make_one(admin)
     is_full = each(true, false)
@@ -180,7 +180,7 @@ test "someone who is disabled has no remake waiting, whichever came first" with 
 test "a remake goes before those who order after the press, and not those who were ahead of it"
     with scenarios {
   play(() => {
-    (sam, ann, bo, cy) = (open_bar(), joined("ann"), joined("bo"), joined("cy"))
+    (sam, ann, bo, cy) = (open_bar(), member("ann"), member("bo"), member("cy"))
     (is_bo_early, expected, bos_minutes, ids) = each(
       (false, "ann Latte, bo Tea, cy Mocha", 5, [cups.first_remake_id, 2001, 3001]),
       (true, "bo Tea, ann Latte, cy Mocha", 2, [2001, cups.first_remake_id, 3001]),
@@ -216,7 +216,7 @@ test "a remake goes before those who order after the press, and not those who we
 test "a second remake waits for whoever the first left waiting, and for nobody later"
     with scenarios {
   play(() => {
-    (sam, ann, bo, cy) = (open_bar(), joined("ann"), joined("bo"), joined("cy"))
+    (sam, ann, bo, cy) = (open_bar(), member("ann"), member("bo"), member("cy"))
     order(ann, "Latte", quantity: 2)
     for _ in 0..2 { make_one(sam) }
     for id in [1001, 1002] { _ = remake(sam, id) }
@@ -231,7 +231,7 @@ test "a second remake waits for whoever the first left waiting, and for nobody l
 test "a remake waits for a tray that's ahead of it, and so for the newcomers who go ahead of that"
     with scenarios {
   play(() => {
-    (sam, ann, (bo, bo_id), cy) = (open_bar(), joined("ann"), invited("bo"), joined("cy"))
+    (sam, ann, (bo, bo_id), cy) = (open_bar(), member("ann"), invited("bo"), member("cy"))
     order(bo, "Tea", quantity: 3)
     order(ann, "Latte")
     for _ in 0..2 { make_one(sam) }
@@ -241,7 +241,7 @@ test "a remake waits for a tray that's ahead of it, and so for the newcomers who
     match each("has his turn", "cancels", "is disabled") {
       "has his turn" => {
         for _ in 0..2 { make_one(sam) }
-        order(joined("di"), "Tea")
+        order(member("di"), "Tea")
         expect rounds(sam) == "ann Latte, di Tea, bo Tea"
       }
       "cancels" => {
@@ -251,7 +251,7 @@ test "a remake waits for a tray that's ahead of it, and so for the newcomers who
       }
       else => {
         sam.send(Server.people.set_disabled(bo_id, true))
-        order(joined("di"), "Tea")
+        order(member("di"), "Tea")
         expect rounds(sam) == "cy Mocha, ann Latte, di Tea"
       }
     }
@@ -260,7 +260,7 @@ test "a remake waits for a tray that's ahead of it, and so for the newcomers who
 
 test "a remake still waits for someone who swaps one drink for another" with scenarios {
   play(() => {
-    (sam, ann, bo) = (open_bar(), joined("ann"), joined("bo"))
+    (sam, ann, bo) = (open_bar(), member("ann"), member("bo"))
     order(ann, "Latte")
     order(bo, "Tea")
     make_one(sam)
@@ -275,7 +275,7 @@ test "a remake still waits for someone who swaps one drink for another" with sce
 
 test "an order isn't ready until its remake is done, and doesn't grow" with scenarios, test_tabs {
   play(() => {
-    (_, sam, ann) = (open_bar(), barista("sam"), joined("ann"))
+    (_, sam, ann) = (open_bar(), barista("sam"), member("ann"))
     _ = ann.send(Server.orders.place([Line { drink: "Latte", note: "Oat milk" }]))
     finish_next_at(sam, 3)
     wait_until(9, 4)
@@ -309,7 +309,7 @@ test "an order isn't ready until its remake is done, and doesn't grow" with scen
 test "a booked drink's remake shows the booked time, and is expected late"
     with scenarios, test_tabs {
   play(() => {
-    (_, sam, ann) = (open_bar(), barista("sam"), joined("ann"))
+    (_, sam, ann) = (open_bar(), barista("sam"), member("ann"))
     _ = book_for(ann, today_at(9, 10), "Latte")
     wait_until(9, 7)
     finish_next_at(sam, 10)
@@ -329,7 +329,7 @@ test "a booked drink's remake shows the booked time, and is expected late"
 
 test "a remake has its drink's place in the order, however often it's made" with scenarios {
   play(() => {
-    (admin, ann) = (open_bar(), joined("ann"))
+    (admin, ann) = (open_bar(), member("ann"))
     lines = [Line { drink: "Latte" }, Line { drink: "Tea", note: "Weak" }, Line { drink: "Mocha" }]
     _ = ann.send(Server.orders.place(lines))
     for _ in 0..2 { make_one(admin) }
@@ -355,7 +355,7 @@ test "a remake has its drink's place in the order, however often it's made" with
 
 test "a drink whose remake is canceled isn't called ready" with scenarios, test_tabs {
   play(() => {
-    (admin, ann) = (open_bar(), joined("ann"))
+    (admin, ann) = (open_bar(), member("ann"))
     order(ann, "Tea")
     make_one(admin)
     (fresh, is_by_bar) = (remake(admin, 1001), each(true, false))
@@ -385,7 +385,7 @@ fn listed(tab: BrowserTab) -> List<Text> {
 
 test "an order that was picked up comes back, and stays after a restart" with scenarios, test_tabs {
   play(() => {
-    (_, sam, ann) = (open_bar(), barista("sam"), joined("ann"))
+    (_, sam, ann) = (open_bar(), barista("sam"), member("ann"))
     order(ann, "Tea", quantity: 3)
     for minute in [2, 4, 6] { finish_next_at(sam, minute) }
     ann.send(Server.orders.pick_up(1))
@@ -409,7 +409,7 @@ test "an order that was picked up comes back, and stays after a restart" with sc
 test "a drink is listed for 15 minutes, and then refused even from an old screen"
     with scenarios, test_tabs {
   play(() => {
-    (_, sam, bo) = (open_bar(), barista("sam"), joined("bo"))
+    (_, sam, bo) = (open_bar(), barista("sam"), member("bo"))
     order(bo, "Espresso")
     finish_next_at(sam, 1)
     order_and_cancel(bo, bo, 1)
@@ -455,7 +455,7 @@ test "the list and the refusal agree on when 15 minutes are up" {
 test "the slower of two baristas is told why, and the fresh drink is listed like any other"
     with scenarios, test_tabs {
   play(() => {
-    (admin, ann) = (open_bar(), joined("ann"))
+    (admin, ann) = (open_bar(), member("ann"))
     _ = ann.send(Server.orders.place([Line { drink: "Latte", note: "Oat milk" }]))
     make_one(admin)
     (sam, tia) = (barista("sam").open_tab("/bar"), barista("tia").open_tab("/bar"))
@@ -479,7 +479,7 @@ test "the slower of two baristas is told why, and the fresh drink is listed like
 test "one press remakes one drink, though another moves up into its row" with scenarios, test_tabs {
   play(() => {
     admin = open_bar()
-    order(joined("ann"), "Latte", quantity: 2)
+    order(member("ann"), "Latte", quantity: 2)
     for _ in 0..2 { make_one(admin) }
     tab = admin.open_tab("/bar")
     tab.set_network(each(:ok, :lost_request(1), :lost_reply(1), :repeat(5s)))

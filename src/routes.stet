@@ -39,7 +39,6 @@ pub fn add(edit router: backend.Router) {
   tracking.add_routes(edit router)
   backend.add_sign_out(edit router, database)
   router.background(() => jobs.every(database, "look at bookings", 1m, schedule.each_minute))
-  router.background(() => account_mail.send_codes(database))
   router.background(() => account_mail.send_links(database))
 }
 

@@ -1,6 +1,6 @@
 import test_tabs { css }
 import server/scenarios { TestClient, checkpoint, wait }
-import ./account { joined }
+import ./account { member }
 import ./bar { barista }
 import ./main { play, wait_until }
 import ./menu { open_bar }
@@ -41,7 +41,7 @@ pub fn make_five_lattes(sam: TestClient, bo: TestClient) {
 test "a tray's quote says how long it may take if the bar stays this busy"
     with scenarios, test_tabs {
   play(() => {
-    (_, sam, ann, bo) = (open_bar(), barista("sam"), joined("ann"), joined("bo"))
+    (_, sam, ann, bo) = (open_bar(), barista("sam"), member("ann"), member("bo"))
     make_five_lattes(sam, bo)
     wait_until(9, 20)
     (customer, lattes, expected) = each(
@@ -57,7 +57,7 @@ test "a tray's quote says how long it may take if the bar stays this busy"
 
 test "a drink counts for 30 minutes after it's finished, and not if it's canceled" with scenarios {
   play(() => {
-    (_, sam, ann, bo) = (open_bar(), barista("sam"), joined("ann"), joined("bo"))
+    (_, sam, ann, bo) = (open_bar(), barista("sam"), member("ann"), member("bo"))
     make_five_lattes(sam, bo)
     orders.order_and_cancel(bo, bo, 10)
     order(bo, "Mocha")

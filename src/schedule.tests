@@ -1,5 +1,5 @@
 import server/scenarios { TestClient, kill, start }
-import ./account { joined }
+import ./account { member }
 import ./bar { barista, make_one }
 import ./booked_trays { Fate }
 import ./bookings { book_for, own }
@@ -31,7 +31,7 @@ pub fn expect_to_join(client: TestClient, hour: Int, minute: Int, joining: [Text
 
 test "a tray joins just in time, with its customer signed out and after a restart" with scenarios {
   play(() => {
-    (_, sam, ann) = (open_bar(), barista("sam"), joined("ann"))
+    (_, sam, ann) = (open_bar(), barista("sam"), member("ann"))
     _ = book_for(ann, today_at(10, 30), "Latte", quantity: 12)
     expect ann.post("/_calls/sign_out", "").status() == 204
     wait_until(9, 20)
@@ -47,7 +47,7 @@ test "a tray joins just in time, with its customer signed out and after a restar
 
 test "a booking never joins over two hours early" with scenarios {
   play(() => {
-    (admin, ann) = (open_bar(), joined("ann"))
+    (admin, ann) = (open_bar(), member("ann"))
     _ = book_for(ann, today_at(12, 0), "Latte", quantity: 50)
     expect_to_join(admin, 10, 0, ["#1 ann 50"])
   })
@@ -55,8 +55,8 @@ test "a booking never joins over two hours early" with scenarios {
 
 test "a booking allows for the rush, and joins at once if it has to" with scenarios {
   play(() => {
-    (_, sam, ann) = (open_bar(), barista("sam"), joined("ann"))
-    make_five_lattes(sam, joined("bo"))
+    (_, sam, ann) = (open_bar(), barista("sam"), member("ann"))
+    make_five_lattes(sam, member("bo"))
     wait_until(9, 20)
     minute = each(10, 15)
     _ = book_for(ann, today_at(10, minute), "Latte", quantity: 12)
@@ -67,7 +67,7 @@ test "a booking allows for the rush, and joins at once if it has to" with scenar
 
 test "bookings for the same time allow for each other" with scenarios {
   play(() => {
-    (admin, ann, bo, cy) = (open_bar(), joined("ann"), joined("bo"), joined("cy"))
+    (admin, ann, bo, cy) = (open_bar(), member("ann"), member("bo"), member("cy"))
     for customer in [ann, bo] {
       _ = book_for(customer, today_at(10, 30), "Latte", quantity: 6)
     }
@@ -82,7 +82,7 @@ test "bookings for the same time allow for each other" with scenarios {
 test "a booking allows for an earlier one, and for a later that would get ahead of it"
     with scenarios {
   play(() => {
-    (admin, ann, bo) = (open_bar(), joined("ann"), joined("bo"))
+    (admin, ann, bo) = (open_bar(), member("ann"), member("bo"))
     _ = book_for(bo, today_at(10, 1), "Tea")
     _ = book_for(ann, today_at(10, 0), "Espresso")
     expect_to_join(admin, 9, 57, ["#1 ann 1"])
@@ -92,7 +92,7 @@ test "a booking allows for an earlier one, and for a later that would get ahead 
 
 test "one person's booking can bring another's in at once" with scenarios {
   play(() => {
-    (admin, ann, bo) = (open_bar(), joined("ann"), joined("bo"))
+    (admin, ann, bo) = (open_bar(), member("ann"), member("bo"))
     _ = ann.send(Server.bookings.book([Line { drink: "Tea", note: "Weak" }], today_at(9, 5)))
     expect placed(admin).is_empty()
     _ = book_for(bo, today_at(9, 5), "Mocha")
@@ -103,7 +103,7 @@ test "one person's booking can bring another's in at once" with scenarios {
 
 test "a booking has no place until it joins, and then no priority" with scenarios {
   play(() => {
-    (admin, ann, bo) = (open_bar(), joined("ann"), joined("bo"))
+    (admin, ann, bo) = (open_bar(), member("ann"), member("bo"))
     _ = book_for(ann, today_at(10, 0), "Latte", quantity: 3)
     wait_until(9, 40)
     expect bo.send(Server.orders.quote([Line { drink: "Tea", quantity: 3 }])) == 6
@@ -116,7 +116,7 @@ test "a booking has no place until it joins, and then no priority" with scenario
 
 test "a booking's customer is a newcomer just when they would be if they ordered" with scenarios {
   play(() => {
-    (admin, ann, bo) = (open_bar(), joined("ann"), joined("bo"))
+    (admin, ann, bo) = (open_bar(), member("ann"), member("bo"))
     (minute, expected) = each((3, "bo Tea, ann Tea"), (10, "ann Tea, bo Tea"))
     order(ann, "Latte")
     make_one(admin)
@@ -129,7 +129,7 @@ test "a booking's customer is a newcomer just when they would be if they ordered
 
 test "after an outage a booking joins late and once, or else is missed" with scenarios {
   play(() => {
-    (admin, ann) = (open_bar(), joined("ann"))
+    (admin, ann) = (open_bar(), member("ann"))
     (first, _) = (book_for(ann, today_at(10, 15), "Tea"), book_for(ann, today_at(10, 45), "Tea"))
     wait_until(9, 5)
     for minute in [0, 5] {
@@ -152,7 +152,7 @@ test "after an outage a booking joins late and once, or else is missed" with sce
 
 test "a booking is missed from 30 minutes after its time" with scenarios {
   play(() => {
-    (admin, ann, minute) = (open_bar(), joined("ann"), each(29, 30))
+    (admin, ann, minute) = (open_bar(), member("ann"), each(29, 30))
     _ = book_for(ann, today_at(10, 0), "Tea")
     kill()
     wait_until(10, minute)
@@ -165,7 +165,7 @@ test "a booking is missed from 30 minutes after its time" with scenarios {
 test "a booking joins once and whole, even if the server crashes or its disk fails" with scenarios {
   set_time_limit(5m)
   play(() => {
-    (admin, ann) = (open_bar(), joined("ann"))
+    (admin, ann) = (open_bar(), member("ann"))
     _ = book_for(ann, today_at(9, 7), "Tea", quantity: 3)
     simulate(() => wait_until(9, 1))
     wait_until(9, 5)
@@ -202,7 +202,7 @@ fn is_in_good_time(done: Moment?, at: Moment) -> Bool {
 
 test "two meetings' trays, half an hour apart, are both ready in time" with scenarios {
   play(() => {
-    (sam, ann, bo) = (open_bar(), joined("ann"), joined("bo"))
+    (sam, ann, bo) = (open_bar(), member("ann"), member("bo"))
     _ = book_for(ann, today_at(10, 30), "Latte", quantity: 12)
     _ = book_for(bo, today_at(11, 0), "Latte", quantity: 12)
     done = work_until(sam, 12)
@@ -218,7 +218,7 @@ test "two meetings' trays, half an hour apart, are both ready in time" with scen
 
 test "a customer's later tray doesn't hold up their espresso" with scenarios {
   play(() => {
-    (sam, ann) = (open_bar(), joined("ann"))
+    (sam, ann) = (open_bar(), member("ann"))
     var wishes = [("Espresso", 1, today_at(10, 0)), ("Latte", 20, today_at(10, 30))]
     if each(true, false) { wishes.reverse() }
     for (drink, quantity, at) in wishes { _ = book_for(ann, at, drink, quantity: quantity) }
@@ -229,7 +229,7 @@ test "a customer's later tray doesn't hold up their espresso" with scenarios {
 
 test "a tray brings in all of its customer's earlier bookings, earliest first" with scenarios {
   play(() => {
-    (sam, ann) = (open_bar(), joined("ann"))
+    (sam, ann) = (open_bar(), member("ann"))
     _ = book_for(ann, today_at(10, 30), "Latte", quantity: 20)
     _ = book_for(ann, today_at(10, 15), "Tea")
     _ = book_for(ann, today_at(10, 0), "Espresso")
@@ -240,7 +240,7 @@ test "a tray brings in all of its customer's earlier bookings, earliest first" w
 
 test "a later booking that wouldn't delay a tray doesn't bring it in sooner" with scenarios {
   play(() => {
-    (admin, ann, bo) = (open_bar(), joined("ann"), joined("bo"))
+    (admin, ann, bo) = (open_bar(), member("ann"), member("bo"))
     (drink, quantity, hour) = each(("Espresso", 1, 11), ("Latte", 12, 14))
     _ = book_for(ann, today_at(10, 30), "Latte", quantity: 12)
     _ = book_for(bo, today_at(hour, 0), drink, quantity: quantity)

@@ -1,6 +1,6 @@
 // Plays each day twice on the real server: once with Ann's tray ordered whole, and once split.
 import server/scenarios { TestClient, wait }
-import ./account { joined }
+import ./account { member }
 import ./bar
 import ./cups
 import ./fairness { Turns }
@@ -100,8 +100,8 @@ test "on the server, splitting a tray makes none of its drinks sooner" (
   play(() => {
     var whole = Day {
       barista: open_bar(),
-      ann: joined("ann"),
-      others: [joined("bo"), joined("cy")],
+      ann: member("ann"),
+      others: [member("bo"), member("cy")],
     }
 
     var split = copy whole
@@ -124,7 +124,7 @@ test "on the server, splitting a tray makes none of its drinks sooner" (
 test "if the barista takes a break, holding a drink back or ordering it again gains no place"
     with scenarios {
   play(() => {
-    (admin, ann, bo) = (open_bar(), joined("ann"), joined("bo"))
+    (admin, ann, bo) = (open_bar(), member("ann"), member("bo"))
     (at_first, canceled, later) = each((2, 0, 0), (1, 0, 1), (2, 1, 1))
     tray = place(ann, at_first)
     bar.make_one(admin)
@@ -139,7 +139,7 @@ test "if the barista takes a break, holding a drink back or ordering it again ga
 // NOTES.md counts this as luck. Neither barista pauses, and nobody cancels.
 test "with two baristas, a split order can be complete a minute sooner" with scenarios {
   play(() => {
-    (sam, tia, ann, bo) = (open_bar(), bar.barista("tia"), joined("ann"), joined("bo"))
+    (sam, tia, ann, bo) = (open_bar(), bar.barista("tia"), member("ann"), member("bo"))
     (is_split, minutes_left) = each((false, 8), (true, 7))
     order(ann, "Tea")
     if not is_split { order(ann, "Pour-over", quantity: 2) }
@@ -162,15 +162,15 @@ test "with two baristas, a split order can be complete a minute sooner" with sce
 // Bo is ahead of Ann in the line, with a tea to come that he may be holding back.
 test "holding a drink back while someone's remake goes early gains no place" with scenarios {
   play(() => {
-    (sam, ann, bo, is_split) = (open_bar(), joined("ann"), joined("bo"), each(false, true))
+    (sam, ann, bo, is_split) = (open_bar(), member("ann"), member("bo"), each(false, true))
     order(bo, "Tea", quantity: if is_split { 1 } else { 2 })
     order(ann, "Latte")
     for _ in 0..2 { bar.make_one(sam) }
     _ = sam.send(Server.remakes.make_again(2001))
-    order(joined("cy"), "Mocha")
+    order(member("cy"), "Mocha")
     bar.make_one(sam)
     if is_split { order(bo, "Tea") }
-    order(joined("di"), "Mocha")
+    order(member("di"), "Mocha")
     expect rounds(sam)
       == if is_split { "cy Mocha, di Mocha, bo Tea" } else { "di Mocha, bo Tea, ann Latte" }
   })
@@ -179,15 +179,15 @@ test "holding a drink back while someone's remake goes early gains no place" wit
 // NOTES.md counts this as luck. Both lines follow from the rule for remakes.
 test "someone's own remake can be a place sooner if they ordered later" with scenarios {
   play(() => {
-    (sam, ann, bo, is_split) = (open_bar(), joined("ann"), joined("bo"), each(false, true))
+    (sam, ann, bo, is_split) = (open_bar(), member("ann"), member("bo"), each(false, true))
     order(bo, "Tea", quantity: 2)
     if not is_split { order(ann, "Latte", quantity: 2) }
     for _ in 0..2 { bar.make_one(sam) }
     if is_split { order(ann, "Latte", quantity: 2) }
-    order(joined("cy"), "Mocha")
+    order(member("cy"), "Mocha")
     bar.make_one(sam)
     _ = sam.send(Server.remakes.make_again(2001))
-    order(joined("di"), "Mocha")
+    order(member("di"), "Mocha")
     expect rounds(sam)
       == if is_split {
         "cy Mocha, ann Latte, di Mocha | ann Latte"

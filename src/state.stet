@@ -119,7 +119,7 @@ pub State is saved_state.Stored {
     if not none_is_done { after.last_busy = tx.now }
   }
 
-  // This runs after every change, whichever mutation, job or sign-up made it. If a rule is broken,
+  // This runs after every change, whichever mutation or job made it. If a rule is broken,
   // nothing is saved. state.tests breaks each on purpose.
   fn rules(before: State, after: State, edit tx: saved_state.Tx) {
     State {

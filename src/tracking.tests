@@ -1,7 +1,7 @@
 import calls
 import test_tabs { BrowserTab, css }
 import server/scenarios { TestClient, wait }
-import ./account { joined }
+import ./account { member }
 import ./bar { barista, make_one }
 import ./bookings { book_for }
 import ./main { play, today_at, wait_until }
@@ -24,7 +24,7 @@ fn minutes_left(customer: TestClient) -> Int? {
 
 test "twelve lattes don't hold up an espresso" with scenarios, test_tabs {
   play(() => {
-    (admin, ann, bo) = (open_bar(), joined("ann"), joined("bo"))
+    (admin, ann, bo) = (open_bar(), member("ann"), member("bo"))
     order(ann, "Latte", quantity: 12)
     order(bo, "Espresso")
     (meeting, single) = (ann.open_tab("/"), bo.open_tab("/"))
@@ -56,7 +56,7 @@ test "twelve lattes don't hold up an espresso" with scenarios, test_tabs {
 
 test "a customer cancels one drink from the middle of a tray" with scenarios, test_tabs {
   play(() => {
-    (_, ann) = (open_bar(), joined("ann"))
+    (_, ann) = (open_bar(), member("ann"))
     _ = ann.send(Server.orders.place(["Latte", "Tea", "Mocha"].map(drink => Line { drink })))
     tab = ann.open_tab("/")
     tab.click("Cancel Tea")
@@ -67,7 +67,7 @@ test "a customer cancels one drink from the middle of a tray" with scenarios, te
 
 test "a customer cancels what's left of a tray" with scenarios, test_tabs {
   play(() => {
-    (admin, ann) = (open_bar(), joined("ann"))
+    (admin, ann) = (open_bar(), member("ann"))
     order(ann, "Latte", quantity: 4)
     make_one(admin)
     _ = admin.send(Server.bar.take_next())
@@ -82,7 +82,7 @@ test "a customer cancels what's left of a tray" with scenarios, test_tabs {
 test "a customer is told if their drink is started while they're canceling it"
     with scenarios, test_tabs {
   play(() => {
-    (admin, ann) = (open_bar(), joined("ann"))
+    (admin, ann) = (open_bar(), member("ann"))
     order(ann, "Tea")
     tab = ann.open_tab("/")
     tab.click("Cancel Tea")
@@ -97,7 +97,7 @@ test "a customer is told if their drink is started while they're canceling it"
 test "the question is withdrawn if the drink is started before it's answered"
     with scenarios, test_tabs {
   play(() => {
-    (admin, ann) = (open_bar(), joined("ann"))
+    (admin, ann) = (open_bar(), member("ann"))
     order(ann, "Tea")
     tab = ann.open_tab("/")
     tab.click("Cancel Tea")
@@ -109,7 +109,7 @@ test "the question is withdrawn if the drink is started before it's answered"
 
 test "an order that the bar cancels says so, and one's own just goes" with scenarios, test_tabs {
   play(() => {
-    (admin, ann) = (open_bar(), joined("ann"))
+    (admin, ann) = (open_bar(), member("ann"))
     order(ann, "Tea")
     order(ann, "Latte")
     ann.send(Server.orders.cancel([1001]))
@@ -121,7 +121,7 @@ test "an order that the bar cancels says so, and one's own just goes" with scena
 test "only its customer picks an order up, and it's shown for 15 minutes once it's done"
     with scenarios {
   play(() => {
-    (admin, ann, bo) = (open_bar(), joined("ann"), joined("bo"))
+    (admin, ann, bo) = (open_bar(), member("ann"), member("bo"))
     order(ann, "Tea")
     expect ann.send(Server.orders.pick_up(1)) fails e and e.message == "That order isn't ready yet."
     wait(20m)
@@ -136,7 +136,7 @@ test "only its customer picks an order up, and it's shown for 15 minutes once it
 
 test "an estimate counts a barista until they step away or go quiet" with scenarios {
   play(() => {
-    (admin, ann, sam, tia) = (open_bar(), joined("ann"), barista("sam"), barista("tia"))
+    (admin, ann, sam, tia) = (open_bar(), member("ann"), barista("sam"), barista("tia"))
     order(ann, "Latte", quantity: 9)
     make_one(sam)
     wait(9m)
@@ -158,12 +158,12 @@ test "an estimate counts a barista until they step away or go quiet" with scenar
 
 test "a quote counts a barista who is late with a slow drink" with scenarios {
   play(() => {
-    (admin, ann, sam) = (open_bar(), joined("ann"), barista("sam"))
+    (admin, ann, sam) = (open_bar(), member("ann"), barista("sam"))
     order(ann, "Pour-over", quantity: 2)
     _ = sam.send(Server.bar.take_next())
     wait(12m)
     make_one(admin)
-    for name in ["bo", "cy"] { order(joined(name), "Mocha") }
+    for name in ["bo", "cy"] { order(member(name), "Mocha") }
 
     // Each barista makes a mocha first, and then one of them makes the espresso.
     expect ann.send(Server.orders.quote([Line { drink: "Espresso" }])) == 5
@@ -175,7 +175,7 @@ test "a quote counts a barista who is late with a slow drink" with scenarios {
 test "an espresso and two pour-overs are quoted 11 minutes, and then estimated at 11"
     with scenarios {
   play(() => {
-    (_, ann) = (open_bar(), joined("ann"))
+    (_, ann) = (open_bar(), member("ann"))
     tray = [Line { drink: "Espresso" }, Line { drink: "Pour-over", quantity: 2 }]
     expect ann.send(Server.orders.quote(tray)) == 11
     _ = ann.send(Server.orders.place(tray))
@@ -186,15 +186,15 @@ test "an espresso and two pour-overs are quoted 11 minutes, and then estimated a
 test "a newcomer's quote puts them ahead of a tray that has had a turn" with scenarios {
   play(() => {
     admin = open_bar()
-    order(joined("ann"), "Latte", quantity: 12)
+    order(member("ann"), "Latte", quantity: 12)
     make_one(admin)
-    expect joined("bo").send(Server.orders.quote([Line { drink: "Espresso" }])) == 1
+    expect member("bo").send(Server.orders.quote([Line { drink: "Espresso" }])) == 1
   })
 }
 
 test "a waiting drink outlasts its place on the menu" with scenarios {
   play(() => {
-    (admin, ann) = (open_bar(), joined("ann"))
+    (admin, ann) = (open_bar(), member("ann"))
     order(ann, "Tea")
     admin.send(Server.menu.remove(calls.Seen.of(menu_item(admin, "Tea"))))
     expect rounds(ann) == "ann Tea" and minutes_left(ann) == 2
@@ -206,9 +206,9 @@ test "a waiting drink outlasts its place on the menu" with scenarios {
 test "a booked drink that's made early is shown until 15 minutes after its time"
     with scenarios, test_tabs {
   play(() => {
-    (admin, ann) = (open_bar(), joined("ann"))
+    (admin, ann) = (open_bar(), member("ann"))
     _ = book_for(ann, today_at(9, 50), "Latte")
-    for i in 0..9 { _ = book_for(joined("guest{i}"), today_at(9, 50), "Latte") }
+    for i in 0..9 { _ = book_for(member("guest{i}"), today_at(9, 50), "Latte") }
     wait_until(9, 20)
     latte = admin.send(Server.bar.take_next())
     wait_until(9, 23)
@@ -231,7 +231,7 @@ test "a booked drink that's made early is shown until 15 minutes after its time"
 
 test "a booked drink that's made late is shown for 15 minutes" with scenarios, test_tabs {
   play(() => {
-    (sam, ann) = (open_bar(), joined("ann"))
+    (sam, ann) = (open_bar(), member("ann"))
     _ = book_for(ann, today_at(9, 10), "Latte")
     expect_to_join(sam, 9, 7, ["#1 ann 1"])
     wait_until(9, 37)
@@ -248,7 +248,7 @@ test "a booked drink that's made late is shown for 15 minutes" with scenarios, t
 
 test "a booked order that the bar cancels says so until it's dismissed" with scenarios, test_tabs {
   play(() => {
-    (admin, bo) = (open_bar(), joined("bo"))
+    (admin, bo) = (open_bar(), member("bo"))
     _ = book_for(bo, today_at(10, 30), "Latte", quantity: 12)
     wait_until(9, 55)
     admin.send(Server.orders.cancel(List.filled_by(12, i => 1001 + i)))

@@ -1,6 +1,6 @@
 // Orders generated trays of mixed drinks, and checks that no drink is given what's another's.
 import server/scenarios { TestClient }
-import ./account { joined }
+import ./account { member }
 import ./bar { barista, make_one }
 import ./history { PastCup }
 import ./main { play }
@@ -57,7 +57,7 @@ test "each drink has its own note while it waits, at the bar, and in a past orde
 ) with scenarios {
   set_time_limit(5m)
   play(() => {
-    (admin, clients) = (open_bar(), Customer.all.map(it => joined(it.name)))
+    (admin, clients) = (open_bar(), Customer.all.map(it => member(it.name)))
     var wanted = List<Wanted>()
     for i, (customer, picks) in trays {
       wanted += place(clients[Int(customer)], customer, i + 1, picks)
@@ -121,7 +121,7 @@ test "quotes and estimates count each drink's own minutes" (trays: Trays, barist
     with scenarios {
   set_time_limit(5m)
   play(() => {
-    (admin, clients) = (open_bar(), Customer.all.map(it => joined(it.name)))
+    (admin, clients) = (open_bar(), Customer.all.map(it => member(it.name)))
     for name in ["sam", "tia"][..baristas] {
       orders.order(admin, "Tea")
       make_one(barista(name))
