@@ -31,6 +31,9 @@ live picks = @kept.value
 // Every change to the tray makes it a new request.
 live request = storage.slot<RequestId?>("tray request", none, area: :session)
 
+// Keep `has_long_note` outside the Tray view. When it was inside and fed `disabled`, a fault in
+// Stet 56 made `stet build` report a broken claim on `account.join`, which has nothing to do with
+// the page. That claim has since changed, and no longer sets it off, but the fault is still there.
 live lines = @picks.filter_map(pick => pick.line())
 live has_long_note = @lines.size < @picks.size
 
