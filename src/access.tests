@@ -6,9 +6,10 @@ import ./account { member, signed_in }
 import ./bookings { book_for }
 import ./main { play, today_at }
 import ./menu { Details, menu_item, open_bar }
-import ./orders { Line, order }
+import ./orders { order }
 import ./people { invited }
 import ./tracking
+import ./trays { Line }
 
 // This fails if a user can see or change what's another's, or use what's only for staff. It finds
 // each export by itself. What the app is meant to share is listed here.

@@ -6,9 +6,10 @@ import ../share/requests { RequestId }
 import ./access
 import ./account
 import ./booked_trays { Booking, Fate }
-import ./orders { Line }
 import ./schedule
+import ./sent_trays
 import ./state { State }
+import ./trays { Line }
 
 const max_ahead = 168h
 
@@ -54,10 +55,12 @@ export mutation book(
     waiting + (old db).booked_by(user.id) + asked <= 50
   }
 
-  claim if succeeds { orders.is_first_try(old db, db, user.id, request, at) }
+  claim if succeeds {
+    sent_trays.is_first_try(old db, db, user.id, request, :booking(at))
+  }
 
-  orders.record_request(edit db, user.id, request, at)
-  drinks = orders.drinks_on_tray(db, user, lines, tx.now)
+  sent_trays.record(edit db, user.id, request, :booking(at))
+  drinks = trays.drinks_on_tray(db, user, lines, tx.now)
   check_time(at, tx.now)
   id = tx.new_id()
   db.bookings.insert(id, Booking { customer_id: user.id, at, drinks })

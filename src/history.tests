@@ -4,7 +4,8 @@ import ./account { member }
 import ./bar { make_one }
 import ./main { play }
 import ./menu { open_bar }
-import ./orders { Line, order }
+import ./orders { order }
+import ./trays { Line }
 
 test "a customer sees just their own past orders, and can repeat one" with scenarios, test_tabs {
   play(() => {

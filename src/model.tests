@@ -4,12 +4,13 @@ import ./account { member, signed_in }
 import ./bookings { book_for }
 import ./main { play, scene_time }
 import ./menu { open_bar }
-import ./orders { Line }
+import ./orders
 import ./people { id_of }
 import ./tracking
 import ./bar
 import ./queue
 import ./remakes
+import ./trays { Line }
 
 type Customer = ann | bo | cy
 type Few = Int where 1 <= it <= 3

@@ -5,12 +5,13 @@ import ./account { mailed_code, sign_in_by_form, signed_in }
 import ./bar { barista, make_one }
 import ./main { play }
 import ./menu { open_bar }
-import ./orders { Line, order, order_and_cancel, rounds }
+import ./orders { order, order_and_cancel, rounds }
 import ./people
 import ./queue
 import ./reset
 import ./roles { Role }
 import ./tracking { Stage }
+import ./trays { Line }
 
 // Returns someone whom the admin has invited, and their account's id.
 pub fn invited(name: Str, role: Role = :member) -> (TestClient, Text) {

@@ -4,10 +4,11 @@
 import server/backend { Now, User }
 import server/private_rows { Private }
 import ./booked_trays { Booking }
-import ./orders { Line }
+import ./orders
 import ./queue
 import ./roles { Role }
 import ./state { Note, State }
+import ./trays { Line }
 
 type Outcome<T, E> = replied(T) | refused(E)
 

@@ -9,10 +9,11 @@ import ./cups
 import ./history { PastCup }
 import ./main { play, today_at, wait_until }
 import ./menu { Details, menu_item, open_bar }
-import ./orders { Line, order, order_and_cancel, rounds }
+import ./orders { order, order_and_cancel, rounds }
 import ./people { invited }
 import ./queue
 import ./tracking { summary }
+import ./trays { Line }
 
 fn remake(staff: TestClient, cup_id: Int) -> Int { staff.send(Server.remakes.make_again(cup_id)) }
 

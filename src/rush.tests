@@ -4,7 +4,8 @@ import ./account { member }
 import ./bar { barista }
 import ./main { play, wait_until }
 import ./menu { open_bar }
-import ./orders { Line, order }
+import ./orders { order }
+import ./trays { Line }
 
 fn rush_of(finished: [(Str, Minutes)], baristas: Size) -> Rush {
   Rush {

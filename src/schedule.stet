@@ -8,7 +8,7 @@ import ./booking_rules { joining, joining_drink }
 import ./clashes { Upcoming }
 import ./cups { Cup }
 import ./fairness { Turns, Waiting }
-import ./orders
+import ./new_orders
 import ./queue_spec
 import ./rush { Rush }
 import ./state { Order, State }
@@ -91,7 +91,7 @@ fn join(edit db: State, id: Text, now: Moment) {
 
   booking = db.bookings.get(id) else panic("bookings are never removed")
   order = Order { customer_id: booking.customer_id, placed_at: now, booking_id: id }
-  order_number = orders.add_order(edit db, order, booking.drinks)
+  order_number = new_orders.add_order(edit db, order, booking.drinks)
   db.bookings.put(id, Booking { ..booking, fate: :joined(order_number) })
 }
 

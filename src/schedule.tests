@@ -8,10 +8,11 @@ import ./fairness { Turns }
 import ./history
 import ./main { play, scene_time, today_at, wait_until }
 import ./menu { open_bar }
-import ./orders { Line, order, rounds }
+import ./orders { order, rounds }
 import ./queue
 import ./rush { make_five_lattes }
 import ./tracking
+import ./trays { Line }
 
 // Gives each order as in "#1 ann 12".
 pub fn placed(client: TestClient) -> List<Text> {

@@ -61,8 +61,7 @@ pub type State {
   // By id, which sorts as they were booked. They're never removed.
   pub bookings: store.Table<Text, Booking, store.InMemory, BookingIndexes> = store.Table(),
 
-  // The trays that were ordered or booked, by customer, request and booked time. An order's time is
-  // the epoch.
+  // The trays that were ordered or booked, by customer, request and purpose (sent_trays.stet).
   pub sent_trays: store.Table<(Text, RequestId, Moment), ()> = store.Table(),
 
   // When each barista stops counting in estimates, if nothing more is heard from them.

@@ -6,10 +6,11 @@ import ./bar { barista, make_one }
 import ./bookings { book_for }
 import ./main { play, today_at, wait_until }
 import ./menu { menu_item, open_bar }
-import ./orders { Line, order, rounds }
+import ./orders { order, rounds }
 import ./queue
 import ./remakes
 import ./schedule { expect_to_join }
+import ./trays { Line }
 
 // The lines at the top of each order's card, once the page has caught up.
 pub fn summary(tab: BrowserTab) -> List<Text> {

@@ -5,7 +5,7 @@ import ./bar { barista, make_one }
 import ./history { PastCup }
 import ./main { play }
 import ./menu { open_bar }
-import ./orders { Line }
+import ./orders
 import ./queue
 import ./tracking
 

@@ -7,8 +7,9 @@ import ../../share/limits { max_drinks, max_note_length }
 import ../../share/requests { RequestId, already_sent, new_request }
 import ../../src/bookings
 import ../../src/menu { MenuItem }
-import ../../src/orders { Line }
+import ../../src/orders
 import ../../src/state { Note }
+import ../../src/trays { Line }
 import ./time_dialog { TimeDialog }
 
 data Pick { key id: Int, drink: Text, note: Text, quantity: Int = 1 }

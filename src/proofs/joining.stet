@@ -69,7 +69,7 @@ spec fn joins(before: State, after: State, id: Text, now: Moment) -> Bool {
       == Order { customer_id: booking.customer_id, placed_at: now, booking_id: id }
     and after.orders.differs_only_at(before.orders, number)
     and after.orders.size() == number
-    and orders.adds_tray(before, after, number, booking.customer_id, booking.drinks)
+    and new_orders.adds_tray(before, after, number, booking.customer_id, booking.drinks)
 }
 
 proof fn one_more_joins(start: State, before: State, after: State, id: Text, now: Moment) {
@@ -91,6 +91,6 @@ proof fn joiners_go_last(before: State, after: State, now: Moment) {
 
   if after.orders.size() == before.orders.size() { queue_spec.same_drinks(waiting, was) }
   if before.is_valid() {
-    orders.joins_the_end(before, after, waiting.filter(drink => not before.is_waiting(drink)))
+    new_orders.joins_the_end(before, after, waiting.filter(drink => not before.is_waiting(drink)))
   }
 }
