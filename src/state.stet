@@ -1,6 +1,6 @@
 // What the server saves, and the rules that it follows. Rows are held in memory, and each change is
 // synced to a log on disk before the reply is sent.
-part lookups
+part lookups/queue, lookups/orders, lookups/bookings, lookups/limits, lookups/bar
 
 import server/members
 import server/private_rows { Private }
