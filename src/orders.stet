@@ -32,10 +32,9 @@ export mutation place(
       and every drink in waiting[was.waiting.size..] { drink.customer_id == user.id }
   }
 
-  // The turns are kept, unless the bar has rested.
-  spec rested = if (old db).has_rested((old tx).now) { was.after_rest() } else { was }
+  // It changes neither the line nor whom the remakes wait for.
   claim if succeeds {
-    db.turns.served == rested.served and db.turns.waits() == was.remakes
+    db.turns.served == (old db).queue_at((old tx).now).served and db.turns.waits() == was.remakes
   }
 
   // Splitting an order doesn't raise the limit that NOTES.md gives.

@@ -68,15 +68,13 @@ export mutation make_again(_: Staff, edit db: State, edit tx: Tx, cup_id: Int) -
         == was.with_remake(Waiting { id: result, customer_id: fresh.customer_id }).waiting
   }
 
-  // The turns are kept, unless the bar has rested.
-  spec rested = if (old db).has_rested((old tx).now) { was.after_rest() } else { was }
-  claim if succeeds { db.turns.served == rested.served }
-
-  // It waits for just those who are then ahead of its customer.
+  // It doesn't change the line, and waits for just those who are ahead of its customer there.
+  spec found = (old db).queue_at((old tx).now)
+  claim if succeeds { db.turns.served == found.served }
   claim if succeeds {
     db.cups.row(result) is some(fresh)
       and db.turns.waits()
-        == rested.with_remake(Waiting { id: result, customer_id: fresh.customer_id }).remakes
+        == found.with_remake(Waiting { id: result, customer_id: fresh.customer_id }).remakes
   }
 
   claim if succeeds { turn_taking.remakes_still_wait(was, db.queue()) }

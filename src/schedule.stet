@@ -62,8 +62,7 @@ pub spec fn gives_no_priority(before: State, after: State, now: Moment) -> Bool 
   (was, queue) = (before.queue(), after.queue())
   if after.orders.size() == before.orders.size() { return queue == was }
 
-  rested = if before.has_rested(now) { was.after_rest() } else { was }
-  queue.served == rested.served
+  queue.served == before.queue_at(now).served
     and queue.remakes == was.remakes
     and if before.is_valid() { begins_with(queue.waiting, was.waiting) }
 }

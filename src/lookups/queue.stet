@@ -81,9 +81,14 @@ pub fn State.turns_after_serving(self, drink: Waiting) -> Turns {
   @turns.after_serving(drink, @waiting())
 }
 
+// The queue as a new order or remake finds it. The turns are kept, unless the bar has rested.
+pub spec fn State.queue_at(self, now: Moment) -> Queue {
+  if @has_rested(now) { @queue().after_rest() } else { @queue() }
+}
+
 // The turns as they'll stand if an order is placed now.
 pub fn State.turns_at(self, now: Moment) -> Turns {
-  claim result.served == if @has_rested(now) { @queue().after_rest().served } else { @turns.served }
+  claim result.served == @queue_at(now).served
   claim result.remakes == @turns.remakes
 
   if @has_rested(now) { @turns.after_rest(@waiting()) } else { @turns }
