@@ -2,12 +2,12 @@ import calls { Edit }
 import server/access_test { Customer }
 import server/scenarios { anonymous }
 import server/two_worlds
-import ./account { member, signed_in }
-import ./bookings { book_for }
-import ./main { play, today_at }
-import ./menu { Details, menu_item, open_bar }
-import ./orders { order }
-import ./people { invited }
+import ./bookings
+import ./helpers { book_for, invited, member, menu_item, open_bar, order, signed_in, today_at }
+import ./main { play }
+import ./menu { Details }
+import ./orders
+import ./people
 import ./tracking
 import ./trays { Line }
 

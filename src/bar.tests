@@ -1,17 +1,9 @@
 import tasks
 import test_tabs { css }
-import server/scenarios { TestClient, kill, start, wait }
-import ./account { member }
+import server/scenarios { kill, start, wait }
+import ./helpers { barista, make_one, member, open_bar, order, rounds }
 import ./main { play }
-import ./menu { open_bar }
-import ./orders { order, rounds }
-import ./people { invited }
-
-pub fn barista(name: Str) -> TestClient { invited(name, :staff).0 }
-
-pub fn make_one(client: TestClient) {
-  client.send(Server.bar.finish(client.send(Server.bar.take_next())))
-}
+import ./orders
 
 test "four baristas reach for three drinks at once, and none is taken twice" with scenarios {
   play(() => {

@@ -2,24 +2,19 @@ import calls { Edit }
 import tasks
 import test_tabs { BrowserTab, css }
 import server/scenarios { TestClient, anonymous, kill, start, wait }
-import ./account { member, signed_in }
-import ./bar { barista }
-import ./main { play, scene_time, today_at, wait_until }
-import ./menu { Details, menu_item, open_bar }
-import ./orders { order, rounds }
-import ./people { invited }
-import ./queue
-import ./schedule { expect_to_join, placed }
+import ./bar
 import ./cups
-
-// Returns the booking's id.
-pub fn book_for(customer: TestClient, at: Moment, drink: Str, quantity: Int = 1) -> Text {
-  customer.send(Server.bookings.book([Line { drink, quantity }], at))
+import ./helpers {
+  barista, book_for, expect_to_join, invited, make_one, member, menu_item, open_bar, order, own,
+  placed, rounds, scene_time, sign_in_by_form, signed_in, today_at, wait_until,
 }
+import ./main { play }
+import ./menu { Details }
+import ./orders
+import ./people
+import ./queue
 
-pub fn own(customer: TestClient) -> List<ListedBooking> { customer.send(Server.bookings.mine()) }
-
-pub fn call_off(client: TestClient, booking: ListedBooking) {
+fn call_off(client: TestClient, booking: ListedBooking) {
   client.send(Server.bookings.cancel(Seen.of(booking)))
 }
 
@@ -271,7 +266,7 @@ test "a customer books a tray in their own time zone, moves it and cancels it"
     tab = test_tabs.open_blank_tab()
     tab.set_time_zone("Asia/Kolkata")
     tab.visit("/")
-    account.sign_in_by_form(tab, "ann", "a-password")
+    sign_in_by_form(tab, "ann", "a-password")
     tab.click("Add Mocha")
     tab.type("Note for Mocha", "No nuts")
     for button in ["Add Tea", "Add Tea", "Book for later"] { tab.click(button) }
@@ -379,7 +374,7 @@ test "a hidden tab says when a booked drink is ready" with scenarios, test_tabs 
     tab = ann.open_tab("/")
     tab.hide()
     wait_until(9, 8)
-    bar.make_one(admin)
+    make_one(admin)
     wait(20s)
     expect tab.title() == "Your order is ready"
   })

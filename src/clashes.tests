@@ -1,6 +1,6 @@
 // Each example has one barista, and lattes that take three minutes. Ann's booking is for 10:00.
 import ./cups { TrayDrink }
-import ./main { today_at }
+import ./helpers { today_at }
 
 fn lattes(customer_id: Str, count: Int, at: Moment) -> (Text, Booking) {
   drinks = List.filled(count, TrayDrink { name: "Latte", minutes: 3 })

@@ -1,10 +1,8 @@
 import test_tabs { css, in_row }
 import server/scenarios { wait }
-import ./account { member }
-import ./bar { make_one }
+import ./helpers { make_one, member, open_bar, order }
 import ./main { play }
-import ./menu { open_bar }
-import ./orders { order }
+import ./orders
 import ./trays { Line }
 
 test "a customer sees just their own past orders, and can repeat one" with scenarios, test_tabs {

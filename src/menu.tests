@@ -1,18 +1,7 @@
 import test_tabs { css, open_tab }
-import server/scenarios { TestClient }
-import ./account { member, sign_in_by_form, signed_in }
+import server/scenarios
+import ./helpers { member, menu_item, open_bar, sign_in_by_form, signed_in }
 import ./main { play }
-
-// Fills the menu, and returns the admin. An espresso takes 1 minute, a tea 2 and a latte 3.
-pub fn open_bar() -> TestClient {
-  admin = signed_in("admin")
-  admin.send(Server.menu.add_usual_drinks())
-  admin
-}
-
-pub fn menu_item(client: TestClient, name: Str) -> MenuItem {
-  client.send(Server.menu.list()).first_where(item => item.name == name) else panic("not listed")
-}
 
 test "a new bar has no menu, and a sign-out clears every tab" with scenarios, test_tabs {
   play(() => {

@@ -1,15 +1,14 @@
 // Runs generated days on the real server, and on a plain model that's written from NOTES.md.
 import server/scenarios { TestClient, kill, start, wait }
-import ./account { member, signed_in }
-import ./bookings { book_for }
-import ./main { play, scene_time }
-import ./menu { open_bar }
-import ./orders
-import ./people { id_of }
-import ./tracking
 import ./bar
+import ./bookings
+import ./helpers { book_for, id_of, member, open_bar, order, scene_time, signed_in }
+import ./main { play }
+import ./orders
+import ./people
 import ./queue
 import ./remakes
+import ./tracking
 import ./trays { Line }
 
 type Customer = ann | bo | cy

@@ -1,10 +1,8 @@
 // Notes that are too long, from the field to the order.
 import test_tabs { BrowserTab, css }
 import server/scenarios { TestClient }
-import ./account { member }
-import ./bookings
+import ./helpers { member, open_bar, own }
 import ./main { play }
-import ./menu { open_bar }
 import ./tracking
 
 const field = "Note for Latte"
@@ -104,7 +102,7 @@ test "any note is ordered or booked exactly as it's shown, or else not at all"
       expect ordered_notes(ann) == ["", note]
     } else {
       for button in ["Book for later", "Book"] { tab.click(button) }
-      expect bookings.own(ann)[0].lines.map(line => line.note) == ["", note]
+      expect own(ann)[0].lines.map(line => line.note) == ["", note]
     }
   })
 }

@@ -1,23 +1,12 @@
 import calls { Edit }
 import test_tabs { TabStorageArea, css }
-import server/scenarios { TestClient, anonymous, kill, start, wait }
-import ./account { member }
+import server/scenarios { anonymous, kill, start, wait }
+import ./helpers {
+  invited, member, menu_item, open_bar, order, order_and_cancel, rounds, sign_in_by_form,
+}
 import ./main { play }
-import ./menu { Details, menu_item, open_bar }
-import ./people { invited }
-import ./queue
+import ./menu { Details }
 import ./tracking
-
-pub fn order(customer: TestClient, drink: Str, quantity: Int = 1) {
-  _ = customer.send(Server.orders.place([Line { drink, quantity }]))
-}
-
-// Gives the waiting drinks as in "ann Latte, bo Tea | ann Latte".
-pub fn rounds(client: TestClient) -> Text {
-  client.send(Server.queue.board()).rounds
-    .map(round => round.map(ticket => "{ticket.customer} {ticket.drink}").join(", "))
-    .join(" | ")
-}
 
 test "three orders get the same places as one tray" with scenarios {
   play(() => {
@@ -113,11 +102,6 @@ test "drinks that the bar cancels don't count against their customer" with scena
     order(ann, "Tea")
     expect rounds(admin) == "ann Tea"
   })
-}
-
-pub fn order_and_cancel(customer: TestClient, canceler: TestClient, quantity: Int) {
-  number = customer.send(Server.orders.place([Line { drink: "Tea", quantity }]))
-  canceler.send(Server.orders.cancel(List.filled_by(quantity, i => cups.id_of(number, i))))
 }
 
 test "an order is placed once, even if the server crashes or its disk fails" with scenarios {
@@ -234,7 +218,7 @@ test "a tray's notes aren't left on a shared device" with scenarios, test_tabs {
     }
 
     tab.click("Sign out")
-    account.sign_in_by_form(tab, each("ann", "bo"), "a-password")
+    sign_in_by_form(tab, each("ann", "bo"), "a-password")
     expect tab.is_visible("Pick one drink, or a whole meeting's worth.")
   })
 }

@@ -2,15 +2,16 @@
 import calls { Edit, Seen }
 import test_tabs { BrowserTab, css }
 import server/scenarios { TestClient, kill, start, wait }
-import ./account { member, signed_in }
-import ./bar { barista, make_one }
-import ./bookings { book_for, own }
-import ./main { play, today_at }
-import ./menu { Details, menu_item, open_bar }
-import ./orders { order, rounds }
-import ./people { id_of }
+import ./bar
+import ./bookings
+import ./helpers {
+  barista, book_for, id_of, make_one, member, menu_item, open_bar, order, own, placed, rounds,
+  signed_in, today_at,
+}
+import ./main { play }
+import ./menu { Details }
+import ./people
 import ./remakes
-import ./schedule { placed }
 import ./tracking
 
 // The page hears nothing of what's pressed, until it has given up.

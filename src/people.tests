@@ -1,30 +1,19 @@
 import tasks
 import test_tabs { BrowserTab, css, open_tab }
 import server/scenarios { TestClient, anonymous, checkpoint, wait }
-import ./account { mailed_code, sign_in_by_form, signed_in }
-import ./bar { barista, make_one }
+import ./bar
+import ./helpers {
+  barista, id_of, invited, mailed_code, make_one, open_bar, order, order_and_cancel, rounds,
+  sign_in_by_form, signed_in,
+}
 import ./main { play }
-import ./menu { open_bar }
-import ./orders { order, order_and_cancel, rounds }
+import ./orders
 import ./people
 import ./queue
 import ./reset
 import ./roles { Role }
 import ./tracking { Stage }
 import ./trays { Line }
-
-// Returns someone whom the admin has invited, and their account's id.
-pub fn invited(name: Str, role: Role = :member) -> (TestClient, Text) {
-  (admin, since) = (signed_in("admin"), checkpoint())
-  admin.send(Server.people.invite(name, "{name}@example.com", role))
-  anonymous().send(Server.reset.set_password(mailed_code(name, since), "a-password"))
-  (signed_in(name), id_of(admin, name))
-}
-
-pub fn id_of(staff: TestClient, name: Str) -> Text {
-  everyone = staff.send(Server.people.list())
-  copy (everyone.first_where(it => it.email == "{name}@example.com") else panic("not listed")).id
-}
 
 test "an admin invites someone as staff, demotes them, and disables them"
     with scenarios, test_tabs {

@@ -2,7 +2,7 @@
 // else ordering. These know nothing of the rule for when a booking joins.
 import ./booked_trays { Booking }
 import ./cups { TrayDrink }
-import ./main { today_at }
+import ./helpers { today_at }
 import ./schedule
 import ./state
 

@@ -1,10 +1,9 @@
 import test_tabs { css }
 import server/scenarios { wait }
-import ./account { member }
-import ./bar { barista, make_one }
+import ./bar
+import ./helpers { barista, make_one, member, open_bar, order }
 import ./main { play }
-import ./menu { open_bar }
-import ./orders { order }
+import ./orders
 
 test "the queue shows each drink in its round, and each order's wait" with scenarios, test_tabs {
   play(() => {

@@ -2,26 +2,22 @@ import calls
 import tasks
 import test_tabs { BrowserTab, css }
 import server/scenarios { TestClient, becomes_true, kill, start, wait }
-import ./account { member }
-import ./bar { barista, make_one }
-import ./bookings { book_for }
+import ./bar
 import ./cups
+import ./helpers {
+  barista, book_for, finish_next_at, invited, make_one, member, menu_item, open_bar, order,
+  order_and_cancel, rounds, summary, today_at, wait_until,
+}
 import ./history { PastCup }
-import ./main { play, today_at, wait_until }
-import ./menu { Details, menu_item, open_bar }
-import ./orders { order, order_and_cancel, rounds }
-import ./people { invited }
+import ./main { play }
+import ./menu { Details }
+import ./orders
+import ./people
 import ./queue
-import ./tracking { summary }
+import ./tracking
 import ./trays { Line }
 
 fn remake(staff: TestClient, cup_id: Int) -> Int { staff.send(Server.remakes.make_again(cup_id)) }
-
-fn finish_next_at(staff: TestClient, minute: Int) {
-  id = staff.send(Server.bar.take_next())
-  wait_until(9, minute)
-  staff.send(Server.bar.finish(id))
-}
 
 test "a remake is the drink that was made, whatever has happened to the menu" with scenarios {
   play(() => {

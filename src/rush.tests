@@ -1,10 +1,10 @@
 import test_tabs { css }
-import server/scenarios { TestClient, checkpoint, wait }
-import ./account { member }
-import ./bar { barista }
-import ./main { play, wait_until }
-import ./menu { open_bar }
-import ./orders { order }
+import server/scenarios
+import ./helpers {
+  barista, make_five_lattes, member, open_bar, order, order_and_cancel, wait_until,
+}
+import ./main { play }
+import ./orders
 import ./trays { Line }
 
 fn rush_of(finished: [(Str, Minutes)], baristas: Size) -> Rush {
@@ -29,16 +29,6 @@ test "only others' drinks make the bar busy, shared among its baristas, and neve
   expect rush_of([("ann", 30)], 1).allowance("ann", [1, 20]) == 0
 }
 
-// Sam finishes one of Bo's five lattes every three minutes, from 9:03 to 9:15.
-pub fn make_five_lattes(sam: TestClient, bo: TestClient) {
-  order(bo, "Latte", quantity: 5)
-  for i in 1..=5 {
-    latte = sam.send(Server.bar.take_next())
-    wait_until(9, 3 * i)
-    sam.send(Server.bar.finish(latte))
-  }
-}
-
 test "a tray's quote says how long it may take if the bar stays this busy"
     with scenarios, test_tabs {
   play(() => {
@@ -60,7 +50,7 @@ test "a drink counts for 30 minutes after it's finished, and not if it's cancele
   play(() => {
     (_, sam, ann, bo) = (open_bar(), barista("sam"), member("ann"), member("bo"))
     make_five_lattes(sam, bo)
-    orders.order_and_cancel(bo, bo, 10)
+    order_and_cancel(bo, bo, 10)
     order(bo, "Mocha")
     for (minute, expected) in [(32, 17), (34, 14), (44, 4), (46, 0)] {
       wait_until(9, minute)

@@ -1,34 +1,18 @@
 import server/scenarios { TestClient, kill, start }
-import ./account { member }
-import ./bar { barista, make_one }
+import ./bar
 import ./booked_trays { Fate }
-import ./bookings { book_for, own }
+import ./bookings
 import ./cups { Status, TrayDrink }
 import ./fairness { Turns }
+import ./helpers {
+  barista, book_for, expect_to_join, make_five_lattes, make_one, member, open_bar, order, own,
+  placed, rounds, scene_time, signed_in, today_at, wait_until,
+}
 import ./history
-import ./main { play, scene_time, today_at, wait_until }
-import ./menu { open_bar }
-import ./orders { order, rounds }
-import ./queue
-import ./rush { make_five_lattes }
+import ./main { play }
+import ./orders
 import ./tracking
 import ./trays { Line }
-
-// Gives each order as in "#1 ann 12".
-pub fn placed(client: TestClient) -> List<Text> {
-  client.send(Server.queue.board()).orders
-    .sorted_by(it => it.number)
-    .map(it => "#{it.number} {it.customer} {it.wanted}")
-}
-
-// These orders, and no others, come in as that minute begins.
-pub fn expect_to_join(client: TestClient, hour: Int, minute: Int, joining: [Text]) {
-  before = placed(client)
-  wait_until(hour, minute - 1)
-  expect placed(client).all(it => before.has(it))
-  wait_until(hour, minute)
-  expect placed(client).filter(it => not before.has(it)) == joining
-}
 
 test "a tray joins just in time, with its customer signed out and after a restart" with scenarios {
   play(() => {
@@ -41,8 +25,7 @@ test "a tray joins just in time, with its customer signed out and after a restar
     wait_until(9, 53)
     expect sam.send(Server.bookings.coming()).map(it => it.minutes) == [36]
     expect_to_join(sam, 9, 54, ["#1 ann 12"])
-    expect sam.send(Server.bookings.coming()).is_empty()
-      and own(account.signed_in("ann")).is_empty()
+    expect sam.send(Server.bookings.coming()).is_empty() and own(signed_in("ann")).is_empty()
   })
 }
 

@@ -1,12 +1,11 @@
 // Plays each day twice on the real server: once with Ann's tray ordered whole, and once split.
 import server/scenarios { TestClient, wait }
-import ./account { member }
 import ./bar
 import ./cups
 import ./fairness { Turns }
+import ./helpers { barista, make_one, member, open_bar, order, rounds }
 import ./main { play }
-import ./menu { open_bar }
-import ./orders { order, rounds }
+import ./orders
 import ./remakes
 import ./tracking
 
@@ -127,7 +126,7 @@ test "if the barista takes a break, holding a drink back or ordering it again ga
     (admin, ann, bo) = (open_bar(), member("ann"), member("bo"))
     (at_first, canceled, later) = each((2, 0, 0), (1, 0, 1), (2, 1, 1))
     tray = place(ann, at_first)
-    bar.make_one(admin)
+    make_one(admin)
     ann.send(Server.orders.cancel(tray.last_items(canceled)))
     wait(121s)
     _ = place(ann, later)
@@ -139,7 +138,7 @@ test "if the barista takes a break, holding a drink back or ordering it again ga
 // NOTES.md counts this as luck. Neither barista pauses, and nobody cancels.
 test "with two baristas, a split order can be complete a minute sooner" with scenarios {
   play(() => {
-    (sam, tia, ann, bo) = (open_bar(), bar.barista("tia"), member("ann"), member("bo"))
+    (sam, tia, ann, bo) = (open_bar(), barista("tia"), member("ann"), member("bo"))
     (is_split, minutes_left) = each((false, 8), (true, 7))
     order(ann, "Tea")
     if not is_split { order(ann, "Pour-over", quantity: 2) }
@@ -165,10 +164,10 @@ test "holding a drink back while someone's remake goes early gains no place" wit
     (sam, ann, bo, is_split) = (open_bar(), member("ann"), member("bo"), each(false, true))
     order(bo, "Tea", quantity: if is_split { 1 } else { 2 })
     order(ann, "Latte")
-    for _ in 0..2 { bar.make_one(sam) }
+    for _ in 0..2 { make_one(sam) }
     _ = sam.send(Server.remakes.make_again(2001))
     order(member("cy"), "Mocha")
-    bar.make_one(sam)
+    make_one(sam)
     if is_split { order(bo, "Tea") }
     order(member("di"), "Mocha")
     expect rounds(sam)
@@ -182,10 +181,10 @@ test "someone's own remake can be a place sooner if they ordered later" with sce
     (sam, ann, bo, is_split) = (open_bar(), member("ann"), member("bo"), each(false, true))
     order(bo, "Tea", quantity: 2)
     if not is_split { order(ann, "Latte", quantity: 2) }
-    for _ in 0..2 { bar.make_one(sam) }
+    for _ in 0..2 { make_one(sam) }
     if is_split { order(ann, "Latte", quantity: 2) }
     order(member("cy"), "Mocha")
-    bar.make_one(sam)
+    make_one(sam)
     _ = sam.send(Server.remakes.make_again(2001))
     order(member("di"), "Mocha")
     expect rounds(sam)

@@ -3,6 +3,9 @@
 
 const noon = Moment.epoch() + 12h
 
+// An empty bar, for tests that run no server. No other module can build a State.
+pub fn last_busy_at(at: Moment) -> State { State { last_busy: at } }
+
 // Sam is making cup 1, which is Ann's. Her cup 2 is waiting, but Bo's cup 3 is next.
 fn busy_bar() -> State {
   var db = State { turns: Turns { served: ["ann"] }, last_busy: noon }
@@ -22,8 +25,6 @@ fn meeting() -> Booking {
   drinks = [mocha, cups.TrayDrink { name: "Tea", minutes: 2 }]
   Booking { customer_id: "ann", at: noon + 2h, drinks }
 }
-
-pub fn last_busy_at(at: Moment) -> State { State { last_busy: at } }
 
 fn tea_for(customer_id: Str) -> Cup {
   Cup { order_number: 1, customer_id, drink: "Tea", minutes: 2 }

@@ -1,22 +1,17 @@
 import calls
-import test_tabs { BrowserTab, css }
+import test_tabs { css }
 import server/scenarios { TestClient, wait }
-import ./account { member }
-import ./bar { barista, make_one }
-import ./bookings { book_for }
-import ./main { play, today_at, wait_until }
-import ./menu { menu_item, open_bar }
-import ./orders { order, rounds }
+import ./bar
+import ./helpers {
+  barista, book_for, expect_to_join, finish_next_at, make_one, member, menu_item, open_bar, order,
+  rounds, summary, today_at, wait_until,
+}
+import ./main { play }
+import ./menu
+import ./orders
 import ./queue
 import ./remakes
-import ./schedule { expect_to_join }
 import ./trays { Line }
-
-// The lines at the top of each order's card, once the page has caught up.
-pub fn summary(tab: BrowserTab) -> List<Text> {
-  wait(1s)
-  tab.texts(css(".order header > :first-child > *, .estimate strong"))
-}
 
 // For their latest order.
 fn minutes_left(customer: TestClient) -> Int? {
@@ -211,9 +206,7 @@ test "a booked drink that's made early is shown until 15 minutes after its time"
     _ = book_for(ann, today_at(9, 50), "Latte")
     for i in 0..9 { _ = book_for(member("guest{i}"), today_at(9, 50), "Latte") }
     wait_until(9, 20)
-    latte = admin.send(Server.bar.take_next())
-    wait_until(9, 23)
-    admin.send(Server.bar.finish(latte))
+    finish_next_at(admin, 23)
     wait_until(9, 37)
     expect admin.send(Server.remakes.finished()).size == 1
     wait_until(9, 38)
@@ -236,9 +229,7 @@ test "a booked drink that's made late is shown for 15 minutes" with scenarios, t
     _ = book_for(ann, today_at(9, 10), "Latte")
     expect_to_join(sam, 9, 7, ["#1 ann 1"])
     wait_until(9, 37)
-    latte = sam.send(Server.bar.take_next())
-    wait_until(9, 40)
-    sam.send(Server.bar.finish(latte))
+    finish_next_at(sam, 40)
     wait_until(9, 54)
     tab = ann.open_tab("/")
     expect summary(tab) == ["Order #1", "Ready at the counter", "Booked for 9:10 AM"]

@@ -1,10 +1,9 @@
 // Orders generated trays of mixed drinks, and checks that no drink is given what's another's.
 import server/scenarios { TestClient }
-import ./account { member }
-import ./bar { barista, make_one }
+import ./bar
+import ./helpers { barista, make_one, member, open_bar, order }
 import ./history { PastCup }
 import ./main { play }
-import ./menu { open_bar }
 import ./orders
 import ./queue
 import ./tracking
@@ -123,7 +122,7 @@ test "quotes and estimates count each drink's own minutes" (trays: Trays, barist
   play(() => {
     (admin, clients) = (open_bar(), Customer.all.map(it => member(it.name)))
     for name in ["sam", "tia"][..baristas] {
-      orders.order(admin, "Tea")
+      order(admin, "Tea")
       make_one(barista(name))
     }
 
