@@ -1,42 +1,14 @@
-// A queue with no server. Each customer is one letter.
-data Counter {
-  turns: Turns = Turns {},
-  waiting: List<Waiting> = [],
-  made: Text = "",
-  orders: Int = 0,
-}
+import ./counter { Counter, Customer }
 
-fn Counter.order(edit self, customers: Str) {
-  for letter in customers.chars {
-    @orders += 1
-    @waiting.push(Waiting { id: @orders, customer_id: "{letter}" })
-  }
-}
-
-// A turn with nothing to make is written as a dot.
-fn Counter.make(edit self, count: Int = 1) {
-  for _ in 0..count {
-    drink = @turns.next(@waiting) else {
-      @made.add(".")
-      continue
-    }
-
-    @made.add(drink.customer_id)
-    @turns = @turns.after_serving(drink, @waiting)
-    @waiting.retain(other => other != drink)
-  }
-}
-
-type Customer = a | b | c | d
 type Step = order(Customer) | order_three(Customer) | cancel(Customer) | make | make_two
 
-fn Counter.apply(edit self, step: Step) {
+fn apply(edit counter: Counter, step: Step) {
   match step {
-    :order(customer) => @order(customer.name)
-    :order_three(customer) => @order(customer.name.repeat(3))
-    :cancel(customer) => @waiting.retain(drink => drink.customer_id != customer.name)
-    :make => @make()
-    :make_two => @make(count: 2)
+    :order(customer) => counter.order(customer.name)
+    :order_three(customer) => counter.order(customer.name.repeat(3))
+    :cancel(customer) => counter.cancel(counter.drinks_of(customer.name))
+    :make => counter.make()
+    :make_two => counter.make(count: 2)
   }
 }
 
@@ -67,11 +39,22 @@ test "someone who has sat out a round is a newcomer again" {
   expect made_by("abbb---ad---") == "abbadb"
 }
 
+test "a remake stops waiting for someone who cancels, even if they order again" {
+  var counter = Counter {}
+  counter.order("ab")
+  counter.make()
+  counter.remake("a")
+  counter.cancel(counter.drinks_of("b"))
+  counter.order("b")
+  counter.make(count: 2)
+  expect counter.made == "aab"
+}
+
 test "an empty queue has no rounds" { expect Turns {}.deal([]).is_empty() }
 
 test "the rounds that are shown are the order that drinks are made in" (steps: List<Step>) {
   var counter = Counter {}
-  for step in steps { counter.apply(step) }
+  for step in steps { apply(edit counter, step) }
   rounds = counter.turns.deal(counter.waiting)
   for round in rounds {
     customers = Set.of(counter.waiting.map(drink => drink.customer_id))
@@ -90,14 +73,13 @@ test "the rounds that are shown are the order that drinks are made in" (steps: L
 // counter. That one would then have less to make, which isn't a gain from splitting.
 fn apply_to_both(edit whole: Counter, edit split: Counter, splitter: Str, step: Step) {
   if step is :cancel(customer) and customer.name != splitter {
-    theirs = split.waiting.filter(drink => drink.customer_id == customer.name)
-    canceled = theirs.last_items(whole.waiting.count(drink => drink.customer_id == customer.name))
-    split.waiting.retain(drink => not canceled.has(drink))
+    theirs = split.drinks_of(customer.name)
+    split.cancel(theirs.last_items(whole.drinks_of(customer.name).size))
   } else {
-    split.apply(step)
+    apply(edit split, step)
   }
 
-  whole.apply(step)
+  apply(edit whole, step)
 }
 
 // X orders a whole tray at one counter. At the other they order a drink before each gap.
@@ -106,30 +88,30 @@ test "spreading an order over time makes none of its drinks sooner" (
   gaps: List<(Step?, Step?, Step?)>,
 ) {
   var whole = Counter {}
-  for step in opening { whole.apply(step) }
+  for step in opening { apply(edit whole, step) }
   var split = copy whole
   whole.order("x".repeat(gaps.size))
   for gap in gaps {
     split.order("x")
     for step in [gap.0, gap.1, gap.2].filter_map(step => step) {
       apply_to_both(edit whole, edit split, "x", step)
-      expect split.made.bytes.count(it => it == 'x') <= whole.made.bytes.count(it => it == 'x')
+      expect split.turns_of('x') <= whole.turns_of('x')
     }
   }
 }
 
 test "canceling and ordering again makes nothing sooner" (opening: List<Step>, later: List<Step>) {
   var kept = Counter {}
-  for step in opening { kept.apply(step) }
+  for step in opening { apply(edit kept, step) }
   var redone = copy kept
-  redone.apply(:cancel(:a))
-  redone.order("a".repeat(kept.waiting.count(drink => drink.customer_id == "a")))
+  apply(edit redone, :cancel(:a))
+  redone.order("a".repeat(kept.drinks_of("a").size))
   for step in later {
     // Once these drinks have gone, any more are another order, which may be lucky or unlucky.
-    if not kept.waiting.any(drink => drink.customer_id == "a") { break }
+    if kept.drinks_of("a").is_empty() { break }
 
     apply_to_both(edit kept, edit redone, "a", step)
-    expect redone.made.bytes.count(it => it == 'a') <= kept.made.bytes.count(it => it == 'a')
+    expect redone.turns_of('a') <= kept.turns_of('a')
   }
 }
 
@@ -143,7 +125,7 @@ test "ordering again can be sooner if it leaves someone else time to cancel" {
     :make, :order(:a), :make_two, :order(:b), :order_three(:c), :order_three(:a), :make,
     :cancel(:c), :make,
   ]
-  for step in steps { counter.apply(step) }
+  for step in steps { apply(edit counter, step) }
   expect counter.made == expected
 }
 
@@ -156,6 +138,6 @@ test "a cancellation that comes too late can change the place of a later order" 
     :make_two, :cancel(:d), :make, :order_three(:c), :make_two, :make_two, :order_three(:b),
     :order_three(:a), :make,
   ]
-  for step in steps { counter.apply(step) }
+  for step in steps { apply(edit counter, step) }
   expect counter.made == expected
 }

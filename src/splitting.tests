@@ -1,7 +1,7 @@
 // Plays each day twice on the real server: once with Ann's tray ordered whole, and once split.
 import server/scenarios { TestClient, wait }
 import ./bar
-import ./cups
+import ./counter { Counter, Customer }
 import ./fairness { Turns }
 import ./helpers { barista, make_one, member, open_bar, order, rounds }
 import ./main { play }
@@ -196,57 +196,38 @@ test "someone's own remake can be a place sooner if they ordered later" with sce
   })
 }
 
-type Anyone = ann | bo | cy | di
-type Move = orders(Anyone) | is_remade(Anyone) | press(Few) | rest
+type Move = orders(Customer) | is_remade(Customer) | press(Few) | rest
 type Moves = List<(Move, Move, Move, Move)> where it.size <= 10
 
-data Line { turns: Turns = Turns {}, waiting: List<Waiting> = [], started: List<Text> = [] }
-
-fn Line.add(edit self, id: Int, customer: Anyone) {
-  drink = Waiting { id, customer_id: customer.name }
-  if id < 0 { @turns = @turns.with_remake(drink, @waiting) }
-  @waiting.push(drink)
-  @waiting.sort_by(it => it.id)
+fn is_going_early(counter: Counter, customer_id: Str) -> Bool {
+  in_line = Turns { served: counter.turns.served }.next(counter.waiting)
+  counter.turns.next(counter.waiting)?.customer_id == customer_id
+    and in_line?.customer_id != customer_id
 }
 
-fn Line.press(edit self) {
-  next = @turns.next(@waiting) else return
-  @turns = @turns.after_serving(next, @waiting)
-  @waiting.retain(drink => drink != next)
-  @started.push(next.customer_id)
-}
-
-fn Line.rest(edit self) { @turns = @turns.after_rest(@waiting) }
-
-fn Line.is_ann_going_early(self) -> Bool {
-  in_line = Turns { served: @turns.served }.next(@waiting)
-  @turns.next(@waiting)?.customer_id == "ann" and in_line?.customer_id != "ann"
-}
-
-fn Line.anns_turns(self) -> Int { @started.count(id => id == "ann") }
-
+// A is the splitter.
 test "until the splitter's own remake goes early, splitting a tray has had no more started" (
   moves: Moves,
 ) {
-  var whole = Line {}, split = Line {}
-  for id in 0..tray_size { whole.add(id, :ann) }
+  var whole = Counter {}, split = Counter {}
+  whole.order("a".repeat(tray_size))
   for i, move in moves.flat_map(((a, b, c, d)) => [a, b, c, d]) {
     match move {
       :orders(customer) => {
-        if customer is not :ann { whole.add(tray_size + i, customer) }
-        split.add(tray_size + i, customer)
+        if customer is not :a { whole.order(customer.name) }
+        split.order(customer.name)
       }
       :is_remade(customer) => {
-        whole.add(cups.first_remake_id + i, customer)
-        split.add(cups.first_remake_id + i, customer)
+        whole.remake(customer.name)
+        split.remake(customer.name)
       }
       :press(count) => for _ in 0..count {
-        whole.press()
+        whole.make()
         if split.waiting.is_empty() and i % 2 == 0 { split.rest() }  // a lull
-        if split.is_ann_going_early() { return }
-        split.press()
-        if whole.anns_turns() >= tray_size { return }
-        expect whole.anns_turns() >= split.anns_turns()
+        if is_going_early(split, "a") { return }
+        split.make()
+        if whole.turns_of('a') >= tray_size { return }
+        expect whole.turns_of('a') >= split.turns_of('a')
       }
       :rest => {
         whole.rest()
