@@ -1,18 +1,13 @@
-// Each example has one barista, and lattes that take three minutes. Ann's booking is for 10:00.
-import ./cups { TrayDrink }
-import ./helpers { today_at }
-
-fn lattes(customer_id: Str, count: Int, at: Moment) -> (Text, Booking) {
-  drinks = List.filled(count, TrayDrink { name: "Latte", minutes: 3 })
-  (customer_id, Booking { customer_id, at, drinks })
-}
+// Each example has one barista, and drinks that take three minutes. Ann's booking is for 10:00.
+import ./helpers { booking_of, today_at }
 
 // The latest time for which Bo's booking would delay Ann's.
 fn last_clash(anns: Int, bos: Int) -> Moment? {
   rush = Rush { finished: [], baristas: 1 }
+  earlier = booking_of("ann", today_at(10, 0), List.filled(anns, 3))
   List.filled_by(180, minute => today_at(10, minute)).last_where(at => {
-    upcoming = with_workloads([lattes("ann", anns, today_at(10, 0)), lattes("bo", bos, at)], rush)
-    upcoming[1].would_delay(upcoming[0].booking, rush)
+    later = booking_of("bo", at, List.filled(bos, 3))
+    with_workloads([("earlier", earlier), ("later", later)], rush)[1].would_delay(earlier, rush)
   })
 }
 

@@ -10,8 +10,9 @@ import server/scenarios {
 }
 import ./account
 import ./bar
+import ./booked_trays { Booking }
 import ./bookings { ListedBooking }
-import ./cups
+import ./cups { TrayDrink }
 import ./menu { MenuItem }
 import ./orders
 import ./people
@@ -152,4 +153,9 @@ pub fn expect_to_join(client: TestClient, hour: Int, minute: Int, joining: [Text
   expect placed(client).all(it => before.has(it))
   wait_until(hour, minute)
   expect placed(client).filter(it => not before.has(it)) == joining
+}
+
+// For tests that run no server. It has a drink that takes each of these minutes.
+pub fn booking_of(customer_id: Str, at: Moment, lengths: [Int]) -> Booking {
+  Booking { customer_id, at, drinks: lengths.map(minutes => TrayDrink { name: "Tea", minutes }) }
 }

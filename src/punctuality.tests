@@ -1,27 +1,22 @@
 // Plays whole mornings of bookings, with one barista who keeps to the menu's minutes and nobody
 // else ordering. These know nothing of the rule for when a booking joins.
 import ./booked_trays { Booking }
-import ./cups { TrayDrink }
-import ./helpers { today_at }
+import ./helpers { booking_of, today_at }
 import ./schedule
 import ./state
 
-data Wish { customer: Text, minute: Int, count: Int, length: Int = 3 }
+// `minute` counts from noon, and each drink takes `length` minutes.
+fn tray(customer_id: Str, minute: Int, count: Int, length: Int = 3) -> Booking {
+  booking_of(customer_id, today_at(12, minute), List.filled(count, length))
+}
 
 // When a booking joined and when it was ready, in minutes from its time.
 data Outcome { joined: Int, ready: Int }
 
-fn play_out(wishes: [Wish]) -> List<Outcome> {
+fn play_out(bookings: [Booking]) -> List<Outcome> {
   noon = today_at(12, 0)
   var db = state.last_busy_at(noon - 3h), now = noon - 2h, in_hand: (Int, Moment)? = none
-  for i, wish in wishes {
-    drinks = List.filled(wish.count, TrayDrink { name: "Tea", minutes: wish.length })
-    db.bookings.insert("{i}", Booking {
-      customer_id: wish.customer,
-      at: noon + 1m * wish.minute,
-      drinks,
-    })
-  }
+  for i, booking in bookings { db.bookings.insert("{i}", booking) }
 
   while now < noon + 4h {
     schedule.look(edit db, now)
@@ -61,13 +56,13 @@ test "of two bookings, neither is late by as much as one drink takes" (
   is_same_customer: Bool,
 ) {
   outcomes = play_out([
-    Wish { customer: "ann", minute: 0, count: first.0, length: first.1 },
-    Wish {
-      customer: if is_same_customer { "ann" } else { "bo" },
+    tray("ann", minute: 0, count: first.0, length: first.1),
+    tray(
+      if is_same_customer { "ann" } else { "bo" },
       minute: gap,
       count: second.0,
       length: second.1,
-    },
+    ),
   ])
 
   for outcome in outcomes { expect outcome.ready < max(first.1, second.1) }
@@ -77,28 +72,24 @@ test "three meetings' trays are all ready in time, however they're spaced" {
   set_time_limit(2m)
   (second, third) = (each(15, 30, 45, 60, 75), each(15, 30, 45, 60))
   outcomes = play_out([
-    Wish { customer: "ann", minute: 0, count: 12 },
-    Wish { customer: "bo", minute: second, count: 12 },
-    Wish { customer: "cy", minute: second + third, count: 12 },
+    tray("ann", minute: 0, count: 12),
+    tray("bo", minute: second, count: 12),
+    tray("cy", minute: second + third, count: 12),
   ])
 
   for outcome in outcomes { expect outcome.ready <= 1 }
 }
 
 test "a tray is ready in time, though ten people have each booked a drink for just after it" {
-  crowd = List.filled_by(10, i => Wish { customer: "guest {i}", minute: 15, count: 1 })
-  for outcome in play_out([Wish { customer: "ann", minute: 0, count: 12 }] + crowd) {
-    expect outcome.ready <= 1
-  }
+  crowd = List.filled_by(10, i => tray("guest {i}", minute: 15, count: 1))
+  for outcome in play_out([tray("ann", minute: 0, count: 12)] + crowd) { expect outcome.ready <= 1 }
 }
 
 test "a booking joins as it would alone, if the later one wouldn't delay it" {
   (count, later_count, gap) =
     each((1, 1, 3), (1, 12, 60), (3, 12, 43), (12, 1, 3), (12, 2, 15), (12, 12, 75))
-  outcomes = play_out([
-    Wish { customer: "ann", minute: 0, count },
-    Wish { customer: "bo", minute: gap, count: later_count },
-  ])
+  outcomes =
+    play_out([tray("ann", minute: 0, count: count), tray("bo", minute: gap, count: later_count)])
 
   expect outcomes[0] == Outcome { joined: -3 * count, ready: 0 }
 }

@@ -2,11 +2,11 @@ import server/scenarios { TestClient, kill, start }
 import ./bar
 import ./booked_trays { Fate }
 import ./bookings
-import ./cups { Status, TrayDrink }
+import ./cups { Status }
 import ./fairness { Turns }
 import ./helpers {
-  barista, book_for, expect_to_join, make_five_lattes, make_one, member, open_bar, order, own,
-  placed, rounds, scene_time, signed_in, today_at, wait_until,
+  barista, book_for, booking_of, expect_to_join, make_five_lattes, make_one, member, open_bar,
+  order, own, placed, rounds, scene_time, signed_in, today_at, wait_until,
 }
 import ./history
 import ./main { play }
@@ -203,11 +203,11 @@ test "two meetings' trays, half an hour apart, are both ready in time" with scen
 test "a customer's later tray doesn't hold up their espresso" with scenarios {
   play(() => {
     (sam, ann) = (open_bar(), member("ann"))
-    var wishes = [("Espresso", 1, today_at(10, 0)), ("Latte", 20, today_at(10, 30))]
-    if each(true, false) { wishes.reverse() }
-    for (drink, quantity, at) in wishes { _ = book_for(ann, at, drink, quantity: quantity) }
+    var trays = [("Espresso", 1, today_at(10, 0)), ("Latte", 20, today_at(10, 30))]
+    if each(true, false) { trays.reverse() }
+    for (drink, quantity, at) in trays { _ = book_for(ann, at, drink, quantity: quantity) }
     done = work_until(sam, 12)
-    for (drink, _, at) in wishes { expect is_in_good_time(done.get("ann {drink}"), at) }
+    for (drink, _, at) in trays { expect is_in_good_time(done.get("ann {drink}"), at) }
   })
 }
 
@@ -364,11 +364,8 @@ fn state_of(bar: Bar, wishes: [Wish], now: Moment) -> State {
 
   for i in 0..bar.baristas { db.at_bar_until.insert("barista {i}", now + 5m) }
   for i, wish in wishes {
-    db.bookings.insert("{i}", Booking {
-      customer_id: wish.customer.name,
-      at: now + 1m * minutes_left[wish.slot],
-      drinks: wish.drinks.map(minutes => TrayDrink { name: "Tea", minutes }),
-    })
+    at = now + 1m * minutes_left[wish.slot]
+    db.bookings.insert("{i}", booking_of(wish.customer.name, at, wish.drinks.map(it => Int(it))))
   }
 
   db
@@ -398,8 +395,7 @@ test "11,000 bookings for one minute all join" {
   now = today_at(9, 0)
   var db = state.last_busy_at(now)
   for i in 0..11_000 {
-    drinks = [TrayDrink { name: "Espresso", minutes: 1 }]
-    db.bookings.insert(i.zero_pad(5), Booking { customer_id: "{i / 50}", at: now + 2h, drinks })
+    db.bookings.insert(i.zero_pad(5), booking_of("{i / 50}", now + 2h, [1]))
   }
 
   look(edit db, now)
@@ -410,21 +406,12 @@ test "a look keeps up when 300 bookings each have 11,000 later ones in their way
   set_time_limit(2m)
   now = today_at(9, 0)
   var db = state.last_busy_at(now)
-  drinks = [TrayDrink { name: "Espresso", minutes: 1 }]
   for i in 0..300 {
-    db.bookings.insert("early {i}", Booking {
-      customer_id: "early {i}",
-      at: now + 2h - 1m * (i % 60),
-      drinks,
-    })
+    db.bookings.insert("early {i}", booking_of("early {i}", now + 2h - 1m * (i % 60), [1]))
   }
 
   for i in 0..11_000 {
-    db.bookings.insert(i.zero_pad(5), Booking {
-      customer_id: "{i / 50}",
-      at: now + 2h + 30m,
-      drinks,
-    })
+    db.bookings.insert(i.zero_pad(5), booking_of("{i / 50}", now + 2h + 30m, [1]))
   }
 
   look(edit db, now)
