@@ -4,12 +4,12 @@ part proofs/joining
 import server/backend { Now }
 import server/saved_state { Tx }
 import ./booked_trays { Booking }
-import ./booking_rules { joining, joining_drink }
 import ./clashes { Upcoming }
 import ./cups { Cup }
 import ./fairness { Turns, Waiting }
 import ./new_orders
 import ./queue_spec
+import ./rules { joining, joining_drink }
 import ./rush { Rush }
 import ./state { Order, State }
 import ./trial_queue { TrialQueue }

@@ -29,7 +29,7 @@ spec fn ends(before: State, after: State, id: Text, now: Moment) -> Bool {
         and before.orders.row(number) is none
         and after.orders.row(number)
           == Order { customer_id: was.customer_id, placed_at: now, booking_id: id }
-        and booking_rules.has_tray(after, number, was.customer_id, was.drinks)
+        and rules.has_tray(after, number, was.customer_id, was.drinks)
     }
     :coming | :canceled(_, _) => false
   }
