@@ -68,6 +68,8 @@ export mutation take_next(
     db.cups.row(result)?.status == some(:making(tx.user_id, tx.now))
   }
 
+  claim if succeeds and queue.has_no_stale_remake() { db.queue().has_no_stale_remake() }
+
   // A barista whose hands are free is never turned away while a drink is waiting.
   spec is_free = (old db).cups.rows_with(it => it.barista, (old tx).user_id).is_empty()
   claim succeeds == (is_free and not queue.waiting.is_empty())
@@ -78,6 +80,7 @@ export mutation take_next(
   db.set_status(next.id, :making(tx.user_id, tx.now))
   db.at_bar_until.put(tx.user_id, tx.now + 1m * access.cup(db, next.id).minutes + idle_limit)
   proof queue_spec.same_drinks(db.queue().waiting, queue.after_starting(next).waiting)
+  proof queue_spec.starting_leaves_no_stale_remake(queue, next)
   next.id
 }
 

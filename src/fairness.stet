@@ -1,8 +1,8 @@
 // Whose turn it is. Nothing here knows about orders, only about drinks and whose they are, so it
 // can't matter how a customer groups their drinks.
-part proofs/dealing
+part proofs/dealing, proofs/leaving
 
-import ./queue_spec { Queue, Wait, after_turn, goes_before, is_oldest_first }
+import ./queue_spec { Queue, Wait, after_turn, goes_before, is_oldest_first, not_for }
 
 // A drink that hasn't been started. Every list of these is in the order that they were asked for,
 // and remakes count as asked for before the rest.
@@ -154,9 +154,23 @@ pub fn Turns.with_order_fixed(self, waiting: [Waiting]) -> Turns {
   claim result.served == @served
   claim queue_spec.keeps_every_wait(@waits(), result.waits())
 
-  if @remakes.is_empty() { return self }
+  // Whoever leaves then, everyone else's drinks will be made in the order that they would have
+  // been.
+  spec queue = @over(waiting)
+  claim if is_oldest_first(waiting) and queue.has_no_stale_remake() {
+    every leaver: Text {
+      result.over(waiting).without_customer(leaver).order_of_making()
+        == not_for(leaver, queue.order_of_making())
+    }
+  }
 
-  line = @hands(waiting).map(hand => hand[0].customer_id)
+  if @remakes.is_empty() {
+    proof if is_oldest_first(waiting) { anyone_may_leave_a_line(queue) }
+    return self
+  }
+
+  hands = @hands(waiting)
+  line = hands.map(hand => hand[0].customer_id)
   remakes = @remakes.map(remake => {
     ahead = line[..line.find(remake.drink.customer_id) else 0]
     Remake {
@@ -164,6 +178,11 @@ pub fn Turns.with_order_fixed(self, waiting: [Waiting]) -> Turns {
       waits_for: remake.waits_for + ahead.filter(id => not remake.waits_for.has(id)),
     }
   })
+
+  proof if is_oldest_first(waiting) and queue.has_no_stale_remake() {
+    order_is_fixed(queue, waits_of(remakes), hands, line)
+    anyone_may_leave(queue, waits_of(remakes), hands)
+  }
 
   Turns { served: @served, remakes }
 }

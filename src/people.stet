@@ -124,6 +124,11 @@ export mutation set_disabled(
     db.queue().waiting == others and db.turns.served == (old db).turns.served
   }
 
+  // So baristas will be given those in the same order as before, remakes included.
+  claim if succeeds and is_disabled and (old db).queue().has_no_stale_remake() {
+    db.queue().order_of_making() == queue_spec.not_for(id, (old db).queue().order_of_making())
+  }
+
   claim if succeeds and is_disabled { turn_taking.remakes_still_wait((old db).queue(), db.queue()) }
 
   // No booking of theirs is left to join, and nobody else's is touched.

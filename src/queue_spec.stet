@@ -12,6 +12,11 @@ pub spec fn Queue.is_valid(self) -> Bool {
   @served.all_distinct(id => id) and is_oldest_first(@waiting)
 }
 
+// No remake is remembered once it has been started or canceled.
+pub spec fn Queue.has_no_stale_remake(self) -> Bool {
+  every remake in @remakes { @waiting.has(remake.drink) }
+}
+
 // A drink that was asked for later has a higher id. Remakes count as asked for before the rest.
 pub spec fn is_oldest_first(drinks: [Waiting]) -> Bool {
   every j in 0..drinks.size {
@@ -84,6 +89,9 @@ pub spec fn customers_in(drinks: [Waiting]) -> List<Text> {
 
   decreases drinks.size
   claim every drink in drinks { result.has(drink.customer_id) }
+  claim every id in result {
+    any drink in drinks { drink.customer_id == id }
+  }
 
   last = drinks.last() else return []
   earlier = customers_in(drinks[..drinks.size - 1])
@@ -117,6 +125,16 @@ pub spec fn Queue.without(self, ids: [Int]) -> Queue {
   claim if is_oldest_first(@waiting) { is_oldest_first(result.waiting) }
 
   waiting = @waiting.filter(drink => not ids.has(drink.id))
+  Queue { served: @served, waiting, remakes: waits_after_canceling(@remakes, waiting) }
+}
+
+pub spec fn not_for(customer_id: Text, drinks: [Waiting]) -> List<Waiting> {
+  drinks.filter(drink => drink.customer_id != customer_id)
+}
+
+// All of this customer's drinks are canceled.
+pub spec fn Queue.without_customer(self, customer_id: Text) -> Queue {
+  waiting = not_for(customer_id, @waiting)
   Queue { served: @served, waiting, remakes: waits_after_canceling(@remakes, waiting) }
 }
 
@@ -177,6 +195,11 @@ pub spec fn Queue.after_starting(self, drink: Waiting) -> Queue {
     waiting: @without([drink.id]).waiting,
     remakes: waits_after_starting(@remakes, drink, @waiting),
   }
+}
+
+pub proof fn starting_leaves_no_stale_remake(queue: Queue, drink: Waiting) {
+  require is_oldest_first(queue.waiting), queue.waiting.has(drink)
+  claim if queue.has_no_stale_remake() { queue.after_starting(drink).has_no_stale_remake() }
 }
 
 pub spec fn waits_after_starting(

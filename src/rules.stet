@@ -442,7 +442,13 @@ fn reopens(before: State, after: State, order_number: Int) -> Bool {
 pub spec fn hold_without_checks(before: State, after: State) -> Bool {
   replacements_are_distinct(before, after)
     and turn_taking.takes_turns(before, after)
+    and no_remake_goes_stale(before, after)
     and if before.is_valid() { new_cups_go_last(before, after) }
+}
+
+// The proof that a disabling keeps everyone else's order rests on this.
+spec fn no_remake_goes_stale(before: State, after: State) -> Bool {
+  if before.queue().has_no_stale_remake() { after.queue().has_no_stale_remake() }
 }
 
 // This names the harm itself, with no help from an index.

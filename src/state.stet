@@ -91,7 +91,9 @@ pub spec fn State.is_valid(self) -> Bool {
   }
 }
 
-pub proof fn new_state_is_valid() { claim State {}.is_valid() }
+pub proof fn new_state_is_valid() {
+  claim State {}.is_valid() and State {}.queue().has_no_stale_remake()
+}
 
 pub const database = saved_state.Database<State>.new()
 
