@@ -1,114 +1,66 @@
 # Fair Coffee
 
-A queue for a workplace coffee bar. Drinks are made in rounds, one for each customer, so one meeting's twelve lattes don't hold up a single espresso.
+Fair Coffee is the queue for a workplace coffee bar. Drinks are made in rounds, one for each customer, so one meeting's twelve lattes don't hold up a single espresso.
 
-Customers fill a tray, see how many drinks are ahead of their last one and when it should be ready, and can repeat a past order. They can also book a tray for a meeting's time, and it joins the queue by itself when it needs to. Baristas press one button to take the next drink and another when it's done, and keep the menu. If a drink is spilled or wrong, they can have it made again in the 15 minutes after it was finished. Anyone who is signed in can watch the whole queue. NOTES.md has the rules.
+Customers fill a tray, and see how many drinks are ahead of their last one and when it should be ready. They can repeat a past order, or book a tray for a meeting, and a booking joins the queue by itself when it needs to. Baristas keep the menu, and press one button to take the next drink and another when it's done. If a drink is spilled or wrong, they can have it made again. NOTES.md has the rules.
 
-    ADMIN_EMAIL=you@example.com ADMIN_PASSWORD=… stet run --watch    # needs Node 22.15 or later
+## Try it
+You need Stet, and Node 22.15 or later. Run this in the project's folder, and wait until it prints `ready 8080`.
 
-Open http://127.0.0.1:8081, sign in as that admin, and fill the menu, which offers the usual drinks as a start. Everyone else needs an invitation, which staff send under People. It's a mailed link for choosing a password, and `stet run` prints it. To make someone a barista, give them the staff role there. Admins can demote or disable each other.
+    ADMIN_EMAIL=admin@example.com ADMIN_PASSWORD=twelve-hot-lattes stet run
+
+1. Open http://127.0.0.1:8080, and sign in with that address and password.
+2. Under Menu, press "Start with the usual drinks".
+3. Under People, invite Bo at bo@example.com. No mail is sent, and the terminal prints his link instead, on a line with `/reset#` in it.
+4. Open that link, without its quotes, in a private window. Choose the password `one-quick-espresso`, and sign in there as Bo.
+5. In the admin's window, go to Order, press Latte twelve times, and press "Order 12 drinks".
+6. In Bo's window, press Espresso and then "Order 1 drink". His card says "1 drink ahead of yours".
+7. Open Queue. Round 1 has one latte and Bo's espresso, and the other eleven lattes follow in rounds 2–12.
+8. In the admin's window, go to Bar, and press "Take the next drink" and then "Done". Do that once more, and Bo's espresso is ready.
+
+The server saves in data/, so stop it and delete that folder to start over. To make someone a barista, give them the staff role under People. Admins can demote or disable each other.
 
 **A customer is an account, so invite each person once.** Each account gets its own turn and its own limits, and the app doesn't guess which addresses belong together. Accounts that people opened by themselves, before invitations were needed, still work.
 
-## Where bookings still fall short
+## What's proved and what's tested
+`stet prove` shows these things about what the server saves and sends:
+- Nobody gets a second turn while someone is left waiting. That doesn't limit the wait, since newcomers can keep going first.
+- Two baristas never take the same drink, and a drink that's been started is never canceled.
+- The queue lists the drinks in the order that they'll be made, and the number ahead of your last one is exact, if nobody orders or cancels.
+- A booking joins at most once, whole and with no priority, and a finished drink gets at most one replacement.
+- Disabling someone leaves everyone else's drinks in the same order.
+- Nobody can sign up, only staff make drinks or change the menu, and a saved note can only be opened for its customer or for staff.
+
+**That splitting an order gains nothing is only partly proved.** The proof counts drinks and not minutes. It leaves out the four kinds of luck in NOTES.md, by which a split order can come out ahead, and some cases where another customer's remake goes early, which are only tested.
+
+The rest is only tested, by `stet test`. That includes the minutes in quotes and estimates, how early a booking joins, whether an order has the right drinks and notes, what the screens show, and what happens after an outage or a crash. [PROOFS.md](PROOFS.md) has the full account, with what each proof assumes and leaves out.
+
+## Known limits
+- A double click on "Order again" doubles the tray.
+- Pressing Enter in a note orders the tray.
+- A barista can't read the note on a drink that a colleague is making.
+- "Make again" can't be undone. Canceling the remake shows the drink as canceled.
+- When the bar cancels an ordinary order, its customer is shown that for only 15 minutes.
+
+### Where bookings still fall short
 A booking joins early enough to allow for any later one that would delay it. Once it has joined, it takes its turn like any order, so these can still happen.
 - **It's late because of something that it couldn't know of:** a rush of orders, a booking that's made or moved after it has joined, or a barista who is slow or away. A later tray can then be woven in with the rest of it.
 - **It's late at a crowded bar.** Whether a later booking would delay it is judged as if nothing else were waiting. Several bookings close together can still delay each other, and none joins over two hours early, however much there is to make.
 - **It's a few minutes late,** because the barista had just started someone else's slow drink.
 - **It's much earlier than it had to be.** Twelve lattes for 10:30 are ready at about 10:00 if there are twelve more for 11:00, and at about 9:25 if there's a third tray for 11:30.
 
-## What's proved and what's tested
-The proofs are about what the server saves and sends, and not the page, apart from one that a tray's row becomes a line of an order with its whole note, unless that's too long. They trust Stet's libraries to store rows and to say who is signed in, and they say nothing of a call that panics.
-
-### Proved for every call
-`stet prove` shows these, whichever call is made.
-
-Turns:
-- While someone is left waiting, nobody gets two turns, whatever is ordered or canceled meanwhile. That doesn't limit the wait, since newcomers can keep going first.
-- Only the next drink can be started. That's the oldest drink of the first in line, among those who have a remake with nobody left to wait for, or else among everyone. Customers who have no turn remembered are first in line, by their oldest drink, and then whoever's turn was longest ago.
-- Each turn is counted, and a pause at the bar never changes which drink is next.
-- A new drink counts as the newest, except that a remake counts as older than every drink that was ordered.
-
-Drinks:
-- Two baristas never take the same drink, and a drink that's been started is never canceled or put back.
-- A drink keeps its name, minutes and customer, and is never removed.
-- A note is written by its drink's customer, or copied from their booking or from the drink that's being made again. It's never changed, and can only be opened for them or for staff.
-- A drink gets at most one replacement. Only staff can ask for it, and only less than 15 minutes after the drink was finished.
-- A replacement is in the same order, with the same customer, name, minutes and note.
-
-Bookings:
-- A booking keeps its customer and its drinks, and is never removed. Once it has joined the queue, been canceled or been missed, it never changes.
-- It becomes at most one order, which is placed as it joins and has each of its drinks as booked, with its note.
-- It never joins over two hours early. From 30 minutes after its time it can't join, and before then it can't be missed.
-
-Who may do what:
-- Asking for an account is always refused, and no other call uses Stet's functions for signing up. That only staff can invite is only tested.
-- Only staff change the menu, make drinks or say who is at the bar. Someone who has been taken off the bar only comes back by taking a drink.
-- A drink is only added by its customer, by their booking joining, or by staff as a remake. Only its customer makes or moves a booking. Only they or staff cancel either.
-- Someone who has canceled 500 of their own drinks in the last day can't order or book. Counting those drinks is only tested.
-
-### Proved for particular calls
-Ordering and making:
-- An order or a booking has as many drinks as were asked for. That they're the right drinks, with the right notes, is only tested.
-- Neither can take its customer over 50 drinks waiting or booked. Counting the booked ones is only tested.
-- Neither goes through for a request that has already been saved. That the page makes a new request just when the tray is touched is only tested.
-- People can cancel their own waiting drinks, and a cancellation removes just the drinks that it names.
-- A barista with free hands is given a drink if any is waiting. A drink that's being made can be finished, which moves nobody in the queue.
-- "Make again" is accepted for just the drinks that were finished less than 15 minutes ago and haven't been replaced, unless their customer is disabled.
-- It adds one drink to the queue, and that drink's order no longer counts as picked up. No other drink counts as older or newer than it did, and the line is as it would be after an order.
-- The remake waits for just those who are then ahead of its customer in the line, and stops waiting for each once they've had a turn or canceled all that they had waiting. After its customer's own turn, it waits for everyone who was left waiting. That this puts it before all who ordered later is only tested.
-
-Booking:
-- A booking is made for, or moved to, the time that was asked for, which is in the next seven days.
-- A booking doesn't change the queue until it joins. Its drinks then count as the newest, and the turns are as they would be after an order.
-- Whenever the server looks at the bookings, each one whose time has come joins or is missed. That it looks each minute, and how early a booking joins, are only tested.
-- Canceling a booking leaves the queue alone, and is refused once it has joined.
-
-People who leave:
-- Disabling someone, or making them a member, takes them and nobody else off the bar.
-- Disabling someone leaves them no drink waiting and no booking to come. Everyone else's drinks and bookings, and their places in the line, are unchanged. That no remake then passes anyone is only tested.
-- Enabling someone, any other change of role, or a refusal changes neither the bar nor the queue. No other call disables anyone or sets a role, apart from an invitation.
-
-What people are sent:
-- The queue has each waiting drink exactly once, in the order that baristas will get them if nobody orders or cancels. The number of drinks ahead of your last one is exact, on the same terms.
-- Each round is dealt one drink for each customer who has any left.
-- An order has an estimate just while one of its drinks or remakes is still to come. Its minutes are only tested.
-- Your lists of orders and bookings have only your own.
-- Your booked order is listed until at least 15 minutes after its time, unless you've picked it up, dismissed it or canceled it all.
-- A past order lists each of its drinks once, with that drink's note. A remake doesn't add a drink to an order, past or current.
-- The list under Bar has just the drinks that were finished less than 15 minutes ago and haven't been replaced.
-- The queue and your quote give away nothing of other people's notes, and the queue nothing of a booking that hasn't joined.
-
-Apart from a past order's drinks and notes, **what each entry says is only tested.** That includes the drink, customer and note on the barista's screen, the drinks on your order's card, and whether each is shown as ready.
-
-### Splitting an order is only partly proved
-The rule is that splitting an order gains nothing. The proof compares two bars. At one a customer orders a whole tray, and at the other they hold drinks back, cancel some or order them again. Both bars see the same remakes, the same orders and cancellations from everyone else, and the same pauses and presses of "Take the next drink". Until the whole tray has been started, splitting has never had more of that customer's drinks started, counting their remakes.
-
-That counts drinks, and not minutes or which drink comes first, and it says nothing of their later orders. It leaves out these cases:
-- **Splitting changes when the barista pauses, or how many drinks are made before a break.** A split order can then gain a place, even with one barista. NOTES.md counts that as luck.
-- **Someone else cancels a drink that would have been started beside the whole tray.** A split order can then gain a place, which also counts as luck.
-- **Two baristas share the minutes differently.** A split order can then be complete sooner by the clock, which also counts as luck.
-- **Someone else's remake becomes first in line in place of the tray's drink,** or goes ahead of the line to pass the tray, or does so before the line has reached the tray. That's only tested, on generated days that begin with the tray, which show no gain.
-- **The splitter's own remake goes ahead of the line.** It can then be sooner than it would have been beside the whole tray, which also counts as luck.
-
-The proof uses a plain definition of the queue. Each of today's calls that changes the queue is proved to follow it, and a new one needs such a claim too. The server only records a pause when the next order or remake comes, and it's only tested that this delay makes no difference.
-
-### Checked as the server runs
-- At each change, that only staff set someone else's name.
-- At each change, that the counts of orders and remakes never fall, and that each drink's id comes from one of those. The ids are also checked on rows that another release saved. The proofs of where a new drink goes, and of the limit of 50, rest on them.
-- On input, the lengths of names and notes, and a drink's minutes.
-
-### Only tested
-The rest is only tested, by `stet test`. Besides what's named above, that includes:
-- That a proper order, booking or move is accepted, and that a pause is timed from the last drink that was finished. Generated days with pauses, restarts, bookings, remakes, cancellations and disabled customers run on both the real server and a plain model, and others compare a split tray with a whole one.
-- The minutes in quotes, the allowance for the rush, and which bookings join when and in what order. Each is compared with a plain calculation on generated trays or bars. Whole mornings of bookings are also played out, to see when each is ready.
-- That none of your other orders or bookings is left off your lists, when a card goes, the order of the list under Bar, "Order again", the menu, accounts and the page.
-- That a disabled customer's drinks and bookings count as canceled by the bar, and that estimates use just the baristas who are at it.
-- That no other call gives away a note or a booking, and that only staff see everyone's bookings, the drinks that were just finished or someone's email address.
-- People acting at once, screens that are out of date, lost replies, pressing again after an outage, crashes and restarts.
-
 ## Reading the code
-Start with src/fairness.stet, which decides whose turn it is. src/state.stet has the saved data, src/queue_rules.stet the rules that each change has to keep, and src/forecast.stet the estimates. src/schedule.stet decides when a booking joins, src/clashes.stet which later ones it allows for, and src/booking_rules.stet has the rules for those. src/remakes.stet makes a drink again, under the rules in src/remake_rules.stet. src/queue_spec.stet is the plain definition that the claims compare the server with, and src/turn_taking.stet and src/splitting.stet state the two rules of fairness. The screens are in site/src/. A new mutation that can rightly be made twice with the same arguments needs a request id, as share/requests.stet explains, and a row in src/outages.tests. After changing a saved type, run `stet accept`.
+The server is in src/, and the screens are in site/src/. Start with src/fairness.stet, which decides whose turn it is.
+
+| For | Read, in src/ |
+|-|-|
+| The saved data, the questions asked of it, and the rules that each change keeps | state.stet, lookups/ and rules.stet |
+| Ordering | orders.stet, which uses trays.stet, sent_trays.stet and new_orders.stet |
+| Estimates and quotes | forecast.stet, trial_queue.stet and rush.stet |
+| Bookings, when one joins, and which later ones it allows for | bookings.stet, schedule.stet and clashes.stet |
+| Making a drink, and making it again | bar.stet and remakes.stet |
+| The plain definition of the queue, and the two rules of fairness | queue_spec.stet, turn_taking.stet and splitting.stet |
+| What the tests share | helpers.tests and counter.tests |
 
 The page uses Stet's look, data tables, dialogs, icons, avatars and relative times. It leaves out toasts, since "Ready" has to stay until it's seen; shortcuts, since the barista's one button keeps the focus; and menus, since every action fits in view. A booking is canceled in an alert dialog, since `dialog.confirm` would close when the booking joined, and not say so. A customer's own bookings are a short list, and not a data table. People is still the starter's list.
 
@@ -119,6 +71,6 @@ For a hosting service, run `stet release --verify --target x86_64-linux-gnu` and
 - HOST=0.0.0.0 serves other machines, and PORT is 8080 by default. HOSTS lists the names that people call it by, separated by commas, such as notes.example.com or a router's nas.lan or nas.fritz.box. The server refuses any other, apart from an address or a local name such as localhost.
 - STET_BEHIND_PROXY=https says that a proxy in front of it handles TLS. With no proxy, as on a local network, set it to `none`. Passwords and cookies then travel unencrypted.
 - DATA is the folder that it saves in, which has to be on a disk that lasts. After the first start, set DATA_THERE=1, so that it won't start empty if that disk is missing. Back it up with `out/backup --from FOLDER --to NEW_FOLDER`, and never with cp.
-- Bookings only join while the server is running, so don't let the host put it to sleep. An earlier release won't start on data that this one has saved, so take a backup before you upgrade. A remake that's already waiting when you do keeps the place that it had, behind any newcomers.
+- Bookings only join while the server is running, so don't let the host put it to sleep. An earlier release may not start on data that this one has saved, so take a backup before you upgrade. A remake that's already waiting when you do keeps the place that it had, behind any newcomers.
 - ADMIN_EMAIL and ADMIN_PASSWORD add an admin. Use an address that's yours, since its mail can reset the password. If no admin can sign in, a new address adds another.
 - SMTP is the mail relay's HOST:PORT, and SMTP_LOGIN is user:password@HOST if it needs a login. MAIL_FROM is the sender's address, and SITE_URL is where a mail's links lead. Without these, nobody can be invited.

@@ -66,7 +66,7 @@ spec fn Bars.after_all(self, events: [Event]) -> Bars {
   @after_all(events[..events.size - 1]).after(last)
 }
 
-// This leaves out some real events, which README.md describes.
+// This leaves out some real events, which PROOFS.md describes.
 spec fn Bars.is_covered(self, event: Event) -> Bool {
   (whole, split) = (@whole.queue.waiting, @split.queue.waiting)
   match event {
