@@ -53,10 +53,6 @@ proof fn order_is_fixed(queue: Queue, fixed: [Wait], hands: [List<Waiting>], lin
       is_due_after(fixed, hands[..i], owner(hands[i]))
     }
   } by {
-    prove every id in line {
-      if is_ahead_in(line, id, owner(hands[i])) { has_hand(hands[..i], id) }
-    }
-
     stays_due(queue.remakes, fixed, hands[..i], line, owner(hands[i]))
   }
 }
@@ -76,12 +72,6 @@ proof fn stays_due(
 
   require is_due_after(remakes, gone, customer_id)
   claim is_due_after(fixed, gone, customer_id)
-
-  prove every i, remake in remakes {
-    if remake.drink.customer_id == customer_id and is_over(remake, gone) {
-      fixed[i].drink.customer_id == customer_id and is_over(fixed[i], gone)
-    }
-  }
 }
 
 proof fn anyone_may_leave(queue: Queue, fixed: [Wait], hands: [List<Waiting>]) {
@@ -118,7 +108,6 @@ proof fn others_keep_their_order(
   at = hands.find_where(hand => owner(hand) == leaver) else hands.size
   rest = without_hand(hands, at)
   rounds = hands.sum(hand => hand.size)
-  prove is_hand_of(leaver, hands, at)
   other_hands_are_kept(queue.waiting, hands, leaver, at)
   prove every i in 0..rest.size {
     every j in i + 1..rest.size { goes_first(after, rest[..i], rest[i], rest[j]) }
@@ -126,7 +115,6 @@ proof fn others_keep_their_order(
     goes_first_without(queue, fixed, hands, leaver, at, i, j)
   }
 
-  prove every hand in hands { hand.size <= rounds }
   deal_is_order_of_making(queue, hands, rounds)
   deal_is_order_of_making(after, rest, rounds)
   deal_loses_one_hand(hands, leaver, at, 0, rounds)
@@ -155,15 +143,9 @@ proof fn goes_first_without(
 
   (was_i, was_j) = (i + Int(i >= at), j + Int(j >= at))
   prove rest[i] == hands[was_i] and rest[j] == hands[was_j]
-  prove goes_first(queue, hands[..was_i], rest[i], rest[j])
   other_hands_are_kept(queue.waiting, hands, leaver, at)
-  prove queue_spec.remakes_stay_behind(fixed, owner(rest[j]), owner(rest[i]))
   is_no_sooner_due(fixed, after.waiting, rest[..i], owner(rest[j]), rest[i][0])
   if is_due_after(queue.remakes, hands[..was_i], owner(rest[i])) {
-    prove every id: Text {
-      if id != leaver and has_hand(hands[..was_i], id) { has_hand(rest[..i], id) }
-    }
-
     is_still_due(fixed, queue.waiting, hands[..was_i], rest[..i], owner(rest[i]), leaver)
   }
 }
@@ -256,29 +238,12 @@ proof fn line_keeps_its_order(queue: Queue, others: Queue, leaver: Text) {
 
   if queue.next() is some(next) {
     if next.customer_id == leaver {
-      leavers_turn_keeps_line(queue, others, next)
       line_keeps_its_order(queue.after_starting(next), others, leaver)
     } else {
       prove others.next() == some(next)
       shared_turn_keeps_line(queue, others, leaver, next)
       line_keeps_its_order(queue.after_starting(next), others.after_starting(next), leaver)
     }
-  }
-}
-
-proof fn leavers_turn_keeps_line(queue: Queue, others: Queue, started: Waiting) {
-  spec after = queue.after_starting(started)
-
-  require is_line_without(started.customer_id, queue, others), queue.waiting.has(started)
-
-  claim is_line_without(started.customer_id, after, others)
-
-  prove every drink in others.waiting {
-    every other in others.waiting {
-      goes_before(others.served, drink, other) == goes_before(after.served, drink, other)
-    }
-  } by {
-    order_after_turn(queue, started, drink, other)
   }
 }
 
@@ -310,5 +275,4 @@ proof fn order_after_turn(queue: Queue, started: Waiting, drink: Waiting, other:
     }
 
   queue_spec.stay_in_order(queue, started, drink, other)
-  queue_spec.moves_up(queue.after_rest().served, started.customer_id, other.customer_id)
 }
