@@ -32,7 +32,7 @@ export mutation place(
       and every drink in waiting[was.waiting.size..] { drink.customer_id == user.id }
   }
 
-  // It changes neither the line nor whom the remakes wait for.
+  // Apart from a rest, it changes neither the line nor whom the remakes wait for.
   claim if succeeds {
     db.turns.served == (old db).queue_at((old tx).now).served and db.turns.waits() == was.remakes
   }

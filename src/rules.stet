@@ -355,8 +355,8 @@ fn no_booking_is_ordered_twice(before: State, after: State) -> Bool {
   })
 }
 
-// This and the next say what a change may add for someone other than its caller.
-// This is the booking that was saved earlier, and becomes this order in this change.
+// The booking that was saved earlier, and becomes this order in this change. A change may add its
+// order and its drinks for someone other than its caller.
 pub fn joining(before: State, after: State, order_number: Int) -> Booking? {
   id = try after.orders.get(order_number)?.booking_id
   was = try before.bookings.get(id)

@@ -107,7 +107,7 @@ fn due_bookings(db: State, turns: Turns, now: Now) -> List<Text> {
     }
   }
 
-  // One that's more than twice as far off can't join before any that may join now is wanted.
+  // A booking that's over four hours off can't join until all that may join now are past their time.
   rush = db.rush(now)
   upcoming = clashes.with_workloads(db.coming_bookings(now + max_early * 2), rush)
   by_customer = grouped_by_customer(upcoming)
