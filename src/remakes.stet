@@ -68,7 +68,8 @@ export mutation make_again(_: Staff, edit db: State, edit tx: Tx, cup_id: Int) -
         == was.with_remake(Waiting { id: result, customer_id: fresh.customer_id }).waiting
   }
 
-  // It leaves the line as it finds it, and waits for just those who are ahead of its customer there.
+  // It leaves the line as it finds it, and waits for just those who are ahead of its customer
+  // there.
   spec found = (old db).queue_at((old tx).now)
   claim if succeeds { db.turns.served == found.served }
   claim if succeeds {

@@ -107,7 +107,8 @@ fn due_bookings(db: State, turns: Turns, now: Now) -> List<Text> {
     }
   }
 
-  // A booking that's over four hours off can't join until all that may join now are past their time.
+  // A booking that's over four hours off can't join until all that may join now are past their
+  // time.
   rush = db.rush(now)
   upcoming = clashes.with_workloads(db.coming_bookings(now + max_early * 2), rush)
   by_customer = grouped_by_customer(upcoming)
